@@ -1,0 +1,45 @@
+# Notes
+
+## Open questions
+- **Is the host ranked?** We assume not. The starting recipe is everyone's ancestor, so it would nearly always win. It keeps the points that reach it, and they're shown beside the standings. The host can fire entries, but can't enter their own challenge.
+- **Who may host?** We assume any member, so that a new server is useful before it has an admin.
+- **Is each success halved by itself, or is an entry's total?** We assume each by itself. Two successes of 5 points pass up 2 + 2, and not 5.
+- **May someone test a remix of their own entry?** We assume so, since the brief only bars testing your own. They do gain by its success, so each report shows who made it, and a judge can strike it.
+
+## Rules that always hold
+### Who may do what
+- A **visitor** can join or sign in, and sees nothing of any challenge.
+- A **member** sees every challenge, recipe, report and ranking. They can host a challenge, enter other people's, and report on other people's entries.
+- A challenge's **judges** are its host, and any staff who haven't entered it. Only they can reword it, move its deadline, close it, delete it, withdraw someone else's entry, or strike a report.
+- **Staff** also invite and disable members, and **admins** give roles. Only they see email addresses.
+- Nobody hosts, enters or reports in someone else's name, or rewrites someone else's entry or report.
+
+### Entries
+- Each entry has one parent, which is an earlier recipe in the same challenge, and makes one change to it.
+- An entry's parent never changes. Nor do its author and its change, and it never leaves the tree.
+- An entry's promise can't be reworded while anyone has a report on it.
+- A host doesn't enter their own challenge.
+- A challenge's host, starting recipe and points for a success never change.
+
+### Reports
+- Nobody tests their own entry.
+- Each member's report on an entry counts once.
+- A struck report earns nothing, and its tester can't change it, delete it or file another. Only they and the judges still see its notes and photo.
+- Once a challenge has closed, it stays closed, and nobody enters it or files, changes or deletes a report.
+
+### Points
+- Each success earns the entry the challenge's points. A recipe passes half of what reaches it to its parent, rounded down, and keeps the rest. The starting recipe keeps all that reaches it.
+- No points are created or lost: what the recipes keep adds up to what the successes earned.
+- Members are ranked by what their entries kept.
+
+## Other rules
+- A change is one of these: add, remove or swap a material, or change an amount, the cone, the atmosphere, the application or the firing schedule. One that changes nothing is refused.
+- A recipe has 1 to 30 materials, each listed once, whatever its capitals.
+- Members can remix their own entries, and enter as often as they like.
+- The starting recipe promises nothing, so it takes no reports.
+- A miss earns nothing and costs nothing. If a tester changes or deletes their report, the points follow.
+- A withdrawn entry takes no new remixes or reports, and can't be brought back. It keeps its reports and its points, and still passes points up.
+- Judges can strike or restore a report after the deadline too, so that a false one at the last minute doesn't stand. Everyone sees who struck it, and why.
+- Members with equal points share a place, and the next place is skipped: 1, 1, 3.
+- A challenge can only be deleted while it has no entries.
+- A report can have one photo, a JPEG or a PNG of up to 10 MB. Its location and camera details are removed. Each member has room for 500 MB.
