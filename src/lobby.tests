@@ -1,0 +1,31 @@
+import test_tabs { css, open_tab }
+import server/scenarios { anonymous, wait }
+import ./account { join_by_form, joined }
+import ./challenges { celadon_challenge }
+import ./main { play }
+
+test "a visitor sees nothing until they join, or after they sign out" with scenarios, test_tabs {
+  play(() => {
+    expect anonymous().send(Server.lobby.list()) fails e and e.kind is :signed_out
+    tab = open_tab("/")
+    join_by_form(tab, "ann")
+    expect tab.has_text(css(".empty"), "No challenge is open")
+    tab.click("Sign out")
+    expect tab.is_visible("Sign in") and not tab.is_visible("Challenges")
+  })
+}
+
+test "challenges are listed newest first, with the finished ones apart" with scenarios, test_tabs {
+  play(() => {
+    hana = joined("hana")
+    for title in ["Ash", "Shino", "Tenmoku"] {
+      _ = hana.send(Server.challenges.host(celadon_challenge(title)))
+      wait(60h)
+    }
+
+    tab = hana.open_tab("/")
+    expect tab.texts(css("#open h3")) == ["Tenmoku", "Shino"]
+    expect tab.texts(css("#finished h3")) == ["Ash"]
+    expect tab.has_text(css("#finished"), "Cone 10 reduction · hosted by hana")
+  })
+}
