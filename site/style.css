@@ -22,3 +22,8 @@ h1, h2, h3, p, dd { overflow-wrap: anywhere }
 .sign-in-again > .row { order: -1 }
 .sign-in-again::backdrop { background: var(--background) }
 fieldset[name=code] { display: contents }
+
+.field-row { display: flex; gap: 1rem; align-items: start }
+.field-row > :not(svg) { flex: 1; min-width: 0 }
+.field-row input { width: 100% }
+.tile { flex: none; filter: drop-shadow(0 1px 1.5px #0003) }

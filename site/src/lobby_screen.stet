@@ -13,6 +13,7 @@ view Lobby() at "/" in Shell {
         <h1>"Challenges"</h1>
         <p>"Change one thing, promise an effect, and let other people's kilns decide."</p>
       </hgroup>
+      <a class="button primary" href="/host">"Host a challenge"</a>
     </header>
     <section id="open">
       <h2>"Open now"</h2>
