@@ -1,0 +1,123 @@
+// The single change that an entry makes to its parent. An entry saves only this, and its formula is
+// worked out from it, so there's no way to slip in a second change.
+import ./glaze {
+  Atmosphere, Cone, Formula, Ingredient, Ingredients, Material, Sentence, is_same_material,
+  weight_text,
+}
+
+pub data Swap { material: Material, replacement: Material }
+
+pub type Tweak =
+  | add(Ingredient)
+  | adjust(Ingredient)
+  | swap(Swap)
+  | remove(Material)
+  | cone(Cone)
+  | atmosphere(Atmosphere)
+  | application(Sentence)
+  | schedule(Sentence)
+
+// Why a tweak can't be made to a formula.
+pub type Misfit = already_there(Text) | not_there(Text) | too_many | last_material | no_change
+
+pub fn Misfit.reason(self) -> Text {
+  match self {
+    :already_there(material) => "{material} is already in this recipe."
+    :not_there(material) => "{material} isn't in this recipe."
+    :too_many => "A recipe can't have more than {glaze.max_materials} materials."
+    :last_material => "A recipe needs at least one material."
+    :no_change => "That leaves the recipe as it is. Change one thing."
+  }
+}
+
+// Returns the formula that this makes of `parent`, or fails with a Misfit.
+pub fn Tweak.applied_to(self, parent: Formula) -> Formula {
+  // Exactly one part of the formula changes. If that's the materials, it's just one line of them.
+  claim if succeeds { parts_changed(parent, result) == 1 }
+  claim if succeeds { is_within_a_line(parent.ingredients, result.ingredients) }
+
+  var child = copy parent
+  match self {
+    :add(ingredient) => child.ingredients = with_added(parent.ingredients, ingredient)
+    :adjust(ingredient) => child.ingredients = with_adjusted(parent.ingredients, ingredient)
+    :swap(swap) => child.ingredients = with_swapped(parent.ingredients, swap)
+    :remove(material) => child.ingredients = without(parent.ingredients, material)
+    :cone(cone) => child.cone = cone
+    :atmosphere(atmosphere) => child.atmosphere = atmosphere
+    :application(application) => child.application = application
+    :schedule(schedule) => child.schedule = schedule
+  }
+
+  if child == parent { fail Misfit.no_change }
+  child
+}
+
+spec fn parts_changed(a: Formula, b: Formula) -> Int {
+  Int(a.ingredients != b.ingredients)
+    + Int(a.cone != b.cone)
+    + Int(a.atmosphere != b.atmosphere)
+    + Int(a.application != b.application)
+    + Int(a.schedule != b.schedule)
+}
+
+spec fn is_within_a_line(a: [Ingredient], b: [Ingredient]) -> Bool {
+  is_appended = b.size == a.size + 1 and b[..a.size] == a
+  is_appended or any at in 0..a.size {
+    is_removed = b == a[..at] + a[at + 1..]
+    is_edited = b.size == a.size and every i in 0..a.size { i == at or b[i] == a[i] }
+    is_removed or is_edited
+  }
+}
+
+fn with_added(lines: Ingredients, ingredient: Ingredient) -> Ingredients {
+  check_absent(lines, ingredient.material)
+  if lines.size == glaze.max_materials { fail Misfit.too_many }
+  lines + [ingredient]
+}
+
+fn with_adjusted(take lines: Ingredients, ingredient: Ingredient) -> Ingredients {
+  at = position_of(lines, ingredient.material)
+  lines[at].amount = ingredient.amount
+  lines
+}
+
+fn with_swapped(take lines: Ingredients, swap: Swap) -> Ingredients {
+  at = position_of(lines, swap.material)
+  check_absent(lines, swap.replacement)
+  lines[at].material = swap.replacement
+  lines
+}
+
+fn without(lines: Ingredients, material: Str) -> Ingredients {
+  at = position_of(lines, material)
+  if lines.size == 1 { fail Misfit.last_material }
+  lines[..at] + lines[at + 1..]
+}
+
+fn position_of(lines: [Ingredient], material: Str) -> Size {
+  lines.find_where(line => is_same_material(line.material, material))
+    else fail Misfit.not_there(material)
+}
+
+fn check_absent(lines: [Ingredient], material: Str) {
+  if lines.any(line => is_same_material(line.material, material)) {
+    fail Misfit.already_there(material)
+  }
+}
+
+// Says what changes, in a few words, as in "Silica 30 → 25".
+pub fn Tweak.summary(self, parent: Formula) -> Text {
+  match self {
+    :add(line) => "Add {weight_text(line.amount)} {line.material}"
+    :adjust(line) => {
+      was = parent.ingredients[position_of(parent.ingredients, line.material)]
+      "{was.material} {weight_text(was.amount)} → {weight_text(line.amount)}"
+    }
+    :swap(swap) => "{swap.material} → {swap.replacement}"
+    :remove(material) => "Leave out {material}"
+    :cone(cone) => "Cone {glaze.cone_text(parent.cone)} → {glaze.cone_text(cone)}"
+    :atmosphere(atmosphere) => "Fire in {atmosphere.name}"
+    :application(application) => "Application: {application}"
+    :schedule(schedule) => "Schedule: {schedule}"
+  }
+}
