@@ -38,9 +38,9 @@ pub fn Tweak.applied_to(self, parent: Formula) -> Formula {
 
   var child = copy parent
   match self {
-    :add(ingredient) => child.ingredients = with_added(parent.ingredients, ingredient)
-    :adjust(ingredient) => child.ingredients = with_adjusted(parent.ingredients, ingredient)
-    :swap(swap) => child.ingredients = with_swapped(parent.ingredients, swap)
+    :add(ingredient) => child.ingredients = with_added(copy parent.ingredients, ingredient)
+    :adjust(ingredient) => child.ingredients = with_adjusted(copy parent.ingredients, ingredient)
+    :swap(swap) => child.ingredients = with_swapped(copy parent.ingredients, swap)
     :remove(material) => child.ingredients = without(parent.ingredients, material)
     :cone(cone) => child.cone = cone
     :atmosphere(atmosphere) => child.atmosphere = atmosphere
@@ -69,7 +69,7 @@ spec fn is_within_a_line(a: [Ingredient], b: [Ingredient]) -> Bool {
   }
 }
 
-fn with_added(lines: Ingredients, ingredient: Ingredient) -> Ingredients {
+fn with_added(take lines: Ingredients, ingredient: Ingredient) -> Ingredients {
   check_absent(lines, ingredient.material)
   if lines.size == glaze.max_materials { fail Misfit.too_many }
   lines + [ingredient]

@@ -3,6 +3,7 @@ import server/scenarios { anonymous }
 import server/two_worlds
 import ./account { joined, signed_in }
 import ./challenges { hosted_by }
+import ./entries { entering }
 import ./main { play }
 import ./people { invited }
 
@@ -14,6 +15,7 @@ test "each route keeps users apart" with scenarios {
     :shared("/_calls/account/join"),
     :shared("/_calls/reset/*"),
     :shared("/_calls/lobby/list"),
+    :shared("/_calls/entries/enter"),
   ])
 }
 
@@ -31,6 +33,7 @@ test "only staff can tell what a member's email address is" with scenarios {
     )
 
     _ = hosted_by(bo)
+    _ = bo.send(entering(hosted_by(admin), 0, "Iron"))
   })
 }
 
@@ -48,6 +51,7 @@ fn set_up_users(name: Str) -> Customer {
   ((clerk, _), (leaver, leaver_id)) =
     (invited("clerk-{name}", :staff), invited("left-{name}", :staff))
   _ = hosted_by(user)
+  _ = user.send(entering(hosted_by(clerk), 0, "Iron"))
   Customer {
     people: [user],
     staff: [copy admin, copy clerk],  // They may see every user's data.

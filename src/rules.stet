@@ -25,3 +25,40 @@ pub fn starts_are_fixed(before: State, after: State) -> Bool {
       and now.formula == was.formula
   })
 }
+
+fn was_open(before: State, id: Str, tx: Tx) -> Bool {
+  before.challenges.get(id) is some(challenge) and tx.now < challenge.terms.closes_at
+}
+
+// ## Entries
+
+pub fn own_entries(before: State, after: State, tx: Tx) -> Bool {
+  after.entries.all_changes(before.entries, ((id, _), old_row, new_row) => {
+    is_host = before.challenges.get(id)?.host_id == tx.user_id
+    old_row is not none or (new_row?.author_id == tx.user_id and not is_host)
+  })
+}
+
+// So the entries form one tree, with no loops and no orphans.
+pub fn parents_come_first(before: State, after: State) -> Bool {
+  after.entries.all_changes(before.entries, ((id, number), old_row, new_row) => {
+    (none, some(entry)) = (old_row, new_row) else return true
+    entry.parent < number
+      and after.challenges.has(id)
+      and (entry.parent == 0 or before.entries.has((id, entry.parent)))
+  })
+}
+
+pub fn lineage_is_fixed(before: State, after: State) -> Bool {
+  after.entries.all_changes(before.entries, (_, old_row, new_row) => {
+    was = old_row else return true
+    now = new_row else return false
+    now.parent == was.parent and now.author_id == was.author_id and now.tweak == was.tweak
+  })
+}
+
+pub fn entries_are_on_time(before: State, after: State, tx: Tx) -> Bool {
+  after.entries.all_changes(before.entries, ((id, _), old_row, new_row) => {
+    old_row?.promise == new_row?.promise or was_open(before, id, tx)
+  })
+}

@@ -2,7 +2,7 @@
 // one were weakened or removed.
 import ../share/contest { Terms }
 import ../share/glaze { celadon, promise_of }
-import ./state { Challenge }
+import ./state { Challenge, Entry }
 
 const staff = Role.staff.rank()
 const deadline = Moment.from_seconds(1_000)
@@ -12,10 +12,22 @@ fn challenge_by(host_id: Str) -> Challenge {
   Challenge { host_id, terms, award: 100, promise: promise_of("Leach"), formula: celadon() }
 }
 
-// Hana hosts the challenge "c".
+fn entry_by(author_id: Str, parent: Size) -> Entry {
+  Entry {
+    author_id,
+    parent,
+    tweak: :cone(9),
+    promise: promise_of("Jade"),
+    entered_at: Moment.epoch(),
+  }
+}
+
+// Hana hosts the challenge "c". Ann has entry 1, and Bo's entry 2 is a remix of that.
 fn sample_state() -> State {
   var sample = State {}
   sample.challenges.insert("c", challenge_by("hana"))
+  sample.entries.insert(("c", 1), entry_by("ann", 0))
+  sample.entries.insert(("c", 2), entry_by("bo", 1))
   sample
 }
 
@@ -53,4 +65,27 @@ test "a challenge's host, starting recipe and award never change" {
     Challenge { ..saved, formula: glaze.Formula { ..celadon(), cone: 6 } },
   )
   expect verdict("sam", staff, db => db.challenges.put("c", changed)).contains("never change")
+}
+
+fn putting_entry(user_id: Str, number: Int, entry: Entry, now: Moment = Moment.epoch()) -> Text {
+  verdict(user_id, now: now, db => db.entries.put(("c", number), entry))
+}
+
+test "members enter in their own name, on time, and not in their own challenge" {
+  expect putting_entry("cy", 3, entry_by("cy", 2), deadline - 1ms) == "allowed"
+  expect putting_entry("cy", 3, entry_by("cy", 2), deadline).contains("closed challenge")
+  expect putting_entry("bo", 3, entry_by("cy", 2)).contains("in their own name")
+  expect putting_entry("hana", 3, entry_by("hana", 2)).contains("not in their own challenge")
+}
+
+test "an entry's parent is an earlier recipe in the same challenge" {
+  (number, parent) = each((3, 3), (3, 4), (5, 4), (0, 0))
+  expect putting_entry("cy", number, entry_by("cy", parent)).contains("an earlier recipe")
+}
+
+test "an entry's parent, author and change are permanent" {
+  changed =
+    each(entry_by("bo", 0), entry_by("cy", 1), Entry { ..entry_by("bo", 1), tweak: :cone(6) })
+  expect putting_entry(each("bo", "hana"), 2, changed).contains("permanent")
+  expect verdict("bo", db => db.entries.remove(("c", 2))).contains("permanent")
 }

@@ -5,6 +5,7 @@ import server/saved_state
 import server/store
 import ../share/contest { Award, Terms }
 import ../share/glaze { Formula, Promise }
+import ../share/tweak { Tweak }
 import ./roles { Role }
 import ./rules
 
@@ -16,10 +17,24 @@ pub data Challenge { host_id: Text, terms: Terms, award: Award, promise: Promise
 
 pub fn Challenge.is_open(self, now: Moment) -> Bool { now < @terms.closes_at }
 
+// A challenge's id, and the entry's number in it, which starts at 1.
+pub type EntryKey = (Text, Int)
+
+// `parent` is another entry's number, or 0 for the starting recipe.
+pub data Entry { author_id: Text, parent: Size, tweak: Tweak, promise: Promise, entered_at: Moment }
+
+// By the author's id, and then the challenge's.
+pub data EntryIndexes { author: store.Index<(Text, Text)> }
+
+pub EntryIndexes is store.Indexes<EntryKey, Entry> {
+  fn add_keys(edit self, key: EntryKey, entry: Entry) { @author.add((entry.author_id, key.0)) }
+}
+
 pub type State {
   // By user id. Show these to others, and not email addresses.
   pub names: store.Table<Text, UserName> = store.Table(),
   pub challenges: store.Table<Text, Challenge> = store.Table(),  // by id
+  pub entries: store.Table<EntryKey, Entry, store.InMemory, EntryIndexes> = store.Table(),
 }
 
 pub State is store.Tables
@@ -44,7 +59,7 @@ pub State is saved_state.Stored {
   // also has `stet prove` show that no mutation can break that rule. rules.stet spells them out.
   fn rules(before: State, after: State, edit tx: saved_state.Tx) {
     // A new table won't compile until it's listed here, as a reminder to give it rules.
-    State { names: _, challenges: _ } = after
+    State { names: _, challenges: _, entries: _ } = after
 
     tx.guard_rule("only staff can set someone else's name", rules.own_name(before, after, tx))
 
@@ -57,5 +72,29 @@ pub State is saved_state.Stored {
       rules.starts_are_fixed(before, after),
     )
     proved require kept_starts
+
+    kept_authors = tx.keeps_rule(
+      "members enter in their own name, and not in their own challenge",
+      rules.own_entries(before, after, tx),
+    )
+    proved require kept_authors
+
+    kept_tree = tx.keeps_rule(
+      "an entry's parent is an earlier recipe in the same challenge",
+      rules.parents_come_first(before, after),
+    )
+    proved require kept_tree
+
+    kept_parents = tx.keeps_rule(
+      "an entry's parent, author and change are permanent",
+      rules.lineage_is_fixed(before, after),
+    )
+    proved require kept_parents
+
+    kept_entry_times = tx.keeps_rule(
+      "nobody enters a closed challenge",
+      rules.entries_are_on_time(before, after, tx),
+    )
+    proved require kept_entry_times
   }
 }

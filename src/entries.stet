@@ -1,0 +1,54 @@
+// Entering a variation.
+import calls
+import server/backend { Tx, User }
+import ../share/glaze { Formula, Promise }
+import ../share/tweak { Tweak }
+import ./access
+import ./state { Entry, State }
+
+pub data NewEntry { tweak: Tweak, promise: Promise }
+
+// Returns the entry's number. A recipe's formula never changes, so the parent is just as it was on
+// the member's screen, however old that is.
+export mutation enter(
+  user: User,
+  edit db: State,
+  edit tx: Tx,
+  id: Text,
+  parent: Size,
+  entry: NewEntry,
+) -> Size {
+  access.permit(access.remix_refusal(db, user, id, parent, tx.now))
+  _ = entry.tweak.applied_to(formula_of(db, user, id, parent)) catch tweak.Misfit(misfit) {
+    fail calls.invalid(misfit.reason())
+  }
+
+  number = db.entries.count_under(id) + 1
+  if parent >= number { panic("entries are numbered with no gaps") }
+  db.entries.insert((id, number), Entry {
+    author_id: user.id,
+    parent,
+    tweak: entry.tweak,
+    promise: entry.promise,
+    entered_at: tx.now,
+  })
+
+  number
+}
+
+// Makes each change on the way down from the starting recipe.
+pub fn formula_of(db: State, user: User, id: Str, number: Size) -> Formula {
+  var tweaks = List<Tweak>(), at = number
+  while at > 0 {
+    entry = access.entry(db, user, id, at)
+    tweaks.push(entry.tweak)
+    at = entry.parent
+  }
+
+  var formula = access.challenge(db, user, id).formula
+  for step in reverse tweaks {
+    formula = step.applied_to(formula) catch _ { panic("it fitted when it was entered") }
+  }
+
+  formula
+}
