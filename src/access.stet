@@ -2,7 +2,7 @@
 // test the user themselves.
 import calls
 import server/backend { User }
-import ./state { Challenge, Entry, State }
+import ./state { Challenge, Entry, Report, State }
 
 const closed = "This challenge has closed."
 
@@ -41,4 +41,21 @@ pub fn remix_refusal(db: State, user: User, id: Str, parent: Size, now: Moment) 
   }
 
   none
+}
+
+// ## Reports
+
+pub fn report_refusal(db: State, user: User, id: Str, number: Size, now: Moment) -> Literal? {
+  (contest, tested) = (challenge(db, user, id), entry(db, user, id, number))
+  if not contest.is_open(now) { return closed }
+  if tested.author_id == user.id { return "This is your entry, so it's for others to test." }
+  if db.reports.has((id, number, user.id)) { return "You've already reported on this entry." }
+  none
+}
+
+// Returns the user's own report, if they may still change it.
+pub fn report_to_change(db: State, user: User, id: Str, number: Size, now: Moment) -> Report {
+  if not challenge(db, user, id).is_open(now) { fail calls.forbidden(closed) }
+  db.reports.get((id, number, user.id))
+    else fail calls.not_found("You have no report on this entry.")
 }

@@ -1,11 +1,12 @@
 import server/access_test { Customer }
-import server/scenarios { anonymous }
+import server/scenarios { TestClient, anonymous }
 import server/two_worlds
 import ./account { joined, signed_in }
 import ./challenges { hosted_by }
 import ./entries { entering }
 import ./main { play }
 import ./people { invited }
+import ./reports { reporting }
 
 // This fails if a user can see or change what's another's, or use what's only for staff. It finds
 // each export by itself. What every member is meant to share is listed here.
@@ -16,6 +17,7 @@ test "each route keeps users apart" with scenarios {
     :shared("/_calls/reset/*"),
     :shared("/_calls/lobby/list"),
     :shared("/_calls/entries/enter"),
+    :shared("/_calls/reports/file"),
   ])
 }
 
@@ -32,8 +34,7 @@ test "only staff can tell what a member's email address is" with scenarios {
       () => admin.post_call(Server.people.invite("Ann", "amy@example.com", :member)),
     )
 
-    _ = hosted_by(bo)
-    _ = bo.send(entering(hosted_by(admin), 0, "Iron"))
+    take_part(bo, admin)
   })
 }
 
@@ -50,8 +51,7 @@ fn set_up_users(name: Str) -> Customer {
   expect signed_out.post("/_calls/sign_out", "").status() == 204
   ((clerk, _), (leaver, leaver_id)) =
     (invited("clerk-{name}", :staff), invited("left-{name}", :staff))
-  _ = hosted_by(user)
-  _ = user.send(entering(hosted_by(clerk), 0, "Iron"))
+  take_part(user, clerk)
   Customer {
     people: [user],
     staff: [copy admin, copy clerk],  // They may see every user's data.
@@ -59,4 +59,12 @@ fn set_up_users(name: Str) -> Customer {
     refused: [(signed_out, "/_calls/account/my_name"), (clerk, only_for_admins)],
     leavers: [(leaver, admin.new_call(Server.people.set_disabled(leaver_id, true)))],
   }
+}
+
+// Has a member make the calls whose arguments these tests can't make up.
+fn take_part(member: TestClient, partner: TestClient) {
+  id = hosted_by(member)
+  _ = partner.send(entering(id, 0, "Iron"))
+  member.send(reporting(id, 1, "Iron"))
+  _ = member.send(entering(hosted_by(partner), 0, "Tin"))
 }

@@ -62,3 +62,18 @@ pub fn entries_are_on_time(before: State, after: State, tx: Tx) -> Bool {
     old_row?.promise == new_row?.promise or was_open(before, id, tx)
   })
 }
+
+// ## Reports
+
+pub fn nobody_tests_their_own(before: State, after: State) -> Bool {
+  after.reports.all_changes(before.reports, ((id, number, tester_id), old_row, _) => {
+    old_row is not none
+      or (after.entries.get((id, number)) is some(entry) and entry.author_id != tester_id)
+  })
+}
+
+pub fn own_reports(before: State, after: State, tx: Tx) -> Bool {
+  after.reports.all_changes(before.reports, ((id, _, tester_id), _, _) => {
+    tester_id == tx.user_id and was_open(before, id, tx)
+  })
+}

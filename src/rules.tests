@@ -1,8 +1,8 @@
 // These tests break each rule on purpose. The mutations never do, so nothing else would notice if
 // one were weakened or removed.
-import ../share/contest { Terms }
+import ../share/contest { Findings, Outcome, Terms }
 import ../share/glaze { celadon, promise_of }
-import ./state { Challenge, Entry }
+import ./state { Challenge, Entry, Report }
 
 const staff = Role.staff.rank()
 const deadline = Moment.from_seconds(1_000)
@@ -22,12 +22,18 @@ fn entry_by(author_id: Str, parent: Size) -> Entry {
   }
 }
 
-// Hana hosts the challenge "c". Ann has entry 1, and Bo's entry 2 is a remix of that.
+fn report_of(outcome: Outcome) -> Report {
+  Report { findings: Findings { outcome, clay: "", notes: "" }, filed_at: Moment.epoch() }
+}
+
+// Hana hosts the challenge "c". Ann has entry 1, and Bo's entry 2 is a remix of that. Cy has
+// reported a success with Ann's.
 fn sample_state() -> State {
   var sample = State {}
   sample.challenges.insert("c", challenge_by("hana"))
   sample.entries.insert(("c", 1), entry_by("ann", 0))
   sample.entries.insert(("c", 2), entry_by("bo", 1))
+  sample.reports.insert(("c", 1, "cy"), report_of(:success))
   sample
 }
 
@@ -88,4 +94,28 @@ test "an entry's parent, author and change are permanent" {
     each(entry_by("bo", 0), entry_by("cy", 1), Entry { ..entry_by("bo", 1), tweak: :cone(6) })
   expect putting_entry(each("bo", "hana"), 2, changed).contains("permanent")
   expect verdict("bo", db => db.entries.remove(("c", 2))).contains("permanent")
+}
+
+fn putting_report(
+  user_id: Str,
+  tester_id: Str,
+  report: Report,
+  now: Moment = Moment.epoch(),
+) -> Text {
+  verdict(user_id, now: now, db => db.reports.put(("c", 1, tester_id), report))
+}
+
+test "nobody tests their own entry" {
+  report = report_of(each(Outcome.success, Outcome.miss))
+  expect putting_report("bo", "bo", report) == "allowed"
+  expect putting_report("ann", "ann", report).contains("their own entry")
+  expect verdict("bo", db => db.reports.put(("c", 3, "bo"), report)).contains("their own entry")
+}
+
+test "only its tester writes a report, and only while the challenge is open" {
+  expect putting_report("cy", "cy", report_of(:miss)) == "allowed"
+  expect putting_report("cy", "cy", report_of(:miss), deadline).contains("only while")
+  expect putting_report(each("ann", "hana"), each("bo", "cy"), report_of(:miss))
+    .contains("only its tester")
+  expect verdict("hana", db => db.reports.remove(("c", 1, "cy"))).contains("only its tester")
 }

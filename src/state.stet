@@ -3,7 +3,7 @@
 import server/members
 import server/saved_state
 import server/store
-import ../share/contest { Award, Terms }
+import ../share/contest { Award, Findings, Terms }
 import ../share/glaze { Formula, Promise }
 import ../share/tweak { Tweak }
 import ./roles { Role }
@@ -30,11 +30,17 @@ pub EntryIndexes is store.Indexes<EntryKey, Entry> {
   fn add_keys(edit self, key: EntryKey, entry: Entry) { @author.add((entry.author_id, key.0)) }
 }
 
+// An entry's key, and then the tester's id. So there's no room for a member's second report.
+pub type ReportKey = (Text, Int, Text)
+
+pub data Report { findings: Findings, filed_at: Moment }
+
 pub type State {
   // By user id. Show these to others, and not email addresses.
   pub names: store.Table<Text, UserName> = store.Table(),
   pub challenges: store.Table<Text, Challenge> = store.Table(),  // by id
   pub entries: store.Table<EntryKey, Entry, store.InMemory, EntryIndexes> = store.Table(),
+  pub reports: store.Table<ReportKey, Report> = store.Table(),
 }
 
 pub State is store.Tables
@@ -59,7 +65,7 @@ pub State is saved_state.Stored {
   // also has `stet prove` show that no mutation can break that rule. rules.stet spells them out.
   fn rules(before: State, after: State, edit tx: saved_state.Tx) {
     // A new table won't compile until it's listed here, as a reminder to give it rules.
-    State { names: _, challenges: _, entries: _ } = after
+    State { names: _, challenges: _, entries: _, reports: _ } = after
 
     tx.guard_rule("only staff can set someone else's name", rules.own_name(before, after, tx))
 
@@ -96,5 +102,15 @@ pub State is saved_state.Stored {
       rules.entries_are_on_time(before, after, tx),
     )
     proved require kept_entry_times
+
+    kept_testers =
+      tx.keeps_rule("nobody tests their own entry", rules.nobody_tests_their_own(before, after))
+    proved require kept_testers
+
+    kept_reports = tx.keeps_rule(
+      "only its tester writes a report, and only while the challenge is open",
+      rules.own_reports(before, after, tx),
+    )
+    proved require kept_reports
   }
 }
