@@ -110,7 +110,8 @@ pub fn Tweak.summary(self, parent: Formula) -> Text {
   match self {
     :add(line) => "Add {weight_text(line.amount)} {line.material}"
     :adjust(line) => {
-      was = parent.ingredients[position_of(parent.ingredients, line.material)]
+      was = parent.ingredients.first_where(it => is_same_material(it.material, line.material))
+        else panic("only a change that fits is summed up")
       "{was.material} {weight_text(was.amount)} → {weight_text(line.amount)}"
     }
     :swap(swap) => "{swap.material} → {swap.replacement}"

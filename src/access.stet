@@ -2,7 +2,7 @@
 // test the user themselves.
 import calls
 import server/backend { User }
-import ./state { Challenge, Entry, Report, State }
+import ./state { Challenge, Entry, Report, ReportKey, State }
 
 const closed = "This challenge has closed."
 
@@ -28,6 +28,9 @@ pub fn challenge(db: State, _: User, id: Str) -> Challenge {
 
 // ## Entries
 
+// These are in order, from number 1.
+pub fn entries(db: State, _: User, id: Str) -> List<Entry> { db.entries.all().under(id).values() }
+
 pub fn entry(db: State, _: User, id: Str, number: Size) -> Entry {
   db.entries.get((id, number)) else fail calls.not_found("There's no such entry in this challenge.")
 }
@@ -44,6 +47,10 @@ pub fn remix_refusal(db: State, user: User, id: Str, parent: Size, now: Moment) 
 }
 
 // ## Reports
+
+pub fn counted_reports(db: State, _: User, id: Str) -> List<(ReportKey, Report)> {
+  db.reports.all().under(id).to_list()
+}
 
 pub fn report_refusal(db: State, user: User, id: Str, number: Size, now: Moment) -> Literal? {
   (contest, tested) = (challenge(db, user, id), entry(db, user, id, number))

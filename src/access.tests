@@ -16,6 +16,7 @@ test "each route keeps users apart" with scenarios {
     :shared("/_calls/account/join"),
     :shared("/_calls/reset/*"),
     :shared("/_calls/lobby/list"),
+    :shared("/_calls/board/get"),
     :shared("/_calls/entries/enter"),
     :shared("/_calls/reports/file"),
   ])

@@ -38,17 +38,15 @@ export mutation enter(
 
 // Makes each change on the way down from the starting recipe.
 pub fn formula_of(db: State, user: User, id: Str, number: Size) -> Formula {
-  var tweaks = List<Tweak>(), at = number
+  var line = List<Entry>(), at = number
   while at > 0 {
     entry = access.entry(db, user, id, at)
-    tweaks.push(entry.tweak)
     at = entry.parent
+    line.push(entry)
   }
 
   var formula = access.challenge(db, user, id).formula
-  for step in reverse tweaks {
-    formula = step.applied_to(formula) catch _ { panic("it fitted when it was entered") }
-  }
+  for entry in reverse line { formula = entry.formula_from(formula) }
 
   formula
 }

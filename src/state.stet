@@ -23,6 +23,10 @@ pub type EntryKey = (Text, Int)
 // `parent` is another entry's number, or 0 for the starting recipe.
 pub data Entry { author_id: Text, parent: Size, tweak: Tweak, promise: Promise, entered_at: Moment }
 
+pub fn Entry.formula_from(self, parent: Formula) -> Formula {
+  @tweak.applied_to(parent) catch _ { panic("the change fitted its parent when it was entered") }
+}
+
 // By the author's id, and then the challenge's.
 pub data EntryIndexes { author: store.Index<(Text, Text)> }
 

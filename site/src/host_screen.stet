@@ -34,8 +34,8 @@ view HostScreen() at "/host" in Shell {
       edits={edit @draft}
       key={1}
       on.submit={
-        _ = await Server.challenges.host(form)
-        router.push("/")
+        id = await Server.challenges.host(form)
+        router.push("/challenges/{id}")
       }
     >
       <section class="card stack">

@@ -37,7 +37,7 @@ view Lobby() at "/" in Shell {
 
 view ChallengeCard(listing: Listing) {
   <article class="card">
-    <h3>{listing.terms.title}</h3>
+    <h3><a href="/challenges/{listing.id}">{listing.terms.title}</a></h3>
     <p class="muted">"{listing.firing} · hosted by {listing.host}"</p>
   </article>
 }

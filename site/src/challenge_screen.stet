@@ -1,0 +1,71 @@
+// One challenge, with its family tree, its entries and its standings.
+import locale
+import widgets/relative_time { RelativeTime }
+import widgets/tabs
+import ../../src/board { Board }
+import ./entry_table { EntryTable }
+import ./layout { Shell }
+import ./standings { Standings }
+
+table Tab   | label: Str {
+  entries   | "Entries"
+  standings | "Standings"
+}
+
+view ChallengeScreen(id: Text, edit show: Tab = :entries) at "/challenges/{id}" in Shell {
+  live contest = await Server.board.get(id)
+
+  <title>{@contest.terms.title}</title>
+  <main class="flow">
+    <header>
+      <hgroup>
+        <h1>{@contest.terms.title}</h1>
+        <p>"{@contest.firing} · hosted by {@contest.host}"</p>
+      </hgroup>
+    </header>
+    if not @contest.terms.brief.is_blank() { <p class="prose">{@contest.terms.brief}</p> }
+    <Figures contest={@contest}/>
+    <tabs.Tabs
+      id="challenge"
+      aria-label="Views"
+      items={Tab.all}
+      selected={@show}
+      on.select={@show = value}
+    >
+      view label(tab) { {tab.label} }
+    </tabs.Tabs>
+    <tabs.Panel id="challenge" class="stack">
+      match @show {
+        :entries => <EntryTable contest={@contest}/>
+        :standings => <Standings contest={@contest}/>
+      }
+    </tabs.Panel>
+  </main>
+}
+
+view Figures(contest: Board) {
+  <dl class="stats">
+    <div>
+      <dt>"Entries"</dt>
+      <dd>"{contest.cards.size - 1}"</dd>
+      <dd>"from {contest.standings.size.with_noun("member", "members")}"</dd>
+    </div>
+    <div>
+      <dt>"Firings"</dt>
+      <dd>"{contest.cards.sum(card => card.firings)}"</dd>
+      <dd>"{contest.cards.sum(card => card.successes)} got the effect"</dd>
+    </div>
+    <div>
+      <dt>"Points earned"</dt>
+      <dd>{contest.cards.sum(card => card.points.earned).with_commas()}</dd>
+      <dd>"{contest.award.with_commas()} for each success"</dd>
+    </div>
+    <div>
+      <dt>
+        if contest.is_open { "Closes" } else { "Closed" }
+      </dt>
+      <dd><RelativeTime at={contest.terms.closes_at} is_past={not contest.is_open}/></dd>
+      <dd>{locale.date_time(contest.terms.closes_at)}</dd>
+    </div>
+  </dl>
+}

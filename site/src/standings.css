@@ -1,0 +1,2 @@
+.place { display: inline-grid; place-items: center; min-width: 1.9rem; height: 1.9rem; border-radius: 1rem; background: var(--clay); font-weight: 600 }
+.place.first { background: var(--primary); color: var(--primary-foreground) }

@@ -1,0 +1,116 @@
+import tasks
+import test_tabs { BrowserTab, css }
+import server/scenarios { becomes_true, kill, start }
+import ./account { joined }
+import ./challenges { hosted_by }
+import ./entries { Contest, entering, small_contest }
+import ./main { play }
+import ./reports { deleting, reporting, revising }
+
+//   0 Leach ─┬─ 1 Iron (ann) ─── 2 Rutile (bo) ─── 3 Tin (cy)
+//            └─ 4 Talc (ann)
+// Tin has two successes, and each gives 50, 25, 13 and 12 up its line. Talc has a success and a
+// miss, and Iron has a miss.
+pub fn busy_contest() -> Contest {
+  contest = small_contest()
+  Contest { id, hana, ann, bo, cy } = contest
+  _ = cy.send(entering(id, 2, "Tin"))
+  _ = ann.send(entering(id, 0, "Talc"))
+  ann.send(reporting(id, 3, "Tin"))
+  bo.send(reporting(id, 3, "Tin"))
+  hana.send(reporting(id, 4, "Talc"))
+  bo.send(reporting(id, 4, "Talc", :miss))
+  bo.send(reporting(id, 1, "Iron", :miss))
+  contest
+}
+
+// Returns each row of the table on the screen, with bars between its cells.
+pub fn table_rows(tab: BrowserTab) -> List<Text> {
+  cells = tab.texts(css("tbody tr:not([aria-hidden]) > *"))
+  cells.chunks(tab.count(css("thead th"))).map(row => row.join(" | "))
+}
+
+fn kept(contest: Contest) -> List<Int> {
+  contest.hana.send(Server.board.get(contest.id)).cards.map(card => card.points.kept)
+}
+
+test "the points follow a report as it's filed, changed and deleted" with scenarios {
+  play(() => {
+    contest = small_contest(award: 7)
+    Contest { id, ann, cy, .. } = contest
+    cy.send(reporting(id, 2, "Rutile"))
+    ann.send(reporting(id, 2, "Rutile"))
+    expect kept(contest) == [2, 4, 8]
+    cy.send(deleting(id, 2))
+    expect kept(contest) == [1, 2, 4]
+    _ = ann.send(revising(id, 2))
+    expect kept(contest) == [0, 0, 0]
+  })
+}
+
+test "reports that arrive together all count, and last through a restart" with scenarios {
+  play(() => {
+    contest = small_contest()
+    testers = [contest.hana, contest.ann, contest.cy]
+    _ = simulate(
+      only: [],
+      () => tasks.map_index(3, i => testers[i].post_call(reporting(contest.id, 2, "Rutile"))),
+    )
+    kill()
+    start([])
+    expect kept(contest) == [75, 75, 150]
+  })
+}
+
+test "a report counts once, even if the server crashes or its disk fails" with scenarios {
+  play(() => {
+    contest = small_contest()
+    same_call = contest.cy.with_header("idempotency-key", "first")
+    _ = simulate(() => same_call.post_call(reporting(contest.id, 2, "Rutile")))
+    same_call.send(reporting(contest.id, 2, "Rutile"))
+    expect kept(contest) == [25, 25, 50]
+  })
+}
+
+// ## Through the page
+
+test "the standings rank members by what they kept, and follow new reports"
+    with scenarios, test_tabs {
+  play(() => {
+    Contest { id, hana, ann, cy, .. } = busy_contest()
+    tab = ann.open_tab("/challenges/{id}")
+    tab.click("Standings")
+    expect table_rows(tab) == [
+      "1 | cy | 1 | 200 | 0 | 100 | 100",
+      "2 | ann you | 2 | 100 | 50 | 74 | 76",
+      "3 | bo | 1 | 0 | 100 | 50 | 50",
+    ]
+    expect tab.has_text(css("#balance"), "Of 300 points earned, members kept 226. The other 74 ")
+
+    for tester in [hana, cy] { tester.send(reporting(id, 2, "Rutile")) }
+    expect becomes_true(5s, () => table_rows(tab)[0] == "1 | bo | 1 | 200 | 100 | 150 | 150")
+  })
+}
+
+test "a challenge shows its totals, and each entry's" with scenarios, test_tabs {
+  play(() => {
+    Contest { id, ann, .. } = busy_contest()
+    tab = ann.open_tab("/challenges/{id}?show=entries")
+    expect tab.texts(css(".stats dd"))[..6]
+      == ["4", "from 3 members", "5", "3 got the effect", "300", "100 for each success"]
+    expect table_rows(tab) == [
+      "#3 Tin Comes out Tin | Add 2 Tin | cy | 2 | 2 | 100",
+      "#2 Rutile Comes out Rutile | Add 2 Rutile | bo | 0 | 0 | 50",
+      "#4 Talc Comes out Talc | Add 2 Talc | ann | 2 | 1 | 50",
+      "#1 Iron Comes out Iron | Add 2 Iron | ann | 1 | 0 | 26",
+    ]
+  })
+}
+
+test "a challenge with no entries says so" with scenarios, test_tabs {
+  play(() => {
+    hana = joined("hana")
+    tab = hana.open_tab("/challenges/{hosted_by(hana)}?show={each("entries", "standings")}")
+    expect tab.is_visible("Nobody has entered yet.")
+  })
+}
