@@ -10,7 +10,7 @@
 }
 
 h1 { font-size: 2.1rem }
-h2 { font-size: 1.4rem }
+h2 { font: 700 1.4rem/1.25 var(--font-heading) }
 h1, h2, h3, p, dd { overflow-wrap: anywhere }
 .brand { font-family: var(--font-heading); font-size: 1.2rem }
 .account-link { display: flex; align-items: center; gap: .5rem; color: inherit; text-decoration: none }
@@ -30,3 +30,4 @@ fieldset[name=code] { display: contents }
 .with-tile { display: flex; align-items: center; gap: .75rem; min-width: 0 }
 .with-tile small { display: block }
 .prose { max-width: 70ch; white-space: pre-line }
+hgroup > .lead { margin-top: .5rem; color: var(--foreground) }

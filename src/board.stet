@@ -17,6 +17,7 @@ pub data Card {
   change: Text,
   author_id: Text,
   author: Text,
+  is_mine: Bool = false,
   may_test: Bool = false,
   successes: Int = 0,
   firings: Int = 0,
@@ -54,6 +55,7 @@ pub fn load(db: State, user: User, id: Str, now: Moment) -> Board {
   totals = points.tally(Family(entries.map(entry => entry.parent)), successes, challenge.award)
   for edit card in cards {
     card.points = totals[card.number]
+    card.is_mine = card.author_id == user.id
     card.may_test =
       card.number > 0 and access.report_refusal(db, user, id, card.number, now) is none
   }

@@ -1,5 +1,5 @@
 import tasks
-import test_tabs { BrowserTab, css }
+import test_tabs { BoundingBox, BrowserTab, css }
 import server/scenarios { becomes_true, kill, start }
 import ./account { joined }
 import ./challenges { hosted_by }
@@ -113,4 +113,34 @@ test "a challenge with no entries says so" with scenarios, test_tabs {
     tab = hana.open_tab("/challenges/{hosted_by(hana)}?show={each("entries", "standings")}")
     expect tab.is_visible("Nobody has entered yet.")
   })
+}
+
+test "the tree joins each entry to its parent, and shows what it kept and passed up"
+    with scenarios, test_tabs {
+  play(() => {
+    Contest { id, ann, .. } = busy_contest()
+    tab = ann.open_tab("/challenges/{id}")
+    expect tab.texts(css(".node strong")) == ["Leach", "Iron", "Rutile", "Tin", "Talc"]
+    expect tab.texts(css(".node b")) == ["74 kept", "26 kept", "50 kept", "100 kept", "50 kept"]
+    expect tab.texts(css(".branch text")) == ["24", "50", "100", "50"]
+    expect tab.texts(css(".node.mine strong")) == ["Iron", "Talc"]
+
+    (cards, branches) =
+      (tab.bounding_boxes(css(".node a")), tab.bounding_boxes(css(".branch path")))
+    for i, parent in [0, 1, 2, 0] { expect joins(branches[i], cards[parent], cards[i + 1]) }
+
+    tab.click(css(".node strong", text: "Tin"))
+    expect tab.address() == "/challenges/{id}/recipes/3"
+  })
+}
+
+// Whether a branch runs from the middle of the parent's right side to that of the child's left.
+fn joins(branch: BoundingBox, parent: BoundingBox, child: BoundingBox) -> Bool {
+  gaps = [
+    branch.x - (parent.x + parent.width),
+    branch.x + branch.width - child.x,
+    branch.y - (min(parent.y, child.y) + child.height / 2.0),
+    branch.height - (parent.y - child.y).abs(),
+  ]
+  gaps.all(gap => gap.abs() < 1.0)
 }

@@ -4,15 +4,17 @@ import widgets/relative_time { RelativeTime }
 import widgets/tabs
 import ../../src/board { Board }
 import ./entry_table { EntryTable }
+import ./family_tree { FamilyTree }
 import ./layout { Shell }
 import ./standings { Standings }
 
 table Tab   | label: Str {
+  tree      | "Family tree"
   entries   | "Entries"
   standings | "Standings"
 }
 
-view ChallengeScreen(id: Text, edit show: Tab = :entries) at "/challenges/{id}" in Shell {
+view ChallengeScreen(id: Text, edit show: Tab = :tree) at "/challenges/{id}" in Shell {
   live contest = await Server.board.get(id)
 
   <title>{@contest.terms.title}</title>
@@ -21,9 +23,9 @@ view ChallengeScreen(id: Text, edit show: Tab = :entries) at "/challenges/{id}" 
       <hgroup>
         <h1>{@contest.terms.title}</h1>
         <p>"{@contest.firing} · hosted by {@contest.host}"</p>
+        if not @contest.terms.brief.is_blank() { <p class="prose lead">{@contest.terms.brief}</p> }
       </hgroup>
     </header>
-    if not @contest.terms.brief.is_blank() { <p class="prose">{@contest.terms.brief}</p> }
     <Figures contest={@contest}/>
     <tabs.Tabs
       id="challenge"
@@ -36,6 +38,7 @@ view ChallengeScreen(id: Text, edit show: Tab = :entries) at "/challenges/{id}" 
     </tabs.Tabs>
     <tabs.Panel id="challenge" class="stack">
       match @show {
+        :tree => <FamilyTree contest={@contest}/>
         :entries => <EntryTable contest={@contest}/>
         :standings => <Standings contest={@contest}/>
       }

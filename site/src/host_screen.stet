@@ -26,10 +26,12 @@ view HostScreen() at "/host" in Shell {
 
   <title>"Host a challenge"</title>
   <main class="flow narrow">
-    <hgroup>
-      <h1>"Host a challenge"</h1>
-      <p>"You post the starting recipe and judge. Everyone else remixes it."</p>
-    </hgroup>
+    <header>
+      <hgroup>
+        <h1>"Host a challenge"</h1>
+        <p>"You post the starting recipe and judge. Everyone else remixes it."</p>
+      </hgroup>
+    </header>
     <form
       edits={edit @draft}
       key={1}
@@ -38,7 +40,7 @@ view HostScreen() at "/host" in Shell {
         router.push("/challenges/{id}")
       }
     >
-      <section class="card stack">
+      <div class="card stack">
         <h2>"The contest"</h2>
         <TermsFields terms={edit @draft.terms}/>
         <Field
@@ -47,8 +49,8 @@ view HostScreen() at "/host" in Shell {
           value={edit @draft.award}
           required
         />
-      </section>
-      <section class="card stack">
+      </div>
+      <div class="card stack">
         <h2>"The starting recipe"</h2>
         <PromiseFields promise={edit @draft.promise} effect_label="How it comes out"/>
         <IngredientRows formula={edit @draft.formula}/>
@@ -58,7 +60,7 @@ view HostScreen() at "/host" in Shell {
         </div>
         <Field label="Application" value={edit @draft.formula.application} required/>
         <Field label="Firing schedule" value={edit @draft.formula.schedule} required/>
-      </section>
+      </div>
       <p class="muted">
         "Every entry will build on this recipe and these points, so you can't change either once you've posted."
       </p>

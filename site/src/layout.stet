@@ -5,6 +5,7 @@ import icons { Icon }
 import router
 import widgets/dialog
 import widgets/toasts
+import widgets/tooltips
 import ../../src/account
 import ./sign_in { SignInAgain }
 
@@ -53,6 +54,7 @@ pub view Shell(children: view()) in Layout {
   <drafts.UnsavedDrafts/>
   <dialog.ConfirmDialog/>
   <toasts.ToastList/>
+  <tooltips.Tooltips/>
 }
 
 pub view SettingsLayout(children: view()) in Shell { <main class="flow narrow">children()</main> }

@@ -33,7 +33,7 @@ fn StandingRow.new(standing: Standing) -> StandingRow {
 
 pub view Standings(contest: Board) {
   live columns = [
-    column("place", "Place"),
+    column("place", "Place", width: 88),
     column("name", "Member"),
     column("entries", "Entries made"),
     column("earned", "Earned"),
@@ -59,6 +59,7 @@ pub view Standings(contest: Board) {
       }
     }
   </data_table.Table>
+  if @rows.size > 10 { <data_table.Footer table={@table}/> }
   <Balance contest={contest}/>
 }
 

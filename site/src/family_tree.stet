@@ -1,0 +1,103 @@
+// Draws a challenge's family tree, with the points that have passed along each branch.
+import router
+import extra/tree_view
+import extra/viewers/trees
+import extra/zoomable { Zoomable }
+import ../../share/family { Family }
+import ../../src/board { Board, Card }
+import ./tile { TileShapes }
+import ./tree_layout { Spot, card_height, card_width }
+
+const margin = 20
+
+pub view FamilyTree(contest: Board) {
+  live spots = tree_layout.arrange(Family(contest.cards.filter_map(card => card.parent)))
+  live width = (@spots.map(spot => spot.x).max() else 0) + card_width + 2 * margin
+  live height = (@spots.map(spot => spot.y).max() else 0) + card_height + 2 * margin
+  live most_passed = contest.cards.map(card => card.points.passed_up).max() else 0
+
+  // However wide the tree is, a phone can zoom in until one card fills it.
+  <Zoomable
+    label="The recipes' family tree"
+    class="drawing"
+    most={max(2.0, F64(@width) / F64(card_width))}
+  >
+    <div class="paper">
+      <svg id="tree" viewBox="{-margin} {-margin} {@width} {@height}" width={@width}>
+        for card in contest.cards if card.parent is some(parent) {
+          <Branch
+            from={@spots[parent]}
+            to={@spots[card.number]}
+            points={card.points.passed_up}
+            most={@most_passed}
+          />
+        }
+        for card in contest.cards {
+          <Node id={contest.id} card={card} spot={@spots[card.number]}/>
+        }
+      </svg>
+    </div>
+  </Zoomable>
+  <p class="muted">
+    if contest.cards.size == 1 {
+      "So far there's only the starting recipe. Each remix will add a branch."
+    } else {
+      "Each card shows the points that its recipe kept, and each branch shows those that were passed up it. Your recipes are outlined."
+    }
+  </p>
+  <div class="narrow-only"><Outline contest={contest}/></div>
+}
+
+// The more points a branch has carried, the thicker it is.
+view Branch(from: Spot, to: Spot, points: Int, most: Int) {
+  (x, y, end_y) = (from.x + card_width, from.y + card_height / 2, to.y + card_height / 2)
+
+  <g class="branch" class.carries={points > 0}>
+    <path
+      d="M{x} {y} C{x + 26} {y} {x + 6} {end_y} {x + 36} {end_y} H{to.x}"
+      stroke-width={2 + 5 * points / max(most, 1)}
+    />
+    if points > 0 { <text x={to.x - 4} y={end_y - 8}>"{points}"</text> }
+  </g>
+}
+
+view Node(id: Str, card: Card, spot: Spot) {
+  <g class="node" class.mine={card.is_mine} transform="translate({spot.x} {spot.y})">
+    <rect class="face" width={card_width} height={card_height} rx="10"/>
+    <g transform="translate(8 10) scale(.8)"><TileShapes promise={card.promise}/></g>
+    <foreignObject width={card_width} height={card_height}>
+      <a
+        href="/challenges/{id}/recipes/{card.number}"
+        draggable="false"
+        data-tip="{card.change}. {card.promise.effect}"
+      >
+        <strong>{card.promise.name}</strong>
+        <span class="change">{card.change}</span>
+        <span class="foot">
+          <span>{card.author}</span><b>"{card.points.kept.with_commas()} kept"</b>
+        </span>
+      </a>
+    </foreignObject>
+  </g>
+}
+
+// The same tree as a list, which is easier to read on a phone.
+view Outline(contest: Board) {
+  live outline = trees.from_records(
+    contest.cards,
+    card => trees.Item {
+      id: "{card.number}",
+      label: card.promise.name,
+      detail: "{card.points.kept.with_commas()} kept",
+      starts_open: true,
+    },
+    card => card.parent.map(parent => "{parent}"),
+  )
+  live tree = tree_view.tree(
+    @outline,
+    selects_branches: true,
+    on.select: router.push("/challenges/{contest.id}/recipes/{value}"),
+  )
+
+  <tree_view.Rows tree={@tree} label="The family tree as a list"/>
+}
