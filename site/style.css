@@ -31,3 +31,7 @@ fieldset[name=code] { display: contents }
 .with-tile small { display: block }
 .prose { max-width: 70ch; white-space: pre-line }
 hgroup > .lead { margin-top: .5rem; color: var(--foreground) }
+.halves { display: grid; grid-template-columns: repeat(auto-fit, minmax(min(24rem, 100%), 1fr)); gap: 1.25rem; align-items: start }
+
+/* A recipe prints as a sheet to take to the glaze room. */
+@media print { .screen-only { display: none } }

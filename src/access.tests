@@ -17,6 +17,7 @@ test "each route keeps users apart" with scenarios {
     :shared("/_calls/reset/*"),
     :shared("/_calls/lobby/list"),
     :shared("/_calls/board/get"),
+    :shared("/_calls/recipes/get"),
     :shared("/_calls/entries/enter"),
     :shared("/_calls/reports/file"),
   ])

@@ -1,6 +1,6 @@
 // A challenge as a whole: its recipes, their points, and the standings.
 import server/backend { Now, User }
-import ../share/contest { Terms }
+import ../share/contest { Award, Terms }
 import ../share/family { Family }
 import ../share/glaze { Formula, Promise }
 import ../share/points { Points }
@@ -37,7 +37,7 @@ pub data Standing {
 pub data Board {
   id: Text,
   terms: Terms,
-  award: Int,
+  award: Award,
   is_open: Bool,
   host: Text,
   firing: Text,

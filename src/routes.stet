@@ -8,6 +8,7 @@ import ./challenges
 import ./entries
 import ./lobby
 import ./people
+import ./recipes
 import ./reports
 import ./reset
 import ./state { database }
@@ -27,6 +28,7 @@ pub fn add(edit router: backend.Router) {
   entries.add_routes(edit router)
   lobby.add_routes(edit router)
   people.add_routes(edit router)
+  recipes.add_routes(edit router)
   reports.add_routes(edit router)
   reset.add_routes(edit router)
   backend.add_sign_out(edit router, database)

@@ -8,6 +8,7 @@ import ./layout { Layout }
 import ./account_screen
 import ./lobby_screen
 import ./people_screen
+import ./recipe_screen
 import ./reset_screens
 import ./sign_in { SignInForm }
 

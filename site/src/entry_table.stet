@@ -2,6 +2,7 @@
 import fields
 import extra/data_table { DataTable, column }
 import ../../src/board { Board, Card }
+import ./recipe_links { recipe_address }
 import ./tile { Tile }
 
 data EntryRow {
@@ -49,7 +50,7 @@ pub view EntryTable(contest: Board) {
         <div class="with-tile">
           <Tile promise={card.promise} width={28}/>
           <div>
-            <a class="row-link" href="/challenges/{contest.id}/recipes/{row.number}">
+            <a class="row-link" href={recipe_address(contest.id, row.number)}>
               "#{row.number} {row.name}"
             </a>
             <small class="muted">{row.effect}</small>

@@ -5,6 +5,7 @@ import extra/viewers/trees
 import extra/zoomable { Zoomable }
 import ../../share/family { Family }
 import ../../src/board { Board, Card }
+import ./recipe_links { recipe_address }
 import ./tile { TileShapes }
 import ./tree_layout { Spot, card_height, card_width }
 
@@ -67,7 +68,7 @@ view Node(id: Str, card: Card, spot: Spot) {
     <g transform="translate(8 10) scale(.8)"><TileShapes promise={card.promise}/></g>
     <foreignObject width={card_width} height={card_height}>
       <a
-        href="/challenges/{id}/recipes/{card.number}"
+        href={recipe_address(id, card.number)}
         draggable="false"
         data-tip="{card.change}. {card.promise.effect}"
       >

@@ -1,0 +1,49 @@
+// One recipe in full.
+import server/backend { Now, User }
+import ../share/family { Family }
+import ../share/glaze { Formula }
+import ../share/points
+import ./access
+import ./board { Board, Card }
+import ./entries
+import ./state { State }
+
+// What a recipe in the line keeps of one success by the last.
+pub data Share { card: Card, points: Int }
+
+// `line` runs from the starting recipe down to this one. A refusal says why the user can't do
+// something, and is none if they can.
+pub data Recipe {
+  challenge_id: Text,
+  challenge_title: Text,
+  card: Card,
+  formula: Formula,
+  parent_formula: Formula?,
+  line: List<Share>,
+  remixes: List<Card>,
+  remix_refusal: Text?,
+}
+
+export query get(user: User, db: State, now: Now, id: Text, number: Size) -> Recipe {
+  formula = entries.formula_of(db, user, id, number)
+  contest = board.load(db, user, id, now)
+  card = contest.cards[number]
+  Recipe {
+    challenge_id: id,
+    challenge_title: contest.terms.title,
+    card,
+    formula,
+    parent_formula: card.parent.map(parent => entries.formula_of(db, user, id, parent)),
+    line: shares_of_a_success(contest, number),
+    remixes: contest.cards.filter(it => it.parent == number),
+    remix_refusal: access.remix_refusal(db, user, id, number, now),
+  }
+}
+
+fn shares_of_a_success(contest: Board, number: Size) -> List<Share> {
+  tree = Family(contest.cards.filter_map(card => card.parent))
+  shares = points.tally(tree, [number], contest.award)
+  tree.line_of(number)
+    .reversed()
+    .map(at => Share { card: contest.cards[at], points: shares[at].kept })
+}
