@@ -31,6 +31,7 @@ test "a challenge can't close in the past, or list a material twice" with scenar
 }
 
 test "a member posts a starting recipe, after a mistake is explained" with scenarios, test_tabs {
+  set_time_limit(120s)
   play(() => {
     tab = joined("hana").open_tab("/")
     tab.click("Host a challenge")

@@ -43,7 +43,7 @@ pub view Standings(contest: Board) {
   ]
   live rows = contest.standings.map(standing => StandingRow(standing))
   live table =
-    data_table.table(@rows, row => row.id, @columns, default_sort: "place", is_paged: false)
+    data_table.table(@rows, row => row.id, @columns, default_sort: "place")
 
   <data_table.Table table={@table} label="Members' places" empty="Nobody has entered yet.">
     view cell(row, field) {
