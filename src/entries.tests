@@ -1,11 +1,14 @@
 import calls { ExportCall }
 import tasks
+import test_tabs { BrowserTab, css }
 import server/scenarios { TestClient, kill, start, wait }
 import ../share/glaze { promise_of }
 import ../share/tweak { adding }
 import ./account { joined }
+import ./board { table_rows }
 import ./challenges { hosted_by }
 import ./main { play }
+import ./recipes
 
 // The entry adds a material, and is named after it.
 pub fn entering(id: Str, parent: Size, name: Str) -> ExportCall<Size> {
@@ -78,5 +81,80 @@ test "an entry is saved once, even if it's sent again after a restart" with scen
     start([])
     expect same_call.send(entering(id, 0, "Tin")) == 3
     expect cy.send(entering(id, 3, "Talc")) == 4
+  })
+}
+
+// ## Through the page
+
+fn begin_remix(member: TestClient, id: Str, kind: Str) -> BrowserTab {
+  tab = member.open_tab("/challenges/{id}/recipes/1")
+  tab.click("Remix this")
+  tab.type("Recipe name", "Moss")
+  tab.type("Promised effect", "A soft green")
+  tab.type("What changes?", kind)
+  tab
+}
+
+test "a member previews a swap, and enters it" with scenarios, test_tabs {
+  set_time_limit(120s)
+  play(() => {
+    Contest { id, cy, .. } = small_contest()
+    tab = begin_remix(cy, id, "Swap a material")
+    tab.type("Which material", "Whiting (20)")
+    tab.type("Replacement", "Iron")
+    expect tab.has_text(css("#preview"), "Iron is already in this recipe.")
+    tab.type("Replacement", "Eggshell")
+    expect table_rows(tab) == [
+      "Feldspar | 40",
+      "Silica | 30",
+      "Eggshell new | 20",
+      "Kaolin | 10",
+      "Iron | 2",
+      "Whiting left out | 0",
+    ]
+
+    tab.click("Enter this remix")
+    expect tab.is_visible("Entry #3 · Whiting → Eggshell · by cy")
+    expect tab.texts(css(".breadcrumbs a")) == ["Spring Celadon", "Leach", "Iron"]
+  })
+}
+
+test "only the kind of change that was chosen last is entered" with scenarios, test_tabs {
+  set_time_limit(120s)
+  play(() => {
+    Contest { id, cy, .. } = small_contest()
+    tab = begin_remix(cy, id, "Add a material")
+    for (kind, field, typed, shown) in [
+      ("Change an amount", "New amount, in parts", "35", "Feldspar was 40"),
+      ("Leave out a material", "Which material", "Iron (2)", "Iron left out"),
+      ("Fire in another atmosphere", "Atmosphere", "soda", "Cone 10 soda Was: Cone 10 reduction"),
+      ("Apply it differently", "New application", "Sprayed", "Sprayed Was: One dip"),
+      ("Change the firing schedule", "New schedule", "Slow", "Slow Was: Natural cooling"),
+      ("Fire to another cone", "Cone", "9", "Cone 9 reduction Was: Cone 10 reduction"),
+    ] {
+      tab.type("What changes?", kind)
+      tab.type(field, typed)
+      expect tab.texts(css("#preview td, #preview th, #preview dd")).has(shown)
+    }
+
+    tab.click("Enter this remix")
+    recipe = cy.send(Server.recipes.get(id, 3))
+    expect recipe.card.change == "Cone 10 → 9"
+    expect recipe.parent_formula == Formula { ..recipe.formula, cone: 10 }
+  })
+}
+
+test "a remix is entered once, even if the reply is lost" with scenarios, test_tabs {
+  set_time_limit(120s)
+  play(() => {
+    Contest { id, cy, .. } = small_contest()
+    tab = begin_remix(cy, id, "Add a material")
+    tab.type("New material", "Ochre")
+    tab.type("Amount, in parts", "1.5")
+    tab.set_network(:lost_reply(1))
+    tab.click("Enter this remix")
+    wait(45s)
+    expect tab.is_visible("Entry #3 · Add 1.5 Ochre · by cy")
+    expect cy.send(Server.board.get(id)).cards.size == 4
   })
 }

@@ -9,6 +9,7 @@ import ./account_screen
 import ./lobby_screen
 import ./people_screen
 import ./recipe_screen
+import ./remix_screen
 import ./reset_screens
 import ./sign_in { SignInForm }
 

@@ -6,6 +6,7 @@ import ../../src/board { Board }
 import ./entry_table { EntryTable }
 import ./family_tree { FamilyTree }
 import ./layout { Shell }
+import ./recipe_links { recipe_address }
 import ./standings { Standings }
 
 table Tab   | label: Str {
@@ -25,6 +26,7 @@ view ChallengeScreen(id: Text, edit show: Tab = :tree) at "/challenges/{id}" in 
         <p>"{@contest.firing} · hosted by {@contest.host}"</p>
         if not @contest.terms.brief.is_blank() { <p class="prose lead">{@contest.terms.brief}</p> }
       </hgroup>
+      <a class="button primary" href={recipe_address(id, 0)}>"See the starting recipe"</a>
     </header>
     <Figures contest={@contest}/>
     <tabs.Tabs

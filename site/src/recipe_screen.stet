@@ -18,6 +18,11 @@ view RecipeScreen(id: Text, number: Size) at "/challenges/{id}/recipes/{number}"
     <Breadcrumbs recipe={@recipe}/>
     <header>
       <Heading card={@recipe.card}/>
+      if @recipe.remix_refusal is none {
+        <a class="button primary screen-only" href="/challenges/{id}/recipes/{number}/remix">
+          <Icon name={icons.git_branch}/>"Remix this"
+        </a>
+      }
     </header>
     <Figures card={@recipe.card}/>
     <div class="halves">

@@ -42,8 +42,7 @@ pub view Standings(contest: Board) {
     column("kept", "= Kept"),
   ]
   live rows = contest.standings.map(standing => StandingRow(standing))
-  live table =
-    data_table.table(@rows, row => row.id, @columns, default_sort: "place")
+  live table = data_table.table(@rows, row => row.id, @columns, default_sort: "place")
 
   <data_table.Table table={@table} label="Members' places" empty="Nobody has entered yet.">
     view cell(row, field) {
