@@ -53,6 +53,7 @@ pub fn counted_reports(db: State, _: User, id: Str) -> List<(ReportKey, Report)>
 }
 
 pub fn report_refusal(db: State, user: User, id: Str, number: Size, now: Moment) -> Literal? {
+  if number == 0 { return "The starting recipe takes no reports." }
   (contest, tested) = (challenge(db, user, id), entry(db, user, id, number))
   if not contest.is_open(now) { return closed }
   if tested.author_id == user.id { return "This is your entry, so it's for others to test." }
@@ -60,9 +61,24 @@ pub fn report_refusal(db: State, user: User, id: Str, number: Size, now: Moment)
   none
 }
 
+pub fn reports_on(db: State, _: User, id: Str, number: Size) -> List<(ReportKey, Report)> {
+  db.reports.all().under((id, number)).to_list()
+}
+
+// This is about the user's own report on the entry.
+fn revise_refusal(db: State, user: User, id: Str, now: Moment) -> Literal? {
+  if not challenge(db, user, id).is_open(now) { return closed }
+  none
+}
+
+pub fn may_change_report(db: State, user: User, key: ReportKey, now: Moment) -> Bool {
+  (id, _, tester_id) = key
+  tester_id == user.id and revise_refusal(db, user, id, now) is none
+}
+
 // Returns the user's own report, if they may still change it.
 pub fn report_to_change(db: State, user: User, id: Str, number: Size, now: Moment) -> Report {
-  if not challenge(db, user, id).is_open(now) { fail calls.forbidden(closed) }
+  permit(revise_refusal(db, user, id, now))
   db.reports.get((id, number, user.id))
     else fail calls.not_found("You have no report on this entry.")
 }

@@ -56,8 +56,7 @@ pub fn load(db: State, user: User, id: Str, now: Moment) -> Board {
   for edit card in cards {
     card.points = totals[card.number]
     card.is_mine = card.author_id == user.id
-    card.may_test =
-      card.number > 0 and access.report_refusal(db, user, id, card.number, now) is none
+    card.may_test = access.report_refusal(db, user, id, card.number, now) is none
   }
 
   Board {

@@ -6,6 +6,7 @@ import ../share/points
 import ./access
 import ./board { Board, Card }
 import ./entries
+import ./reports { Firing }
 import ./state { State }
 
 // What a recipe in the line keeps of one success by the last.
@@ -21,7 +22,9 @@ pub data Recipe {
   parent_formula: Formula?,
   line: List<Share>,
   remixes: List<Card>,
+  firings: List<Firing>,
   remix_refusal: Text?,
+  report_refusal: Text?,
 }
 
 export query get(user: User, db: State, now: Now, id: Text, number: Size) -> Recipe {
@@ -36,7 +39,9 @@ export query get(user: User, db: State, now: Now, id: Text, number: Size) -> Rec
     parent_formula: card.parent.map(parent => entries.formula_of(db, user, id, parent)),
     line: shares_of_a_success(contest, number),
     remixes: contest.cards.filter(it => it.parent == number),
+    firings: reports.shown(db, user, access.reports_on(db, user, id, number), now),
     remix_refusal: access.remix_refusal(db, user, id, number, now),
+    report_refusal: access.report_refusal(db, user, id, number, now),
   }
 }
 

@@ -4,7 +4,32 @@ import server/backend { Tx, User }
 import ../share/contest { Findings }
 import ../share/glaze { Promise }
 import ./access
-import ./state { Report, State }
+import ./account
+import ./state { Report, ReportKey, State }
+
+// A report as it's shown. `number` is its entry's.
+pub data Firing {
+  number: Size,
+  tester_id: Text,
+  tester: Text,
+  findings: Findings,
+  filed_at: Moment,
+  may_change: Bool,
+}
+
+// Returns these as they're shown to `user`, with the newest first.
+pub fn shown(db: State, user: User, rows: [(ReportKey, Report)], now: Moment) -> List<Firing> {
+  firings = rows.map(((key, report)) => Firing {
+    number: key.1,
+    tester_id: key.2,
+    tester: account.name_of(db, key.2),
+    findings: report.findings,
+    filed_at: report.filed_at,
+    may_change: access.may_change_report(db, user, key, now),
+  })
+
+  firings.sorted_by(firing => firing.filed_at).reversed()
+}
 
 // `promise` is the one that the tester read, so that they can't vouch for one that they haven't.
 export mutation file(

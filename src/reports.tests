@@ -1,6 +1,7 @@
 import calls { ExportCall }
 import tasks
-import server/scenarios { wait }
+import test_tabs { css }
+import server/scenarios { becomes_true, wait }
 import ../share/contest { Outcome }
 import ../share/glaze { promise_of }
 import ./entries { Contest, answer, small_contest }
@@ -26,7 +27,7 @@ test "nobody tests their own entry, or the starting recipe" with scenarios {
     Contest { id, hana, ann, .. } = small_contest()
     expect answer(ann, reporting(id, 1, "Iron"))
       == "This is your entry, so it's for others to test."
-    expect ann.send(reporting(id, 0, "Leach")) fails e and e.kind is :not_found
+    expect answer(ann, reporting(id, 0, "Leach")) == "The starting recipe takes no reports."
     expect answer(ann, reporting(id, 2, "Rutile")) == "accepted"
     expect answer(hana, reporting(id, 1, "Iron")) == "accepted"
   })
@@ -63,5 +64,49 @@ test "no report is filed, changed or deleted after the deadline" with scenarios 
     expect answer(bo, reporting(id, 1, "Iron")) == "This challenge has closed."
     expect answer(cy, revising(id, 1)) == "This challenge has closed."
     expect answer(cy, deleting(id, 1)) == "This challenge has closed."
+  })
+}
+
+// ## Through the page
+
+test "a member files a report, changes it and deletes it" with scenarios, test_tabs {
+  set_time_limit(120s)
+  play(() => {
+    Contest { id, cy, .. } = small_contest()
+    tab = cy.open_tab("/challenges/{id}/recipes/2")
+    tab.type("Clay body", "Speckled buff")
+    tab.type("Notes", "Lovely streaks.")
+    tab.click("File my report")
+    expect tab.count(css(".field-error")) == 1 and tab.count(css(".firing")) == 0
+
+    tab.click("Got the effect")
+    tab.click("File my report")
+    expect tab.is_visible("Lovely streaks.") and not tab.is_visible("File my report")
+    expect tab.texts(css(".stats dd")) == ["100", "1 success in 1 firing", "0", "50", "50"]
+
+    tab.click("Change report")
+    tab.click("Didn't get it")
+    tab.click("Save")
+    expect tab.texts(css(".stats dd")) == ["0", "0 successes in 1 firing", "0", "0", "0"]
+
+    tab.click("Delete report")
+    tab.click("Delete")
+    expect tab.is_visible("Nobody has reported a firing.") and tab.value("Notes") == ""
+  })
+}
+
+test "an author sees reports arrive, and can't file or change any" with scenarios, test_tabs {
+  set_time_limit(120s)
+  play(() => {
+    Contest { id, ann, bo, cy, .. } = small_contest()
+    tab = ann.open_tab("/challenges/{id}/recipes/1")
+    cy.send(reporting(id, 1, "Iron"))
+    cy.send(reporting(id, 2, "Rutile"))
+    wait(1s)
+    bo.send(reporting(id, 1, "Iron", :miss))
+    expect becomes_true(5s, () => tab.texts(css(".firing strong")) == ["bo", "cy"])
+    expect tab.texts(css(".firing .badge")) == ["Didn't get it", "Got the effect"]
+    expect tab.is_visible("This is your entry, so it's for others to test.")
+    expect not tab.is_visible("File my report") and tab.count(css(".firing button")) == 0
   })
 }

@@ -5,6 +5,8 @@ import ../../src/recipes { Recipe }
 import ./formula_table { FormulaTable, Grams }
 import ./layout { Shell }
 import ./recipe_links { RecipeLink, recipe_address }
+import ./report_forms { NewReport }
+import ./report_list { ReportList }
 import ./tile { Tile }
 
 // Someone who is mixing several tests wants the same size of batch for each.
@@ -25,10 +27,9 @@ view RecipeScreen(id: Text, number: Size) at "/challenges/{id}/recipes/{number}"
       }
     </header>
     <Figures card={@recipe.card}/>
-    <div class="halves">
-      <div class="stack">
-        <Mixing recipe={@recipe}/>
-      </div>
+    <div class="halves recipe">
+      <Mixing recipe={@recipe}/>
+      if number > 0 { <Testing recipe={@recipe}/> }
       <div class="stack screen-only">
         if number > 0 { <Shares recipe={@recipe}/> }
         <Remixes recipe={@recipe}/>
@@ -95,6 +96,17 @@ view Mixing(recipe: Recipe) {
     <small class="muted">
       "A success says nothing about whether a glaze is safe for food. Wear a dust mask, and fire tests on a waster."
     </small>
+  </div>
+}
+
+view Testing(recipe: Recipe) {
+  <div class="testing stack screen-only">
+    if recipe.report_refusal is some(reason) {
+      <p class="alert">{reason}</p>
+    } else {
+      <NewReport recipe={recipe}/>
+    }
+    <ReportList id={recipe.challenge_id} firings={recipe.firings}/>
   </div>
 }
 

@@ -1,0 +1,3 @@
+.firing { display: grid; grid-template-columns: auto minmax(0, 1fr); gap: .75rem; padding-top: 1rem; border-top: 1px solid var(--border) }
+.firing > .stack { --gap: .5rem }
+.firing small { display: block }

@@ -1,0 +1,71 @@
+// The reports on one entry.
+import avatar { Avatar }
+import calls
+import widgets/dialog
+import widgets/relative_time { RelativeTime }
+import ../../src/reports { Firing }
+import ./report_forms { ReportEditor }
+
+pub view ReportList(id: Text, firings: List<Firing>) {
+  <div id="firings" class="card stack">
+    <h2>"Out of the kiln"</h2>
+    if firings.is_empty() { <p class="muted">"Nobody has reported a firing."</p> }
+    for firing in firings key firing.tester_id { <ReportRow id={id} firing={firing}/> }
+  </div>
+}
+
+view ReportRow(id: Text, firing: Firing) {
+  <article class="firing">
+    <Avatar name={firing.tester}/>
+    <div class="stack">
+      <div class="row">
+        <div>
+          <strong>{firing.tester}</strong>
+          <small class="muted">
+            if not firing.findings.clay.is_blank() { "{firing.findings.clay} · " }
+            <RelativeTime at={firing.filed_at} is_past={true}/>
+          </small>
+        </div>
+        <OutcomeBadge firing={firing}/>
+      </div>
+      if not firing.findings.notes.is_blank() { <p class="prose">{firing.findings.notes}</p> }
+      if firing.may_change { <OwnButtons id={id} firing={firing}/> }
+    </div>
+  </article>
+}
+
+pub view OutcomeBadge(firing: Firing) {
+  outcome = firing.findings.outcome
+
+  <span class="badge end" class.success={outcome is :success}>{outcome.label}</span>
+}
+
+view OwnButtons(id: Text, firing: Firing) {
+  live decision = calls.deciding_on(firing.findings)
+  var is_editing = false
+
+  fn delete() {
+    detail = "Any points that it gave will be taken back."
+    if await dialog.confirm(
+      "Delete your report?",
+      detail: detail,
+      accept: "Delete",
+      is_destructive: true,
+    ) {
+      await Server.reports.delete(id, firing.number, @decision.seen)
+    }
+  }
+
+  <div class="row">
+    <button class="small" on.click={@is_editing = true}>"Change report"</button>
+    <button class="small ghost" on.click={await delete()}>"Delete report"</button>
+  </div>
+  if @is_editing {
+    <ReportEditor
+      id={id}
+      number={firing.number}
+      findings={firing.findings}
+      on.close={@is_editing = false}
+    />
+  }
+}
