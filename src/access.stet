@@ -2,9 +2,11 @@
 // test the user themselves.
 import calls
 import server/backend { User }
+import ./roles { Role }
 import ./state { Challenge, Entry, Report, ReportKey, State }
 
 const closed = "This challenge has closed."
+const withdrawn = "This entry has been withdrawn."
 
 // Each function whose name ends in `refusal` returns why a user may not do something, or none if
 // they may. A mutation passes that to this. A query sends it to the page, which so offers only what
@@ -26,6 +28,12 @@ pub fn challenge(db: State, _: User, id: Str) -> Challenge {
     else fail calls.not_found("There's no such challenge. It may have been deleted.")
 }
 
+// Nobody judges a challenge that they're competing in.
+pub fn is_judge(db: State, user: User, id: Str) -> Bool {
+  if db.challenges.get(id)?.host_id == user.id { return true }
+  user.role >= Role.staff.rank() and db.entries.count_by(it => it.author, (user.id, id)) == 0
+}
+
 // ## Entries
 
 // These are in order, from number 1.
@@ -37,12 +45,35 @@ pub fn entry(db: State, _: User, id: Str, number: Size) -> Entry {
 
 pub fn remix_refusal(db: State, user: User, id: Str, parent: Size, now: Moment) -> Literal? {
   contest = challenge(db, user, id)
-  if parent > 0 { _ = entry(db, user, id, parent) }
+  if parent > 0 and entry(db, user, id, parent).withdrawal is not none { return withdrawn }
   if not contest.is_open(now) { return closed }
   if contest.host_id == user.id {
     return "You're hosting this challenge, so you can't enter it."
   }
 
+  none
+}
+
+pub fn reword_refusal(db: State, user: User, id: Str, number: Size, now: Moment) -> Literal? {
+  saved = entry(db, user, id, number)
+  if saved.author_id != user.id { return "Only its author can reword an entry." }
+  if not challenge(db, user, id).is_open(now) { return closed }
+  if saved.withdrawal is not none { return withdrawn }
+  if db.reports.count_under((id, number)) > 0 {
+    return "Someone has reported on this entry, so its promise has to stand."
+  }
+
+  none
+}
+
+// This is allowed after the deadline too, as a warning about a recipe that turns out to be unsafe.
+pub fn withdraw_refusal(db: State, user: User, id: Str, number: Size) -> Literal? {
+  saved = entry(db, user, id, number)
+  if saved.author_id != user.id and not is_judge(db, user, id) {
+    return "Only its author or a judge can withdraw an entry."
+  }
+
+  if saved.withdrawal is not none { return withdrawn }
   none
 }
 
@@ -56,6 +87,7 @@ pub fn report_refusal(db: State, user: User, id: Str, number: Size, now: Moment)
   if number == 0 { return "The starting recipe takes no reports." }
   (contest, tested) = (challenge(db, user, id), entry(db, user, id, number))
   if not contest.is_open(now) { return closed }
+  if tested.withdrawal is not none { return withdrawn }
   if tested.author_id == user.id { return "This is your entry, so it's for others to test." }
   if db.reports.has((id, number, user.id)) { return "You've already reported on this entry." }
   none

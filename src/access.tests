@@ -3,7 +3,7 @@ import server/scenarios { TestClient, anonymous }
 import server/two_worlds
 import ./account { joined, signed_in }
 import ./challenges { hosted_by }
-import ./entries { entering }
+import ./entries { entering, rewording, withdrawing }
 import ./main { play }
 import ./people { invited }
 import ./reports { reporting }
@@ -68,5 +68,9 @@ fn take_part(member: TestClient, partner: TestClient) {
   id = hosted_by(member)
   _ = partner.send(entering(id, 0, "Iron"))
   member.send(reporting(id, 1, "Iron"))
-  _ = member.send(entering(hosted_by(partner), 0, "Tin"))
+
+  other_id = hosted_by(partner)
+  for name in ["Tin", "Talc"] { _ = member.send(entering(other_id, 0, name)) }
+  _ = member.send(rewording(other_id, 1, "Tin"))
+  member.send(withdrawing(other_id, 2, "Talc"))
 }

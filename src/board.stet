@@ -17,6 +17,7 @@ pub data Card {
   change: Text,
   author_id: Text,
   author: Text,
+  withdrawal: Text? = none,
   is_mine: Bool = false,
   may_test: Bool = false,
   successes: Int = 0,
@@ -91,6 +92,9 @@ fn cards_of(db: State, challenge: Challenge, entries: [Entry]) -> List<Card> {
       change: entry.tweak.summary(formulas[entry.parent]),
       author_id: entry.author_id,
       author: account.name_of(db, entry.author_id),
+      withdrawal: entry.withdrawal.map(
+        it => "Withdrawn by {account.name_of(db, it.by_id)}: {it.reason}"
+      ),
     })
 
     formulas.push(entry.formula_from(formulas[entry.parent]))

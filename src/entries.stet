@@ -1,10 +1,10 @@
-// Entering a variation.
-import calls
+// Entering a variation, rewording it and withdrawing it.
+import calls { Edit, Seen }
 import server/backend { Tx, User }
-import ../share/glaze { Formula, Promise }
+import ../share/glaze { Formula, Promise, Sentence }
 import ../share/tweak { Tweak }
 import ./access
-import ./state { Entry, State }
+import ./state { Entry, Ruling, State }
 
 pub data NewEntry { tweak: Tweak, promise: Promise }
 
@@ -34,6 +34,36 @@ export mutation enter(
   })
 
   number
+}
+
+export mutation reword(
+  user: User,
+  edit db: State,
+  edit tx: Tx,
+  id: Text,
+  number: Size,
+  promise: Edit<Promise>,
+) -> Promise {
+  access.permit(access.reword_refusal(db, user, id, number, tx.now))
+  var entry = access.entry(db, user, id, number)
+  entry.promise = promise.over(entry.promise)
+  db.entries.put((id, number), entry)
+  entry.promise
+}
+
+export mutation withdraw(
+  user: User,
+  edit db: State,
+  id: Text,
+  number: Size,
+  promise: Seen<Promise>,
+  reason: Sentence,
+) {
+  access.permit(access.withdraw_refusal(db, user, id, number))
+  var entry = access.entry(db, user, id, number)
+  promise.check_unchanged(entry.promise)
+  entry.withdrawal = Ruling { by_id: user.id, reason }
+  db.entries.put((id, number), entry)
 }
 
 // Makes each change on the way down from the starting recipe.

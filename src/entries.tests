@@ -9,6 +9,7 @@ import ./board { table_rows }
 import ./challenges { hosted_by }
 import ./main { play }
 import ./recipes
+import ./reports { reporting }
 
 // The entry adds a material, and is named after it.
 pub fn entering(id: Str, parent: Size, name: Str) -> ExportCall<Size> {
@@ -84,6 +85,45 @@ test "an entry is saved once, even if it's sent again after a restart" with scen
   })
 }
 
+pub fn rewording(id: Str, number: Size, name: Str) -> ExportCall<Promise> {
+  Server.entries.reword(id, number, Edit.of(promise_of(name), promise_of("Jade")))
+}
+
+pub fn withdrawing(id: Str, number: Size, name: Str) -> ExportCall<()> {
+  Server.entries.withdraw(id, number, Seen.of(promise_of(name)), "It shivers.")
+}
+
+test "a report is always on the promise that its tester read" with scenarios {
+  play(() => {
+    Contest { id, hana, ann, bo, cy } = small_contest()
+    expect answer(hana, rewording(id, 1, "Iron")) == "Only its author can reword an entry."
+    expect answer(ann, rewording(id, 1, "Iron")) == "accepted"
+    expect cy.send(reporting(id, 1, "Iron")) fails e and e.code == "changed_elsewhere"
+    cy.send(reporting(id, 1, "Jade"))
+    expect answer(ann, rewording(id, 1, "Jade")).ends_with("its promise has to stand.")
+    wait(168h)
+    expect answer(bo, rewording(id, 2, "Rutile")) == "This challenge has closed."
+  })
+}
+
+test "a withdrawn entry takes nothing new, but points still pass through it" with scenarios {
+  play(() => {
+    Contest { id, hana, ann, bo, cy } = small_contest()
+    expect answer(bo, withdrawing(id, 1, "Iron")).starts_with("Only its author or a judge")
+    hana.send(withdrawing(id, 1, "Iron"))
+    answers = [
+      answer(cy, entering(id, 1, "Tin")),
+      answer(cy, reporting(id, 1, "Iron")),
+      answer(ann, rewording(id, 1, "Iron")),
+      answer(ann, withdrawing(id, 1, "Iron")),
+    ]
+    expect answers.all(it => it == "This entry has been withdrawn.")
+
+    cy.send(reporting(id, 2, "Rutile"))
+    expect cy.send(Server.board.get(id)).cards.map(card => card.points.kept) == [25, 25, 50]
+  })
+}
+
 // ## Through the page
 
 fn begin_remix(member: TestClient, id: Str, kind: Str) -> BrowserTab {
@@ -156,5 +196,26 @@ test "a remix is entered once, even if the reply is lost" with scenarios, test_t
     wait(45s)
     expect tab.is_visible("Entry #3 · Add 1.5 Ochre · by cy")
     expect cy.send(Server.board.get(id)).cards.size == 4
+  })
+}
+
+test "an author rewords an entry, and then withdraws it" with scenarios, test_tabs {
+  set_time_limit(120s)
+  play(() => {
+    Contest { id, ann, bo, .. } = small_contest()
+    rivals = bo.open_tab("/challenges/{id}/recipes/1")
+    expect not rivals.is_visible("Reword") and not rivals.is_visible("Withdraw")
+
+    tab = ann.open_tab("/challenges/{id}/recipes/1")
+    tab.click("Reword")
+    tab.type("Promised effect", "Jade green")
+    tab.click("Save")
+    expect tab.is_visible("“Jade green”")
+
+    tab.click("Withdraw")
+    tab.type("Reason, which everyone will see", "I mistyped it.")
+    tab.click("Withdraw it")
+    expect tab.is_visible("Withdrawn by ann: I mistyped it.") and tab.count(css("dialog")) == 0
+    expect not tab.is_visible("Remix this")
   })
 }

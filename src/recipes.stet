@@ -25,6 +25,8 @@ pub data Recipe {
   firings: List<Firing>,
   remix_refusal: Text?,
   report_refusal: Text?,
+  may_reword: Bool,
+  may_withdraw: Bool,
 }
 
 export query get(user: User, db: State, now: Now, id: Text, number: Size) -> Recipe {
@@ -42,6 +44,8 @@ export query get(user: User, db: State, now: Now, id: Text, number: Size) -> Rec
     firings: reports.shown(db, user, access.reports_on(db, user, id, number), now),
     remix_refusal: access.remix_refusal(db, user, id, number, now),
     report_refusal: access.report_refusal(db, user, id, number, now),
+    may_reword: number > 0 and access.reword_refusal(db, user, id, number, now) is none,
+    may_withdraw: number > 0 and access.withdraw_refusal(db, user, id, number) is none,
   }
 }
 

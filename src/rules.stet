@@ -30,6 +30,12 @@ fn was_open(before: State, id: Str, tx: Tx) -> Bool {
   before.challenges.get(id) is some(challenge) and tx.now < challenge.terms.closes_at
 }
 
+fn is_judge(before: State, id: Str, tx: Tx) -> Bool {
+  has_entered = before.entries.count_by(it => it.author, (tx.user_id, id)) > 0
+  before.challenges.get(id)?.host_id == tx.user_id
+    or (tx.role >= Role.staff.rank() and not has_entered)
+}
+
 // ## Entries
 
 pub fn own_entries(before: State, after: State, tx: Tx) -> Bool {
@@ -61,6 +67,36 @@ pub fn entries_are_on_time(before: State, after: State, tx: Tx) -> Bool {
   after.entries.all_changes(before.entries, ((id, _), old_row, new_row) => {
     old_row?.promise == new_row?.promise or was_open(before, id, tx)
   })
+}
+
+pub fn promises_stand(before: State, after: State, tx: Tx) -> Bool {
+  after.entries.all_changes(before.entries, (key, old_row, new_row) => {
+    was = old_row else return true
+    new_row?.promise == was.promise
+      or (was.author_id == tx.user_id and before.reports.count_under(key) == 0)
+  })
+}
+
+pub fn withdrawals_are_fair(before: State, after: State, tx: Tx) -> Bool {
+  after.entries.all_changes(before.entries, ((id, _), old_row, new_row) => {
+    (some(was), some(now)) = (old_row, new_row) else return true
+    if now.withdrawal == was.withdrawal { return true }
+    may_withdraw = was.author_id == tx.user_id or is_judge(before, id, tx)
+    may_withdraw and was.withdrawal is none and now.withdrawal?.by_id == tx.user_id
+  })
+}
+
+pub fn withdrawn_entries_rest(before: State, after: State) -> Bool {
+  no_remixes = after.entries.all_changes(before.entries, ((id, _), old_row, new_row) => {
+    (none, some(entry)) = (old_row, new_row) else return true
+    entry.parent == 0 or before.entries.get((id, entry.parent))?.withdrawal is none
+  })
+
+  no_reports = after.reports.all_changes(before.reports, ((id, number, _), old_row, _) => {
+    old_row is not none or before.entries.get((id, number))?.withdrawal is none
+  })
+
+  no_remixes and no_reports
 }
 
 // ## Reports

@@ -2,7 +2,7 @@
 // one were weakened or removed.
 import ../share/contest { Findings, Outcome, Terms }
 import ../share/glaze { celadon, promise_of }
-import ./state { Challenge, Entry, Report }
+import ./state { Challenge, Entry, Report, Ruling }
 
 const staff = Role.staff.rank()
 const deadline = Moment.from_seconds(1_000)
@@ -42,9 +42,9 @@ fn verdict(
   user_id: Str,
   role: Int = 0,
   now: Moment = Moment.epoch(),
+  before: State = sample_state(),
   make_edit: fn(edit State),
 ) -> Text {
-  before = sample_state()
   var after = copy before, tx = saved_state.fake_tx(user_id, now, role)
   make_edit(edit after)
   saved_state.run_rules(before, after, edit tx)
@@ -94,6 +94,41 @@ test "an entry's parent, author and change are permanent" {
     each(entry_by("bo", 0), entry_by("cy", 1), Entry { ..entry_by("bo", 1), tweak: :cone(6) })
   expect putting_entry(each("bo", "hana"), 2, changed).contains("permanent")
   expect verdict("bo", db => db.entries.remove(("c", 2))).contains("permanent")
+}
+
+test "only its author rewords an entry, and not once it has a report" {
+  (anns, bos) = (entry_by("ann", 0), entry_by("bo", 1))
+  promise = promise_of("Moss")
+  expect putting_entry("bo", 2, Entry { ..bos, promise }) == "allowed"
+  expect putting_entry("hana", 2, Entry { ..bos, promise }).contains("only its author rewords")
+  expect putting_entry("ann", 1, Entry { ..anns, promise }).contains("not once it has a report")
+}
+
+fn ruling_by(by_id: Str) -> Ruling { Ruling { by_id, reason: "No good" } }
+
+fn withdrawn_by(by_id: Str) -> Entry { Entry { ..entry_by("bo", 1), withdrawal: ruling_by(by_id) } }
+
+test "only its author or a judge withdraws an entry, in their own name" {
+  for (id, role) in [("bo", 0), ("hana", 0), ("sam", staff)] {
+    expect verdict(id, role, db => db.entries.put(("c", 2), withdrawn_by(id))) == "allowed"
+  }
+
+  for (id, role) in [("cy", 0), ("ann", staff)] {
+    expect verdict(id, role, db => db.entries.put(("c", 2), withdrawn_by(id))).contains("withdraws")
+  }
+
+  expect putting_entry("hana", 2, withdrawn_by("bo")).contains("withdraws")
+}
+
+test "a withdrawn entry stays so, and takes no remixes or reports" {
+  var before = sample_state()
+  before.entries.put(("c", 2), withdrawn_by("hana"))
+  expect verdict("bo", before: before, db => db.entries.put(("c", 2), entry_by("bo", 1)))
+    .contains("final")
+  expect verdict("cy", before: before, db => db.entries.put(("c", 3), entry_by("cy", 2)))
+    .contains("takes no")
+  expect verdict("cy", before: before, db => db.reports.put(("c", 2, "cy"), report_of(:miss)))
+    .contains("takes no")
 }
 
 fn putting_report(

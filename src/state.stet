@@ -4,7 +4,7 @@ import server/members
 import server/saved_state
 import server/store
 import ../share/contest { Award, Findings, Terms }
-import ../share/glaze { Formula, Promise }
+import ../share/glaze { Formula, Promise, Sentence }
 import ../share/tweak { Tweak }
 import ./roles { Role }
 import ./rules
@@ -17,11 +17,21 @@ pub data Challenge { host_id: Text, terms: Terms, award: Award, promise: Promise
 
 pub fn Challenge.is_open(self, now: Moment) -> Bool { now < @terms.closes_at }
 
+// Who withdrew an entry or struck a report, and why.
+pub data Ruling { by_id: Text, reason: Sentence }
+
 // A challenge's id, and the entry's number in it, which starts at 1.
 pub type EntryKey = (Text, Int)
 
 // `parent` is another entry's number, or 0 for the starting recipe.
-pub data Entry { author_id: Text, parent: Size, tweak: Tweak, promise: Promise, entered_at: Moment }
+pub data Entry {
+  author_id: Text,
+  parent: Size,
+  tweak: Tweak,
+  promise: Promise,
+  entered_at: Moment,
+  withdrawal: Ruling? = none,
+}
 
 pub fn Entry.formula_from(self, parent: Formula) -> Formula {
   @tweak.applied_to(parent) catch _ { panic("the change fitted its parent when it was entered") }
@@ -116,5 +126,23 @@ pub State is saved_state.Stored {
       rules.own_reports(before, after, tx),
     )
     proved require kept_reports
+
+    kept_promises = tx.keeps_rule(
+      "only its author rewords an entry, and not once it has a report",
+      rules.promises_stand(before, after, tx),
+    )
+    proved require kept_promises
+
+    kept_withdrawals = tx.keeps_rule(
+      "only its author or a judge withdraws an entry, and that's final",
+      rules.withdrawals_are_fair(before, after, tx),
+    )
+    proved require kept_withdrawals
+
+    kept_withdrawn = tx.keeps_rule(
+      "a withdrawn entry takes no remixes or reports",
+      rules.withdrawn_entries_rest(before, after),
+    )
+    proved require kept_withdrawn
   }
 }

@@ -53,6 +53,7 @@ pub view EntryTable(contest: Board) {
             <a class="row-link" href={recipe_address(contest.id, row.number)}>
               "#{row.number} {row.name}"
             </a>
+            if card.withdrawal is not none { " " <span class="badge warning">"withdrawn"</span> }
             <small class="muted">{row.effect}</small>
           </div>
         </div>

@@ -8,6 +8,7 @@
 
 .face { fill: var(--card); stroke: var(--border) }
 .mine .face { stroke: var(--primary-text); stroke-width: 2 }
+.withdrawn .face { fill: var(--clay); stroke: var(--muted-foreground); stroke-dasharray: 4 4 }
 .node:hover .face, .node:focus-within .face { fill: var(--accent) }
 .node a { display: grid; align-content: center; height: 100%; padding: 0 10px 0 55px; color: var(--foreground); font-size: 12.5px; line-height: 1.45; text-decoration: none; outline-offset: -3px }
 .node strong { font: 700 16px/1.3 var(--font-heading) }

@@ -63,7 +63,12 @@ view Branch(from: Spot, to: Spot, points: Int, most: Int) {
 }
 
 view Node(id: Str, card: Card, spot: Spot) {
-  <g class="node" class.mine={card.is_mine} transform="translate({spot.x} {spot.y})">
+  <g
+    class="node"
+    class.mine={card.is_mine}
+    class.withdrawn={card.withdrawal is not none}
+    transform="translate({spot.x} {spot.y})"
+  >
     <rect class="face" width={card_width} height={card_height} rx="10"/>
     <g transform="translate(8 10) scale(.8)"><TileShapes promise={card.promise}/></g>
     <foreignObject width={card_width} height={card_height}>
@@ -73,7 +78,9 @@ view Node(id: Str, card: Card, spot: Spot) {
         data-tip="{card.change}. {card.promise.effect}"
       >
         <strong>{card.promise.name}</strong>
-        <span class="change">{card.change}</span>
+        <span>
+          if card.withdrawal is not none { "Withdrawn · " } {card.change}
+        </span>
         <span class="foot">
           <span>{card.author}</span><b>"{card.points.kept.with_commas()} kept"</b>
         </span>

@@ -2,6 +2,7 @@
 import icons { Icon }
 import ../../src/board { Card }
 import ../../src/recipes { Recipe }
+import ./entry_buttons { EntryButtons }
 import ./formula_table { FormulaTable, Grams }
 import ./layout { Shell }
 import ./recipe_links { RecipeLink, recipe_address }
@@ -20,12 +21,9 @@ view RecipeScreen(id: Text, number: Size) at "/challenges/{id}/recipes/{number}"
     <Breadcrumbs recipe={@recipe}/>
     <header>
       <Heading card={@recipe.card}/>
-      if @recipe.remix_refusal is none {
-        <a class="button primary screen-only" href="/challenges/{id}/recipes/{number}/remix">
-          <Icon name={icons.git_branch}/>"Remix this"
-        </a>
-      }
+      <EntryButtons recipe={@recipe}/>
     </header>
+    if @recipe.card.withdrawal is some(notice) { <p class="alert warning">{notice}</p> }
     <Figures card={@recipe.card}/>
     <div class="halves recipe">
       <Mixing recipe={@recipe}/>
