@@ -2,11 +2,13 @@
 // test the user themselves.
 import calls
 import server/backend { User }
+import ../share/contest { Findings }
 import ./roles { Role }
 import ./state { Challenge, Entry, Report, ReportKey, State }
 
 const closed = "This challenge has closed."
 const withdrawn = "This entry has been withdrawn."
+const only_judges = "Only the host, or staff who haven't entered this challenge, can do that."
 
 // Each function whose name ends in `refusal` returns why a user may not do something, or none if
 // they may. A mutation passes that to this. A query sends it to the page, which so offers only what
@@ -80,7 +82,22 @@ pub fn withdraw_refusal(db: State, user: User, id: Str, number: Size) -> Literal
 // ## Reports
 
 pub fn counted_reports(db: State, _: User, id: Str) -> List<(ReportKey, Report)> {
-  db.reports.all().under(id).to_list()
+  db.reports.all().under(id).to_list().filter(((_, report)) => report.strike is none)
+}
+
+// This includes the struck ones.
+pub fn reports_on(db: State, user: User, id: Str, number: Size) -> List<(ReportKey, Report)> {
+  db.reports.all()
+    .under((id, number))
+    .map(row => (row.key(), visible_part(db, user, row.key(), row.value())))
+}
+
+// A report may be struck for what it says, so then only its tester and the judges can read it.
+fn visible_part(db: State, user: User, key: ReportKey, take report: Report) -> Report {
+  (id, _, tester_id) = key
+  if report.strike is none or tester_id == user.id or is_judge(db, user, id) { return report }
+  findings = Findings { outcome: report.findings.outcome, clay: "", notes: "" }
+  Report { findings, filed_at: report.filed_at, strike: report.strike }
 }
 
 pub fn report_refusal(db: State, user: User, id: Str, number: Size, now: Moment) -> Literal? {
@@ -93,24 +110,42 @@ pub fn report_refusal(db: State, user: User, id: Str, number: Size, now: Moment)
   none
 }
 
-pub fn reports_on(db: State, _: User, id: Str, number: Size) -> List<(ReportKey, Report)> {
-  db.reports.all().under((id, number)).to_list()
+// Returns the user's own report, if they may still change it.
+pub fn report_to_change(db: State, user: User, id: Str, number: Size, now: Moment) -> Report {
+  report = db.reports.get((id, number, user.id))
+    else fail calls.not_found("You have no report on this entry.")
+  permit(change_refusal(challenge(db, user, id), report, now))
+  report
 }
 
-// This is about the user's own report on the entry.
-fn revise_refusal(db: State, user: User, id: Str, now: Moment) -> Literal? {
-  if not challenge(db, user, id).is_open(now) { return closed }
+pub fn may_change_report(
+  db: State,
+  user: User,
+  key: ReportKey,
+  report: Report,
+  now: Moment,
+) -> Bool {
+  (id, _, tester_id) = key
+  tester_id == user.id and change_refusal(challenge(db, user, id), report, now) is none
+}
+
+fn change_refusal(contest: Challenge, report: Report, now: Moment) -> Literal? {
+  if not contest.is_open(now) { return closed }
+  if report.strike is not none {
+    return "A judge has struck your report, so it can't be changed."
+  }
+
   none
 }
 
-pub fn may_change_report(db: State, user: User, key: ReportKey, now: Moment) -> Bool {
+pub fn judging_refusal(db: State, user: User, key: ReportKey) -> Literal? {
   (id, _, tester_id) = key
-  tester_id == user.id and revise_refusal(db, user, id, now) is none
+  if not is_judge(db, user, id) { return only_judges }
+  if tester_id == user.id { return "You can't judge your own report." }
+  none
 }
 
-// Returns the user's own report, if they may still change it.
-pub fn report_to_change(db: State, user: User, id: Str, number: Size, now: Moment) -> Report {
-  permit(revise_refusal(db, user, id, now))
-  db.reports.get((id, number, user.id))
-    else fail calls.not_found("You have no report on this entry.")
+pub fn report_to_judge(db: State, user: User, key: ReportKey) -> Report {
+  permit(judging_refusal(db, user, key))
+  db.reports.get(key) else fail calls.not_found("That report has been deleted.")
 }

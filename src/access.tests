@@ -1,9 +1,13 @@
+import calls { Seen }
 import server/access_test { Customer }
-import server/scenarios { TestClient, anonymous }
+import server/scenarios { Reply, TestClient, anonymous }
 import server/two_worlds
+import ../share/contest { Findings }
+import ../share/glaze { promise_of }
 import ./account { joined, signed_in }
 import ./challenges { hosted_by }
 import ./entries { entering, rewording, withdrawing }
+import ./judging { restoring, striking }
 import ./main { play }
 import ./people { invited }
 import ./reports { reporting }
@@ -40,6 +44,29 @@ test "only staff can tell what a member's email address is" with scenarios {
   })
 }
 
+test "other members can't tell what a struck report says" with scenarios {
+  set_time_limit(5m)
+  two_worlds.run(play, worlds => {
+    (hana, (ann, _), cy) = (joined("hana"), invited("ann"), joined("cy"))
+    id = hosted_by(hana)
+    _ = ann.send(entering(id, 0, "Iron"))
+    _ = worlds.secretly_either(
+      owner: cy,
+      outsiders: [ann, anonymous()],
+      () => file_and_strike(cy, hana, id, "rude"),
+      () => file_and_strike(cy, hana, id, "vile"),
+    )
+
+    take_part(ann, hana)
+  })
+}
+
+fn file_and_strike(tester: TestClient, judge: TestClient, id: Str, words: Str) -> Reply {
+  findings = Findings { outcome: :miss, clay: words, notes: words }
+  tester.send(Server.reports.file(id, 1, Seen.of(promise_of("Iron")), findings))
+  judge.post_call(striking(judge, id))
+}
+
 // List what a lower role may use after `except`, so that a route that's added later is refused too.
 const only_for_admins = """
   /_calls/people/* except /_calls/people/list /_calls/people/invite /_calls/people/withdraw
@@ -54,6 +81,7 @@ fn set_up_users(name: Str) -> Customer {
   ((clerk, _), (leaver, leaver_id)) =
     (invited("clerk-{name}", :staff), invited("left-{name}", :staff))
   take_part(user, clerk)
+  judge_a_report(user, clerk, admin)
   Customer {
     people: [user],
     staff: [copy admin, copy clerk],  // They may see every user's data.
@@ -73,4 +101,12 @@ fn take_part(member: TestClient, partner: TestClient) {
   for name in ["Tin", "Talc"] { _ = member.send(entering(other_id, 0, name)) }
   _ = member.send(rewording(other_id, 1, "Tin"))
   member.send(withdrawing(other_id, 2, "Talc"))
+}
+
+fn judge_a_report(host: TestClient, author: TestClient, tester: TestClient) {
+  id = hosted_by(host)
+  _ = author.send(entering(id, 0, "Iron"))
+  tester.send(reporting(id, 1, "Iron"))
+  host.send(striking(host, id))
+  host.send(restoring(host, id))
 }

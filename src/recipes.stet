@@ -41,7 +41,7 @@ export query get(user: User, db: State, now: Now, id: Text, number: Size) -> Rec
     parent_formula: card.parent.map(parent => entries.formula_of(db, user, id, parent)),
     line: shares_of_a_success(contest, number),
     remixes: contest.cards.filter(it => it.parent == number),
-    firings: reports.shown(db, user, access.reports_on(db, user, id, number), now),
+    firings: reports.newest_first(db, user, access.reports_on(db, user, id, number), now),
     remix_refusal: access.remix_refusal(db, user, id, number, now),
     report_refusal: access.report_refusal(db, user, id, number, now),
     may_reword: number > 0 and access.reword_refusal(db, user, id, number, now) is none,

@@ -14,20 +14,32 @@ pub data Firing {
   tester: Text,
   findings: Findings,
   filed_at: Moment,
+  strike: Text?,
   may_change: Bool,
+  may_judge: Bool,
 }
 
-// Returns these as they're shown to `user`, with the newest first.
-pub fn shown(db: State, user: User, rows: [(ReportKey, Report)], now: Moment) -> List<Firing> {
-  firings = rows.map(((key, report)) => Firing {
-    number: key.1,
-    tester_id: key.2,
-    tester: account.name_of(db, key.2),
+pub fn firing_of(db: State, user: User, key: ReportKey, report: Report, now: Moment) -> Firing {
+  (_, number, tester_id) = key
+  Firing {
+    number,
+    tester_id,
+    tester: account.name_of(db, tester_id),
     findings: report.findings,
     filed_at: report.filed_at,
-    may_change: access.may_change_report(db, user, key, now),
-  })
+    strike: report.strike.map(it => "Struck by {account.name_of(db, it.by_id)}: {it.reason}"),
+    may_change: access.may_change_report(db, user, key, report, now),
+    may_judge: access.judging_refusal(db, user, key) is none,
+  }
+}
 
+pub fn newest_first(
+  db: State,
+  user: User,
+  rows: [(ReportKey, Report)],
+  now: Moment,
+) -> List<Firing> {
+  firings = rows.map(((key, report)) => firing_of(db, user, key, report, now))
   firings.sorted_by(firing => firing.filed_at).reversed()
 }
 

@@ -6,6 +6,7 @@ import ./account_mail
 import ./board
 import ./challenges
 import ./entries
+import ./judging
 import ./lobby
 import ./people
 import ./recipes
@@ -26,6 +27,7 @@ pub fn add(edit router: backend.Router) {
   board.add_routes(edit router)
   challenges.add_routes(edit router)
   entries.add_routes(edit router)
+  judging.add_routes(edit router)
   lobby.add_routes(edit router)
   people.add_routes(edit router)
   recipes.add_routes(edit router)

@@ -2,7 +2,7 @@
 // They share no code with access.stet, so that one slip can't get past both.
 import server/saved_state { Tx }
 import ./roles { Role }
-import ./state { State }
+import ./state { Report, State }
 
 pub fn own_name(before: State, after: State, tx: Tx) -> Bool {
   tx.role >= Role.staff.rank()
@@ -109,7 +109,18 @@ pub fn nobody_tests_their_own(before: State, after: State) -> Bool {
 }
 
 pub fn own_reports(before: State, after: State, tx: Tx) -> Bool {
-  after.reports.all_changes(before.reports, ((id, _, tester_id), _, _) => {
-    tester_id == tx.user_id and was_open(before, id, tx)
+  after.reports.all_changes(before.reports, ((id, _, tester_id), old_row, new_row) => {
+    is_just_a_ruling = (old_row, new_row) is (some(was), some(now))
+      and now == Report { ..was, strike: now.strike }
+    is_just_a_ruling
+      or (tester_id == tx.user_id and was_open(before, id, tx) and old_row?.strike is none)
+  })
+}
+
+pub fn judges_strike(before: State, after: State, tx: Tx) -> Bool {
+  after.reports.all_changes(before.reports, ((id, _, tester_id), old_row, new_row) => {
+    if new_row?.strike == old_row?.strike { return true }
+    if new_row?.strike is some(strike) and strike.by_id != tx.user_id { return false }
+    is_judge(before, id, tx) and tester_id != tx.user_id
   })
 }

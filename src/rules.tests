@@ -154,3 +154,22 @@ test "only its tester writes a report, and only while the challenge is open" {
     .contains("only its tester")
   expect verdict("hana", db => db.reports.remove(("c", 1, "cy"))).contains("only its tester")
 }
+
+fn struck_by(by_id: Str) -> Report { Report { ..report_of(:success), strike: ruling_by(by_id) } }
+
+test "only a judge strikes a report, in their own name, and they can't rewrite it" {
+  expect putting_report("hana", "cy", struck_by("hana")) == "allowed"
+  expect putting_report("bo", "cy", struck_by("bo")).contains("only a judge")
+  expect putting_report("hana", "cy", struck_by("bo")).contains("only a judge")
+  expect putting_report("hana", "hana", struck_by("hana")).contains("never their own")
+  expect putting_report("hana", "cy", Report { ..report_of(:miss), strike: ruling_by("hana") })
+    .contains("only its tester")
+}
+
+test "a tester can't delete or restore a struck report" {
+  var before = sample_state()
+  before.reports.put(("c", 1, "cy"), struck_by("hana"))
+  expect verdict("cy", before: before, db => db.reports.remove(("c", 1, "cy"))).contains("unstruck")
+  expect verdict("cy", before: before, db => db.reports.put(("c", 1, "cy"), report_of(:success)))
+    .contains("only a judge")
+}

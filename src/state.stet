@@ -47,7 +47,7 @@ pub EntryIndexes is store.Indexes<EntryKey, Entry> {
 // An entry's key, and then the tester's id. So there's no room for a member's second report.
 pub type ReportKey = (Text, Int, Text)
 
-pub data Report { findings: Findings, filed_at: Moment }
+pub data Report { findings: Findings, filed_at: Moment, strike: Ruling? = none }
 
 pub type State {
   // By user id. Show these to others, and not email addresses.
@@ -122,7 +122,7 @@ pub State is saved_state.Stored {
     proved require kept_testers
 
     kept_reports = tx.keeps_rule(
-      "only its tester writes a report, and only while the challenge is open",
+      "only its tester writes a report, and only while it's unstruck and the challenge is open",
       rules.own_reports(before, after, tx),
     )
     proved require kept_reports
@@ -144,5 +144,11 @@ pub State is saved_state.Stored {
       rules.withdrawn_entries_rest(before, after),
     )
     proved require kept_withdrawn
+
+    kept_strikes = tx.keeps_rule(
+      "only a judge strikes or restores a report, and never their own",
+      rules.judges_strike(before, after, tx),
+    )
+    proved require kept_strikes
   }
 }

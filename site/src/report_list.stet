@@ -3,8 +3,10 @@ import avatar { Avatar }
 import calls
 import widgets/dialog
 import widgets/relative_time { RelativeTime }
+import ../../src/judging
 import ../../src/reports { Firing }
 import ./report_forms { ReportEditor }
+import ./ruling_dialog { RulingDialog }
 
 pub view ReportList(id: Text, firings: List<Firing>) {
   <div id="firings" class="card stack">
@@ -29,7 +31,9 @@ view ReportRow(id: Text, firing: Firing) {
         <OutcomeBadge firing={firing}/>
       </div>
       if not firing.findings.notes.is_blank() { <p class="prose">{firing.findings.notes}</p> }
+      if firing.strike is some(notice) { <p class="alert warning">{notice}</p> }
       if firing.may_change { <OwnButtons id={id} firing={firing}/> }
+      if firing.may_judge { <JudgeButtons id={id} firing={firing}/> }
     </div>
   </article>
 }
@@ -37,7 +41,11 @@ view ReportRow(id: Text, firing: Firing) {
 pub view OutcomeBadge(firing: Firing) {
   outcome = firing.findings.outcome
 
-  <span class="badge end" class.success={outcome is :success}>{outcome.label}</span>
+  if firing.strike is none {
+    <span class="badge end" class.success={outcome is :success}>{outcome.label}</span>
+  } else {
+    <span class="badge warning end">"Doesn't count"</span>
+  }
 }
 
 view OwnButtons(id: Text, firing: Firing) {
@@ -66,6 +74,40 @@ view OwnButtons(id: Text, firing: Firing) {
       number={firing.number}
       findings={firing.findings}
       on.close={@is_editing = false}
+    />
+  }
+}
+
+view JudgeButtons(id: Text, firing: Firing) {
+  live decision = calls.deciding_on(firing)
+  var is_striking = false
+
+  <div class="row">
+    if firing.strike is none {
+      <button
+        class="small"
+        aria-label="Strike {firing.tester}'s report"
+        on.click={@is_striking = true}
+      >
+        "Strike"
+      </button>
+    } else {
+      <button
+        class="small"
+        aria-label="Restore {firing.tester}'s report"
+        on.click={await Server.judging.restore(id, @decision.seen)}
+      >
+        "Restore"
+      </button>
+    }
+  </div>
+  if @is_striking {
+    <RulingDialog
+      title="Strike {firing.tester}'s report?"
+      detail="It will earn no points, and other members won't see its notes or photo. You can restore it later."
+      accept="Strike it"
+      on.rule={await Server.judging.strike(id, @decision.seen, value)}
+      on.close={@is_striking = false}
     />
   }
 }
