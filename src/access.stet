@@ -36,6 +36,18 @@ pub fn is_judge(db: State, user: User, id: Str) -> Bool {
   user.role >= Role.staff.rank() and db.entries.count_by(it => it.author, (user.id, id)) == 0
 }
 
+pub fn challenge_to_judge(db: State, user: User, id: Str) -> Challenge {
+  contest = challenge(db, user, id)
+  if not is_judge(db, user, id) { fail calls.forbidden(only_judges) }
+  contest
+}
+
+pub fn challenge_to_change(db: State, user: User, id: Str, now: Moment) -> Challenge {
+  contest = challenge_to_judge(db, user, id)
+  if not contest.is_open(now) { fail calls.forbidden(closed) }
+  contest
+}
+
 // ## Entries
 
 // These are in order, from number 1.

@@ -1,8 +1,8 @@
-import calls { Seen }
+import calls { Edit, Seen }
 import server/access_test { Customer }
 import server/scenarios { Reply, TestClient, anonymous }
 import server/two_worlds
-import ../share/contest { Findings }
+import ../share/contest { Findings, Terms }
 import ../share/glaze { promise_of }
 import ./account { joined, signed_in }
 import ./challenges { hosted_by }
@@ -82,6 +82,7 @@ fn set_up_users(name: Str) -> Customer {
     (invited("clerk-{name}", :staff), invited("left-{name}", :staff))
   take_part(user, clerk)
   judge_a_report(user, clerk, admin)
+  manage_a_challenge(user)
   Customer {
     people: [user],
     staff: [copy admin, copy clerk],  // They may see every user's data.
@@ -109,4 +110,13 @@ fn judge_a_report(host: TestClient, author: TestClient, tester: TestClient) {
   tester.send(reporting(id, 1, "Iron"))
   host.send(striking(host, id))
   host.send(restoring(host, id))
+}
+
+fn manage_a_challenge(host: TestClient) {
+  id = hosted_by(host)
+  terms = host.send(Server.challenges.settings(id)).terms
+  renamed =
+    host.send(Server.challenges.change_terms(id, Edit.of(terms, Terms { ..terms, title: "Shino" })))
+  host.send(Server.challenges.close(id, Seen.of(renamed)))
+  host.send(Server.challenges.delete(id, Seen.of(host.send(Server.challenges.settings(id)).terms)))
 }

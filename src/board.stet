@@ -40,6 +40,7 @@ pub data Board {
   terms: Terms,
   award: Award,
   is_open: Bool,
+  may_manage: Bool,
   host: Text,
   firing: Text,
   cards: List<Card>,
@@ -65,6 +66,7 @@ pub fn load(db: State, user: User, id: Str, now: Moment) -> Board {
     terms: challenge.terms,
     award: challenge.award,
     is_open: challenge.is_open(now),
+    may_manage: access.is_judge(db, user, id) and (challenge.is_open(now) or entries.is_empty()),
     host: account.name_of(db, challenge.host_id),
     firing: challenge.formula.firing_text(),
     standings: standings_of(db, user, cards[1..]),

@@ -1,8 +1,9 @@
-// Hosting a challenge.
-import calls
-import server/backend { Tx, User }
+// Hosting a challenge, and managing it afterwards.
+import calls { Edit, Seen }
+import server/backend { Now, Tx, User }
 import ../share/contest { Award, Terms }
 import ../share/glaze { Formula, Promise }
+import ./access
 import ./state { Challenge, State }
 
 pub data NewChallenge { terms: Terms, award: Award, promise: Promise, formula: Formula }
@@ -18,6 +19,47 @@ export mutation host(user: User, edit db: State, edit tx: Tx, challenge: NewChal
   id = tx.new_id()
   db.challenges.insert(id, Challenge { host_id: user.id, terms, award, promise, formula })
   id
+}
+
+pub data Settings { terms: Terms, is_open: Bool, has_entries: Bool }
+
+export query settings(user: User, db: State, now: Now, id: Text) -> Settings {
+  challenge = access.challenge_to_judge(db, user, id)
+  Settings {
+    terms: challenge.terms,
+    is_open: challenge.is_open(now),
+    has_entries: db.entries.count_under(id) > 0,
+  }
+}
+
+export mutation change_terms(
+  user: User,
+  edit db: State,
+  edit tx: Tx,
+  id: Text,
+  terms: Edit<Terms>,
+) -> Terms {
+  var challenge = access.challenge_to_change(db, user, id, tx.now)
+  challenge.terms = terms.over(challenge.terms)
+  check_deadline(challenge.terms, tx.now)
+  db.challenges.put(id, challenge)
+  challenge.terms
+}
+
+export mutation close(user: User, edit db: State, edit tx: Tx, id: Text, terms: Seen<Terms>) {
+  var challenge = access.challenge_to_change(db, user, id, tx.now)
+  terms.check_unchanged(challenge.terms)
+  challenge.terms.closes_at = tx.now
+  db.challenges.put(id, challenge)
+}
+
+export mutation delete(user: User, edit db: State, id: Text, terms: Seen<Terms>) {
+  terms.check_unchanged(access.challenge_to_judge(db, user, id).terms)
+  if db.entries.count_under(id) > 0 {
+    fail calls.invalid("Someone has entered this challenge, so it can't be deleted.")
+  }
+
+  db.challenges.remove(id)
 }
 
 fn check_deadline(terms: Terms, now: Moment) {

@@ -1,7 +1,8 @@
 import test_tabs { css }
-import server/scenarios { TestClient }
+import server/scenarios { TestClient, becomes_true }
 import ../share/glaze { Ingredient, celadon, promise_of }
 import ./account { joined }
+import ./entries { Contest, answer, entering, small_contest }
 import ./main { play }
 import ./lobby
 
@@ -53,5 +54,61 @@ test "a member posts a starting recipe, after a mistake is explained" with scena
     expect tab.is_visible("Total: 95.5")
     tab.click("Post the challenge")
     expect tab.has_text(css("main"), "Cone 04 oxidation · hosted by hana")
+  })
+}
+
+test "only a judge manages a challenge, and nobody reopens it or deletes its entries"
+    with scenarios {
+  play(() => {
+    Contest { id, hana, cy, .. } = small_contest()
+    terms = hana.send(Server.challenges.settings(id)).terms
+    extending = Server.challenges.change_terms(id, Edit.of(terms, Terms {
+      ..terms,
+      closes_at: terms.closes_at + 24h,
+    }))
+
+    (closing, deleting) =
+      (Server.challenges.close(id, Seen.of(terms)), Server.challenges.delete(id, Seen.of(terms)))
+    answers = [answer(cy, extending), answer(cy, closing), answer(cy, deleting)]
+    expect answers.all(it => it.starts_with("Only the host"))
+
+    expect answer(hana, deleting) == "Someone has entered this challenge, so it can't be deleted."
+    hana.send(closing)
+    expect answer(hana, extending) == "This challenge has closed."
+    expect answer(cy, entering(id, 0, "Tin")) == "This challenge has closed."
+  })
+}
+
+test "the host renames a challenge, and closes it while a member has a form open"
+    with scenarios, test_tabs {
+  set_time_limit(120s)
+  play(() => {
+    Contest { id, hana, cy, .. } = small_contest()
+    members = cy.open_tab("/challenges/{id}")
+    expect not members.is_visible("Manage")
+    members.visit("/challenges/{id}/recipes/1")
+
+    tab = hana.open_tab("/challenges/{id}/manage")
+    tab.type("Title", "Summer Celadon")
+    tab.type("Deadline", "2027-06-01T18:00")
+    tab.click("Save")
+    expect tab.texts(css("h1")) == ["Summer Celadon"] and tab.has_text(css(".stats"), "Jun 1, 2027")
+
+    tab.click("Manage")
+    tab.click("Close now")
+    tab.click("Close it")
+    expect tab.is_visible("Closed") and not tab.is_visible("Manage")
+    expect becomes_true(5s, () => members.is_visible("This challenge has closed."))
+    expect not members.is_visible("File my report") and not members.is_visible("Remix this")
+  })
+}
+
+test "the host deletes a challenge that nobody has entered" with scenarios, test_tabs {
+  play(() => {
+    hana = joined("hana")
+    tab = hana.open_tab("/challenges/{hosted_by(hana)}/manage")
+    tab.click("Delete")
+    tab.click("Delete it")
+    expect tab.has_text(css("main"), "No challenge is open")
   })
 }

@@ -26,6 +26,17 @@ pub fn starts_are_fixed(before: State, after: State) -> Bool {
   })
 }
 
+pub fn judges_manage(before: State, after: State, tx: Tx) -> Bool {
+  after.challenges.all_changes(
+    before.challenges,
+    (id, old_row, new_row) => match (old_row, new_row) {
+      (none, _) => true
+      (_, none) => is_judge(before, id, tx) and after.entries.count_under(id) == 0
+      else => is_judge(before, id, tx) and was_open(before, id, tx)
+    },
+  )
+}
+
 fn was_open(before: State, id: Str, tx: Tx) -> Bool {
   before.challenges.get(id) is some(challenge) and tx.now < challenge.terms.closes_at
 }

@@ -73,6 +73,19 @@ test "a challenge's host, starting recipe and award never change" {
   expect verdict("sam", staff, db => db.challenges.put("c", changed)).contains("never change")
 }
 
+test "only a judge changes an open challenge, or deletes an empty one" {
+  var longer = challenge_by("hana"), before = sample_state()
+  longer.terms.closes_at = deadline + 24h
+  expect verdict("hana", db => db.challenges.put("c", longer)) == "allowed"
+  expect verdict("hana", now: deadline, db => db.challenges.put("c", longer)).contains("an open")
+  expect verdict("ann", staff, db => db.challenges.put("c", longer)).contains("only a judge")
+
+  before.challenges.put("d", challenge_by("hana"))
+  expect verdict("hana", before: before, db => db.challenges.remove("d")) == "allowed"
+  expect verdict("cy", before: before, db => db.challenges.remove("d")).contains("only a judge")
+  expect verdict("hana", db => db.challenges.remove("c")).contains("an empty one")
+}
+
 fn putting_entry(user_id: Str, number: Int, entry: Entry, now: Moment = Moment.epoch()) -> Text {
   verdict(user_id, now: now, db => db.entries.put(("c", number), entry))
 }

@@ -93,6 +93,12 @@ pub State is saved_state.Stored {
     )
     proved require kept_starts
 
+    kept_terms = tx.keeps_rule(
+      "only a judge changes an open challenge, or deletes an empty one",
+      rules.judges_manage(before, after, tx),
+    )
+    proved require kept_terms
+
     kept_authors = tx.keeps_rule(
       "members enter in their own name, and not in their own challenge",
       rules.own_entries(before, after, tx),

@@ -7,6 +7,7 @@ import ./host_screen
 import ./layout { Layout }
 import ./account_screen
 import ./lobby_screen
+import ./manage_screen
 import ./people_screen
 import ./recipe_screen
 import ./remix_screen

@@ -26,7 +26,12 @@ view ChallengeScreen(id: Text, edit show: Tab = :tree) at "/challenges/{id}" in 
         <p>"{@contest.firing} · hosted by {@contest.host}"</p>
         if not @contest.terms.brief.is_blank() { <p class="prose lead">{@contest.terms.brief}</p> }
       </hgroup>
-      <a class="button primary" href={recipe_address(id, 0)}>"See the starting recipe"</a>
+      <div class="row">
+        if @contest.may_manage {
+          <a class="button" href="/challenges/{id}/manage">"Manage"</a>
+        }
+        <a class="button primary" href={recipe_address(id, 0)}>"See the starting recipe"</a>
+      </div>
     </header>
     <Figures contest={@contest}/>
     <tabs.Tabs
