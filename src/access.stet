@@ -4,7 +4,7 @@ import calls
 import server/backend { User }
 import ../share/contest { Findings }
 import ./roles { Role }
-import ./state { Challenge, Entry, Report, ReportKey, State }
+import ./state { Challenge, Entry, Photo, Report, ReportKey, State }
 
 const closed = "This challenge has closed."
 const withdrawn = "This entry has been withdrawn."
@@ -160,4 +160,12 @@ pub fn judging_refusal(db: State, user: User, key: ReportKey) -> Literal? {
 pub fn report_to_judge(db: State, user: User, key: ReportKey) -> Report {
   permit(judging_refusal(db, user, key))
   db.reports.get(key) else fail calls.not_found("That report has been deleted.")
+}
+
+pub fn photo(db: State, user: User, photo_id: Str) -> Photo {
+  for row in db.reports.all_with_key(it => it.photo, photo_id) {
+    if visible_part(db, user, row.key(), row.value()).photo is some(found) { return found }
+  }
+
+  fail calls.not_found()
 }

@@ -9,7 +9,8 @@ import ./challenges { hosted_by }
 import ./entries { entering, rewording, withdrawing }
 import ./judging { restoring, striking }
 import ./main { play }
-import ./people { invited }
+import ./people { id_of, invited }
+import ./photos { adding_photo, photo_id }
 import ./reports { reporting }
 
 // This fails if a user can see or change what's another's, or use what's only for staff. It finds
@@ -24,6 +25,7 @@ test "each route keeps users apart" with scenarios {
     :shared("/_calls/recipes/get"),
     :shared("/_calls/entries/enter"),
     :shared("/_calls/reports/file"),
+    :shared("/photos/*"),
   ])
 }
 
@@ -83,6 +85,8 @@ fn set_up_users(name: Str) -> Customer {
   take_part(user, clerk)
   judge_a_report(user, clerk, admin)
   manage_a_challenge(user)
+  admin.send(Server.people.invite("Guest", "guest-{name}@example.com", :member))
+  admin.send(Server.people.withdraw(id_of(admin, "guest-{name}")))
   Customer {
     people: [user],
     staff: [copy admin, copy clerk],  // They may see every user's data.
@@ -97,6 +101,8 @@ fn take_part(member: TestClient, partner: TestClient) {
   id = hosted_by(member)
   _ = partner.send(entering(id, 0, "Iron"))
   member.send(reporting(id, 1, "Iron"))
+  member.send(adding_photo(id))
+  _ = member.get("/photos/{photo_id(member, id)}")
 
   other_id = hosted_by(partner)
   for name in ["Tin", "Talc"] { _ = member.send(entering(other_id, 0, name)) }

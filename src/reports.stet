@@ -14,6 +14,7 @@ pub data Firing {
   tester: Text,
   findings: Findings,
   filed_at: Moment,
+  photo_id: Text?,
   strike: Text?,
   may_change: Bool,
   may_judge: Bool,
@@ -27,6 +28,7 @@ pub fn firing_of(db: State, user: User, key: ReportKey, report: Report, now: Mom
     tester: account.name_of(db, tester_id),
     findings: report.findings,
     filed_at: report.filed_at,
+    photo_id: report.photo?.id,
     strike: report.strike.map(it => "Struck by {account.name_of(db, it.by_id)}: {it.reason}"),
     may_change: access.may_change_report(db, user, key, report, now),
     may_judge: access.judging_refusal(db, user, key) is none,

@@ -1,6 +1,7 @@
 // The server's routes.
 import server/backend
 import server/http
+import server/verbs { Verbs }
 import ./account
 import ./account_mail
 import ./board
@@ -9,6 +10,7 @@ import ./entries
 import ./judging
 import ./lobby
 import ./people
+import ./photos
 import ./recipes
 import ./reports
 import ./reset
@@ -30,9 +32,11 @@ pub fn add(edit router: backend.Router) {
   judging.add_routes(edit router)
   lobby.add_routes(edit router)
   people.add_routes(edit router)
+  photos.add_routes(edit router)
   recipes.add_routes(edit router)
   reports.add_routes(edit router)
   reset.add_routes(edit router)
+  router.stream("GET /photos/:id", photos.send)
   backend.add_sign_out(edit router, database)
   router.background(() => account_mail.send_codes(database))
   router.background(() => account_mail.send_links(database))

@@ -1,5 +1,7 @@
 // What the server saves, and the rules that every change has to follow. Rows are held in memory,
 // and each change is synced to a log on disk before the reply is sent.
+import server/attachments
+import server/backend_uploads { SavedFile }
 import server/members
 import server/saved_state
 import server/store
@@ -47,14 +49,29 @@ pub EntryIndexes is store.Indexes<EntryKey, Entry> {
 // An entry's key, and then the tester's id. So there's no room for a member's second report.
 pub type ReportKey = (Text, Int, Text)
 
-pub data Report { findings: Findings, filed_at: Moment, strike: Ruling? = none }
+pub data Photo { id: Text, file: SavedFile }
+
+pub data Report {
+  findings: Findings,
+  filed_at: Moment,
+  photo: Photo? = none,
+  strike: Ruling? = none,
+}
+
+pub data ReportIndexes { photo: store.Index<Text> }
+
+pub ReportIndexes is store.Indexes<ReportKey, Report> {
+  fn add_keys(edit self, _key: ReportKey, report: Report) {
+    if report.photo is some(photo) { @photo.add(photo.id) }
+  }
+}
 
 pub type State {
   // By user id. Show these to others, and not email addresses.
   pub names: store.Table<Text, UserName> = store.Table(),
   pub challenges: store.Table<Text, Challenge> = store.Table(),  // by id
   pub entries: store.Table<EntryKey, Entry, store.InMemory, EntryIndexes> = store.Table(),
-  pub reports: store.Table<ReportKey, Report> = store.Table(),
+  pub reports: store.Table<ReportKey, Report, store.InMemory, ReportIndexes> = store.Table(),
 }
 
 pub State is store.Tables
@@ -68,11 +85,13 @@ pub const store_options: saved_state.Options = saved_state.Options {
     names: :confirmed_emails,
     top_role: Role.admin.rank(),  // so that an admin who leaves can be removed by another
   },
+  files: attachments.Options { max_bytes_per_owner: 500_000_000 },
 }
 
 pub State is saved_state.Stored {
   keeps_members = true
   keeps_jobs = true
+  keeps_files = true
   staff_role = Role.staff.rank()  // The lowest rank for an export that takes `Staff`.
 
   // This runs after every change, and nothing is saved if a rule is broken. Each `proved require`

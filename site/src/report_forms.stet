@@ -19,7 +19,7 @@ pub view NewReport(recipe: Recipe) {
     key={recipe.card.number}
     on.submit={
       await Server.reports.file(recipe.challenge_id, recipe.card.number, @decision.seen, form)
-      toasts.show("Thanks for firing it. Your report is in.", kind: :success)
+      toasts.show("Your report is in. You can add a photo to it now.", kind: :success)
     }
   >
     <h2>"Fired it? Say how it went"</h2>

@@ -6,6 +6,7 @@ import widgets/relative_time { RelativeTime }
 import ../../src/judging
 import ../../src/reports { Firing }
 import ./report_forms { ReportEditor }
+import ./report_photo { PhotoPicker, ReportPhoto }
 import ./ruling_dialog { RulingDialog }
 
 pub view ReportList(id: Text, firings: List<Firing>) {
@@ -31,8 +32,12 @@ view ReportRow(id: Text, firing: Firing) {
         <OutcomeBadge firing={firing}/>
       </div>
       if not firing.findings.notes.is_blank() { <p class="prose">{firing.findings.notes}</p> }
+      <ReportPhoto firing={firing}/>
       if firing.strike is some(notice) { <p class="alert warning">{notice}</p> }
-      if firing.may_change { <OwnButtons id={id} firing={firing}/> }
+      if firing.may_change {
+        <PhotoPicker id={id} firing={firing}/>
+        <OwnButtons id={id} firing={firing}/>
+      }
       if firing.may_judge { <JudgeButtons id={id} firing={firing}/> }
     </div>
   </article>

@@ -1,0 +1,65 @@
+import calls { ExportCall }
+import test_tabs { css }
+import server/scenarios { TestClient, anonymous, wait }
+import ./entries { Contest, answer, small_contest }
+import ./judging { striking }
+import ./main { play }
+import ./picture { plain_png, tagged_png }
+import ./recipes
+import ./reports { reporting }
+
+pub fn adding_photo(id: Str) -> ExportCall<()> {
+  Server.photos.set(id, 1, Upload {
+    client_file_name: "a.png",
+    client_content_type: "image/png",
+    bytes: tagged_png(),
+  })
+}
+
+// This is the photo with the newest report on the challenge's first entry.
+pub fn photo_id(member: TestClient, id: Str) -> Text {
+  member.send(Server.recipes.get(id, 1)).firings[0].photo_id else panic("it has no photo")
+}
+
+test "members see a photo without its metadata, until the report is struck" with scenarios {
+  play(() => {
+    Contest { id, hana, ann, cy, .. } = small_contest()
+    cy.send(reporting(id, 1, "Iron"))
+    cy.send(adding_photo(id))
+    address: Text = "/photos/{photo_id(cy, id)}"
+    expect ann.get(address).bytes() == plain_png()
+    expect anonymous().get(address).status() == 401
+
+    hana.send(striking(hana, id))
+    expect [ann, cy, hana].map(member => member.get(address).status()) == [404, 200, 200]
+  })
+}
+
+test "a photo needs a report of your own, in an open challenge" with scenarios {
+  play(() => {
+    Contest { id, bo, cy, .. } = small_contest()
+    cy.send(reporting(id, 1, "Iron"))
+    expect answer(bo, adding_photo(id)) == "You have no report on this entry."
+    wait(168h)
+    expect answer(cy, adding_photo(id)) == "This challenge has closed."
+  })
+}
+
+test "a tester adds a photo and removes it, and any other file is refused"
+    with scenarios, test_tabs {
+  set_time_limit(120s)
+  play(() => {
+    Contest { id, cy, .. } = small_contest()
+    cy.send(reporting(id, 1, "Iron"))
+    tab = cy.open_tab("/challenges/{id}/recipes/1")
+    tab.add_file("notes.png", "image/png", "Not a picture")
+    tab.drop_files(css(".drop-zone"), ["notes.png"])
+    expect tab.has_text(css(".drop-zone"), "Choose a JPEG or a PNG picture.")
+
+    tab.add_file("tile.png", "image/png", tagged_png())
+    tab.drop_files(css(".drop-zone"), ["tile.png"])
+    expect tab.attribute(css(".photo img"), "src") == "/photos/{photo_id(cy, id)}"
+    tab.click("Remove photo")
+    expect tab.count(css(".photo img")) == 0
+  })
+}
