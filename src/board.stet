@@ -7,7 +7,8 @@ import ../share/points { Points }
 import ../share/ranking { Score }
 import ./access
 import ./account
-import ./state { Challenge, Entry, State }
+import ./reports { Firing }
+import ./state { Challenge, Entry, Report, ReportKey, State }
 
 // A recipe in brief. The starting recipe has no `parent`.
 pub data Card {
@@ -45,7 +46,11 @@ pub data Board {
   firing: Text,
   cards: List<Card>,
   standings: List<Standing>,
+  leaders: List<Text>,
+  latest: List<Firing>,
 }
+
+const max_latest = 5
 
 export query get(user: User, db: State, now: Now, id: Text) -> Board { load(db, user, id, now) }
 
@@ -53,7 +58,8 @@ pub fn load(db: State, user: User, id: Str, now: Moment) -> Board {
   challenge = access.challenge(db, user, id)
   entries = access.entries(db, user, id)
   var cards = cards_of(db, challenge, entries)
-  successes = count_reports(db, user, id, edit cards)
+  counted = access.counted_reports(db, user, id)
+  successes = count_reports(counted, edit cards)
   totals = points.tally(Family(entries.map(entry => entry.parent)), successes, challenge.award)
   for edit card in cards {
     card.points = totals[card.number]
@@ -61,6 +67,7 @@ pub fn load(db: State, user: User, id: Str, now: Moment) -> Board {
     card.may_test = access.report_refusal(db, user, id, card.number, now) is none
   }
 
+  standings = standings_of(db, user, cards[1..])
   Board {
     id,
     terms: challenge.terms,
@@ -69,8 +76,10 @@ pub fn load(db: State, user: User, id: Str, now: Moment) -> Board {
     may_manage: access.is_judge(db, user, id) and (challenge.is_open(now) or entries.is_empty()),
     host: account.name_of(db, challenge.host_id),
     firing: challenge.formula.firing_text(),
-    standings: standings_of(db, user, cards[1..]),
     cards,
+    leaders: standings.filter(it => it.place == 1 and it.points.kept > 0).map(it => it.name),
+    standings,
+    latest: reports.newest_first(db, user, counted, now, limit: max_latest),
   }
 }
 
@@ -106,9 +115,9 @@ fn cards_of(db: State, challenge: Challenge, entries: [Entry]) -> List<Card> {
 }
 
 // Counts each report on its entry's card, and returns the entry's number for each success.
-fn count_reports(db: State, user: User, id: Str, edit cards: List<Card>) -> List<Size> {
+fn count_reports(counted: [(ReportKey, Report)], edit cards: List<Card>) -> List<Size> {
   var successes = List<Size>()
-  for ((_, number, _), report) in access.counted_reports(db, user, id) {
+  for ((_, number, _), report) in counted {
     cards[number].firings += 1
     if report.findings.outcome is :success {
       cards[number].successes += 1

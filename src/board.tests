@@ -1,6 +1,6 @@
 import tasks
 import test_tabs { BoundingBox, BrowserTab, css }
-import server/scenarios { becomes_true, kill, start }
+import server/scenarios { becomes_true, kill, start, wait }
 import ./account { joined }
 import ./challenges { hosted_by }
 import ./entries { Contest, entering, small_contest }
@@ -143,4 +143,37 @@ fn joins(branch: BoundingBox, parent: BoundingBox, child: BoundingBox) -> Bool {
     branch.height - (parent.y - child.y).abs(),
   ]
   gaps.all(gap => gap.abs() < 1.0)
+}
+
+test "a member is offered the least fired entries that they may test" with scenarios, test_tabs {
+  set_time_limit(120s)
+  play(() => {
+    Contest { id, hana, cy, .. } = busy_contest()
+    tab = cy.open_tab("/challenges/{id}")
+    expect tab.texts(css("#suggestions a")) == ["Rutile", "Iron", "Talc"]
+
+    cy.send(reporting(id, 1, "Iron", :miss))
+    wait(1s)
+    hana.send(reporting(id, 2, "Rutile"))
+    wait(3s)
+    expect tab.texts(css("#suggestions a")) == ["Rutile", "Talc"]
+    latest = tab.texts(css("#latest li"))
+    expect latest.size == 5
+    expect latest[..2] == ["Rutile Fired by hana Got the effect", "Iron Fired by cy Didn't get it"]
+  })
+}
+
+test "nobody leads without points, and a tie at the deadline is a shared win"
+    with scenarios, test_tabs {
+  set_time_limit(120s)
+  play(() => {
+    Contest { id, hana, cy, .. } = small_contest()
+    _ = cy.send(entering(id, 0, "Tin"))
+    expect cy.send(Server.board.get(id)).leaders.is_empty()
+
+    hana.send(reporting(id, 2, "Rutile"))
+    hana.send(reporting(id, 3, "Tin"))
+    wait(168h)
+    expect cy.open_tab("/challenges/{id}").is_visible("bo and cy shared the win")
+  })
 }

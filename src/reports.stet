@@ -40,9 +40,11 @@ pub fn newest_first(
   user: User,
   rows: [(ReportKey, Report)],
   now: Moment,
+  limit: Size? = none,
 ) -> List<Firing> {
-  firings = rows.map(((key, report)) => firing_of(db, user, key, report, now))
-  firings.sorted_by(firing => firing.filed_at).reversed()
+  var newest = rows.sorted_by(((_, report)) => -report.filed_at.ms())
+  if limit is some(size) { newest.truncate(size) }
+  newest.map(((key, report)) => firing_of(db, user, key, report, now))
 }
 
 // `promise` is the one that the tester read, so that they can't vouch for one that they haven't.

@@ -5,9 +5,10 @@ import widgets/tabs
 import ../../src/board { Board }
 import ./entry_table { EntryTable }
 import ./family_tree { FamilyTree }
+import ./kiln_news { KilnNews }
 import ./layout { Shell }
 import ./recipe_links { recipe_address }
-import ./standings { Standings }
+import ./standings { Leaders, Standings }
 
 table Tab   | label: Str {
   tree      | "Family tree"
@@ -33,6 +34,7 @@ view ChallengeScreen(id: Text, edit show: Tab = :tree) at "/challenges/{id}" in 
         <a class="button primary" href={recipe_address(id, 0)}>"See the starting recipe"</a>
       </div>
     </header>
+    <Leaders names={@contest.leaders} is_open={@contest.is_open}/>
     <Figures contest={@contest}/>
     <tabs.Tabs
       id="challenge"
@@ -45,7 +47,10 @@ view ChallengeScreen(id: Text, edit show: Tab = :tree) at "/challenges/{id}" in 
     </tabs.Tabs>
     <tabs.Panel id="challenge" class="stack">
       match @show {
-        :tree => <FamilyTree contest={@contest}/>
+        :tree => {
+          <FamilyTree contest={@contest}/>
+          <KilnNews contest={@contest}/>
+        }
         :entries => <EntryTable contest={@contest}/>
         :standings => <Standings contest={@contest}/>
       }

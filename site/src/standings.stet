@@ -1,5 +1,7 @@
 // The members in order of what their recipes kept, and where all the points have gone.
 import fields
+import icons { Icon }
+import locale
 import extra/data_table { column }
 import ../../share/points { Points }
 import ../../src/board { Board, Standing }
@@ -71,4 +73,18 @@ view Balance(contest: Board) {
     "Of {earned.with_commas()} points earned, members kept {by_members.with_commas()}. "
     "The other {start.points.kept.with_commas()} reached the starting recipe, which isn't ranked."
   </p>
+}
+
+pub view Leaders(names: [Text], is_open: Bool) {
+  if names.is_empty() { return }
+  <p class="leaders">
+    <Icon name={icons.trophy}/>"{locale.list(names)} {verb(is_open, is_tie: names.size > 1)}"
+  </p>
+}
+
+table verb(is_open: Bool, is_tie: Bool) -> Str {
+  true  | false => "is in the lead"
+  true  | true  => "share the lead"
+  false | false => "won"
+  false | true  => "shared the win"
 }

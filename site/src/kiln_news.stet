@@ -1,0 +1,48 @@
+// What a member might fire next, and what others have just fired.
+import ../../src/board { Board }
+import ./recipe_links { RecipeLink }
+import ./report_list { OutcomeBadge }
+
+const max_suggestions = 5
+
+pub view KilnNews(contest: Board) {
+  <div class="halves">
+    if contest.is_open { <Suggestions contest={contest}/> }
+    <LatestFirings contest={contest}/>
+  </div>
+}
+
+// The entries with the fewest firings come first, so that each gets its chance to score.
+view Suggestions(contest: Board) {
+  live waiting = contest.cards.filter(card => card.may_test).sorted_by(card => card.firings)
+
+  <div id="suggestions" class="card stack">
+    <h2>"Waiting for your kiln"</h2>
+    if @waiting.is_empty() {
+      <p class="muted">"There's nothing for you to fire right now."</p>
+    }
+    <ul class="list">
+      for card in @waiting[..min(@waiting.size, max_suggestions)] {
+        <li>
+          <RecipeLink id={contest.id} card={card} detail={card.promise.effect}/>
+          <span class="badge end">{card.firings.with_noun("firing", "firings")}</span>
+        </li>
+      }
+    </ul>
+  </div>
+}
+
+view LatestFirings(contest: Board) {
+  <div id="latest" class="card stack">
+    <h2>"Latest firings"</h2>
+    if contest.latest.is_empty() { <p class="muted">"Nobody has reported a firing."</p> }
+    <ul class="list">
+      for i, firing in contest.latest if contest.cards.get(firing.number) is some(card) key i {
+        <li>
+          <RecipeLink id={contest.id} card={card} detail="Fired by {firing.tester}"/>
+          <OutcomeBadge firing={firing}/>
+        </li>
+      }
+    </ul>
+  </div>
+}
