@@ -20,10 +20,8 @@ pub fn permit(refusal: Str?) {
 // ## Challenges
 // Every member may see every challenge. Only someone who is signed in has a `User`.
 
-// These are the newest first, each with its id.
-pub fn challenges(db: State, _: User) -> List<(Text, Challenge)> {
-  db.challenges.all().reversed().to_list()
-}
+// The newest comes first.
+pub fn challenge_ids(db: State, _: User) -> List<Text> { db.challenges.all().reversed().keys() }
 
 pub fn challenge(db: State, _: User, id: Str) -> Challenge {
   db.challenges.get(id)

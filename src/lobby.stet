@@ -1,27 +1,45 @@
-// The list of challenges.
+// The list of challenges, and how the user is doing in each.
 import server/backend { Now, User }
 import ../share/contest { Terms }
 import ../share/glaze { Promise }
 import ./access
-import ./account
+import ./board { Board, Standing }
 import ./state { State }
 
+// `tiles` has the starting recipe's, and then the best entries'.
 pub data Listing {
   key id: Text,
   terms: Terms,
   is_open: Bool,
   host: Text,
   firing: Text,
-  start: Promise,
+  tiles: List<Promise>,
+  entries: Int,
+  firings: Int,
+  leaders: List<Text>,
+  my_standing: Standing?,
 }
 
+const max_tiles = 6
+
 export query list(user: User, db: State, now: Now) -> List<Listing> {
-  access.challenges(db, user).map(((id, challenge)) => Listing {
+  access.challenge_ids(db, user).map(id => listing_of(board.load(db, user, id, now)))
+}
+
+fn listing_of(contest: Board) -> Listing {
+  Board { id, terms, is_open, host, firing, cards, standings, leaders, .. } = contest
+  var best = cards.sorted_by(card => (card.number > 0, -card.points.kept))
+  best.truncate(max_tiles)
+  Listing {
     id,
-    terms: challenge.terms,
-    is_open: challenge.is_open(now),
-    host: account.name_of(db, challenge.host_id),
-    firing: challenge.formula.firing_text(),
-    start: challenge.promise,
-  })
+    terms,
+    is_open,
+    host,
+    firing,
+    tiles: best.map(card => card.promise),
+    entries: cards.size - 1,
+    firings: cards.sum(card => card.firings),
+    leaders,
+    my_standing: standings.first_where(standing => standing.is_me),
+  }
 }

@@ -1,6 +1,7 @@
 import test_tabs { css, open_tab }
 import server/scenarios { anonymous, wait }
 import ./account { join_by_form, joined }
+import ./board { busy_contest }
 import ./challenges { celadon_challenge }
 import ./main { play }
 
@@ -27,5 +28,15 @@ test "challenges are listed newest first, with the finished ones apart" with sce
     expect tab.texts(css("#open h3")) == ["Tenmoku", "Shino"]
     expect tab.texts(css("#finished h3")) == ["Ash"]
     expect tab.has_text(css("#finished"), "Cone 10 reduction · hosted by hana")
+  })
+}
+
+test "a challenge's card has its totals, its leader and your own place" with scenarios, test_tabs {
+  play(() => {
+    contest = busy_contest()
+    tab = contest.ann.open_tab("/")
+    expect tab.is_visible("4 entries · 5 firings") and tab.is_visible("cy is in the lead")
+    expect tab.is_visible("You're #2, with 76") and tab.count(css(".rack svg")) == 5
+    expect contest.hana.open_tab("/").count(css(".challenge .badge")) == 0
   })
 }

@@ -4,6 +4,7 @@ import calls { CallError }
 import site
 import ./challenge_screen
 import ./host_screen
+import ./how_it_works { Welcome }
 import ./layout { Layout }
 import ./account_screen
 import ./lobby_screen
@@ -12,7 +13,6 @@ import ./people_screen
 import ./recipe_screen
 import ./remix_screen
 import ./reset_screens
-import ./sign_in { SignInForm }
 
 // The page's settings, which an ordinary app leaves as they are.
 const config = site.Config {}
@@ -22,7 +22,7 @@ const config = site.Config {}
 view ErrorPage(error: CallError) at else in Layout {
   // If a session has just ended, the layout is already offering a sign-in.
   if error.kind is :signed_out and not Server.session_ended {
-    <main class="flow narrow"><SignInForm/></main>
+    <Welcome/>
   } else {
     <main class="flow narrow">
       <h1>{error.message}</h1>

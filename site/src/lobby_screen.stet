@@ -1,6 +1,10 @@
 // The first screen lists the challenges.
+import widgets/relative_time { RelativeTime }
 import ../../src/lobby { Listing }
+import ./how_it_works { HowItWorks }
 import ./layout { Shell }
+import ./standings { Leaders }
+import ./tile { Tile }
 
 view Lobby() at "/" in Shell {
   live listings = await Server.lobby.list()
@@ -32,12 +36,31 @@ view Lobby() at "/" in Shell {
         </div>
       </section>
     }
+    <section><h2>"How it works"</h2><HowItWorks/></section>
   </main>
 }
 
 view ChallengeCard(listing: Listing) {
-  <article class="card">
+  <article class="card challenge">
+    <div class="rack">
+      for i, promise in listing.tiles key i { <Tile promise={promise} width={42}/> }
+    </div>
     <h3><a href="/challenges/{listing.id}">{listing.terms.title}</a></h3>
     <p class="muted">"{listing.firing} · hosted by {listing.host}"</p>
+    <p>
+      "{listing.entries.with_noun("entry", "entries")} · {listing.firings.with_noun("firing", "firings")}"
+    </p>
+    <Leaders names={listing.leaders} is_open={listing.is_open}/>
+    <div class="row">
+      <small class="muted">
+        if listing.is_open { "Closes " } else { "Closed " }
+        <RelativeTime at={listing.terms.closes_at} is_past={not listing.is_open}/>
+      </small>
+      if listing.my_standing is some(mine) {
+        <span class="badge primary end">
+          "You're #{mine.place}, with {mine.points.kept.with_commas()}"
+        </span>
+      }
+    </div>
   </article>
 }
