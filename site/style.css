@@ -27,7 +27,7 @@ fieldset[name=code] { display: contents }
 .field-row > :not(svg) { flex: 1; min-width: 0 }
 .field-row input { width: 100% }
 .tile { flex: none; filter: drop-shadow(0 1px 1.5px #0003) }
-.with-tile { display: flex; align-items: center; gap: .75rem; min-width: 0 }
+.with-tile { display: flex; align-items: center; gap: .75rem; min-width: 0; overflow-wrap: anywhere }
 .with-tile small { display: block }
 .prose { max-width: 70ch; white-space: pre-line }
 hgroup > .lead { margin-top: .5rem; color: var(--foreground) }

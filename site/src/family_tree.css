@@ -3,7 +3,7 @@
 #tree { max-width: 100%; height: auto }
 
 .branch path { fill: none; stroke: color-mix(in oklab, var(--muted-foreground) 40%, var(--clay)) }
-.branch.carries path { stroke: color-mix(in oklab, var(--primary) 60%, var(--clay)) }
+.branch.carries path { stroke: color-mix(in oklab, var(--primary-text) 60%, var(--clay)) }
 .branch text { fill: var(--primary-text); stroke: var(--clay); stroke-width: 3; paint-order: stroke; font-size: 12px; font-weight: 700; text-anchor: end }
 
 .face { fill: var(--card); stroke: var(--border) }

@@ -43,7 +43,8 @@ pub view FamilyTree(contest: Board) {
     if contest.cards.size == 1 {
       "So far there's only the starting recipe. Each remix will add a branch."
     } else {
-      "Each card shows the points that its recipe kept, and each branch shows those that were passed up it. Your recipes are outlined."
+      "Open a recipe to mix it, report on it or remix it. Yours are outlined. "
+      "The number on a branch is the points that have passed up it."
     }
   </p>
   <div class="narrow-only"><Outline contest={contest}/></div>

@@ -58,7 +58,11 @@ view ChallengeCard(listing: Listing) {
       </small>
       if listing.my_standing is some(mine) {
         <span class="badge primary end">
-          "You're #{mine.place}, with {mine.points.kept.with_commas()}"
+          if mine.points.kept == 0 {
+            "You've entered"
+          } else {
+            "You're #{mine.place}, with {mine.points.kept.with_commas()}"
+          }
         </span>
       }
     </div>

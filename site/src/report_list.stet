@@ -21,7 +21,7 @@ view ReportRow(id: Text, firing: Firing) {
   <article class="firing">
     <Avatar name={firing.tester}/>
     <div class="stack">
-      <div class="row">
+      <div class="byline">
         <div>
           <strong>{firing.tester}</strong>
           <small class="muted">

@@ -1,5 +1,5 @@
 // The photo that goes with a report, and the buttons with which its tester changes it.
-import calls { Seen }
+import calls
 import icons { Icon }
 import uploads
 import ../../src/photos
@@ -8,7 +8,7 @@ import ../../src/reports { Firing }
 pub view ReportPhoto(firing: Firing) {
   photo_id = firing.photo_id else return
 
-  <a class="photo" href="/photos/{photo_id}" target="_blank">
+  <a class="photo" href="/photos/{photo_id}" target="_blank" rel="external">
     <img src="/photos/{photo_id}" alt="{firing.tester}'s test tile" loading="lazy"/>
   </a>
 }
@@ -39,14 +39,17 @@ pub view PhotoPicker(id: Text, firing: Firing) {
         if firing.photo_id is none { "Add a photo of your tile" } else { "Replace photo" }
       </uploads.FileButton>
       if firing.photo_id is some(photo_id) {
-        <button
-          class="small ghost"
-          on.click={await Server.photos.remove(id, firing.number, Seen.of(photo_id))}
-        >
-          "Remove photo"
-        </button>
+        <RemoveButton id={id} number={firing.number} photo_id={photo_id}/>
       }
     </div>
     <uploads.UploadList group={@group}/>
   </uploads.DropZone>
+}
+
+view RemoveButton(id: Text, number: Size, photo_id: Text) {
+  live decision = calls.deciding_on(photo_id)
+
+  <button class="small ghost" on.click={await Server.photos.remove(id, number, @decision.seen)}>
+    "Remove photo"
+  </button>
 }

@@ -36,12 +36,12 @@ fn StandingRow.new(standing: Standing) -> StandingRow {
 pub view Standings(contest: Board) {
   live columns = [
     column("place", "Place", width: 88),
-    column("name", "Member"),
-    column("entries", "Entries made"),
-    column("earned", "Earned"),
-    column("received", "+ From remixes"),
-    column("passed_up", "− Passed up"),
-    column("kept", "= Kept"),
+    column("name", "Member", cell_class: "card-top"),
+    column("entries", "Entries made", cell_class: "wide-only"),
+    column("earned", "Earned", cell_class: "wide-only"),
+    column("received", "+ From remixes", cell_class: "wide-only"),
+    column("passed_up", "− Passed up", cell_class: "wide-only"),
+    column("kept", "= Kept", cell_class: "card-top"),
   ]
   live rows = contest.standings.map(standing => StandingRow(standing))
   live table = data_table.table(@rows, row => row.id, @columns, default_sort: "place")
