@@ -95,6 +95,12 @@ pub fn counted_reports(db: State, _: User, id: Str) -> List<(ReportKey, Report)>
   db.reports.all().under(id).to_list().filter(((_, report)) => report.strike is none)
 }
 
+pub fn own_reports(db: State, user: User, id: Str) -> List<(ReportKey, Report)> {
+  db.reports.get_all(
+    db.reports.all().under(id).keys().filter(((_, _, tester_id)) => tester_id == user.id)
+  )
+}
+
 // This includes the struck ones.
 pub fn reports_on(db: State, user: User, id: Str, number: Size) -> List<(ReportKey, Report)> {
   db.reports.all()

@@ -4,6 +4,7 @@ import server/http
 import server/verbs { Verbs }
 import ./account
 import ./account_mail
+import ./bench
 import ./board
 import ./challenges
 import ./entries
@@ -26,6 +27,7 @@ pub fn config() -> http.Config {
 // A file's add_routes serves its queries and mutations.
 pub fn add(edit router: backend.Router) {
   account.add_routes(edit router)
+  bench.add_routes(edit router)
   board.add_routes(edit router)
   challenges.add_routes(edit router)
   entries.add_routes(edit router)

@@ -2,6 +2,7 @@
 // import that file here.
 import calls { CallError }
 import site
+import ./bench_screen
 import ./challenge_screen
 import ./host_screen
 import ./how_it_works { Welcome }

@@ -36,6 +36,9 @@ pub view Shell(children: view()) in Layout {
         <a href="/" aria-current={if @section == "challenges" { "page" }}>
           <Icon name={icons.flame}/>"Challenges"
         </a>
+        <a href="/bench" aria-current={if @section == "bench" { "page" }}>
+          <Icon name={icons.flask_conical}/>"My bench"
+        </a>
         if @is_staff {
           <a href="/people" aria-current={if @section == "people" { "page" }}>
             <Icon name={icons.users}/>"People"
