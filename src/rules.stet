@@ -66,6 +66,13 @@ pub fn parents_come_first(before: State, after: State) -> Bool {
   })
 }
 
+// Points are counted by an entry's position in its challenge, so that has to be its number.
+pub fn numbers_run_on(before: State, after: State) -> Bool {
+  after.entries.all_changes(before.entries, ((id, number), old_row, _) => {
+    old_row is not none or number == before.entries.count_under(id) + 1
+  })
+}
+
 pub fn lineage_is_fixed(before: State, after: State) -> Bool {
   after.entries.all_changes(before.entries, (_, old_row, new_row) => {
     was = old_row else return true

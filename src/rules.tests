@@ -102,6 +102,10 @@ test "an entry's parent is an earlier recipe in the same challenge" {
   expect putting_entry("cy", number, entry_by("cy", parent)).contains("an earlier recipe")
 }
 
+test "entries are numbered with no gaps" {
+  expect putting_entry("cy", 4, entry_by("cy", 2)).contains("no gaps")
+}
+
 test "an entry's parent, author and change are permanent" {
   changed =
     each(entry_by("bo", 0), entry_by("cy", 1), Entry { ..entry_by("bo", 1), tweak: :cone(6) })

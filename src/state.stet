@@ -130,6 +130,10 @@ pub State is saved_state.Stored {
     )
     proved require kept_tree
 
+    kept_numbers =
+      tx.keeps_rule("entries are numbered with no gaps", rules.numbers_run_on(before, after))
+    proved require kept_numbers
+
     kept_parents = tx.keeps_rule(
       "an entry's parent, author and change are permanent",
       rules.lineage_is_fixed(before, after),
