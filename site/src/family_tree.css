@@ -1,6 +1,10 @@
 .drawing { border: 1px solid var(--border); border-radius: 12px; overflow: hidden; background: var(--clay) }
-.paper { display: grid; grid-template-columns: minmax(0, 1fr); place-items: center; min-height: 16rem; padding-bottom: 2.5rem; background: var(--clay) }
+.paper { display: grid; grid-template-columns: minmax(0, 1fr); place-items: center; min-height: 16rem; padding-block: 2rem 1rem; background: var(--clay) }
 #tree { max-width: 100%; height: auto }
+
+/* At the bottom of a tall tree, these would be out of sight. */
+.drawing :global(.zoomable-buttons) { inset: .5rem auto auto .5rem }
+.drawing :global(.zoomable-buttons button) { background: var(--card) }
 
 .branch path { fill: none; stroke: color-mix(in oklab, var(--muted-foreground) 40%, var(--clay)) }
 .branch.carries path { stroke: color-mix(in oklab, var(--primary-text) 60%, var(--clay)) }

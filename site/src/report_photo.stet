@@ -27,7 +27,7 @@ pub view PhotoPicker(id: Text, firing: Firing) {
     )
   }
 
-  <uploads.DropZone class="stack" on.files={attach(value)}>
+  <uploads.DropZone on.files={attach(value)}>
     <div class="row">
       <uploads.FileButton
         class="small"

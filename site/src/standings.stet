@@ -46,7 +46,12 @@ pub view Standings(contest: Board) {
   live rows = contest.standings.map(standing => StandingRow(standing))
   live table = data_table.table(@rows, row => row.id, @columns, default_sort: "place")
 
-  <data_table.Table table={@table} label="Members' places" empty="Nobody has entered yet.">
+  <data_table.Table
+    table={@table}
+    label="Members' places"
+    class="standings"
+    empty="Nobody has entered yet."
+  >
     view cell(row, field) {
       match field {
         "place" => <span class="place" class.first={row.place == 1 and row.kept > 0}>
