@@ -177,3 +177,16 @@ test "nobody leads without points, and a tie at the deadline is a shared win"
     expect cy.open_tab("/challenges/{id}").is_visible("bo and cy shared the win")
   })
 }
+
+test "a phone also gets the tree as a list" with scenarios, test_tabs {
+  set_time_limit(120s)
+  play(() => {
+    Contest { id, ann, .. } = busy_contest()
+    tab = ann.open_tab("/challenges/{id}")
+    tab.resize(390, 1600)
+    wait(1s)
+    expect tab.texts(css("[role=treeitem][aria-level='2']")) == ["Iron 26 kept", "Talc 50 kept"]
+    tab.click(css("[role=treeitem][aria-level='4']"))
+    expect tab.address() == "/challenges/{id}/recipes/3"
+  })
+}

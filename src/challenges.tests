@@ -112,3 +112,13 @@ test "the host deletes a challenge that nobody has entered" with scenarios, test
     expect tab.has_text(css("main"), "No challenge is open")
   })
 }
+
+test "a double click removes just one of a starting recipe's materials" with scenarios, test_tabs {
+  set_time_limit(120s)
+  play(() => {
+    tab = joined("hana").open_tab("/host")
+    for _ in 0..3 { tab.click("Add a material") }
+    tab.double_click("Remove material 1")
+    expect tab.count(css(".ingredient")) == 3
+  })
+}

@@ -87,6 +87,11 @@ pub view TermsFields(edit terms: Draft<Terms>) {
 view IngredientRows(edit formula: Draft<Formula>) {
   live total = @formula.ingredients.sum(row => glaze.Weight(row.amount.value() else 0))
 
+  // The next row moves up under the pointer, so a double click would take that one too.
+  fn remove(row: Size, click_count: Int) {
+    if click_count <= 1 { _ = @formula.ingredients.remove(row) }
+  }
+
   <h3>"Materials, in parts by weight"</h3>
   for i, _ in @formula.ingredients key i {
     <div class="ingredient">
@@ -106,7 +111,7 @@ view IngredientRows(edit formula: Draft<Formula>) {
         class="ghost icon"
         aria-label="Remove material {i + 1}"
         disabled={@formula.ingredients.size == 1}
-        on.click={_ = @formula.ingredients.remove(i)}
+        on.click={remove(i, event.click_count)}
       >
         <Icon name={icons.x}/>
       </button>
