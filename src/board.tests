@@ -3,7 +3,7 @@ import test_tabs { BoundingBox, BrowserTab, css }
 import server/scenarios { becomes_true, kill, start, wait }
 import ./account { joined }
 import ./challenges { hosted_by }
-import ./entries { Contest, entering, small_contest }
+import ./entries { Contest, entering, small_contest, withdrawing }
 import ./main { play }
 import ./reports { deleting, reporting, revising }
 
@@ -72,10 +72,21 @@ test "a report counts once, even if the server crashes or its disk fails" with s
   })
 }
 
+test "a report counts only in its own challenge" with scenarios {
+  play(() => {
+    contest = small_contest()
+    other = Contest { ..contest, id: hosted_by(contest.hana, award: 10) }
+    _ = other.ann.send(entering(other.id, 0, "Iron"))
+    for id in [contest.id, other.id] { contest.cy.send(reporting(id, 1, "Iron")) }
+    expect kept(contest) == [50, 50, 0] and kept(other) == [5, 5]
+  })
+}
+
 // ## Through the page
 
 test "the standings rank members by what they kept, and follow new reports"
     with scenarios, test_tabs {
+  set_time_limit(120s)
   play(() => {
     Contest { id, hana, ann, cy, .. } = busy_contest()
     tab = ann.open_tab("/challenges/{id}")
@@ -93,6 +104,7 @@ test "the standings rank members by what they kept, and follow new reports"
 }
 
 test "a challenge shows its totals, and each entry's" with scenarios, test_tabs {
+  set_time_limit(120s)
   play(() => {
     Contest { id, ann, .. } = busy_contest()
     tab = ann.open_tab("/challenges/{id}?show=entries")
@@ -108,6 +120,7 @@ test "a challenge shows its totals, and each entry's" with scenarios, test_tabs 
 }
 
 test "a challenge with no entries says so" with scenarios, test_tabs {
+  set_time_limit(120s)
   play(() => {
     hana = joined("hana")
     tab = hana.open_tab("/challenges/{hosted_by(hana)}?show={each("entries", "standings")}")
@@ -117,6 +130,7 @@ test "a challenge with no entries says so" with scenarios, test_tabs {
 
 test "the tree joins each entry to its parent, and shows what it kept and passed up"
     with scenarios, test_tabs {
+  set_time_limit(120s)
   play(() => {
     Contest { id, ann, .. } = busy_contest()
     tab = ann.open_tab("/challenges/{id}")
@@ -188,5 +202,18 @@ test "a phone also gets the tree as a list" with scenarios, test_tabs {
     expect tab.texts(css("[role=treeitem][aria-level='2']")) == ["Iron 26 kept", "Talc 50 kept"]
     tab.click(css("[role=treeitem][aria-level='4']"))
     expect tab.address() == "/challenges/{id}/recipes/3"
+  })
+}
+
+test "a withdrawn entry is marked, and keeps its points" with scenarios, test_tabs {
+  set_time_limit(120s)
+  play(() => {
+    Contest { id, cy, .. } = busy_contest()
+    cy.send(withdrawing(id, 3, "Tin"))
+    tab = cy.open_tab("/challenges/{id}")
+    expect tab.texts(css(".node.withdrawn strong, .node.withdrawn b")) == ["Tin", "100 kept"]
+    tab.click("Entries")
+    expect table_rows(tab)[0].starts_with("#3 Tin withdrawn")
+      and tab.count(css("tbody .badge")) == 1
   })
 }

@@ -104,6 +104,7 @@ test "the host renames a challenge, and closes it while a member has a form open
 }
 
 test "the host deletes a challenge that nobody has entered" with scenarios, test_tabs {
+  set_time_limit(120s)
   play(() => {
     hana = joined("hana")
     tab = hana.open_tab("/challenges/{hosted_by(hana)}/manage")

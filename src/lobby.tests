@@ -37,6 +37,8 @@ test "a challenge's card has its totals, its leader and your own place" with sce
     tab = contest.ann.open_tab("/")
     expect tab.is_visible("4 entries · 5 firings") and tab.is_visible("cy is in the lead")
     expect tab.is_visible("You're #2, with 76") and tab.count(css(".rack svg")) == 5
+    tiles = contest.ann.send(Server.lobby.list())[0].tiles
+    expect tiles.map(tile => tile.name) == ["Leach", "Tin", "Rutile", "Talc", "Iron"]
     expect contest.hana.open_tab("/").count(css(".challenge .badge")) == 0
   })
 }

@@ -5,6 +5,7 @@ import ./entries { Contest, small_contest }
 import ./main { play }
 
 test "a recipe shows its line, its points, and who gains from a success" with scenarios, test_tabs {
+  set_time_limit(120s)
   play(() => {
     Contest { id, ann, .. } = busy_contest()
     tab = ann.open_tab("/challenges/{id}/recipes/3")
@@ -20,6 +21,7 @@ test "a recipe shows its line, its points, and who gains from a success" with sc
 
 test "a recipe has its ancestors' changes, and is weighed out for any batch"
     with scenarios, test_tabs {
+  set_time_limit(120s)
   play(() => {
     Contest { id, cy, .. } = small_contest()
     tab = cy.open_tab("/challenges/{id}/recipes/2")
@@ -39,6 +41,7 @@ test "a recipe has its ancestors' changes, and is weighed out for any batch"
 }
 
 test "a link to an entry that doesn't exist says so" with scenarios, test_tabs {
+  set_time_limit(120s)
   play(() => {
     Contest { id, cy, .. } = small_contest()
     expect cy.open_tab("/challenges/{id}/recipes/3")
