@@ -10,7 +10,7 @@
 ### Who may do what
 - A **visitor** can join or sign in, and sees nothing of any challenge.
 - A **member** sees every challenge, recipe, report and ranking. They can host a challenge, enter other people's, and report on other people's entries.
-- A challenge's **judges** are its host, and any staff who haven't entered it. Only they can reword it, move its deadline, close it, delete it, withdraw someone else's entry, or strike a report.
+- A challenge's **judges** are its host, and any staff who haven't entered it. Only they can reword it, move its deadline, close it, delete it, withdraw someone else's entry, or strike a report. Nobody strikes or restores their own report.
 - **Staff** also invite and disable members, and **admins** give roles. Only they see email addresses.
 - Nobody hosts, enters or reports in someone else's name, or rewrites someone else's entry or report.
 
@@ -35,10 +35,11 @@
 ## Other rules
 - A change is one of these: add, remove or swap a material, or change an amount, the cone, the atmosphere, the application or the firing schedule. One that changes nothing is refused.
 - A recipe has 1 to 30 materials, each listed once, whatever its capitals.
+- A batch's size is its whole dry weight, including any colorants.
 - Members can remix their own entries, and enter as often as they like.
 - The starting recipe promises nothing, so it takes no reports.
 - A miss earns nothing and costs nothing. If a tester changes or deletes their report, the points follow.
-- A withdrawn entry takes no new remixes or reports, and can't be brought back. It keeps its reports and its points, and still passes points up.
+- An author can withdraw their entry, with a reason, even after the deadline. A withdrawn entry takes no new remixes or reports, and can't be brought back. It keeps its reports and its points, and still passes points up.
 - Judges can strike or restore a report after the deadline too, so that a false one at the last minute doesn't stand. Everyone sees who struck it, and why.
 - Members with equal points share a place, and the next place is skipped: 1, 1, 3.
 - A challenge can only be deleted while it has no entries.
