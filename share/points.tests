@@ -20,5 +20,14 @@ test "points go to ancestors, and not to siblings or children" {
   expect totals[1] == Points { earned: 100, received: 50, passed_up: 75, kept: 75 }
 }
 
+test "a recipe receives what all of its remixes pass up, and the starting recipe passes nothing" {
+  expect tally(Family([0, 1, 1]), [2, 3, 3, 1], 7) == [
+    Points { earned: 0, received: 6, passed_up: 0, kept: 6 },
+    Points { earned: 7, received: 9, passed_up: 6, kept: 10 },
+    Points { earned: 7, received: 0, passed_up: 3, kept: 4 },
+    Points { earned: 14, received: 0, passed_up: 6, kept: 8 },
+  ]
+}
+
 expect kept([], [], 100) == [0]
 expect Family([0, 0, 1, 3]).line_of(4) == [4, 3, 1, 0]
