@@ -17,6 +17,10 @@ pub fn rank(scores: [Score]) -> List<Place> {
 
   claim every it in result { it.points == total_of(scores, it.member_id) }
 
+  // Nobody else is listed, and the places hold all the points between them.
+  claim every it in result { scores.any(score => score.member_id == it.member_id) }
+  claim result.sum(it => it.points) == scores.sum(score => score.points)
+
   // A member is behind just those who have more points, so a tie shares a place.
   claim every it in result {
     it.place == 1 + result.count(other => other.points > it.points)
@@ -38,6 +42,8 @@ pub fn rank(scores: [Score]) -> List<Place> {
 fn add_up(scores: [Score]) -> Map<Text, Int> {
   claim every score in scores { result.has(score.member_id) }
   claim every member_id, points in result { points == total_of(scores, member_id) }
+  claim every member_id, _ in result { scores.any(score => score.member_id == member_id) }
+  claim result.values().sum() == scores.sum(score => score.points)
 
   var totals = Map<Text, Int>()
   for done, score in scores {
