@@ -50,9 +50,30 @@ pub fn Formula.firing_text(self) -> Text { "Cone {cone_text(@cone)} {@atmosphere
 
 pub fn is_same_material(a: Str, b: Str) -> Bool { unicode.name_key(a) == unicode.name_key(b) }
 
+pub spec fn lists_each_once(lines: [Ingredient]) -> Bool {
+  every j in 0..lines.size {
+    every i in 0..j { not is_same_material(lines[i].material, lines[j].material) }
+  }
+}
+
 pub fn Formula.repeated_material(self) -> Text? {
+  claim if result is none { lists_each_once(@ingredients) }
+  claim if result is some(material) {
+    any j in 0..@ingredients.size {
+      @ingredients[j].material == material and any i in 0..j {
+        unicode.name_key(@ingredients[i].material) == unicode.name_key(material)
+      }
+    }
+  }
+
   var seen = Set<Text>()
-  for ingredient in @ingredients {
+  for done, ingredient in @ingredients {
+    invariant lists_each_once(@ingredients[..done])
+    invariant every i in 0..done { seen.has(unicode.name_key(@ingredients[i].material)) }
+    invariant every key in seen {
+      any i in 0..done { unicode.name_key(@ingredients[i].material) == key }
+    }
+
     if not seen.add(unicode.name_key(ingredient.material)) { return ingredient.material }
   }
 

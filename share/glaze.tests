@@ -26,3 +26,11 @@ test "a material is repeated even if its capitals and spaces differ" {
   formula.ingredients = formula.ingredients + [Ingredient { material: " SILICA", amount: 1 }]
   expect formula.repeated_material() == " SILICA"
 }
+
+// The claims about materials take this function's word for which are the same.
+test is_same_material {
+  "Silica", " SILICA "     => true
+  "Néphéline", "NÉPHÉLINE" => true
+  "Frit 3134", "Frit 3124" => false
+  "Iron", "Iron oxide"     => false
+}

@@ -2,7 +2,7 @@
 // worked out from it, so there's no way to slip in a second change.
 import ./glaze {
   Atmosphere, Cone, Formula, Ingredient, Ingredients, Material, Sentence, is_same_material,
-  weight_text,
+  lists_each_once, weight_text,
 }
 
 pub data Swap { material: Material, replacement: Material }
@@ -36,6 +36,11 @@ pub fn Tweak.applied_to(self, parent: Formula) -> Formula {
   claim if succeeds { parts_changed(parent, result) == 1 }
   claim if succeeds { is_within_a_line(parent.ingredients, result.ingredients) }
 
+  // It's the change that was asked for, and it's only refused if it doesn't fit.
+  claim if succeeds { @was_made(parent, result) }
+  claim succeeds == @fits(parent)
+  claim if succeeds and lists_each_once(parent.ingredients) { lists_each_once(result.ingredients) }
+
   var child = copy parent
   match self {
     :add(ingredient) => child.ingredients = with_added(copy parent.ingredients, ingredient)
@@ -50,6 +55,43 @@ pub fn Tweak.applied_to(self, parent: Formula) -> Formula {
 
   if child == parent { fail Misfit.no_change }
   child
+}
+
+// Whether this can be made to `parent`, and would change something.
+pub spec fn Tweak.fits(self, parent: Formula) -> Bool {
+  lines = parent.ingredients
+  match self {
+    :add(line) => line_for(lines, line.material) is none and lines.size < 30
+    :adjust(line) => line_for(lines, line.material) is some(at) and lines[at].amount != line.amount
+    :swap(swap) =>
+      line_for(lines, swap.material) is not none and line_for(lines, swap.replacement) is none
+    :remove(material) => line_for(lines, material) is not none and lines.size > 1
+    :cone(cone) => cone != parent.cone
+    :atmosphere(atmosphere) => atmosphere != parent.atmosphere
+    :application(application) => application != parent.application
+    :schedule(schedule) => schedule != parent.schedule
+  }
+}
+
+// Whether the part of `child` that this is about is just what it asks for.
+spec fn Tweak.was_made(self, parent: Formula, child: Formula) -> Bool {
+  (was, now) = (parent.ingredients, child.ingredients)
+  match self {
+    :add(line) => now == was + [line]
+    :adjust(line) => line_for(was, line.material) is some(at)
+      and now == was.with_item_at(at, Ingredient { ..was[at], amount: line.amount })
+    :swap(swap) => line_for(was, swap.material) is some(at)
+      and now == was.with_item_at(at, Ingredient { ..was[at], material: swap.replacement })
+    :remove(material) => line_for(was, material) is some(at) and now == was.without(at)
+    :cone(cone) => child.cone == cone
+    :atmosphere(atmosphere) => child.atmosphere == atmosphere
+    :application(application) => child.application == application
+    :schedule(schedule) => child.schedule == schedule
+  }
+}
+
+spec fn line_for(lines: [Ingredient], material: Str) -> Size? {
+  lines.find_where(line => is_same_material(line.material, material))
 }
 
 spec fn parts_changed(a: Formula, b: Formula) -> Int {

@@ -1,45 +1,7 @@
 // A formula, with what differs from its parent's marked, and what to weigh out for a batch.
-import fields
 import extra/data_table { column }
-import ../../share/glaze { Formula, Ingredient, Weight, weight_text }
-
-pub type Grams = Int where 1 <= it <= 100_000, "Enter from 1 to 100,000 grams."
-
-data Line { material: Text, parts: Weight, grams: Weight?, note: Text }
-
-Line is fields.Fields
-
-// The grams add up to the batch exactly. A material that has been left out is listed last.
-fn lines_of(formula: Formula, parent: Formula, batch: Grams?) -> List<Line> {
-  weights = formula.ingredients.map(it => Int(it.amount.units))
-  grams = if batch is some(total) {
-    Weight.units(total * 100).split_by_weights(weights) else []
-  } else {
-    []
-  }
-
-  var lines = List<Line>()
-  for i, it in formula.ingredients {
-    lines.push(Line {
-      material: it.material,
-      parts: it.amount,
-      grams: grams.get(i),
-      note: note_on(it, parent),
-    })
-  }
-
-  for was in parent.ingredients {
-    if formula.ingredients.any(it => it.material == was.material) { continue }
-    lines.push(Line { material: was.material, parts: 0, grams: none, note: "left out" })
-  }
-
-  lines
-}
-
-fn note_on(ingredient: Ingredient, parent: Formula) -> Text {
-  was = parent.ingredients.first_where(it => it.material == ingredient.material) else return "new"
-  if was.amount == ingredient.amount { "" } else { "was {weight_text(was.amount)}" }
-}
+import ../../share/glaze { Formula, weight_text }
+import ./weighing { Grams, lines_of }
 
 pub view FormulaTable(formula: Formula, parent: Formula, batch: Grams? = none) {
   live columns = [

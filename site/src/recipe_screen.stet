@@ -3,12 +3,13 @@ import icons { Icon }
 import ../../src/board { Card }
 import ../../src/recipes { Recipe }
 import ./entry_buttons { EntryButtons }
-import ./formula_table { FormulaTable, Grams }
+import ./formula_table { FormulaTable }
 import ./layout { Shell }
 import ./recipe_links { RecipeLink, recipe_address }
 import ./report_forms { NewReport }
 import ./report_list { ReportList }
 import ./tile { Tile }
+import ./weighing { Grams }
 
 // Someone who is mixing several tests wants the same size of batch for each.
 var batch: Grams? = 200
