@@ -57,6 +57,10 @@ pub fn Tweak.applied_to(self, parent: Formula) -> Formula {
   child
 }
 
+pub fn Tweak.try_on(self, parent: Formula) -> Formula? {
+  @applied_to(parent) catch _ { return none }
+}
+
 // Whether this can be made to `parent`, and would change something.
 pub spec fn Tweak.fits(self, parent: Formula) -> Bool {
   lines = parent.ingredients

@@ -4,6 +4,7 @@ import server/backend { Tx, User }
 import ../share/glaze { Formula, Promise, Sentence }
 import ../share/tweak { Tweak }
 import ./access
+import ./formulas
 import ./state { Entry, Ruling, State }
 
 pub data NewEntry { tweak: Tweak, promise: Promise }
@@ -25,6 +26,7 @@ export mutation enter(
 
   number = db.entries.count_under(id) + 1
   if parent >= number { panic("entries are numbered with no gaps") }
+  spec before = db
   db.entries.insert((id, number), Entry {
     author_id: user.id,
     parent,
@@ -33,6 +35,7 @@ export mutation enter(
     entered_at: tx.now,
   })
 
+  proof formulas.earlier_formulas_stand(before, db, id, number, parent)
   number
 }
 
@@ -66,17 +69,8 @@ export mutation withdraw(
   db.entries.put((id, number), entry)
 }
 
-// Makes each change on the way down from the starting recipe.
 pub fn formula_of(db: State, user: User, id: Str, number: Size) -> Formula {
-  var line = List<Entry>(), at = number
-  while at > 0 {
-    entry = access.entry(db, user, id, at)
-    at = entry.parent
-    line.push(entry)
-  }
-
-  var formula = access.challenge(db, user, id).formula
-  for entry in reverse line { formula = entry.formula_from(formula) }
-
-  formula
+  if number > 0 { _ = access.entry(db, user, id, number) }
+  _ = access.challenge(db, user, id)
+  formulas.work_out(db, id, number) else panic("every saved recipe has a formula")
 }

@@ -1,6 +1,7 @@
-// The rules that `State.rules` names. Each compares the saved rows before and after a change.
-// They share no code with access.stet, so that one slip can't get past both.
+// The rules that `State.rules` and `State.invariants` name. Each compares the saved rows before and
+// after a change. They share no code with access.stet, so that one slip can't get past both.
 import server/saved_state { Tx }
+import ./formulas
 import ./roles { Role }
 import ./state { Report, State }
 
@@ -140,5 +141,24 @@ pub fn judges_strike(before: State, after: State, tx: Tx) -> Bool {
     if new_row?.strike == old_row?.strike { return true }
     if new_row?.strike is some(strike) and strike.by_id != tx.user_id { return false }
     is_judge(before, id, tx) and tester_id != tx.user_id
+  })
+}
+
+// ## Invariants
+// At a start, `before` is empty, so that every row counts as new.
+
+pub fn materials_are_distinct(before: State, after: State) -> Bool {
+  after.challenges.all_new_values(
+    before.challenges,
+    it => it.formula,
+    formula => formula.repeated_material() is none,
+  )
+}
+
+// Only a new entry needs checking, since nothing that its formula depends on can change.
+pub fn changes_fit(before: State, after: State) -> Bool {
+  after.entries.all_changes(before.entries, ((id, number), old_row, _) => {
+    old_row is not none
+      or (Size.of(number) is some(at) and formulas.work_out(after, id, at) is not none)
   })
 }

@@ -2,6 +2,7 @@
 // one were weakened or removed.
 import ../share/contest { Findings, Outcome, Terms }
 import ../share/glaze { celadon, promise_of }
+import ../share/tweak { Tweak, adding }
 import ./state { Challenge, Entry, Report, Ruling }
 
 const staff = Role.staff.rank()
@@ -16,7 +17,7 @@ fn entry_by(author_id: Str, parent: Size) -> Entry {
   Entry {
     author_id,
     parent,
-    tweak: :cone(9),
+    tweak: adding("Stain {parent}"),
     promise: promise_of("Jade"),
     entered_at: Moment.epoch(),
   }
@@ -107,8 +108,9 @@ test "entries are numbered with no gaps" {
 }
 
 test "an entry's parent, author and change are permanent" {
+  saved = entry_by("bo", 1)
   changed =
-    each(entry_by("bo", 0), entry_by("cy", 1), Entry { ..entry_by("bo", 1), tweak: :cone(6) })
+    each(Entry { ..saved, parent: 0 }, entry_by("cy", 1), Entry { ..saved, tweak: :cone(6) })
   expect putting_entry(each("bo", "hana"), 2, changed).contains("permanent")
   expect verdict("bo", db => db.entries.remove(("c", 2))).contains("permanent")
 }
@@ -189,4 +191,20 @@ test "a tester can't delete or restore a struck report" {
   expect verdict("cy", before: before, db => db.reports.remove(("c", 1, "cy"))).contains("unstruck")
   expect verdict("cy", before: before, db => db.reports.put(("c", 1, "cy"), report_of(:success)))
     .contains("only a judge")
+}
+
+// ## Invariants
+
+test "a starting recipe lists each material once" {
+  var doubled = challenge_by("ann")
+  doubled.formula.ingredients =
+    celadon().ingredients + [glaze.Ingredient { material: "SILICA", amount: 1 }]
+  expect verdict("ann", db => db.challenges.put("d", doubled)).contains("each material once")
+}
+
+test "an entry's change fits its parent, with all that it has inherited, and changes something" {
+  entry = entry_by("cy", 2)
+  expect putting_entry("cy", 3, Entry { ..entry, tweak: :remove("Stain 0") }) == "allowed"
+  misfit = each(Tweak.remove("Talc"), adding("stain 0"), adding("Stain 1"), Tweak.cone(10))
+  expect putting_entry("cy", 3, Entry { ..entry, tweak: misfit }).contains("fits its parent")
 }

@@ -180,4 +180,20 @@ pub State is saved_state.Stored {
     )
     proved require kept_strikes
   }
+
+  // These are checked and proved in the same way. A new release also checks every saved row against
+  // them, and doesn't start if one is broken, as it would be if a saved change no longer fitted.
+  fn invariants(before: State, after: State, edit checks: saved_state.Checks) {
+    kept_materials = checks.keeps_rule(
+      "a starting recipe lists each material once",
+      rules.materials_are_distinct(before, after),
+    )
+    proved require kept_materials
+
+    kept_changes = checks.keeps_rule(
+      "an entry's change fits its parent, and changes something",
+      rules.changes_fit(before, after),
+    )
+    proved require kept_changes
+  }
 }

@@ -1,0 +1,75 @@
+// A recipe's formula isn't saved, but is worked out from the changes along its line.
+import ../share/glaze { Formula, lists_each_once }
+import ../share/tweak { Tweak }
+import ./state { State }
+
+// The starting recipe has the host's formula, and an entry has its parent's with its one change.
+pub spec fn formula_at(db: State, id: Str, number: Size) -> Formula? {
+  decreases number
+
+  if number == 0 { return db.challenges.row(id)?.formula }
+  entry = try db.entries.row((id, number))
+  if entry.parent >= number { return none }
+  entry.tweak.try_on(try formula_at(db, id, entry.parent))
+}
+
+// Returns none if there's no such recipe, or if its line is broken, which `State.invariants` rules
+// out. A line can be any length, so this doesn't recurse.
+pub fn work_out(db: State, id: Str, number: Size) -> Formula? {
+  claim identical(result, formula_at(db, id, number))
+
+  var line = List<Tweak>(), at = number
+  while at > 0 {
+    invariant identical(formula_at(db, id, number), after_changes(formula_at(db, id, at), line))
+
+    entry = try db.entries.get((id, at))
+    if entry.parent >= at { return none }
+    at = entry.parent
+    line.push(entry.tweak)
+  }
+
+  var formula = try db.challenges.get(id)?.formula
+  for left, change in reverse line {
+    invariant identical(formula_at(db, id, number), after_changes(formula, line[..left]))
+
+    formula = try change.try_on(formula)
+  }
+
+  formula
+}
+
+// The last change in `line` is made first.
+spec fn after_changes(start: Formula?, line: [Tweak]) -> Formula? {
+  change = line.last() else return start
+  after_changes(change.try_on(try start), line[..line.size - 1])
+}
+
+// No line of changes, however long, lists a material twice.
+pub proof fn materials_stay_distinct(db: State, id: Str, number: Size) {
+  require db.challenges.row(id) is some(challenge)
+    and lists_each_once(challenge.formula.ingredients)
+  claim if formula_at(db, id, number) is some(formula) { lists_each_once(formula.ingredients) }
+  decreases number
+
+  if db.entries.row((id, number)) is some(entry) and entry.parent < number {
+    materials_stay_distinct(db, id, entry.parent)
+  }
+}
+
+// A new entry leaves the formula of each earlier recipe as it was.
+pub proof fn earlier_formulas_stand(
+  before: State,
+  after: State,
+  id: Str,
+  added: Size,
+  number: Size,
+) {
+  require identical(after.challenges, before.challenges) and number < added
+  require after.entries.differs_only_at(before.entries, (id, added))
+  claim identical(formula_at(after, id, number), formula_at(before, id, number))
+  decreases number
+
+  if before.entries.row((id, number)) is some(entry) and entry.parent < number {
+    earlier_formulas_stand(before, after, id, added, entry.parent)
+  }
+}
