@@ -162,3 +162,9 @@ pub fn changes_fit(before: State, after: State) -> Bool {
       or (Size.of(number) is some(at) and formulas.work_out(after, id, at) is not none)
   })
 }
+
+pub fn no_entry_is_missing(before: State, after: State) -> Bool {
+  after.entries.all_changes(before.entries, ((id, number), old_row, _) => {
+    old_row is not none or number == 1 or (number > 1 and after.entries.has((id, number - 1)))
+  })
+}

@@ -208,3 +208,10 @@ test "an entry's change fits its parent, with all that it has inherited, and cha
   misfit = each(Tweak.remove("Talc"), adding("stain 0"), adding("Stain 1"), Tweak.cone(10))
   expect putting_entry("cy", 3, Entry { ..entry, tweak: misfit }).contains("fits its parent")
 }
+
+test "a start refuses rows with an entry missing, or with a report on a missing entry" {
+  var rows = sample_state()
+  expect no_entry_is_missing(State {}, rows) and nobody_tests_their_own(State {}, rows)
+  rows.entries.remove(("c", 1))
+  expect not no_entry_is_missing(State {}, rows) and not nobody_tests_their_own(State {}, rows)
+}

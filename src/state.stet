@@ -76,6 +76,27 @@ pub type State {
 
 pub State is store.Tables
 
+// What the board's claims rest on. `State.invariants` proves that it's always true.
+pub spec fn State.is_valid(self) -> Bool { @has_no_gaps() and @reports_are_on_entries() }
+
+pub spec fn State.has_no_gaps(self) -> Bool {
+  every key: EntryKey {
+    if @entries.row(key) is not none {
+      key.1 == 1 or (key.1 > 1 and @entries.row((key.0, key.1 - 1)) is not none)
+    }
+  }
+}
+
+spec fn State.reports_are_on_entries(self) -> Bool {
+  every key: ReportKey {
+    if @reports.row(key) is not none {
+      @entries.row((key.0, key.1)) is some(entry) and entry.author_id != key.2
+    }
+  }
+}
+
+pub proof fn new_state_is_valid() { claim State {}.is_valid() }
+
 pub const database = saved_state.Database<State>.new()
 
 // Users sign in with an email address that they've shown is theirs. Their session is in a cookie.
@@ -184,6 +205,14 @@ pub State is saved_state.Stored {
   // These are checked and proved in the same way. A new release also checks every saved row against
   // them, and doesn't start if one is broken, as it would be if a saved change no longer fitted.
   fn invariants(before: State, after: State, edit checks: saved_state.Checks) {
+    is_whole = rules.no_entry_is_missing(before, after)
+    checks.guard_rule("no entry is missing", is_whole)
+    is_fair = rules.nobody_tests_their_own(before, after)
+    checks.guard_rule("a report is on someone else's entry", is_fair)
+    proved require if before.is_valid() and is_whole and is_fair and checks.have_passed() {
+      after.is_valid()
+    }
+
     kept_materials = checks.keeps_rule(
       "a starting recipe lists each material once",
       rules.materials_are_distinct(before, after),
