@@ -10,7 +10,7 @@ pub data Points { earned: Int = 0, received: Int = 0, passed_up: Int = 0, kept: 
 spec fn Points.in_hand(self) -> Int { @earned + @received - @passed_up - @kept }
 
 // The rule, as the brief gives it: what `recipe` keeps of some points that have reached `at`.
-spec fn share_of(family: Family, recipe: Int, at: Int, points: Int) -> Int {
+pub spec fn share_of(family: Family, recipe: Int, at: Int, points: Int) -> Int {
   decreases max(at, 0)
 
   if not (0 < at < family.size()) {
@@ -23,7 +23,7 @@ spec fn share_of(family: Family, recipe: Int, at: Int, points: Int) -> Int {
 }
 
 // What `recipe` passes to its parent, of some points that have reached `at`.
-spec fn passed_up_by(family: Family, recipe: Int, at: Int, points: Int) -> Int {
+pub spec fn passed_up_by(family: Family, recipe: Int, at: Int, points: Int) -> Int {
   decreases max(at, 0)
 
   if not (0 < at < family.size()) { return 0 }
@@ -32,7 +32,7 @@ spec fn passed_up_by(family: Family, recipe: Int, at: Int, points: Int) -> Int {
 }
 
 // What the remixes of `recipe` have passed up between them.
-spec fn from_remixes(family: Family, totals: [Points], recipe: Int) -> Int {
+pub spec fn from_remixes(family: Family, totals: [Points], recipe: Int) -> Int {
   range_list(0, totals.size).sum(entry => passed_between(family, totals, entry, recipe))
 }
 

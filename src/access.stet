@@ -3,6 +3,7 @@
 import calls
 import server/backend { User }
 import ../share/contest { Findings }
+import ./audit
 import ./roles { Role }
 import ./state { Challenge, Entry, Photo, Report, ReportKey, State }
 
@@ -49,7 +50,30 @@ pub fn challenge_to_change(db: State, user: User, id: Str, now: Moment) -> Chall
 // ## Entries
 
 // These are in order, from number 1.
-pub fn entries(db: State, _: User, id: Str) -> List<Entry> { db.entries.all().under(id).values() }
+pub fn entries(db: State, _: User, id: Str) -> List<Entry> {
+  claim if db.has_no_gaps() {
+    every i, it in result { identical(db.entries.row((id, i + 1)), some(it)) }
+  }
+
+  claim if db.has_no_gaps() {
+    every number: Int {
+      if db.entries.row((id, number)) is not none { 1 <= number <= result.size }
+    }
+  }
+
+  rows = db.entries.all().under(id).to_list()
+  prove every j in 0..rows.size {
+    every i in 0..j { rows[i].0.1 < rows[j].0.1 }
+  }
+
+  prove if db.has_no_gaps() {
+    every i in 0..rows.size { rows[i].0.1 == i + 1 }
+  } by {
+    prove every i in 0..rows.size { rows[i].0.1 == i + 1 }
+  }
+
+  rows.map(row => row.1)
+}
 
 pub fn entry(db: State, _: User, id: Str, number: Size) -> Entry {
   db.entries.get((id, number)) else fail calls.not_found("There's no such entry in this challenge.")
@@ -92,7 +116,15 @@ pub fn withdraw_refusal(db: State, user: User, id: Str, number: Size) -> Literal
 // ## Reports
 
 pub fn counted_reports(db: State, _: User, id: Str) -> List<(ReportKey, Report)> {
-  db.reports.all().under(id).to_list().filter(((_, report)) => report.strike is none)
+  claim identical(result, audit.unstruck_reports(db, id))
+
+  rows = db.reports.all().under(id).to_list()
+  proof same_members_sorted(
+    rows,
+    db.reports.entries().filter(((key, _)) => key.0 == id),
+    (a, b) => a.0 < b.0,
+  )
+  rows.filter(((_, report)) => report.strike is none)
 }
 
 pub fn own_reports(db: State, user: User, id: Str) -> List<(ReportKey, Report)> {

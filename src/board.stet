@@ -7,6 +7,7 @@ import ../share/points { Points }
 import ../share/ranking { Score }
 import ./access
 import ./account
+import ./audit
 import ./reports { Firing }
 import ./state { Challenge, Entry, Report, ReportKey, State }
 
@@ -55,18 +56,48 @@ const max_latest = 5
 export query get(user: User, db: State, now: Now, id: Text) -> Board { load(db, user, id, now) }
 
 pub fn load(db: State, user: User, id: Str, now: Moment) -> Board {
+  spec unstruck = audit.unstruck_reports(db, id)
+  spec earning = audit.successes_in(unstruck)
+
+  // Any member is given any challenge's board, and it's true to the saved rows.
+  claim if db.is_valid() { succeeds == (db.challenges.row(id) is not none) }
+  claim if succeeds {
+    result.cards.size >= 1 and result.award == db.challenges.row(id)?.award
+  }
+
+  claim if succeeds and db.is_valid() { audit.shows_the_entries(result.cards, db, id) }
+  claim if succeeds { audit.counts_the_reports(result.cards, unstruck) }
+  claim if succeeds {
+    any tree: Family {
+      audit.is_tree_of(result.cards, tree)
+        and audit.shares_out(result.cards, tree, earning, result.award)
+    }
+  }
+
+  claim if succeeds {
+    audit.lists_the_entrants(result.standings, result.cards[1..])
+  }
+
+  claim if succeeds { audit.is_ranked(result.standings) }
+  claim if succeeds { audit.names_the_members(result.standings, db, user.id) }
+  claim if succeeds { result.leaders == audit.leaders_of(result.standings) }
+
+  // The members and the starting recipe hold all that was earned, and no more.
+  claim if succeeds {
+    result.standings.sum(it => it.points.kept) + result.cards[0].points.kept
+      == result.award * earning.size
+  }
+
   challenge = access.challenge(db, user, id)
   entries = access.entries(db, user, id)
   var cards = cards_of(db, challenge, entries)
-  counted = access.counted_reports(db, user, id)
-  successes = count_reports(counted, edit cards)
-  totals = points.tally(Family(entries.map(entry => entry.parent)), successes, challenge.award)
   for edit card in cards {
-    card.points = totals[card.number]
     card.is_mine = card.author_id == user.id
     card.may_test = access.report_refusal(db, user, id, card.number, now) is none
   }
 
+  counted = access.counted_reports(db, user, id)
+  score(edit cards, Family(entries.map(entry => entry.parent)), counted, challenge.award)
   standings = standings_of(db, user, cards[1..])
   Board {
     id,
@@ -84,6 +115,15 @@ pub fn load(db: State, user: User, id: Str, now: Moment) -> Board {
 }
 
 fn cards_of(db: State, challenge: Challenge, entries: [Entry]) -> List<Card> {
+  claim result.size == entries.size + 1 and result[0].parent is none
+  claim every number, card in result {
+    card.number == number and card.firings == 0 and card.successes == 0
+  }
+
+  claim every i, entry in entries {
+    result[i + 1].parent == entry.parent and result[i + 1].author_id == entry.author_id
+  }
+
   var cards: List<Card> = [
     Card {
       number: 0,
@@ -114,10 +154,31 @@ fn cards_of(db: State, challenge: Challenge, entries: [Entry]) -> List<Card> {
   cards
 }
 
+fn score(edit cards: List<Card>, tree: Family, counted: [(ReportKey, Report)], award: Award) {
+  proved require tree.size() == cards.size and audit.counts_the_reports(cards, [])
+  spec earning = audit.successes_in(counted)
+  claim audit.are_same_recipes(cards, old cards) and audit.counts_the_reports(cards, counted)
+  claim audit.shares_out(cards, tree, earning, award)
+  claim cards.sum(card => card.points.kept) == award * earning.size
+
+  successes = count_reports(counted, edit cards)
+  totals = points.tally(tree, successes, award)
+  for number in 0..cards.size { cards[number].points = totals[number] }
+  prove identical(cards.map(it => it.points), totals)
+}
+
 // Counts each report on its entry's card, and returns the entry's number for each success.
 fn count_reports(counted: [(ReportKey, Report)], edit cards: List<Card>) -> List<Size> {
+  proved require audit.counts_the_reports(cards, [])
+  claim audit.are_same_recipes(cards, old cards) and audit.counts_the_reports(cards, counted)
+  claim result.map(it => Int(it)) == audit.successes_in(counted)
+
   var successes = List<Size>()
-  for ((_, number, _), report) in counted {
+  for done, ((_, number, _), report) in counted {
+    invariant audit.are_same_recipes(cards, old cards)
+      and audit.counts_the_reports(cards, counted[..done])
+    invariant successes.map(it => Int(it)) == audit.successes_in(counted[..done])
+
     cards[number].firings += 1
     if report.findings.outcome is :success {
       cards[number].successes += 1
@@ -129,6 +190,10 @@ fn count_reports(counted: [(ReportKey, Report)], edit cards: List<Card>) -> List
 }
 
 fn standings_of(db: State, user: User, entries: [Card]) -> List<Standing> {
+  claim audit.lists_the_entrants(result, entries)
+  claim audit.is_ranked(result) and audit.names_the_members(result, db, user.id)
+  claim result.sum(it => it.points.kept) == entries.sum(card => card.points.kept)
+
   scores = entries.map(card => Score { member_id: card.author_id, points: card.points.kept })
   ranking.rank(scores).map(ranked => {
     theirs = entries.filter_map(card => if card.author_id == ranked.member_id {

@@ -1,0 +1,101 @@
+// What a challenge's board has to show, given the saved rows. `board.load` claims each of these.
+// None of this runs, and it shares no code with what it judges.
+import ../share/family { Family }
+import ../share/points
+import ./board { Card, Standing }
+import ./state { Report, ReportKey, State }
+
+pub spec fn unstruck_reports(db: State, id: Str) -> [(ReportKey, Report)] {
+  db.reports.entries()
+    .filter(((key, _)) => key.0 == id)
+    .filter(((_, report)) => report.strike is none)
+}
+
+// An entry's number, once for each of these reports that's a success with it.
+pub spec fn successes_in(reports: [(ReportKey, Report)]) -> [Int] {
+  reports.filter(((_, report)) => report.findings.outcome is :success).map(((key, _)) => key.1)
+}
+
+// There's a card for the starting recipe and for each entry, with its saved parent and author.
+pub spec fn shows_the_entries(cards: [Card], db: State, id: Str) -> Bool {
+  has_each = every number: Int {
+    if db.entries.row((id, number)) is not none { 1 <= number < cards.size }
+  }
+
+  has_each and every number, card in cards {
+    card.number == number
+      and if number == 0 {
+        card.parent is none
+      } else {
+        db.entries.row((id, number)) is some(entry)
+          and card.parent == entry.parent
+          and card.author_id == entry.author_id
+      }
+  }
+}
+
+pub spec fn are_same_recipes(cards: [Card], others: [Card]) -> Bool {
+  cards.size == others.size and every i, card in cards {
+    card.number == others[i].number
+      and card.parent == others[i].parent
+      and card.author_id == others[i].author_id
+  }
+}
+
+// Each of these reports is counted once, on its own entry.
+pub spec fn counts_the_reports(cards: [Card], reports: [(ReportKey, Report)]) -> Bool {
+  every number, card in cards {
+    card.firings == reports.count(((key, _)) => key.1 == number)
+      and card.successes == successes_in(reports).count(entry => entry == number)
+  }
+}
+
+pub spec fn is_tree_of(cards: [Card], family: Family) -> Bool {
+  family.size() == cards.size
+    and every number in 1..cards.size { cards[number].parent == family.parent_of(number) }
+}
+
+// Each card has the points that the halving rule gives it, for these successes and nothing else.
+pub spec fn shares_out(cards: [Card], family: Family, successes: [Int], award: Int) -> Bool {
+  every number, card in cards {
+    card.points.earned == award * successes.count(entry => entry == number)
+      and card.points.kept == successes.sum(entry => points.share_of(family, number, entry, award))
+      and card.points.passed_up
+        == successes.sum(entry => points.passed_up_by(family, number, entry, award))
+      and card.points.received == points.from_remixes(family, cards.map(it => it.points), number)
+  }
+}
+
+// The authors of these entries are listed once each, with their entries' totals, and nobody else
+// is.
+pub spec fn lists_the_entrants(standings: [Standing], entries: [Card]) -> Bool {
+  has_each = every card in entries { standings.any(it => it.id == card.author_id) }
+  has_each and standings.all_distinct(it => it.id) and every standing in standings {
+    theirs = entries.filter(card => card.author_id == standing.id)
+    standing.entries == theirs.size
+      and standing.entries > 0
+      and standing.points.earned == theirs.sum(card => card.points.earned)
+      and standing.points.received == theirs.sum(card => card.points.received)
+      and standing.points.passed_up == theirs.sum(card => card.points.passed_up)
+      and standing.points.kept == theirs.sum(card => card.points.kept)
+  }
+}
+
+// The best comes first, and a member is behind just those who kept more.
+pub spec fn is_ranked(standings: [Standing]) -> Bool {
+  every i, standing in standings {
+    standing.place == 1 + standings.count(other => other.points.kept > standing.points.kept)
+      and (i == 0 or standings[i - 1].points.kept >= standing.points.kept)
+  }
+}
+
+pub spec fn names_the_members(standings: [Standing], db: State, viewer_id: Str) -> Bool {
+  every it in standings {
+    it.name == (db.names.row(it.id) else "") and it.is_me == (it.id == viewer_id)
+  }
+}
+
+// Nobody leads, or wins, with no points.
+pub spec fn leaders_of(standings: [Standing]) -> [Text] {
+  standings.filter(it => it.place == 1 and it.points.kept > 0).map(it => it.name)
+}
