@@ -51,6 +51,7 @@ pub fn challenge_to_change(db: State, user: User, id: Str, now: Moment) -> Chall
 
 // These are in order, from number 1.
 pub fn entries(db: State, _: User, id: Str) -> List<Entry> {
+  claim identical(result, db.entries.entries().filter(((key, _)) => key.0 == id).map(row => row.1))
   claim if db.has_no_gaps() {
     every i, it in result { identical(db.entries.row((id, i + 1)), some(it)) }
   }
@@ -62,6 +63,11 @@ pub fn entries(db: State, _: User, id: Str) -> List<Entry> {
   }
 
   rows = db.entries.all().under(id).to_list()
+  proof same_members_sorted(
+    rows,
+    db.entries.entries().filter(((key, _)) => key.0 == id),
+    (a, b) => a.0 < b.0,
+  )
   prove every j in 0..rows.size {
     every i in 0..j { rows[i].0.1 < rows[j].0.1 }
   }
@@ -156,6 +162,21 @@ pub fn report_refusal(db: State, user: User, id: Str, number: Size, now: Moment)
   if tested.author_id == user.id { return "This is your entry, so it's for others to test." }
   if db.reports.has((id, number, user.id)) { return "You've already reported on this entry." }
   none
+}
+
+// Whether the user may report on each of a challenge's first `count` recipes.
+pub fn testable(db: State, user: User, id: Str, count: Size, now: Moment) -> List<Bool> {
+  claim if db.challenges.row(id) is not none
+      and (every number in 1..count { db.entries.row((id, number)) is not none }) {
+    succeeds
+  }
+
+  claim if succeeds {
+    result.size == count
+      and every number, may_test in result { may_test == audit.may_test(db, user, id, number, now) }
+  }
+
+  List.filled_by(count, number => report_refusal(db, user, id, number, now) is none)
 }
 
 // Returns the user's own report, if they may still change it.

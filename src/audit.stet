@@ -1,9 +1,11 @@
 // What a challenge's board has to show, given the saved rows. `board.load` claims each of these.
 // None of this runs, and it shares no code with what it judges.
+import server/backend { User }
 import ../share/family { Family }
 import ../share/points
 import ./board { Card, Standing }
-import ./state { Report, ReportKey, State }
+import ./roles { Role }
+import ./state { Entry, Names, Report, ReportKey, State }
 
 pub spec fn unstruck_reports(db: State, id: Str) -> [(ReportKey, Report)] {
   db.reports.entries()
@@ -32,6 +34,15 @@ pub spec fn shows_the_entries(cards: [Card], db: State, id: Str) -> Bool {
           and card.author_id == entry.author_id
       }
   }
+}
+
+pub spec fn has_a_card_each(cards: [Card], entries: [Entry]) -> Bool {
+  cards.size == entries.size + 1
+    and cards[0].parent is none
+    and (every number, card in cards { card.number == number })
+    and every i, entry in entries {
+      cards[i + 1].parent == entry.parent and cards[i + 1].author_id == entry.author_id
+    }
 }
 
 pub spec fn are_same_recipes(cards: [Card], others: [Card]) -> Bool {
@@ -89,13 +100,32 @@ pub spec fn is_ranked(standings: [Standing]) -> Bool {
   }
 }
 
-pub spec fn names_the_members(standings: [Standing], db: State, viewer_id: Str) -> Bool {
+pub spec fn names_the_members(standings: [Standing], names: Names, viewer_id: Str) -> Bool {
   every it in standings {
-    it.name == (db.names.row(it.id) else "") and it.is_me == (it.id == viewer_id)
+    it.name == (names.row(it.id) else "") and it.is_me == (it.id == viewer_id)
   }
 }
 
 // Nobody leads, or wins, with no points.
 pub spec fn leaders_of(standings: [Standing]) -> [Text] {
   standings.filter(it => it.place == 1 and it.points.kept > 0).map(it => it.name)
+}
+
+// A struck report's clay, notes and photo are hidden from all but its tester and the judges.
+pub spec fn is_hidden_from(db: State, user: User, key: ReportKey, report: Report) -> Bool {
+  (id, _, tester_id) = key
+  is_host = db.challenges.row(id)?.host_id == user.id
+  has_entered = db.entries.count_by(it => it.author, (user.id, id)) > 0
+  is_judge = is_host or (user.role >= Role.staff.rank() and not has_entered)
+  report.strike is not none and tester_id != user.id and not is_judge
+}
+
+pub spec fn may_test(db: State, user: User, id: Str, number: Size, now: Moment) -> Bool {
+  (some(challenge), some(entry)) =
+    (db.challenges.row(id), db.entries.row((id, number))) else return false
+  number > 0
+    and now < challenge.terms.closes_at
+    and entry.withdrawal is none
+    and entry.author_id != user.id
+    and db.reports.row((id, number, user.id)) is none
 }

@@ -9,7 +9,7 @@ import ./access
 import ./account
 import ./audit
 import ./reports { Firing }
-import ./state { Challenge, Entry, Report, ReportKey, State }
+import ./state { Challenge, Entry, Names, Report, ReportKey, State }
 
 // A recipe in brief. The starting recipe has no `parent`.
 pub data Card {
@@ -79,7 +79,7 @@ pub fn load(db: State, user: User, id: Str, now: Moment) -> Board {
   }
 
   claim if succeeds { audit.is_ranked(result.standings) }
-  claim if succeeds { audit.names_the_members(result.standings, db, user.id) }
+  claim if succeeds { audit.names_the_members(result.standings, db.names, user.id) }
   claim if succeeds { result.leaders == audit.leaders_of(result.standings) }
 
   // The members and the starting recipe hold all that was earned, and no more.
@@ -90,22 +90,23 @@ pub fn load(db: State, user: User, id: Str, now: Moment) -> Board {
 
   challenge = access.challenge(db, user, id)
   entries = access.entries(db, user, id)
-  var cards = cards_of(db, challenge, entries)
-  for edit card in cards {
-    card.is_mine = card.author_id == user.id
-    card.may_test = access.report_refusal(db, user, id, card.number, now) is none
+  counted = access.counted_reports(db, user, id)
+  prove if db.is_valid() {
+    every number in 1..entries.size + 1 {
+      identical(db.entries.row((id, number)), some(entries[number - 1]))
+    }
   }
 
-  counted = access.counted_reports(db, user, id)
-  score(edit cards, Family(entries.map(entry => entry.parent)), counted, challenge.award)
-  standings = standings_of(db, user, cards[1..])
+  may_test = access.testable(db, user, id, entries.size + 1, now)
+  cards = scored_cards(db.names, user, challenge, entries, counted, may_test)
+  standings = standings_of(db.names, user, cards[1..])
   Board {
     id,
     terms: challenge.terms,
     award: challenge.award,
     is_open: challenge.is_open(now),
     may_manage: access.is_judge(db, user, id) and (challenge.is_open(now) or entries.is_empty()),
-    host: account.name_of(db, challenge.host_id),
+    host: account.name_of(db.names, challenge.host_id),
     firing: challenge.formula.firing_text(),
     cards,
     leaders: standings.filter(it => it.place == 1 and it.points.kept > 0).map(it => it.name),
@@ -114,15 +115,35 @@ pub fn load(db: State, user: User, id: Str, now: Moment) -> Board {
   }
 }
 
-fn cards_of(db: State, challenge: Challenge, entries: [Entry]) -> List<Card> {
-  claim result.size == entries.size + 1 and result[0].parent is none
-  claim every number, card in result {
-    card.number == number and card.firings == 0 and card.successes == 0
+// This and `standings_of` aren't given the State, so they can't read a report that's hidden.
+fn scored_cards(
+  names: Names,
+  user: User,
+  challenge: Challenge,
+  entries: [Entry],
+  counted: [(ReportKey, Report)],
+  may_test: [Bool],
+) -> List<Card> {
+  spec earning = audit.successes_in(counted)
+  claim audit.has_a_card_each(result, entries) and audit.counts_the_reports(result, counted)
+  claim any tree: Family {
+    audit.is_tree_of(result, tree) and audit.shares_out(result, tree, earning, challenge.award)
   }
 
-  claim every i, entry in entries {
-    result[i + 1].parent == entry.parent and result[i + 1].author_id == entry.author_id
+  claim result.sum(card => card.points.kept) == challenge.award * earning.size
+
+  var cards = cards_of(names, challenge, entries)
+  for edit card in cards {
+    card.is_mine = card.author_id == user.id
+    card.may_test = may_test[card.number]
   }
+
+  score(edit cards, Family(entries.map(entry => entry.parent)), counted, challenge.award)
+  cards
+}
+
+fn cards_of(names: Names, challenge: Challenge, entries: [Entry]) -> List<Card> {
+  claim audit.has_a_card_each(result, entries) and audit.counts_the_reports(result, [])
 
   var cards: List<Card> = [
     Card {
@@ -131,7 +152,7 @@ fn cards_of(db: State, challenge: Challenge, entries: [Entry]) -> List<Card> {
       promise: challenge.promise,
       change: "Starting recipe",
       author_id: challenge.host_id,
-      author: account.name_of(db, challenge.host_id),
+      author: account.name_of(names, challenge.host_id),
     },
   ]
   var formulas: List<Formula> = [challenge.formula]
@@ -142,9 +163,9 @@ fn cards_of(db: State, challenge: Challenge, entries: [Entry]) -> List<Card> {
       promise: entry.promise,
       change: entry.tweak.summary(formulas[entry.parent]),
       author_id: entry.author_id,
-      author: account.name_of(db, entry.author_id),
+      author: account.name_of(names, entry.author_id),
       withdrawal: entry.withdrawal.map(
-        it => "Withdrawn by {account.name_of(db, it.by_id)}: {it.reason}"
+        it => "Withdrawn by {account.name_of(names, it.by_id)}: {it.reason}"
       ),
     })
 
@@ -189,9 +210,9 @@ fn count_reports(counted: [(ReportKey, Report)], edit cards: List<Card>) -> List
   successes
 }
 
-fn standings_of(db: State, user: User, entries: [Card]) -> List<Standing> {
+fn standings_of(names: Names, user: User, entries: [Card]) -> List<Standing> {
   claim audit.lists_the_entrants(result, entries)
-  claim audit.is_ranked(result) and audit.names_the_members(result, db, user.id)
+  claim audit.is_ranked(result) and audit.names_the_members(result, names, user.id)
   claim result.sum(it => it.points.kept) == entries.sum(card => card.points.kept)
 
   scores = entries.map(card => Score { member_id: card.author_id, points: card.points.kept })
@@ -205,7 +226,7 @@ fn standings_of(db: State, user: User, entries: [Card]) -> List<Standing> {
     Standing {
       id: ranked.member_id,
       place: ranked.place,
-      name: account.name_of(db, ranked.member_id),
+      name: account.name_of(names, ranked.member_id),
       is_me: ranked.member_id == user.id,
       entries: theirs.size,
       points: Points {

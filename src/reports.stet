@@ -25,11 +25,11 @@ pub fn firing_of(db: State, user: User, key: ReportKey, report: Report, now: Mom
   Firing {
     number,
     tester_id,
-    tester: account.name_of(db, tester_id),
+    tester: account.name_of(db.names, tester_id),
     findings: report.findings,
     filed_at: report.filed_at,
     photo_id: report.photo?.id,
-    strike: report.strike.map(it => "Struck by {account.name_of(db, it.by_id)}: {it.reason}"),
+    strike: report.strike.map(it => "Struck by {account.name_of(db.names, it.by_id)}: {it.reason}"),
     may_change: access.may_change_report(db, user, key, report, now),
     may_judge: access.judging_refusal(db, user, key) is none,
   }

@@ -66,6 +66,8 @@ pub ReportIndexes is store.Indexes<ReportKey, Report> {
   }
 }
 
+pub type Names = store.Table<Text, UserName>
+
 pub type State {
   // By user id. Show these to others, and not email addresses.
   pub names: store.Table<Text, UserName> = store.Table(),
