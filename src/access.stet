@@ -22,7 +22,12 @@ pub fn permit(refusal: Str?) {
 // Every member may see every challenge. Only someone who is signed in has a `User`.
 
 // The newest comes first.
-pub fn challenge_ids(db: State, _: User) -> List<Text> { db.challenges.all().reversed().keys() }
+pub fn challenge_ids(db: State, _: User) -> List<Text> {
+  claim result == audit.challenge_ids(db)
+  claim every id in result { db.challenges.row(id) is not none }
+
+  db.challenges.all().keys().reversed()
+}
 
 pub fn challenge(db: State, _: User, id: Str) -> Challenge {
   db.challenges.get(id)
@@ -134,20 +139,45 @@ pub fn counted_reports(db: State, _: User, id: Str) -> List<(ReportKey, Report)>
 }
 
 pub fn own_reports(db: State, user: User, id: Str) -> List<(ReportKey, Report)> {
-  db.reports.get_all(
-    db.reports.all().under(id).keys().filter(((_, _, tester_id)) => tester_id == user.id)
-  )
+  spec own = db.reports.entries().filter(((key, _)) => key.0 == id and key.2 == user.id)
+  claim identical(result, own)
+
+  keys = db.reports.all().under(id).keys().filter(((_, _, tester_id)) => tester_id == user.id)
+  prove every key in keys { key.0 == id and db.reports.row(key) is not none }
+  prove every key in keys {
+    any row in db.reports.entries() { row.0 == key }
+  }
+
+  prove every key in keys {
+    any row in own { row.0 == key }
+  }
+
+  proof same_members_sorted(keys, own.map(row => row.0), (a, b) => a < b)
+  keys.map(key => (key, db.reports.get(key) else panic("a walk only finds keys that have rows")))
 }
 
 // This includes the struck ones.
 pub fn reports_on(db: State, user: User, id: Str, number: Size) -> List<(ReportKey, Report)> {
-  db.reports.all()
-    .under((id, number))
-    .map(row => (row.key(), visible_part(db, user, row.key(), row.value())))
+  spec saved = db.reports.entries().filter(((key, _)) => key.0 == id and key.1 == number)
+  claim identical(
+    result,
+    saved.map(((key, report)) => (key, audit.as_shown(db, user, key, report))),
+  )
+
+  rows = db.reports.all().under((id, number)).to_list()
+  prove every (key, _) in rows { key.0 == id and key.1 == number }
+  prove every row in rows {
+    any other in db.reports.entries() { identical(row, other) }
+  }
+
+  proof same_members_sorted(rows, saved, (a, b) => a.0 < b.0)
+  rows.map(((key, report)) => (key, visible_part(db, user, key, report)))
 }
 
 // A report may be struck for what it says, so then only its tester and the judges can read it.
 fn visible_part(db: State, user: User, key: ReportKey, take report: Report) -> Report {
+  claim identical(result, audit.as_shown(db, user, key, old report))
+
   (id, _, tester_id) = key
   if report.strike is none or tester_id == user.id or is_judge(db, user, id) { return report }
   findings = Findings { outcome: report.findings.outcome, clay: "", notes: "" }
@@ -195,7 +225,9 @@ pub fn may_change_report(
   now: Moment,
 ) -> Bool {
   (id, _, tester_id) = key
-  tester_id == user.id and change_refusal(challenge(db, user, id), report, now) is none
+  tester_id == user.id
+    and db.challenges.get(id) is some(contest)
+    and change_refusal(contest, report, now) is none
 }
 
 fn change_refusal(contest: Challenge, report: Report, now: Moment) -> Literal? {
@@ -220,6 +252,18 @@ pub fn report_to_judge(db: State, user: User, key: ReportKey) -> Report {
 }
 
 pub fn photo(db: State, user: User, photo_id: Str) -> Photo {
+  // A photo that's hidden is refused in just the same way as one that doesn't exist.
+  claim if succeeds {
+    any key: ReportKey {
+      db.reports.row(key) is some(report)
+        and identical(report.photo, some(result))
+        and not audit.is_hidden_from(db, user, key, report)
+    }
+  }
+
+  claim if succeeds { result.id == photo_id }
+  claim if fails refusal { identical(refusal, calls.not_found()) }
+
   for row in db.reports.all_with_key(it => it.photo, photo_id) {
     if visible_part(db, user, row.key(), row.value()).photo is some(found) { return found }
   }

@@ -63,6 +63,35 @@ test "other members can't tell what a struck report says" with scenarios {
   })
 }
 
+test "other members, even staff who have entered, can't tell that a struck report has a photo"
+    with scenarios {
+  set_time_limit(5m)
+  two_worlds.run(play, worlds => {
+    (hana, (sam, _), cy) = (joined("hana"), invited("sam", :staff), joined("cy"))
+    id = hosted_by(hana)
+    _ = sam.send(entering(id, 0, "Iron"))
+    cy.send(reporting(id, 1, "Iron"))
+    _ = worlds.secretly_either(
+      owner: cy,
+      outsiders: [sam, anonymous()],
+      () => {
+        cy.send(adding_photo(id))
+        hana.post_call(striking(hana, id))
+      },
+      () => {
+        // An upload uses up an id, so both worlds have one.
+        cy.send(adding_photo(id))
+        cy.send(Server.photos.remove(id, 1, Seen.of(photo_id(cy, id))))
+        hana.post_call(striking(hana, id))
+      },
+    )
+
+    take_part(sam, hana)
+    sam.send(Server.people.invite("Guest", "guest@example.com", :member))
+    sam.send(Server.people.withdraw(id_of(sam, "guest")))
+  })
+}
+
 fn file_and_strike(tester: TestClient, judge: TestClient, id: Str, words: Str) -> Reply {
   findings = Findings { outcome: :miss, clay: words, notes: words }
   tester.send(Server.reports.file(id, 1, Seen.of(promise_of("Iron")), findings))

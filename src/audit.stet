@@ -1,11 +1,17 @@
-// What a challenge's board has to show, given the saved rows. `board.load` claims each of these.
-// None of this runs, and it shares no code with what it judges.
+// What a member has to be shown, given the saved rows. The claims in board.stet and access.stet are
+// made of these. None of this runs, and it shares no code with what it judges.
 import server/backend { User }
+import ../share/contest { Findings }
 import ../share/family { Family }
 import ../share/points
 import ./board { Card, Standing }
 import ./roles { Role }
 import ./state { Entry, Names, Report, ReportKey, State }
+
+// The newest comes first.
+pub spec fn challenge_ids(db: State) -> [Text] {
+  db.challenges.entries().map(row => row.0).reversed()
+}
 
 pub spec fn unstruck_reports(db: State, id: Str) -> [(ReportKey, Report)] {
   db.reports.entries()
@@ -118,6 +124,11 @@ pub spec fn is_hidden_from(db: State, user: User, key: ReportKey, report: Report
   has_entered = db.entries.count_by(it => it.author, (user.id, id)) > 0
   is_judge = is_host or (user.role >= Role.staff.rank() and not has_entered)
   report.strike is not none and tester_id != user.id and not is_judge
+}
+
+pub spec fn as_shown(db: State, user: User, key: ReportKey, report: Report) -> Report {
+  if not is_hidden_from(db, user, key, report) { return report }
+  Report { ..report, findings: Findings { ..report.findings, clay: "", notes: "" }, photo: none }
 }
 
 pub spec fn may_test(db: State, user: User, id: Str, number: Size, now: Moment) -> Bool {

@@ -4,6 +4,7 @@ import ./access
 import ./board { Card }
 import ./reports { Firing }
 import ./state { State }
+import ./audit
 
 pub data Tested { card: Card, firing: Firing }
 
@@ -11,15 +12,28 @@ pub data Tested { card: Card, firing: Firing }
 pub data Shelf { key id: Text, title: Text, recipes: List<Card>, tested: List<Tested> }
 
 export query mine(user: User, db: State, now: Now) -> List<Shelf> {
-  var shelves = List<Shelf>()
-  for id in access.challenge_ids(db, user) {
-    contest = board.load(db, user, id, now)
-    recipes = contest.cards.filter(card => card.is_mine)
-    firings = reports.newest_first(db, user, access.own_reports(db, user, id), now)
-    if recipes.is_empty() and firings.is_empty() { continue }
-    tested = firings.map(firing => Tested { card: contest.cards[firing.number], firing })
-    shelves.push(Shelf { id, title: contest.terms.title, recipes, tested })
+  all_shelves(db, user, now)
+    .filter(shelf => not (shelf.recipes.is_empty() and shelf.tested.is_empty()))
+}
+
+pub fn all_shelves(db: State, user: User, now: Moment) -> List<Shelf> {
+  spec ids = audit.challenge_ids(db)
+  claim if db.is_valid() { succeeds and result.size == ids.size }
+  claim if succeeds {
+    every i, id in ids {
+      shelf_of(db, user, id, now) returns shelf and identical(result[i], shelf)
+    }
   }
 
-  shelves
+  access.challenge_ids(db, user).map(id => shelf_of(db, user, id, now))
+}
+
+pub fn shelf_of(db: State, user: User, id: Str, now: Moment) -> Shelf {
+  claim if db.is_valid() and db.challenges.row(id) is not none { succeeds }
+
+  contest = board.load(db, user, id, now)
+  recipes = contest.cards.filter(card => card.is_mine)
+  firings = reports.newest_first(db, user, access.own_reports(db, user, id), now)
+  tested = firings.map(firing => Tested { card: contest.cards[firing.number], firing })
+  Shelf { id, title: contest.terms.title, recipes, tested }
 }

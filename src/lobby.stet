@@ -5,6 +5,7 @@ import ../share/glaze { Promise }
 import ./access
 import ./board { Board, Standing }
 import ./state { State }
+import ./audit
 
 // `tiles` has the starting recipe's, and then the best entries'.
 pub data Listing {
@@ -23,11 +24,24 @@ pub data Listing {
 const max_tiles = 6
 
 export query list(user: User, db: State, now: Now) -> List<Listing> {
-  access.challenge_ids(db, user).map(id => listing_of(board.load(db, user, id, now)))
+  spec ids = audit.challenge_ids(db)
+
+  // Every challenge is listed, for any member.
+  claim if db.is_valid() { succeeds and result.size == ids.size }
+  claim if succeeds {
+    every i, id in ids {
+      listing_of(db, user, id, now) returns listing and identical(result[i], listing)
+    }
+  }
+
+  access.challenge_ids(db, user).map(id => listing_of(db, user, id, now))
 }
 
-fn listing_of(contest: Board) -> Listing {
-  Board { id, terms, is_open, host, firing, cards, standings, leaders, .. } = contest
+pub fn listing_of(db: State, user: User, id: Str, now: Moment) -> Listing {
+  claim if db.is_valid() and db.challenges.row(id) is not none { succeeds and result.id == id }
+
+  Board { terms, is_open, host, firing, cards, standings, leaders, .. } =
+    board.load(db, user, id, now)
   var best = cards.sorted_by(card => (card.number > 0, -card.points.kept))
   best.truncate(max_tiles)
   Listing {

@@ -1,4 +1,8 @@
-// Proves that no query tells an outsider what a struck report says. Nothing calls this code.
+// Proves that no query tells an outsider what a struck report says. Nothing calls this code. Add a
+// function for each new query that reads reports. `access.photo` has the claims about a photo's
+// file.
+part proofs/privacy
+
 import calls { CallError }
 import error
 import server/backend { Now, User }
@@ -6,10 +10,10 @@ import ./access
 import ./audit
 import ./bench
 import ./board
+import ./formulas
 import ./lobby
 import ./recipes
-import ./reports
-import ./state { Photo, Report, ReportKey, State }
+import ./state { Report, ReportKey, State }
 
 // Whether two states differ only in the clay, notes and photo of a struck report, and the user is
 // neither its tester nor a judge.
@@ -27,53 +31,7 @@ pub spec fn differ_in_secret(a: State, b: State, key: ReportKey, user: User) -> 
     and one.findings.outcome == other.findings.outcome
 }
 
-spec fn line_up(a: [(ReportKey, Report)], b: [(ReportKey, Report)], key: ReportKey) -> Bool {
-  a.size == b.size and every i in 0..a.size {
-    a[i].0 == b[i].0
-      and (identical(a[i], b[i])
-        or (a[i].0 == key and a[i].1.strike is not none and b[i].1.strike is not none))
-  }
-}
-
-proof fn rows_line_up(a: State, b: State, key: ReportKey, user: User) {
-  require differ_in_secret(a, b, key, user)
-  claim line_up(a.reports.entries(), b.reports.entries(), key)
-
-  same_members_sorted(
-    a.reports.entries().map(row => row.0),
-    b.reports.entries().map(row => row.0),
-    (x, y) => x < y,
-  )
-}
-
-proof fn same_counted(a: State, b: State, key: ReportKey, user: User, id: Str) {
-  require differ_in_secret(a, b, key, user)
-  claim identical(audit.unstruck_reports(a, id), audit.unstruck_reports(b, id))
-
-  rows_line_up(a, b, key, user)
-  (one, other) = (a.reports.entries(), b.reports.entries())
-  prove every n in 0..=one.size {
-    identical(
-      one[..n].filter(((at, _)) => at.0 == id).filter(((_, report)) => report.strike is none),
-      other[..n].filter(((at, _)) => at.0 == id).filter(((_, report)) => report.strike is none),
-    )
-  }
-}
-
-proof fn same_board(a: State, b: State, key: ReportKey, user: User, now: Now, id: Str) {
-  require differ_in_secret(a, b, key, user)
-  claim if board.load(a, user, id, now) returns one {
-    if board.load(b, user, id, now) returns other { identical(one, other) }
-  }
-
-  same_counted(a, b, key, user, id)
-  prove every count: Size {
-    if access.testable(a, user, id, count, now) returns one {
-      if access.testable(b, user, id, count, now) returns other { identical(one, other) }
-    }
-  }
-}
-
+// A refusal could give a secret away too, so that's compared as well.
 type Reply<T> = sent(T) | refused(CallError) | failed(error.Error)
 
 fn reply<T>(query: fn() -> T fails CallError | error.Error) -> Reply<T> {
@@ -99,5 +57,76 @@ pub fn board_keeps_secret(
   proof same_board(a, b, key, user, now, id)
   one = reply(() => board.get(user, a, now, id))
   other = reply(() => board.get(user, b, now, id))
+  proof_only(identical(one, other))
+}
+
+pub fn lobby_keeps_secret(
+  a: State,
+  b: State,
+  key: ReportKey,
+  user: User,
+  now: Now,
+) -> ProofOnly<Bool> fails nothing {
+  proved require differ_in_secret(a, b, key, user)
+  claim result
+
+  prove every id: Text {
+    if lobby.listing_of(a, user, id, now) returns one {
+      if lobby.listing_of(b, user, id, now) returns other { identical(one, other) }
+    }
+  } by {
+    same_listing(a, b, key, user, now, id)
+  }
+
+  one = reply(() => lobby.list(user, a, now))
+  other = reply(() => lobby.list(user, b, now))
+  proof_only(identical(one, other))
+}
+
+pub fn bench_keeps_secret(
+  a: State,
+  b: State,
+  key: ReportKey,
+  user: User,
+  now: Now,
+) -> ProofOnly<Bool> fails nothing {
+  proved require differ_in_secret(a, b, key, user)
+  claim result
+
+  prove every id: Text {
+    if bench.shelf_of(a, user, id, now) returns one {
+      if bench.shelf_of(b, user, id, now) returns other { identical(one, other) }
+    }
+  } by {
+    same_shelf(a, b, key, user, now, id)
+  }
+
+  one = reply(() => bench.mine(user, a, now))
+  other = reply(() => bench.mine(user, b, now))
+  proof_only(identical(one, other))
+}
+
+pub fn recipe_keeps_secret(
+  a: State,
+  b: State,
+  key: ReportKey,
+  user: User,
+  now: Now,
+  id: Text,
+  number: Size,
+) -> ProofOnly<Bool> fails nothing {
+  proved require differ_in_secret(a, b, key, user)
+  claim result
+
+  proof same_board(a, b, key, user, now, id)
+  proof same_reports_on(a, b, key, user, id, number)
+  prove every at: Size {
+    identical(formulas.formula_at(a, id, at), formulas.formula_at(b, id, at))
+  } by {
+    same_formula(a, b, id, at)
+  }
+
+  one = reply(() => recipes.get(user, a, now, id, number))
+  other = reply(() => recipes.get(user, b, now, id, number))
   proof_only(identical(one, other))
 }
