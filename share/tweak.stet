@@ -1,5 +1,6 @@
 // The single change that an entry makes to its parent. An entry saves only this, and its formula is
 // worked out from it, so there's no way to slip in a second change.
+import unicode
 import ./glaze {
   Atmosphere, Cone, Formula, Ingredient, Ingredients, Material, Sentence, is_same_material,
   lists_each_once, weight_text,
@@ -55,6 +56,25 @@ pub fn Tweak.applied_to(self, parent: Formula) -> Formula {
 
   if child == parent { fail Misfit.no_change }
   child
+}
+
+// Like `applied_to`, for a new entry, which can't just retype its parent's words with other
+// capitals or a stray space. Such entries were once accepted, so `applied_to` has to go on allowing
+// them.
+pub fn Tweak.entered_on(self, parent: Formula) -> Formula {
+  claim succeeds == (@fits(parent) and not @only_retypes(parent))
+  claim if succeeds { identical(@try_on(parent), some(result)) }
+
+  if @only_retypes(parent) { fail Misfit.no_change }
+  @applied_to(parent)
+}
+
+fn Tweak.only_retypes(self, parent: Formula) -> Bool {
+  match self {
+    :application(words) => unicode.name_key(words) == unicode.name_key(parent.application)
+    :schedule(words) => unicode.name_key(words) == unicode.name_key(parent.schedule)
+    else => false
+  }
 }
 
 pub fn Tweak.try_on(self, parent: Formula) -> Formula? {

@@ -37,6 +37,12 @@ test "a change that doesn't fit is explained" {
   expect same.applied_to(celadon()) fails :no_change
 }
 
+test "retyped words are refused in a new entry, but a saved one still has its formula" {
+  retyped = each(Tweak.application("One dip "), Tweak.schedule("NATURAL cooling"))
+  expect retyped.entered_on(celadon()) fails :no_change
+  expect retyped.try_on(celadon()) is not none
+}
+
 test "a recipe keeps from 1 to 30 materials" {
   var full = celadon(), bare = celadon()
   for number in 5..=30 { full = adding("Stain {number}").applied_to(full) }

@@ -20,7 +20,7 @@ export mutation enter(
   entry: NewEntry,
 ) -> Size {
   access.permit(access.remix_refusal(db, user, id, parent, tx.now))
-  _ = entry.tweak.applied_to(formula_of(db, user, id, parent)) catch tweak.Misfit(misfit) {
+  _ = entry.tweak.entered_on(formula_of(db, user, id, parent)) catch tweak.Misfit(misfit) {
     fail calls.invalid(misfit.reason())
   }
 

@@ -42,6 +42,16 @@ test "a change has to fit the parent, with all that it has inherited" with scena
   })
 }
 
+test "a change of capitals, or a space at the end, isn't a change" with scenarios {
+  play(() => {
+    Contest { id, cy, .. } = small_contest()
+    for tweak in [Tweak.application("One dip "), Tweak.schedule("natural cooling")] {
+      call = Server.entries.enter(id, 2, NewEntry { tweak, promise: promise_of("Copy") })
+      expect answer(cy, call) == "That leaves the recipe as it is. Change one thing."
+    }
+  })
+}
+
 test "an entry's parent has to be in the same challenge" with scenarios {
   play(() => {
     Contest { id, hana, cy, .. } = small_contest()

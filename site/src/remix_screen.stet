@@ -71,7 +71,7 @@ view RemixForm(parent: Recipe) {
 // Returns the changed formula, or else the parent's and why the change doesn't fit it.
 fn try_change(parent: Formula, change: Tweak?) -> (Formula, Text?) {
   chosen = change else return (parent, none)
-  child = chosen.applied_to(parent) catch misfit { return (parent, misfit.reason()) }
+  child = chosen.entered_on(parent) catch misfit { return (parent, misfit.reason()) }
   (child, none)
 }
 
