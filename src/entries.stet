@@ -19,6 +19,14 @@ export mutation enter(
   parent: Size,
   entry: NewEntry,
 ) -> Size {
+  // What's saved is what was asked for.
+  claim if succeeds {
+    db.entries.row((id, result)) is some(saved)
+      and saved.parent == parent
+      and saved.tweak == entry.tweak
+      and identical(saved.promise, entry.promise)
+  }
+
   access.permit(access.remix_refusal(db, user, id, parent, tx.now))
   _ = entry.tweak.entered_on(formula_of(db, user, id, parent)) catch tweak.Misfit(misfit) {
     fail calls.invalid(misfit.reason())

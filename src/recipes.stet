@@ -6,6 +6,7 @@ import ../share/points
 import ./access
 import ./board { Board, Card }
 import ./entries
+import ./formulas
 import ./reports { Firing }
 import ./state { State }
 
@@ -30,6 +31,10 @@ pub data Recipe {
 }
 
 export query get(user: User, db: State, now: Now, id: Text, number: Size) -> Recipe {
+  claim if succeeds {
+    identical(some(result.formula), formulas.formula_at(db, id, number))
+  }
+
   formula = entries.formula_of(db, user, id, number)
   contest = board.load(db, user, id, now)
   card = contest.cards[number]

@@ -57,6 +57,13 @@ export mutation file(
   promise: Seen<Promise>,
   findings: Findings,
 ) {
+  // What's saved is what the tester found, on the entry that they named.
+  claim if succeeds {
+    db.reports.row((id, number, user.id)) is some(saved)
+      and saved.findings == findings
+      and saved.strike is none
+  }
+
   access.permit(access.report_refusal(db, user, id, number, tx.now))
   promise.check_unchanged(access.entry(db, user, id, number).promise)
   db.reports.insert((id, number, user.id), Report { findings, filed_at: tx.now })
