@@ -1,0 +1,171 @@
+// Plays generated contests on the server and on a plain model of NOTES.md. A server that refused
+// everything would keep every rule, so this checks which calls are accepted, as well as the points.
+import calls { Edit, Seen }
+import random
+import server/scenarios { TestClient, kill, start, wait }
+import ../share/contest { Outcome }
+import ./account { joined }
+import ./challenges { hosted_by }
+import ./entries { answer, entering, withdrawing }
+import ./main { play }
+import ./people { invited }
+import ./reports { found, reporting }
+import ./recipes
+import ./judging
+import ./board
+
+// Hana hosts, and Sam is on the staff.
+type Potter = hana | ann | bo | sam
+type Move = enter | report(Outcome) | revise | delete | strike | restore | withdraw
+
+data ModelEntry { author: Potter, parent: Size, is_withdrawn: Bool = false }
+data ModelReport { number: Size, tester: Potter, outcome: Outcome, is_struck: Bool = false }
+
+data Model {
+  recipes: List<ModelEntry> = [ModelEntry { author: :hana, parent: 0 }],
+  firings: List<ModelReport> = [],
+  is_open: Bool = true,
+}
+
+fn Model.is_judge(self, potter: Potter) -> Bool {
+  potter is :hana or (potter is :sam and @recipes.all(it => it.author != :sam))
+}
+
+fn Model.kept(self, award: Int) -> List<Int> {
+  var kept = List.filled(@recipes.size, 0)
+  for firing in @firings {
+    if firing.is_struck or firing.outcome is :miss { continue }
+    var at = firing.number, points = award
+    while at > 0 {
+      kept[at] += points - points / 2
+      (at, points) = (@recipes[at].parent, points / 2)
+    }
+
+    kept[0] += points
+  }
+
+  kept
+}
+
+// `choice` picks the recipe or the report that the move is about.
+fn make_move(
+  edit model: Model,
+  client: TestClient,
+  id: Str,
+  potter: Potter,
+  move: Move,
+  choice: Size,
+) {
+  number: Size = choice % model.recipes.size
+  recipe = copy model.recipes[number]
+  takes_more = model.is_open and not recipe.is_withdrawn
+  match move {
+    :enter => {
+      is_fair = takes_more and potter != :hana
+      expect (answer(client, entering(id, number, "Stain {model.recipes.size}")) == "accepted")
+        == is_fair
+      if is_fair {
+        model.recipes.push(ModelEntry { author: potter, parent: number })
+      }
+    }
+    :report(outcome) => {
+      is_first = not model.firings.any(it => it.number == number and it.tester == potter)
+      is_fair = takes_more and number > 0 and recipe.author != potter and is_first
+      expect (answer(client, reporting(id, number, "Stain {number}", outcome)) == "accepted")
+        == is_fair
+      if is_fair {
+        model.firings.push(ModelReport { number, tester: potter, outcome })
+      }
+    }
+    :withdraw => {
+      is_fair = number > 0
+        and not recipe.is_withdrawn
+        and (recipe.author == potter or model.is_judge(potter))
+      expect (answer(client, withdrawing(id, number, "Stain {number}")) == "accepted") == is_fair
+      if is_fair { model.recipes[number].is_withdrawn = true }
+    }
+    :revise | :delete => change_report(edit model, client, id, potter, move, choice)
+    :strike | :restore => judge_report(edit model, client, id, potter, move, choice)
+  }
+}
+
+fn change_report(
+  edit model: Model,
+  client: TestClient,
+  id: Str,
+  potter: Potter,
+  move: Move,
+  choice: Size,
+) {
+  own = model.firings.filter(it => it.tester == potter)
+  if own.is_empty() { return }
+  firing = own[choice % own.size]
+  at = model.firings.find(firing) else panic("it came from that list")
+  is_fair = model.is_open and not firing.is_struck
+  if move is :delete {
+    call = Server.reports.delete(id, firing.number, Seen.of(found(firing.outcome)))
+    expect (answer(client, call) == "accepted") == is_fair
+    if is_fair { model.firings.remove(at) }
+  } else {
+    outcome: Outcome = if firing.outcome is :miss { :success } else { :miss }
+    call = Server.reports.revise(id, firing.number, Edit.of(found(firing.outcome), found(outcome)))
+    expect (answer(client, call) == "accepted") == is_fair
+    if is_fair { model.firings[at].outcome = outcome }
+  }
+}
+
+fn judge_report(
+  edit model: Model,
+  client: TestClient,
+  id: Str,
+  potter: Potter,
+  move: Move,
+  choice: Size,
+) {
+  if model.firings.is_empty() { return }
+  at = choice % model.firings.size
+  ModelReport { number, tester, .. } = model.firings[at]
+  shown =
+    client.send(Server.recipes.get(id, number)).firings.first_where(it => it.tester == tester.name)
+  seen = Seen.of(shown else panic("every report is listed, even if it's struck"))
+  call = if move is :strike {
+    Server.judging.strike(id, seen, "Wrong cone.")
+  } else {
+    Server.judging.restore(id, seen)
+  }
+
+  is_fair = model.is_judge(potter) and tester != potter
+  expect (answer(client, call) == "accepted") == is_fair
+  if is_fair { model.firings[at].is_struck = move is :strike }
+}
+
+const moves: List<Move> = [
+  :enter, :enter, :enter, :report(:success), :report(:success), :report(:success),
+  :report(:success), :report(:miss), :revise, :delete, :strike, :strike, :restore, :withdraw,
+]
+
+test "the server accepts just the fair calls, and scores them as the model does" (seed: u32)
+    with scenarios {
+  set_time_limit(5m)
+  play(() => {
+    clients = [joined("hana"), joined("ann"), joined("bo"), invited("sam", :staff).0]
+    id = hosted_by(clients[0], award: 27)
+    var model = Model {}, dice = random.new(seed)
+    for turn in 0..80 {
+      if turn == 40 {
+        kill()
+        start([])
+      }
+
+      if turn == 65 {
+        wait(168h)
+        model.is_open = false
+      }
+
+      potter = Potter.all[dice.below(4)]
+      client = clients[Int(potter)]
+      make_move(edit model, client, id, potter, moves[dice.below(moves.size)], dice.below(1_000))
+      expect client.send(Server.board.get(id)).cards.map(it => it.points.kept) == model.kept(27)
+    }
+  })
+}
