@@ -15,7 +15,9 @@
 - Nobody hosts, enters or reports in someone else's name, or rewrites someone else's entry or report.
 
 ### Entries
-- Each entry has one parent, which is an earlier recipe in the same challenge, and makes one change to it.
+- Each entry has one parent, which is an earlier recipe in the same challenge, and makes one change to it. That change fits the parent's formula, and changes something.
+- A recipe has 1 to 30 materials, each listed once, whatever its capitals.
+- A batch's grams add up to its size, in the recipe's proportions.
 - An entry's parent never changes. Nor do its author and its change, and it never leaves the tree.
 - An entry's promise can't be reworded while anyone has a report on it.
 - A host doesn't enter their own challenge.
@@ -24,7 +26,7 @@
 ### Reports
 - Nobody tests their own entry.
 - Each member's report on an entry counts once.
-- A struck report earns nothing, and its tester can't change it, delete it or file another. Only they and the judges still see its notes and photo.
+- A struck report earns nothing, and its tester can't change it, delete it or file another. Only they and the judges still see its clay, notes and photo.
 - Once a challenge has closed, it stays closed, and nobody enters it or files, changes or deletes a report.
 
 ### Points
@@ -33,14 +35,13 @@
 - Members are ranked by what their entries kept.
 
 ## Other rules
-- A change is one of these: add, remove or swap a material, or change an amount, the cone, the atmosphere, the application or the firing schedule. One that changes nothing is refused.
-- A recipe has 1 to 30 materials, each listed once, whatever its capitals.
-- A batch's size is its whole dry weight, including any colorants.
+- A change is one of these: add, remove or swap a material, or change an amount, the cone, the atmosphere, the application or the firing schedule. Retyping the application or the schedule with other capitals, or with spaces around it, isn't a change.
+- A batch's size is its whole dry weight, including any colorants. Weights are to 0.01 g, so a trace of a material in a tiny batch can show as 0.00.
 - Members can remix their own entries, and enter as often as they like.
 - The starting recipe promises nothing, so it takes no reports.
 - A miss earns nothing and costs nothing. If a tester changes or deletes their report, the points follow.
 - An author can withdraw their entry, with a reason, even after the deadline. A withdrawn entry takes no new remixes or reports, and can't be brought back. It keeps its reports and its points, and still passes points up.
-- Judges can strike or restore a report after the deadline too, so that a false one at the last minute doesn't stand. Everyone sees who struck it, and why.
+- Judges can strike or restore a report after the deadline too, so that a false one at the last minute doesn't stand. Everyone sees who struck it, and why. Who filed it, when, and whether it claimed a success aren't secret.
 - Members with equal points share a place, and the next place is skipped: 1, 1, 3.
 - A challenge can only be deleted while it has no entries.
 - A report can have one photo, a JPEG or a PNG of up to 10 MB. Its location and camera details are removed. Each member has room for 500 MB.

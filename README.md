@@ -11,29 +11,51 @@ The app draws the family tree and ranks members by what their recipes kept. It a
 Create an account with the code that `stet run` prints in place of an email, and host a challenge. You'll need a second account to enter it. A built server also starts with no settings, but nobody can join until it has SMTP (below), or `SMTP=log` to print the mail.
 
 ## What's proved
-No call to the server can break these. They're also checked at every save (src/rules.stet).
+Each proof is about calls that return, so none rules out a panic. They take Stet's word for its store, for who is signed in, and for when two names differ only in their capitals.
+
+**No call to the server can break these.** They're also checked at every save (src/rules.stet).
 - Nobody tests their own entry, or hosts, enters or reports in another's name. A host doesn't enter their own challenge.
-- An entry's parent is an earlier recipe in the same challenge. Its parent, author and change are permanent, and it's never removed.
+- An entry's parent is a recipe that was already in the same challenge. Its parent, author and change are permanent, and it's never removed.
+- An entry's change fits its parent, with all that it has inherited, and changes something. No starting recipe lists a material twice, and so no remix does (src/formulas.stet).
 - A challenge's host, starting recipe and points for a success never change, and a promise isn't reworded while it has a report.
 - A closed challenge isn't reopened. It takes no entries, and its testers can't file, change or delete a report. This goes by the server's clock.
 - Only a judge manages a challenge, withdraws someone else's entry or strikes a report. A withdrawn entry takes no new remixes or reports, and a tester can't change a struck report.
 
-These hold for any input (share/).
-- Given a tree and its successes, each recipe keeps just what the halving rule gives it. No points are created or lost, and no recipe's are negative.
-- Given what each entry kept, each entrant is ranked once, by their total, and ties share a place.
-- A change that's accepted alters exactly one part of its parent's formula, and at most one line of its materials.
+**The board is true to what's saved** (`board.load`, in the words of src/audit.stet). These stop at the board that the server works out, and don't cover how the page draws it.
+- Any member is given any challenge's board, and the list of challenges leaves none out.
+- A board has each entry once, with its saved parent and author.
+- Each unstruck success is counted exactly once, on its own entry. Misses, struck reports and other challenges' reports earn nothing.
+- What each recipe earned, received, passed up and kept is just what the halving rule gives it. None of those is negative, and no recipe passes up more than it keeps.
+- The standings have each entrant once, with their entries' totals, and nobody else. They're in order of points kept, ties share a place, and nobody leads with no points.
+- The standings and the starting recipe together hold all that was earned.
+
+**People mix what was entered.**
+- A new entry or report is saved as it was sent. The formula that's sent for a recipe is the starting one, with each change along its line.
+- A change does what was asked, alters nothing else, and is only turned down as a misfit if it doesn't fit or changes nothing (share/tweak.stet).
+- A batch lists the formula's materials. Its grams add up to its size exactly, and each is less than 0.01 g from its exact share (site/src/weighing.stet). Putting those figures in the table is only tested.
+
+**Only its tester and the judges can read a struck report** (src/privacy.stet).
+- Anyone else gets the same board, recipe, bench and list of challenges, or the same refusal, whatever its clay, notes and photo are. That covers those four queries, and says nothing of how long they take.
+- Looking up its photo by id never gives it to them, and is refused just as for one that doesn't exist (`access.photo`).
+
+## What's checked as it runs
+- At every save: that only staff set someone else's name, and that no entry's number is skipped. The proofs about the board and about struck reports rest on the second.
+- On every new entry: that its number is higher than its parent's.
+- When a release that changes these checks first starts: that no saved entry is missing, each change still fits, each starting recipe lists a material once, and each report is on someone else's entry. If not, it names the rule and the row, and doesn't start. That took about a second for a single line of 1,500 remixes, and grows with the square of a line's length.
 
 ## What's only tested
-- Gathering the tree and the successes from the saved rows, which leaves out misses and struck reports. A member's report counts once because it's saved under the entry and their id.
-- That fair calls are accepted, and what happens with stale screens, simultaneous calls, lost replies, crashes and restarts.
-- Who sees what. The only things hidden from members are email addresses and a struck report's contents, so no table is `Private`.
-- Removing a photo's metadata, and everything on the page. test/large_club.py runs the built server with 1,500 entries and 4,500 reports.
+- That fair calls are accepted, and that changing, deleting, striking and restoring a report do what was asked. src/model.tests plays generated contests against a plain model. A member's report counts once because it's saved under the entry and their id.
+- What happens with stale screens, simultaneous calls, lost replies, crashes and restarts.
+- What the list of challenges, the bench and a recipe's screen pick out of a board, including who gains from a success, and the few words that sum up a change.
+- That a visitor sees nothing, that only staff see email addresses, and that no other route gives a struck report away, including the mutations and the one that sends photos. src/access.tests finds each route by itself. No table is `Private`.
+- That `enter` refuses a remix that only retypes its parent's words.
+- Removing a photo's metadata, and everything on the page but a batch's sums. test/large_club.py runs the built server with 1,500 entries and 4,500 reports.
 
 Nothing can tell that a tile was really fired, or that two accounts are one person. Judges can strike such reports, and a club can make joining by invitation only, in share/joining.stet.
 
 ## Reading the code
 - share/ has recipes, changes, points and ranking, as plain functions. Start at points.stet.
-- src/ is the server. state.stet has the saved data, and access.stet says who may do what. Run `stet accept` after changing a saved type.
+- src/ is the server. state.stet has the saved data, and access.stet says who may do what. audit.stet and privacy.stet never run, and only say what's proved. Run `stet accept` after changing a saved type.
 - site/src/ is the page, with a file for each screen.
 
 The page uses Stet's data table, zoomable frame, tree view, uploads, combobox, dialogs, tabs, toasts and tooltips. The family tree is drawn by hand, since tree_view can't show points along its branches, and a phone gets both. It leaves out diff_view, since a remix differs by one value that's marked in the table which people weigh from, and menus, since no screen has more than three actions together.
