@@ -73,6 +73,8 @@ pub fn entries(db: State, _: User, id: Str) -> List<Entry> {
     db.entries.entries().filter(((key, _)) => key.0 == id),
     (a, b) => a.0 < b.0,
   )
+
+  // The numbers go up, and none is skipped, so each is one more than its position.
   prove every j in 0..rows.size {
     every i in 0..j { rows[i].0.1 < rows[j].0.1 }
   }

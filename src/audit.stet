@@ -8,6 +8,8 @@ import ./board { Card, Standing }
 import ./roles { Role }
 import ./state { Entry, Names, Report, ReportKey, State }
 
+// ## The rows that count
+
 // The newest comes first.
 pub spec fn challenge_ids(db: State) -> [Text] {
   db.challenges.entries().map(row => row.0).reversed()
@@ -23,6 +25,8 @@ pub spec fn unstruck_reports(db: State, id: Str) -> [(ReportKey, Report)] {
 pub spec fn successes_in(reports: [(ReportKey, Report)]) -> [Int] {
   reports.filter(((_, report)) => report.findings.outcome is :success).map(((key, _)) => key.1)
 }
+
+// ## Cards
 
 // There's a card for the starting recipe and for each entry, with its saved parent and author.
 pub spec fn shows_the_entries(cards: [Card], db: State, id: Str) -> Bool {
@@ -83,8 +87,9 @@ pub spec fn shares_out(cards: [Card], family: Family, successes: [Int], award: I
   }
 }
 
-// The authors of these entries are listed once each, with their entries' totals, and nobody else
-// is.
+// ## Standings
+
+// Just the authors of these entries are listed, once each, with their entries' totals.
 pub spec fn lists_the_entrants(standings: [Standing], entries: [Card]) -> Bool {
   has_each = every card in entries { standings.any(it => it.id == card.author_id) }
   has_each and standings.all_distinct(it => it.id) and every standing in standings {
@@ -116,6 +121,8 @@ pub spec fn names_the_members(standings: [Standing], names: Names, viewer_id: St
 pub spec fn leaders_of(standings: [Standing]) -> [Text] {
   standings.filter(it => it.place == 1 and it.points.kept > 0).map(it => it.name)
 }
+
+// ## One member's view
 
 // A struck report's clay, notes and photo are hidden from all but its tester and the judges.
 pub spec fn is_hidden_from(db: State, user: User, key: ReportKey, report: Report) -> Bool {

@@ -1,10 +1,10 @@
 // A member's own recipes and firings, across all the challenges.
 import server/backend { Now, User }
 import ./access
+import ./audit
 import ./board { Card }
 import ./reports { Firing }
 import ./state { State }
-import ./audit
 
 pub data Tested { card: Card, firing: Firing }
 

@@ -77,6 +77,7 @@ export mutation withdraw(
   db.entries.put((id, number), entry)
 }
 
+// Fails if there's no such recipe.
 pub fn formula_of(db: State, user: User, id: Str, number: Size) -> Formula {
   if number > 0 { _ = access.entry(db, user, id, number) }
   _ = access.challenge(db, user, id)

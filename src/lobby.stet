@@ -3,9 +3,9 @@ import server/backend { Now, User }
 import ../share/contest { Terms }
 import ../share/glaze { Promise }
 import ./access
+import ./audit
 import ./board { Board, Standing }
 import ./state { State }
-import ./audit
 
 // `tiles` has the starting recipe's, and then the best entries'.
 pub data Listing {

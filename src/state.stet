@@ -78,7 +78,7 @@ pub type State {
 
 pub State is store.Tables
 
-// What the board's claims rest on. `State.invariants` proves that it's always true.
+// What the board's claims rest on. `State.invariants` lets no other state be saved or loaded.
 pub spec fn State.is_valid(self) -> Bool { @has_no_gaps() and @reports_are_on_entries() }
 
 pub spec fn State.has_no_gaps(self) -> Bool {
@@ -204,7 +204,7 @@ pub State is saved_state.Stored {
     proved require kept_strikes
   }
 
-  // These are checked and proved in the same way. A new release also checks every saved row against
+  // These run after every change too. A new release also checks every saved row against
   // them, and doesn't start if one is broken, as it would be if a saved change no longer fitted.
   fn invariants(before: State, after: State, edit checks: saved_state.Checks) {
     is_whole = rules.no_entry_is_missing(before, after)
