@@ -1,10 +1,12 @@
 #!/usr/bin/env python3
 """Fills the built server with a busy club's contests, and checks every recipe's points against a
-model of its own. It also sends a photo of the largest size that's allowed."""
-import json, os, pathlib, random, re, struct, subprocess, time, urllib.request, uuid
+model of its own. It also sends a photo of the largest size that's allowed, and has one member flood
+a challenge with the costliest entries."""
+import json, os, pathlib, random, re, struct, subprocess, time, timeit, urllib.request, uuid
 from concurrent.futures import ThreadPoolExecutor
 
 MEMBERS, CHALLENGES, ENTRIES, AWARD = 4, 10, 150, 99
+FLOOD = 1_000
 MAX_PHOTO_BYTES = 10_000_000
 PROMISE = {"name": "Jade", "effect": "Green", "color": "#78aa96", "surface": "glossy"}
 URL, LOG = os.environ["URL"].rstrip("/"), pathlib.Path("server.log")
@@ -37,8 +39,8 @@ class Member:
         return json.loads(self.request(f"/_calls/{export}", json.dumps(arguments).encode()) or "null")
 
 
-def host_challenge(host):
-    ingredients = [{"material": f"Material {n}", "amount": 3} for n in range(30)]
+def host_challenge(host, material=lambda n: f"Material {n}"):
+    ingredients = [{"material": material(n), "amount": 3} for n in range(30)]
     return host.call("challenges/host", challenge={
         "terms": {"title": "Celadon", "brief": "", "closes_at": "2999-01-01T00:00:00Z"},
         "award": AWARD,
@@ -87,6 +89,26 @@ def send_largest_photo(tester, challenge):
     assert tester.request(f"/photos/{photo_id}") == png
 
 
+def costly_material(n):
+    """A name of the greatest length, in a letter that's slow to compare without its capitals."""
+    return f"{n:ᾏ>60}"
+
+
+def seconds_for(member, export, **arguments):
+    """Takes the best of three, since the machine may be busy."""
+    return min(timeit.repeat(lambda: member.call(export, **arguments), number=1, repeat=3))
+
+
+def flood(host, author, bystander):
+    challenge = host_challenge(host, costly_material)
+    swap = {"material": costly_material(29), "replacement": costly_material(30)}
+    for _ in range(FLOOD):
+        author.call("entries/enter", id=challenge, parent=0, entry={"tweak": {"swap": swap}, "promise": PROMISE})
+
+    seconds = seconds_for(bystander, "lobby/list")
+    assert seconds < 1, f"After {FLOOD} entries by one member, another's front page took {seconds:.1f} s."
+
+
 def play():
     wait_for_log("ready")
     members = [Member(f"potter{n}") for n in range(MEMBERS)]
@@ -97,6 +119,7 @@ def play():
     start = time.monotonic()
     assert [it["entries"] for it in members[1].call("lobby/list")] == [ENTRIES] * CHALLENGES
     print(f"Listing the challenges took {time.monotonic() - start:.3f} s.")
+    flood(*members[:3])
 
 
 settings = {**os.environ, "SMTP": "log", "DATA": "data"}
