@@ -1,4 +1,5 @@
 // A challenge as a whole: its recipes, their points, and the standings.
+import unicode
 import server/backend { Now, User }
 import ../share/contest { Award, Terms }
 import ../share/family { Family }
@@ -144,6 +145,10 @@ fn scored_cards(
 
 fn cards_of(names: Names, challenge: Challenge, entries: [Entry]) -> List<Card> {
   claim audit.has_a_card_each(result, entries) and audit.counts_the_reports(result, [])
+
+  // Every front page waits for this, and finding a name's key is its slowest step. So that's done
+  // once for each starting material, and then only for the names that a change mentions.
+  claim unicode.name_key.calls.size <= glaze.max_materials + 3 * entries.size
 
   var cards: List<Card> = [
     Card {

@@ -1,4 +1,5 @@
 // A recipe's formula isn't saved, but is worked out from the changes along its line.
+import unicode
 import ../share/glaze { Formula, lists_each_once }
 import ../share/tweak { Tweak }
 import ./state { State }
@@ -17,6 +18,9 @@ pub spec fn formula_at(db: State, id: Str, number: Size) -> Formula? {
 // out. A line can be any length, so this doesn't recurse.
 pub fn work_out(db: State, id: Str, number: Size) -> Formula? {
   claim identical(result, formula_at(db, id, number))
+
+  // Other people's saves wait for this, and finding a name's key is its slowest step.
+  claim unicode.name_key.calls.size <= glaze.max_materials + 2 * number
 
   var line = List<Tweak>(), at = number
   while at > 0 {
