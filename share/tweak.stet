@@ -2,8 +2,8 @@
 // worked out from it, so there's no way to slip in a second change.
 import unicode
 import ./glaze {
-  Atmosphere, Cone, Formula, Ingredient, Ingredients, Material, Sentence, is_same_material,
-  lists_each_once, weight_text,
+  Atmosphere, Cone, Formula, Ingredient, Material, Sentence, is_same_material, lists_each_once,
+  weight_text,
 }
 
 pub data Swap { material: Material, replacement: Material }
@@ -31,41 +31,77 @@ pub fn Misfit.reason(self) -> Text {
   }
 }
 
+// A formula, with the key by which each of its materials is compared. A key is slow to find, so a
+// remix shares its parent's.
+pub type Keyed { pub readonly formula: Formula, keys: List<Frozen<Text>> }
+  claim @keys.size == @formula.ingredients.size
+  claim every i, line in @formula.ingredients { @keys[i].value == unicode.name_key(line.material) }
+
+pub fn Keyed.new(formula: Formula) -> Keyed {
+  claim identical(result.formula, formula)
+
+  var keys = List<Frozen<Text>>()
+  for line in formula.ingredients { keys.push(key_of(line.material)) }
+  Keyed { formula, keys }
+}
+
+fn key_of(material: Str) -> Frozen<Text> { Frozen.of(unicode.name_key(material)) }
+
 // Returns the formula that this makes of `parent`, or fails with a Misfit.
-pub fn Tweak.applied_to(self, parent: Formula) -> Formula {
+pub fn Tweak.applied_to(self, parent: Keyed) -> Keyed {
+  spec was = parent.formula
+
   // Exactly one part of the formula changes. If that's the materials, it's just one line of them.
-  claim if succeeds { parts_changed(parent, result) == 1 }
-  claim if succeeds { is_within_a_line(parent.ingredients, result.ingredients) }
+  claim if succeeds { parts_changed(was, result.formula) == 1 }
+  claim if succeeds {
+    is_within_a_line(was.ingredients, result.formula.ingredients)
+  }
 
   // It's the change that was asked for, and it's only refused if it doesn't fit.
-  claim if succeeds { @was_made(parent, result) }
-  claim succeeds == @fits(parent)
-  claim if succeeds and lists_each_once(parent.ingredients) { lists_each_once(result.ingredients) }
+  claim if succeeds { @was_made(was, result.formula) }
+  claim succeeds == @fits(was)
+  claim if succeeds and lists_each_once(was.ingredients) {
+    lists_each_once(result.formula.ingredients)
+  }
 
-  var child = copy parent
+  lines = parent.formula.ingredients
+  var child = copy parent.formula, keys = copy parent.keys
   match self {
-    :add(ingredient) => child.ingredients = with_added(copy parent.ingredients, ingredient)
-    :adjust(ingredient) => child.ingredients = with_adjusted(copy parent.ingredients, ingredient)
-    :swap(swap) => child.ingredients = with_swapped(copy parent.ingredients, swap)
-    :remove(material) => child.ingredients = without(parent.ingredients, material)
+    :add(line) => {
+      keys.push(parent.key_if_absent(line.material))
+      if lines.size == glaze.max_materials { fail Misfit.too_many }
+      child.ingredients = copy lines + [line]
+    }
+    :adjust(line) => child.ingredients[parent.position_of(line.material)].amount = line.amount
+    :swap(swap) => {
+      at = parent.position_of(swap.material)
+      keys[at] = parent.key_if_absent(swap.replacement)
+      child.ingredients[at].material = swap.replacement
+    }
+    :remove(material) => {
+      at = parent.position_of(material)
+      if lines.size == 1 { fail Misfit.last_material }
+      keys.remove(at)
+      child.ingredients = lines[..at] + lines[at + 1..]
+    }
     :cone(cone) => child.cone = cone
     :atmosphere(atmosphere) => child.atmosphere = atmosphere
     :application(application) => child.application = application
     :schedule(schedule) => child.schedule = schedule
   }
 
-  if child == parent { fail Misfit.no_change }
-  child
+  if child == parent.formula { fail Misfit.no_change }
+  Keyed { formula: child, keys }
 }
 
 // Like `applied_to`, for a new entry, which can't just retype its parent's words with other
 // capitals or a stray space. Such entries were once accepted, so `applied_to` has to go on allowing
 // them.
-pub fn Tweak.entered_on(self, parent: Formula) -> Formula {
-  claim succeeds == (@fits(parent) and not @only_retypes(parent))
+pub fn Tweak.entered_on(self, parent: Keyed) -> Keyed {
+  claim succeeds == (@fits(parent.formula) and not @only_retypes(parent.formula))
   claim if succeeds { identical(@try_on(parent), some(result)) }
 
-  if @only_retypes(parent) { fail Misfit.no_change }
+  if @only_retypes(parent.formula) { fail Misfit.no_change }
   @applied_to(parent)
 }
 
@@ -77,7 +113,7 @@ fn Tweak.only_retypes(self, parent: Formula) -> Bool {
   }
 }
 
-pub fn Tweak.try_on(self, parent: Formula) -> Formula? {
+pub fn Tweak.try_on(self, parent: Keyed) -> Keyed? {
   @applied_to(parent) catch _ { return none }
 }
 
@@ -135,54 +171,32 @@ spec fn is_within_a_line(a: [Ingredient], b: [Ingredient]) -> Bool {
   }
 }
 
-fn with_added(take lines: Ingredients, ingredient: Ingredient) -> Ingredients {
-  check_absent(lines, ingredient.material)
-  if lines.size == glaze.max_materials { fail Misfit.too_many }
-  lines + [ingredient]
+fn Keyed.position_of(self, material: Str) -> Size {
+  wanted = key_of(material)
+  @keys.find_where(key => key.value == wanted.value) else fail Misfit.not_there(material)
 }
 
-fn with_adjusted(take lines: Ingredients, ingredient: Ingredient) -> Ingredients {
-  at = position_of(lines, ingredient.material)
-  lines[at].amount = ingredient.amount
-  lines
-}
-
-fn with_swapped(take lines: Ingredients, swap: Swap) -> Ingredients {
-  at = position_of(lines, swap.material)
-  check_absent(lines, swap.replacement)
-  lines[at].material = swap.replacement
-  lines
-}
-
-fn without(lines: Ingredients, material: Str) -> Ingredients {
-  at = position_of(lines, material)
-  if lines.size == 1 { fail Misfit.last_material }
-  lines[..at] + lines[at + 1..]
-}
-
-fn position_of(lines: [Ingredient], material: Str) -> Size {
-  lines.find_where(line => is_same_material(line.material, material))
-    else fail Misfit.not_there(material)
-}
-
-fn check_absent(lines: [Ingredient], material: Str) {
-  if lines.any(line => is_same_material(line.material, material)) {
-    fail Misfit.already_there(material)
-  }
+fn Keyed.key_if_absent(self, material: Str) -> Frozen<Text> {
+  added = key_of(material)
+  if @keys.any(key => key.value == added.value) { fail Misfit.already_there(material) }
+  added
 }
 
 // Says what changes, in a few words, as in "Silica 30 → 25".
-pub fn Tweak.summary(self, parent: Formula) -> Text {
+pub fn Tweak.summary(self, parent: Keyed) -> Text {
   match self {
     :add(line) => "Add {weight_text(line.amount)} {line.material}"
     :adjust(line) => {
-      was = parent.ingredients.first_where(it => is_same_material(it.material, line.material))
-        else panic("only a change that fits is summed up")
+      at = parent.position_of(line.material) catch _ {
+        panic("only a change that fits is summed up")
+      }
+
+      was = parent.formula.ingredients[at]
       "{was.material} {weight_text(was.amount)} → {weight_text(line.amount)}"
     }
     :swap(swap) => "{swap.material} → {swap.replacement}"
     :remove(material) => "Leave out {material}"
-    :cone(cone) => "Cone {glaze.cone_text(parent.cone)} → {glaze.cone_text(cone)}"
+    :cone(cone) => "Cone {glaze.cone_text(parent.formula.cone)} → {glaze.cone_text(cone)}"
     :atmosphere(atmosphere) => "Fire in {atmosphere.name}"
     :application(application) => "Application: {application}"
     :schedule(schedule) => "Schedule: {schedule}"

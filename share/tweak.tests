@@ -4,9 +4,11 @@ pub fn adding(material: Material, amount: Amount = 2) -> Tweak {
   :add(Ingredient { material, amount })
 }
 
+fn base() -> Keyed { Keyed(celadon()) }
+
 fn materials_after(tweak: Tweak) -> Text {
-  child = tweak.applied_to(celadon()) catch misfit { return misfit.reason() }
-  child.ingredients.map(line => "{line.material} {weight_text(line.amount)}").join(", ")
+  child = tweak.applied_to(base()) catch misfit { return misfit.reason() }
+  child.formula.ingredients.map(line => "{line.material} {weight_text(line.amount)}").join(", ")
 }
 
 test "a change to the materials touches one line" {
@@ -20,11 +22,12 @@ test "a change to the materials touches one line" {
 }
 
 test "a change to the method touches just that part" {
-  base = celadon()
-  expect Tweak.cone(6).applied_to(base) == Formula { ..base, cone: 6 }
-  expect Tweak.atmosphere(:soda).applied_to(base) == Formula { ..base, atmosphere: :soda }
-  expect Tweak.application("Spray").applied_to(base) == Formula { ..base, application: "Spray" }
-  expect Tweak.schedule("Slow").applied_to(base) == Formula { ..base, schedule: "Slow" }
+  was = celadon()
+  expect Tweak.cone(6).applied_to(base()).formula == Formula { ..was, cone: 6 }
+  expect Tweak.atmosphere(:soda).applied_to(base()).formula == Formula { ..was, atmosphere: :soda }
+  expect Tweak.application("Spray").applied_to(base()).formula
+    == Formula { ..was, application: "Spray" }
+  expect Tweak.schedule("Slow").applied_to(base()).formula == Formula { ..was, schedule: "Slow" }
 }
 
 test "a change that doesn't fit is explained" {
@@ -34,17 +37,17 @@ test "a change that doesn't fit is explained" {
     == "Silica is already in this recipe."
 
   same = each(Tweak.cone(10), Tweak.adjust(Ingredient { material: "Silica", amount: 30 }))
-  expect same.applied_to(celadon()) fails :no_change
+  expect same.applied_to(base()) fails :no_change
 }
 
 test "retyped words are refused in a new entry, but a saved one still has its formula" {
   retyped = each(Tweak.application("One dip "), Tweak.schedule("NATURAL cooling"))
-  expect retyped.entered_on(celadon()) fails :no_change
-  expect retyped.try_on(celadon()) is not none
+  expect retyped.entered_on(base()) fails :no_change
+  expect retyped.try_on(base()) is not none
 }
 
 test "a recipe keeps from 1 to 30 materials" {
-  var full = celadon(), bare = celadon()
+  var full = base(), bare = base()
   for number in 5..=30 { full = adding("Stain {number}").applied_to(full) }
   expect adding("Rutile").applied_to(full) fails :too_many
 
@@ -56,8 +59,8 @@ test "a recipe keeps from 1 to 30 materials" {
 }
 
 test "a summary says what the value was, and what it becomes" {
-  expect adding("Rutile", 0.25).summary(celadon()) == "Add 0.25 Rutile"
-  expect Tweak.adjust(Ingredient { material: "silica", amount: 25 }).summary(celadon())
+  expect adding("Rutile", 0.25).summary(base()) == "Add 0.25 Rutile"
+  expect Tweak.adjust(Ingredient { material: "silica", amount: 25 }).summary(base())
     == "Silica 30 → 25"
-  expect Tweak.cone(-4).summary(celadon()) == "Cone 10 → 04"
+  expect Tweak.cone(-4).summary(base()) == "Cone 10 → 04"
 }

@@ -3,9 +3,10 @@ import unicode
 import server/backend { Now, User }
 import ../share/contest { Award, Terms }
 import ../share/family { Family }
-import ../share/glaze { Formula, Promise }
+import ../share/glaze { Promise }
 import ../share/points { Points }
 import ../share/ranking { Score }
+import ../share/tweak { Keyed }
 import ./access
 import ./account
 import ./audit
@@ -160,7 +161,7 @@ fn cards_of(names: Names, challenge: Challenge, entries: [Entry]) -> List<Card> 
       author: account.name_of(names, challenge.host_id),
     },
   ]
-  var formulas: List<Formula> = [challenge.formula]
+  var formulas: List<Keyed> = [Keyed(challenge.formula)]
   for entry in entries {
     cards.push(Card {
       number: cards.size,

@@ -1,8 +1,8 @@
 // Entering a variation, rewording it and withdrawing it.
 import calls { Edit, Seen }
 import server/backend { Tx, User }
-import ../share/glaze { Formula, Promise, Sentence }
-import ../share/tweak { Tweak }
+import ../share/glaze { Promise, Sentence }
+import ../share/tweak { Keyed, Tweak }
 import ./access
 import ./formulas
 import ./state { Entry, Ruling, State }
@@ -78,7 +78,7 @@ export mutation withdraw(
 }
 
 // Fails if there's no such recipe.
-pub fn formula_of(db: State, user: User, id: Str, number: Size) -> Formula {
+pub fn formula_of(db: State, user: User, id: Str, number: Size) -> Keyed {
   if number > 0 { _ = access.entry(db, user, id, number) }
   _ = access.challenge(db, user, id)
   formulas.work_out(db, id, number) else panic("every saved recipe has a formula")

@@ -2,7 +2,7 @@ import calls { ExportCall }
 import tasks
 import test_tabs { BrowserTab, css }
 import server/scenarios { TestClient, kill, start, wait }
-import ../share/glaze { promise_of }
+import ../share/glaze { Formula, promise_of }
 import ../share/tweak { adding }
 import ./account { joined }
 import ./board { table_rows }

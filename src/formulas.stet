@@ -1,22 +1,25 @@
 // A recipe's formula isn't saved, but is worked out from the changes along its line.
 import unicode
 import ../share/glaze { Formula, lists_each_once }
-import ../share/tweak { Tweak }
+import ../share/tweak { Keyed, Tweak }
 import ./state { State }
 
 // The starting recipe has the host's formula, and an entry has its parent's with its one change.
-pub spec fn formula_at(db: State, id: Str, number: Size) -> Formula? {
+pub spec fn formula_at(db: State, id: Str, number: Size) -> Keyed? {
   decreases number
 
-  if number == 0 { return db.challenges.row(id)?.formula }
+  if number == 0 { return keyed(db.challenges.row(id)?.formula) }
   entry = try db.entries.row((id, number))
   if entry.parent >= number { return none }
   entry.tweak.try_on(try formula_at(db, id, entry.parent))
 }
 
+// A recursive spec can only call code whose result is optional.
+fn keyed(formula: Formula?) -> Keyed? { Keyed(try formula) }
+
 // Returns none if there's no such recipe, or if its line is broken, which `State.invariants` rules
 // out. A line can be any length, so this doesn't recurse.
-pub fn work_out(db: State, id: Str, number: Size) -> Formula? {
+pub fn work_out(db: State, id: Str, number: Size) -> Keyed? {
   claim identical(result, formula_at(db, id, number))
 
   // Other people's saves wait for this, and finding a name's key is its slowest step.
@@ -25,6 +28,7 @@ pub fn work_out(db: State, id: Str, number: Size) -> Formula? {
   var line = List<Tweak>(), at = number
   while at > 0 {
     invariant identical(formula_at(db, id, number), after_changes(formula_at(db, id, at), line))
+    invariant line.size + at <= number
 
     entry = try db.entries.get((id, at))
     if entry.parent >= at { return none }
@@ -32,9 +36,10 @@ pub fn work_out(db: State, id: Str, number: Size) -> Formula? {
     line.push(entry.tweak)
   }
 
-  var formula = try db.challenges.get(id)?.formula
+  var formula = try keyed(db.challenges.get(id)?.formula)
   for left, change in reverse line {
     invariant identical(formula_at(db, id, number), after_changes(formula, line[..left]))
+    invariant unicode.name_key.calls.size <= glaze.max_materials + 2 * (line.size - left)
 
     formula = try change.try_on(formula)
   }
@@ -43,7 +48,7 @@ pub fn work_out(db: State, id: Str, number: Size) -> Formula? {
 }
 
 // The last change in `line` is made first.
-spec fn after_changes(start: Formula?, line: [Tweak]) -> Formula? {
+spec fn after_changes(start: Keyed?, line: [Tweak]) -> Keyed? {
   change = line.last() else return start
   after_changes(change.try_on(try start), line[..line.size - 1])
 }
@@ -52,7 +57,7 @@ spec fn after_changes(start: Formula?, line: [Tweak]) -> Formula? {
 pub proof fn materials_stay_distinct(db: State, id: Str, number: Size) {
   require db.challenges.row(id) is some(challenge)
     and lists_each_once(challenge.formula.ingredients)
-  claim if formula_at(db, id, number) is some(formula) { lists_each_once(formula.ingredients) }
+  claim if formula_at(db, id, number) is some(it) { lists_each_once(it.formula.ingredients) }
   decreases number
 
   if db.entries.row((id, number)) is some(entry) and entry.parent < number {

@@ -32,10 +32,10 @@ pub data Recipe {
 
 export query get(user: User, db: State, now: Now, id: Text, number: Size) -> Recipe {
   claim if succeeds {
-    identical(some(result.formula), formulas.formula_at(db, id, number))
+    identical(some(result.formula), formulas.formula_at(db, id, number)?.formula)
   }
 
-  formula = entries.formula_of(db, user, id, number)
+  formula = entries.formula_of(db, user, id, number).formula
   contest = board.load(db, user, id, now)
   card = contest.cards[number]
   Recipe {
@@ -43,7 +43,7 @@ export query get(user: User, db: State, now: Now, id: Text, number: Size) -> Rec
     challenge_title: contest.terms.title,
     card,
     formula,
-    parent_formula: card.parent.map(parent => entries.formula_of(db, user, id, parent)),
+    parent_formula: card.parent.map(parent => entries.formula_of(db, user, id, parent).formula),
     line: shares_of_a_success(contest, number),
     remixes: contest.cards.filter(it => it.parent == number),
     firings: reports.newest_first(db, user, access.reports_on(db, user, id, number), now),

@@ -7,7 +7,7 @@ import server/saved_state
 import server/store
 import ../share/contest { Award, Findings, Terms }
 import ../share/glaze { Formula, Promise, Sentence }
-import ../share/tweak { Tweak }
+import ../share/tweak { Keyed, Tweak }
 import ./roles { Role }
 import ./rules
 
@@ -35,7 +35,7 @@ pub data Entry {
   withdrawal: Ruling? = none,
 }
 
-pub fn Entry.formula_from(self, parent: Formula) -> Formula {
+pub fn Entry.formula_from(self, parent: Keyed) -> Keyed {
   @tweak.applied_to(parent) catch _ { panic("the change fitted its parent when it was entered") }
 }
 

@@ -4,7 +4,7 @@ import editing { Draft }
 import router
 import widgets/toasts
 import ../../share/glaze { Formula }
-import ../../share/tweak { Tweak }
+import ../../share/tweak { Keyed, Tweak }
 import ../../src/entries { NewEntry }
 import ../../src/recipes { Recipe }
 import ./formula_table { FormulaTable }
@@ -71,8 +71,8 @@ view RemixForm(parent: Recipe) {
 // Returns the changed formula, or else the parent's and why the change doesn't fit it.
 fn try_change(parent: Formula, change: Tweak?) -> (Formula, Text?) {
   chosen = change else return (parent, none)
-  child = chosen.entered_on(parent) catch misfit { return (parent, misfit.reason()) }
-  (child, none)
+  child = chosen.entered_on(Keyed(parent)) catch misfit { return (parent, misfit.reason()) }
+  (child.formula, none)
 }
 
 view Preview(parent: Formula, change: Tweak?) {
