@@ -215,3 +215,20 @@ test "a start refuses rows with an entry missing, or with a report on a missing 
   rows.entries.remove(("c", 1))
   expect not no_entry_is_missing(State {}, rows) and not nobody_tests_their_own(State {}, rows)
 }
+
+// Hana's challenge, with these parents and changes from entry 1 on.
+fn contest_of(entries: [(Size, Tweak)]) -> State {
+  var rows = State {}
+  rows.challenges.insert("c", challenge_by("hana"))
+  for i, (parent, tweak) in entries {
+    rows.entries.insert(("c", i + 1), Entry { ..entry_by("ann", parent), tweak })
+  }
+
+  rows
+}
+
+test "a start checks a line of 10,000 remixes in good time" {
+  set_time_limit(30s)
+  line = List.filled_by(10_000, parent => (Size(parent), Tweak.schedule("Hold {parent}")))
+  expect changes_fit(State {}, contest_of(line))
+}
