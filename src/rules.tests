@@ -232,3 +232,30 @@ test "a start checks a line of 10,000 remixes in good time" {
   line = List.filled_by(10_000, parent => (Size(parent), Tweak.schedule("Hold {parent}")))
   expect changes_fit(State {}, contest_of(line))
 }
+
+test "a start finds any misfit, in a large tree of any shape, in good time" {
+  set_time_limit(30s)
+
+  // The tree is a trunk with every later entry at its tip, so it runs from a fan to a line.
+  (trunk, misfit) = (each(0, 5_000, 10_000), each(0, 1, 5_001, 10_000))
+  entries = List.filled_by(10_000, i => {
+    tweak: Tweak = if i + 1 == misfit { :remove("Talc") } else { :schedule("Hold {i}") }
+    (Size(min(i, trunk)), tweak)
+  })
+
+  expect changes_fit(State {}, contest_of(entries)) == (misfit == 0)
+}
+
+// With so few changes to choose from, they often meet, and so don't fit.
+test "a start accepts just the trees in which every recipe has a formula" (picks: List<(u8, u8)>) {
+  tweaks: List<Tweak> = [adding("Tin"), :remove("tin"), :remove("Silica"), :cone(6), :cone(10)]
+  entries = List.filled_by(picks.size, i => {
+    (Size(Int(picks[i].0) % (i + 2)), copy tweaks[Int(picks[i].1) % tweaks.size])
+  })
+
+  for count in 0..=entries.size {
+    rows = contest_of(entries[..count])
+    all_fit = every number in 0..=count { formulas.work_out(rows, "c", number) is not none }
+    expect changes_fit(State {}, rows) == all_fit
+  }
+}
