@@ -53,6 +53,25 @@ spec fn after_changes(start: Keyed?, line: [Tweak]) -> Keyed? {
   after_changes(change.try_on(try start), line[..line.size - 1])
 }
 
+// Whether each of a challenge's recipes has a formula. This makes each change just once.
+pub fn all_work_out(db: State, id: Str) -> Bool {
+  claim if result {
+    every number in 0..=db.entries.count_under(id) { formula_at(db, id, number) is not none }
+  }
+
+  var formulas: List<Keyed> = [keyed(db.challenges.get(id)?.formula) else return false]
+  for number in 1..=db.entries.count_under(id) {
+    invariant formulas.size == number
+    invariant every at, formula in formulas { identical(formula_at(db, id, at), some(formula)) }
+
+    entry = db.entries.get((id, number)) else return false
+    parent = formulas.get(entry.parent) else return false
+    formulas.push(entry.tweak.try_on(parent) else return false)
+  }
+
+  true
+}
+
 // No line of changes, however long, lists a material twice.
 pub proof fn materials_stay_distinct(db: State, id: Str, number: Size) {
   require db.challenges.row(id) is some(challenge)

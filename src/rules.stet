@@ -158,8 +158,11 @@ pub fn materials_are_distinct(before: State, after: State) -> Bool {
 // Only a new entry needs checking, since nothing that its formula depends on can change.
 pub fn changes_fit(before: State, after: State) -> Bool {
   after.entries.all_changes(before.entries, ((id, number), old_row, _) => {
-    old_row is not none
-      or (Size.of(number) is some(at) and formulas.work_out(after, id, at) is not none)
+    if old_row is not none { return true }
+
+    // A start takes each challenge whole, and `no_entry_is_missing` sees that it has an entry 1.
+    if not before.challenges.has(id) { return number > 1 or formulas.all_work_out(after, id) }
+    Size.of(number) is some(at) and formulas.work_out(after, id, at) is not none
   })
 }
 
