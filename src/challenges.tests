@@ -31,6 +31,17 @@ test "a challenge can't close in the past, or list a material twice" with scenar
   })
 }
 
+test "a second space doesn't make another material" with scenarios {
+  play(() => {
+    var doubled = celadon_challenge()
+    doubled.formula.ingredients = [
+      Ingredient { material: "Ball clay", amount: 5 },
+      Ingredient { material: "Ball  clay", amount: 5 },
+    ]
+    expect answer(joined("hana"), Server.challenges.host(doubled)).contains("is listed twice.")
+  })
+}
+
 test "a member posts a starting recipe, after a mistake is explained" with scenarios, test_tabs {
   set_time_limit(120s)
   play(() => {

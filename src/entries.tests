@@ -6,7 +6,7 @@ import ../share/glaze { Formula, promise_of }
 import ../share/tweak { adding }
 import ./account { joined }
 import ./board { table_rows }
-import ./challenges { hosted_by }
+import ./challenges { celadon_challenge, hosted_by }
 import ./main { play }
 import ./recipes
 import ./reports { reporting }
@@ -49,6 +49,29 @@ test "a change of capitals, or a space at the end, isn't a change" with scenario
       call = Server.entries.enter(id, 2, NewEntry { tweak, promise: promise_of("Copy") })
       expect answer(cy, call) == "That leaves the recipe as it is. Change one thing."
     }
+  })
+}
+
+test "a second space, or a character that doesn't show, isn't a change" with scenarios {
+  play(() => {
+    Contest { id, cy, .. } = small_contest()
+    for tweak in [Tweak.application("One  dip"), Tweak.schedule("Natural cooling\u{200b}")] {
+      call = Server.entries.enter(id, 2, NewEntry { tweak, promise: promise_of("Copy") })
+      expect answer(cy, call) == "That leaves the recipe as it is. Change one thing."
+    }
+
+    expect answer(cy, entering(id, 2, "Iron\u{200b}")).ends_with("is already in this recipe.")
+  })
+}
+
+test "another amount of a recipe's only material isn't a change" with scenarios {
+  play(() => {
+    var slip = celadon_challenge()
+    slip.formula.ingredients = [glaze.Ingredient { material: "Albany slip", amount: 100 }]
+    id = joined("hana").send(Server.challenges.host(slip))
+    tweak = Tweak.adjust(glaze.Ingredient { material: "Albany slip", amount: 50 })
+    call = Server.entries.enter(id, 0, NewEntry { tweak, promise: promise_of("Copy") })
+    expect answer(joined("cy"), call).starts_with("With only one material")
   })
 }
 
