@@ -80,6 +80,45 @@ pub fn Formula.repeated_material(self) -> Text? {
   none
 }
 
+// ## What a tester can tell apart
+// New recipes are held to these. Saved ones may not meet them.
+
+// What's left of some words without their capitals, their spacing and whatever doesn't show.
+fn as_read(words: Str) -> Text {
+  shown = unicode.split_where(words, c => is_invisible(c)).join("")
+  unicode.name_key(unicode.words(shown).join(" "))
+}
+
+fn is_invisible(c: Char) -> Bool {
+  unicode.is_default_ignorable(c) or (unicode.category(c) is :control and not c.is_space())
+}
+
+pub fn reads_alike(a: Str, b: Str) -> Bool { as_read(a) == as_read(b) }
+
+pub spec fn all_read_apart(lines: [Ingredient]) -> Bool {
+  every j in 0..lines.size {
+    every i in 0..j { not reads_alike(lines[i].material, lines[j].material) }
+  }
+}
+
+// Whether a tester would weigh out, apply and fire these two in just the same way.
+pub spec fn is_same_glaze(a: Formula, b: Formula) -> Bool {
+  (ours, theirs) = (a.ingredients, b.ingredients)
+  is_same_batch = ours.size == theirs.size and every i in 0..ours.size {
+    reads_alike(ours[i].material, theirs[i].material)
+      and ours[i].amount.units * theirs[0].amount.units
+        == theirs[i].amount.units * ours[0].amount.units
+  }
+
+  is_same_batch
+    and a.cone == b.cone
+    and a.atmosphere == b.atmosphere
+    and reads_alike(a.application, b.application)
+    and reads_alike(a.schedule, b.schedule)
+}
+
+// ## How it looks
+
 pub type Surface = glossy | satin | matte | speckled | crackle | crystalline | runny
 
 // What a recipe is called, and what its author says that it does. Its tile is drawn from the color

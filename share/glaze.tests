@@ -34,3 +34,13 @@ test is_same_material {
   "Frit 3134", "Frit 3124" => false
   "Iron", "Iron oxide"     => false
 }
+
+// The claims about copies take this function's word for which read alike.
+test reads_alike {
+  "Ball clay", " BALL \t clay\n"        => true
+  "Ball clay", "Ball\u{a0}cl\u{ad}ay"   => true
+  "N\u{e9}ph", "Ne\u{200b}\u{301}ph\0"  => true
+  "Hold 1 5 minutes", "Hold 15 minutes" => false
+  "Hold 1.5 hours", "Hold 15 hours"     => false
+  "Frit 3134", "Frit 3124"              => false
+}

@@ -2,8 +2,8 @@
 // worked out from it, so there's no way to slip in a second change.
 import unicode
 import ./glaze {
-  Atmosphere, Cone, Formula, Ingredient, Material, Sentence, is_same_material, lists_each_once,
-  weight_text,
+  Atmosphere, Cone, Formula, Ingredient, Material, Sentence, all_read_apart, is_same_glaze,
+  is_same_material, lists_each_once, weight_text,
 }
 
 pub data Swap { material: Material, replacement: Material }
@@ -100,6 +100,12 @@ pub fn Tweak.applied_to(self, parent: Keyed) -> Keyed {
 pub fn Tweak.entered_on(self, parent: Keyed) -> Keyed {
   claim succeeds == (@fits(parent.formula) and not @only_retypes(parent.formula))
   claim if succeeds { identical(@try_on(parent), some(result)) }
+
+  // Nobody gets points for a copy of their parent, or has a tester weigh out one material twice.
+  claim if succeeds { not is_same_glaze(parent.formula, result.formula) }
+  claim if succeeds and all_read_apart(parent.formula.ingredients) {
+    all_read_apart(result.formula.ingredients)
+  }
 
   if @only_retypes(parent.formula) { fail Misfit.no_change }
   @applied_to(parent)

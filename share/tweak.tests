@@ -1,3 +1,4 @@
+import random
 import ./glaze { Amount, celadon }
 
 pub fn adding(material: Material, amount: Amount = 2) -> Tweak {
@@ -63,4 +64,43 @@ test "a summary says what the value was, and what it becomes" {
   expect Tweak.adjust(Ingredient { material: "silica", amount: 25 }).summary(base())
     == "Silica 30 → 25"
   expect Tweak.cone(-4).summary(base()) == "Cone 10 → 04"
+}
+
+const spaces: [Str] = [" ", "  ", "\t", "\n", "\u{a0}", "\u{3000}"]
+const unseen: [Str] = ["", "\u{200b}", "\u{200e}", "\u{ad}", "\u{feff}", "\u{fe0f}", "\u{7f}"]
+
+// Retypes some words so that they read the same.
+fn disguised(words: Str, seed: u32) -> Text {
+  var dice = random.new(seed), typed = ""
+  for c in words.chars {
+    letter = if dice.below(2) == 0 { c } else { unicode.upper_char(c) }
+    typed.add(if c == ' ' { Text(spaces[dice.below(spaces.size)]) } else { "{letter}" })
+    if dice.below(4) == 0 { typed.add(unseen[dice.below(unseen.size)]) }
+  }
+
+  typed
+}
+
+test "however its parent's words are retyped, an entry has to bring a new one" (seed: u32) {
+  parent = adding("Red iron oxide").applied_to(base())
+  (iron, dip, cooling) = (
+    disguised("Red iron oxide", seed),
+    disguised("One dip", seed),
+    disguised("Natural cooling", seed),
+  )
+  for (more, is_new) in [("", false), (" 2", true)] {
+    tweaks: List<Tweak> = [
+      adding("{iron}{more}"),
+      :swap(Swap { material: "Red iron oxide", replacement: "{iron}{more}" }),
+      :swap(Swap { material: "Silica", replacement: "{iron}{more}" }),
+      :application("{dip}{more}"),
+      :schedule("{cooling}{more}"),
+    ]
+    for tweak in tweaks { expect is_accepted(tweak, parent) == is_new }
+  }
+}
+
+fn is_accepted(tweak: Tweak, parent: Keyed) -> Bool {
+  _ = tweak.entered_on(parent) catch _ { return false }
+  true
 }

@@ -10,6 +10,10 @@ pub data NewChallenge { terms: Terms, award: Award, promise: Promise, formula: F
 
 // Returns the challenge's id.
 export mutation host(user: User, edit db: State, edit tx: Tx, challenge: NewChallenge) -> Text {
+  claim if succeeds {
+    db.challenges.row(result) is some(saved) and glaze.all_read_apart(saved.formula.ingredients)
+  }
+
   NewChallenge { terms, award, promise, formula } = challenge
   check_deadline(terms, tx.now)
   if formula.repeated_material() is some(material) {

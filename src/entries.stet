@@ -27,6 +27,13 @@ export mutation enter(
       and identical(saved.promise, entry.promise)
   }
 
+  // It isn't a copy of its parent.
+  claim if succeeds {
+    formulas.formula_at(db, id, parent) is some(was)
+      and formulas.formula_at(db, id, result) is some(now)
+      and not glaze.is_same_glaze(was.formula, now.formula)
+  }
+
   access.permit(access.remix_refusal(db, user, id, parent, tx.now))
   _ = entry.tweak.entered_on(formula_of(db, user, id, parent)) catch tweak.Misfit(misfit) {
     fail calls.invalid(misfit.reason())
