@@ -93,12 +93,34 @@ fn is_invisible(c: Char) -> Bool {
   unicode.is_default_ignorable(c) or (unicode.category(c) is :control and not c.is_space())
 }
 
-pub fn reads_alike(a: Str, b: Str) -> Bool { as_read(a) == as_read(b) }
+pub fn reads_alike(a: Str, b: Str) -> Bool { a == b or as_read(a) == as_read(b) }
 
 pub spec fn all_read_apart(lines: [Ingredient]) -> Bool {
   every j in 0..lines.size {
     every i in 0..j { not reads_alike(lines[i].material, lines[j].material) }
   }
+}
+
+pub fn Formula.lookalike_material(self) -> Text? {
+  claim if result is none { all_read_apart(@ingredients) }
+  claim if result is some(material) {
+    any j in 0..@ingredients.size {
+      @ingredients[j].material == material
+        and any i in 0..j { as_read(@ingredients[i].material) == as_read(material) }
+    }
+  }
+
+  var seen = List<Text>()
+  for done, line in @ingredients {
+    invariant all_read_apart(@ingredients[..done]) and seen.size == done
+    invariant every i in 0..done { seen[i] == as_read(@ingredients[i].material) }
+
+    words = as_read(line.material)
+    if seen.has(words) { return line.material }
+    seen.push(words)
+  }
+
+  none
 }
 
 // Whether a tester would weigh out, apply and fire these two in just the same way.

@@ -3,7 +3,7 @@
 import unicode
 import ./glaze {
   Atmosphere, Cone, Formula, Ingredient, Material, Sentence, all_read_apart, is_same_glaze,
-  is_same_material, lists_each_once, weight_text,
+  is_same_material, lists_each_once, reads_alike, weight_text,
 }
 
 pub data Swap { material: Material, replacement: Material }
@@ -19,7 +19,13 @@ pub type Tweak =
   | schedule(Sentence)
 
 // Why a tweak can't be made to a formula.
-pub type Misfit = already_there(Text) | not_there(Text) | too_many | last_material | no_change
+pub type Misfit =
+  | already_there(Text)
+  | not_there(Text)
+  | too_many
+  | last_material
+  | only_material
+  | no_change
 
 pub fn Misfit.reason(self) -> Text {
   match self {
@@ -27,6 +33,7 @@ pub fn Misfit.reason(self) -> Text {
     :not_there(material) => "{material} isn't in this recipe."
     :too_many => "A recipe can't have more than {glaze.max_materials} materials."
     :last_material => "A recipe needs at least one material."
+    :only_material => "With only one material, any amount makes the same glaze."
     :no_change => "That leaves the recipe as it is. Change one thing."
   }
 }
@@ -94,29 +101,65 @@ pub fn Tweak.applied_to(self, parent: Keyed) -> Keyed {
   Keyed { formula: child, keys }
 }
 
-// Like `applied_to`, for a new entry, which can't just retype its parent's words with other
-// capitals or a stray space. Such entries were once accepted, so `applied_to` has to go on allowing
-// them.
+// Like `applied_to`, for a new entry, whose change also has to be one that a tester would notice.
+// Some saved ones aren't, so `applied_to` has to go on allowing them.
 pub fn Tweak.entered_on(self, parent: Keyed) -> Keyed {
-  claim succeeds == (@fits(parent.formula) and not @only_retypes(parent.formula))
+  spec was = parent.formula
   claim if succeeds { identical(@try_on(parent), some(result)) }
 
   // Nobody gets points for a copy of their parent, or has a tester weigh out one material twice.
-  claim if succeeds { not is_same_glaze(parent.formula, result.formula) }
-  claim if succeeds and all_read_apart(parent.formula.ingredients) {
+  claim if succeeds { not is_same_glaze(was, result.formula) }
+  claim if succeeds and all_read_apart(was.ingredients) {
     all_read_apart(result.formula.ingredients)
   }
 
-  if @only_retypes(parent.formula) { fail Misfit.no_change }
-  @applied_to(parent)
+  // A change that fits is refused for no other reason.
+  claim if fails and @try_on(parent) is some(child) {
+    is_same_glaze(was, child.formula) or @brings_a_lookalike(was.ingredients)
+  }
+
+  child = @applied_to(parent)
+  Formula { ingredients, application, schedule, .. } = parent.formula
+  match self {
+    :add(line) => check_reads_as_new(line.material, ingredients)
+    :swap(swap) => check_reads_as_new(swap.replacement, ingredients)
+    :adjust(line) => {
+      if ingredients.size == 1 { fail Misfit.only_material }
+      proof one_amount_shifts_the_batch(
+        was,
+        child.formula,
+        line_for(ingredients, line.material) else 0,
+      )
+    }
+    :application(words) => if reads_alike(words, application) { fail Misfit.no_change }
+    :schedule(words) => if reads_alike(words, schedule) { fail Misfit.no_change }
+    :remove(_) | :cone(_) | :atmosphere(_) => {}
+  }
+
+  child
 }
 
-fn Tweak.only_retypes(self, parent: Formula) -> Bool {
+fn check_reads_as_new(material: Str, lines: [Ingredient]) {
+  if lines.any(line => reads_alike(line.material, material)) { fail Misfit.already_there(material) }
+}
+
+spec fn Tweak.brings_a_lookalike(self, lines: [Ingredient]) -> Bool {
   match self {
-    :application(words) => unicode.name_key(words) == unicode.name_key(parent.application)
-    :schedule(words) => unicode.name_key(words) == unicode.name_key(parent.schedule)
+    :add(line) => lines.any(it => reads_alike(it.material, line.material))
+    :swap(swap) => lines.any(it => reads_alike(it.material, swap.replacement))
     else => false
   }
+}
+
+proof fn one_amount_shifts_the_batch(a: Formula, b: Formula, at: Size) {
+  require a.ingredients.size == b.ingredients.size > max(at, 1)
+  require every i, line in a.ingredients { (line.amount != b.ingredients[i].amount) == (i == at) }
+  claim not is_same_glaze(a, b)
+
+  // Just one of these two lines has changed, so their ratio has.
+  (ours, theirs, other) = (a.ingredients, b.ingredients, max(at, 1))
+  prove ours[other].amount.units * theirs[0].amount.units
+    != theirs[other].amount.units * ours[0].amount.units
 }
 
 pub fn Tweak.try_on(self, parent: Keyed) -> Keyed? {

@@ -104,3 +104,8 @@ fn is_accepted(tweak: Tweak, parent: Keyed) -> Bool {
   _ = tweak.entered_on(parent) catch _ { return false }
   true
 }
+
+test "a saved entry whose material only looks new still has its formula" {
+  lookalike = adding("Sil\u{ad}ica")
+  expect not is_accepted(lookalike, base()) and lookalike.try_on(base()) is not none
+}

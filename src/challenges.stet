@@ -16,7 +16,7 @@ export mutation host(user: User, edit db: State, edit tx: Tx, challenge: NewChal
 
   NewChallenge { terms, award, promise, formula } = challenge
   check_deadline(terms, tx.now)
-  if formula.repeated_material() is some(material) {
+  if (formula.repeated_material() else formula.lookalike_material()) is some(material) {
     fail calls.invalid("{material} is listed twice. Put its whole amount on one line.")
   }
 
