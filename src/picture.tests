@@ -1,4 +1,5 @@
 import codec
+import crc
 
 fn hex(digits: Str) -> List<u8> {
   codec.from_hex(digits.replace(" ", "")) else panic("that's hex")
@@ -46,6 +47,25 @@ test "a JPEG keeps its pixels, its colors and which way is up, and nothing else"
     concat(["Exif\0\0", hex("4d4d 002a 00000008 0001 0112 0003 00000001 00060000 00000000")])
   expect without_metadata(concat([tagged, "Home"]))
     == jpeg_of(concat([segment(0xe1, upright), colors, scan(), scan()]))
+}
+
+// Puts a chunk into `plain_png`, after its header.
+fn png_with(name: Str, data: [u8]) -> List<u8> {
+  var chunk = List<u8>()
+  chunk.put_be32(u32(data.size))
+  chunk.extend(concat([name, data]))
+  chunk.put_be32(crc.crc32(0, concat([name, data])))
+  concat([plain_png()[..33], chunk, plain_png()[33..]])
+}
+
+test "a PNG keeps which way is up, and no other Exif" {
+  upright = hex("4d4d 002a 00000008 0001 0112 0003 00000001 00060000 00000000")
+  expect without_metadata(png_with("eXIf", concat([upright, "Home"]))) == png_with("eXIf", upright)
+}
+
+test "a JPEG may have padding before a restart marker" {
+  file = jpeg_of(concat([segment(0xda, "scan"), hex("12 ff ffd0 34 56 78")]))
+  expect without_metadata(file) == file
 }
 
 test "a picture that's cut short is refused" {
