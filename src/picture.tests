@@ -68,6 +68,47 @@ test "a JPEG may have padding before a restart marker" {
   expect without_metadata(file) == file
 }
 
+// Exif whose directory has the orientation among some other fields, and is followed by their data.
+fn exif_of(orientation: u16, is_big_endian: Bool, before: Size, secret: [u8]) -> List<u8> {
+  var exif: List<u8> = if is_big_endian {
+    hex("4d4d 002a 00000008")
+  } else {
+    hex("4949 2a00 08000000")
+  }
+
+  var shorts: List<u16> = [u16(before + 1)]
+  for tag in 0..before { shorts.extend([u16(0x0100 + tag), 3, 0, 1, 7, 0]) }
+  count: [u16] = if is_big_endian { [0, 1] } else { [1, 0] }
+  shorts.extend([0x0112, 3, count[0], count[1], orientation, 0, 0, 0])
+  for short in shorts {
+    if is_big_endian { exif.put_be16(short) } else { exif.put_le16(short) }
+  }
+
+  concat([exif, secret])
+}
+
+test "either format keeps any orientation, and none of what's with it" (secret: List<u8>) {
+  orientation = u16(each(1..=8))
+  tagged = exif_of(orientation, each(true, false), each(0, 3), secret[..min(secret.size, 60_000)])
+  bare = exif_of(orientation, true, 0, [])
+  expect without_metadata(png_with("eXIf", tagged)) == png_with("eXIf", bare)
+  expect without_metadata(jpeg_of(segment(0xe1, concat(["Exif\0\0", tagged]))))
+    == jpeg_of(segment(0xe1, concat(["Exif\0\0", bare])))
+}
+
+test "a JPEG keeps its pixels, whichever markers have padding" (padding: [u8; 5]) {
+  parts = [
+    segment(0xdb, "table"), segment(0xda, "scan"), hex("ffd0 12 ff00"), hex("ffd1 34"), hex("ffd9"),
+  ]
+  var padded = hex("ffd8")
+  for i, part in parts {
+    padded.extend(concat([List.filled(Int(padding[i]) % 3, u8(0xff)), part]))
+  }
+
+  clean = without_metadata(padded) else panic("it's a whole JPEG")
+  expect clean.filter(it => it != 0xff) == padded.filter(it => it != 0xff)
+}
+
 test "a picture that's cut short is refused" {
   file = each(tagged_png(), jpeg_of(scan()))
   for size in 0..file.size { expect without_metadata(file[..size]) is none }
@@ -75,7 +116,7 @@ test "a picture that's cut short is refused" {
 
 test "no bytes cause a panic, and a clean picture is left as it is" (noise: List<u8>) {
   exif = segment(0xe1, concat(["Exif\0\0", noise[..min(noise.size, 60_000)]]))
-  for file in [jpeg_of(noise), jpeg_of(exif), concat([png_start, noise])] {
+  for file in [jpeg_of(noise), jpeg_of(exif), png_with("eXIf", noise), concat([png_start, noise])] {
     if without_metadata(file) is some(clean) { expect without_metadata(clean) == clean }
   }
 }
