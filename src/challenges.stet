@@ -10,8 +10,14 @@ pub data NewChallenge { terms: Terms, award: Award, promise: Promise, formula: F
 
 // Returns the challenge's id.
 export mutation host(user: User, edit db: State, edit tx: Tx, challenge: NewChallenge) -> Text {
+  // What's saved is what was posted, and it lists no material twice.
   claim if succeeds {
-    db.challenges.row(result) is some(saved) and glaze.all_read_apart(saved.formula.ingredients)
+    db.challenges.row(result) is some(saved)
+      and saved.terms == challenge.terms
+      and saved.award == challenge.award
+      and saved.promise == challenge.promise
+      and saved.formula == challenge.formula
+      and glaze.all_read_apart(saved.formula.ingredients)
   }
 
   NewChallenge { terms, award, promise, formula } = challenge
