@@ -1,6 +1,14 @@
 # Notes
 
 ## Open questions
+- **Should there be a limit on entries?** We assume not. But anyone can join, no entry can be deleted, and the front page works out every challenge. One member's script can add 30,000 of the largest entries in under two minutes, and the front page then fails for everyone, for good. A limit for each member, with joining by invitation, would stop that. Decide this before opening the site to strangers.
+- **May staff enter a challenge that they've judged?** We assume so, and they stop being a judge then. So they can strike a rival's reports, withdraw the rival's entry for good, and then enter the same change and win. Their name is shown on each ruling. The alternative is that a ruling bars them from entering.
+- **May an entry repeat a recipe other than its parent?** We assume so. A member can copy the leader's change, or undo it and so enter its parent again, and the points don't pass through the recipe that they copied. The alternative is to refuse a glaze that's already in the tree.
+- **Should withdrawing an entry freeze its points?** We assume not. It can still win, and until the deadline its testers can turn a miss into a success, or delete a report that they then can't file again. A judge who wants its points gone has to strike each report.
+- **Should a withdrawn entry's warning show on its remixes?** We assume not. So if one is withdrawn as unsafe, its remixes can still be mixed and suggested for firing, with no warning.
+- **Is it a secret whether a struck report claimed a success?** We assume not, since everyone could see that before the strike. The page doesn't show it, but it's sent to every member.
+- **Should two members be allowed the same name?** We assume so. Other members then can't tell their entries, reports or places apart.
+- **Should a challenge stay closed if the server's clock is set back?** We assume that the clock is right. If it goes back by over a minute, to before a challenge closed, that challenge takes entries and reports again. The alternative is to save that it has closed.
 - **Is the host ranked?** We assume not. The starting recipe is everyone's ancestor, so it would nearly always win. It keeps the points that reach it, and they're shown beside the standings. The host can fire entries, but can't enter their own challenge.
 - **Who may host?** We assume any member, so that a new server is useful before it has an admin.
 - **Is each success halved by itself, or is an entry's total?** We assume each by itself. Two successes of 5 points pass up 2 + 2, and not 5.
@@ -16,7 +24,7 @@
 
 ### Entries
 - Each entry has one parent, which is an earlier recipe in the same challenge, and makes one change to it. That change fits the parent's formula, and changes something.
-- A recipe has 1 to 30 materials, each listed once, whatever its capitals.
+- A recipe has 1 to 30 materials, each listed once, whatever its capitals. In a new recipe, spacing and characters that don't show don't make another material either.
 - A batch's grams add up to its size, in the recipe's proportions.
 - An entry's parent never changes. Nor do its author and its change, and it never leaves the tree.
 - An entry's promise can't be reworded while anyone has a report on it.
@@ -27,7 +35,7 @@
 - Nobody tests their own entry.
 - Each member's report on an entry counts once.
 - A struck report earns nothing, and its tester can't change it, delete it or file another. Only they and the judges still see its clay, notes and photo.
-- Once a challenge has closed, it stays closed, and nobody enters it or files, changes or deletes a report.
+- Once a challenge has closed by the server's clock, it stays closed, and nobody enters it or files, changes or deletes a report.
 
 ### Points
 - Each success earns the entry the challenge's points. A recipe passes half of what reaches it to its parent, rounded down, and keeps the rest. The starting recipe keeps all that reaches it.
@@ -35,13 +43,13 @@
 - Members are ranked by what their entries kept.
 
 ## Other rules
-- A change is one of these: add, remove or swap a material, or change an amount, the cone, the atmosphere, the application or the firing schedule. Retyping the application or the schedule with other capitals, or with spaces around it, isn't a change.
+- A change is one of these: add, remove or swap a material, or change an amount, the cone, the atmosphere, the application or the firing schedule. Retyping the application or the schedule with other capitals, spacing or characters that don't show isn't a change. Nor is another amount of a recipe's only material. Any such entry that's already saved still counts.
 - A batch's size is its whole dry weight, including any colorants. Weights are to 0.01 g, so a trace of a material in a tiny batch can show as 0.00.
 - Members can remix their own entries, and enter as often as they like.
 - The starting recipe promises nothing, so it takes no reports.
 - A miss earns nothing and costs nothing. If a tester changes or deletes their report, the points follow.
-- An author can withdraw their entry, with a reason, even after the deadline. A withdrawn entry takes no new remixes or reports, and can't be brought back. It keeps its reports and its points, and still passes points up.
+- An author can withdraw their entry, with a reason, even after the deadline. A withdrawn entry takes no new remixes or reports, and can't be brought back. Its reports still count, their testers can change or delete them until the deadline, and it still passes points up.
 - Judges can strike or restore a report after the deadline too, so that a false one at the last minute doesn't stand. Everyone sees who struck it, and why. Who filed it, when, and whether it claimed a success aren't secret.
 - Members with equal points share a place, and the next place is skipped: 1, 1, 3.
 - A challenge can only be deleted while it has no entries.
-- A report can have one photo, a JPEG or a PNG of up to 10 MB. Its location and camera details are removed. Each member has room for 500 MB.
+- A report can have one photo, a JPEG or a PNG of up to 10 MB. Its location and camera details are removed, and it stays the right way up. Each member has room for 500 MB.

@@ -11,7 +11,7 @@ The app draws the family tree and ranks members by what their recipes kept. It a
 Create an account with the code that `stet run` prints in place of an email, and host a challenge. You'll need a second account to enter it. A built server also starts with no settings, but nobody can join until it has SMTP (below), or `SMTP=log` to print the mail.
 
 ## What's proved
-Each proof is about calls that return, so none rules out a panic. They take Stet's word for its store, for who is signed in, and for when two names differ only in their capitals.
+Each proof is about calls that return, so none rules out a panic. They take Stet's word for its store, for who is signed in, and for when two names differ only in their capitals. Which words read alike is only tested.
 
 **No call to the server can break these.** They're also checked at every save (src/rules.stet).
 - Nobody tests their own entry, or hosts, enters or reports in another's name. A host doesn't enter their own challenge.
@@ -23,33 +23,35 @@ Each proof is about calls that return, so none rules out a panic. They take Stet
 
 **The board is true to what's saved** (`board.load`, in the words of src/audit.stet). These stop at the board that the server works out, and don't cover how the page draws it.
 - Any member is given any challenge's board, and the list of challenges leaves none out.
-- A board has each entry once, with its saved parent and author.
+- A board has each entry once, with its saved parent and its author's account. The names, the promise and any withdrawal that are shown with it are only tested.
 - Each unstruck success is counted exactly once, on its own entry. Misses, struck reports and other challenges' reports earn nothing.
 - What each recipe earned, received, passed up and kept is just what the halving rule gives it. None of those is negative, and no recipe passes up more than it keeps.
 - The standings have each entrant once, with their entries' totals, and nobody else. They're in order of points kept, ties share a place, and nobody leads with no points.
 - The standings and the starting recipe together hold all that was earned.
 
 **People mix what was entered.**
-- A new entry or report is saved as it was sent. The formula that's sent for a recipe is the starting one, with each change along its line.
+- A new challenge, entry or report is saved as it was sent. The formula that's sent for a recipe is the starting one, with each change along its line.
 - A change does what was asked, alters nothing else, and is only turned down as a misfit if it doesn't fit or changes nothing (share/tweak.stet).
+- A new entry differs from its parent in its materials, their proportions, its firing, or how its application or schedule reads. No new recipe gains a material that reads like one it already has. A change that fits is refused for nothing else in its formula. Other words for the same thing, such as "Flint" for "Silica", do count as a change.
 - A batch lists the formula's materials. Its grams add up to its size exactly, and each is less than 0.01 g from its exact share (site/src/weighing.stet). Putting those figures in the table is only tested.
 
 **Only its tester and the judges can read a struck report** (src/privacy.stet).
 - Anyone else gets the same board, recipe, bench and list of challenges, or the same refusal, whatever its clay, notes and photo are. That covers those four queries, and says nothing of how long they take.
 - Looking up its photo by id never gives it to them, and is refused just as for one that doesn't exist (`access.photo`).
 
+**Long names don't multiply the work.** Working out a board's formulas, or one recipe's, prepares a name for comparing at most 30 times, and three more for each entry. That's the slowest step, but it isn't a limit on time or memory, and both grow with the number of entries (NOTES.md).
+
 ## What's checked as it runs
 - At every save: that only staff set someone else's name, and that no entry's number is skipped. The proofs about the board and about struck reports rest on the second.
 - On every new entry: that its number is higher than its parent's.
-- When a release that changes these checks first starts: that no saved entry is missing, each change still fits, each starting recipe lists a material once, and each report is on someone else's entry. If not, it names the rule and the row, and doesn't start. That took about a second for a single line of 1,500 remixes, and grows with the square of a line's length.
+- When a release that changes these checks first starts: that no saved entry is missing, each change still fits, each starting recipe lists a material once, and each report is on someone else's entry. If not, it names the rule and a row, and doesn't start. For a change that doesn't fit, that row is its challenge's first entry. A start with 5,000 of the largest entries took under half a second.
 
 ## What's only tested
 - That fair calls are accepted, and that changing, deleting, striking and restoring a report do what was asked. src/model.tests plays generated contests against a plain model. A member's report counts once because it's saved under the entry and their id.
 - What happens with stale screens, simultaneous calls, lost replies, crashes and restarts.
 - What the list of challenges, the bench and a recipe's screen pick out of a board, including who gains from a success, and the few words that sum up a change.
 - That a visitor sees nothing, that only staff see email addresses, and that no other route gives a struck report away, including the mutations and the one that sends photos. src/access.tests finds each route by itself. No table is `Private`.
-- That `enter` refuses a remix that only retypes its parent's words.
-- Removing a photo's metadata, and everything on the page but a batch's sums. test/large_club.py runs the built server with 1,500 entries and 4,500 reports.
+- Removing a photo's metadata, and everything on the page but a batch's sums. test/large_club.py runs the built server with 1,500 entries and 4,500 reports, and times the front page after 1,000 more of the costliest entries.
 
 Nothing can tell that a tile was really fired, or that two accounts are one person. Judges can strike such reports, and a club can make joining by invitation only, in share/joining.stet.
 
