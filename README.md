@@ -32,14 +32,14 @@ Each proof is about calls that return, so none rules out a panic. They take Stet
 **People mix what was entered.**
 - A new challenge, entry or report is saved as it was sent. The formula that's sent for a recipe is the starting one, with each change along its line.
 - A change does what was asked, alters nothing else, and is only turned down as a misfit if it doesn't fit or changes nothing (share/tweak.stet).
-- A new entry differs from its parent in its materials, their proportions, its firing, or how its application or schedule reads. No new recipe gains a material that reads like one it already has. A change that fits is refused for nothing else in its formula. Other words for the same thing, such as "Flint" for "Silica", do count as a change.
+- A new entry differs from its parent in its materials, their proportions, its firing, or how its application or schedule reads. A new starting recipe has no two materials that read alike, and a remix can't bring in one that reads like its parent's. Other words for the same thing, such as "Flint" for "Silica", do count as a change.
 - A batch lists the formula's materials. Its grams add up to its size exactly, and each is less than 0.01 g from its exact share (site/src/weighing.stet). Putting those figures in the table is only tested.
 
 **Only its tester and the judges can read a struck report** (src/privacy.stet).
 - Anyone else gets the same board, recipe, bench and list of challenges, or the same refusal, whatever its clay, notes and photo are. That covers those four queries, and says nothing of how long they take.
 - Looking up its photo by id never gives it to them, and is refused just as for one that doesn't exist (`access.photo`).
 
-**Long names don't multiply the work.** Working out a board's formulas, or one recipe's, prepares a name for comparing at most 30 times, and three more for each entry. That's the slowest step, but it isn't a limit on time or memory, and both grow with the number of entries (NOTES.md).
+**Long names don't multiply the work.** Preparing a material's name for comparing is the slowest step in working out formulas. It's done at most 30 times for a starting recipe, and three times for each entry. That isn't a limit on time or memory, which both grow with the number of entries (NOTES.md).
 
 ## What's checked as it runs
 - At every save: that only staff set someone else's name, and that no entry's number is skipped. The proofs about the board and about struck reports rest on the second.

@@ -109,6 +109,7 @@ pub fn Tweak.entered_on(self, parent: Keyed) -> Keyed {
 
   // Nobody gets points for a copy of their parent, or has a tester weigh out one material twice.
   claim if succeeds { not is_same_glaze(was, result.formula) }
+  claim if succeeds { not @brings_a_lookalike(was.ingredients) }
   claim if succeeds and all_read_apart(was.ingredients) {
     all_read_apart(result.formula.ingredients)
   }
