@@ -27,7 +27,7 @@ export mutation host(user: User, edit db: State, edit tx: Tx, challenge: NewChal
   }
 
   id = tx.new_id()
-  db.challenges.insert(id, Challenge { host_id: user.id, terms, award, promise, formula })
+  db.challenges.insert(id, Challenge { host_id: user.id, terms, award, promise, formula, hosted_at: tx.now })
   id
 }
 

@@ -1,10 +1,13 @@
 import calls { Seen }
+import random
+import tasks
 import time
 import server/scenarios { kill, start, wait }
 import ./account { joined }
 import ./challenges { celadon_challenge, hosted_by }
 import ./entries { answer, entering, withdrawing }
 import ./main { play }
+import ./people { invited }
 
 // A scene starts on Monday 2027-03-01, just after 09:00.
 fn wait_until(moment: Str) {
@@ -53,5 +56,67 @@ test "a member hosts five challenges in 24 hours, apart from any that are delete
     start(["DAILY_CHALLENGES=8"])
     for _ in 0..3 { expect answer(hana, hosting) == "accepted" }
     expect answer(hana, hosting).starts_with("You can host 8 challenges")
+  })
+}
+
+test "calls that arrive together don't get past a limit" with scenarios {
+  play(() => {
+    start(["DAILY_ENTRIES=1", "DAILY_CHALLENGES=1"])
+    (hana, ann) = (joined("hana"), joined("ann"))
+    (id, is_hosting) = (hosted_by(hana), each(false, true))
+    simulate(only: [], () => {
+      answers = tasks.map_index(3, i => if is_hosting {
+        answer(ann, Server.challenges.host(celadon_challenge()))
+      } else {
+        answer(ann, entering(id, 0, "Stain {i}"))
+      })
+
+      expect answers.count(it => it == "accepted") == 1
+      expect answers.count(it => it.contains("in 24 hours")) == 2
+    })
+  })
+}
+
+data Made { member: Size, is_hosting: Bool, hour: Int }
+
+// Each wait is a whole number of hours, and the calls take far less, so the model counts in hours.
+test "just the calls that are within the limits are accepted, and the rest are told when" (
+  seed: u32,
+) with scenarios {
+  set_time_limit(5m)
+  play(() => {
+    (members, hana) = ([joined("ann"), invited("sam", :staff).0], joined("hana"))
+    (ids, began) = ([hosted_by(hana), hosted_by(hana)], Clock.now())
+    var made = List<Made>(), hour = 0, limits = [0, 0], dice = random.new(seed)
+    for turn in 0..60 {
+      if turn % 20 == 0 {
+        limits = [1 + dice.below(4), 1 + dice.below(4)]
+        kill()
+        start(["DAILY_ENTRIES={limits[0]}", "DAILY_CHALLENGES={limits[1]}"])
+      }
+
+      if turn % 5 == 4 {
+        hours = [1, 5, 6, 12][dice.below(4)]
+        wait(1h * hours, jumps: 1)
+        hour += hours
+      }
+
+      (member, is_hosting) = (dice.below(2), dice.below(2) == 0)
+      said = if is_hosting {
+        answer(members[member], Server.challenges.host(celadon_challenge()))
+      } else {
+        answer(members[member], entering(ids[dice.below(2)], 0, "Stain {turn}"))
+      }
+
+      theirs = made.filter(it => it.member == member and it.is_hosting == is_hosting)
+      var free = hour
+      while theirs.count(it => free < it.hour + 24) >= limits[Int(is_hosting)] { free += 1 }
+      if free == hour {
+        expect said == "accepted"
+        made.push(Made { member, is_hosting, hour })
+      } else {
+        expect said.contains("Try again at {"{began + 1h * free}"[..13]}")
+      }
+    }
   })
 }

@@ -144,6 +144,37 @@ pub fn judges_strike(before: State, after: State, tx: Tx) -> Bool {
   })
 }
 
+// ## Daily limits
+
+pub fn limits_are_fixed(before: State, after: State, tx: Tx) -> Bool {
+  after.limits == before.limits or tx.user_id == ""
+}
+
+// Each entry keeps the time at which it was really made. They're made one at a time, and only while
+// their author has room.
+pub fn entries_are_limited(before: State, after: State, tx: Tx) -> Bool {
+  after.entries.size() <= before.entries.size() + 1
+    and after.entries.all_changes(before.entries, (_, old_row, new_row) => {
+      now = new_row else return true
+      if old_row is some(was) { return now.entered_at == was.entered_at }
+      theirs = before.entries.all_by(it => it.entered).under(now.author_id)
+      now.entered_at == tx.now
+        and theirs.after((now.author_id, tx.now - 24h)).keys().size < before.limits.entries
+    })
+}
+
+// The same for challenges.
+pub fn hosting_is_limited(before: State, after: State, tx: Tx) -> Bool {
+  after.challenges.size() <= before.challenges.size() + 1
+    and after.challenges.all_changes(before.challenges, (_, old_row, new_row) => {
+      now = new_row else return true
+      if old_row is some(was) { return now.hosted_at == was.hosted_at }
+      theirs = before.challenges.all_by(it => it.hosted).under(now.host_id)
+      now.hosted_at == tx.now
+        and theirs.after((now.host_id, tx.now - 24h)).keys().size < before.limits.challenges
+    })
+}
+
 // ## Invariants
 // At a start, `before` is empty, so that every row counts as new.
 

@@ -10,7 +10,14 @@ const deadline = Moment.from_seconds(1_000)
 
 fn challenge_by(host_id: Str) -> Challenge {
   terms = Terms { title: "Celadon", brief: "", closes_at: deadline }
-  Challenge { host_id, terms, award: 100, promise: promise_of("Leach"), formula: celadon() }
+  Challenge {
+    host_id,
+    terms,
+    award: 100,
+    promise: promise_of("Leach"),
+    formula: celadon(),
+    hosted_at: Moment.epoch(),
+  }
 }
 
 fn entry_by(author_id: Str, parent: Size) -> Entry {
@@ -92,7 +99,9 @@ fn putting_entry(user_id: Str, number: Int, entry: Entry, now: Moment = Moment.e
 }
 
 test "members enter in their own name, on time, and not in their own challenge" {
-  expect putting_entry("cy", 3, entry_by("cy", 2), deadline - 1ms) == "allowed"
+  last_moment = deadline - 1ms
+  expect putting_entry("cy", 3, Entry { ..entry_by("cy", 2), entered_at: last_moment }, last_moment)
+    == "allowed"
   expect putting_entry("cy", 3, entry_by("cy", 2), deadline).contains("closed challenge")
   expect putting_entry("bo", 3, entry_by("cy", 2)).contains("in their own name")
   expect putting_entry("hana", 3, entry_by("hana", 2)).contains("not in their own challenge")
@@ -191,6 +200,42 @@ test "a tester can't delete or restore a struck report" {
   expect verdict("cy", before: before, db => db.reports.remove(("c", 1, "cy"))).contains("unstruck")
   expect verdict("cy", before: before, db => db.reports.put(("c", 1, "cy"), report_of(:success)))
     .contains("only a judge")
+}
+
+// ## Daily limits
+
+test "no member changes the daily limits" {
+  expect verdict("", db => db.limits.entries = 60) == "allowed"
+  expect verdict("sam", staff, db => db.limits.entries = 60).contains("changes the daily limits")
+}
+
+test "an entry or a challenge counts towards its limit for exactly 24 hours" {
+  var before = sample_state()
+  before.limits = state.Limits { entries: 1, challenges: 1 }
+  _ = before.challenges.update("c", it => { it.terms.closes_at = deadline + 168h })
+  (age, is_allowed) = each((-1h, false), (0s, false), (24h - 1ms, false), (24h, true))
+  now = Moment.epoch() + age
+  entry = Entry { ..entry_by("ann", 2), entered_at: now }
+  challenge = Challenge { ..challenge_by("hana"), hosted_at: now }
+  for said in [
+    verdict("ann", staff, now, before, db => db.entries.put(("c", 3), entry)),
+    verdict("hana", staff, now, before, db => db.challenges.put("d", challenge)),
+  ] {
+    expect if is_allowed { said == "allowed" } else { said.contains("in 24 hours") }
+  }
+}
+
+test "nobody gets round a limit by backdating, or by making two at once" {
+  long_ago = Moment.epoch() - 24h
+  undated = Challenge { ..challenge_by("hana"), hosted_at: none }
+  verdicts = [
+    putting_entry("cy", 3, Entry { ..entry_by("cy", 2), entered_at: long_ago }),
+    putting_entry("bo", 2, Entry { ..entry_by("bo", 1), entered_at: long_ago }),
+    verdict("hana", db => db.challenges.put("d", undated)),
+    verdict("hana", db => db.challenges.put("c", undated)),
+    verdict("hana", db => for id in ["d", "e"] { db.challenges.put(id, challenge_by("hana")) }),
+  ]
+  expect verdicts.all(it => it.contains("in 24 hours"))
 }
 
 // ## Invariants

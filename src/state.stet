@@ -14,10 +14,27 @@ import ./rules
 pub type UserName = Text
   where not it.is_blank() and it.char_count() <= 100, "Enter a name of up to 100 characters."
 
-// `promise` and `formula` are the starting recipe's.
-pub data Challenge { host_id: Text, terms: Terms, award: Award, promise: Promise, formula: Formula }
+// `promise` and `formula` are the starting recipe's. One that was hosted before there were daily
+// limits has no `hosted_at`.
+pub data Challenge {
+  host_id: Text,
+  terms: Terms,
+  award: Award,
+  promise: Promise,
+  formula: Formula,
+  hosted_at: Moment? = none,
+}
 
 pub fn Challenge.is_open(self, now: Moment) -> Bool { now < @terms.closes_at }
+
+// By the host's id, and then when it was hosted.
+pub data ChallengeIndexes { hosted: store.Index<(Text, Moment)> }
+
+pub ChallengeIndexes is store.Indexes<Text, Challenge> {
+  fn add_keys(edit self, _id: Text, challenge: Challenge) {
+    if challenge.hosted_at is some(at) { @hosted.add((challenge.host_id, at)) }
+  }
+}
 
 // Who withdrew an entry or struck a report, and why.
 pub data Ruling { by_id: Text, reason: Sentence }
@@ -39,11 +56,14 @@ pub fn Entry.formula_from(self, parent: Keyed) -> Keyed {
   @tweak.applied_to(parent) catch _ { panic("the change fitted its parent when it was entered") }
 }
 
-// By the author's id, and then the challenge's.
-pub data EntryIndexes { author: store.Index<(Text, Text)> }
+// Both begin with the author's id. Then `author` has the challenge's, and `entered` has the time.
+pub data EntryIndexes { author: store.Index<(Text, Text)>, entered: store.Index<(Text, Moment)> }
 
 pub EntryIndexes is store.Indexes<EntryKey, Entry> {
-  fn add_keys(edit self, key: EntryKey, entry: Entry) { @author.add((entry.author_id, key.0)) }
+  fn add_keys(edit self, key: EntryKey, entry: Entry) {
+    @author.add((entry.author_id, key.0))
+    @entered.add((entry.author_id, entry.entered_at))
+  }
 }
 
 // An entry's key, and then the tester's id. So there's no room for a member's second report.
@@ -66,14 +86,22 @@ pub ReportIndexes is store.Indexes<ReportKey, Report> {
   }
 }
 
+pub type Limit = Int where it >= 1
+
+// How many of each a member may make in any 24 hours.
+pub data Limits { entries: Limit = 50, challenges: Limit = 5 }
+
 pub type Names = store.Table<Text, UserName>
 
 pub type State {
   // By user id. Show these to others, and not email addresses.
   pub names: store.Table<Text, UserName> = store.Table(),
-  pub challenges: store.Table<Text, Challenge> = store.Table(),  // by id
+  pub challenges: store.Table<Text, Challenge, store.InMemory, ChallengeIndexes> = store.Table(),
   pub entries: store.Table<EntryKey, Entry, store.InMemory, EntryIndexes> = store.Table(),
   pub reports: store.Table<ReportKey, Report, store.InMemory, ReportIndexes> = store.Table(),
+
+  // Each start saves these from its settings, so that the rules can see them.
+  pub limits: Limits = Limits {},
 }
 
 pub State is store.Tables
@@ -121,7 +149,7 @@ pub State is saved_state.Stored {
   // also has `stet prove` show that no mutation can break that rule. rules.stet spells them out.
   fn rules(before: State, after: State, edit tx: saved_state.Tx) {
     // A new table won't compile until it's listed here, as a reminder to give it rules.
-    State { names: _, challenges: _, entries: _, reports: _ } = after
+    State { names: _, challenges: _, entries: _, reports: _, limits: _ } = after
 
     tx.guard_rule("only staff can set someone else's name", rules.own_name(before, after, tx))
 
@@ -202,6 +230,24 @@ pub State is saved_state.Stored {
       rules.judges_strike(before, after, tx),
     )
     proved require kept_strikes
+
+    kept_limits = tx.keeps_rule(
+      "no member changes the daily limits",
+      rules.limits_are_fixed(before, after, tx),
+    )
+    proved require kept_limits
+
+    kept_entry_limit = tx.keeps_rule(
+      "nobody makes more entries in 24 hours than the limit",
+      rules.entries_are_limited(before, after, tx),
+    )
+    proved require kept_entry_limit
+
+    kept_hosting_limit = tx.keeps_rule(
+      "nobody hosts more challenges in 24 hours than the limit",
+      rules.hosting_is_limited(before, after, tx),
+    )
+    proved require kept_hosting_limit
   }
 
   // These run after every change too. A new release also checks every saved row against
