@@ -1,7 +1,6 @@
 # Notes
 
 ## Open questions
-- **Should there be a limit on entries?** We assume not. But anyone can join, no entry can be deleted, and the front page works out every challenge. One member's script can add 30,000 of the largest entries in under two minutes, and the front page then fails for everyone, for good. A limit for each member, with joining by invitation, would stop that. Decide this before opening the site to strangers.
 - **May staff enter a challenge that they've judged?** We assume so, and they stop being a judge then. So they can strike a rival's reports, withdraw the rival's entry for good, and then enter the same change and win. Their name is shown on each ruling. The alternative is that a ruling bars them from entering.
 - **May an entry repeat a recipe other than its parent?** We assume so. A member can copy the leader's change, or undo it and so enter its parent again, and the points don't pass through the recipe that they copied. The alternative is to refuse a glaze that's already in the tree.
 - **Should withdrawing an entry freeze its points?** We assume not. It can still win, and until the deadline its testers can turn a miss into a success, or delete a report that they then can't file again. A judge who wants its points gone has to strike each report.
@@ -31,6 +30,10 @@
 - A host doesn't enter their own challenge.
 - A challenge's host, starting recipe and points for a success never change.
 
+### Daily limits
+- In any 24 hours, a member makes at most 50 entries, over all challenges, and hosts at most 5 challenges. That goes for staff too, and holds for simultaneous calls and across a restart. Whoever runs the server can set both numbers.
+- Each stops counting exactly 24 hours after it was made. A withdrawn entry counts. A refused attempt doesn't, nor does a deleted challenge, or one that was hosted before there were limits.
+
 ### Reports
 - Nobody tests their own entry.
 - Each member's report on an entry counts once.
@@ -45,7 +48,8 @@
 ## Other rules
 - A change is one of these: add, remove or swap a material, or change an amount, the cone, the atmosphere, the application or the firing schedule. Retyping the application or the schedule with other capitals, spacing or characters that don't show isn't a change. Nor is another amount of a recipe's only material. Any such entry that's already saved still counts.
 - A batch's size is its whole dry weight, including any colorants. Weights are to 0.01 g, so a trace of a material in a tiny batch can show as 0.00.
-- Members can remix their own entries, and enter as often as they like.
+- Members can remix their own entries.
+- A refusal for a daily limit says when to try again, to the second and in the member's own time zone. The form keeps what they typed. A lowered limit applies at once, to what's already been made that day too.
 - The starting recipe promises nothing, so it takes no reports.
 - A miss earns nothing and costs nothing. If a tester changes or deletes their report, the points follow.
 - An author can withdraw their entry, with a reason, even after the deadline. A withdrawn entry takes no new remixes or reports, and can't be brought back. Its reports still count, their testers can change or delete them until the deadline, and it still passes points up.

@@ -19,6 +19,7 @@ Each proof is about calls that return, so none rules out a panic. They take Stet
 - An entry's change fits its parent, with all that it has inherited, and changes something. No starting recipe lists a material twice, and so no remix does (src/formulas.stet).
 - A challenge's host, starting recipe and points for a success never change, and a promise isn't reworded while it has a report.
 - A closed challenge isn't reopened. It takes no entries, and its testers can't file, change or delete a report. This goes by the server's clock.
+- Nobody enters or hosts once they've reached that daily limit, and each entry and challenge keeps the time at which it was made. A call is only refused for a limit if that many of the member's own are less than 24 hours old (src/limits.stet).
 - Only a judge manages a challenge, withdraws someone else's entry or strikes a report. A withdrawn entry takes no new remixes or reports, and a tester can't change a struck report.
 
 **The board is true to what's saved** (`board.load`, in the words of src/audit.stet). These stop at the board that the server works out, and don't cover how the page draws it.
@@ -39,7 +40,7 @@ Each proof is about calls that return, so none rules out a panic. They take Stet
 - Anyone else gets the same board, recipe, bench and list of challenges, or the same refusal, whatever its clay, notes and photo are. That covers those four queries, and says nothing of how long they take.
 - Looking up its photo by id never gives it to them, and is refused just as for one that doesn't exist (`access.photo`).
 
-**Long names don't multiply the work.** Preparing a material's name for comparing is the slowest step in working out formulas. It's done at most 30 times for a starting recipe, and three times for each entry. That isn't a limit on time or memory, which both grow with the number of entries (NOTES.md).
+**Long names don't multiply the work.** Preparing a material's name for comparing is the slowest step in working out formulas. It's done at most 30 times for a starting recipe, and three times for each entry. That isn't a limit on time or memory, which both grow with the number of entries. The daily limits slow that growth for each account, and anyone can make more accounts.
 
 ## What's checked as it runs
 - At every save: that only staff set someone else's name, and that no entry's number is skipped. The proofs about the board and about struck reports rest on the second.
@@ -48,6 +49,7 @@ Each proof is about calls that return, so none rules out a panic. They take Stet
 
 ## What's only tested
 - That fair calls are accepted, and that changing, deleting, striking and restoring a report do what was asked. src/model.tests plays generated contests against a plain model. A member's report counts once because it's saved under the entry and their id.
+- Reading the daily limits from the settings, and the time that a refusal gives for trying again.
 - What happens with stale screens, simultaneous calls, lost replies, crashes and restarts.
 - What the list of challenges, the bench and a recipe's screen pick out of a board, including who gains from a success, and the few words that sum up a change.
 - That a visitor sees nothing, that only staff see email addresses, and that no other route gives a struck report away, including the mutations and the one that sends photos. src/access.tests finds each route by itself. No table is `Private`.
@@ -72,5 +74,6 @@ For a hosting service, run `stet release --verify --target x86_64-linux-gnu` and
 - HOST=0.0.0.0 serves other machines, and PORT is 8080 by default. HOSTS lists the names that people call it by, separated by commas, such as notes.example.com or a router's nas.lan or nas.fritz.box. The server refuses any other, apart from an address or a local name such as localhost.
 - STET_BEHIND_PROXY=https says that a proxy in front of it handles TLS. With no proxy, as on a local network, set it to `none`. Passwords and cookies then travel unencrypted.
 - DATA is the folder that it saves in, which has to be on a disk that lasts. After the first start, set DATA_THERE=1, so that it won't start empty if that disk is missing. Back it up with `out/backup --from FOLDER --to NEW_FOLDER`, and never with cp.
+- DAILY_ENTRIES is how many entries a member may make in any 24 hours, and DAILY_CHALLENGES is how many challenges they may host, as in `DAILY_CHALLENGES=8`. Each is a whole number from 1 up. They're read at every start, and are 50 and 5 if they aren't set.
 - ADMIN_EMAIL and ADMIN_PASSWORD add an admin. Use an address that's yours, since its mail can reset the password. If no admin can sign in, a new address adds another.
 - SMTP is the mail relay's HOST:PORT, and SMTP_LOGIN is user:password@HOST if it needs a login. MAIL_FROM is the sender's address, and SITE_URL is where a mail's links lead.

@@ -7,6 +7,9 @@ pub type Award = Int where 1 <= it <= 1_000, "Choose from 1 to 1,000 points."
 // The part of a challenge that its judges can still change while it's open.
 pub data Terms { title: Name, brief: Notes, closes_at: Moment }
 
+// The code of a refusal for a daily limit, whose last word is the time to try again, in RFC 3339.
+pub const limit_code = "daily_limit"
+
 // Whether a tester got the promised effect.
 pub table Outcome | label: Str {
   success         | "Got the effect"

@@ -8,10 +8,15 @@ import ./account { joined, signed_in }
 import ./challenges { hosted_by }
 import ./entries { entering, rewording, withdrawing }
 import ./judging { restoring, striking }
-import ./main { play }
+import ./main { play_with }
 import ./people { id_of, invited }
 import ./photos { adding_photo, photo_id }
 import ./reports { reporting }
+
+// These tests make each call many times, and would stop reaching the routes at a daily limit.
+fn play(scene: fn()) {
+  play_with(["DAILY_ENTRIES=1000", "DAILY_CHALLENGES=1000"], scene)
+}
 
 // This fails if a user can see or change what's another's, or use what's only for staff. It finds
 // each export by itself. What every member is meant to share is listed here.

@@ -26,6 +26,19 @@ pub spec fn successes_in(reports: [(ReportKey, Report)]) -> [Int] {
   reports.filter(((_, report)) => report.findings.outcome is :success).map(((key, _)) => key.1)
 }
 
+// How many count towards a member's daily limits: those of theirs that are less than 24 hours old.
+pub spec fn entries_of_the_day(db: State, user_id: Str, now: Moment) -> Int {
+  db.entries.entries()
+    .filter(((_, entry)) => entry.author_id == user_id)
+    .count(((_, entry)) => now - 24h < entry.entered_at)
+}
+
+pub spec fn challenges_of_the_day(db: State, user_id: Str, now: Moment) -> Int {
+  db.challenges.entries()
+    .filter(((_, challenge)) => challenge.host_id == user_id)
+    .count(((_, challenge)) => challenge.hosted_at is some(at) and now - 24h < at)
+}
+
 // ## Cards
 
 // There's a card for the starting recipe and for each entry, with its saved parent and author.

@@ -4,6 +4,7 @@ import server/backend { Now, Tx, User }
 import ../share/contest { Award, Terms }
 import ../share/glaze { Formula, Promise }
 import ./access
+import ./limits
 import ./state { Challenge, State }
 
 pub data NewChallenge { terms: Terms, award: Award, promise: Promise, formula: Formula }
@@ -20,6 +21,7 @@ export mutation host(user: User, edit db: State, edit tx: Tx, challenge: NewChal
       and glaze.all_read_apart(saved.formula.ingredients)
   }
 
+  limits.check_hosting(db, user, tx.now)
   NewChallenge { terms, award, promise, formula } = challenge
   check_deadline(terms, tx.now)
   if (formula.repeated_material() else formula.lookalike_material()) is some(material) {
@@ -27,7 +29,15 @@ export mutation host(user: User, edit db: State, edit tx: Tx, challenge: NewChal
   }
 
   id = tx.new_id()
-  db.challenges.insert(id, Challenge { host_id: user.id, terms, award, promise, formula, hosted_at: tx.now })
+  db.challenges.insert(id, Challenge {
+    host_id: user.id,
+    terms,
+    award,
+    promise,
+    formula,
+    hosted_at: tx.now,
+  })
+
   id
 }
 

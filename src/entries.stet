@@ -5,6 +5,7 @@ import ../share/glaze { Promise, Sentence }
 import ../share/tweak { Keyed, Tweak }
 import ./access
 import ./formulas
+import ./limits
 import ./state { Entry, Ruling, State }
 
 pub data NewEntry { tweak: Tweak, promise: Promise }
@@ -35,6 +36,7 @@ export mutation enter(
   }
 
   access.permit(access.remix_refusal(db, user, id, parent, tx.now))
+  limits.check_entering(db, user, tx.now)
   _ = entry.tweak.entered_on(formula_of(db, user, id, parent)) catch tweak.Misfit(misfit) {
     fail calls.invalid(misfit.reason())
   }

@@ -1,12 +1,13 @@
 import calls { Seen }
 import random
 import tasks
+import test_tabs { BrowserTab, css, open_blank_tab }
 import time
 import server/scenarios { kill, start, wait }
-import ./account { joined }
+import ./account { joined, sign_in_by_form }
 import ./challenges { celadon_challenge, hosted_by }
-import ./entries { answer, entering, withdrawing }
-import ./main { play }
+import ./entries { Contest, answer, entering, small_contest, withdrawing }
+import ./main { play, play_with }
 import ./people { invited }
 
 // A scene starts on Monday 2027-03-01, just after 09:00.
@@ -60,8 +61,7 @@ test "a member hosts five challenges in 24 hours, apart from any that are delete
 }
 
 test "calls that arrive together don't get past a limit" with scenarios {
-  play(() => {
-    start(["DAILY_ENTRIES=1", "DAILY_CHALLENGES=1"])
+  play_with(["DAILY_ENTRIES=1", "DAILY_CHALLENGES=1"], () => {
     (hana, ann) = (joined("hana"), joined("ann"))
     (id, is_hosting) = (hosted_by(hana), each(false, true))
     simulate(only: [], () => {
@@ -118,5 +118,62 @@ test "just the calls that are within the limits are accepted, and the rest are t
         expect said.contains("Try again at {"{began + 1h * free}"[..13]}")
       }
     }
+  })
+}
+
+// ## Through the page
+
+fn open_in_tokyo(name: Str, address: Str) -> BrowserTab {
+  tab = open_blank_tab()
+  tab.set_time_zone("Asia/Tokyo")
+  tab.visit(address)
+  sign_in_by_form(tab, name, "a-password")
+  tab
+}
+
+test "a refused remix stays in its form, with the member's own time to try again"
+    with scenarios, test_tabs {
+  set_time_limit(120s)
+  play_with(["DAILY_ENTRIES=1"], () => {
+    Contest { id, cy, .. } = small_contest()
+    tab = open_in_tokyo("cy", "/challenges/{id}/recipes/1/remix")
+    tab.type("Recipe name", "Moss")
+    tab.type("Promised effect", "A soft green")
+    tab.type("What changes?", "Add a material")
+    tab.type("New material", "Ochre")
+    tab.type("Amount, in parts", "1.5")
+    wait_until("2027-03-01T10:00:00.500Z")
+    _ = cy.send(entering(id, 0, "Tin"))
+    tab.click("Enter this remix")
+    expect tab.texts(css(".form-error"))
+      == ["You can make 1 entry in 24 hours. Try again at Mar 2, 2027, 7:00:01 PM."]
+    expect tab.value("Recipe name") == "Moss" and tab.value("New material") == "Ochre"
+
+    wait(24h)
+    tab.click("Enter this remix")
+    expect tab.is_visible("Entry #4 · Add 1.5 Ochre · by cy")
+  })
+}
+
+test "a refused challenge stays in its form" with scenarios, test_tabs {
+  set_time_limit(120s)
+  play(() => {
+    hana = joined("hana")
+    wait_until("2027-03-01T10:00:00.500Z")
+    for _ in 0..5 { _ = hosted_by(hana) }
+    tab = open_in_tokyo("hana", "/host")
+    typed = [
+      ("Title", "Ash Wednesday"),
+      ("Deadline", "2027-04-01T18:00"),
+      ("Recipe name", "Simple Ash"),
+      ("How it comes out", "Olive"),
+      ("Material 1", "Creek clay"),
+      ("Amount 1", "50"),
+    ]
+    for (field, text) in typed { tab.type(field, text) }
+    tab.click("Post the challenge")
+    expect tab.texts(css(".form-error"))
+      == ["You can host 5 challenges in 24 hours. Try again at Mar 2, 2027, 7:00:01 PM."]
+    for (field, text) in typed { expect tab.value(field) == text }
   })
 }

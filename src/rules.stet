@@ -157,9 +157,9 @@ pub fn entries_are_limited(before: State, after: State, tx: Tx) -> Bool {
     and after.entries.all_changes(before.entries, (_, old_row, new_row) => {
       now = new_row else return true
       if old_row is some(was) { return now.entered_at == was.entered_at }
-      theirs = before.entries.all_by(it => it.entered).under(now.author_id)
+      theirs = before.entries.all_with_key(it => it.member, now.author_id).to_list()
       now.entered_at == tx.now
-        and theirs.after((now.author_id, tx.now - 24h)).keys().size < before.limits.entries
+        and theirs.count(((_, it)) => tx.now - 24h < it.entered_at) < before.limits.entries
     })
 }
 
@@ -169,9 +169,10 @@ pub fn hosting_is_limited(before: State, after: State, tx: Tx) -> Bool {
     and after.challenges.all_changes(before.challenges, (_, old_row, new_row) => {
       now = new_row else return true
       if old_row is some(was) { return now.hosted_at == was.hosted_at }
-      theirs = before.challenges.all_by(it => it.hosted).under(now.host_id)
+      theirs = before.challenges.all_with_key(it => it.host, now.host_id).to_list()
       now.hosted_at == tx.now
-        and theirs.after((now.host_id, tx.now - 24h)).keys().size < before.limits.challenges
+        and theirs.count(((_, it)) => it.hosted_at is some(at) and tx.now - 24h < at)
+          < before.limits.challenges
     })
 }
 

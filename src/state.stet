@@ -27,13 +27,10 @@ pub data Challenge {
 
 pub fn Challenge.is_open(self, now: Moment) -> Bool { now < @terms.closes_at }
 
-// By the host's id, and then when it was hosted.
-pub data ChallengeIndexes { hosted: store.Index<(Text, Moment)> }
+pub data ChallengeIndexes { host: store.Index<Text> }
 
 pub ChallengeIndexes is store.Indexes<Text, Challenge> {
-  fn add_keys(edit self, _id: Text, challenge: Challenge) {
-    if challenge.hosted_at is some(at) { @hosted.add((challenge.host_id, at)) }
-  }
+  fn add_keys(edit self, _id: Text, challenge: Challenge) { @host.add(challenge.host_id) }
 }
 
 // Who withdrew an entry or struck a report, and why.
@@ -56,13 +53,13 @@ pub fn Entry.formula_from(self, parent: Keyed) -> Keyed {
   @tweak.applied_to(parent) catch _ { panic("the change fitted its parent when it was entered") }
 }
 
-// Both begin with the author's id. Then `author` has the challenge's, and `entered` has the time.
-pub data EntryIndexes { author: store.Index<(Text, Text)>, entered: store.Index<(Text, Moment)> }
+// `author` is by the author's id and then the challenge's, and `member` is by just the first.
+pub data EntryIndexes { author: store.Index<(Text, Text)>, member: store.Index<Text> }
 
 pub EntryIndexes is store.Indexes<EntryKey, Entry> {
   fn add_keys(edit self, key: EntryKey, entry: Entry) {
     @author.add((entry.author_id, key.0))
-    @entered.add((entry.author_id, entry.entered_at))
+    @member.add(entry.author_id)
   }
 }
 
@@ -231,10 +228,8 @@ pub State is saved_state.Stored {
     )
     proved require kept_strikes
 
-    kept_limits = tx.keeps_rule(
-      "no member changes the daily limits",
-      rules.limits_are_fixed(before, after, tx),
-    )
+    kept_limits =
+      tx.keeps_rule("no member changes the daily limits", rules.limits_are_fixed(before, after, tx))
     proved require kept_limits
 
     kept_entry_limit = tx.keeps_rule(

@@ -122,7 +122,7 @@ def play():
     flood(*members[:3])
 
 
-settings = {**os.environ, "SMTP": "log", "DATA": "data"}
+settings = {**os.environ, "SMTP": "log", "DATA": "data", "DAILY_ENTRIES": "10000", "DAILY_CHALLENGES": "100"}
 with LOG.open("w") as log:
     with subprocess.Popen([os.environ["PROGRAM"]], env=settings, stdout=log, stderr=log) as server:
         try:

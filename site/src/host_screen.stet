@@ -9,6 +9,7 @@ import ../../share/glaze { Formula }
 import ../../src/challenges { NewChallenge }
 import ./glaze_fields { AtmosphereField, ConeField, MaterialInput, PromiseFields }
 import ./layout { Field, Shell }
+import ./refusals { in_local_time }
 
 fn suggest(edit draft: Draft<NewChallenge>) {
   draft.award.set(100)
@@ -36,7 +37,7 @@ view HostScreen() at "/host" in Shell {
       edits={edit @draft}
       key={1}
       on.submit={
-        id = await Server.challenges.host(form)
+        id = await Server.challenges.host(form) catch refusal { fail in_local_time(refusal) }
         router.push("/challenges/{id}")
       }
     >

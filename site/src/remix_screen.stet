@@ -11,6 +11,7 @@ import ./formula_table { FormulaTable }
 import ./glaze_fields { PromiseFields }
 import ./layout { Shell }
 import ./recipe_links { recipe_address }
+import ./refusals { in_local_time }
 import ./tile { Tile }
 import ./tweak_fields { TweakFields }
 
@@ -52,7 +53,11 @@ view RemixForm(parent: Recipe) {
       edits={edit @draft}
       key={parent.card.number}
       on.submit={
-        number = await Server.entries.enter(parent.challenge_id, parent.card.number, form)
+        number = await Server.entries.enter(
+          parent.challenge_id, parent.card.number, form,
+        ) catch refusal {
+          fail in_local_time(refusal)
+        }
         toasts.show("You're in, as entry #{number}.", kind: :success)
         router.replace(recipe_address(parent.challenge_id, number))
       }
