@@ -123,13 +123,13 @@ pub fn Formula.lookalike_material(self) -> Text? {
   none
 }
 
-// Whether a tester would weigh out, apply and fire these two in just the same way.
+// Whether a tester would weigh out, apply and fire these two in just the same way. Each material
+// then has the same share of both batches, whatever their order or their totals.
 pub spec fn is_same_glaze(a: Formula, b: Formula) -> Bool {
   (ours, theirs) = (a.ingredients, b.ingredients)
-  is_same_batch = ours.size == theirs.size and every i in 0..ours.size {
-    reads_alike(ours[i].material, theirs[i].material)
-      and ours[i].amount.units * theirs[0].amount.units
-        == theirs[i].amount.units * ours[0].amount.units
+  is_same_batch = every material: Text {
+    parts_of(ours, material) * theirs.sum(line => line.amount.units)
+      == parts_of(theirs, material) * ours.sum(line => line.amount.units)
   }
 
   is_same_batch
@@ -137,6 +137,11 @@ pub spec fn is_same_glaze(a: Formula, b: Formula) -> Bool {
     and a.atmosphere == b.atmosphere
     and reads_alike(a.application, b.application)
     and reads_alike(a.schedule, b.schedule)
+}
+
+// A saved recipe may have a material on several lines, which only read alike.
+pub spec fn parts_of(lines: [Ingredient], material: Str) -> Int {
+  lines.sum(line => if reads_alike(line.material, material) { line.amount.units } else { 0 })
 }
 
 // ## How it looks

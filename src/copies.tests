@@ -1,3 +1,4 @@
+import random
 import tasks
 import server/scenarios { TestClient }
 import ../share/glaze { Ingredient, promise_of }
@@ -5,7 +6,7 @@ import ../share/tweak { Tweak, adding }
 import ./account { joined }
 import ./challenges { celadon_challenge, hosted_by }
 import ./entries { NewEntry, answer, withdrawing }
-import ./main { play }
+import ./main { play, play_with }
 
 // Returns what the server says to an entry, which is called `name`.
 fn trying(member: TestClient, id: Str, parent: Size, tweak: Tweak, name: Str = "Mine") -> Text {
@@ -63,5 +64,85 @@ test "other amounts in the same proportions are a copy" with scenarios {
     expect trying(ann, id, 0, setting("Ash", 100), "Ashy") == "accepted"
     expect trying(bo, id, 0, setting("Clay", 25)) == "That's the same glaze as #1, Ashy."
     expect trying(bo, id, 1, setting("Clay", 100)) == copy_of_start
+  })
+}
+
+// ## Against a model
+// With so few materials, amounts and methods, the same glaze keeps coming up by different routes.
+
+const spellings: [[Str]] = [["Wood ash", "WOOD  ash"], ["Clay", "cl\u{ad}ay"], ["Tin", " tin"]]
+const methods: [[Str]] = [["One dip", "one  DIP"], ["Natural cooling", "Natural cooling\u{200b}"]]
+
+// A material that's left out has no parts. `names` has each as this recipe spells it.
+data ModelRecipe { parts: [Int; 3], names: [Text; 3], method: [Int; 4] = [0; 4] }
+
+fn ModelRecipe.in_lowest_terms(self) -> List<Int> {
+  divisor = @parts[0].gcd(@parts[1]).gcd(@parts[2])
+  @parts.map(it => it / divisor) + @method
+}
+
+// Makes some change that fits the recipe, and returns it.
+fn ModelRecipe.vary(edit self, edit dice: random.Rng) -> Tweak {
+  (at, other, amount, style) =
+    (dice.below(3), dice.below(3), [1, 2, 4][dice.below(3)], dice.below(2))
+  (name, was) = (copy @names[at], @parts[at])
+  if dice.below(4) == 0 {
+    part = dice.below(4)
+    @method[part] = 1 - @method[part]
+    is_usual = @method[part] == 0
+    return match part {
+      0 => :cone(if is_usual { 10 } else { 6 })
+      1 => :atmosphere(if is_usual { :reduction } else { :soda })
+      2 => :application(methods[Int(not is_usual)][style])
+      else => :schedule(methods[Int(is_usual)][style])
+    }
+  }
+
+  if was == 0 {
+    (@parts[at], @names[at]) = (amount, spellings[at][style])
+    return adding(@names[at], glaze.Weight.units(amount))
+  }
+
+  if @parts[other] == 0 {
+    (@parts[at], @parts[other], @names[other]) = (0, was, spellings[other][style])
+    return :swap(tweak.Swap { material: name, replacement: @names[other] })
+  }
+
+  if at != other and amount == was {
+    @parts[at] = 0
+    return :remove(name)
+  }
+
+  @parts[at] = amount
+  setting(name, glaze.Weight.units(amount))
+}
+
+test "just the new glazes are accepted, and each copy is told its earliest match" (seed: u32)
+    with scenarios {
+  set_time_limit(5m)
+  play_with(["DAILY_ENTRIES=100"], () => {
+    var ash = celadon_challenge(), dice = random.new(seed)
+    ash.formula.ingredients = [
+      Ingredient { material: "Wood ash", amount: 0.02 },
+      Ingredient { material: "Clay", amount: 0.02 },
+    ]
+    (id, members) =
+      (joined("hana").send(Server.challenges.host(ash)), [joined("ann"), joined("bo")])
+    var recipes: List<ModelRecipe> = [
+      ModelRecipe { parts: [2, 2, 0], names: ["Wood ash", "Clay", ""] },
+    ]
+    for _ in 0..100 {
+      parent = dice.below(recipes.size)
+      var child = copy recipes[parent]
+      said = trying(members[dice.below(2)], id, parent, child.vary(edit dice), "Try {recipes.size}")
+      match recipes.find_where(it => it.in_lowest_terms() == child.in_lowest_terms()) {
+        none => {
+          expect said == "accepted"
+          recipes.push(child)
+        }
+        some(0) => expect said.ends_with(copy_of_start)
+        some(number) => expect said.ends_with("That's the same glaze as #{number}, Try {number}.")
+      }
+    }
   })
 }

@@ -28,12 +28,8 @@ export mutation enter(
       and identical(saved.promise, entry.promise)
   }
 
-  // It isn't a copy of its parent.
-  claim if succeeds {
-    formulas.formula_at(db, id, parent) is some(was)
-      and formulas.formula_at(db, id, result) is some(now)
-      and not glaze.is_same_glaze(was.formula, now.formula)
-  }
+  // It isn't a copy of its parent, or of any other recipe.
+  claim if succeeds { parent < result and formulas.is_original(db, id, result) }
 
   access.permit(access.remix_refusal(db, user, id, parent, tx.now))
   limits.check_entering(db, user, tx.now)

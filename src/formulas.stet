@@ -1,6 +1,6 @@
 // A recipe's formula isn't saved, but is worked out from the changes along its line.
 import unicode
-import ../share/glaze { Formula, lists_each_once }
+import ../share/glaze { Formula, is_same_glaze, lists_each_once }
 import ../share/tweak { Keyed, Tweak }
 import ./state { State }
 
@@ -70,6 +70,13 @@ pub fn all_work_out(db: State, id: Str) -> Bool {
   }
 
   true
+}
+
+// Whether this recipe is another glaze than each one before it in its challenge.
+pub spec fn is_original(db: State, id: Str, number: Size) -> Bool {
+  formula_at(db, id, number) is some(ours) and every earlier in 0..number {
+    formula_at(db, id, earlier) is some(theirs) and not is_same_glaze(theirs.formula, ours.formula)
+  }
 }
 
 // No line of changes, however long, lists a material twice.

@@ -3,7 +3,7 @@
 import server/saved_state { Tx }
 import ./formulas
 import ./roles { Role }
-import ./state { Report, State }
+import ./state { EntryKey, Report, State }
 
 pub fn own_name(before: State, after: State, tx: Tx) -> Bool {
   tx.role >= Role.staff.rank()
@@ -80,6 +80,15 @@ pub fn lineage_is_fixed(before: State, after: State) -> Bool {
     now = new_row else return false
     now.parent == was.parent and now.author_id == was.author_id and now.tweak == was.tweak
   })
+}
+
+// Some saved entries are copies, so this is only about new ones.
+pub spec fn glazes_are_new(before: State, after: State) -> Bool {
+  every key: EntryKey {
+    if before.entries.row(key) is none and after.entries.row(key) is not none {
+      Size.of(key.1) is some(number) and formulas.is_original(after, key.0, number)
+    }
+  }
 }
 
 pub fn entries_are_on_time(before: State, after: State, tx: Tx) -> Bool {
