@@ -2,7 +2,6 @@
 
 ## Open questions
 - **May staff enter a challenge that they've judged?** We assume so, and they stop being a judge then. So they can strike a rival's reports, withdraw the rival's entry for good, and then enter the same change and win. Their name is shown on each ruling. The alternative is that a ruling bars them from entering.
-- **May an entry repeat a recipe other than its parent?** We assume so. A member can copy the leader's change, or undo it and so enter its parent again, and the points don't pass through the recipe that they copied. The alternative is to refuse a glaze that's already in the tree.
 - **Should withdrawing an entry freeze its points?** We assume not. It can still win, and until the deadline its testers can turn a miss into a success, or delete a report that they then can't file again. A judge who wants its points gone has to strike each report.
 - **Should a withdrawn entry's warning show on its remixes?** We assume not. So if one is withdrawn as unsafe, its remixes can still be mixed and suggested for firing, with no warning.
 - **Is it a secret whether a struck report claimed a success?** We assume not, since everyone could see that before the strike. The page doesn't show it, but it's sent to every member.
@@ -23,6 +22,7 @@
 
 ### Entries
 - Each entry has one parent, which is an earlier recipe in the same challenge, and makes one change to it. That change fits the parent's formula, and changes something.
+- No new entry is the same glaze as an earlier recipe in its challenge, whatever its parent or author. That includes the starting recipe and withdrawn entries. Two glazes are the same if they have the same materials in the same proportions, in any order, and the same cone, atmosphere, application and schedule. Words are compared as they read.
 - A recipe has 1 to 30 materials, each listed once, whatever its capitals. In a new recipe, spacing and characters that don't show don't make another material either.
 - A batch's grams add up to its size, in the recipe's proportions.
 - An entry's parent never changes. Nor do its author and its change, and it never leaves the tree.
@@ -46,7 +46,8 @@
 - Members are ranked by what their entries kept.
 
 ## Other rules
-- A change is one of these: add, remove or swap a material, or change an amount, the cone, the atmosphere, the application or the firing schedule. Retyping the application or the schedule with other capitals, spacing or characters that don't show isn't a change. Nor is another amount of a recipe's only material. Any such entry that's already saved still counts.
+- A change is one of these: add, remove or swap a material, or change an amount, the cone, the atmosphere, the application or the firing schedule. Retyping the application or the schedule with other capitals, spacing or characters that don't show isn't a change. Nor is another amount of a recipe's only material.
+- The refusal of a copy names its earliest match. Copies that are already saved keep their points, and can be fired and remixed. If a saved recipe has a material on two lines that read alike, it's compared by their total.
 - A batch's size is its whole dry weight, including any colorants. Weights are to 0.01 g, so a trace of a material in a tiny batch can show as 0.00.
 - Members can remix their own entries.
 - A refusal for a daily limit says when to try again, to the second and in the member's own time zone. The form keeps what they typed. A lowered limit applies at once, to what's already been made that day too.

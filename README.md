@@ -2,11 +2,14 @@
 
 A pottery glaze contest. A host posts a starting recipe, and members enter remixes that each change one thing. Others fire them, and report whether they got the promised effect. Each success earns points, half of which pass to the parent, and so on up the line.
 
+An entry is refused if its glaze is already in the challenge. A near copy, such as Rutile 4.01 for Rutile 4, is accepted, and is for the judges to deal with. So is another word for the same thing, such as "Flint" for "Silica".
+
 The app draws the family tree and ranks members by what their recipes kept. It also weighs out a test batch of any recipe, suggests what to fire next, and shows photos of people's tiles. NOTES.md has the rules in full.
 
     stet run --watch    # serves it at http://127.0.0.1:8081
     stet test           # needs Node 22.15 or later, and Chromium
     stet prove
+    slow/flood.sh       # takes a minute, so stet test leaves it out
 
 Create an account with the code that `stet run` prints in place of an email, and host a challenge. You'll need a second account to enter it. A built server also starts with no settings, but nobody can join until it has SMTP (below), or `SMTP=log` to print the mail.
 
@@ -22,6 +25,8 @@ Each proof is about calls that return, so none rules out a panic. They take Stet
 - Nobody enters or hosts once they've reached that daily limit, and each entry and challenge keeps the time at which it was made. A call is only refused for a limit if that many of the member's own are less than 24 hours old (src/limits.stet).
 - Only a judge manages a challenge, withdraws someone else's entry or strikes a report. A withdrawn entry takes no new remixes or reports, and a tester can't change a struck report.
 
+**No new entry is a copy,** whichever call saves it (src/main.stet). It differs from every earlier recipe in its challenge, in its materials, their proportions, its firing, or how its application or schedule reads. The search for a copy only finds a real one, and finds the earliest (`formulas.earliest_match`). Putting its name in the refusal is only tested.
+
 **The board is true to what's saved** (`board.load`, in the words of src/audit.stet). These stop at the board that the server works out, and don't cover how the page draws it.
 - Any member is given any challenge's board, and the list of challenges leaves none out.
 - A board has each entry once, with its saved parent and its author's account. The names, the promise and any withdrawal that are shown with it are only tested.
@@ -33,14 +38,14 @@ Each proof is about calls that return, so none rules out a panic. They take Stet
 **People mix what was entered.**
 - A new challenge, entry or report is saved as it was sent. The formula that's sent for a recipe is the starting one, with each change along its line.
 - A change does what was asked, alters nothing else, and is only turned down as a misfit if it doesn't fit or changes nothing (share/tweak.stet).
-- A new entry differs from its parent in its materials, their proportions, its firing, or how its application or schedule reads. A new starting recipe has no two materials that read alike, and a remix can't bring in one that reads like its parent's. Other words for the same thing, such as "Flint" for "Silica", do count as a change.
+- A new starting recipe has no two materials that read alike, and a remix can't bring in one that reads like its parent's.
 - A batch lists the formula's materials. Its grams add up to its size exactly, and each is less than 0.01 g from its exact share (site/src/weighing.stet). Putting those figures in the table is only tested.
 
 **Only its tester and the judges can read a struck report** (src/privacy.stet).
 - Anyone else gets the same board, recipe, bench and list of challenges, or the same refusal, whatever its clay, notes and photo are. That covers those four queries, and says nothing of how long they take.
 - Looking up its photo by id never gives it to them, and is refused just as for one that doesn't exist (`access.photo`).
 
-**Long names don't multiply the work.** Preparing a material's name for comparing is the slowest step in working out formulas. It's done at most 30 times for a starting recipe, and three times for each entry. That isn't a limit on time or memory, which both grow with the number of entries. The daily limits slow that growth for each account, and anyone can make more accounts.
+**Long names don't multiply the work.** Preparing a material's name for comparing is the slowest step in working out formulas. It's done at most 30 times for a starting recipe, and three times for each entry. That isn't a limit on time or memory, which both grow with the number of entries. The daily limits slow that growth for each account, and anyone can make more accounts. An entry is compared with its whole challenge while other saves wait. After 1,000 entries that took 0.02 s, or 0.1 s if they were the costliest.
 
 ## What's checked as it runs
 - At every save: that only staff set someone else's name, and that no entry's number is skipped. The proofs about the board and about struck reports rest on the second.
@@ -53,7 +58,7 @@ Each proof is about calls that return, so none rules out a panic. They take Stet
 - What happens with stale screens, simultaneous calls, lost replies, crashes and restarts.
 - What the list of challenges, the bench and a recipe's screen pick out of a board, including who gains from a success, and the few words that sum up a change.
 - That a visitor sees nothing, that only staff see email addresses, and that no other route gives a struck report away, including the mutations and the one that sends photos. src/access.tests finds each route by itself. No table is `Private`.
-- Removing a photo's metadata, and everything on the page but a batch's sums. test/large_club.py runs the built server with 1,500 entries and 4,500 reports, and times the front page after 1,000 more of the costliest entries.
+- Removing a photo's metadata, and everything on the page but a batch's sums. test/large_club.py runs the built server with 1,500 entries and 4,500 reports. test/flood.py times the front page, and a new entry, after 1,000 of the costliest entries. slow/flood.sh puts them all in one challenge.
 
 Nothing can tell that a tile was really fired, or that two accounts are one person. Judges can strike such reports, and a club can make joining by invitation only, in share/joining.stet.
 

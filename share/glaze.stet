@@ -84,7 +84,7 @@ pub fn Formula.repeated_material(self) -> Text? {
 // New recipes are held to these. Saved ones may not meet them.
 
 // What's left of some words without their capitals, their spacing and whatever doesn't show.
-fn as_read(words: Str) -> Text {
+pub fn as_read(words: Str) -> Text {
   shown = unicode.split_where(words, c => is_invisible(c)).join("")
   unicode.name_key(unicode.words(shown).join(" "))
 }
@@ -123,26 +123,32 @@ pub fn Formula.lookalike_material(self) -> Text? {
   none
 }
 
-// Whether a tester would weigh out, apply and fire these two in just the same way. Each material
-// then has the same share of both batches, whatever their order or their totals.
+// Whether a tester would weigh out, apply and fire these two in just the same way.
 pub spec fn is_same_glaze(a: Formula, b: Formula) -> Bool {
-  (ours, theirs) = (a.ingredients, b.ingredients)
-  is_same_batch = every material: Text {
-    parts_of(ours, material) * theirs.sum(line => line.amount.units)
-      == parts_of(theirs, material) * ours.sum(line => line.amount.units)
-  }
+  opaque
 
-  is_same_batch
+  is_same_batch(a.ingredients, b.ingredients)
     and a.cone == b.cone
     and a.atmosphere == b.atmosphere
-    and reads_alike(a.application, b.application)
-    and reads_alike(a.schedule, b.schedule)
+    and reading_of(a.application) == reading_of(b.application)
+    and reading_of(a.schedule) == reading_of(b.schedule)
+}
+
+// Each material has the same share of both, whatever their order or their totals.
+pub spec fn is_same_batch(ours: [Ingredient], theirs: [Ingredient]) -> Bool {
+  every reading: Text {
+    parts_of(ours, reading) * theirs.sum(line => line.amount.units)
+      == parts_of(theirs, reading) * ours.sum(line => line.amount.units)
+  }
 }
 
 // A saved recipe may have a material on several lines, which only read alike.
-pub spec fn parts_of(lines: [Ingredient], material: Str) -> Int {
-  lines.sum(line => if reads_alike(line.material, material) { line.amount.units } else { 0 })
+pub spec fn parts_of(lines: [Ingredient], reading: Str) -> Int {
+  lines.sum(line => if reading_of(line.material) == reading { line.amount.units } else { 0 })
 }
+
+// A spec's sum can only call code whose result is optional.
+pub fn reading_of(words: Str) -> Text? { as_read(words) }
 
 // ## How it looks
 

@@ -5,6 +5,7 @@ import ./glaze {
   Atmosphere, Cone, Formula, Ingredient, Material, Sentence, all_read_apart, is_same_glaze,
   is_same_material, lists_each_once, reads_alike, weight_text,
 }
+import ./likeness { Reader }
 
 pub data Swap { material: Material, replacement: Material }
 
@@ -120,21 +121,15 @@ pub fn Tweak.entered_on(self, parent: Keyed) -> Keyed {
   }
 
   child = @applied_to(parent)
-  Formula { ingredients, application, schedule, .. } = parent.formula
   match self {
-    :add(line) => check_reads_as_new(line.material, ingredients)
-    :swap(swap) => check_reads_as_new(swap.replacement, ingredients)
-    :adjust(line) => {
-      if ingredients.size == 1 { fail Misfit.only_material }
-      proof one_amount_shifts_the_batch(
-        was,
-        child.formula,
-        line_for(ingredients, line.material) else 0,
-      )
-    }
-    :application(words) => if reads_alike(words, application) { fail Misfit.no_change }
-    :schedule(words) => if reads_alike(words, schedule) { fail Misfit.no_change }
-    :remove(_) | :cone(_) | :atmosphere(_) => {}
+    :add(line) => check_reads_as_new(line.material, parent.formula.ingredients)
+    :swap(swap) => check_reads_as_new(swap.replacement, parent.formula.ingredients)
+    else => {}
+  }
+
+  var reader = Reader()
+  if reader.are_same(parent.formula, child.formula) {
+    fail if self is :adjust(_) { Misfit.only_material } else { Misfit.no_change }
   }
 
   child
@@ -150,17 +145,6 @@ spec fn Tweak.brings_a_lookalike(self, lines: [Ingredient]) -> Bool {
     :swap(swap) => lines.any(it => reads_alike(it.material, swap.replacement))
     else => false
   }
-}
-
-proof fn one_amount_shifts_the_batch(a: Formula, b: Formula, at: Size) {
-  require a.ingredients.size == b.ingredients.size > max(at, 1)
-  require every i, line in a.ingredients { (line.amount != b.ingredients[i].amount) == (i == at) }
-  claim not is_same_glaze(a, b)
-
-  // Just one of these two lines has changed, so their ratio has.
-  (ours, theirs, other) = (a.ingredients, b.ingredients, max(at, 1))
-  prove ours[other].amount.units * theirs[0].amount.units
-    != theirs[other].amount.units * ours[0].amount.units
 }
 
 pub fn Tweak.try_on(self, parent: Keyed) -> Keyed? {

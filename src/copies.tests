@@ -1,12 +1,21 @@
+import calls { Seen }
 import random
 import tasks
+import test_tabs { css }
+import server/backend
+import server/saved_state
 import server/scenarios { TestClient }
 import ../share/glaze { Ingredient, promise_of }
 import ../share/tweak { Tweak, adding }
+import ./board
+import ./entries
+import ./reports { found }
+import ./rules { contest_of }
 import ./account { joined }
 import ./challenges { celadon_challenge, hosted_by }
-import ./entries { NewEntry, answer, withdrawing }
+import ./entries { Contest, NewEntry, answer, begin_remix, small_contest, withdrawing }
 import ./main { play, play_with }
+import ./state
 
 // Returns what the server says to an entry, which is called `name`.
 fn trying(member: TestClient, id: Str, parent: Size, tweak: Tweak, name: Str = "Mine") -> Text {
@@ -65,6 +74,57 @@ test "other amounts in the same proportions are a copy" with scenarios {
     expect trying(bo, id, 0, setting("Clay", 25)) == "That's the same glaze as #1, Ashy."
     expect trying(bo, id, 1, setting("Clay", 100)) == copy_of_start
   })
+}
+
+test "a copy is refused on the page, and the form keeps what was typed" with scenarios, test_tabs {
+  set_time_limit(120s)
+  play(() => {
+    Contest { id, cy, .. } = small_contest()
+    tab = begin_remix(cy, id, "Add a material")
+    tab.type("New material", "rutile")
+    tab.type("Amount, in parts", "2")
+    tab.click("Enter this remix")
+    expect tab.texts(css(".form-error")) == ["That's the same glaze as #2, Rutile."]
+    tab.type("Amount, in parts", "3")
+    tab.click("Enter this remix")
+    expect tab.is_visible("Entry #3 · Add 3 rutile · by cy")
+  })
+}
+
+// ## Rows that an earlier release saved
+
+fn trying_on(edit db: state.State, parent: Size, tweak: Tweak) -> Text {
+  var tx = saved_state.fake_tx("bo", Moment.epoch())
+  entry = NewEntry { tweak, promise: promise_of("Mine") }
+  _ = entries.enter(
+    backend.fake_user("bo"),
+    edit db,
+    edit tx,
+    "c",
+    parent,
+    entry,
+  ) catch calls.CallError(refusal) {
+    return refusal.message
+  }
+
+  "accepted"
+}
+
+test "a saved copy is still fired, scored and remixed, and its original is the one that's named" {
+  var db = contest_of([(0, adding("Tin")), (0, adding("tin"))])
+  var tx = saved_state.fake_tx("cy", Moment.epoch())
+  cy = backend.fake_user("cy")
+  reports.file(cy, edit db, edit tx, "c", 2, Seen.of(promise_of("Jade")), found(:success))
+  expect trying_on(edit db, 2, adding("Zinc")) == "accepted"
+  expect trying_on(edit db, 0, adding("TIN")) == "That's the same glaze as #1, Jade."
+  expect trying_on(edit db, 2, :cone(10)).ends_with("That's the same glaze as #1, Jade.")
+  expect board.load(db, cy, "c", tx.now).cards.map(it => it.points.kept) == [50, 0, 50, 0]
+}
+
+test "a saved recipe that has a material on two lines counts as having their total" {
+  var db = contest_of([(0, adding("Sil\u{ad}ica", 5))])
+  expect trying_on(edit db, 0, setting("Silica", 35)) == "That's the same glaze as #1, Jade."
+  expect trying_on(edit db, 1, :remove("Silica")) == "accepted"
 }
 
 // ## Against a model

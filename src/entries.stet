@@ -1,7 +1,7 @@
 // Entering a variation, rewording it and withdrawing it.
 import calls { Edit, Seen }
 import server/backend { Tx, User }
-import ../share/glaze { Promise, Sentence }
+import ../share/glaze { Formula, Promise, Sentence }
 import ../share/tweak { Keyed, Tweak }
 import ./access
 import ./formulas
@@ -33,10 +33,17 @@ export mutation enter(
 
   access.permit(access.remix_refusal(db, user, id, parent, tx.now))
   limits.check_entering(db, user, tx.now)
-  _ = entry.tweak.entered_on(formula_of(db, user, id, parent)) catch tweak.Misfit(misfit) {
+  was = formula_of(db, user, id, parent)
+  child = entry.tweak.entered_on(was) catch tweak.Misfit(misfit) {
+    if misfit is :no_change | :only_material
+        and copy_notice(db, user, id, was.formula) is some(notice) {
+      fail calls.invalid("{misfit.reason()} {notice}")
+    }
+
     fail calls.invalid(misfit.reason())
   }
 
+  if copy_notice(db, user, id, child.formula) is some(notice) { fail calls.invalid(notice) }
   number = db.entries.count_under(id) + 1
   if parent >= number { panic("entries are numbered with no gaps") }
   spec before = db
@@ -48,8 +55,29 @@ export mutation enter(
     entered_at: tx.now,
   })
 
-  proof formulas.earlier_formulas_stand(before, db, id, number, parent)
+  prove every earlier: Size {
+    if earlier < number {
+      identical(formulas.formula_at(db, id, earlier), formulas.formula_at(before, id, earlier))
+    }
+  } by {
+    formulas.earlier_formulas_stand(before, db, id, number, earlier)
+  }
+
   number
+}
+
+// Names the first recipe in the challenge that's the same glaze, if there is one.
+fn copy_notice(db: State, user: User, id: Str, formula: Formula) -> Text? {
+  claim if succeeds and result is none {
+    formulas.is_new_before(db, id, formula, db.entries.count_under(id) + 1)
+  }
+
+  original = match try formulas.earliest_match(db, id, formula) {
+    0 => "the starting recipe, {access.challenge(db, user, id).promise.name}"
+    number => "#{number}, {access.entry(db, user, id, number).promise.name}"
+  }
+
+  "That's the same glaze as {original}."
 }
 
 export mutation reword(

@@ -38,16 +38,19 @@ test "a change has to fit the parent, with all that it has inherited" with scena
   play(() => {
     Contest { id, cy, .. } = small_contest()
     expect answer(cy, entering(id, 2, "iron")) == "iron is already in this recipe."
-    expect cy.send(entering(id, 1, "Rutile")) == 3
+    expect cy.send(entering(id, 0, "Rutile")) == 3
   })
 }
+
+const leaves_rutile_as_it_is =
+  "That leaves the recipe as it is. Change one thing. That's the same glaze as #2, Rutile."
 
 test "a change of capitals, or a space at the end, isn't a change" with scenarios {
   play(() => {
     Contest { id, cy, .. } = small_contest()
     for tweak in [Tweak.application("One dip "), Tweak.schedule("natural cooling")] {
       call = Server.entries.enter(id, 2, NewEntry { tweak, promise: promise_of("Copy") })
-      expect answer(cy, call) == "That leaves the recipe as it is. Change one thing."
+      expect answer(cy, call) == leaves_rutile_as_it_is
     }
   })
 }
@@ -57,7 +60,7 @@ test "a second space, or a character that doesn't show, isn't a change" with sce
     Contest { id, cy, .. } = small_contest()
     for tweak in [Tweak.application("One  dip"), Tweak.schedule("Natural cooling\u{200b}")] {
       call = Server.entries.enter(id, 2, NewEntry { tweak, promise: promise_of("Copy") })
-      expect answer(cy, call) == "That leaves the recipe as it is. Change one thing."
+      expect answer(cy, call) == leaves_rutile_as_it_is
     }
 
     expect answer(cy, entering(id, 2, "Iron\u{200b}")).ends_with("is already in this recipe.")
@@ -100,7 +103,7 @@ test "people who enter at the same time each get a number of their own" with sce
     Contest { id, ann, bo, cy, .. } = small_contest()
     members = [ann, bo, cy]
     simulate(only: [], () => {
-      numbers = tasks.map_index(3, i => members[i].send(entering(id, 1, "Tin")))
+      numbers = tasks.map_index(3, i => members[i].send(entering(id, 1, "Stain {i}")))
       expect numbers.sorted() == [3, 4, 5]
     })
   })
@@ -159,7 +162,7 @@ test "a withdrawn entry takes nothing new, but points still pass through it" wit
 
 // ## Through the page
 
-fn begin_remix(member: TestClient, id: Str, kind: Str) -> BrowserTab {
+pub fn begin_remix(member: TestClient, id: Str, kind: Str) -> BrowserTab {
   tab = member.open_tab("/challenges/{id}/recipes/1")
   tab.click("Remix this")
   tab.type("Recipe name", "Moss")

@@ -1,6 +1,7 @@
 // A recipe's formula isn't saved, but is worked out from the changes along its line.
 import unicode
 import ../share/glaze { Formula, is_same_glaze, lists_each_once }
+import ../share/likeness { Reader }
 import ../share/tweak { Keyed, Tweak }
 import ./state { State }
 
@@ -53,29 +54,57 @@ spec fn after_changes(start: Keyed?, line: [Tweak]) -> Keyed? {
   after_changes(change.try_on(try start), line[..line.size - 1])
 }
 
-// Whether each of a challenge's recipes has a formula. This makes each change just once.
-pub fn all_work_out(db: State, id: Str) -> Bool {
-  claim if result {
-    every number in 0..=db.entries.count_under(id) { formula_at(db, id, number) is not none }
+// Returns each of a challenge's formulas, by number, or none if one is missing. This makes each
+// change just once.
+pub fn work_out_all(db: State, id: Str) -> List<Keyed>? {
+  claim if result is some(formulas) {
+    formulas.size == db.entries.count_under(id) + 1
+      and every at, formula in formulas { identical(formula_at(db, id, at), some(formula)) }
   }
 
-  var formulas: List<Keyed> = [keyed(db.challenges.get(id)?.formula) else return false]
+  var formulas: List<Keyed> = [try keyed(db.challenges.get(id)?.formula)]
   for number in 1..=db.entries.count_under(id) {
     invariant formulas.size == number
     invariant every at, formula in formulas { identical(formula_at(db, id, at), some(formula)) }
 
-    entry = db.entries.get((id, number)) else return false
-    parent = formulas.get(entry.parent) else return false
-    formulas.push(entry.tweak.try_on(parent) else return false)
+    entry = try db.entries.get((id, number))
+    parent = try formulas.get(entry.parent)
+    formulas.push(try entry.tweak.try_on(parent))
   }
 
-  true
+  formulas
+}
+
+// Returns the number of the challenge's first recipe that's the same glaze, if there is one.
+pub fn earliest_match(db: State, id: Str, formula: Formula) -> Size? {
+  claim is_new_before(db, id, formula, result else db.entries.count_under(id) + 1)
+  claim if result is some(number) {
+    formula_at(db, id, number) is some(it) and is_same_glaze(it.formula, formula)
+  }
+
+  recipes = work_out_all(db, id) else panic("every saved recipe has a formula")
+  var reader = Reader()
+  for number, recipe in recipes {
+    invariant is_new_before(db, id, formula, number)
+
+    if reader.are_same(recipe.formula, formula) { return number }
+  }
+
+  none
 }
 
 // Whether this recipe is another glaze than each one before it in its challenge.
 pub spec fn is_original(db: State, id: Str, number: Size) -> Bool {
-  formula_at(db, id, number) is some(ours) and every earlier in 0..number {
-    formula_at(db, id, earlier) is some(theirs) and not is_same_glaze(theirs.formula, ours.formula)
+  opaque
+
+  formula_at(db, id, number) is some(it) and is_new_before(db, id, it.formula, number)
+}
+
+pub spec fn is_new_before(db: State, id: Str, formula: Formula, number: Int) -> Bool {
+  every earlier: Size {
+    if earlier < number {
+      formula_at(db, id, earlier) is some(it) and not is_same_glaze(it.formula, formula)
+    }
   }
 }
 

@@ -10,13 +10,18 @@ import server/compression
 import server/config
 import server/earlier_pages
 import server/http
-import server/rules
+import server/rules as callers
 import server/saved_state
 import ./limits
 import ./people
 import ./privacy
+import ./rules
 import ./routes
 import ./state { database }
+
+// No change saves an entry that's the same glaze as an earlier recipe in its challenge. Finding
+// that out takes a pass over the whole challenge, so it's proved, and isn't checked at each save.
+claim before state.State.rules(was, now, _) { rules.glazes_are_new(was, now) }
 
 fn main() {
   system.private_file_modes()  // so that this machine's other users can't read what it saves
@@ -29,7 +34,7 @@ fn main() {
     // After a deploy, a returning visitor then downloads only what has changed in the scripts.
     earlier_pages.remember(edit page, database.upload_folder().path)
     people.add_first_admin()
-    database.change(rules.no_caller(), (db, tx) => {
+    database.change(callers.no_caller(), (db, tx) => {
       tx.allow_when_full()  // A flooded server has to start too.
       db.limits = daily_limits
     })

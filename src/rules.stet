@@ -3,7 +3,7 @@
 import server/saved_state { Tx }
 import ./formulas
 import ./roles { Role }
-import ./state { EntryKey, Report, State }
+import ./state { Report, State }
 
 pub fn own_name(before: State, after: State, tx: Tx) -> Bool {
   tx.role >= Role.staff.rank()
@@ -84,9 +84,11 @@ pub fn lineage_is_fixed(before: State, after: State) -> Bool {
 
 // Some saved entries are copies, so this is only about new ones.
 pub spec fn glazes_are_new(before: State, after: State) -> Bool {
-  every key: EntryKey {
-    if before.entries.row(key) is none and after.entries.row(key) is not none {
-      Size.of(key.1) is some(number) and formulas.is_original(after, key.0, number)
+  every id: Text {
+    every number: Size {
+      if before.entries.row((id, number)) is none and after.entries.row((id, number)) is not none {
+        formulas.is_original(after, id, number)
+      }
     }
   }
 }
@@ -202,7 +204,10 @@ pub fn changes_fit(before: State, after: State) -> Bool {
     if old_row is not none { return true }
 
     // A start takes each challenge whole, and `no_entry_is_missing` sees that it has an entry 1.
-    if not before.challenges.has(id) { return number > 1 or formulas.all_work_out(after, id) }
+    if not before.challenges.has(id) {
+      return number > 1 or formulas.work_out_all(after, id) is not none
+    }
+
     Size.of(number) is some(at) and formulas.work_out(after, id, at) is not none
   })
 }

@@ -262,7 +262,7 @@ test "a start refuses rows with an entry missing, or with a report on a missing 
 }
 
 // Hana's challenge, with these parents and changes from entry 1 on.
-fn contest_of(entries: [(Size, Tweak)]) -> State {
+pub fn contest_of(entries: [(Size, Tweak)]) -> State {
   var rows = State {}
   rows.challenges.insert("c", challenge_by("hana"))
   for i, (parent, tweak) in entries {

@@ -188,12 +188,6 @@ pub State is saved_state.Stored {
     )
     proved require kept_parents
 
-    // No new entry is the same glaze as an earlier recipe in its challenge. That takes a pass over
-    // the whole challenge, so it's proved, and isn't checked a second time.
-    if not tx.skips_proof {
-      proved require rules.glazes_are_new(before, after)
-    }
-
     kept_entry_times = tx.keeps_rule(
       "nobody enters a closed challenge",
       rules.entries_are_on_time(before, after, tx),
