@@ -1,6 +1,8 @@
 import calls { ExportCall }
 import test_tabs { css }
-import server/scenarios { TestClient, wait }
+import server/scenarios { TestClient, kill, start, wait }
+import ./account { signed_in }
+import ./challenges { hosted_by }
 import ./entries { Contest, answer, entering, small_contest }
 import ./main { play }
 import ./people { invited }
@@ -31,6 +33,30 @@ test "only the host and staff who aren't competing can judge" with scenarios {
     _ = sam.send(entering(id, 1, "Tin"))
     expect answer(sam, restoring(sam, id)).starts_with("Only the host, or staff")
     expect answer(hana, restoring(hana, id)) == "accepted"
+  })
+}
+
+const barred = "You've acted as a judge in this challenge, so you can't enter it."
+
+test "a judge can never enter, even once the ruling is undone and they aren't staff"
+    with scenarios {
+  play(() => {
+    Contest { id, hana, bo, .. } = small_contest()
+    ((sam, sam_id), (tess, _)) = (invited("sam", :staff), invited("tess", :staff))
+    bo.send(reporting(id, 1, "Iron"))
+    sam.send(striking(sam, id))
+    sam.send(restoring(sam, id))
+    bo.send(deleting(id, 1))
+    signed_in("admin").send(Server.people.set_role(sam_id, :member))
+    expect answer(sam, entering(id, 0, "Tin")) == barred
+    kill()
+    start([])
+    expect answer(sam, entering(id, 0, "Tin")) == barred
+
+    expect answer(sam, reporting(id, 1, "Iron")) == "accepted"
+    expect answer(sam, entering(hosted_by(hana), 0, "Tin")) == "accepted"
+    tess.send(reporting(id, 1, "Iron"))
+    expect answer(tess, entering(id, 0, "Tin")) == "accepted"
   })
 }
 
