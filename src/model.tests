@@ -3,7 +3,7 @@
 import calls { Edit, Seen }
 import random
 import server/scenarios { TestClient, kill, start, wait }
-import ../share/contest { Outcome }
+import ../share/contest { Outcome, Terms }
 import ./account { joined }
 import ./challenges { hosted_by }
 import ./entries { answer, entering, withdrawing }
@@ -16,7 +16,7 @@ import ./board
 
 // Hana hosts, and Sam is on the staff.
 type Potter = hana | ann | bo | sam
-type Move = enter | report(Outcome) | revise | delete | strike | restore | withdraw
+type Move = enter | report(Outcome) | revise | delete | strike | restore | withdraw | retitle
 
 data ModelEntry { author: Potter, parent: Size, is_withdrawn: Bool = false }
 data ModelReport { number: Size, tester: Potter, outcome: Outcome, is_struck: Bool = false }
@@ -25,6 +25,7 @@ data Model {
   recipes: List<ModelEntry> = [ModelEntry { author: :hana, parent: 0 }],
   firings: List<ModelReport> = [],
   is_open: Bool = true,
+  have_judged: List<Potter> = [],
 }
 
 fn Model.is_judge(self, potter: Potter) -> Bool {
@@ -61,7 +62,7 @@ fn make_move(
   takes_more = model.is_open and not recipe.is_withdrawn
   match move {
     :enter => {
-      is_fair = takes_more and potter != :hana
+      is_fair = takes_more and potter != :hana and not model.have_judged.has(potter)
       expect (answer(client, entering(id, number, "Stain {model.recipes.size}")) == "accepted")
         == is_fair
       if is_fair {
@@ -83,6 +84,15 @@ fn make_move(
         and (recipe.author == potter or model.is_judge(potter))
       expect (answer(client, withdrawing(id, number, "Stain {number}")) == "accepted") == is_fair
       if is_fair { model.recipes[number].is_withdrawn = true }
+      if is_fair and recipe.author != potter { model.have_judged.push(potter) }
+    }
+    :retitle => {
+      was = client.send(Server.board.get(id)).terms
+      now = Terms { ..was, title: if choice % 2 == 0 { was.title } else { "Celadon {choice}" } }
+      is_fair = model.is_open and model.is_judge(potter)
+      expect (answer(client, Server.challenges.change_terms(id, Edit.of(was, now))) == "accepted")
+        == is_fair
+      if is_fair and now != was { model.have_judged.push(potter) }
     }
     :revise | :delete => change_report(edit model, client, id, potter, move, choice)
     :strike | :restore => judge_report(edit model, client, id, potter, move, choice)
@@ -136,12 +146,14 @@ fn judge_report(
 
   is_fair = model.is_judge(potter) and tester != potter
   expect (answer(client, call) == "accepted") == is_fair
+  if is_fair and (move is :strike or model.firings[at].is_struck) { model.have_judged.push(potter) }
   if is_fair { model.firings[at].is_struck = move is :strike }
 }
 
 const moves: List<Move> = [
   :enter, :enter, :enter, :report(:success), :report(:success), :report(:success),
   :report(:success), :report(:miss), :revise, :delete, :strike, :strike, :restore, :withdraw,
+  :retitle,
 ]
 
 test "the server accepts just the fair calls, and scores them as the model does" (seed: u32)

@@ -155,6 +155,40 @@ pub fn judges_strike(before: State, after: State, tx: Tx) -> Bool {
   })
 }
 
+// ## Judges
+
+pub fn judging_bars(before: State, after: State, tx: Tx) -> Bool {
+  for_strikes = after.reports.all_changes(before.reports, ((id, _, _), old_row, new_row) => {
+    new_row?.strike == old_row?.strike or after.bars.has((id, tx.user_id))
+  })
+
+  for_withdrawals = after.entries.all_changes(before.entries, ((id, _), old_row, new_row) => {
+    new_row?.withdrawal == old_row?.withdrawal
+      or new_row?.author_id == tx.user_id
+      or after.bars.has((id, tx.user_id))
+  })
+
+  for_terms = after.challenges.all_changes(before.challenges, (id, old_row, new_row) => {
+    (some(was), some(now)) = (old_row, new_row) else return true
+    now.terms == was.terms or after.bars.has((id, tx.user_id))
+  })
+
+  for_strikes and for_withdrawals and for_terms
+}
+
+pub fn bars_last(before: State, after: State) -> Bool {
+  after.bars.all_changes(before.bars, ((id, _), _, new_row) => {
+    new_row is not none or not after.challenges.has(id)
+  })
+}
+
+pub fn barred_stay_out(before: State, after: State) -> Bool {
+  after.entries.all_changes(before.entries, ((id, _), old_row, new_row) => {
+    (none, some(entry)) = (old_row, new_row) else return true
+    not after.bars.has((id, entry.author_id))
+  })
+}
+
 // ## Daily limits
 
 pub fn limits_are_fixed(before: State, after: State, tx: Tx) -> Bool {

@@ -35,13 +35,14 @@ fn report_of(outcome: Outcome) -> Report {
 }
 
 // Hana hosts the challenge "c". Ann has entry 1, and Bo's entry 2 is a remix of that. Cy has
-// reported a success with Ann's.
+// reported a success with Ann's. Hana and Sam have both acted as judges.
 fn sample_state() -> State {
   var sample = State {}
   sample.challenges.insert("c", challenge_by("hana"))
   sample.entries.insert(("c", 1), entry_by("ann", 0))
   sample.entries.insert(("c", 2), entry_by("bo", 1))
   sample.reports.insert(("c", 1, "cy"), report_of(:success))
+  for judge_id in ["hana", "sam"] { sample.bars.put(("c", judge_id), ()) }
   sample
 }
 
@@ -200,6 +201,32 @@ test "a tester can't delete or restore a struck report" {
   expect verdict("cy", before: before, db => db.reports.remove(("c", 1, "cy"))).contains("unstruck")
   expect verdict("cy", before: before, db => db.reports.put(("c", 1, "cy"), report_of(:success)))
     .contains("only a judge")
+}
+
+// ## Judges
+
+test "whoever strikes, restores, withdraws another's entry or changes the terms is barred" {
+  var before = sample_state(), renamed = challenge_by("hana")
+  before.reports.put(("c", 2, "cy"), struck_by("hana"))
+  renamed.terms.title = "Shino"
+  (act, is_barred) = (each(0..4), each(false, true))
+  said = verdict("tess", staff, before: before, db => {
+    match act {
+      0 => db.reports.put(("c", 1, "cy"), struck_by("tess"))
+      1 => db.reports.put(("c", 2, "cy"), report_of(:success))
+      2 => db.entries.put(("c", 2), withdrawn_by("tess"))
+      else => db.challenges.put("c", renamed)
+    }
+
+    if is_barred { db.bars.put(("c", "tess"), ()) }
+  })
+
+  expect said == if is_barred { "allowed" } else { "whoever acts as a judge is barred" }
+}
+
+test "a bar can't be lifted, or ignored" {
+  expect verdict("sam", staff, db => db.bars.remove(("c", "sam"))).contains("a bar lasts")
+  expect putting_entry("sam", 3, entry_by("sam", 2)).contains("barred from")
 }
 
 // ## Daily limits

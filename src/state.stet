@@ -97,6 +97,9 @@ pub type State {
   pub entries: store.Table<EntryKey, Entry, store.InMemory, EntryIndexes> = store.Table(),
   pub reports: store.Table<ReportKey, Report, store.InMemory, ReportIndexes> = store.Table(),
 
+  // A challenge's id, and the id of someone who has acted as its judge, and so can never enter it.
+  pub bars: store.Table<(Text, Text), ()> = store.Table(),
+
   // Each start saves these from its settings, so that the rules can see them.
   pub limits: Limits = Limits {},
 }
@@ -146,7 +149,7 @@ pub State is saved_state.Stored {
   // also has `stet prove` show that no mutation can break that rule. rules.stet spells them out.
   fn rules(before: State, after: State, edit tx: saved_state.Tx) {
     // A new table won't compile until it's listed here, as a reminder to give it rules.
-    State { names: _, challenges: _, entries: _, reports: _, limits: _ } = after
+    State { names: _, challenges: _, entries: _, reports: _, bars: _, limits: _ } = after
 
     tx.guard_rule("only staff can set someone else's name", rules.own_name(before, after, tx))
 
@@ -227,6 +230,20 @@ pub State is saved_state.Stored {
       rules.judges_strike(before, after, tx),
     )
     proved require kept_strikes
+
+    kept_acts =
+      tx.keeps_rule("whoever acts as a judge is barred", rules.judging_bars(before, after, tx))
+    proved require kept_acts
+
+    kept_bars =
+      tx.keeps_rule("a bar lasts as long as its challenge", rules.bars_last(before, after))
+    proved require kept_bars
+
+    kept_barred = tx.keeps_rule(
+      "nobody enters a challenge that they're barred from",
+      rules.barred_stay_out(before, after),
+    )
+    proved require kept_barred
 
     kept_limits =
       tx.keeps_rule("no member changes the daily limits", rules.limits_are_fixed(before, after, tx))
