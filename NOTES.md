@@ -1,7 +1,6 @@
 # Notes
 
 ## Open questions
-- **May staff enter a challenge that they've judged?** We assume so, and they stop being a judge then. So they can strike a rival's reports, withdraw the rival's entry for good, and then enter the same change and win. Their name is shown on each ruling. The alternative is that a ruling bars them from entering.
 - **Should withdrawing an entry freeze its points?** We assume not. It can still win, and until the deadline its testers can turn a miss into a success, or delete a report that they then can't file again. A judge who wants its points gone has to strike each report.
 - **Should a withdrawn entry's warning show on its remixes?** We assume not. So if one is withdrawn as unsafe, its remixes can still be mixed and suggested for firing, with no warning.
 - **Is it a secret whether a struck report claimed a success?** We assume not, since everyone could see that before the strike. The page doesn't show it, but it's sent to every member.
@@ -17,6 +16,7 @@
 - A **visitor** can join or sign in, and sees nothing of any challenge.
 - A **member** sees every challenge, recipe, report and ranking. They can host a challenge, enter other people's, and report on other people's entries.
 - A challenge's **judges** are its host, and any staff who haven't entered it. Only they can reword it, move its deadline, close it, delete it, withdraw someone else's entry, or strike a report. Nobody strikes or restores their own report.
+- Nobody enters a challenge after acting as its judge: striking or restoring a report, withdrawing another's entry, or changing its wording or deadline. That lasts if the ruling is undone, or they stop being staff. Strikes and withdrawals that stood before this rule bar them too, but entries that were already saved stay.
 - **Staff** also invite and disable members, and **admins** give roles. Only they see email addresses.
 - Nobody hosts, enters or reports in someone else's name, or rewrites someone else's entry or report.
 
@@ -55,6 +55,7 @@
 - A miss earns nothing and costs nothing. If a tester changes or deletes their report, the points follow.
 - An author can withdraw their entry, with a reason, even after the deadline. A withdrawn entry takes no new remixes or reports, and can't be brought back. Its reports still count, their testers can change or delete them until the deadline, and it still passes points up.
 - Judges can strike or restore a report after the deadline too, so that a false one at the last minute doesn't stand. Everyone sees who struck it, and why. Who filed it, when, and whether it claimed a success aren't secret.
+- Staff are warned before their first act as a judge in a challenge that they could still enter. Afterwards each of its recipes says why they can't enter, and they can still fire entries and report. Saving a challenge's terms unchanged isn't judging.
 - Members with equal points share a place, and the next place is skipped: 1, 1, 3.
 - A challenge can only be deleted while it has no entries.
 - A report can have one photo, a JPEG or a PNG of up to 10 MB. Its location and camera details are removed, and it stays the right way up. Each member has room for 500 MB.

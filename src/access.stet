@@ -34,9 +34,11 @@ pub fn challenge(db: State, _: User, id: Str) -> Challenge {
     else fail calls.not_found("There's no such challenge. It may have been deleted.")
 }
 
+fn is_host(db: State, user: User, id: Str) -> Bool { db.challenges.get(id)?.host_id == user.id }
+
 // Nobody judges a challenge that they're competing in.
 pub fn is_judge(db: State, user: User, id: Str) -> Bool {
-  if db.challenges.get(id)?.host_id == user.id { return true }
+  if is_host(db, user, id) { return true }
   user.role >= Role.staff.rank() and db.entries.count_by(it => it.author, (user.id, id)) == 0
 }
 
@@ -100,7 +102,18 @@ pub fn remix_refusal(db: State, user: User, id: Str, parent: Size, now: Moment) 
     return "You're hosting this challenge, so you can't enter it."
   }
 
-  none
+  bar_refusal(db, user, id)
+}
+
+// A host is barred by judging too, but could never have entered, and so isn't told.
+pub fn bar_refusal(db: State, user: User, id: Str) -> Literal? {
+  if is_host(db, user, id) or not db.bars.has((id, user.id)) { return none }
+  "You've acted as a judge in this challenge, so you can't enter it."
+}
+
+// Whether the user could still enter, and would give that up by acting as a judge.
+pub fn judging_would_bar(db: State, user: User, id: Str, now: Moment) -> Bool {
+  is_judge(db, user, id) and remix_refusal(db, user, id, 0, now) is none
 }
 
 pub fn reword_refusal(db: State, user: User, id: Str, number: Size, now: Moment) -> Literal? {

@@ -6,7 +6,7 @@ import ../share/family { Family }
 import ../share/points
 import ./board { Card, Standing }
 import ./roles { Role }
-import ./state { Entry, Names, Report, ReportKey, State }
+import ./state { Entry, EntryKey, Names, Report, ReportKey, State }
 
 // ## The rows that count
 
@@ -26,17 +26,35 @@ pub spec fn successes_in(reports: [(ReportKey, Report)]) -> [Int] {
   reports.filter(((_, report)) => report.findings.outcome is :success).map(((key, _)) => key.1)
 }
 
-// How many count towards a member's daily limits: those of theirs that are less than 24 hours old.
-pub spec fn entries_of_the_day(db: State, user_id: Str, now: Moment) -> Int {
-  db.entries.entries()
-    .filter(((_, entry)) => entry.author_id == user_id)
-    .count(((_, entry)) => now - 24h < entry.entered_at)
+// What counts towards a member's daily limits: whatever of theirs is less than 24 hours old.
+pub spec fn count_in_a_day(times: [Moment], now: Moment) -> Int {
+  times.count(at => now - 24h < at)
 }
 
-pub spec fn challenges_of_the_day(db: State, user_id: Str, now: Moment) -> Int {
+pub spec fn entry_times(db: State, user_id: Str) -> [Moment] {
+  db.entries.entries()
+    .filter(((_, entry)) => entry.author_id == user_id)
+    .map(row => row.1.entered_at)
+}
+
+pub spec fn hosting_times(db: State, user_id: Str) -> [Moment] {
   db.challenges.entries()
     .filter(((_, challenge)) => challenge.host_id == user_id)
-    .count(((_, challenge)) => challenge.hosted_at is some(at) and now - 24h < at)
+    .filter_map(row => row.1.hosted_at)
+}
+
+// Whether a strike by this judge stands in the challenge, or their withdrawal of another's entry.
+pub spec fn has_a_ruling(db: State, id: Str, judge_id: Str) -> Bool {
+  has_struck = any key: ReportKey {
+    key.0 == id and db.reports.row(key)?.strike?.by_id == judge_id
+  }
+
+  has_struck or any key: EntryKey {
+    key.0 == id
+      and db.entries.row(key) is some(entry)
+      and entry.withdrawal?.by_id == judge_id
+      and entry.author_id != judge_id
+  }
 }
 
 // ## Cards

@@ -41,7 +41,7 @@ export mutation host(user: User, edit db: State, edit tx: Tx, challenge: NewChal
   id
 }
 
-pub data Settings { terms: Terms, is_open: Bool, has_entries: Bool }
+pub data Settings { terms: Terms, is_open: Bool, has_entries: Bool, judging_would_bar: Bool }
 
 export query settings(user: User, db: State, now: Now, id: Text) -> Settings {
   challenge = access.challenge_to_judge(db, user, id)
@@ -49,6 +49,7 @@ export query settings(user: User, db: State, now: Now, id: Text) -> Settings {
     terms: challenge.terms,
     is_open: challenge.is_open(now),
     has_entries: db.entries.count_under(id) > 0,
+    judging_would_bar: access.judging_would_bar(db, user, id, now),
   }
 }
 
@@ -60,8 +61,10 @@ export mutation change_terms(
   terms: Edit<Terms>,
 ) -> Terms {
   var challenge = access.challenge_to_change(db, user, id, tx.now)
-  challenge.terms = terms.over(challenge.terms)
-  check_deadline(challenge.terms, tx.now)
+  new_terms = terms.over(challenge.terms)
+  check_deadline(new_terms, tx.now)
+  if new_terms != challenge.terms { db.bars.put((id, user.id), ()) }
+  challenge.terms = new_terms
   db.challenges.put(id, challenge)
   challenge.terms
 }
@@ -69,6 +72,7 @@ export mutation change_terms(
 export mutation close(user: User, edit db: State, edit tx: Tx, id: Text, terms: Seen<Terms>) {
   var challenge = access.challenge_to_change(db, user, id, tx.now)
   terms.check_unchanged(challenge.terms)
+  db.bars.put((id, user.id), ())
   challenge.terms.closes_at = tx.now
   db.challenges.put(id, challenge)
 }
@@ -80,6 +84,7 @@ export mutation delete(user: User, edit db: State, id: Text, terms: Seen<Terms>)
   }
 
   db.challenges.remove(id)
+  _ = db.bars.remove_range(:under(id))
 }
 
 fn check_deadline(terms: Terms, now: Moment) {

@@ -106,6 +106,7 @@ export mutation withdraw(
   access.permit(access.withdraw_refusal(db, user, id, number))
   var entry = access.entry(db, user, id, number)
   promise.check_unchanged(entry.promise)
+  if entry.author_id != user.id { db.bars.put((id, user.id), ()) }
   entry.withdrawal = Ruling { by_id: user.id, reason }
   db.entries.put((id, number), entry)
 }

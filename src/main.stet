@@ -12,6 +12,7 @@ import server/earlier_pages
 import server/http
 import server/rules as callers
 import server/saved_state
+import ./judging
 import ./limits
 import ./people
 import ./privacy
@@ -37,6 +38,7 @@ fn main() {
     database.change(callers.no_caller(), (db, tx) => {
       tx.allow_when_full()  // A flooded server has to start too.
       db.limits = daily_limits
+      judging.bar_for_saved_rulings(edit db)
     })
 
     // Up to four cores serve requests. They share what's provided above, and each has its own

@@ -25,6 +25,7 @@ pub spec fn differ_in_secret(a: State, b: State, key: ReportKey, user: User) -> 
     and identical(a.names, b.names)
     and identical(a.challenges, b.challenges)
     and identical(a.entries, b.entries)
+    and identical(a.bars, b.bars)
     and b.reports.differs_only_at(a.reports, key)
     and identical(one.strike, other.strike)
     and one.filed_at == other.filed_at

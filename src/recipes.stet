@@ -26,6 +26,8 @@ pub data Recipe {
   firings: List<Firing>,
   remix_refusal: Text?,
   report_refusal: Text?,
+  bar_refusal: Text?,
+  judging_would_bar: Bool,
   may_reword: Bool,
   may_withdraw: Bool,
 }
@@ -49,6 +51,8 @@ export query get(user: User, db: State, now: Now, id: Text, number: Size) -> Rec
     firings: reports.newest_first(db, user, access.reports_on(db, user, id, number), now),
     remix_refusal: access.remix_refusal(db, user, id, number, now),
     report_refusal: access.report_refusal(db, user, id, number, now),
+    bar_refusal: access.bar_refusal(db, user, id),
+    judging_would_bar: access.judging_would_bar(db, user, id, now),
     may_reword: number > 0 and access.reword_refusal(db, user, id, number, now) is none,
     may_withdraw: number > 0 and access.withdraw_refusal(db, user, id, number) is none,
   }

@@ -2,6 +2,7 @@
 // after a change. They share no code with access.stet, so that one slip can't get past both.
 import server/saved_state { Tx }
 import ./formulas
+import ./limits
 import ./roles { Role }
 import ./state { Report, State }
 
@@ -202,9 +203,9 @@ pub fn entries_are_limited(before: State, after: State, tx: Tx) -> Bool {
     and after.entries.all_changes(before.entries, (_, old_row, new_row) => {
       now = new_row else return true
       if old_row is some(was) { return now.entered_at == was.entered_at }
-      theirs = before.entries.all_with_key(it => it.member, now.author_id).to_list()
       now.entered_at == tx.now
-        and theirs.count(((_, it)) => tx.now - 24h < it.entered_at) < before.limits.entries
+        and limits.entry_times(before, now.author_id).count(at => tx.now - 24h < at)
+          < before.limits.entries
     })
 }
 
@@ -214,9 +215,8 @@ pub fn hosting_is_limited(before: State, after: State, tx: Tx) -> Bool {
     and after.challenges.all_changes(before.challenges, (_, old_row, new_row) => {
       now = new_row else return true
       if old_row is some(was) { return now.hosted_at == was.hosted_at }
-      theirs = before.challenges.all_with_key(it => it.host, now.host_id).to_list()
       now.hosted_at == tx.now
-        and theirs.count(((_, it)) => it.hosted_at is some(at) and tx.now - 24h < at)
+        and limits.hosting_times(before, now.host_id).count(at => tx.now - 24h < at)
           < before.limits.challenges
     })
 }

@@ -135,7 +135,9 @@ test "only its author rewords an entry, and not once it has a report" {
 
 fn ruling_by(by_id: Str) -> Ruling { Ruling { by_id, reason: "No good" } }
 
-fn withdrawn_by(by_id: Str) -> Entry { Entry { ..entry_by("bo", 1), withdrawal: ruling_by(by_id) } }
+pub fn withdrawn_by(by_id: Str) -> Entry {
+  Entry { ..entry_by("bo", 1), withdrawal: ruling_by(by_id) }
+}
 
 test "only its author or a judge withdraws an entry, in their own name" {
   for (id, role) in [("bo", 0), ("hana", 0), ("sam", staff)] {
@@ -184,7 +186,9 @@ test "only its tester writes a report, and only while the challenge is open" {
   expect verdict("hana", db => db.reports.remove(("c", 1, "cy"))).contains("only its tester")
 }
 
-fn struck_by(by_id: Str) -> Report { Report { ..report_of(:success), strike: ruling_by(by_id) } }
+pub fn struck_by(by_id: Str) -> Report {
+  Report { ..report_of(:success), strike: ruling_by(by_id) }
+}
 
 test "only a judge strikes a report, in their own name, and they can't rewrite it" {
   expect putting_report("hana", "cy", struck_by("hana")) == "allowed"

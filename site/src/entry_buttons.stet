@@ -38,6 +38,7 @@ pub view EntryButtons(recipe: Recipe) {
       title="Withdraw {recipe.card.promise.name}?"
       detail="It will stay in the tree with its points, but take no more remixes or reports. This can't be undone."
       accept="Withdraw it"
+      would_bar={recipe.judging_would_bar}
       on.rule={
         await Server.entries.withdraw(
           recipe.challenge_id, recipe.card.number, @decision.seen, value,

@@ -6,6 +6,7 @@ import widgets/dialog
 import ../../src/challenges { Settings }
 import ./host_screen { TermsFields }
 import ./layout { SettingsLayout }
+import ./ruling_dialog { bar_warning }
 
 view ManageScreen(id: Text) at "/challenges/{id}/manage" in SettingsLayout {
   live settings = await Server.challenges.settings(id)
@@ -14,6 +15,9 @@ view ManageScreen(id: Text) at "/challenges/{id}/manage" in SettingsLayout {
   <title>"Manage {@settings.terms.title}"</title>
   <nav><a href="/challenges/{id}">{@settings.terms.title}</a></nav>
   <h1>"Manage this challenge"</h1>
+  if @settings.judging_would_bar {
+    <p class="alert warning">"Changing its wording or its deadline is judging. {bar_warning}"</p>
+  }
   if @settings.is_open {
     <form
       class="card"

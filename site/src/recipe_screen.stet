@@ -25,6 +25,7 @@ view RecipeScreen(id: Text, number: Size) at "/challenges/{id}/recipes/{number}"
       <EntryButtons recipe={@recipe}/>
     </header>
     if @recipe.card.withdrawal is some(notice) { <p class="alert warning">{notice}</p> }
+    if @recipe.bar_refusal is some(reason) { <p class="alert screen-only">{reason}</p> }
     <Figures card={@recipe.card}/>
     <div class="halves recipe">
       <Mixing recipe={@recipe}/>
@@ -105,7 +106,11 @@ view Testing(recipe: Recipe) {
     } else {
       <NewReport recipe={recipe}/>
     }
-    <ReportList id={recipe.challenge_id} firings={recipe.firings}/>
+    <ReportList
+      id={recipe.challenge_id}
+      firings={recipe.firings}
+      judging_would_bar={recipe.judging_would_bar}
+    />
   </div>
 }
 

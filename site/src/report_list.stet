@@ -7,17 +7,19 @@ import ../../src/judging
 import ../../src/reports { Firing }
 import ./report_forms { ReportEditor }
 import ./report_photo { PhotoPicker, ReportPhoto }
-import ./ruling_dialog { RulingDialog }
+import ./ruling_dialog { RulingDialog, bar_warning }
 
-pub view ReportList(id: Text, firings: List<Firing>) {
+pub view ReportList(id: Text, firings: List<Firing>, judging_would_bar: Bool) {
   <div id="firings" class="card stack">
     <h2>"Out of the kiln"</h2>
     if firings.is_empty() { <p class="muted">"Nobody has reported a firing."</p> }
-    for firing in firings key firing.tester_id { <ReportRow id={id} firing={firing}/> }
+    for firing in firings key firing.tester_id {
+      <ReportRow id={id} firing={firing} would_bar={judging_would_bar}/>
+    }
   </div>
 }
 
-view ReportRow(id: Text, firing: Firing) {
+view ReportRow(id: Text, firing: Firing, would_bar: Bool) {
   <article class="firing">
     <Avatar name={firing.tester}/>
     <div class="stack">
@@ -38,7 +40,9 @@ view ReportRow(id: Text, firing: Firing) {
         <PhotoPicker id={id} firing={firing}/>
         <OwnButtons id={id} firing={firing}/>
       }
-      if firing.may_judge { <JudgeButtons id={id} firing={firing}/> }
+      if firing.may_judge {
+        <JudgeButtons id={id} firing={firing} would_bar={would_bar}/>
+      }
     </div>
   </article>
 }
@@ -83,9 +87,16 @@ view OwnButtons(id: Text, firing: Firing) {
   }
 }
 
-view JudgeButtons(id: Text, firing: Firing) {
+view JudgeButtons(id: Text, firing: Firing, would_bar: Bool) {
   live decision = calls.deciding_on(firing)
   var is_striking = false
+
+  fn restore() {
+    question: Text = "Restore {firing.tester}'s report?"
+    if not would_bar or await dialog.confirm(question, detail: bar_warning, accept: "Restore it") {
+      await Server.judging.restore(id, @decision.seen)
+    }
+  }
 
   <div class="row">
     if firing.strike is none {
@@ -100,7 +111,7 @@ view JudgeButtons(id: Text, firing: Firing) {
       <button
         class="small"
         aria-label="Restore {firing.tester}'s report"
-        on.click={await Server.judging.restore(id, @decision.seen)}
+        on.click={await restore()}
       >
         "Restore"
       </button>
@@ -111,6 +122,7 @@ view JudgeButtons(id: Text, firing: Firing) {
       title="Strike {firing.tester}'s report?"
       detail="It will earn no points, and other members won't see its notes or photo. You can restore it later."
       accept="Strike it"
+      would_bar={would_bar}
       on.rule={await Server.judging.strike(id, @decision.seen, value)}
       on.close={@is_striking = false}
     />

@@ -3,7 +3,19 @@ import widgets/dialog
 import ../../share/glaze { Sentence }
 import ./layout { DialogButtons, Field }
 
-pub view RulingDialog(title: Str, detail: Str, accept: Str, on.rule: Sentence, on.close) {
+// Staff are told this before their first act as a judge, in a challenge that they could still
+// enter.
+pub const bar_warning =
+  "If you act as a judge here, you can never enter this challenge, even if you undo it."
+
+pub view RulingDialog(
+  title: Str,
+  detail: Str,
+  accept: Str,
+  would_bar: Bool,
+  on.rule: Sentence,
+  on.close,
+) {
   fn rule(reason: Sentence) {
     await on.rule(reason)
     await on.close()
@@ -13,6 +25,7 @@ pub view RulingDialog(title: Str, detail: Str, accept: Str, on.rule: Sentence, o
     <form on.submit={await rule(form)}>
       <h2>{title}</h2>
       <p>{detail}</p>
+      if would_bar { <p class="alert warning">{bar_warning}</p> }
       <Field label="Reason, which everyone will see" name="reason" required autofocus/>
       <DialogButtons label={accept} on.cancel={on.close()}/>
     </form>
