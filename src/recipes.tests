@@ -1,8 +1,11 @@
+import calls { Seen }
 import test_tabs { css }
 import server/scenarios
+import ../share/glaze { promise_of }
 import ./board { busy_contest, table_rows }
-import ./entries { Contest, small_contest }
+import ./entries { Contest, answer, entering, small_contest }
 import ./main { play }
+import ./reports { reporting }
 
 test "a recipe shows its line, its points, and who gains from a success" with scenarios, test_tabs {
   set_time_limit(120s)
@@ -46,5 +49,40 @@ test "a link to an entry that doesn't exist says so" with scenarios, test_tabs {
     Contest { id, cy, .. } = small_contest()
     expect cy.open_tab("/challenges/{id}/recipes/3")
       .is_visible("There's no such entry in this challenge.")
+  })
+}
+
+test "a recipe warns of each withdrawn ancestor, nearest first, wherever it's offered"
+    with scenarios, test_tabs {
+  set_time_limit(120s)
+  play(() => {
+    Contest { id, hana, ann, bo, cy } = small_contest()
+    _ = cy.send(entering(id, 2, "Tin"))
+    _ = cy.send(entering(id, 0, "Talc"))
+    hana.send(Server.entries.withdraw(id, 1, Seen.of(promise_of("Iron")), "Runs off the pot"))
+    bo.send(Server.entries.withdraw(id, 2, Seen.of(promise_of("Rutile")), "Blisters"))
+    warnings: List<Text> = [
+      "#2 Rutile · Withdrawn by bo: Blisters",
+      "#1 Iron · Withdrawn by hana: Runs off the pot",
+    ]
+
+    tab = ann.open_tab("/challenges/{id}")
+    expect tab.texts(css("#suggestions li"))
+      == ["Tin Comes out Tin Withdrawn ancestor 0 firings", "Talc Comes out Talc 0 firings"]
+    tab.click(css("#suggestions a", text: "Tin"))
+    expect tab.texts(css("#warnings li")) == warnings
+    tab.set_printing(true)
+    expect warnings.all(it => tab.is_visible(it)) and not tab.is_visible("Remix this")
+    tab.set_printing(false)
+    tab.click("Remix this")
+    expect tab.texts(css("#warnings li")) == warnings and tab.is_visible("Enter this remix")
+    for number in [0, 4] {
+      tab.visit("/challenges/{id}/recipes/{number}")
+      expect tab.is_visible("Mix it") and tab.count(css("#warnings")) == 0
+    }
+
+    ann.send(reporting(id, 3, "Tin"))
+    expect ann.send(Server.board.get(id)).cards.map(it => it.points.kept) == [12, 13, 25, 50, 0]
+    expect answer(ann, entering(id, 3, "Zinc")) == "accepted"
   })
 }
