@@ -59,7 +59,8 @@ pub spec fn has_a_ruling(db: State, id: Str, judge_id: Str) -> Bool {
 
 // ## Cards
 
-// There's a card for the starting recipe and for each entry, with its saved parent and author.
+// There's a card for the starting recipe and for each entry, with its saved parent and author,
+// which says whether it has been withdrawn.
 pub spec fn shows_the_entries(cards: [Card], db: State, id: Str) -> Bool {
   has_each = every number: Int {
     if db.entries.row((id, number)) is not none { 1 <= number < cards.size }
@@ -68,11 +69,12 @@ pub spec fn shows_the_entries(cards: [Card], db: State, id: Str) -> Bool {
   has_each and every number, card in cards {
     card.number == number
       and if number == 0 {
-        card.parent is none
+        card.parent is none and card.withdrawal is none
       } else {
         db.entries.row((id, number)) is some(entry)
           and card.parent == entry.parent
           and card.author_id == entry.author_id
+          and (card.withdrawal is none) == (entry.withdrawal is none)
       }
   }
 }
@@ -80,9 +82,13 @@ pub spec fn shows_the_entries(cards: [Card], db: State, id: Str) -> Bool {
 pub spec fn has_a_card_each(cards: [Card], entries: [Entry]) -> Bool {
   cards.size == entries.size + 1
     and cards[0].parent is none
+    and cards[0].withdrawal is none
+    and marks_the_descendants(cards)
     and (every number, card in cards { card.number == number })
     and every i, entry in entries {
-      cards[i + 1].parent == entry.parent and cards[i + 1].author_id == entry.author_id
+      cards[i + 1].parent == entry.parent
+        and cards[i + 1].author_id == entry.author_id
+        and (cards[i + 1].withdrawal is none) == (entry.withdrawal is none)
     }
 }
 
@@ -91,7 +97,31 @@ pub spec fn are_same_recipes(cards: [Card], others: [Card]) -> Bool {
     card.number == others[i].number
       and card.parent == others[i].parent
       and card.author_id == others[i].author_id
+      and card.withdrawal == others[i].withdrawal
+      and card.has_withdrawn_ancestor == others[i].has_withdrawn_ancestor
   }
+}
+
+// A card is marked just if its parent is withdrawn, or is marked itself.
+pub spec fn marks_the_descendants(cards: [Card]) -> Bool {
+  every number, card in cards {
+    match card.parent {
+      none => not card.has_withdrawn_ancestor
+      some(at) => at < number
+        and card.has_withdrawn_ancestor
+          == (cards[at].withdrawal is not none or cards[at].has_withdrawn_ancestor)
+    }
+  }
+}
+
+// The numbers of a recipe's withdrawn ancestors, nearest first.
+pub spec fn withdrawn_ancestors(db: State, id: Str, number: Size) -> [Size] {
+  decreases number
+
+  parent = db.entries.row((id, number))?.parent else return []
+  if not 0 < parent < number { return [] }
+  further = withdrawn_ancestors(db, id, parent)
+  if db.entries.row((id, parent))?.withdrawal is none { further } else { [parent] + further }
 }
 
 // Each of these reports is counted once, on its own entry.

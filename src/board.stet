@@ -22,6 +22,7 @@ pub data Card {
   author_id: Text,
   author: Text,
   withdrawal: Text? = none,
+  has_withdrawn_ancestor: Bool = false,
   is_mine: Bool = false,
   may_test: Bool = false,
   successes: Int = 0,
@@ -68,6 +69,7 @@ pub fn load(db: State, user: User, id: Str, now: Moment) -> Board {
   }
 
   claim if succeeds and db.is_valid() { audit.shows_the_entries(result.cards, db, id) }
+  claim if succeeds { audit.marks_the_descendants(result.cards) }
   claim if succeeds { audit.counts_the_reports(result.cards, unstruck) }
   claim if succeeds {
     any tree: Family {

@@ -4,6 +4,7 @@ import ../share/family { Family }
 import ../share/glaze { Formula }
 import ../share/points
 import ./access
+import ./audit
 import ./board { Board, Card }
 import ./entries
 import ./formulas
@@ -13,8 +14,8 @@ import ./state { State }
 // What a recipe in the line keeps of one success by the last.
 pub data Share { card: Card, points: Int }
 
-// `line` runs from the starting recipe down to this one. A refusal says why the user can't do
-// something, and is none if they can.
+// `line` runs from the starting recipe down to this one, and `warnings` has its withdrawn
+// ancestors. A refusal says why the user can't do something, and is none if they can.
 pub data Recipe {
   challenge_id: Text,
   challenge_title: Text,
@@ -22,6 +23,7 @@ pub data Recipe {
   formula: Formula,
   parent_formula: Formula?,
   line: List<Share>,
+  warnings: List<Card> = [],
   remixes: List<Card>,
   firings: List<Firing>,
   remix_refusal: Text?,
@@ -35,6 +37,10 @@ pub data Recipe {
 export query get(user: User, db: State, now: Now, id: Text, number: Size) -> Recipe {
   claim if succeeds {
     identical(some(result.formula), formulas.formula_at(db, id, number)?.formula)
+  }
+
+  claim if succeeds and db.is_valid() {
+    result.warnings.map(it => it.number) == audit.withdrawn_ancestors(db, id, number)
   }
 
   formula = entries.formula_of(db, user, id, number).formula
