@@ -2,7 +2,6 @@
 
 ## Open questions
 - **Should withdrawing an entry freeze its points?** We assume not. It can still win, and until the deadline its testers can turn a miss into a success, or delete a report that they then can't file again. A judge who wants its points gone has to strike each report.
-- **Should a withdrawn entry's warning show on its remixes?** We assume not. So if one is withdrawn as unsafe, its remixes can still be mixed and suggested for firing, with no warning.
 - **Is it a secret whether a struck report claimed a success?** We assume not, since everyone could see that before the strike. The page doesn't show it, but it's sent to every member.
 - **Should two members be allowed the same name?** We assume so. Other members then can't tell their entries, reports or places apart.
 - **Should a challenge stay closed if the server's clock is set back?** We assume that the clock is right. If it goes back by over a minute, to before a challenge closed, that challenge takes entries and reports again. The alternative is to save that it has closed.
@@ -54,6 +53,7 @@
 - The starting recipe promises nothing, so it takes no reports.
 - A miss earns nothing and costs nothing. If a tester changes or deletes their report, the points follow.
 - An author can withdraw their entry, with a reason, even after the deadline. A withdrawn entry takes no new remixes or reports, and can't be brought back. Its reports still count, their testers can change or delete them until the deadline, and it still passes points up.
+- A recipe's screen, its printout and its remix form show every withdrawn ancestor, nearest first, with its name, who withdrew it and why. "Waiting for your kiln" marks such a recipe. It can still be fired and remixed, and no points change.
 - Judges can strike or restore a report after the deadline too, so that a false one at the last minute doesn't stand. Everyone sees who struck it, and why. Who filed it, when, and whether it claimed a success aren't secret.
 - Staff are warned before their first act as a judge in a challenge that they could still enter. Afterwards each of its recipes says why they can't enter, and they can still fire entries and report. Saving a challenge's terms unchanged isn't judging.
 - Members with equal points share a place, and the next place is skipped: 1, 1, 3.

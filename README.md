@@ -30,7 +30,8 @@ Each proof is about calls that return, so none rules out a panic. They take Stet
 
 **The board is true to what's saved** (`board.load`, in the words of src/audit.stet). These stop at the board that the server works out, and don't cover how the page draws it.
 - Any member is given any challenge's board, and the list of challenges leaves none out.
-- A board has each entry once, with its saved parent and its author's account. The names, the promise and any withdrawal that are shown with it are only tested.
+- A board has each entry once, with its saved parent, its author's account and whether it's withdrawn. The names, the promise and the words of a withdrawal are only tested.
+- A board marks just the recipes that have a withdrawn ancestor, and a recipe is sent with each of those ancestors, nearest first (`recipes.get`).
 - Each unstruck success is counted exactly once, on its own entry. Misses, struck reports and other challenges' reports earn nothing.
 - What each recipe earned, received, passed up and kept is just what the halving rule gives it. None of those is negative, and no recipe passes up more than it keeps.
 - The standings have each entrant once, with their entries' totals, and nobody else. They're in order of points kept, ties share a place, and nobody leads with no points.

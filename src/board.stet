@@ -165,6 +165,8 @@ fn cards_of(names: Names, challenge: Challenge, entries: [Entry]) -> List<Card> 
   ]
   var formulas: List<Keyed> = [Keyed(challenge.formula)]
   for entry in entries {
+    parent = cards[entry.parent]
+    has_withdrawn_ancestor = parent.withdrawal is not none or parent.has_withdrawn_ancestor
     cards.push(Card {
       number: cards.size,
       parent: entry.parent,
@@ -175,6 +177,7 @@ fn cards_of(names: Names, challenge: Challenge, entries: [Entry]) -> List<Card> 
       withdrawal: entry.withdrawal.map(
         it => "Withdrawn by {account.name_of(names, it.by_id)}: {it.reason}"
       ),
+      has_withdrawn_ancestor,
     })
 
     formulas.push(entry.formula_from(formulas[entry.parent]))

@@ -23,7 +23,7 @@ pub data Recipe {
   formula: Formula,
   parent_formula: Formula?,
   line: List<Share>,
-  warnings: List<Card> = [],
+  warnings: List<Card>,
   remixes: List<Card>,
   firings: List<Firing>,
   remix_refusal: Text?,
@@ -53,6 +53,7 @@ export query get(user: User, db: State, now: Now, id: Text, number: Size) -> Rec
     formula,
     parent_formula: card.parent.map(parent => entries.formula_of(db, user, id, parent).formula),
     line: shares_of_a_success(contest, number),
+    warnings: withdrawn_ancestors(contest.cards, number),
     remixes: contest.cards.filter(it => it.parent == number),
     firings: reports.newest_first(db, user, access.reports_on(db, user, id, number), now),
     remix_refusal: access.remix_refusal(db, user, id, number, now),
@@ -70,4 +71,32 @@ fn shares_of_a_success(contest: Board, number: Size) -> List<Share> {
   tree.line_of(number)
     .reversed()
     .map(at => Share { card: contest.cards[at], points: shares[at].kept })
+}
+
+// The nearest comes first.
+fn withdrawn_ancestors(cards: [Card], number: Size) -> List<Card> {
+  claim every db: State {
+    every id: Text {
+      if audit.shows_the_entries(cards, db, id) and audit.marks_the_descendants(cards) {
+        result.map(it => it.number) == audit.withdrawn_ancestors(db, id, number)
+      }
+    }
+  }
+
+  var found = List<Card>(), at = number
+  while cards[at].parent is some(parent) {
+    invariant every db: State {
+      every id: Text {
+        if audit.shows_the_entries(cards, db, id) and audit.marks_the_descendants(cards) {
+          found.map(it => it.number) + audit.withdrawn_ancestors(db, id, at)
+            == audit.withdrawn_ancestors(db, id, number)
+        }
+      }
+    }
+
+    if cards[parent].withdrawal is not none { found.push(cards[parent]) }
+    at = parent
+  }
+
+  found
 }

@@ -25,7 +25,12 @@ view Suggestions(contest: Board) {
       for card in @waiting[..min(@waiting.size, max_suggestions)] {
         <li>
           <RecipeLink id={contest.id} card={card} detail={card.promise.effect}/>
-          <span class="badge end">{card.firings.with_noun("firing", "firings")}</span>
+          <span class="marks end">
+            if card.has_withdrawn_ancestor {
+              <span class="badge warning">"Withdrawn ancestor"</span>
+            }
+            <span class="badge">{card.firings.with_noun("firing", "firings")}</span>
+          </span>
         </li>
       }
     </ul>

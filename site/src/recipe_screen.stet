@@ -2,6 +2,7 @@
 import icons { Icon }
 import ../../src/board { Card }
 import ../../src/recipes { Recipe }
+import ./ancestor_warnings { AncestorWarnings }
 import ./entry_buttons { EntryButtons }
 import ./formula_table { FormulaTable }
 import ./layout { Shell }
@@ -25,6 +26,7 @@ view RecipeScreen(id: Text, number: Size) at "/challenges/{id}/recipes/{number}"
       <EntryButtons recipe={@recipe}/>
     </header>
     if @recipe.card.withdrawal is some(notice) { <p class="alert warning">{notice}</p> }
+    <AncestorWarnings recipe={@recipe}/>
     if @recipe.bar_refusal is some(reason) { <p class="alert screen-only">{reason}</p> }
     <Figures card={@recipe.card}/>
     <div class="halves recipe">

@@ -7,6 +7,7 @@ import ../../share/glaze { Formula }
 import ../../share/tweak { Keyed, Tweak }
 import ../../src/entries { NewEntry }
 import ../../src/recipes { Recipe }
+import ./ancestor_warnings { AncestorWarnings }
 import ./formula_table { FormulaTable }
 import ./glaze_fields { PromiseFields }
 import ./layout { Shell }
@@ -31,6 +32,7 @@ view RemixScreen(id: Text, number: Size) at "/challenges/{id}/recipes/{number}/r
         </hgroup>
       </div>
     </header>
+    <AncestorWarnings recipe={@parent}/>
     if @parent.remix_refusal is some(reason) {
       <p class="alert">{reason}</p>
       <a href={recipe_address(id, number)}>"Back to the recipe"</a>

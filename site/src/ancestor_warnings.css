@@ -1,0 +1,1 @@
+#warnings { display: block; overflow-wrap: anywhere }

@@ -1,0 +1,1 @@
+.marks { display: grid; flex: none; justify-items: end; gap: .25rem }
