@@ -1,14 +1,7 @@
 # Notes
 
 ## Open questions
-- **Should withdrawing an entry freeze its points?** We assume not. It can still win, and until the deadline its testers can turn a miss into a success, or delete a report that they then can't file again. A judge who wants its points gone has to strike each report.
-- **Is it a secret whether a struck report claimed a success?** We assume not, since everyone could see that before the strike. The page doesn't show it, but it's sent to every member.
-- **Should two members be allowed the same name?** We assume so. Other members then can't tell their entries, reports or places apart.
-- **Should a challenge stay closed if the server's clock is set back?** We assume that the clock is right. If it goes back by over a minute, to before a challenge closed, that challenge takes entries and reports again. The alternative is to save that it has closed.
-- **Is the host ranked?** We assume not. The starting recipe is everyone's ancestor, so it would nearly always win. It keeps the points that reach it, and they're shown beside the standings. The host can fire entries, but can't enter their own challenge.
-- **Who may host?** We assume any member, so that a new server is useful before it has an admin.
-- **Is each success halved by itself, or is an entry's total?** We assume each by itself. Two successes of 5 points pass up 2 + 2, and not 5.
-- **May someone test a remix of their own entry?** We assume so, since the brief only bars testing your own. They do gain by its success, so each report shows who made it, and a judge can strike it.
+None.
 
 ## Rules that always hold
 ### Who may do what
@@ -37,7 +30,7 @@
 - Nobody tests their own entry.
 - Each member's report on an entry counts once.
 - A struck report earns nothing, and its tester can't change it, delete it or file another. Only they and the judges still see its clay, notes and photo.
-- Once a challenge has closed by the server's clock, it stays closed, and nobody enters it or files, changes or deletes a report.
+- While the server's clock is past a challenge's deadline, nobody reopens it, enters it, or files, changes or deletes a report.
 
 ### Points
 - Each success earns the entry the challenge's points. A recipe passes half of what reaches it to its parent, rounded down, and keeps the rest. The starting recipe keeps all that reaches it.
@@ -48,14 +41,18 @@
 - A change is one of these: add, remove or swap a material, or change an amount, the cone, the atmosphere, the application or the firing schedule. Retyping the application or the schedule with other capitals, spacing or characters that don't show isn't a change. Nor is another amount of a recipe's only material.
 - The refusal of a copy names its earliest match. Copies that are already saved keep their points, and can be fired and remixed. If a saved recipe has a material on two lines that read alike, it's compared by their total.
 - A batch's size is its whole dry weight, including any colorants. Weights are to 0.01 g, so a trace of a material in a tiny batch can show as 0.00.
-- Members can remix their own entries.
+- Members can remix their own entries. They can also test a remix of their own entry, though they gain by its success. Each report shows who made it, and a judge can strike it.
+- The host isn't ranked, and can fire entries. The starting recipe's points are shown beside the standings.
+- Each success is halved by itself, so two successes of 5 points pass up 2 + 2, and not 5.
 - A refusal for a daily limit says when to try again, to the second and in the member's own time zone. The form keeps what they typed. A lowered limit applies at once, to what's already been made that day too.
 - The starting recipe promises nothing, so it takes no reports.
 - A miss earns nothing and costs nothing. If a tester changes or deletes their report, the points follow.
-- An author can withdraw their entry, with a reason, even after the deadline. A withdrawn entry takes no new remixes or reports, and can't be brought back. Its reports still count, their testers can change or delete them until the deadline, and it still passes points up.
+- An author can withdraw their entry, with a reason, even after the deadline. A withdrawn entry takes no new remixes or reports, and can't be brought back. Its reports still count, their testers can change or delete them until the deadline, and it still passes points up. So it can still win, unless a judge strikes its reports.
 - A recipe's screen, its printout and its remix form show every withdrawn ancestor, nearest first, with its name, who withdrew it and why. "Waiting for your kiln" marks such a recipe. It can still be fired and remixed, and no points change.
 - Judges can strike or restore a report after the deadline too, so that a false one at the last minute doesn't stand. Everyone sees who struck it, and why. Who filed it, when, and whether it claimed a success aren't secret.
 - Staff are warned before their first act as a judge in a challenge that they could still enter. Afterwards each of its recipes says why they can't enter, and they can still fire entries and report. Saving a challenge's terms unchanged isn't judging.
 - Members with equal points share a place, and the next place is skipped: 1, 1, 3.
+- Two members can have the same name.
+- The server's clock is taken to be right. If it's set back by over a minute, to before a challenge closed, that challenge takes entries and reports again.
 - A challenge can only be deleted while it has no entries.
 - A report can have one photo, a JPEG or a PNG of up to 10 MB. Its location and camera details are removed, and it stays the right way up. Each member has room for 500 MB.
