@@ -22,9 +22,11 @@ Each proof is about calls that return, so none rules out a panic. They take Stet
 - An entry's change fits its parent, with all that it has inherited, and changes something. No starting recipe lists a material twice, and so no remix does (src/formulas.stet).
 - A challenge's host, starting recipe and points for a success never change, and a promise isn't reworded while it has a report.
 - A closed challenge isn't reopened. It takes no entries, and its testers can't file, change or delete a report. This goes by the server's clock.
-- Whoever strikes or restores a report, withdraws another's entry or changes a challenge's terms is barred from it. A bar is never lifted, and nobody enters past one. At a start, rulings from before there were bars add just their own judges' (`judging.bar_for_saved_rulings`).
-- Nobody enters or hosts once they've reached that daily limit, and each entry and challenge keeps the time at which it was made. A call is only refused for a limit if that many of the member's own are less than 24 hours old (src/limits.stet).
+- Whoever strikes or restores a report, withdraws another's entry or changes a challenge's terms is barred from it. A bar lasts as long as its challenge, and nobody enters past one.
+- Nobody enters or hosts once they've reached the daily limit for that, and each new entry and challenge keeps the time at which it was made.
 - Only a judge manages a challenge, withdraws someone else's entry or strikes a report. A withdrawn entry takes no new remixes or reports, and a tester can't change a struck report.
+
+**Limits and older rulings are counted rightly.** The check of a daily limit refuses just when that many of the member's own are less than 24 hours old (src/limits.stet). The search for rulings from before there were bars adds a bar for each one's judge, and for nobody else (`judging.bar_for_saved_rulings`).
 
 **No new entry is a copy,** whichever call saves it (src/main.stet). It differs from every earlier recipe in its challenge, in its materials, their proportions, its firing, or how its application or schedule reads. The search for a copy only finds a real one, and finds the earliest (`formulas.earliest_match`). Putting its name in the refusal is only tested.
 
@@ -56,7 +58,7 @@ Each proof is about calls that return, so none rules out a panic. They take Stet
 
 ## What's only tested
 - That fair calls are accepted, and that changing, deleting, striking and restoring a report do what was asked. src/model.tests plays generated contests against a plain model. A member's report counts once because it's saved under the entry and their id.
-- That nobody else is barred, that staff are warned first, and that each start looks for those older rulings.
+- That nobody is barred without judging, that staff are warned first, and that each start searches for older rulings.
 - Reading the daily limits from the settings, and the time that a refusal gives for trying again.
 - What happens with stale screens, simultaneous calls, lost replies, crashes and restarts.
 - What the list of challenges, the bench and a recipe's screen pick out of a board, including who gains from a success, and the few words that sum up a change.

@@ -85,6 +85,7 @@ pub fn earliest_match(db: State, id: Str, formula: Formula) -> Size? {
   recipes = work_out_all(db, id) else panic("every saved recipe has a formula")
   var reader = Reader()
   for number, recipe in recipes {
+    // No recipe so far has matched, so the first that does is the earliest.
     invariant is_new_before(db, id, formula, number)
 
     if reader.are_same(recipe.formula, formula) { return number }

@@ -67,11 +67,6 @@ pub fn hosting_times(db: State, user_id: Str) -> List<Moment> {
   claim identical(result, audit.hosting_times(db, user_id))
 
   theirs = db.challenges.all_with_key(it => it.host, user_id).to_list()
-  prove every (id, challenge) in db.challenges.entries() {
-    if challenge.host_id == user_id {
-      db.challenges.rows_with(it => it.host, user_id).get(id) is not none
-    }
-  }
 
   prove every (id, challenge) in db.challenges.entries() {
     if challenge.host_id == user_id {

@@ -16,8 +16,8 @@ import ./judging
 import ./limits
 import ./people
 import ./privacy
-import ./rules
 import ./routes
+import ./rules
 import ./state { database }
 
 // No change saves an entry that's the same glaze as an earlier recipe in its challenge. Finding
