@@ -32,6 +32,15 @@ None.
 - A struck report earns nothing, and its tester can't change it, delete it or file another. Only they and the judges still see its clay, notes and photo.
 - While the server's clock is past a challenge's deadline, nobody reopens it, enters it, or files, changes or deletes a report.
 
+### Kiln loads
+- Only its owner can see or change a load. Anyone else, even an admin, is answered as for a load that doesn't exist, and nothing that they're shown depends on it.
+- In a load, a tile's number always means the same entry, even with simultaneous calls or a restart. Each tile gets the next number, from 1. Removing one renumbers nothing, and its number is never given again in that load.
+- A load's cone and atmosphere never change. A member has at most 10 loads, each with at most 40 tiles.
+- An entry is only added if the member could report on it now, it has the load's cone and atmosphere, and it isn't on any of their loads.
+- A load stops nobody from rewording, withdrawing or closing anything. A report only goes through a load if its owner has accepted the entry's current promise. Adding a tile accepts the promise that it has then.
+- Unloading files all of its reports or none, with just the result of filing them one by one. Removing a tile or deleting a load leaves its reports.
+- A load's sheet weighs each waiting tile just as its recipe's screen does. Its totals add up to the batch size times the waiting tiles.
+
 ### Points
 - Each success earns the entry the challenge's points. A recipe passes half of what reaches it to its parent, rounded down, and keeps the rest. The starting recipe keeps all that reaches it.
 - No points are created or lost: what the recipes keep adds up to what the successes earned.
@@ -56,3 +65,9 @@ None.
 - The server's clock is taken to be right. If it's set back by over a minute, to before a challenge closed, that challenge takes entries and reports again.
 - A challenge can only be deleted while it has no entries.
 - A report can have one photo, a JPEG or a PNG of up to 10 MB. Its location and camera details are removed, and it stays the right way up. Each member has room for 500 MB.
+- A load has a name of up to 60 characters, and a batch size from 1 to 100,000 g. Both can change, and two loads can have the same name. "My bench" lists the newest first.
+- A load's list of what fits has the fewest firings first, then the soonest deadline, then the earliest entered. A struck report isn't a firing. "Waiting for your kiln" leaves out what's on the member's loads.
+- A tile is waiting whenever its owner could report on its entry. Otherwise it gives each reason that applies: reported, withdrawn or closed. It still counts towards the 40, and keeps its entry off their other loads.
+- While a promise differs from when its tile was added, the load shows both. Any change since the owner last accepted it has to be accepted again, even one of color or surface, or one back to the first wording. Reporting from the recipe's own screen needs no accepting.
+- A sheet's totals are largest first, and ties are alphabetical whatever their capitals. Names that read alike are one material, spelled as on the lowest waiting tile that has it. The soonest deadline, and the warning that schedules read differently, go by the waiting tiles alone.
+- In unloading, a tile with no outcome goes on waiting, and a form with no outcomes is refused. A refusal names each tile that can't be filed, and why. If a tile stops waiting after it was given an outcome, it stays on the form until the member leaves it out.
