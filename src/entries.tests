@@ -195,6 +195,17 @@ test "a member previews a swap, and enters it" with scenarios, test_tabs {
   })
 }
 
+test "a member who remixes their own recipe is told that it's theirs" with scenarios, test_tabs {
+  set_time_limit(120s)
+  play(() => {
+    Contest { id, ann, .. } = small_contest()
+    tab = ann.open_tab("/challenges/{id}/recipes/1/remix")
+    expect tab.texts(css("hgroup p"))[0].starts_with("Your recipe will be your entry's parent")
+    tab.visit("/challenges/{id}/recipes/2/remix")
+    expect tab.texts(css("hgroup p"))[0].starts_with("bo's recipe will be your entry's parent")
+  })
+}
+
 test "only the kind of change that was chosen last is entered" with scenarios, test_tabs {
   set_time_limit(120s)
   play(() => {

@@ -73,7 +73,9 @@ test "a recipe warns of each withdrawn ancestor, nearest first, wherever it's of
     expect tab.texts(css("#warnings li")) == warnings
     tab.set_printing(true)
     expect warnings.all(it => tab.is_visible(it)) and not tab.is_visible("Remix this")
+    expect not tab.is_visible("Sign out")
     tab.set_printing(false)
+    expect tab.is_visible("Sign out")
     tab.click("Remix this")
     expect tab.texts(css("#warnings li")) == warnings and tab.is_visible("Enter this remix")
     for number in [0, 4] {

@@ -16,10 +16,10 @@ pub view EntryButtons(recipe: Recipe) {
 
   <div class="row screen-only">
     if recipe.may_reword {
-      <button class="ghost" on.click={@is_rewording = true}>"Reword"</button>
+      <button on.click={@is_rewording = true}>"Reword"</button>
     }
     if recipe.may_withdraw {
-      <button class="ghost" on.click={@is_withdrawing = true}>"Withdraw"</button>
+      <button on.click={@is_withdrawing = true}>"Withdraw"</button>
     }
     if recipe.remix_refusal is none {
       <a

@@ -49,7 +49,7 @@ pub view Shell(children: view()) in Layout {
         <a class="account-link" href="/account" aria-label="Your account">
           <Avatar name={@name}/><span class="wide-only">{@name}</span>
         </a>
-        <button class="ghost" on.click={Server.sign_out("/")}>"Sign out"</button>
+        <button class="ghost screen-only" on.click={Server.sign_out("/")}>"Sign out"</button>
       </div>
     </header>
     children()

@@ -27,7 +27,8 @@ view RemixScreen(id: Text, number: Size) at "/challenges/{id}/recipes/{number}/r
         <hgroup>
           <h1>"Remix {@parent.card.promise.name}"</h1>
           <p>
-            "{@parent.card.author}'s recipe will be your entry's parent for good, and half of your points will pass up to it."
+            if @parent.card.is_mine { "Your" } else { "{@parent.card.author}'s" }
+            " recipe will be your entry's parent for good, and half of your points will pass up to it."
           </p>
         </hgroup>
       </div>

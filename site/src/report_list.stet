@@ -75,7 +75,7 @@ view OwnButtons(id: Text, firing: Firing) {
 
   <div class="row">
     <button class="small" on.click={@is_editing = true}>"Change report"</button>
-    <button class="small ghost" on.click={await delete()}>"Delete report"</button>
+    <button class="small" on.click={await delete()}>"Delete report"</button>
   </div>
   if @is_editing {
     <ReportEditor
