@@ -1,9 +1,10 @@
 import tasks
 import test_tabs { BoundingBox, BrowserTab, css }
 import server/scenarios { becomes_true, kill, start, wait }
+import ../share/glaze { promise_of }
 import ./account { joined }
 import ./challenges { hosted_by }
-import ./entries { Contest, entering, small_contest, withdrawing }
+import ./entries { Contest, NewEntry, entering, small_contest, withdrawing }
 import ./main { play }
 import ./reports { deleting, reporting, revising }
 
@@ -157,6 +158,47 @@ fn joins(branch: BoundingBox, parent: BoundingBox, child: BoundingBox) -> Bool {
     branch.height - (parent.y - child.y).abs(),
   ]
   gaps.all(gap => gap.abs() < 1.0)
+}
+
+test "a tree of any shape opens large enough to read, at its starting recipe"
+    with scenarios, test_tabs {
+  set_time_limit(120s)
+  play(() => {
+    (ann, id) = (joined("ann"), hosted_by(joined("hana")))
+
+    // The tree is a line, a bush or a fan.
+    remixes_each = each(1, 2, 40)
+    for i in 0..40 {
+      entry = NewEntry { tweak: :schedule("Hold {i}"), promise: promise_of("Stain {i}") }
+      _ = ann.send(Server.entries.enter(id, Size(i / remixes_each), entry))
+    }
+
+    tab = ann.open_tab("/")
+    for width in [390, 1280] {
+      tab.resize(width, 800)
+      tab.visit("/challenges/{id}")
+      wait(1s)
+      (frame, cards) = (tab.bounding_box(css(".drawing")), tab.bounding_boxes(css(".node a")))
+      expect cards[0].width >= 195.0 and is_inside(cards[0], frame)
+      expect not tab.overflows_horizontally(css("main"))
+
+      tab.focus(css(".node a", showing: "Stain 38"))
+      tab.press("tab")
+      wait(1s)
+      expect is_inside(tab.bounding_box(css(".node a:focus")), tab.bounding_box(css(".drawing")))
+
+      if tab.is_enabled("Show all") { tab.click("Show all") }
+      wait(1s)
+      expect is_inside(tab.bounding_box(css("#tree")), tab.bounding_box(css(".drawing")))
+    }
+  })
+}
+
+fn is_inside(box: BoundingBox, frame: BoundingBox) -> Bool {
+  frame.x <= box.x
+    and box.x + box.width <= frame.x + frame.width
+    and frame.y <= box.y
+    and box.y + box.height <= frame.y + frame.height
 }
 
 test "a member is offered the least fired entries that they may test" with scenarios, test_tabs {

@@ -1,6 +1,13 @@
-.drawing { border: 1px solid var(--border); border-radius: 12px; overflow: hidden; background: var(--clay) }
-.paper { display: grid; grid-template-columns: minmax(0, 1fr); place-items: center; min-height: 16rem; padding-block: 2rem 1rem; background: var(--clay) }
-#tree { max-width: 100%; height: auto }
+.drawing { --shape: var(--width) / var(--height); width: 100%; aspect-ratio: var(--shape); min-height: clamp(16rem, var(--height) * 1px + 2px, 70svh); max-height: calc(var(--height) * 1px + 2px); container-type: size; border: 1px solid var(--border); border-radius: 12px; overflow: hidden; background: var(--clay) }
+
+/* A finger on the tree drags it, so there has to be room beside it for scrolling the page. */
+@media screen and (pointer: coarse), screen and (max-width: 40rem) { .drawing { max-height: min(var(--height) * 1px + 2px, 70svh) } }
+
+/* The picture has the tree's own shape, so that it can't be dragged off into blank space. */
+.drawing :global(.zoomable-fit) { width: min(var(--width) * 1px, 100cqw, 100cqh * var(--shape)); height: auto; aspect-ratio: var(--shape); margin: auto }
+
+/* Paper can't be dragged, so it gets the whole tree. */
+@media print { .drawing :global(.zoomable-picture) { scale: none !important; translate: none !important } }
 
 /* At the bottom of a tall tree, these would be out of sight. */
 .drawing :global(.zoomable-buttons) { inset: .5rem auto auto .5rem }

@@ -1,8 +1,9 @@
 // Draws a challenge's family tree, with the points that have passed along each branch.
+import browser
 import router
 import extra/tree_view
 import extra/viewers/trees
-import extra/zoomable { Zoomable }
+import extra/zoomable { Zoom, Zoomable }
 import ../../share/family { Family }
 import ../../src/board { Board, Card }
 import ./recipe_links { recipe_address }
@@ -11,20 +12,47 @@ import ./tree_layout { Spot, card_height, card_width }
 
 const margin = 20
 
+// The smallest that a card is drawn when the tree opens, as a share of its full size.
+const readable = 0.9
+
 pub view FamilyTree(contest: Board) {
   live spots = tree_layout.arrange(Family(contest.cards.filter_map(card => card.parent)))
   live width = (@spots.map(spot => spot.x).max() else 0) + card_width + 2 * margin
   live height = (@spots.map(spot => spot.y).max() else 0) + card_height + 2 * margin
   live most_passed = contest.cards.map(card => card.points.passed_up).max() else 0
 
-  // However wide the tree is, a phone can zoom in until one card fills it.
-  <Zoomable
-    label="The recipes' family tree"
+  var zoom = Zoom.new()
+
+  // A tree that would be too small to read if it were shown whole opens at its starting recipe,
+  // which is halfway down its left edge.
+  fn open_in(frame: HTMLElement) {
+    box = frame.get_bounding_client_rect()
+    whole = min(box.width / F64(@width), box.height / F64(@height))
+    if not 0.0 < whole < readable { return }
+    across = box.width / 2.0 / (readable * F64(@width))
+    @zoom = Zoom.new(readable / whole, x: min(across, 0.5))
+  }
+
+  fn look_at(spot: Spot) {
+    if @zoom.scale <= 1.0 { return }
+    (x, y) = (margin + spot.x + card_width / 2, margin + spot.y + card_height / 2)
+    @zoom = Zoom.new(@zoom.scale, F64(x) / F64(@width), F64(y) / F64(@height))
+  }
+
+  // However large the tree is, a phone can zoom in until one card fills it.
+  <div
     class="drawing"
-    most={max(2.0, F64(@width) / F64(card_width))}
+    style.--width="{@width}"
+    style.--height="{@height}"
+    on.mount={open_in(element)}
   >
-    <div class="paper">
-      <svg id="tree" viewBox="{-margin} {-margin} {@width} {@height}" width={@width}>
+    <Zoomable
+      label="The recipes' family tree"
+      fills={true}
+      zoom={edit @zoom}
+      most={max(2.0, max(F64(@width), F64(@height)) / F64(card_width))}
+    >
+      <svg id="tree" viewBox="{-margin} {-margin} {@width} {@height}">
         for card in contest.cards if card.parent is some(parent) {
           <Branch
             from={@spots[parent]}
@@ -34,15 +62,16 @@ pub view FamilyTree(contest: Board) {
           />
         }
         for card in contest.cards {
-          <Node id={contest.id} card={card} spot={@spots[card.number]}/>
+          <Node id={contest.id} card={card} spot={@spots[card.number]} on.reach={look_at(@spots[card.number])}/>
         }
       </svg>
-    </div>
-  </Zoomable>
+    </Zoomable>
+  </div>
   <p class="muted">
     if contest.cards.size == 1 {
       "So far there's only the starting recipe. Each remix will add a branch."
     } else {
+      if @zoom.scale > 1.0 { <span class="screen-only">"Drag the tree to see the rest. "</span> }
       "Open a recipe to mix it, report on it or remix it. Yours are outlined. "
       "The number on a branch is the points that have passed up it."
     }
@@ -63,7 +92,8 @@ view Branch(from: Spot, to: Spot, points: Int, most: Int) {
   </g>
 }
 
-view Node(id: Str, card: Card, spot: Spot) {
+// `on.reach` hears that the Tab key has come to it, since it may be outside the frame.
+view Node(id: Str, card: Card, spot: Spot, on.reach) {
   <g
     class="node"
     class.mine={card.is_mine}
@@ -76,6 +106,7 @@ view Node(id: Str, card: Card, spot: Spot) {
       <a
         href={recipe_address(id, card.number)}
         draggable="false"
+        on.keyup={if event.key == "Tab" { on.reach() }}
         data-tip="{card.change}. {card.promise.effect}"
       >
         <strong>{card.promise.name}</strong>
