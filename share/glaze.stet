@@ -18,6 +18,9 @@ pub type Notes = Text where it.char_count() <= 2_000, "Keep this to 2,000 charac
 pub type Weight = Decimal(2)
 pub type Amount = Weight where 0 < it <= 10_000, "Enter an amount from 0.01 to 10,000."
 
+// The whole dry weight of a batch.
+pub type Grams = Int where 1 <= it <= 100_000, "Enter from 1 to 100,000 grams."
+
 pub fn weight_text(weight: Weight) -> Text { weight.text().without_trailing_zeros() }
 
 pub data Ingredient { material: Material, amount: Amount }
@@ -37,6 +40,10 @@ pub fn cone_text(cone: Cone) -> Text {
 
 pub type Atmosphere = oxidation | reduction | wood | soda | salt | raku
 
+pub fn firing_text(cone: Cone, atmosphere: Atmosphere) -> Text {
+  "Cone {cone_text(cone)} {atmosphere.name}"
+}
+
 // All that someone needs in order to make a glaze.
 pub data Formula {
   ingredients: Ingredients,
@@ -46,7 +53,7 @@ pub data Formula {
   schedule: Sentence,
 }
 
-pub fn Formula.firing_text(self) -> Text { "Cone {cone_text(@cone)} {@atmosphere.name}" }
+pub fn Formula.firing_text(self) -> Text { firing_text(@cone, @atmosphere) }
 
 pub fn is_same_material(a: Str, b: Str) -> Bool { unicode.name_key(a) == unicode.name_key(b) }
 

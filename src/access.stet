@@ -5,7 +5,7 @@ import server/backend { User }
 import ../share/contest { Findings }
 import ./audit
 import ./roles { Role }
-import ./state { Challenge, Entry, Photo, Report, ReportKey, State }
+import ./state { Challenge, Entry, Load, LoadKey, Photo, Report, ReportKey, State }
 
 const closed = "This challenge has closed."
 const withdrawn = "This entry has been withdrawn."
@@ -284,4 +284,16 @@ pub fn photo(db: State, user: User, photo_id: Str) -> Photo {
   }
 
   fail calls.not_found()
+}
+
+// ## Kiln loads
+// These only look under the user's own id, so anyone else's load is one that doesn't exist.
+
+pub fn loads(db: State, user: User) -> List<(LoadKey, Load)> {
+  db.loads.all().under(user.id).to_list()
+}
+
+pub fn load(db: State, user: User, load_id: Str) -> Load {
+  db.loads.get((user.id, load_id))
+    else fail calls.not_found("There's no such load. It may have been deleted.")
 }

@@ -221,6 +221,25 @@ pub fn hosting_is_limited(before: State, after: State, tx: Tx) -> Bool {
     })
 }
 
+// ## Kiln loads
+
+pub fn own_loads(before: State, after: State, tx: Tx) -> Bool {
+  after.loads.all_changes(before.loads, ((owner_id, _), _, _) => owner_id == tx.user_id)
+}
+
+pub fn firings_are_fixed(before: State, after: State) -> Bool {
+  after.loads.all_changes(before.loads, (_, old_row, new_row) => {
+    (some(was), some(now)) = (old_row, new_row) else return true
+    now.cone == was.cone and now.atmosphere == was.atmosphere
+  })
+}
+
+pub fn loads_are_limited(before: State, after: State) -> Bool {
+  after.loads.all_changes(before.loads, ((owner_id, _), old_row, _) => {
+    old_row is not none or after.loads.count_under(owner_id) <= 10
+  })
+}
+
 // ## Invariants
 // At a start, `before` is empty, so that every row counts as new.
 

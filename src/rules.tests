@@ -2,8 +2,9 @@
 // one were weakened or removed.
 import ../share/contest { Findings, Outcome, Terms }
 import ../share/glaze { celadon, promise_of }
+import ../share/kiln { Details }
 import ../share/tweak { Tweak, adding }
-import ./state { Challenge, Entry, Report, Ruling }
+import ./state { Challenge, Entry, Load, Report, Ruling }
 
 const staff = Role.staff.rank()
 const deadline = Moment.from_seconds(1_000)
@@ -334,4 +335,46 @@ test "a start accepts just the trees in which every recipe has a formula" (picks
     all_fit = every number in 0..=count { formulas.work_out(rows, "c", number) is not none }
     expect changes_fit(State {}, rows) == all_fit
   }
+}
+
+// ## Kiln loads
+
+fn friday() -> Load {
+  details = Details { name: "Friday", batch: 200 }
+  Load { details, cone: 10, atmosphere: :reduction, made_at: Moment.epoch() }
+}
+
+// Cy has the load "f".
+fn with_friday() -> State {
+  var sample = sample_state()
+  sample.loads.insert(("cy", "f"), friday())
+  sample
+}
+
+fn putting_load(user_id: Str, load_id: Str, load: Load) -> Text {
+  verdict(user_id, staff, before: with_friday(), db => db.loads.put(("cy", load_id), load))
+}
+
+test "only its owner starts, changes or deletes a load" {
+  renamed = Load { ..friday(), details: Details { name: "Monday", batch: 5 } }
+  load_id = each("f", "g")
+  expect putting_load("cy", load_id, renamed) == "allowed"
+  expect putting_load("hana", load_id, renamed).contains("only its owner")
+  expect verdict("cy", before: with_friday(), db => db.loads.remove(("cy", "f"))) == "allowed"
+  expect verdict("hana", before: with_friday(), db => db.loads.remove(("cy", "f")))
+    .contains("only its owner")
+}
+
+test "a load's firing never changes" {
+  changed = each(Load { ..friday(), cone: 6 }, Load { ..friday(), atmosphere: :soda })
+  expect putting_load("cy", "f", changed).contains("firing never changes")
+}
+
+test "nobody has more than 10 loads" {
+  var before = with_friday()
+  for i in 2..10 { before.loads.insert(("cy", "{i}"), friday()) }
+  expect verdict("cy", before: before, db => db.loads.put(("cy", "10"), friday())) == "allowed"
+  before.loads.insert(("cy", "10"), friday())
+  expect verdict("cy", before: before, db => db.loads.put(("cy", "11"), friday()))
+    .contains("10 loads")
 }

@@ -6,7 +6,8 @@ import server/members
 import server/saved_state
 import server/store
 import ../share/contest { Award, Findings, Terms }
-import ../share/glaze { Formula, Promise, Sentence }
+import ../share/glaze { Atmosphere, Cone, Formula, Promise, Sentence }
+import ../share/kiln { Details }
 import ../share/tweak { Keyed, Tweak }
 import ./roles { Role }
 import ./rules
@@ -83,6 +84,11 @@ pub ReportIndexes is store.Indexes<ReportKey, Report> {
   }
 }
 
+// The owner's id, and then the load's.
+pub type LoadKey = (Text, Text)
+
+pub data Load { details: Details, cone: Cone, atmosphere: Atmosphere, made_at: Moment }
+
 pub type Limit = Int where it >= 1
 
 // How many of each a member may make in any 24 hours.
@@ -99,6 +105,8 @@ pub type State {
 
   // A challenge's id, and the id of someone who has acted as its judge, and so can never enter it.
   pub bars: store.Table<(Text, Text), ()> = store.Table(),
+
+  pub loads: store.Table<LoadKey, Load> = store.Table(),
 
   // Each start saves these from its settings, so that the rules can see them.
   pub limits: Limits = Limits {},
@@ -149,7 +157,7 @@ pub State is saved_state.Stored {
   // also has `stet prove` show that no mutation can break that rule. rules.stet spells them out.
   fn rules(before: State, after: State, edit tx: saved_state.Tx) {
     // A new table won't compile until it's listed here, as a reminder to give it rules.
-    State { names: _, challenges: _, entries: _, reports: _, bars: _, limits: _ } = after
+    State { names: _, challenges: _, entries: _, reports: _, bars: _, loads: _, limits: _ } = after
 
     tx.guard_rule("only staff can set someone else's name", rules.own_name(before, after, tx))
 
@@ -260,6 +268,17 @@ pub State is saved_state.Stored {
       rules.hosting_is_limited(before, after, tx),
     )
     proved require kept_hosting_limit
+
+    kept_owners = tx.keeps_rule("only its owner changes a load", rules.own_loads(before, after, tx))
+    proved require kept_owners
+
+    kept_firings =
+      tx.keeps_rule("a load's firing never changes", rules.firings_are_fixed(before, after))
+    proved require kept_firings
+
+    kept_load_limit =
+      tx.keeps_rule("nobody has more than 10 loads", rules.loads_are_limited(before, after))
+    proved require kept_load_limit
   }
 
   // These run after every change too. A new release also checks every saved row against

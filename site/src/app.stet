@@ -8,6 +8,7 @@ import ./host_screen
 import ./how_it_works { Welcome }
 import ./layout { Layout }
 import ./account_screen
+import ./load_screen
 import ./lobby_screen
 import ./manage_screen
 import ./people_screen

@@ -1,18 +1,24 @@
-// Everything that a member has posted or fired.
+// A member's kiln loads, and everything that they've posted or fired.
 import ../../src/bench { Shelf }
+import ../../src/loads { Summary }
 import ./layout { Shell }
+import ./load_forms { LoadStarter }
 import ./recipe_links { RecipeLink }
 import ./report_list { OutcomeBadge }
 
 view BenchScreen() at "/bench" in Shell {
   live shelves = await Server.bench.mine()
+  live my_loads = await Server.loads.mine()
 
   <title>"My bench"</title>
   <main class="flow">
     <header>
-      <hgroup><h1>"My bench"</h1><p>"Everything that you've posted or fired."</p></hgroup>
+      <hgroup>
+        <h1>"My bench"</h1><p>"Your kiln loads, and everything that you've posted or fired."</p>
+      </hgroup>
     </header>
-    if @shelves.is_empty() {
+    <MyLoads summaries={@my_loads}/>
+    if @shelves.is_empty() and @my_loads.is_empty() {
       <p class="empty">"Your bench is clear. Open a challenge, and remix or fire something."</p>
     }
     for shelf in @shelves {
@@ -22,6 +28,34 @@ view BenchScreen() at "/bench" in Shell {
       </section>
     }
   </main>
+}
+
+view MyLoads(summaries: List<Summary>) {
+  var is_starting = false
+
+  <div id="loads" class="card stack">
+    <div class="row">
+      <h2>"Kiln loads"</h2>
+      <button class="primary end" on.click={@is_starting = true}>"Start a load"</button>
+    </div>
+    if summaries.is_empty() {
+      <p class="muted">
+        "Plan, weigh and report a whole firing at once. Only you can see your loads."
+      </p>
+    } else {
+      <ul class="list">
+        for load in summaries {
+          <li>
+            <div>
+              <a href="/bench/loads/{load.id}">{load.details.name}</a>
+              <small>{load.firing}</small>
+            </div>
+          </li>
+        }
+      </ul>
+    }
+  </div>
+  if @is_starting { <LoadStarter on.close={@is_starting = false}/> }
 }
 
 view MyRecipes(shelf: Shelf) {

@@ -62,7 +62,12 @@ pub view FamilyTree(contest: Board) {
           />
         }
         for card in contest.cards {
-          <Node id={contest.id} card={card} spot={@spots[card.number]} on.reach={look_at(@spots[card.number])}/>
+          <Node
+            id={contest.id}
+            card={card}
+            spot={@spots[card.number]}
+            on.reach={look_at(@spots[card.number])}
+          />
         }
       </svg>
     </Zoomable>
@@ -71,7 +76,9 @@ pub view FamilyTree(contest: Board) {
     if contest.cards.size == 1 {
       "So far there's only the starting recipe. Each remix will add a branch."
     } else {
-      if @zoom.scale > 1.0 { <span class="screen-only">"Drag the tree to see the rest. "</span> }
+      if @zoom.scale > 1.0 {
+        <span class="screen-only">"Drag the tree to see the rest. "</span>
+      }
       "Open a recipe to mix it, report on it or remix it. Yours are outlined. "
       "The number on a branch is the points that have passed up it."
     }

@@ -1,7 +1,7 @@
 // A formula, with what differs from its parent's marked, and what to weigh out for a batch.
 import extra/data_table { column }
-import ../../share/glaze { Formula, weight_text }
-import ./weighing { Grams, lines_of }
+import ../../share/glaze { Formula, Grams, weight_text }
+import ./weighing { lines_of }
 
 pub view FormulaTable(formula: Formula, parent: Formula, batch: Grams? = none) {
   live columns = [

@@ -1,5 +1,6 @@
 // One recipe: how to mix it, where it came from, and what it has earned.
 import icons { Icon }
+import ../../share/glaze { Grams }
 import ../../src/board { Card }
 import ../../src/recipes { Recipe }
 import ./ancestor_warnings { AncestorWarnings }
@@ -10,7 +11,6 @@ import ./recipe_links { RecipeLink, recipe_address }
 import ./report_forms { NewReport }
 import ./report_list { ReportList }
 import ./tile { Tile }
-import ./weighing { Grams }
 
 // Someone who is mixing several tests wants the same size of batch for each.
 var batch: Grams? = 200

@@ -1,8 +1,6 @@
 // What to weigh out for a batch of a recipe.
 import fields
-import ../../share/glaze { Formula, Ingredient, Weight, weight_text }
-
-pub type Grams = Int where 1 <= it <= 100_000, "Enter from 1 to 100,000 grams."
+import ../../share/glaze { Formula, Grams, Ingredient, Weight, weight_text }
 
 // A row of the table that people weigh from.
 pub data Line { material: Text, parts: Weight, grams: Weight?, note: Text }

@@ -1,0 +1,7 @@
+// What a member says about a kiln load.
+import ./glaze { Grams, Name }
+
+pub const max_loads = 10
+
+// The part of a load that can change. `batch` is how much is mixed for each tile.
+pub data Details { name: Name, batch: Grams }

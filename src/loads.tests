@@ -1,0 +1,78 @@
+import calls { ExportCall }
+import tasks
+import test_tabs { css }
+import server/scenarios { TestClient }
+import ./account { joined }
+import ./entries { answer }
+import ./main { play }
+
+// Its batches are of 200 g.
+pub fn starting(
+  name: Str,
+  cone: Cone = 10,
+  atmosphere: Atmosphere = :reduction,
+) -> ExportCall<Text> {
+  Server.loads.start(NewLoad { details: Details { name, batch: 200 }, cone, atmosphere })
+}
+
+pub fn deleting_load(owner: TestClient, load_id: Str) -> ExportCall<()> {
+  Server.loads.delete(load_id, Seen.of(owner.send(Server.loads.get(load_id))))
+}
+
+const no_room = "You can have 10 loads. Delete one to make room."
+
+test "an eleventh load is refused, until one is deleted" with scenarios {
+  play(() => {
+    cy = joined("cy")
+    ids = List.filled_by(10, i => cy.send(starting("Load {i}")))
+    expect answer(cy, starting("Friday")) == no_room
+    expect answer(joined("ann"), starting("Friday")) == "accepted"
+    cy.send(deleting_load(cy, ids[3]))
+    expect answer(cy, starting("Friday")) == "accepted"
+  })
+}
+
+test "of three loads that are started at once, just one gets the last place" with scenarios {
+  play(() => {
+    cy = joined("cy")
+    for i in 0..9 { _ = cy.send(starting("Load {i}")) }
+    simulate(only: [], () => {
+      answers = tasks.map_index(3, i => answer(cy, starting("Last {i}")))
+      expect answers.sorted() == [no_room, no_room, "accepted"]
+    })
+  })
+}
+
+// ## Through the page
+
+test "a member starts a load from their bench, changes it and deletes it"
+    with scenarios, test_tabs {
+  set_time_limit(120s)
+  play(() => {
+    cy = joined("cy")
+    _ = cy.send(starting("Monday"))
+    tab = cy.open_tab("/bench")
+    tab.click("Start a load")
+    tab.type("Name", "F".repeat(61))
+    tab.type("Cone", "06")
+    tab.type("Atmosphere", "raku")
+    tab.click("Start it")
+    expect tab.texts(css(".field-error")) == ["Enter a name of up to 60 characters."]
+    tab.type("Name", "Friday")
+    tab.click("Start it")
+    expect tab.texts(css("hgroup > *")) == ["Friday", "Cone 06 raku · batches of 200 g"]
+
+    tab.click("Change name or size")
+    tab.type("Name", "Saturday")
+    tab.type("Dry batch for each tile, in grams", "1500")
+    tab.click("Save")
+    expect tab.texts(css("hgroup > *")) == ["Saturday", "Cone 06 raku · batches of 1,500 g"]
+
+    tab.click("My bench")
+    expect tab.texts(css("#loads a")) == ["Saturday", "Monday"]
+    tab.click("Saturday")
+    tab.click("Delete load")
+    tab.click("Delete")
+    expect tab.texts(css("#loads a")) == ["Monday"]
+  })
+}
