@@ -297,3 +297,25 @@ pub fn load(db: State, user: User, load_id: Str) -> Load {
   db.loads.get((user.id, load_id))
     else fail calls.not_found("There's no such load. It may have been deleted.")
 }
+
+// Where an entry is, among a member's loads.
+pub data Place { load_id: Text, load_name: Text, tile: Int, entry: Size }
+
+// Returns a place for each of this challenge's entries that's on one of the user's loads.
+pub fn places(db: State, user: User, id: Str) -> List<Place> {
+  loads(db, user).flat_map(((key, it)) => {
+    it.tiles.filter(tile => tile.challenge_id == id).map(tile => Place {
+      load_id: key.1,
+      load_name: it.details.name,
+      tile: tile.number,
+      entry: tile.entry,
+    })
+  })
+}
+
+// Why an entry can't go on any of the user's loads, however they're fired.
+pub fn loading_refusal(db: State, user: User, id: Str, number: Size, now: Moment) -> Text? {
+  if report_refusal(db, user, id, number, now) is some(reason) { return Text(reason) }
+  place = try places(db, user, id).first_where(it => it.entry == number)
+  "This entry is already on your load {place.load_name}, as tile {place.tile}."
+}

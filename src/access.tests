@@ -8,6 +8,8 @@ import ./account { joined, signed_in }
 import ./challenges { hosted_by }
 import ./entries { entering, rewording, withdrawing }
 import ./judging { restoring, striking }
+import ./loading { adding_tile }
+import ./loads { starting }
 import ./main { play_with }
 import ./people { id_of, invited }
 import ./photos { adding_photo, photo_id }
@@ -31,6 +33,13 @@ test "each route keeps users apart" with scenarios {
     :shared("/_calls/entries/enter"),
     :shared("/_calls/reports/file"),
     :shared("/photos/*"),
+
+    // If the caller's own report has no photo, there's nothing to remove, whatever id they give.
+    :shared_input("/_calls/photos/remove", "photo_id"),
+
+    // Anyone's entry can go on a load. The load itself still has to be the caller's.
+    :shared_input("/_calls/loading/add", "id"),
+    :shared_reply("/_calls/loading/what_fits"),
   ])
 }
 
@@ -142,6 +151,10 @@ fn take_part(member: TestClient, partner: TestClient) {
   for name in ["Tin", "Talc"] { _ = member.send(entering(other_id, 0, name)) }
   _ = member.send(rewording(other_id, 1, "Tin"))
   member.send(withdrawing(other_id, 2, "Talc"))
+
+  load_id = member.send(starting("Friday"))
+  _ = partner.send(entering(id, 0, "Zinc"))
+  _ = member.send(adding_tile(load_id, id, 2, "Zinc"))
 }
 
 fn judge_a_report(host: TestClient, author: TestClient, tester: TestClient) {

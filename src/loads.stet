@@ -7,14 +7,15 @@ import ../share/kiln { Details, max_loads }
 import ./access
 import ./state { Load, State }
 
-// A load in brief.
-pub data Summary { key id: Text, details: Details, firing: Text }
+// A load in brief, with its tiles' numbers.
+pub data Summary { key id: Text, details: Details, firing: Text, numbers: List<Int> }
 
 fn Summary.new(load_id: Str, load: Load) -> Summary {
   Summary {
     id: load_id,
     details: load.details,
     firing: glaze.firing_text(load.cone, load.atmosphere),
+    numbers: load.tiles.map(tile => tile.number),
   }
 }
 

@@ -35,6 +35,22 @@ test "members see a photo without its metadata, until the report is struck" with
   })
 }
 
+test "nobody removes another's photo by giving its id" with scenarios {
+  play(() => {
+    Contest { id, bo, cy, .. } = small_contest()
+    cy.send(reporting(id, 1, "Iron"))
+    cy.send(adding_photo(id))
+    theirs = photo_id(cy, id)
+    removal = Server.photos.remove(id, 1, Seen.of(theirs))
+    expect answer(bo, removal) == "You have no report on this entry."
+    bo.send(reporting(id, 1, "Iron"))
+    expect answer(bo, removal) == "accepted"
+    bo.send(adding_photo(id))
+    expect bo.send(removal) fails e and e.code == "changed_elsewhere"
+    expect bo.get("/photos/{theirs}").bytes() == plain_png()
+  })
+}
+
 test "a photo needs a report of your own, in an open challenge" with scenarios {
   play(() => {
     Contest { id, bo, cy, .. } = small_contest()

@@ -9,6 +9,7 @@ import ./board
 import ./challenges
 import ./entries
 import ./judging
+import ./loading
 import ./loads
 import ./lobby
 import ./people
@@ -33,6 +34,7 @@ pub fn add(edit router: backend.Router) {
   challenges.add_routes(edit router)
   entries.add_routes(edit router)
   judging.add_routes(edit router)
+  loading.add_routes(edit router)
   loads.add_routes(edit router)
   lobby.add_routes(edit router)
   people.add_routes(edit router)

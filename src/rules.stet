@@ -240,6 +240,18 @@ pub fn loads_are_limited(before: State, after: State) -> Bool {
   })
 }
 
+// A number that has been given stays with its entry, or else is never seen again.
+pub fn tile_numbers_stand(before: State, after: State) -> Bool {
+  after.loads.all_changes(before.loads, (_, old_row, new_row) => {
+    (some(was), some(now)) = (old_row, new_row) else return true
+    now.last_number >= was.last_number and now.tiles.all(tile => {
+      tile.number > was.last_number or was.tiles.any(it => {
+        it.number == tile.number and it.challenge_id == tile.challenge_id and it.entry == tile.entry
+      })
+    })
+  })
+}
+
 // ## Invariants
 // At a start, `before` is empty, so that every row counts as new.
 

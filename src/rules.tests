@@ -4,7 +4,7 @@ import ../share/contest { Findings, Outcome, Terms }
 import ../share/glaze { celadon, promise_of }
 import ../share/kiln { Details }
 import ../share/tweak { Tweak, adding }
-import ./state { Challenge, Entry, Load, Report, Ruling }
+import ./state { Challenge, Entry, Load, Report, Ruling, Tile }
 
 const staff = Role.staff.rank()
 const deadline = Moment.from_seconds(1_000)
@@ -339,9 +339,21 @@ test "a start accepts just the trees in which every recipe has a formula" (picks
 
 // ## Kiln loads
 
+fn tile_of(number: Int, entry: Size, challenge_id: Str = "c") -> Tile {
+  Tile { number, challenge_id, entry, added_as: promise_of("Jade"), accepted: promise_of("Jade") }
+}
+
+// It has tile 2, and has had tiles 1 and 3.
 fn friday() -> Load {
   details = Details { name: "Friday", batch: 200 }
-  Load { details, cone: 10, atmosphere: :reduction, made_at: Moment.epoch() }
+  Load {
+    details,
+    cone: 10,
+    atmosphere: :reduction,
+    made_at: Moment.epoch(),
+    tiles: [tile_of(2, 1)],
+    last_number: 3,
+  }
 }
 
 // Cy has the load "f".
@@ -377,4 +389,22 @@ test "nobody has more than 10 loads" {
   before.loads.insert(("cy", "10"), friday())
   expect verdict("cy", before: before, db => db.loads.put(("cy", "11"), friday()))
     .contains("10 loads")
+}
+
+fn putting_tiles(tiles: List<Tile>, last_number: Int = 3) -> Text {
+  putting_load("cy", "f", Load { ..friday(), tiles, last_number })
+}
+
+test "a tile's number always means the same entry" {
+  expect putting_tiles([tile_of(2, 1), tile_of(4, 2)], 4) == "allowed"
+  expect putting_tiles([]) == "allowed"
+  for answer in [
+    putting_tiles([tile_of(2, 2)]),
+    putting_tiles([tile_of(2, 1, "d")]),
+    putting_tiles([tile_of(1, 1)]),
+    putting_tiles([tile_of(2, 1), tile_of(3, 2)]),
+    putting_tiles([tile_of(2, 1)], 2),
+  ] {
+    expect answer.contains("always means the same entry")
+  }
 }

@@ -7,7 +7,7 @@ import server/saved_state
 import server/store
 import ../share/contest { Award, Findings, Terms }
 import ../share/glaze { Atmosphere, Cone, Formula, Promise, Sentence }
-import ../share/kiln { Details }
+import ../share/kiln { Details, max_tiles }
 import ../share/tweak { Keyed, Tweak }
 import ./roles { Role }
 import ./rules
@@ -87,7 +87,27 @@ pub ReportIndexes is store.Indexes<ReportKey, Report> {
 // The owner's id, and then the load's.
 pub type LoadKey = (Text, Text)
 
-pub data Load { details: Details, cone: Cone, atmosphere: Atmosphere, made_at: Moment }
+// `number` is what's written on the clay, and `entry` is the entry's number in its challenge.
+// `added_as` is its promise when the tile was added, and `accepted` is the last that the owner
+// took.
+pub data Tile { number: Int, challenge_id: Text, entry: Size, added_as: Promise, accepted: Promise }
+
+// `last_number` is the last that was given, even if that tile has been removed.
+pub data Load {
+  details: Details,
+  cone: Cone,
+  atmosphere: Atmosphere,
+  made_at: Moment,
+  tiles: List<Tile> = [],
+  last_number: Int = 0,
+} where tiles.size <= max_tiles and last_number >= 0 and are_numbered(tiles, last_number)
+
+// The numbers go up, from no less than 1 to no more than `last`.
+fn are_numbered(tiles: [Tile], last: Int) -> Bool {
+  every j, tile in tiles {
+    1 <= tile.number <= last and every i in 0..j { tiles[i].number < tile.number }
+  }
+}
 
 pub type Limit = Int where it >= 1
 
@@ -279,6 +299,12 @@ pub State is saved_state.Stored {
     kept_load_limit =
       tx.keeps_rule("nobody has more than 10 loads", rules.loads_are_limited(before, after))
     proved require kept_load_limit
+
+    kept_tiles = tx.keeps_rule(
+      "a tile's number always means the same entry",
+      rules.tile_numbers_stand(before, after),
+    )
+    proved require kept_tiles
   }
 
   // These run after every change too. A new release also checks every saved row against

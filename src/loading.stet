@@ -1,0 +1,102 @@
+// Putting tiles on a kiln load, and taking them off.
+import calls { Seen }
+import server/backend { Now, Tx, User }
+import ../share/glaze { Formula, Promise, cone_text }
+import ../share/kiln { max_tiles }
+import ./access
+import ./board { Card }
+import ./entries
+import ./formulas
+import ./state { Load, State, Tile }
+
+// Returns the tile's number. `promise` is the one that the member read.
+export mutation add(
+  user: User,
+  edit db: State,
+  edit tx: Tx,
+  load_id: Text,
+  id: Text,
+  number: Size,
+  promise: Seen<Promise>,
+) -> Int {
+  load = access.load(db, user, load_id)
+  access.permit(access.loading_refusal(db, user, id, number, tx.now))
+  if misfit(load, entries.formula_of(db, user, id, number).formula) is some(reason) {
+    fail calls.invalid(reason)
+  }
+
+  if load.tiles.size >= max_tiles {
+    fail calls.invalid("A load holds {max_tiles} tiles. Remove one to make room.")
+  }
+
+  current = access.entry(db, user, id, number).promise
+  promise.check_unchanged(current)
+  next = load.last_number + 1
+  tile = Tile {
+    number: next,
+    challenge_id: id,
+    entry: number,
+    added_as: current,
+    accepted: current,
+  }
+
+  db.loads.put((user.id, load_id), Load { ..load, tiles: load.tiles + [tile], last_number: next })
+  next
+}
+
+fn misfit(load: Load, formula: Formula) -> Text? {
+  if formula.cone != load.cone {
+    return "This entry is for cone {cone_text(formula.cone)}, and the load is for cone {cone_text(load.cone)}."
+  }
+
+  if formula.atmosphere != load.atmosphere {
+    return "This entry is for {formula.atmosphere.name}, and the load is for {load.atmosphere.name}."
+  }
+
+  none
+}
+
+// A number never means another entry, so an old screen can't remove the wrong one.
+export mutation remove(user: User, edit db: State, load_id: Text, number: Int) {
+  var load = access.load(db, user, load_id)
+  at = load.tiles.find_where(tile => tile.number == number)
+    else fail calls.not_found("Tile {number} isn't on this load.")
+  load.tiles.remove(at)
+  db.loads.put((user.id, load_id), load)
+}
+
+// An entry that fits a load.
+pub data Candidate {
+  challenge_id: Text,
+  challenge_title: Text,
+  closes_at: Moment,
+  entered_at: Moment,
+  card: Card,
+}
+
+export query what_fits(user: User, db: State, now: Now, load_id: Text) -> List<Candidate> {
+  load = access.load(db, user, load_id)
+  access.challenge_ids(db, user)
+    .reversed()
+    .map(id => candidates_in(db, user, load, id, now))
+    .flatten()
+    .sorted_by(it => (it.card.firings, it.closes_at.ms(), it.entered_at.ms()))
+}
+
+pub fn candidates_in(db: State, user: User, load: Load, id: Str, now: Moment) -> List<Candidate> {
+  if not access.challenge(db, user, id).is_open(now) { return [] }
+  contest = board.load(db, user, id, now)
+  recipes = formulas.work_out_all(db, id) else panic("every saved recipe has a formula")
+  saved = access.entries(db, user, id)
+  loaded = access.places(db, user, id).map(place => place.entry)
+  contest.cards
+    .filter(card => card.may_test and not loaded.has(card.number))
+    .filter(card => misfit(load, recipes[card.number].formula) is none)
+    .map(card => Candidate {
+      challenge_id: id,
+      challenge_title: contest.terms.title,
+      closes_at: contest.terms.closes_at,
+      entered_at: saved[card.number - 1].entered_at,
+      card,
+    })
+}

@@ -1,0 +1,208 @@
+import calls { Edit, ExportCall }
+import tasks
+import time
+import server/scenarios { TestClient, kill, start, wait }
+import ../share/glaze { Ingredient, promise_of }
+import ../share/tweak { Tweak }
+import ./account { joined }
+import ./challenges { celadon_challenge, hosted_by }
+import ./entries { NewEntry, answer, withdrawing }
+import ./judging { striking }
+import ./loads { deleting_load, starting }
+import ./main { play }
+import ./reports { reporting }
+
+// `friday` is Cy's load, for cone 10 in reduction.
+pub data Club {
+  celadon: Text,
+  woodash: Text,
+  friday: Text,
+  hana: TestClient,
+  ann: TestClient,
+  bo: TestClient,
+  cy: TestClient,
+}
+
+pub fn enter(member: TestClient, id: Str, parent: Size, name: Str, tweak: Tweak) {
+  _ = member.send(Server.entries.enter(id, parent, NewEntry { tweak, promise: promise_of(name) }))
+}
+
+fn noon_in_march(day: Int) -> Moment {
+  time.parse("2027-03-{day}T12:00:00Z") else panic("that's a day")
+}
+
+//   Celadon ─┬─ 1 Rutile (ann) ─── 2 Milky blue (bo)      Woodash ─── 1 Ashen (ann)
+//            ├─ 3 Cooler (ann) ─── 5 Zinc (bo)
+//            └─ 4 Iron (cy)
+pub fn club() -> Club {
+  (hana, ann, bo, cy) = (joined("hana"), joined("ann"), joined("bo"), joined("cy"))
+  var first = celadon_challenge("Celadon"), second = celadon_challenge("Woodash")
+  first.terms.closes_at = noon_in_march(20)
+  second.terms.closes_at = noon_in_march(10)
+  second.formula.ingredients = [
+    Ingredient { material: "Ash", amount: 50 },
+    Ingredient { material: "silica", amount: 50 },
+  ]
+  celadon = hana.send(Server.challenges.host(first))
+  woodash = hana.send(Server.challenges.host(second))
+  enter(ann, celadon, 0, "Rutile", :add(Ingredient { material: "Rutile", amount: 4 }))
+  enter(bo, celadon, 1, "Milky blue", :add(Ingredient { material: "Tin", amount: 2 }))
+  enter(ann, celadon, 0, "Cooler", :cone(6))
+  enter(cy, celadon, 0, "Iron", :add(Ingredient { material: "Iron", amount: 2 }))
+  enter(bo, celadon, 3, "Zinc", :add(Ingredient { material: "Zinc", amount: 3 }))
+  enter(ann, woodash, 0, "Ashen", :adjust(Ingredient { material: "Ash", amount: 75 }))
+  Club { celadon, woodash, friday: cy.send(starting("Friday")), hana, ann, bo, cy }
+}
+
+// `name` is the entry's, from which this works out the promise that the member has read.
+pub fn adding_tile(load_id: Str, id: Str, number: Size, name: Str) -> ExportCall<Int> {
+  Server.loading.add(load_id, id, number, Seen.of(promise_of(name)))
+}
+
+// Friday's tiles 1, 2 and 3 are Rutile, Milky blue and Ashen.
+pub fn loaded_club() -> Club {
+  loaded = club()
+  Club { celadon, woodash, friday, cy, .. } = loaded
+  expect cy.send(adding_tile(friday, celadon, 1, "Rutile")) == 1
+  expect cy.send(adding_tile(friday, celadon, 2, "Milky blue")) == 2
+  expect cy.send(adding_tile(friday, woodash, 1, "Ashen")) == 3
+  loaded
+}
+
+fn fits(owner: TestClient, load_id: Str) -> List<Text> {
+  owner.send(Server.loading.what_fits(load_id)).map(it => it.card.promise.name)
+}
+
+test "what fits has the fewest firings first, then the soonest deadline, then the earliest entered"
+    with scenarios {
+  play(() => {
+    Club { celadon, friday, hana, bo, cy, .. } = club()
+    expect fits(cy, friday) == ["Ashen", "Rutile", "Milky blue"]
+    hana.send(reporting(celadon, 1, "Rutile"))
+    expect fits(cy, friday) == ["Ashen", "Milky blue", "Rutile"]
+    hana.send(reporting(celadon, 2, "Milky blue", :miss))
+    expect fits(cy, friday) == ["Ashen", "Rutile", "Milky blue"]
+
+    // With the same deadline, the two challenges' entries are taken in turn.
+    var twin = celadon_challenge()
+    twin.terms.closes_at = noon_in_march(20)
+    twin_id = hana.send(Server.challenges.host(twin))
+    for (id, name) in [(twin_id, "First"), (celadon, "Second"), (twin_id, "Third")] {
+      wait(1s)
+      enter(bo, id, 0, name, :schedule(name))
+    }
+
+    expect fits(cy, friday) == ["Ashen", "First", "Second", "Third", "Rutile", "Milky blue"]
+    expect fits(cy, cy.send(starting("Cool", 6))) == ["Cooler", "Zinc"]
+    expect fits(cy, cy.send(starting("Soda", 10, :soda))).is_empty()
+  })
+}
+
+test "a struck report isn't a firing" with scenarios {
+  play(() => {
+    Club { celadon, friday, hana, bo, cy, .. } = club()
+    bo.send(reporting(celadon, 1, "Rutile"))
+    hana.send(striking(hana, celadon))
+    expect fits(cy, friday) == ["Ashen", "Rutile", "Milky blue"]
+  })
+}
+
+test "an entry that doesn't fit is refused, with the reason" with scenarios {
+  play(() => {
+    Club { celadon, woodash, friday, hana, cy, .. } = club()
+    for (number, name, reason) in [
+      (Size(3), "Cooler", "This entry is for cone 6, and the load is for cone 10."),
+      (5, "Zinc", "This entry is for cone 6, and the load is for cone 10."),
+      (4, "Iron", "This is your entry, so it's for others to test."),
+      (0, "Leach", "The starting recipe takes no reports."),
+      (6, "Talc", "There's no such entry in this challenge."),
+    ] {
+      expect answer(cy, adding_tile(friday, celadon, number, name)) == reason
+    }
+
+    expect answer(cy, adding_tile(cy.send(starting("Soda", 10, :soda)), celadon, 1, "Rutile"))
+      == "This entry is for reduction, and the load is for soda."
+    expect cy.send(adding_tile(friday, celadon, 1, "Another promise")) fails e
+      and e.code == "changed_elsewhere"
+
+    cy.send(reporting(celadon, 1, "Rutile"))
+    hana.send(withdrawing(celadon, 2, "Milky blue"))
+    wait(240h)
+    expect answer(cy, adding_tile(friday, celadon, 1, "Rutile"))
+      == "You've already reported on this entry."
+    expect answer(cy, adding_tile(friday, celadon, 2, "Milky blue"))
+      == "This entry has been withdrawn."
+    expect answer(cy, adding_tile(friday, woodash, 1, "Ashen")) == "This challenge has closed."
+    expect fits(cy, friday).is_empty()
+  })
+}
+
+test "an entry is on only one of a member's loads, and others can still load it" with scenarios {
+  play(() => {
+    Club { celadon, friday, ann, cy, .. } = club()
+    monday = cy.send(starting("Monday"))
+    _ = cy.send(adding_tile(friday, celadon, 2, "Milky blue"))
+    for load_id in [friday, monday] {
+      expect answer(cy, adding_tile(load_id, celadon, 2, "Milky blue"))
+        == "This entry is already on your load Friday, as tile 1."
+      expect fits(cy, load_id) == ["Ashen", "Rutile"]
+    }
+
+    expect ann.send(adding_tile(ann.send(starting("Mine")), celadon, 2, "Milky blue")) == 1
+    cy.send(deleting_load(cy, friday))
+    expect cy.send(adding_tile(monday, celadon, 2, "Milky blue")) == 1
+  })
+}
+
+test "a number is never given again, even after a restart or to two tabs at once" with scenarios {
+  play(() => {
+    Club { celadon, woodash, friday, cy, .. } = loaded_club()
+    for number in [2, 3] { cy.send(Server.loading.remove(friday, number)) }
+    expect answer(cy, Server.loading.remove(friday, 2)) == "Tile 2 isn't on this load."
+    kill()
+    start([])
+    expect cy.send(adding_tile(friday, celadon, 2, "Milky blue")) == 4
+    simulate(only: [], () => {
+      answers = tasks.map_index(2, _ => answer(cy, adding_tile(friday, woodash, 1, "Ashen")))
+      expect answers.sorted()
+        == ["This entry is already on your load Friday, as tile 5.", "accepted"]
+    })
+
+    expect cy.send(Server.loads.mine())[0].numbers == [1, 4, 5]
+  })
+}
+
+test "a tile gets one number, even if the server crashes or its disk fails" with scenarios {
+  play(() => {
+    Club { celadon, friday, cy, .. } = club()
+    same_call = cy.with_header("idempotency-key", "first")
+    _ = simulate(() => same_call.post_call(adding_tile(friday, celadon, 1, "Rutile")))
+    expect same_call.send(adding_tile(friday, celadon, 1, "Rutile")) == 1
+    expect cy.send(adding_tile(friday, celadon, 2, "Milky blue")) == 2
+  })
+}
+
+test "a load holds 40 tiles, and the next after one is removed is tile 41" with scenarios {
+  play(() => {
+    (ann, cy, id) = (joined("ann"), joined("cy"), hosted_by(joined("hana")))
+    load_id = cy.send(starting("Friday"))
+    for number in 1..=41 { enter(ann, id, 0, "Hold", :schedule("Hold {number}")) }
+    for number in 1..=40 {
+      expect cy.send(adding_tile(load_id, id, number, "Hold")) == number
+    }
+
+    expect answer(cy, adding_tile(load_id, id, 41, "Hold"))
+      == "A load holds 40 tiles. Remove one to make room."
+    cy.send(Server.loading.remove(load_id, 40))
+    expect cy.send(adding_tile(load_id, id, 41, "Hold")) == 41
+  })
+}
+
+test "a load isn't deleted from a screen that lacks its newest tile" with scenarios {
+  play(() => {
+    Club { celadon, friday, cy, .. } = club()
+    stale = deleting_load(cy, friday)
+    _ = cy.send(adding_tile(friday, celadon, 1, "Rutile"))
+    expect cy.send(stale) fails e and e.code == "changed_elsewhere"
+  })
+}
