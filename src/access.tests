@@ -40,6 +40,7 @@ test "each route keeps users apart" with scenarios {
     // Anyone's entry can go on a load. The load itself still has to be the caller's.
     :shared_input("/_calls/loading/add", "id"),
     :shared_reply("/_calls/loading/what_fits"),
+    :shared_reply("/_calls/tiles/get"),
   ])
 }
 
@@ -154,6 +155,7 @@ fn take_part(member: TestClient, partner: TestClient) {
 
   load_id = member.send(starting("Friday"))
   _ = partner.send(entering(id, 0, "Zinc"))
+  member.send(Server.loading.remove(load_id, member.send(adding_tile(load_id, id, 2, "Zinc"))))
   _ = member.send(adding_tile(load_id, id, 2, "Zinc"))
 }
 

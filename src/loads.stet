@@ -10,7 +10,7 @@ import ./state { Load, State }
 // A load in brief, with its tiles' numbers.
 pub data Summary { key id: Text, details: Details, firing: Text, numbers: List<Int> }
 
-fn Summary.new(load_id: Str, load: Load) -> Summary {
+pub fn Summary.new(load_id: Str, load: Load) -> Summary {
   Summary {
     id: load_id,
     details: load.details,
@@ -24,10 +24,6 @@ export query mine(user: User, db: State) -> List<Summary> {
   access.loads(db, user)
     .sorted_by(((_, load)) => -load.made_at.ms())
     .map(((key, load)) => Summary(key.1, load))
-}
-
-export query get(user: User, db: State, load_id: Text) -> Summary {
-  Summary(load_id, access.load(db, user, load_id))
 }
 
 pub data NewLoad { details: Details, cone: Cone, atmosphere: Atmosphere }

@@ -5,6 +5,7 @@ import server/scenarios { TestClient }
 import ./account { joined }
 import ./entries { answer }
 import ./main { play }
+import ./tiles
 
 // Its batches are of 200 g.
 pub fn starting(
@@ -16,7 +17,7 @@ pub fn starting(
 }
 
 pub fn deleting_load(owner: TestClient, load_id: Str) -> ExportCall<()> {
-  Server.loads.delete(load_id, Seen.of(owner.send(Server.loads.get(load_id))))
+  Server.loads.delete(load_id, Seen.of(owner.send(Server.tiles.get(load_id)).summary))
 }
 
 const no_room = "You can have 10 loads. Delete one to make room."

@@ -74,7 +74,7 @@ fn shares_of_a_success(contest: Board, number: Size) -> List<Share> {
 }
 
 // The nearest comes first.
-fn withdrawn_ancestors(cards: [Card], number: Size) -> List<Card> {
+pub fn withdrawn_ancestors(cards: [Card], number: Size) -> List<Card> {
   claim every db: State {
     every id: Text {
       if audit.shows_the_entries(cards, db, id) and audit.marks_the_descendants(cards) {

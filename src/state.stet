@@ -100,14 +100,13 @@ pub data Load {
   made_at: Moment,
   tiles: List<Tile> = [],
   last_number: Int = 0,
-} where tiles.size <= max_tiles and last_number >= 0 and are_numbered(tiles, last_number)
-
-// The numbers go up, from no less than 1 to no more than `last`.
-fn are_numbered(tiles: [Tile], last: Int) -> Bool {
-  every j, tile in tiles {
-    1 <= tile.number <= last and every i in 0..j { tiles[i].number < tile.number }
-  }
 }
+  where tiles.size <= max_tiles
+    and last_number >= 0
+    and tiles.all(tile => 1 <= tile.number <= last_number)
+    and every j in 0..tiles.size {
+      every i in 0..j { tiles[i].number < tiles[j].number }
+    }
 
 pub type Limit = Int where it >= 1
 

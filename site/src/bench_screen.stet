@@ -48,7 +48,7 @@ view MyLoads(summaries: List<Summary>) {
           <li>
             <div>
               <a href="/bench/loads/{load.id}">{load.details.name}</a>
-              <small>{load.firing}</small>
+              <small>"{load.firing} · {load.numbers.size.with_noun("tile", "tiles")}"</small>
             </div>
           </li>
         }

@@ -2,22 +2,49 @@
 import calls
 import router
 import widgets/dialog
+import widgets/tabs
 import ../../src/loads { Summary }
+import ../../src/tiles
 import ./layout { Shell }
 import ./load_forms { LoadEditor }
+import ./tile_list { FiringNotes, TileList }
+import ./what_fits { WhatFits }
 
-view LoadScreen(id: Text) at "/bench/loads/{id}" in Shell {
-  live load = await Server.loads.get(id)
+table Tab | label: Str {
+  tiles   | "Tiles"
+  fits    | "What fits"
+}
 
-  <title>{@load.details.name}</title>
+view LoadScreen(id: Text, edit show: Tab = :tiles) at "/bench/loads/{id}" in Shell {
+  live load = await Server.tiles.get(id)
+  live summary = @load.summary
+
+  <title>{@summary.details.name}</title>
   <main class="flow">
     <header>
       <hgroup>
-        <h1>{@load.details.name}</h1>
-        <p>"{@load.firing} · batches of {@load.details.batch.with_commas()} g"</p>
+        <h1>{@summary.details.name}</h1>
+        <p>"{@summary.firing} · batches of {@summary.details.batch.with_commas()} g"</p>
       </hgroup>
-      <LoadButtons load={@load}/>
+      <LoadButtons load={@summary}/>
     </header>
+    <FiringNotes tiles={@load.tiles}/>
+    <tabs.Tabs
+      id="load"
+      class="screen-only"
+      aria-label="Views"
+      items={Tab.all}
+      selected={@show}
+      on.select={@show = value}
+    >
+      view label(tab) { {tab.label} }
+    </tabs.Tabs>
+    <tabs.Panel id="load" class="stack">
+      match @show {
+        :tiles => <TileList load={@load}/>
+        :fits => <WhatFits load={@summary}/>
+      }
+    </tabs.Panel>
   </main>
 }
 
