@@ -289,8 +289,9 @@ pub fn photo(db: State, user: User, photo_id: Str) -> Photo {
 // ## Kiln loads
 // These only look under the user's own id, so anyone else's load is one that doesn't exist.
 
+// The newest comes first.
 pub fn loads(db: State, user: User) -> List<(LoadKey, Load)> {
-  db.loads.all().under(user.id).to_list()
+  db.loads.all().under(user.id).to_list().sorted_by(((_, it)) => -it.made_at.ms())
 }
 
 pub fn load(db: State, user: User, load_id: Str) -> Load {

@@ -38,7 +38,7 @@ test "each route keeps users apart" with scenarios {
     :shared_input("/_calls/photos/remove", "photo_id"),
 
     // Anyone's entry can go on a load. The load itself still has to be the caller's.
-    :shared_input("/_calls/loading/add", "id"),
+    :shared_input("/_calls/loading/*", "id"),
     :shared_reply("/_calls/loading/what_fits"),
     :shared_reply("/_calls/tiles/get"),
   ])

@@ -3,10 +3,11 @@ import calls { Seen }
 import server/backend { Now, Tx, User }
 import ../share/glaze { Formula, Promise, cone_text }
 import ../share/kiln { max_tiles }
-import ./access
+import ./access { Place }
 import ./board { Card }
 import ./entries
 import ./formulas
+import ./loads { Summary }
 import ./state { Load, State, Tile }
 
 // Returns the tile's number. `promise` is the one that the member read.
@@ -21,12 +22,8 @@ export mutation add(
 ) -> Int {
   load = access.load(db, user, load_id)
   access.permit(access.loading_refusal(db, user, id, number, tx.now))
-  if misfit(load, entries.formula_of(db, user, id, number).formula) is some(reason) {
+  if refusal_by(load, entries.formula_of(db, user, id, number).formula) is some(reason) {
     fail calls.invalid(reason)
-  }
-
-  if load.tiles.size >= max_tiles {
-    fail calls.invalid("A load holds {max_tiles} tiles. Remove one to make room.")
   }
 
   current = access.entry(db, user, id, number).promise
@@ -42,6 +39,12 @@ export mutation add(
 
   db.loads.put((user.id, load_id), Load { ..load, tiles: load.tiles + [tile], last_number: next })
   next
+}
+
+fn refusal_by(load: Load, formula: Formula) -> Text? {
+  if misfit(load, formula) is some(reason) { return reason }
+  if load.tiles.size < max_tiles { return none }
+  "A load holds {max_tiles} tiles. Remove one to make room."
 }
 
 fn misfit(load: Load, formula: Formula) -> Text? {
@@ -63,6 +66,30 @@ export mutation remove(user: User, edit db: State, load_id: Text, number: Int) {
     else fail calls.not_found("Tile {number} isn't on this load.")
   load.tiles.remove(at)
   db.loads.put((user.id, load_id), load)
+}
+
+// Which of a challenge's entries are on the user's loads.
+export query places(user: User, db: State, id: Text) -> List<Place> { access.places(db, user, id) }
+
+// One of the user's loads, and why it won't take an entry, if it won't.
+pub data Offer { load: Summary, refusal: Text? }
+
+// An entry is on one of the user's loads, or can be offered to each, or can't be reported on.
+pub type Options = on_load(Place) | offers(List<Offer>) | unfit
+
+export query options(user: User, db: State, now: Now, id: Text, number: Size) -> Options {
+  if access.places(db, user, id).first_where(it => it.entry == number) is some(place) {
+    return :on_load(place)
+  }
+
+  if access.loading_refusal(db, user, id, number, now) is not none { return :unfit }
+  own = access.loads(db, user)
+  if own.is_empty() { return :offers([]) }
+  formula = entries.formula_of(db, user, id, number).formula
+  :offers(own.map(((key, load)) => Offer {
+    load: Summary(key.1, load),
+    refusal: refusal_by(load, formula),
+  }))
 }
 
 // An entry that fits a load.

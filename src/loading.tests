@@ -1,5 +1,6 @@
 import calls { Edit, ExportCall }
 import tasks
+import test_tabs { css }
 import time
 import server/scenarios { TestClient, kill, start, wait }
 import ../share/glaze { Ingredient, promise_of }
@@ -204,5 +205,34 @@ test "a load isn't deleted from a screen that lacks its newest tile" with scenar
     stale = deleting_load(cy, friday)
     _ = cy.send(adding_tile(friday, celadon, 1, "Rutile"))
     expect cy.send(stale) fails e and e.code == "changed_elsewhere"
+  })
+}
+
+// ## Through the page
+
+test "an entry is added from its own screen, and then isn't suggested" with scenarios, test_tabs {
+  set_time_limit(120s)
+  play(() => {
+    Club { celadon, woodash, friday, hana, ann, cy, .. } = club()
+    _ = cy.send(starting("Monday", 6))
+    _ = cy.send(adding_tile(friday, woodash, 1, "Ashen"))
+    tab = cy.open_tab("/challenges/{celadon}")
+    expect tab.texts(css("#suggestions a")) == ["Rutile", "Milky blue", "Cooler", "Zinc"]
+    tab.click(css("#suggestions a", text: "Milky blue"))
+    expect tab.texts(css("#offers li")) == [
+      "Monday This entry is for cone 10, and the load is for cone 6.",
+      "Friday Cone 10 reduction Add",
+    ]
+
+    tab.click("Add to Friday")
+    expect tab.texts(css("#offers")) == ["This is tile 2 on your load Friday."]
+    expect tab.is_visible("File my report")
+    tab.click(css(".breadcrumbs a", text: "Celadon"))
+    expect tab.texts(css("#suggestions a")) == ["Rutile", "Cooler", "Zinc"]
+    expect ann.open_tab("/challenges/{celadon}").texts(css("#suggestions a")).has("Milky blue")
+
+    tab.visit("/challenges/{celadon}/recipes/4")
+    expect tab.is_visible("Mix it") and tab.count(css("#offers")) == 0
+    expect hana.open_tab("/challenges/{celadon}/recipes/4").is_visible("start a load on your bench")
   })
 }

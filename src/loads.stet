@@ -19,11 +19,8 @@ pub fn Summary.new(load_id: Str, load: Load) -> Summary {
   }
 }
 
-// The newest comes first.
 export query mine(user: User, db: State) -> List<Summary> {
-  access.loads(db, user)
-    .sorted_by(((_, load)) => -load.made_at.ms())
-    .map(((key, load)) => Summary(key.1, load))
+  access.loads(db, user).map(((key, load)) => Summary(key.1, load))
 }
 
 pub data NewLoad { details: Details, cone: Cone, atmosphere: Atmosphere }

@@ -3,6 +3,7 @@ import locale
 import widgets/relative_time { RelativeTime }
 import widgets/tabs
 import ../../src/board { Board }
+import ../../src/loading
 import ./entry_table { EntryTable }
 import ./family_tree { FamilyTree }
 import ./kiln_news { KilnNews }
@@ -18,6 +19,7 @@ table Tab   | label: Str {
 
 view ChallengeScreen(id: Text, edit show: Tab = :tree) at "/challenges/{id}" in Shell {
   live contest = await Server.board.get(id)
+  live places = await Server.loading.places(id)
 
   <title>{@contest.terms.title}</title>
   <main class="flow">
@@ -49,7 +51,7 @@ view ChallengeScreen(id: Text, edit show: Tab = :tree) at "/challenges/{id}" in 
       match @show {
         :tree => {
           <FamilyTree contest={@contest}/>
-          <KilnNews contest={@contest}/>
+          <KilnNews contest={@contest} loaded={@places.map(place => place.entry)}/>
         }
         :entries => <EntryTable contest={@contest}/>
         :standings => <Standings contest={@contest}/>

@@ -5,16 +5,19 @@ import ./report_list { OutcomeBadge }
 
 const max_suggestions = 5
 
-pub view KilnNews(contest: Board) {
+// `loaded` has the entries that are already on the member's loads.
+pub view KilnNews(contest: Board, loaded: List<Size>) {
   <div class="halves">
-    if contest.is_open { <Suggestions contest={contest}/> }
+    if contest.is_open { <Suggestions contest={contest} loaded={loaded}/> }
     <LatestFirings contest={contest}/>
   </div>
 }
 
 // The entries with the fewest firings come first, so that each gets its chance to score.
-view Suggestions(contest: Board) {
-  live waiting = contest.cards.filter(card => card.may_test).sorted_by(card => card.firings)
+view Suggestions(contest: Board, loaded: List<Size>) {
+  live waiting = contest.cards
+    .filter(card => card.may_test and not loaded.has(card.number))
+    .sorted_by(card => card.firings)
 
   <div id="suggestions" class="card stack">
     <h2>"Waiting for your kiln"</h2>

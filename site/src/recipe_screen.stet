@@ -2,11 +2,13 @@
 import icons { Icon }
 import ../../share/glaze { Grams }
 import ../../src/board { Card }
+import ../../src/loading { Options }
 import ../../src/recipes { Recipe }
 import ./ancestor_warnings { AncestorWarnings }
 import ./entry_buttons { EntryButtons }
 import ./formula_table { FormulaTable }
 import ./layout { Shell }
+import ./load_offers { LoadOffers }
 import ./recipe_links { RecipeLink, recipe_address }
 import ./report_forms { NewReport }
 import ./report_list { ReportList }
@@ -17,6 +19,7 @@ var batch: Grams? = 200
 
 view RecipeScreen(id: Text, number: Size) at "/challenges/{id}/recipes/{number}" in Shell {
   live recipe = await Server.recipes.get(id, number)
+  live options = await Server.loading.options(id, number)
 
   <title>{@recipe.card.promise.name}</title>
   <main class="flow">
@@ -31,7 +34,7 @@ view RecipeScreen(id: Text, number: Size) at "/challenges/{id}/recipes/{number}"
     <Figures card={@recipe.card}/>
     <div class="halves recipe">
       <Mixing recipe={@recipe}/>
-      if number > 0 { <Testing recipe={@recipe}/> }
+      if number > 0 { <Testing recipe={@recipe} options={@options}/> }
       <div class="stack screen-only">
         if number > 0 { <Shares recipe={@recipe}/> }
         <Remixes recipe={@recipe}/>
@@ -101,8 +104,9 @@ view Mixing(recipe: Recipe) {
   </div>
 }
 
-view Testing(recipe: Recipe) {
+view Testing(recipe: Recipe, options: Options) {
   <div class="testing stack screen-only">
+    <LoadOffers recipe={recipe} options={options}/>
     if recipe.report_refusal is some(reason) {
       <p class="alert">{reason}</p>
     } else {

@@ -58,7 +58,6 @@ pub view WhatFits(load: Summary) {
             load={load}
             id={it.challenge_id}
             card={it.card}
-            label="Add"
             aria-label="Add {it.card.promise.name}"
           />
         }
@@ -67,7 +66,7 @@ pub view WhatFits(load: Summary) {
   </DataTable>
 }
 
-pub view AddButton(load: Summary, id: Text, card: Card, label: Str, ...button) {
+pub view AddButton(load: Summary, id: Text, card: Card, ...button) {
   live decision = calls.deciding_on(card.promise)
 
   fn add() {
@@ -75,5 +74,5 @@ pub view AddButton(load: Summary, id: Text, card: Card, label: Str, ...button) {
     toasts.show("{card.promise.name} is tile {number}. Write {number} on the clay.", kind: :success)
   }
 
-  <button on.click={await add()} ...>{label}</button>
+  <button on.click={await add()} ...>"Add"</button>
 }
