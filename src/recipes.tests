@@ -70,17 +70,17 @@ test "a recipe warns of each withdrawn ancestor, nearest first, wherever it's of
     expect tab.texts(css("#suggestions li"))
       == ["Tin Comes out Tin Withdrawn ancestor 0 firings", "Talc Comes out Talc 0 firings"]
     tab.click(css("#suggestions a", text: "Tin"))
-    expect tab.texts(css("#warnings li")) == warnings
+    expect tab.texts(css(".warnings li")) == warnings
     tab.set_printing(true)
     expect warnings.all(it => tab.is_visible(it)) and not tab.is_visible("Remix this")
     expect not tab.is_visible("Sign out")
     tab.set_printing(false)
     expect tab.is_visible("Sign out")
     tab.click("Remix this")
-    expect tab.texts(css("#warnings li")) == warnings and tab.is_visible("Enter this remix")
+    expect tab.texts(css(".warnings li")) == warnings and tab.is_visible("Enter this remix")
     for number in [0, 4] {
       tab.visit("/challenges/{id}/recipes/{number}")
-      expect tab.is_visible("Mix it") and tab.count(css("#warnings")) == 0
+      expect tab.is_visible("Mix it") and tab.count(css(".warnings")) == 0
     }
 
     ann.send(reporting(id, 3, "Tin"))

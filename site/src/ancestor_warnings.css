@@ -1,1 +1,1 @@
-#warnings { display: block; overflow-wrap: anywhere }
+.warnings { display: block; overflow-wrap: anywhere }

@@ -39,3 +39,9 @@ view Detail(name: Str, value: Str, was: Str) {
     {value} if value != was { " " <small>"Was: {was}"</small> }
   </dd>
 }
+
+pub view SafetyNote() {
+  <small class="muted">
+    "A success says nothing about whether a glaze is safe for food. Wear a dust mask, and fire tests on a waster."
+  </small>
+}

@@ -7,12 +7,14 @@ import ../../src/loads { Summary }
 import ../../src/tiles
 import ./layout { Shell }
 import ./load_forms { LoadEditor }
+import ./load_sheet { LoadSheet }
 import ./tile_list { FiringNotes, TileList }
 import ./what_fits { WhatFits }
 
 table Tab | label: Str {
   tiles   | "Tiles"
   fits    | "What fits"
+  sheet   | "Sheet"
 }
 
 view LoadScreen(id: Text, edit show: Tab = :tiles) at "/bench/loads/{id}" in Shell {
@@ -43,6 +45,7 @@ view LoadScreen(id: Text, edit show: Tab = :tiles) at "/bench/loads/{id}" in She
       match @show {
         :tiles => <TileList load={@load}/>
         :fits => <WhatFits load={@summary}/>
+        :sheet => <LoadSheet load={@load}/>
       }
     </tabs.Panel>
   </main>

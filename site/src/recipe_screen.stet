@@ -6,7 +6,7 @@ import ../../src/loading { Options }
 import ../../src/recipes { Recipe }
 import ./ancestor_warnings { AncestorWarnings }
 import ./entry_buttons { EntryButtons }
-import ./formula_table { FormulaTable }
+import ./formula_table { FormulaTable, SafetyNote }
 import ./layout { Shell }
 import ./load_offers { LoadOffers }
 import ./recipe_links { RecipeLink, recipe_address }
@@ -29,7 +29,7 @@ view RecipeScreen(id: Text, number: Size) at "/challenges/{id}/recipes/{number}"
       <EntryButtons recipe={@recipe}/>
     </header>
     if @recipe.card.withdrawal is some(notice) { <p class="alert warning">{notice}</p> }
-    <AncestorWarnings recipe={@recipe}/>
+    <AncestorWarnings id={id} warnings={@recipe.warnings}/>
     if @recipe.bar_refusal is some(reason) { <p class="alert screen-only">{reason}</p> }
     <Figures card={@recipe.card}/>
     <div class="halves recipe">
@@ -98,9 +98,7 @@ view Mixing(recipe: Recipe) {
       parent={recipe.parent_formula else recipe.formula}
       batch={@batch}
     />
-    <small class="muted">
-      "A success says nothing about whether a glaze is safe for food. Wear a dust mask, and fire tests on a waster."
-    </small>
+    <SafetyNote/>
   </div>
 }
 

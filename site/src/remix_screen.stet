@@ -33,7 +33,7 @@ view RemixScreen(id: Text, number: Size) at "/challenges/{id}/recipes/{number}/r
         </hgroup>
       </div>
     </header>
-    <AncestorWarnings recipe={@parent}/>
+    <AncestorWarnings id={id} warnings={@parent.warnings}/>
     if @parent.remix_refusal is some(reason) {
       <p class="alert">{reason}</p>
       <a href={recipe_address(id, number)}>"Back to the recipe"</a>
