@@ -5,7 +5,7 @@ import server/backend { User }
 import ../share/contest { Findings }
 import ./audit
 import ./roles { Role }
-import ./state { Challenge, Entry, Load, LoadKey, Photo, Report, ReportKey, State }
+import ./state { Challenge, Entry, Load, LoadKey, Photo, Report, ReportKey, State, Tile }
 
 const closed = "This challenge has closed."
 const withdrawn = "This entry has been withdrawn."
@@ -319,4 +319,13 @@ pub fn loading_refusal(db: State, user: User, id: Str, number: Size, now: Moment
   if report_refusal(db, user, id, number, now) is some(reason) { return Text(reason) }
   place = try places(db, user, id).first_where(it => it.entry == number)
   "This entry is already on your load {place.load_name}, as tile {place.tile}."
+}
+
+pub fn unloading_refusal(db: State, user: User, tile: Tile, now: Moment) -> Literal? {
+  if report_refusal(db, user, tile.challenge_id, tile.entry, now) is some(reason) { return reason }
+  if entry(db, user, tile.challenge_id, tile.entry).promise != tile.accepted {
+    return "Its promise has been reworded, and you haven't accepted that."
+  }
+
+  none
 }

@@ -14,6 +14,7 @@ import ./main { play_with }
 import ./people { id_of, invited }
 import ./photos { adding_photo, photo_id }
 import ./reports { reporting }
+import ./unloading { accepting, unloading_tiles }
 
 // These tests make each call many times, and would stop reaching the routes at a daily limit.
 fn play(scene: fn()) {
@@ -126,7 +127,7 @@ fn set_up_users(name: Str) -> Customer {
   expect signed_out.post("/_calls/sign_out", "").status() == 204
   ((clerk, _), (leaver, leaver_id)) =
     (invited("clerk-{name}", :staff), invited("left-{name}", :staff))
-  take_part(user, clerk)
+  take_part(user, clerk, "{name}'s load")
   judge_a_report(user, clerk, admin)
   manage_a_challenge(user)
   admin.send(Server.people.invite("Guest", "guest-{name}@example.com", :member))
@@ -141,7 +142,7 @@ fn set_up_users(name: Str) -> Customer {
 }
 
 // Has a member make the calls whose arguments these tests can't make up.
-fn take_part(member: TestClient, partner: TestClient) {
+fn take_part(member: TestClient, partner: TestClient, load_name: Str = "Friday") {
   id = hosted_by(member)
   _ = partner.send(entering(id, 0, "Iron"))
   member.send(reporting(id, 1, "Iron"))
@@ -153,10 +154,13 @@ fn take_part(member: TestClient, partner: TestClient) {
   _ = member.send(rewording(other_id, 1, "Tin"))
   member.send(withdrawing(other_id, 2, "Talc"))
 
-  load_id = member.send(starting("Friday"))
+  load_id = member.send(starting(load_name))
   _ = partner.send(entering(id, 0, "Zinc"))
   member.send(Server.loading.remove(load_id, member.send(adding_tile(load_id, id, 2, "Zinc"))))
-  _ = member.send(adding_tile(load_id, id, 2, "Zinc"))
+  tile = member.send(adding_tile(load_id, id, 2, "Zinc"))
+  member.send(accepting(load_id, tile, "Zinc"))
+  member.send(unloading_tiles(load_id, [tile]))
+  _ = member.send(Server.loading.places(id))
 }
 
 fn judge_a_report(host: TestClient, author: TestClient, tester: TestClient) {

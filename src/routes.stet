@@ -19,6 +19,7 @@ import ./reports
 import ./reset
 import ./state { database }
 import ./tiles
+import ./unloading
 
 // To keep one user from filling the server, add `calls_per_tenant` (`stet doc OVERLOAD`).
 pub fn config() -> http.Config {
@@ -44,6 +45,7 @@ pub fn add(edit router: backend.Router) {
   reports.add_routes(edit router)
   reset.add_routes(edit router)
   tiles.add_routes(edit router)
+  unloading.add_routes(edit router)
   router.stream("GET /photos/:id", photos.send)
   backend.add_sign_out(edit router, database)
   router.background(() => account_mail.send_codes(database))

@@ -1,0 +1,177 @@
+import calls { Edit, ExportCall }
+import tasks
+import server/scenarios { TestClient }
+import ../share/glaze { promise_of }
+import ./entries { answer }
+import ./judging { striking }
+import ./loading { Club, adding_tile, loaded_club }
+import ./loads { deleting_load }
+import ./main { play }
+import ./photos { adding_photo }
+import ./reports { deleting, reporting, revising }
+import ./tiles { close, withdraw_rutile }
+import ./board
+import ./recipes
+
+// Each of these tiles is a success, on porcelain.
+pub fn unloading_tiles(load_id: Str, numbers: [Int]) -> ExportCall<()> {
+  marks = numbers.map(number => Mark { number, outcome: :success, notes: "" })
+  Server.unloading.unload(load_id, Unloading { clay: "Porcelain", marks })
+}
+
+pub fn accepting(load_id: Str, number: Int, name: Str) -> ExportCall<()> {
+  Server.unloading.accept(load_id, number, Seen.of(promise_of(name)))
+}
+
+// What Celadon's starting recipe, Rutile and Milky blue have kept.
+fn kept(club: Club) -> List<Int> {
+  club.hana.send(Server.board.get(club.celadon)).cards[..3].map(card => card.points.kept)
+}
+
+fn waiting(club: Club) -> List<Int> {
+  club.cy.send(Server.tiles.get(club.friday)).tiles
+    .filter(it => it.card.may_test)
+    .map(it => it.number)
+}
+
+fn reword_blue(club: Club, was: Str, now: Str) {
+  _ = club.bo.send(
+    Server.entries.reword(club.celadon, 2, Edit.of(promise_of(was), promise_of(now)))
+  )
+}
+
+test "unloading files a report for each tile that has an outcome, once" with scenarios {
+  play(() => {
+    club = loaded_club()
+    Club { celadon, friday, cy, .. } = club
+    marks: List<Mark> = [
+      Mark { number: 1, outcome: :success, notes: "Streaky" },
+      Mark { number: 2, outcome: :success, notes: "" },
+      Mark { number: 3, outcome: none, notes: "Still hot" },
+    ]
+    call = Server.unloading.unload(friday, Unloading { clay: "Porcelain", marks })
+    cy.send(call)
+    expect kept(club) == [75, 75, 50] and waiting(club) == [3]
+    expect cy.send(Server.recipes.get(celadon, 1)).firings.map(it => (it.tester, it.findings))
+      == [("cy", Findings { outcome: :success, clay: "Porcelain", notes: "Streaky" })]
+
+    expect answer(cy, call)
+      == "Nothing was filed. Tile 1: You've already reported on this entry. Tile 2: You've already reported on this entry."
+    expect kept(club) == [75, 75, 50]
+
+    cy.send(deleting(celadon, 2))
+    expect waiting(club) == [2, 3]
+    cy.send(deleting_load(cy, friday))
+    expect kept(club) == [50, 50, 0]
+  })
+}
+
+test "an unloaded report can be changed, given a photo and struck" with scenarios {
+  play(() => {
+    Club { celadon, friday, hana, cy, .. } = loaded_club()
+    cy.send(unloading_tiles(friday, [1]))
+    expect cy.send(revising(celadon, 1)).outcome is :miss
+    cy.send(adding_photo(celadon))
+    hana.send(striking(hana, celadon))
+    expect answer(cy, unloading_tiles(friday, [1])).ends_with("already reported on this entry.")
+  })
+}
+
+test "a form with no outcomes is refused, as is one that has a tile twice" with scenarios {
+  play(() => {
+    club = loaded_club()
+    Club { friday, cy, .. } = club
+    blank = Unloading {
+      clay: "Porcelain",
+      marks: [Mark { number: 1, outcome: none, notes: "Hot" }],
+    }
+
+    for call in [unloading_tiles(friday, []), Server.unloading.unload(friday, blank)] {
+      expect answer(cy, call) == "Choose an outcome for at least one tile."
+    }
+
+    expect answer(cy, unloading_tiles(friday, [1, 1])).starts_with("Nothing was filed. Tile 1:")
+    expect waiting(club) == [1, 2, 3]
+  })
+}
+
+test "a removed tile's number reports on nothing, even if its entry is added again" with scenarios {
+  play(() => {
+    club = loaded_club()
+    Club { celadon, friday, cy, .. } = club
+    cy.send(Server.loading.remove(friday, 2))
+    _ = cy.send(adding_tile(friday, celadon, 2, "Milky blue"))
+    expect answer(cy, unloading_tiles(friday, [1, 2]))
+      == "Nothing was filed. Tile 2: It isn't on this load."
+    expect waiting(club) == [1, 3, 4]
+  })
+}
+
+const withdrawn_and_closed =
+  "Nothing was filed. Tile 1: This entry has been withdrawn. Tile 3: This challenge has closed."
+
+test "if any report can't be filed none is, and the refusal names each such tile" with scenarios {
+  play(() => {
+    club = loaded_club()
+    Club { celadon, woodash, friday, hana, cy, .. } = club
+    withdraw_rutile(hana, celadon)
+    close(hana, woodash)
+    expect answer(cy, unloading_tiles(friday, [1, 2, 3])) == withdrawn_and_closed
+    expect kept(club) == [0, 0, 0] and waiting(club) == [2]
+    cy.send(unloading_tiles(friday, [2]))
+    expect kept(club) == [25, 25, 50]
+  })
+}
+
+const reworded =
+  "Nothing was filed. Tile 2: Its promise has been reworded, and you haven't accepted that."
+
+test "each rewording has to be accepted before its tile is unloaded" with scenarios {
+  play(() => {
+    club = loaded_club()
+    Club { friday, cy, .. } = club
+    reword_blue(club, "Milky blue", "Any blue")
+    expect answer(cy, unloading_tiles(friday, [1, 2])) == reworded
+    cy.send(accepting(friday, 2, "Any blue"))
+    reword_blue(club, "Any blue", "Milky blue")
+    expect answer(cy, unloading_tiles(friday, [1, 2])) == reworded
+    reword_blue(club, "Milky blue", "Any color")
+    expect cy.send(accepting(friday, 2, "Any blue")) fails e and e.code == "changed_elsewhere"
+    expect answer(cy, unloading_tiles(friday, [1, 2])) == reworded and kept(club) == [0, 0, 0]
+    cy.send(accepting(friday, 2, "Any color"))
+    cy.send(unloading_tiles(friday, [1, 2]))
+    expect kept(club) == [75, 75, 50]
+  })
+}
+
+test "an unloading that races a report, or a rewording, is filed whole or not at all"
+    with scenarios {
+  play(() => {
+    club = loaded_club()
+    Club { celadon, friday, bo, cy, .. } = club
+    rewording =
+      Server.entries.reword(celadon, 2, Edit.of(promise_of("Milky blue"), promise_of("Any blue")))
+    simulate(only: [], () => {
+      [is_unloaded, is_reported, is_reworded] = tasks.map_index(3, i => match i {
+        0 => answer(cy, unloading_tiles(friday, [1, 2, 3])) == "accepted"
+        1 => answer(cy, reporting(celadon, 1, "Rutile")) == "accepted"
+        else => answer(bo, rewording) == "accepted"
+      }) else panic("there were three calls")
+
+      expect is_reported != is_unloaded and is_reworded != is_unloaded
+      expect waiting(club).size == if is_unloaded { 0 } else { 2 }
+    })
+  })
+}
+
+test "an unloading is filed whole or not at all, even if the server crashes or its disk fails"
+    with scenarios {
+  play(() => {
+    club = loaded_club()
+    same_call = club.cy.with_header("idempotency-key", "first")
+    _ = simulate(() => same_call.post_call(unloading_tiles(club.friday, [1, 2, 3])))
+    expect waiting(club).size is 0 | 3
+    same_call.send(unloading_tiles(club.friday, [1, 2, 3]))
+    expect kept(club) == [75, 75, 50] and waiting(club).is_empty()
+  })
+}
