@@ -1,6 +1,7 @@
 import calls { Edit, ExportCall }
 import tasks
-import server/scenarios { TestClient }
+import test_tabs { BrowserTab, css }
+import server/scenarios { wait }
 import ../share/glaze { promise_of }
 import ./entries { answer }
 import ./judging { striking }
@@ -173,5 +174,39 @@ test "an unloading is filed whole or not at all, even if the server crashes or i
     expect waiting(club).size is 0 | 3
     same_call.send(unloading_tiles(club.friday, [1, 2, 3]))
     expect kept(club) == [75, 75, 50] and waiting(club).is_empty()
+  })
+}
+
+// ## Through the page
+
+fn wordings(tab: BrowserTab) -> List<Text> { tab.texts(css(".wording")) }
+
+const accept_blue = "Accept the new promise for tile 2"
+
+test "a load shows both wordings of a promise, and its owner accepts the new one"
+    with scenarios, test_tabs {
+  set_time_limit(120s)
+  play(() => {
+    club = loaded_club()
+    tab = club.cy.open_tab("/bench/loads/{club.friday}")
+    expect wordings(tab).is_empty()
+    reword_blue(club, "Milky blue", "Any blue")
+    wait(3s)
+    first: Text = "When you loaded it Milky blue, glossy: “Comes out Milky blue”"
+    expect wordings(tab) == [first, "Now Any blue, glossy: “Comes out Any blue”"]
+    tab.click(accept_blue)
+    expect wordings(tab)
+      == [first, "Now, which you've accepted Any blue, glossy: “Comes out Any blue”"]
+    expect not tab.is_visible(accept_blue)
+
+    reword_blue(club, "Any blue", "Any color")
+    wait(3s)
+    expect wordings(tab) == [
+      first,
+      "What you last accepted Any blue, glossy: “Comes out Any blue”",
+      "Now Any color, glossy: “Comes out Any color”",
+    ]
+    tab.click(accept_blue)
+    expect answer(club.cy, unloading_tiles(club.friday, [1, 2])) == "accepted"
   })
 }

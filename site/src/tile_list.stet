@@ -5,6 +5,7 @@ import ../../share/glaze { reads_alike }
 import ../../src/loading
 import ../../src/tiles { Contents, Sample }
 import ./recipe_links { RecipeLink }
+import ./rewording { Rewording }
 
 pub fn is_waiting(tile: Sample) -> Bool { tile.card.may_test }
 
@@ -35,6 +36,7 @@ pub view TileList(load: Contents) {
           </button>
         </TileHeading>
         <TileStatus tile={tile}/>
+        <Rewording load_id={load.summary.id} tile={tile}/>
       </article>
     }
   </div>

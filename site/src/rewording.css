@@ -1,0 +1,1 @@
+.rewording { display: grid; justify-items: start; gap: .5rem }

@@ -1,0 +1,46 @@
+// What a tile's entry promised when it was loaded, beside what it promises now.
+import calls
+import ../../share/glaze { Promise }
+import ../../src/tiles { Sample }
+import ../../src/unloading
+import ./tile { Tile }
+
+pub view Rewording(load_id: Text, tile: Sample) {
+  live now = tile.card.promise
+  live is_accepted = tile.accepted == @now
+
+  if tile.added_as != @now or not @is_accepted {
+    <div class="rewording alert" class.warning={not @is_accepted}>
+      if tile.added_as != @now {
+        <Wording label="When you loaded it" promise={tile.added_as}/>
+      }
+      if not @is_accepted and tile.accepted != tile.added_as {
+        <Wording label="What you last accepted" promise={tile.accepted}/>
+      }
+      <Wording
+        label={if @is_accepted { "Now, which you've accepted" } else { "Now" }}
+        promise={@now}
+      />
+      if not @is_accepted and tile.card.may_test { <AcceptButton load_id={load_id} tile={tile}/> }
+    </div>
+  }
+}
+
+view Wording(label: Str, promise: Promise) {
+  <div class="wording with-tile">
+    <Tile promise={promise} width={28}/>
+    <div><small>{label}</small> "{promise.name}, {promise.surface.name}: “{promise.effect}”"</div>
+  </div>
+}
+
+view AcceptButton(load_id: Text, tile: Sample) {
+  live decision = calls.deciding_on(tile.card.promise)
+
+  <button
+    type="button"
+    aria-label="Accept the new promise for tile {tile.number}"
+    on.click={await Server.unloading.accept(load_id, tile.number, @decision.seen)}
+  >
+    "Accept the new promise"
+  </button>
+}
