@@ -23,8 +23,8 @@ pub data Sample {
   reasons: List<Text>,
 }
 
-// The tiles are in number order.
-pub data Contents { summary: Summary, tiles: List<Sample> }
+// The tiles are in number order. `last_number` may be that of one that has been removed.
+pub data Contents { summary: Summary, tiles: List<Sample>, last_number: Int }
 
 // A tile's line may be as long as its challenge, so each challenge is worked out just once.
 export query get(user: User, db: State, now: Now, load_id: Text) -> Contents {
@@ -33,7 +33,7 @@ export query get(user: User, db: State, now: Now, load_id: Text) -> Contents {
     .map(id => samples_in(db, user, load, id, now))
     .flatten()
     .sorted_by(sample => sample.number)
-  Contents { summary: Summary(load_id, load), tiles }
+  Contents { summary: Summary(load_id, load), tiles, last_number: load.last_number }
 }
 
 pub fn samples_in(db: State, user: User, load: Load, id: Str, now: Moment) -> List<Sample> {

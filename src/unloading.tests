@@ -3,14 +3,15 @@ import tasks
 import test_tabs { BrowserTab, css }
 import server/scenarios { wait }
 import ../share/glaze { promise_of }
+import ../share/tweak { adding }
 import ./entries { answer }
 import ./judging { striking }
-import ./loading { Club, adding_tile, loaded_club }
+import ./loading { Club, adding_tile, enter, loaded_club }
 import ./loads { deleting_load }
 import ./main { play }
 import ./photos { adding_photo }
 import ./reports { deleting, reporting, revising }
-import ./tiles { close, withdraw_rutile }
+import ./tiles { close, totals, weighed, withdraw_rutile }
 import ./board
 import ./recipes
 
@@ -208,5 +209,151 @@ test "a load shows both wordings of a promise, and its owner accepts the new one
     ]
     tab.click(accept_blue)
     expect answer(club.cy, unloading_tiles(club.friday, [1, 2])) == "accepted"
+  })
+}
+
+fn open_form(club: Club) -> BrowserTab {
+  tab = club.cy.open_tab("/bench/loads/{club.friday}")
+  tab.resize(390, 800)
+  tab.click("Unload")
+  tab.type("Clay body", "Porcelain")
+  tab
+}
+
+fn choose(tab: BrowserTab, number: Int, outcome: Str = "Got the effect") {
+  tab.click(css("#mark-{number} label", text: outcome))
+}
+
+fn on_form(tab: BrowserTab) -> List<Text> { tab.texts(css(".mark .tile-number")) }
+
+fn refusal(tab: BrowserTab) -> Text { tab.texts(css(".form-error")).join("") }
+
+fn findings_on(club: Club, id: Str, number: Size) -> List<Findings> {
+  club.cy.send(Server.recipes.get(id, number)).firings.map(it => it.findings)
+}
+
+test "a member unloads some tiles, and then the rest" with scenarios, test_tabs {
+  set_time_limit(120s)
+  play(() => {
+    club = loaded_club()
+    tab = open_form(club)
+    tab.click("File my reports")
+    expect refusal(tab) == "Choose an outcome for at least one tile."
+    for number in [1, 2, 3] { choose(tab, number) }
+    choose(tab, 3, "Not yet")
+    tab.type("Notes on tile 1", "Streaky")
+    tab.type("Notes on tile 3", "Still hot")
+    tab.click("File my reports")
+    expect kept(club) == [75, 75, 50] and on_form(tab) == ["Tile 3"]
+    expect findings_on(club, club.celadon, 1)
+      == [Findings { outcome: :success, clay: "Porcelain", notes: "Streaky" }]
+
+    tab.click("Sheet")
+    expect weighed(tab) == ["Tile 3"] and totals(tab) == ["Ash 120.00", "silica 80.00"]
+    tab.click("Unload")
+    choose(tab, 3, "Didn't get it")
+    tab.click("File my reports")
+    expect findings_on(club, club.woodash, 1)
+      == [Findings { outcome: :miss, clay: "Porcelain", notes: "Still hot" }]
+    expect tab.is_visible("No tile is waiting for a report.") and on_form(tab).is_empty()
+
+    club.cy.send(deleting(club.celadon, 2))
+    wait(3s)
+    expect on_form(tab) == ["Tile 2"]
+    tab.click("File my reports")
+    expect refusal(tab) == "Choose an outcome for at least one tile."
+  })
+}
+
+test "a refused form keeps what was typed, and the rest is sent without retyping"
+    with scenarios, test_tabs {
+  set_time_limit(120s)
+  play(() => {
+    club = loaded_club()
+    tab = open_form(club)
+    for number in [1, 2, 3] { choose(tab, number) }
+    tab.type("Notes on tile 2", "Milky indeed")
+    withdraw_rutile(club.hana, club.celadon)
+    close(club.hana, club.woodash)
+
+    // The page may or may not have heard of those yet.
+    match each("at once", "later", "after a reload") {
+      "at once" => {}
+      "later" => wait(3s)
+      else => tab.reload()
+    }
+
+    tab.click("File my reports")
+    expect refusal(tab) == withdrawn_and_closed and kept(club) == [0, 0, 0]
+    expect tab.texts(css(".mark .alert"))
+      == ["Withdrawn by hana: Runs off the pot", "Its challenge has closed."]
+    tab.click("Sheet")
+    expect weighed(tab) == ["Tile 2"] and not tab.is_visible("File my reports")
+    tab.click("Unload")
+    tab.click("Leave out tiles 1 and 3")
+    expect on_form(tab) == ["Tile 2"]
+    tab.click("File my reports")
+    expect kept(club) == [25, 25, 50]
+    expect findings_on(club, club.celadon, 2)
+      == [Findings { outcome: :success, clay: "Porcelain", notes: "Milky indeed" }]
+  })
+}
+
+test "a form that reports on a removed tile is refused, and a new tile joins it"
+    with scenarios, test_tabs {
+  set_time_limit(120s)
+  play(() => {
+    club = loaded_club()
+    Club { celadon, friday, cy, .. } = club
+    tab = open_form(club)
+    for number in [1, 2] { choose(tab, number) }
+    cy.send(Server.loading.remove(friday, 2))
+    _ = cy.send(adding_tile(friday, celadon, 2, "Milky blue"))
+    if each(false, true) { tab.reload() } else { wait(3s) }
+    tab.click("File my reports")
+    expect refusal(tab) == "Nothing was filed. Tile 2: It isn't on this load."
+    expect tab.is_visible("Tile 2 has been removed from this load.")
+    tab.click("Leave out tile 2")
+    expect on_form(tab) == ["Tile 1", "Tile 3", "Tile 4"]
+    tab.click("File my reports")
+    expect waiting(club) == [3, 4]
+  })
+}
+
+test "a new promise is accepted on the form, which is filed once even if the reply is lost"
+    with scenarios, test_tabs {
+  set_time_limit(120s)
+  play(() => {
+    club = loaded_club()
+    tab = open_form(club)
+    for number in [1, 2] { choose(tab, number) }
+    reword_blue(club, "Milky blue", "Any blue")
+    tab.click("File my reports")
+    expect refusal(tab) == reworded and wordings(tab).size == 2
+    tab.click(accept_blue)
+    tab.set_network(:lost_reply(1))
+    tab.click("File my reports")
+    wait(45s)
+    expect kept(club) == [75, 75, 50] and on_form(tab) == ["Tile 3"] and refusal(tab) == ""
+  })
+}
+
+test "each of a load's views fits a phone, and an outcome is large enough for a thumb"
+    with scenarios, test_tabs {
+  set_time_limit(120s)
+  play(() => {
+    club = loaded_club()
+    enter(club.bo, club.celadon, 0, "W".repeat(60), adding("W".repeat(60)))
+    enter(club.bo, club.celadon, 0, "M".repeat(60), adding("M".repeat(60)))
+    _ = club.cy.send(adding_tile(club.friday, club.celadon, 6, "W".repeat(60)))
+    reword_blue(club, "Milky blue", "B".repeat(60))
+    tab = open_form(club)
+    tab.resize(340, 700)
+    for view in ["Tiles", "What fits", "Sheet", "Unload"] {
+      tab.click(view)
+      expect not tab.overflows_horizontally(css("html"))
+    }
+
+    expect tab.bounding_boxes(css(".outcomes label")).all(box => min(box.width, box.height) >= 44.0)
   })
 }

@@ -9,12 +9,14 @@ import ./layout { Shell }
 import ./load_forms { LoadEditor }
 import ./load_sheet { LoadSheet }
 import ./tile_list { FiringNotes, TileList }
+import ./unload_form { UnloadForm }
 import ./what_fits { WhatFits }
 
 table Tab | label: Str {
   tiles   | "Tiles"
   fits    | "What fits"
   sheet   | "Sheet"
+  unload  | "Unload"
 }
 
 view LoadScreen(id: Text, edit show: Tab = :tiles) at "/bench/loads/{id}" in Shell {
@@ -46,7 +48,11 @@ view LoadScreen(id: Text, edit show: Tab = :tiles) at "/bench/loads/{id}" in She
         :tiles => <TileList load={@load}/>
         :fits => <WhatFits load={@summary}/>
         :sheet => <LoadSheet load={@load}/>
+        :unload => {}
       }
+
+      // The form stays while another tab is shown, and so does what's typed in it.
+      <div hidden={@show != :unload}><UnloadForm load={@load}/></div>
     </tabs.Panel>
   </main>
 }

@@ -6,7 +6,7 @@
 
 /* Two tiles fit across a sheet of paper, and two or three down it. */
 @media print {
-  .batches { grid-template-columns: repeat(2, minmax(0, 1fr)); gap: .75rem }
+  .batches { grid-template-columns: repeat(auto-fill, minmax(min(18rem, 100%), 1fr)); gap: .75rem }
   .batch { padding: .75rem; font-size: .85rem }
   .card :global(:is(td, th)) { height: auto; padding-block: .1rem }
 }
