@@ -108,6 +108,24 @@ test "other members, even staff who have entered, can't tell that a struck repor
   })
 }
 
+test "nobody else, not even an admin, can tell that a member has a load" with scenarios {
+  set_time_limit(5m)
+  two_worlds.run(play, worlds => {
+    (hana, cy, admin) = (joined("hana"), joined("cy"), signed_in("admin"))
+    id = hosted_by(hana)
+    _ = admin.send(entering(id, 0, "Iron"))
+    _ = worlds.secretly(owner: cy, outsiders: [hana, admin, anonymous()], () => {
+      cy.post_call(adding_tile(cy.send(starting("Friday")), id, 1, "Iron"))
+    })
+
+    // What's made afterwards mustn't give it away either, as by its id.
+    take_part(hana, admin)
+    take_part(admin, hana)
+    admin.send(Server.people.invite("Guest", "guest@example.com", :member))
+    admin.send(Server.people.withdraw(id_of(admin, "guest")))
+  })
+}
+
 fn file_and_strike(tester: TestClient, judge: TestClient, id: Str, words: Str) -> Reply {
   findings = Findings { outcome: :miss, clay: words, notes: words }
   tester.send(Server.reports.file(id, 1, Seen.of(promise_of("Iron")), findings))

@@ -2,10 +2,12 @@ import calls { ExportCall }
 import tasks
 import test_tabs { css }
 import server/scenarios { TestClient }
-import ./account { joined }
+import ./account { joined, signed_in }
 import ./entries { answer }
+import ./loading { Club, adding_tile, loaded_club }
 import ./main { play }
 import ./tiles
+import ./unloading { accepting, unloading_tiles }
 
 // Its batches are of 200 g.
 pub fn starting(
@@ -41,6 +43,37 @@ test "of three loads that are started at once, just one gets the last place" wit
       answers = tasks.map_index(3, i => answer(cy, starting("Last {i}")))
       expect answers.sorted() == [no_room, no_room, "accepted"]
     })
+  })
+}
+
+// The replies to each call that names a load.
+fn tries_on(member: TestClient, load_id: Str, celadon: Str, seen: Summary) -> List<(Int, Text)> {
+  renaming = Edit.of(seen.details, Details { name: "Mine", batch: 1 })
+  replies = [
+    member.post_call(Server.tiles.get(load_id)),
+    member.post_call(Server.loading.what_fits(load_id)),
+    member.post_call(Server.loads.change(load_id, renaming)),
+    member.post_call(adding_tile(load_id, celadon, 4, "Iron")),
+    member.post_call(Server.loading.remove(load_id, 2)),
+    member.post_call(accepting(load_id, 2, "Milky blue")),
+    member.post_call(unloading_tiles(load_id, [2])),
+    member.post_call(Server.loads.delete(load_id, Seen.of(seen))),
+  ]
+  replies.map(reply => (reply.status(), reply.bytes().utf8_lossy()))
+}
+
+test "anyone else, even an admin, is answered as for a load that doesn't exist" with scenarios {
+  play(() => {
+    Club { celadon, friday, hana, ann, cy, .. } = loaded_club()
+    before = cy.send(Server.tiles.get(friday))
+    for outsider in [ann, hana, signed_in("admin")] {
+      replies = tries_on(outsider, friday, celadon, before.summary)
+      expect replies == tries_on(outsider, "0".repeat(32), celadon, before.summary)
+      expect replies.all(((status, _)) => status == 404)
+      expect outsider.send(Server.loads.mine()).is_empty()
+    }
+
+    expect cy.send(Server.tiles.get(friday)) == before
   })
 }
 

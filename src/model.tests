@@ -7,12 +7,16 @@ import ../share/contest { Outcome, Terms }
 import ./account { joined }
 import ./challenges { hosted_by }
 import ./entries { answer, entering, withdrawing }
+import ./loading { adding_tile }
+import ./loads { deleting_load, starting }
 import ./main { play }
 import ./people { invited }
 import ./reports { found, reporting }
 import ./recipes
 import ./judging
 import ./board
+import ./tiles
+import ./unloading { Mark, Unloading }
 
 // Hana hosts, and Sam is on the staff.
 type Potter = hana | ann | bo | sam
@@ -177,6 +181,133 @@ test "the server accepts just the fair calls, and scores them as the model does"
       potter = Potter.all[dice.below(4)]
       client = clients[Int(potter)]
       make_move(edit model, client, id, potter, moves[dice.below(moves.size)], dice.below(1_000))
+      expect client.send(Server.board.get(id)).cards.map(it => it.points.kept) == model.kept(27)
+    }
+  })
+}
+
+// ## Kiln loads
+// Every entry here is for cone 10, and they all have one deadline.
+
+// `given` has the entry for each number that the load has given, or none once that's removed.
+data ModelLoad { id: Text, owner: Potter, is_cone_10: Bool, given: List<Size?> = [] }
+
+type LoadMove = add | remove | unload | replace
+
+fn Model.may_report(self, potter: Potter, number: Size) -> Bool {
+  @is_open
+    and number > 0
+    and not @recipes[number].is_withdrawn
+    and @recipes[number].author != potter
+    and not @firings.any(it => it.number == number and it.tester == potter)
+}
+
+fn Model.what_fits(self, loads: [ModelLoad], load: ModelLoad) -> List<Size> {
+  List
+    .filled_by(@recipes.size, number => Size(number))
+    .filter(number => load.is_cone_10 and @may_report(load.owner, number))
+    .filter(number => not loads.any(it => it.owner == load.owner and it.given.has(some(number))))
+    .sorted_by(number => @firings.count(it => it.number == number and not it.is_struck))
+}
+
+// Unloading is played on the model as reports that are filed one by one, and then kept or dropped.
+fn unload_some(edit model: Model, client: TestClient, load: ModelLoad, edit dice: random.Rng) {
+  var trial = copy model, marks = List<Mark>(), refused = List<Int>()
+  for i, entry in load.given {
+    outcome: Outcome? = [some(Outcome.success), some(:miss), none, none, none][dice.below(5)]
+    marks.push(Mark { number: i + 1, outcome, notes: "" })
+    chosen = outcome else continue
+    if entry is some(number) and trial.may_report(load.owner, number) {
+      trial.firings.push(ModelReport { number, tester: load.owner, outcome: chosen })
+    } else {
+      refused.push(i + 1)
+    }
+  }
+
+  reply = answer(client, Server.unloading.unload(load.id, Unloading { clay: "Porcelain", marks }))
+  expect marks.map(it => it.number).filter(number => reply.contains("Tile {number}:")) == refused
+  expect (reply == "accepted") == (refused.is_empty() and trial != model)
+  if refused.is_empty() { model = trial }
+}
+
+const load_moves: List<LoadMove> = [
+  :add, :add, :add, :add, :add, :remove, :unload, :unload, :replace,
+]
+
+test "loads take just what fits, keep their numbers, and unload as the model does" (seed: u32)
+    with scenarios {
+  set_time_limit(5m)
+  play(() => {
+    clients = [joined("hana"), joined("ann"), joined("bo"), invited("sam", :staff).0]
+    id = hosted_by(clients[0], award: 27)
+    var model = Model {}, dice = random.new(seed), loads = List<ModelLoad>()
+    for (owner, cone) in [(Potter.hana, 10), (:hana, 10), (:ann, 10), (:ann, 6)] {
+      load_id = clients[Int(owner)].send(starting("Friday", cone))
+      loads.push(ModelLoad { id: load_id, owner, is_cone_10: cone == 10 })
+    }
+
+    for _ in 0..6 {
+      make_move(edit model, clients[2], id, :bo, :enter, dice.below(1_000))
+    }
+
+    for turn in 0..100 {
+      if turn == 50 {
+        kill()
+        start([])
+      }
+
+      if turn == 90 {
+        wait(168h)
+        model.is_open = false
+      }
+
+      if turn % 3 == 0 {
+        potter = Potter.all[dice.below(4)]
+        make_move(
+          edit model,
+          clients[Int(potter)],
+          id,
+          potter,
+          moves[dice.below(moves.size)],
+          dice.below(1_000),
+        )
+      }
+
+      at = dice.below(loads.size)
+      load = copy loads[at]
+      client = clients[Int(load.owner)]
+      fits = model.what_fits(loads, load)
+      expect client.send(Server.loading.what_fits(load.id)).map(it => it.card.number) == fits
+      match load_moves[dice.below(load_moves.size)] {
+        :add => {
+          number = Size(dice.below(model.recipes.size))
+          expect (answer(client, adding_tile(load.id, id, number, "Stain {number}")) == "accepted")
+            == fits.has(number)
+          if fits.has(number) { loads[at].given.push(number) }
+        }
+        :remove => {
+          i = dice.below(load.given.size + 1)
+          is_there = i < load.given.size and load.given[i] is not none
+          expect (answer(client, Server.loading.remove(load.id, i + 1)) == "accepted") == is_there
+          if is_there { loads[at].given[i] = none }
+        }
+        :unload => unload_some(edit model, client, load, edit dice)
+        :replace => {
+          client.send(deleting_load(client, load.id))
+          load_id = client.send(starting("Monday", if load.is_cone_10 { 10 } else { 6 }))
+          loads[at] = ModelLoad { ..load, id: load_id, given: [] }
+        }
+      }
+
+      var expected = List<(Int, Size, Bool)>()
+      for i, entry in loads[at].given {
+        if entry is some(number) {
+          expected.push((i + 1, number, model.may_report(load.owner, number)))
+        }
+      }
+
+      shown = client.send(Server.tiles.get(loads[at].id)).tiles
+      expect shown.map(it => (it.number, it.card.number, it.reasons.is_empty())) == expected
       expect client.send(Server.board.get(id)).cards.map(it => it.points.kept) == model.kept(27)
     }
   })
