@@ -37,6 +37,7 @@ export mutation add(
     accepted: current,
   }
 
+  // allow(slow-guard): a load has at most 40 tiles
   db.loads.put((user.id, load_id), Load { ..load, tiles: load.tiles + [tile], last_number: next })
   next
 }

@@ -239,12 +239,16 @@ test "a member unloads some tiles, and then the rest" with scenarios, test_tabs 
     tab = open_form(club)
     tab.click("File my reports")
     expect refusal(tab) == "Choose an outcome for at least one tile."
+    expect tab.texts(css(".outcomes label:has(:checked)")) == ["Not yet", "Not yet", "Not yet"]
     for number in [1, 2, 3] { choose(tab, number) }
     choose(tab, 3, "Not yet")
+    expect tab.texts(css(".outcomes label:has(:checked)"))
+      == ["Got the effect", "Got the effect", "Not yet"]
     tab.type("Notes on tile 1", "Streaky")
     tab.type("Notes on tile 3", "Still hot")
     tab.click("File my reports")
     expect kept(club) == [75, 75, 50] and on_form(tab) == ["Tile 3"]
+    expect tab.texts(css(".outcomes label:has(:checked)")) == ["Not yet"]
     expect findings_on(club, club.celadon, 1)
       == [Findings { outcome: :success, clay: "Porcelain", notes: "Streaky" }]
 

@@ -3,47 +3,56 @@ import drafts
 import editing { Draft }
 import locale
 import widgets/toasts
-import ../../share/contest { Outcome }
-import ../../src/tiles { Contents, Sample }
+import ../../share/contest { Clay, Outcome }
+import ../../share/glaze { Notes }
+import ../../src/tiles { Contents }
 import ../../src/unloading { Mark, Unloading }
 import ./layout { Field }
 import ./rewording { Rewording }
-import ./tile_list { TileHeading, TileStatus, is_waiting }
+import ./tile_list { TileHeading, is_waiting }
 
-// There's a mark for every number that the load has given, so that what was typed for a tile stays
-// in the draft, whatever becomes of the tile.
-fn blank_marks(last_number: Int) -> Unloading {
-  marks = List.filled_by(last_number, i => Mark { number: i + 1, outcome: none, notes: "" })
-  Unloading { clay: "", marks }
+table Choice | outcome: Outcome? {
+  success    | :success
+  miss       | :miss
+  not_yet    | none
 }
 
-fn has_outcome(mark: Draft<Mark>) -> Bool { mark.outcome.value() is not none }
+data Row { key number: Int, choice: Choice = :not_yet, notes: Notes = "" }
+data Answers { clay: Clay = "", rows: List<Row> }
+
+// There's a row for every number that the load has given, so that what was typed for a tile stays
+// in the draft, whatever becomes of the tile.
+fn blank_answers(last_number: Int) -> Answers {
+  Answers { rows: List.filled_by(last_number, i => Row { number: i + 1 }) }
+}
+
+fn has_outcome(row: Draft<Row>) -> Bool { row.choice.value()?.outcome is not none }
 
 pub view UnloadForm(load: Contents) {
   // allow(unchecked-edit): the form only adds reports, and follows the load just to get new tiles
-  var draft = Draft.of(blank_marks(load.last_number))
+  var draft = Draft.of(blank_answers(load.last_number))
   live waiting = load.tiles.filter(tile => is_waiting(tile)).map(tile => tile.number)
-  live chosen =
-    @draft.marks.filter(mark => has_outcome(mark)).filter_map(mark => mark.number.value())
+  live chosen = @draft.rows.filter(row => has_outcome(row)).filter_map(row => row.number.value())
   live blocked = @chosen.filter(number => not @waiting.has(number))
 
-  // Returns what's still wanted for the tiles that go on waiting, if there are any.
-  fn send(results: Unloading) -> Unloading? {
-    marks = results.marks.filter(mark => mark.outcome is not none)
-    left = results.marks.filter(mark => mark.outcome is none and @waiting.has(mark.number))
-    await Server.unloading.unload(load.summary.id, Unloading { ..results, marks })
+  // Returns the answers for the tiles that go on waiting.
+  fn send(answers: Answers) -> Answers {
+    marks = answers.rows
+      .filter(row => row.choice is not :not_yet)
+      .map(row => Mark { number: row.number, outcome: row.choice.outcome, notes: row.notes })
+    rows = answers.rows.filter(row => row.choice is :not_yet and @waiting.has(row.number))
+    await Server.unloading.unload(load.summary.id, Unloading { clay: answers.clay, marks })
     toasts.show(
       "{marks.size.with_noun("report is", "reports are")} in. You can add photos on each entry's screen.",
       kind: :success,
     )
-    if left.is_empty() { return none }
-    Unloading { ..results, marks: left }
+    Answers { ..answers, rows }
   }
 
-  fn go_on_with(rest: Unloading) {
+  fn go_on_with(rest: Answers) {
     await next_draw()
     @draft.clay.set(rest.clay)
-    for mark in rest.marks { @draft.marks[mark.number - 1].notes.set(mark.notes) }
+    for row in rest.rows { @draft.rows[row.number - 1].notes.set(row.notes) }
   }
 
   <form
@@ -51,9 +60,9 @@ pub view UnloadForm(load: Contents) {
     edits={edit @draft}
     key={load.summary.id}
     on.submit={
-      unsent = await send(form)
+      rest = await send(form)
       form.reset()
-      if unsent is some(rest) { await go_on_with(rest) }
+      if not rest.rows.is_empty() { await go_on_with(rest) }
     }
   >
     if @waiting.is_empty() {
@@ -61,9 +70,9 @@ pub view UnloadForm(load: Contents) {
     } else {
       <Field label="Clay body" value={edit @draft.clay}/>
     }
-    for i, mark in @draft.marks key i {
-      if @waiting.has(i + 1) or has_outcome(mark) or mark.notes.text() != "" {
-        <MarkFields load={load} number={i + 1} mark={edit @draft.marks[i]}/>
+    for i, row in @draft.rows key i {
+      if @waiting.has(i + 1) or has_outcome(row) or row.notes.text() != "" {
+        <RowFields load={load} number={i + 1} row={edit @draft.rows[i]}/>
       }
     }
     <drafts.Autosave name="unloading"/>
@@ -71,7 +80,7 @@ pub view UnloadForm(load: Contents) {
       if not @blocked.is_empty() {
         <button
           type="button"
-          on.click={for number in @blocked { @draft.marks[number - 1].outcome.set(none) }}
+          on.click={for number in @blocked { @draft.rows[number - 1].choice.set(:not_yet) }}
         >
           "Leave out {if @blocked.size == 1 { "tile" } else { "tiles" }} {locale.list(@blocked.map(it => "{it}"))}"
         </button>
@@ -83,7 +92,7 @@ pub view UnloadForm(load: Contents) {
   </form>
 }
 
-view MarkFields(load: Contents, number: Int, edit mark: Draft<Mark>) {
+view RowFields(load: Contents, number: Int, edit row: Draft<Row>) {
   <article id="mark-{number}" class="mark card stack">
     if load.tiles.first_where(it => it.number == number) is some(tile) {
       <TileHeading tile={tile}/>
@@ -95,18 +104,18 @@ view MarkFields(load: Contents, number: Int, edit mark: Draft<Mark>) {
     }
     <fieldset class="outcomes">
       <legend class="sr-only">"Did tile {number} get the promised effect?"</legend>
-      for outcome in Outcome.all {
+      for choice in Choice.all {
         <label>
-          <input type="radio" value={outcome} checked={edit @mark.outcome}/> {outcome.label}
+          <input type="radio" value={choice} checked={edit @row.choice}/>
+          {choice.outcome?.label else "Not yet"}
         </label>
       }
-      <label><input type="radio" value={none} checked={edit @mark.outcome}/> "Not yet"</label>
     </fieldset>
     <div>
       <textarea
         aria-label="Notes on tile {number}"
         placeholder="Notes"
-        value={edit @mark.notes}
+        value={edit @row.notes}
       ></textarea>
     </div>
   </article>
