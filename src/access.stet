@@ -291,7 +291,15 @@ pub fn photo(db: State, user: User, photo_id: Str) -> Photo {
 
 // The newest comes first.
 pub fn loads(db: State, user: User) -> List<(LoadKey, Load)> {
-  db.loads.all().under(user.id).to_list().sorted_by(((_, it)) => -it.made_at.ms())
+  own_loads(db, user).sorted_by(((_, it)) => -it.made_at.ms())
+}
+
+pub fn own_loads(db: State, user: User) -> List<(LoadKey, Load)> {
+  claim identical(result, audit.loads_of(db, user))
+
+  rows = db.loads.all().under(user.id).to_list()
+  proof same_members_sorted(rows, audit.loads_of(db, user), (a, b) => a.0 < b.0)
+  rows
 }
 
 pub fn load(db: State, user: User, load_id: Str) -> Load {
@@ -303,15 +311,28 @@ pub fn load(db: State, user: User, load_id: Str) -> Load {
 pub data Place { load_id: Text, load_name: Text, tile: Int, entry: Size }
 
 // Returns a place for each of this challenge's entries that's on one of the user's loads.
-pub fn places(db: State, user: User, id: Str) -> List<Place> {
-  loads(db, user).flat_map(((key, it)) => {
-    it.tiles.filter(tile => tile.challenge_id == id).map(tile => Place {
-      load_id: key.1,
-      load_name: it.details.name,
-      tile: tile.number,
-      entry: tile.entry,
-    })
-  })
+pub fn places(db: State, user: User, id: Str) -> List<Place> { places_on(own_loads(db, user), id) }
+
+// This isn't given the State, so it can't read anyone else's load.
+fn places_on(own: [(LoadKey, Load)], id: Str) -> List<Place> {
+  claim every number: Size {
+    (any place in result { place.entry == number }) == audit.has_entry(own, id, number)
+  }
+
+  var found = List<Place>()
+  for (key, it) in own {
+    for tile in it.tiles {
+      if tile.challenge_id != id { continue }
+      found.push(Place {
+        load_id: key.1,
+        load_name: it.details.name,
+        tile: tile.number,
+        entry: tile.entry,
+      })
+    }
+  }
+
+  found
 }
 
 // Why an entry can't go on any of the user's loads, however they're fired.

@@ -6,7 +6,7 @@ import ../share/family { Family }
 import ../share/points
 import ./board { Card, Standing }
 import ./roles { Role }
-import ./state { Entry, EntryKey, Names, Report, ReportKey, State }
+import ./state { Entry, EntryKey, Load, LoadKey, Names, Report, ReportKey, State, Tile }
 
 // ## The rows that count
 
@@ -207,4 +207,22 @@ pub spec fn may_test(db: State, user: User, id: Str, number: Size, now: Moment) 
     and entry.withdrawal is none
     and entry.author_id != user.id
     and db.reports.row((id, number, user.id)) is none
+}
+
+// ## Kiln loads
+
+pub spec fn loads_of(db: State, user: User) -> [(LoadKey, Load)] {
+  db.loads.entries().filter(((key, _)) => key.0 == user.id)
+}
+
+pub spec fn has_entry(loads: [(LoadKey, Load)], id: Str, number: Size) -> Bool {
+  any (_, load) in loads {
+    any tile in load.tiles { tile.challenge_id == id and tile.entry == number }
+  }
+}
+
+// Whether a tile is waiting, and its owner has accepted what it now promises.
+pub spec fn may_unload(db: State, user: User, tile: Tile, now: Moment) -> Bool {
+  may_test(db, user, tile.challenge_id, tile.entry, now)
+    and db.entries.row((tile.challenge_id, tile.entry))?.promise == tile.accepted
 }

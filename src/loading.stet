@@ -4,6 +4,7 @@ import server/backend { Now, Tx, User }
 import ../share/glaze { Formula, Promise, cone_text }
 import ../share/kiln { max_tiles }
 import ./access { Place }
+import ./audit
 import ./board { Card }
 import ./entries
 import ./formulas
@@ -20,6 +21,36 @@ export mutation add(
   number: Size,
   promise: Seen<Promise>,
 ) -> Int {
+  // Only an entry that fits is added.
+  claim if succeeds {
+    audit.may_test(old db, user, id, number, tx.now)
+      and not audit.has_entry(audit.loads_of(old db, user), id, number)
+  }
+
+  claim if succeeds {
+    db.loads.row((user.id, load_id)) is some(it)
+      and formulas.formula_at(old db, id, number) is some(recipe)
+      and recipe.formula.cone == it.cone
+      and recipe.formula.atmosphere == it.atmosphere
+  }
+
+  // It gets the next number, after the other tiles, with the promise that the member read.
+  claim if succeeds {
+    (old db).loads.row((user.id, load_id)) is some(was)
+      and db.loads.row((user.id, load_id)) is some(it)
+      and result == was.last_number + 1
+      and it.tiles
+        == was.tiles + [
+          Tile {
+            number: result,
+            challenge_id: id,
+            entry: number,
+            added_as: promise.value,
+            accepted: promise.value,
+          },
+        ]
+  }
+
   load = access.load(db, user, load_id)
   access.permit(access.loading_refusal(db, user, id, number, tx.now))
   if refusal_by(load, entries.formula_of(db, user, id, number).formula) is some(reason) {
@@ -104,14 +135,32 @@ pub data Candidate {
 
 export query what_fits(user: User, db: State, now: Now, load_id: Text) -> List<Candidate> {
   load = access.load(db, user, load_id)
-  access.challenge_ids(db, user)
+  candidates_by_challenge(db, user, load, now)
     .reversed()
-    .map(id => candidates_in(db, user, load, id, now))
     .flatten()
     .sorted_by(it => (it.card.firings, it.closes_at.ms(), it.entered_at.ms()))
 }
 
+pub fn candidates_by_challenge(
+  db: State,
+  user: User,
+  load: Load,
+  now: Moment,
+) -> List<List<Candidate>> {
+  spec ids = audit.challenge_ids(db)
+  claim if db.is_valid() { succeeds and result.size == ids.size }
+  claim if succeeds {
+    every i, id in ids {
+      candidates_in(db, user, load, id, now) returns found and identical(result[i], found)
+    }
+  }
+
+  access.challenge_ids(db, user).map(id => candidates_in(db, user, load, id, now))
+}
+
 pub fn candidates_in(db: State, user: User, load: Load, id: Str, now: Moment) -> List<Candidate> {
+  claim if db.is_valid() and db.challenges.row(id) is not none { succeeds }
+
   if not access.challenge(db, user, id).is_open(now) { return [] }
   contest = board.load(db, user, id, now)
   recipes = formulas.work_out_all(db, id) else panic("every saved recipe has a formula")

@@ -1,6 +1,6 @@
-// Proves that no query tells an outsider what a struck report says. Nothing calls this code. Add a
-// function for each new query that reads reports. `access.photo` has the claims about a photo's
-// file.
+// Proves that no query tells an outsider what a struck report says, or anything about a kiln load.
+// Nothing calls this code. Add a function for each new query that reads reports or loads.
+// `access.photo` has the claims about a photo's file.
 part proofs/privacy
 
 import calls { CallError }
@@ -11,22 +11,32 @@ import ./audit
 import ./bench
 import ./board
 import ./formulas
+import ./loading
+import ./loads
 import ./lobby
 import ./recipes
-import ./state { Report, ReportKey, State }
+import ./state { Load, Report, ReportKey, State }
+import ./tiles
 
-// Whether two states differ only in the clay, notes and photo of a struck report, and the user is
-// neither its tester nor a judge.
+// Whether two states differ only in what's secret from the user. That's other members' loads, and
+// the clay, notes and photo of a struck report, if the user is neither its tester nor a judge.
 pub spec fn differ_in_secret(a: State, b: State, key: ReportKey, user: User) -> Bool {
-  (some(one), some(other)) = (a.reports.row(key), b.reports.row(key)) else return false
   a.is_valid()
     and b.is_valid()
-    and audit.is_hidden_from(a, user, key, one)
     and identical(a.names, b.names)
     and identical(a.challenges, b.challenges)
     and identical(a.entries, b.entries)
     and identical(a.bars, b.bars)
     and b.reports.differs_only_at(a.reports, key)
+    and (identical(a.reports.row(key), b.reports.row(key)) or differ_in_struck(a, b, key, user))
+    and every load_id: Text {
+      identical(a.loads.row((user.id, load_id)), b.loads.row((user.id, load_id)))
+    }
+}
+
+spec fn differ_in_struck(a: State, b: State, key: ReportKey, user: User) -> Bool {
+  (some(one), some(other)) = (a.reports.row(key), b.reports.row(key)) else return false
+  audit.is_hidden_from(a, user, key, one)
     and identical(one.strike, other.strike)
     and one.filed_at == other.filed_at
     and one.findings.outcome == other.findings.outcome
@@ -129,5 +139,103 @@ pub fn recipe_keeps_secret(
 
   one = reply(() => recipes.get(user, a, now, id, number))
   other = reply(() => recipes.get(user, b, now, id, number))
+  proof_only(identical(one, other))
+}
+
+pub fn loads_keep_secret(a: State, b: State, key: ReportKey, user: User) -> ProofOnly<Bool>
+    fails nothing {
+  proved require differ_in_secret(a, b, key, user)
+  claim result
+
+  proof same_loads(a, b, key, user)
+  one = reply(() => loads.mine(user, a))
+  other = reply(() => loads.mine(user, b))
+  proof_only(identical(one, other))
+}
+
+pub fn places_keep_secret(
+  a: State,
+  b: State,
+  key: ReportKey,
+  user: User,
+  id: Text,
+) -> ProofOnly<Bool> fails nothing {
+  proved require differ_in_secret(a, b, key, user)
+  claim result
+
+  proof same_loads(a, b, key, user)
+  one = reply(() => loading.places(user, a, id))
+  other = reply(() => loading.places(user, b, id))
+  proof_only(identical(one, other))
+}
+
+pub fn options_keep_secret(
+  a: State,
+  b: State,
+  key: ReportKey,
+  user: User,
+  now: Now,
+  id: Text,
+  number: Size,
+) -> ProofOnly<Bool> fails nothing {
+  proved require differ_in_secret(a, b, key, user)
+  claim result
+
+  proof same_loads(a, b, key, user)
+  proof same_formula(a, b, id, number)
+  one = reply(() => loading.options(user, a, now, id, number))
+  other = reply(() => loading.options(user, b, now, id, number))
+  proof_only(identical(one, other))
+}
+
+pub fn what_fits_keeps_secret(
+  a: State,
+  b: State,
+  key: ReportKey,
+  user: User,
+  now: Now,
+  load_id: Text,
+) -> ProofOnly<Bool> fails nothing {
+  proved require differ_in_secret(a, b, key, user)
+  claim result
+
+  prove every load: Load {
+    every id: Text {
+      if loading.candidates_in(a, user, load, id, now) returns one {
+        if loading.candidates_in(b, user, load, id, now) returns other { identical(one, other) }
+      }
+    }
+  } by {
+    same_candidates(a, b, key, user, now, load, id)
+  }
+
+  one = reply(() => loading.what_fits(user, a, now, load_id))
+  other = reply(() => loading.what_fits(user, b, now, load_id))
+  proof_only(identical(one, other))
+}
+
+pub fn tiles_keep_secret(
+  a: State,
+  b: State,
+  key: ReportKey,
+  user: User,
+  now: Now,
+  load_id: Text,
+) -> ProofOnly<Bool> fails nothing {
+  proved require differ_in_secret(a, b, key, user)
+  claim result
+
+  prove every load: Load {
+    every id: Text {
+      if tiles.samples_in(a, user, load, id, now) returns one {
+        if tiles.samples_in(b, user, load, id, now) returns other { identical(one, other) }
+      }
+    }
+  } by {
+    same_samples(a, b, key, user, now, load, id)
+  }
+
+  one = reply(() => tiles.get(user, a, now, load_id))
+  other = reply(() => tiles.get(user, b, now, load_id))
   proof_only(identical(one, other))
 }

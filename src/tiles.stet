@@ -2,6 +2,7 @@
 import server/backend { Now, User }
 import ../share/glaze { Formula, Promise }
 import ./access
+import ./audit
 import ./board { Board, Card }
 import ./formulas
 import ./loads { Summary }
@@ -28,21 +29,51 @@ pub data Contents { summary: Summary, tiles: List<Sample>, last_number: Int }
 
 // A tile's line may be as long as its challenge, so each challenge is worked out just once.
 export query get(user: User, db: State, now: Now, load_id: Text) -> Contents {
+  claim if succeeds and db.is_valid() {
+    db.loads.row((user.id, load_id)) is some(it)
+      and every sample in result.tiles { is_true_to(sample, it.tiles, db) }
+  }
+
   load = access.load(db, user, load_id)
-  tiles = access.challenge_ids(db, user)
-    .map(id => samples_in(db, user, load, id, now))
-    .flatten()
-    .sorted_by(sample => sample.number)
+  tiles = samples_by_challenge(db, user, load, now).flatten().sorted_by(sample => sample.number)
   Contents { summary: Summary(load_id, load), tiles, last_number: load.last_number }
 }
 
+pub fn samples_by_challenge(db: State, user: User, load: Load, now: Moment) -> List<List<Sample>> {
+  spec ids = audit.challenge_ids(db)
+  claim if db.is_valid() { succeeds and result.size == ids.size }
+  claim if succeeds {
+    every i, id in ids {
+      samples_in(db, user, load, id, now) returns found and identical(result[i], found)
+    }
+  }
+
+  access.challenge_ids(db, user).map(id => samples_in(db, user, load, id, now))
+}
+
 pub fn samples_in(db: State, user: User, load: Load, id: Str, now: Moment) -> List<Sample> {
+  claim if db.is_valid() and db.challenges.row(id) is not none { succeeds }
+  claim if succeeds and db.is_valid() {
+    every sample in result { is_true_to(sample, load.tiles, db) }
+  }
+
   tiles = load.tiles.filter(tile => tile.challenge_id == id)
   if tiles.is_empty() { return [] }
   contest = board.load(db, user, id, now)
   worked_out = formulas.work_out_all(db, id) else panic("every saved recipe has a formula")
   reported = access.own_reports(db, user, id).map(((key, _)) => key.1)
   tiles.map(tile => Sample(tile, contest, worked_out[tile.entry].formula, reported.has(tile.entry)))
+}
+
+// Whether a sample has the entry that's saved under its number, with that entry's formula and
+// withdrawn ancestors.
+spec fn is_true_to(sample: Sample, tiles: [Tile], db: State) -> Bool {
+  (id, entry) = (sample.challenge_id, sample.card.number)
+  (any tile in tiles {
+    tile.number == sample.number and tile.challenge_id == id and tile.entry == entry
+  })
+    and identical(some(sample.formula), formulas.formula_at(db, id, entry)?.formula)
+    and sample.warnings.map(it => it.number) == audit.withdrawn_ancestors(db, id, entry)
 }
 
 fn Sample.new(tile: Tile, contest: Board, formula: Formula, is_reported: Bool) -> Sample {

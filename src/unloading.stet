@@ -4,7 +4,8 @@ import server/backend { Tx, User }
 import ../share/contest { Clay, Findings, Outcome }
 import ../share/glaze { Notes, Promise }
 import ./access
-import ./state { Report, State }
+import ./audit
+import ./state { Report, ReportKey, State, Tile }
 
 // How one tile came out. With no outcome, it goes on waiting.
 pub data Mark { key number: Int, outcome: Outcome?, notes: Notes }
@@ -14,13 +15,24 @@ pub data Unloading { clay: Clay, marks: List<Mark> }
 // Files each report just as `reports.file` would. Nothing is saved if this fails, so it goes on
 // past a tile that's refused, in order to name them all.
 export mutation unload(user: User, edit db: State, edit tx: Tx, load_id: Text, results: Unloading) {
+  claim if succeeds {
+    (old db).loads.row((user.id, load_id)) is some(it)
+      and has_filed(old db, db, user, it.tiles, results.clay, results.marks, tx.now)
+  }
+
+  claim if succeeds { results.marks.any(mark => mark.outcome is not none) }
+
   load = access.load(db, user, load_id)
   if results.marks.all(mark => mark.outcome is none) {
     fail calls.invalid("Choose an outcome for at least one tile.")
   }
 
   var problems = List<Text>()
-  for mark in results.marks {
+  for done, mark in results.marks {
+    invariant if problems.is_empty() {
+      has_filed(old db, db, user, load.tiles, results.clay, results.marks[..done], tx.now)
+    }
+
     outcome = mark.outcome else continue
     tile = load.tiles.first_where(it => it.number == mark.number) else {
       problems.push("Tile {mark.number}: It isn't on this load.")
@@ -42,6 +54,39 @@ export mutation unload(user: User, edit db: State, edit tx: Tx, load_id: Text, r
   if not problems.is_empty() {
     fail calls.invalid("Nothing was filed. {problems.join(" ")}")
   }
+}
+
+// Whether each outcome was for a tile that could be unloaded, and is now an ordinary report on that
+// tile's entry, and nothing else has changed.
+spec fn has_filed(
+  before: State,
+  after: State,
+  user: User,
+  tiles: [Tile],
+  clay: Clay,
+  marks: [Mark],
+  now: Moment,
+) -> Bool {
+  has_each = every mark in marks {
+    if mark.outcome is some(outcome) {
+      any tile in tiles {
+        tile.number == mark.number
+          and audit.may_unload(before, user, tile, now)
+          and after.reports.row((tile.challenge_id, tile.entry, user.id))
+            == Report { findings: Findings { outcome, clay, notes: mark.notes }, filed_at: now }
+      }
+    }
+  }
+
+  has_no_other = every key: ReportKey {
+    identical(after.reports.row(key), before.reports.row(key)) or any mark in marks {
+      mark.outcome is not none and any tile in tiles {
+        tile.number == mark.number and key == (tile.challenge_id, Int(tile.entry), user.id)
+      }
+    }
+  }
+
+  has_each and has_no_other and identical(after, State { ..before, reports: after.reports })
 }
 
 // `promise` is the wording that the member read, which has to be the entry's current one.

@@ -7,7 +7,7 @@ pub data Line { material: Text, parts: Weight, grams: Weight?, note: Text }
 
 pub Line is fields.Fields
 
-spec fn Line.centigrams(self) -> Int {
+pub spec fn Line.centigrams(self) -> Int {
   if @grams is some(grams) { Int(grams.units) } else { 0 }
 }
 

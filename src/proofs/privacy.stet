@@ -93,6 +93,16 @@ proof fn same_shelf(a: State, b: State, key: ReportKey, user: User, now: Now, id
   }
 
   same_board(a, b, key, user, now, id)
+  same_own_reports(a, b, key, user, id)
+}
+
+proof fn same_own_reports(a: State, b: State, key: ReportKey, user: User, id: Str) {
+  require differ_in_secret(a, b, key, user)
+  claim identical(
+    a.reports.entries().filter(((at, _)) => at.0 == id and at.2 == user.id),
+    b.reports.entries().filter(((at, _)) => at.0 == id and at.2 == user.id),
+  )
+
   rows_line_up(a, b, key, user)
   (left, right) = (a.reports.entries(), b.reports.entries())
   prove every n in 0..=left.size {
@@ -110,4 +120,62 @@ proof fn same_listing(a: State, b: State, key: ReportKey, user: User, now: Now, 
   }
 
   same_board(a, b, key, user, now, id)
+}
+
+proof fn same_loads(a: State, b: State, key: ReportKey, user: User) {
+  require differ_in_secret(a, b, key, user)
+  claim identical(audit.loads_of(a, user), audit.loads_of(b, user))
+
+  same_members_sorted(audit.loads_of(a, user), audit.loads_of(b, user), (x, y) => x.0 < y.0)
+}
+
+proof fn same_formulas(a: State, b: State, id: Str) {
+  require identical(a.challenges, b.challenges) and identical(a.entries, b.entries)
+  claim if formulas.work_out_all(a, id) returns some(one) {
+    if formulas.work_out_all(b, id) returns some(other) { identical(one, other) }
+  }
+
+  prove every at: Size {
+    identical(formulas.formula_at(a, id, at), formulas.formula_at(b, id, at))
+  } by {
+    same_formula(a, b, id, at)
+  }
+}
+
+proof fn same_candidates(
+  a: State,
+  b: State,
+  key: ReportKey,
+  user: User,
+  now: Now,
+  load: Load,
+  id: Str,
+) {
+  require differ_in_secret(a, b, key, user)
+  claim if loading.candidates_in(a, user, load, id, now) returns one {
+    if loading.candidates_in(b, user, load, id, now) returns other { identical(one, other) }
+  }
+
+  same_board(a, b, key, user, now, id)
+  same_formulas(a, b, id)
+  same_loads(a, b, key, user)
+}
+
+proof fn same_samples(
+  a: State,
+  b: State,
+  key: ReportKey,
+  user: User,
+  now: Now,
+  load: Load,
+  id: Str,
+) {
+  require differ_in_secret(a, b, key, user)
+  claim if tiles.samples_in(a, user, load, id, now) returns one {
+    if tiles.samples_in(b, user, load, id, now) returns other { identical(one, other) }
+  }
+
+  same_board(a, b, key, user, now, id)
+  same_formulas(a, b, id)
+  same_own_reports(a, b, key, user, id)
 }
