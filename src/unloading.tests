@@ -334,7 +334,9 @@ test "a new promise is accepted on the form, which is filed once even if the rep
     reword_blue(club, "Milky blue", "Any blue")
     tab.click("File my reports")
     expect refusal(tab) == reworded and wordings(tab).size == 2
+    expect tab.is_visible("Leave out tile 2")
     tab.click(accept_blue)
+    expect not tab.is_visible("Leave out tile 2")
     tab.set_network(:lost_reply(1))
     tab.click("File my reports")
     wait(45s)

@@ -31,7 +31,11 @@ pub view TileList(load: Contents) {
     for tile in load.tiles {
       <article class="sample stack">
         <TileHeading tile={tile}>
-          <button aria-label="Remove tile {tile.number}" on.click={await remove(tile)}>
+          <button
+            class="screen-only"
+            aria-label="Remove tile {tile.number}"
+            on.click={await remove(tile)}
+          >
             "Remove"
           </button>
         </TileHeading>

@@ -13,3 +13,4 @@ footer button { min-height: 2.75rem }
 /* A refusal stays in sight, above a phone's nav, while the member looks for the tiles that it names. */
 #unload > :global(.form-error) { position: sticky; bottom: 4.5rem; max-height: 30svh; overflow: auto }
 footer { order: 1 }
+footer:not(:has(button)) { display: none }

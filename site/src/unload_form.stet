@@ -33,7 +33,10 @@ pub view UnloadForm(load: Contents) {
   var draft = Draft.of(blank_answers(load.last_number))
   live waiting = load.tiles.filter(tile => is_waiting(tile)).map(tile => tile.number)
   live chosen = @draft.rows.filter(row => has_outcome(row)).filter_map(row => row.number.value())
-  live blocked = @chosen.filter(number => not @waiting.has(number))
+  live ready = load.tiles
+    .filter(tile => is_waiting(tile) and tile.accepted == tile.card.promise)
+    .map(tile => tile.number)
+  live blocked = @chosen.filter(number => not @ready.has(number))
 
   // Returns the answers for the tiles that go on waiting.
   fn send(answers: Answers) -> Answers {
