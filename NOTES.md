@@ -70,5 +70,5 @@ None.
 - A tile is waiting whenever its owner could report on its entry. Otherwise it gives each reason that applies: reported, withdrawn or closed. It still counts towards the 40, and keeps its entry off their other loads.
 - While a promise differs from when its tile was added, the load shows both. Any change since the owner last accepted it has to be accepted again, even one of color or surface, or one back to the first wording. Reporting from the recipe's own screen needs no accepting.
 - A sheet's totals are largest first, and ties are alphabetical whatever their capitals. Names that read alike are one material, spelled as on the lowest waiting tile that has it. The soonest deadline, and the warning that schedules read differently, go by the waiting tiles alone.
-- In unloading, a tile with no outcome goes on waiting, and a form with no outcomes is refused. A refusal names each tile that can't be filed, and why. If a tile stops waiting after it was given an outcome, it stays on the form until the member leaves it out.
+- In unloading, a tile with no outcome goes on waiting, and a form with no outcomes is refused. A refusal names each tile that can't be filed, and why. If a tile stops waiting after it was given an outcome, it stays on the form until the member leaves it out. After some tiles are filed, the form keeps the clay, and the notes on those that go on waiting.
 - The family tree opens whole if its cards can be read at that size. Otherwise it opens zoomed in on the starting recipe, to be dragged. A printout has all of it.
