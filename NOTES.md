@@ -1,7 +1,7 @@
 # Notes
 
 ## Open questions
-None.
+- **Should a tile be able to move to a load that has already used its number?** A moved tile keeps its number, but in a load a number always means the same entry, and a removed one is never given again. So for now such a move is refused, with the reason. Every load counts from 1, so this will often stop a move to a load that already has tiles. Allowing it would take a new number on the clay, or numbers that are unique over all of a member's loads.
 
 ## Rules that always hold
 ### Who may do what
@@ -34,7 +34,10 @@ None.
 
 ### Kiln loads
 - Only its owner can see or change a load. Anyone else, even an admin, is answered as for a load that doesn't exist, and nothing that they're shown depends on it.
-- In a load, a tile's number always means the same entry, even with simultaneous calls or a restart. Each tile gets the next number, from 1. Removing one renumbers nothing, and its number is never given again in that load.
+- In a load, a tile's number always means the same entry, even with simultaneous calls or a restart. An entry that's added gets one more than the highest number that the load has ever had, from 1. Removing a tile renumbers nothing, and its number is never given again in that load.
+- A move never loses a tile or leaves it on two loads, even with simultaneous calls or a restart. It changes no report and no points, and a refused one changes neither load.
+- Only a waiting tile moves, and only to another of its owner's loads that has room, and the same cone and atmosphere. It keeps its number, its first wording and the one that was accepted. Moving accepts nothing.
+- A tile can't move to a load that has had its number for another entry, or that has had a tile with that number removed. It can take a number that the load has skipped, and it can go back to a load that it was moved from.
 - A load's cone and atmosphere never change. A member has at most 10 loads, each with at most 40 tiles.
 - An entry is only added if the member could report on it now, it has the load's cone and atmosphere, and it isn't on any of their loads.
 - A load stops nobody from rewording, withdrawing or closing anything. A report only goes through a load if its owner has accepted the entry's current promise. Adding a tile accepts the promise that it has then.
@@ -64,11 +67,12 @@ None.
 - Two members can have the same name.
 - The server's clock is taken to be right. If it's set back by over a minute, to before a challenge closed, that challenge takes entries and reports again.
 - A challenge can only be deleted while it has no entries.
-- A report can have one photo, a JPEG or a PNG of up to 10 MB. Its location and camera details are removed, and it stays the right way up. Each member has room for 500 MB.
+- A report can have one photo, a JPEG or a PNG of up to 10 MB. Its location and camera details are removed, and it stays the right way up. Each member has room for 500 MB. Removing a photo from a report that has none is refused.
 - A load has a name of up to 60 characters, and a batch size from 1 to 100,000 g. Both can change, and two loads can have the same name. "My bench" lists the newest first.
 - A load's list of what fits has the fewest firings first, then the soonest deadline, then the earliest entered. A struck report isn't a firing. "Waiting for your kiln" leaves out what's on the member's loads.
 - A tile is waiting whenever its owner could report on its entry. Otherwise it gives each reason that applies: reported, withdrawn or closed. It still counts towards the 40, and keeps its entry off their other loads.
+- "Move" lists the member's other loads with the same cone and atmosphere, newest first. One that can't take the tile is listed with the reason, and can't be chosen. A load's tiles, sheet and unloading form are in number order, wherever the tiles came from.
 - While a promise differs from when its tile was added, the load shows both. Any change since the owner last accepted it has to be accepted again, even one of color or surface, or one back to the first wording. Reporting from the recipe's own screen needs no accepting.
 - A sheet's totals are largest first, and ties are alphabetical whatever their capitals. Names that read alike are one material, spelled as on the lowest waiting tile that has it. The soonest deadline, and the warning that schedules read differently, go by the waiting tiles alone.
-- In unloading, a tile with no outcome goes on waiting, and a form with no outcomes is refused. A refusal names each tile that can't be filed, and why. If a tile stops waiting after it was given an outcome, it stays on the form until the member leaves it out. After some tiles are filed, the form keeps the clay, and the notes on those that go on waiting.
+- In unloading, a tile with no outcome goes on waiting, and a form with no outcomes is refused. A refusal names each tile that can't be filed, and why. If a tile stops waiting or is moved after it was given an outcome, it stays on the form until the member leaves it out. What was typed for it doesn't follow it to another load. After some tiles are filed, the form keeps the clay, and the notes on those that go on waiting.
 - The family tree opens whole if its cards can be read at that size. Otherwise it opens zoomed in on the starting recipe, to be dragged. A printout has all of it.
