@@ -35,9 +35,6 @@ test "each route keeps users apart" with scenarios {
     :shared("/_calls/reports/file"),
     :shared("/photos/*"),
 
-    // If the caller's own report has no photo, there's nothing to remove, whatever id they give.
-    :shared_input("/_calls/photos/remove", "photo_id"),
-
     // Anyone's entry can go on a load. The load itself still has to be the caller's.
     :shared_input("/_calls/loading/*", "id"),
     :shared_reply("/_calls/loading/what_fits"),

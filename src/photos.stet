@@ -40,7 +40,8 @@ export mutation remove(
   photo_id: Seen<Text>,
 ) {
   var report = access.report_to_change(db, user, id, number, tx.now)
-  photo_id.check_unchanged(report.photo?.id else return)
+  photo = report.photo else fail calls.not_found("There's no photo on your report.")
+  photo_id.check_unchanged(photo.id)
   report.photo = none
   db.reports.put((id, number, user.id), report)
 }

@@ -35,6 +35,24 @@ test "members see a photo without its metadata, until the report is struck" with
   })
 }
 
+const no_photo = "There's no photo on your report."
+
+test "removing a photo is refused if the report has none" with scenarios {
+  play(() => {
+    Contest { id, cy, .. } = small_contest()
+    cy.send(reporting(id, 1, "Iron"))
+    before = cy.send(Server.recipes.get(id, 1)).firings
+    expect answer(cy, Server.photos.remove(id, 1, Seen.of(""))) == no_photo
+    expect cy.send(Server.recipes.get(id, 1)).firings == before
+
+    cy.send(adding_photo(id))
+    removal = Server.photos.remove(id, 1, Seen.of(photo_id(cy, id)))
+    cy.send(removal)
+    expect cy.send(Server.recipes.get(id, 1)).firings == before
+    expect answer(cy, removal) == no_photo
+  })
+}
+
 test "nobody removes another's photo by giving its id" with scenarios {
   play(() => {
     Contest { id, bo, cy, .. } = small_contest()
@@ -44,7 +62,7 @@ test "nobody removes another's photo by giving its id" with scenarios {
     removal = Server.photos.remove(id, 1, Seen.of(theirs))
     expect answer(bo, removal) == "You have no report on this entry."
     bo.send(reporting(id, 1, "Iron"))
-    expect answer(bo, removal) == "accepted"
+    expect answer(bo, removal) == no_photo
     bo.send(adding_photo(id))
     expect bo.send(removal) fails e and e.code == "changed_elsewhere"
     expect bo.get("/photos/{theirs}").bytes() == plain_png()
