@@ -4,7 +4,7 @@ import server/saved_state { Tx }
 import ./formulas
 import ./limits
 import ./roles { Role }
-import ./state { Report, State }
+import ./state { EntryKey, Load, Report, State }
 
 pub fn own_name(before: State, after: State, tx: Tx) -> Bool {
   tx.role >= Role.staff.rank()
@@ -244,12 +244,25 @@ pub fn loads_are_limited(before: State, after: State) -> Bool {
 pub fn tile_numbers_stand(before: State, after: State) -> Bool {
   after.loads.all_changes(before.loads, (_, old_row, new_row) => {
     (some(was), some(now)) = (old_row, new_row) else return true
-    now.last_number >= was.last_number and now.tiles.all(tile => {
-      tile.number > was.last_number or was.tiles.any(it => {
-        it.number == tile.number and it.challenge_id == tile.challenge_id and it.entry == tile.entry
+    now.last_number >= was.last_number
+      and now.tiles.all(tile => may_mean(was, tile.number, (tile.challenge_id, tile.entry)))
+      and now.vacancies.all((number, vacancy) => match vacancy {
+        :skipped => has_never_had(was, number)
+        :kept_for(entry) => may_mean(was, number, entry)
       })
-    })
   })
+}
+
+fn has_never_had(load: Load, number: Int) -> Bool {
+  number > load.last_number or load.vacancies.get(number) is some(:skipped)
+}
+
+fn may_mean(load: Load, number: Int, entry: EntryKey) -> Bool {
+  has_never_had(load, number)
+    or (load.vacancies.get(number) is some(:kept_for(kept)) and kept == entry)
+    or load.tiles.any(
+      it => it.number == number and it.challenge_id == entry.0 and it.entry == entry.1
+    )
 }
 
 // ## Invariants

@@ -4,7 +4,7 @@ import ../share/contest { Findings, Outcome, Terms }
 import ../share/glaze { celadon, promise_of }
 import ../share/kiln { Details }
 import ../share/tweak { Tweak, adding }
-import ./state { Challenge, Entry, Load, Report, Ruling, Tile }
+import ./state { Challenge, Entry, Load, Report, Ruling, Tile, Vacancy }
 
 const staff = Role.staff.rank()
 const deadline = Moment.from_seconds(1_000)
@@ -404,6 +404,39 @@ test "a tile's number always means the same entry" {
     putting_tiles([tile_of(1, 1)]),
     putting_tiles([tile_of(2, 1), tile_of(3, 2)]),
     putting_tiles([tile_of(2, 1)], 2),
+  ] {
+    expect answer.contains("always means the same entry")
+  }
+}
+
+// Friday has tile 2, has skipped 1, has had tile 3 moved out, and has had tile 4 removed.
+fn after_moves(tiles: List<Tile>, vacancies: List<(Int, Vacancy)>, last_number: Int = 4) -> Text {
+  var before = sample_state()
+  before.loads.insert(("cy", "f"), Load {
+    ..friday(),
+    last_number: 4,
+    vacancies: Map.of_pairs([(1, Vacancy.skipped), (3, :kept_for(("c", 2)))]),
+  })
+
+  load = Load { ..friday(), tiles, last_number, vacancies: Map.of_pairs(vacancies) }
+  verdict("cy", before: before, db => db.loads.put(("cy", "f"), load))
+}
+
+test "no move gives a number to another entry, or frees it for one" {
+  expect after_moves([tile_of(1, 7), tile_of(2, 1), tile_of(3, 2)], []) == "allowed"
+  expect after_moves([], [(1, :skipped), (2, :kept_for(("c", 1))), (3, :kept_for(("c", 2)))])
+    == "allowed"
+  expect after_moves([tile_of(6, 7)], [(5, :skipped)], 6) == "allowed"
+  for answer in [
+    after_moves([tile_of(3, 7)], []),
+    after_moves([tile_of(3, 2, "d")], []),
+    after_moves([tile_of(4, 7)], []),
+    after_moves([], [(2, :skipped)]),
+    after_moves([], [(3, :skipped)]),
+    after_moves([], [(4, :skipped)]),
+    after_moves([], [(2, :kept_for(("c", 7)))]),
+    after_moves([], [(3, :kept_for(("c", 7)))]),
+    after_moves([], [(4, :kept_for(("c", 7)))]),
   ] {
     expect answer.contains("always means the same entry")
   }

@@ -92,7 +92,12 @@ pub type LoadKey = (Text, Text)
 // took.
 pub data Tile { number: Int, challenge_id: Text, entry: Size, added_as: Promise, accepted: Promise }
 
-// `last_number` is the last that was given, even if that tile has been removed.
+// Why a tile may still be moved in with a number: the load has never had it, or its tile was moved
+// out, and so that entry alone may have it again.
+pub type Vacancy = skipped | kept_for(EntryKey)
+
+// `last_number` is the highest that the load has ever had. A number up to that, with neither a tile
+// nor a vacancy, belonged to a tile that was removed.
 pub data Load {
   details: Details,
   cone: Cone,
@@ -100,10 +105,12 @@ pub data Load {
   made_at: Moment,
   tiles: List<Tile> = [],
   last_number: Int = 0,
+  vacancies: Map<Int, Vacancy> = Map(),
 }
   where tiles.size <= max_tiles
     and last_number >= 0
-    and tiles.all(tile => 1 <= tile.number <= last_number)
+    and tiles.all(tile => 1 <= tile.number <= last_number and not vacancies.has(tile.number))
+    and vacancies.all((number, _) => 1 <= number <= last_number)
     and every j in 0..tiles.size {
       every i in 0..j { tiles[i].number < tiles[j].number }
     }
