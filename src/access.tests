@@ -11,6 +11,7 @@ import ./judging { restoring, striking }
 import ./loading { adding_tile }
 import ./loads { starting }
 import ./main { play_with }
+import ./moving { moving_tile }
 import ./people { id_of, invited }
 import ./photos { adding_photo, photo_id }
 import ./reports { reporting }
@@ -173,6 +174,9 @@ fn take_part(member: TestClient, partner: TestClient, load_name: Str = "Friday")
   _ = partner.send(entering(id, 0, "Zinc"))
   member.send(Server.loading.remove(load_id, member.send(adding_tile(load_id, id, 2, "Zinc"))))
   tile = member.send(adding_tile(load_id, id, 2, "Zinc"))
+  spare_id = member.send(starting("{load_name} again"))
+  member.send(moving_tile(load_id, tile, spare_id))
+  member.send(moving_tile(spare_id, tile, load_id))
   member.send(accepting(load_id, tile, "Zinc"))
   member.send(unloading_tiles(load_id, [tile]))
   _ = member.send(Server.loading.places(id))

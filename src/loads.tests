@@ -6,6 +6,7 @@ import ./account { joined, signed_in }
 import ./entries { answer }
 import ./loading { Club, adding_tile, loaded_club }
 import ./main { play }
+import ./moving { moving_tile }
 import ./tiles
 import ./unloading { accepting, unloading_tiles }
 
@@ -55,6 +56,7 @@ fn tries_on(member: TestClient, load_id: Str, celadon: Str, seen: Summary) -> Li
     member.post_call(Server.loads.change(load_id, renaming)),
     member.post_call(adding_tile(load_id, celadon, 4, "Iron")),
     member.post_call(Server.loading.remove(load_id, 2)),
+    member.post_call(moving_tile(load_id, 2, load_id)),
     member.post_call(accepting(load_id, 2, "Milky blue")),
     member.post_call(unloading_tiles(load_id, [2])),
     member.post_call(Server.loads.delete(load_id, Seen.of(seen))),
@@ -74,6 +76,20 @@ test "anyone else, even an admin, is answered as for a load that doesn't exist" 
     }
 
     expect cy.send(Server.tiles.get(friday)) == before
+  })
+}
+
+test "nobody moves a tile between their own load and another's" with scenarios {
+  play(() => {
+    Club { celadon, friday, ann, cy, .. } = loaded_club()
+    (monday, own) = (cy.send(starting("Monday")), ann.send(starting("Mine")))
+    _ = ann.send(adding_tile(own, celadon, 4, "Iron"))
+    before = [ann, cy].map(member => member.send(Server.loads.mine()))
+    for call in [moving_tile(own, 1, monday), moving_tile(friday, 2, own)] {
+      expect answer(ann, call) == "There's no such load. It may have been deleted."
+    }
+
+    expect [ann, cy].map(member => member.send(Server.loads.mine())) == before
   })
 }
 

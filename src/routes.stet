@@ -12,6 +12,7 @@ import ./judging
 import ./loading
 import ./loads
 import ./lobby
+import ./moving
 import ./people
 import ./photos
 import ./recipes
@@ -39,6 +40,7 @@ pub fn add(edit router: backend.Router) {
   loading.add_routes(edit router)
   loads.add_routes(edit router)
   lobby.add_routes(edit router)
+  moving.add_routes(edit router)
   people.add_routes(edit router)
   photos.add_routes(edit router)
   recipes.add_routes(edit router)

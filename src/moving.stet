@@ -1,0 +1,76 @@
+// Moving a tile to another kiln load. It keeps its number, which is written on the clay.
+import calls
+import server/backend { Tx, User }
+import ../share/glaze { firing_text }
+import ../share/kiln { max_tiles }
+import ./access
+import ./state { Load, State, Tile }
+
+// Both loads are saved in one change, so the tile is never on both or on neither.
+export mutation move(
+  user: User,
+  edit db: State,
+  edit tx: Tx,
+  load_id: Text,
+  number: Int,
+  target_id: Text,
+) {
+  (load, target) = (access.load(db, user, load_id), access.load(db, user, target_id))
+  tile = tile_to_move(db, user, load, number, tx.now)
+  if target_id == load_id { fail calls.invalid("Tile {number} is already on this load.") }
+  if refusal_by(target, load, tile) is some(reason) { fail calls.invalid(reason) }
+  db.loads.put((user.id, load_id), without(load, tile))
+  db.loads.put((user.id, target_id), joined_by(target, tile))
+}
+
+fn tile_to_move(db: State, user: User, load: Load, number: Int, now: Moment) -> Tile {
+  tile = load.tiles.first_where(it => it.number == number)
+    else fail calls.not_found("Tile {number} isn't on this load.")
+  if access.report_refusal(db, user, tile.challenge_id, tile.entry, now) is some(reason) {
+    fail calls.forbidden("Tile {number} isn't waiting, so it can't be moved. {reason}")
+  }
+
+  tile
+}
+
+fn fires_alike(one: Load, other: Load) -> Bool {
+  one.cone == other.cone and one.atmosphere == other.atmosphere
+}
+
+fn refusal_by(target: Load, source: Load, tile: Tile) -> Text? {
+  name = target.details.name
+  if not fires_alike(target, source) {
+    return "{name} has another firing: {firing_text(target.cone, target.atmosphere)}."
+  }
+
+  if target.tiles.size >= max_tiles { return "{name} is full. A load holds {max_tiles} tiles." }
+  if is_free_for(target, tile) { return none }
+  if target.tiles.any(it => it.number == tile.number) {
+    return "{name} already has a tile {tile.number}."
+  }
+
+  "{name} has had another tile {tile.number}, and a load never uses a number twice."
+}
+
+fn is_free_for(load: Load, tile: Tile) -> Bool {
+  match load.vacancies.get(tile.number) {
+    none => tile.number > load.last_number
+    some(:skipped) => true
+    some(:kept_for(entry)) => entry == (tile.challenge_id, Int(tile.entry))
+  }
+}
+
+fn without(load: Load, tile: Tile) -> Load {
+  var vacancies = load.vacancies
+  vacancies[tile.number] = :kept_for((tile.challenge_id, Int(tile.entry)))
+  Load { ..load, tiles: load.tiles.filter(it => it.number != tile.number), vacancies }
+}
+
+fn joined_by(load: Load, tile: Tile) -> Load {
+  var vacancies = load.vacancies
+  vacancies.swap_remove(tile.number)
+  for number in load.last_number + 1..tile.number { vacancies[number] = :skipped }
+  var tiles = load.tiles
+  tiles.insert(tiles.partition_point(it => it.number < tile.number), tile)
+  Load { ..load, tiles, last_number: max(load.last_number, tile.number), vacancies }
+}

@@ -1,0 +1,267 @@
+import calls { Edit, ExportCall, Seen }
+import tasks
+import server/scenarios { TestClient, kill, start, wait }
+import ../share/glaze { Ingredient, promise_of }
+import ../share/kiln { Details }
+import ./account { joined }
+import ./challenges { hosted_by }
+import ./entries { answer, withdrawing }
+import ./loading { adding_tile, enter }
+import ./loads { NewLoad, deleting_load, starting }
+import ./main { play }
+import ./reports { deleting, reporting }
+import ./unloading { accepting, unloading_tiles }
+import ./board
+import ./tiles
+
+pub fn moving_tile(load_id: Str, number: Int, target_id: Str) -> ExportCall<()> {
+  Server.moving.move(load_id, number, target_id)
+}
+
+data Studio {
+  id: Text,
+  friday: Text,
+  monday: Text,
+  hana: TestClient,
+  bo: TestClient,
+  cy: TestClient,
+}
+
+const names: [Str] = ["Leach", "Rutile", "Milky blue", "Iron", "Zinc"]
+
+// Cy's Friday has entries 1, 2 and 3 as tiles 1, 2 and 3. Monday is empty, with batches of 100 g.
+fn studio() -> Studio {
+  (hana, ann, bo, cy) = (joined("hana"), joined("ann"), joined("bo"), joined("cy"))
+  id = hosted_by(hana)
+  enter(ann, id, 0, "Rutile", :add(Ingredient { material: "Rutile", amount: 4 }))
+  enter(bo, id, 1, "Milky blue", :add(Ingredient { material: "Tin", amount: 2 }))
+  enter(ann, id, 0, "Iron", :add(Ingredient { material: "Iron", amount: 25 }))
+  enter(bo, id, 0, "Zinc", :add(Ingredient { material: "Zinc", amount: 3 }))
+  friday = cy.send(starting("Friday"))
+  details = Details { name: "Monday", batch: 100 }
+  monday = cy.send(Server.loads.start(NewLoad { details, cone: 10, atmosphere: :reduction }))
+  made = Studio { id, friday, monday, hana, bo, cy }
+  for entry in 1..=3 { expect made.add(friday, entry) == entry }
+  made
+}
+
+// Returns the tile's number.
+fn Studio.add(self, load_id: Str, entry: Size) -> Int {
+  @cy.send(adding_tile(load_id, @id, entry, names[entry]))
+}
+
+fn Studio.numbers(self, load_id: Str) -> List<Int> {
+  @cy.send(Server.tiles.get(load_id)).summary.numbers
+}
+
+fn Studio.kept(self) -> List<Int> {
+  @hana.send(Server.board.get(@id)).cards.map(card => card.points.kept)
+}
+
+fn Studio.reword_blue(self) {
+  change = Edit.of(promise_of("Milky blue"), promise_of("Any blue"))
+  _ = @bo.send(Server.entries.reword(@id, 2, change))
+}
+
+// Returns why a move is refused, having checked that it changes neither load.
+fn Studio.refusal(self, load_id: Str, number: Int, target_id: Str) -> Text {
+  before = [load_id, target_id].map(it => @cy.send(Server.tiles.get(it)))
+  reason = answer(@cy, moving_tile(load_id, number, target_id))
+  expect [load_id, target_id].map(it => @cy.send(Server.tiles.get(it))) == before
+  reason
+}
+
+test "a moved tile keeps its number, and both loads count on from their highest" with scenarios {
+  play(() => {
+    it = studio()
+    Studio { friday, monday, cy, .. } = it
+    cy.send(moving_tile(friday, 3, monday))
+    expect it.numbers(friday) == [1, 2] and it.numbers(monday) == [3]
+    kill()
+    start([])
+    expect it.add(monday, 4) == 4
+    cy.send(moving_tile(friday, 1, monday))
+    expect it.numbers(friday) == [2] and it.numbers(monday) == [1, 3, 4]
+  })
+}
+
+test "moved tiles earn nothing until they're unloaded from their new load" with scenarios {
+  play(() => {
+    it = studio()
+    Studio { friday, monday, cy, .. } = it
+    for number in [3, 1] { cy.send(moving_tile(friday, number, monday)) }
+    expect it.kept() == [0, 0, 0, 0, 0]
+    cy.send(unloading_tiles(monday, [1, 3]))
+    expect it.kept() == [100, 50, 0, 50, 0]
+    expect cy.send(Server.tiles.get(friday)).tiles.map(tile => (tile.number, tile.card.may_test))
+      == [(2, true)]
+    expect it.add(friday, 4) == 4
+  })
+}
+
+test "a promise's wordings go with its tile, and moving accepts nothing" with scenarios {
+  play(() => {
+    it = studio()
+    Studio { friday, monday, cy, .. } = it
+    it.reword_blue()
+    is_accepted = each(false, true)
+    if is_accepted { cy.send(accepting(friday, 2, "Any blue")) }
+    before = cy.send(Server.tiles.get(friday)).tiles[1]
+    cy.send(moving_tile(friday, 2, monday))
+    expect cy.send(Server.tiles.get(monday)).tiles == [before]
+    if not is_accepted {
+      expect answer(cy, unloading_tiles(monday, [2])).ends_with("you haven't accepted that.")
+      cy.send(accepting(monday, 2, "Any blue"))
+    }
+
+    expect answer(cy, unloading_tiles(monday, [2])) == "accepted"
+  })
+}
+
+test "a tile can't go to its own load, or to one with another firing" with scenarios {
+  play(() => {
+    it = studio()
+    Studio { friday, monday, cy, .. } = it
+    expect it.refusal(friday, 1, friday) == "Tile 1 is already on this load."
+    expect it.refusal(friday, 1, cy.send(starting("Low", 6)))
+      == "Low has another firing: Cone 6 reduction."
+    expect it.refusal(friday, 1, cy.send(starting("Salty", 10, :soda)))
+      == "Salty has another firing: Cone 10 soda."
+    expect it.refusal(friday, 4, monday) == "Tile 4 isn't on this load."
+    cy.send(deleting_load(cy, monday))
+    expect answer(cy, moving_tile(friday, 1, monday)).starts_with("There's no such load.")
+    expect it.numbers(friday) == [1, 2, 3]
+  })
+}
+
+test "a tile only moves while it's waiting" with scenarios {
+  play(() => {
+    it = studio()
+    Studio { id, friday, monday, hana, cy, .. } = it
+    cy.send(reporting(id, 1, "Rutile"))
+    hana.send(withdrawing(id, 3, "Iron"))
+    expect it.refusal(friday, 1, monday)
+      == "Tile 1 isn't waiting, so it can't be moved. You've already reported on this entry."
+    expect it.refusal(friday, 3, monday)
+      == "Tile 3 isn't waiting, so it can't be moved. This entry has been withdrawn."
+    cy.send(deleting(id, 1))
+    expect answer(cy, moving_tile(friday, 1, monday)) == "accepted"
+    wait(168h)
+    expect it.refusal(friday, 2, monday)
+      == "Tile 2 isn't waiting, so it can't be moved. This challenge has closed."
+  })
+}
+
+test "a load with 39 tiles takes one more, and then is full" with scenarios {
+  play(() => {
+    it = studio()
+    Studio { id, friday, monday, bo, cy, .. } = it
+    cy.send(moving_tile(friday, 3, monday))
+    for entry in 5..43 {
+      enter(bo, id, 0, "Hold", :schedule("Hold {entry}"))
+      _ = cy.send(adding_tile(monday, id, entry, "Hold"))
+    }
+
+    cy.send(moving_tile(friday, 2, monday))
+    expect it.numbers(monday).size == 40
+    expect it.refusal(friday, 1, monday) == "Monday is full. A load holds 40 tiles."
+  })
+}
+
+const one_is_used = "Monday has had another tile 1, and a load never uses a number twice."
+
+test "a tile can't take a number that a load has, or has had, for another entry" with scenarios {
+  play(() => {
+    it = studio()
+    Studio { friday, monday, cy, .. } = it
+    expect it.add(monday, 4) == 1
+    expect it.refusal(friday, 1, monday) == "Monday already has a tile 1."
+    if each(false, true) {
+      cy.send(Server.loading.remove(monday, 1))
+    } else {
+      cy.send(moving_tile(monday, 1, cy.send(starting("Tuesday"))))
+    }
+
+    kill()
+    start([])
+    expect it.refusal(friday, 1, monday) == one_is_used
+  })
+}
+
+test "a tile can be moved back, but a removed number never returns, even with its entry"
+    with scenarios {
+  play(() => {
+    it = studio()
+    Studio { friday, monday, cy, .. } = it
+    for _ in 0..2 {
+      cy.send(moving_tile(friday, 1, monday))
+      cy.send(moving_tile(monday, 1, friday))
+      expect it.numbers(friday) == [1, 2, 3] and it.numbers(monday).is_empty()
+    }
+
+    cy.send(moving_tile(friday, 1, monday))
+    cy.send(Server.loading.remove(monday, 1))
+    tuesday = cy.send(starting("Tuesday"))
+    expect it.add(tuesday, 1) == 1
+    expect it.refusal(tuesday, 1, monday) == one_is_used
+  })
+}
+
+test "a load isn't deleted from a screen that lacks a tile that was moved to it" with scenarios {
+  play(() => {
+    Studio { friday, monday, cy, .. } = studio()
+    stale = deleting_load(cy, monday)
+    cy.send(moving_tile(friday, 1, monday))
+    expect cy.send(stale) fails e and e.code == "changed_elsewhere"
+  })
+}
+
+test "of two tabs that move a tile at once, just one is accepted" with scenarios {
+  play(() => {
+    it = studio()
+    Studio { friday, monday, cy, .. } = it
+    targets = [monday, cy.send(starting("Tuesday"))]
+    simulate(only: [], () => {
+      answers = tasks.map(targets, target => answer(cy, moving_tile(friday, 2, target)))
+      expect answers.sorted() == ["Tile 2 isn't on this load.", "accepted"]
+      expect it.numbers(friday) == [1, 3]
+      for i, target in targets {
+        expect it.numbers(target) == if answers[i] == "accepted" { [2] } else { [] }
+      }
+    })
+  })
+}
+
+test "a move that races an add, or the deletion of its target, loses no tile" with scenarios {
+  play(() => {
+    it = studio()
+    Studio { id, friday, monday, cy, .. } = it
+    deletion = deleting_load(cy, monday)
+    simulate(only: [], () => {
+      [is_moved, is_added, is_deleted] = tasks.map_index(3, i => match i {
+        0 => answer(cy, moving_tile(friday, 1, monday)) == "accepted"
+        1 => answer(cy, adding_tile(monday, id, 4, "Zinc")) == "accepted"
+        else => answer(cy, deletion) == "accepted"
+      }) else panic("there were three calls")
+
+      expect is_added != is_deleted and not (is_moved and is_deleted)
+      expect it.numbers(friday) == if is_moved { [2, 3] } else { [1, 2, 3] }
+      if is_added {
+        expect cy.send(Server.tiles.get(monday)).tiles.map(tile => (tile.number, tile.card.number))
+          == if is_moved { [(1, 1), (2, 4)] } else { [(1, 4)] }
+      }
+    })
+  })
+}
+
+test "a tile is on just one load, even if the server crashes or its disk fails" with scenarios {
+  play(() => {
+    it = studio()
+    Studio { friday, monday, cy, .. } = it
+    same_call = cy.with_header("idempotency-key", "first")
+    _ = simulate(() => same_call.post_call(moving_tile(friday, 3, monday)))
+    expect it.numbers(friday) + it.numbers(monday) == [1, 2, 3]
+    same_call.send(moving_tile(friday, 3, monday))
+    expect it.numbers(friday) == [1, 2] and it.numbers(monday) == [3]
+  })
+}
