@@ -10,6 +10,7 @@ import ./entries { answer, entering, withdrawing }
 import ./loading { adding_tile }
 import ./loads { deleting_load, starting }
 import ./main { play }
+import ./moving { moving_tile }
 import ./people { invited }
 import ./reports { found, reporting }
 import ./recipes
@@ -189,8 +190,22 @@ test "the server accepts just the fair calls, and scores them as the model does"
 // ## Kiln loads
 // Every entry here is for cone 10, and they all have one deadline.
 
-// `given` has the entry for each number that the load has given, or none once that's removed.
-data ModelLoad { id: Text, owner: Potter, is_cone_10: Bool, given: List<Size?> = [] }
+// `given` has the entry for each number up to the load's highest, or none if it has no such tile
+// now. `ever_had` has every number that it has had, with its entry.
+data ModelLoad {
+  id: Text,
+  owner: Potter,
+  is_cone_10: Bool,
+  given: List<Size?> = [],
+  ever_had: List<(Int, Size)> = [],
+  removed: List<Int> = [],
+}
+
+fn ModelLoad.put(edit self, number: Int, entry: Size) {
+  while @given.size < number { @given.push(none) }
+  @given[number - 1] = entry
+  @ever_had.push((number, entry))
+}
 
 type LoadMove = add | remove | unload | replace
 
@@ -230,18 +245,50 @@ fn unload_some(edit model: Model, client: TestClient, load: ModelLoad, edit dice
   if refused.is_empty() { model = trial }
 }
 
+// Tries to move each of a load's numbers, and the one after, to any load at all.
+fn move_some(
+  model: Model,
+  client: TestClient,
+  edit loads: List<ModelLoad>,
+  at: Int,
+  edit dice: random.Rng,
+) {
+  for number in 1..=loads[at].given.size + 1 {
+    to = dice.below(loads.size)
+    (source, target) = (copy loads[at], copy loads[to])
+    is_accepted = answer(client, moving_tile(source.id, number, target.id)) == "accepted"
+    some(some(entry)) = source.given.get(number - 1) else {
+      expect not is_accepted
+      continue
+    }
+
+    is_fair = model.may_report(source.owner, entry)
+      and to != at
+      and target.owner == source.owner
+      and target.is_cone_10 == source.is_cone_10
+      and not target.removed.has(number)
+      and target.ever_had.all(it => it.0 != number or it.1 == entry)
+    expect is_accepted == is_fair
+    if is_fair {
+      loads[at].given[number - 1] = none
+      loads[to].put(number, entry)
+    }
+  }
+}
+
 const load_moves: List<LoadMove> = [
   :add, :add, :add, :add, :add, :remove, :unload, :unload, :replace,
 ]
 
-test "loads take just what fits, keep their numbers, and unload as the model does" (seed: u32)
-    with scenarios {
+test "loads take just what fits, keep their numbers, and move and unload as the model does" (
+  seed: u32,
+) with scenarios {
   set_time_limit(5m)
   play(() => {
     clients = [joined("hana"), joined("ann"), joined("bo"), invited("sam", :staff).0]
     id = hosted_by(clients[0], award: 27)
     var model = Model {}, dice = random.new(seed), loads = List<ModelLoad>()
-    for (owner, cone) in [(Potter.hana, 10), (:hana, 10), (:ann, 10), (:ann, 6)] {
+    for (owner, cone) in [(Potter.hana, 10), (:hana, 10), (:hana, 10), (:ann, 10), (:ann, 6)] {
       load_id = clients[Int(owner)].send(starting("Friday", cone))
       loads.push(ModelLoad { id: load_id, owner, is_cone_10: cone == 10 })
     }
@@ -283,20 +330,32 @@ test "loads take just what fits, keep their numbers, and unload as the model doe
           number = Size(dice.below(model.recipes.size))
           expect (answer(client, adding_tile(load.id, id, number, "Stain {number}")) == "accepted")
             == fits.has(number)
-          if fits.has(number) { loads[at].given.push(number) }
+          if fits.has(number) { loads[at].put(load.given.size + 1, number) }
         }
         :remove => {
           i = dice.below(load.given.size + 1)
           is_there = i < load.given.size and load.given[i] is not none
           expect (answer(client, Server.loading.remove(load.id, i + 1)) == "accepted") == is_there
-          if is_there { loads[at].given[i] = none }
+          if is_there {
+            loads[at].given[i] = none
+            loads[at].removed.push(i + 1)
+          }
         }
         :unload => unload_some(edit model, client, load, edit dice)
         :replace => {
           client.send(deleting_load(client, load.id))
           load_id = client.send(starting("Monday", if load.is_cone_10 { 10 } else { 6 }))
-          loads[at] = ModelLoad { ..load, id: load_id, given: [] }
+          loads[at] = ModelLoad { id: load_id, owner: load.owner, is_cone_10: load.is_cone_10 }
         }
+      }
+
+      if turn % 2 == 0 { move_some(model, client, edit loads, at, edit dice) }
+      for it in loads {
+        own = clients[Int(it.owner)].send(Server.loads.mine())
+        expect own.first_where(summary => summary.id == it.id)?.numbers
+          == List
+            .filled_by(it.given.size, i => i + 1)
+            .filter(number => it.given[number - 1] is not none)
       }
 
       var expected = List<(Int, Size, Bool)>()
