@@ -175,6 +175,7 @@ fn take_part(member: TestClient, partner: TestClient, load_name: Str = "Friday")
   member.send(Server.loading.remove(load_id, member.send(adding_tile(load_id, id, 2, "Zinc"))))
   tile = member.send(adding_tile(load_id, id, 2, "Zinc"))
   spare_id = member.send(starting("{load_name} again"))
+  _ = member.send(Server.moving.targets(load_id, tile))
   member.send(moving_tile(load_id, tile, spare_id))
   member.send(moving_tile(spare_id, tile, load_id))
   member.send(accepting(load_id, tile, "Zinc"))

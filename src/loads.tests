@@ -56,6 +56,7 @@ fn tries_on(member: TestClient, load_id: Str, celadon: Str, seen: Summary) -> Li
     member.post_call(Server.loads.change(load_id, renaming)),
     member.post_call(adding_tile(load_id, celadon, 4, "Iron")),
     member.post_call(Server.loading.remove(load_id, 2)),
+    member.post_call(Server.moving.targets(load_id, 2)),
     member.post_call(moving_tile(load_id, 2, load_id)),
     member.post_call(accepting(load_id, 2, "Milky blue")),
     member.post_call(unloading_tiles(load_id, [2])),

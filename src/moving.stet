@@ -1,9 +1,11 @@
 // Moving a tile to another kiln load. It keeps its number, which is written on the clay.
 import calls
-import server/backend { Tx, User }
+import server/backend { Now, Tx, User }
 import ../share/glaze { firing_text }
 import ../share/kiln { max_tiles }
 import ./access
+import ./loading { Offer }
+import ./loads { Summary }
 import ./state { Load, State, Tile }
 
 // Both loads are saved in one change, so the tile is never on both or on neither.
@@ -23,6 +25,18 @@ export mutation move(
   db.loads.put((user.id, target_id), joined_by(target, tile))
 }
 
+// The user's other loads that have the same firing, and why each won't take the tile, if it won't.
+export query targets(user: User, db: State, now: Now, load_id: Text, number: Int) -> List<Offer> {
+  load = access.load(db, user, load_id)
+  tile = tile_to_move(db, user, load, number, now)
+  access.loads(db, user)
+    .filter(((key, other)) => key.1 != load_id and fires_alike(other, load))
+    .map(((key, other)) => Offer {
+      load: Summary(key.1, other),
+      refusal: refusal_by(other, load, tile),
+    })
+}
+
 fn tile_to_move(db: State, user: User, load: Load, number: Int, now: Moment) -> Tile {
   tile = load.tiles.first_where(it => it.number == number)
     else fail calls.not_found("Tile {number} isn't on this load.")
@@ -38,18 +52,17 @@ fn fires_alike(one: Load, other: Load) -> Bool {
 }
 
 fn refusal_by(target: Load, source: Load, tile: Tile) -> Text? {
-  name = target.details.name
   if not fires_alike(target, source) {
-    return "{name} has another firing: {firing_text(target.cone, target.atmosphere)}."
+    return "That load has another firing: {firing_text(target.cone, target.atmosphere)}."
   }
 
-  if target.tiles.size >= max_tiles { return "{name} is full. A load holds {max_tiles} tiles." }
+  if target.tiles.size >= max_tiles { return "That load is full. A load holds {max_tiles} tiles." }
   if is_free_for(target, tile) { return none }
   if target.tiles.any(it => it.number == tile.number) {
-    return "{name} already has a tile {tile.number}."
+    return "That load already has a tile {tile.number}."
   }
 
-  "{name} has had another tile {tile.number}, and a load never uses a number twice."
+  "That load has had another tile {tile.number}, and a load never uses a number twice."
 }
 
 fn is_free_for(load: Load, tile: Tile) -> Bool {

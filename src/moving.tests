@@ -1,6 +1,7 @@
 import calls { Edit, ExportCall, Seen }
 import tasks
-import server/scenarios { TestClient, kill, start, wait }
+import test_tabs { BrowserTab, css }
+import server/scenarios { TestClient, becomes_true, kill, start, wait }
 import ../share/glaze { Ingredient, promise_of }
 import ../share/kiln { Details }
 import ./account { joined }
@@ -12,7 +13,7 @@ import ./main { play }
 import ./reports { deleting, reporting }
 import ./unloading { accepting, unloading_tiles }
 import ./board
-import ./tiles
+import ./tiles { totals, weighed }
 
 pub fn moving_tile(load_id: Str, number: Int, target_id: Str) -> ExportCall<()> {
   Server.moving.move(load_id, number, target_id)
@@ -124,9 +125,9 @@ test "a tile can't go to its own load, or to one with another firing" with scena
     Studio { friday, monday, cy, .. } = it
     expect it.refusal(friday, 1, friday) == "Tile 1 is already on this load."
     expect it.refusal(friday, 1, cy.send(starting("Low", 6)))
-      == "Low has another firing: Cone 6 reduction."
+      == "That load has another firing: Cone 6 reduction."
     expect it.refusal(friday, 1, cy.send(starting("Salty", 10, :soda)))
-      == "Salty has another firing: Cone 10 soda."
+      == "That load has another firing: Cone 10 soda."
     expect it.refusal(friday, 4, monday) == "Tile 4 isn't on this load."
     cy.send(deleting_load(cy, monday))
     expect answer(cy, moving_tile(friday, 1, monday)).starts_with("There's no such load.")
@@ -164,18 +165,18 @@ test "a load with 39 tiles takes one more, and then is full" with scenarios {
 
     cy.send(moving_tile(friday, 2, monday))
     expect it.numbers(monday).size == 40
-    expect it.refusal(friday, 1, monday) == "Monday is full. A load holds 40 tiles."
+    expect it.refusal(friday, 1, monday) == "That load is full. A load holds 40 tiles."
   })
 }
 
-const one_is_used = "Monday has had another tile 1, and a load never uses a number twice."
+const one_is_used = "That load has had another tile 1, and a load never uses a number twice."
 
 test "a tile can't take a number that a load has, or has had, for another entry" with scenarios {
   play(() => {
     it = studio()
     Studio { friday, monday, cy, .. } = it
     expect it.add(monday, 4) == 1
-    expect it.refusal(friday, 1, monday) == "Monday already has a tile 1."
+    expect it.refusal(friday, 1, monday) == "That load already has a tile 1."
     if each(false, true) {
       cy.send(Server.loading.remove(monday, 1))
     } else {
@@ -263,5 +264,120 @@ test "a tile is on just one load, even if the server crashes or its disk fails" 
     expect it.numbers(friday) + it.numbers(monday) == [1, 2, 3]
     same_call.send(moving_tile(friday, 3, monday))
     expect it.numbers(friday) == [1, 2] and it.numbers(monday) == [3]
+  })
+}
+
+// ## Through the page
+
+fn Studio.open(self, load_id: Str) -> BrowserTab {
+  tab = @cy.open_tab("/bench/loads/{load_id}")
+  tab.resize(390, 800)
+  tab
+}
+
+fn move_on(tab: BrowserTab, number: Int, load_name: Str) {
+  tab.click("Move tile {number}")
+  tab.click(css("#move strong", text: load_name))
+}
+
+fn listed(tab: BrowserTab) -> List<Text> { tab.texts(css("#tiles .tile-number")) }
+
+fn offered(tab: BrowserTab) -> List<Text> { tab.texts(css("#move .target")) }
+
+test "a member moves a tile, and it's weighed at its new load's size" with scenarios, test_tabs {
+  set_time_limit(120s)
+  play(() => {
+    it = studio()
+    tab = it.open(it.friday)
+    tab.click("Move tile 3")
+    expect offered(tab) == ["Monday 0 tiles · batches of 100 g"]
+    tab.click("Cancel")
+    expect listed(tab) == ["Tile 1", "Tile 2", "Tile 3"]
+    tab.set_network(each(:ok, :lost_reply(1)))
+    move_on(tab, 3, "Monday")
+    expect becomes_true(45s, () => tab.is_visible("Tile 3 is now on Monday."))
+    expect listed(tab) == ["Tile 1", "Tile 2"] and tab.count(css("#move")) == 0
+
+    tab.visit("/bench/loads/{it.monday}?show=sheet")
+    expect weighed(tab) == ["Tile 3"]
+      and tab.texts(css(".batch tbody tr")) == [
+        "Feldspar 40 32.00", "Silica 30 24.00", "Whiting 20 16.00", "Kaolin 10 8.00",
+        "Iron 25 20.00",
+      ]
+    expect tab.is_visible("100.00 g in all, for 1 tile of 100 g")
+    tab.visit("/challenges/{it.id}/recipes/3")
+    expect tab.texts(css("#offers")) == ["This is tile 3 on your load Monday."]
+  })
+}
+
+test "a moved tile shows both wordings on its new load" with scenarios, test_tabs {
+  set_time_limit(120s)
+  play(() => {
+    it = studio()
+    it.reword_blue()
+    move_on(it.open(it.friday), 2, "Monday")
+    tab = it.open(it.monday)
+    expect tab.texts(css(".wording")) == [
+      "When you loaded it Milky blue, glossy: “Comes out Milky blue”",
+      "Now Any blue, glossy: “Comes out Any blue”",
+    ]
+    expect tab.is_visible("Accept the new promise for tile 2")
+  })
+}
+
+test "Move offers the loads with the same firing, or says that there are none"
+    with scenarios, test_tabs {
+  set_time_limit(120s)
+  play(() => {
+    it = studio()
+    Studio { friday, monday, cy, .. } = it
+    for call in [starting("Low", 6), starting("Salty", 10, :soda)] { _ = cy.send(call) }
+    tab = it.open(friday)
+    tab.click("Move tile 1")
+    expect offered(tab) == ["Monday 0 tiles · batches of 100 g"]
+    _ = it.add(monday, 4)
+    wait(3s)
+    expect offered(tab) == ["Monday That load already has a tile 1."]
+    expect tab.is_disabled(css("#move .target"))
+    cy.send(deleting_load(cy, monday))
+    wait(3s)
+    expect offered(tab).is_empty()
+    expect tab.has_text(css("#move"), "You have no other load with this cone and atmosphere.")
+  })
+}
+
+test "only a waiting tile has Move, and an old screen is told why not" with scenarios, test_tabs {
+  set_time_limit(120s)
+  play(() => {
+    it = studio()
+    Studio { id, friday, hana, cy, .. } = it
+    tab = it.open(friday)
+    tab.click("Move tile 3")
+    cy.send(reporting(id, 1, "Rutile"))
+    hana.send(withdrawing(id, 3, "Iron"))
+    tab.click(css("#move strong", text: "Monday"))
+    expect tab.is_visible(
+      "Tile 3 isn't waiting, so it can't be moved. This entry has been withdrawn."
+    )
+    expect tab.texts(css(".tile-buttons")) == ["Remove", "Move Remove", "Remove"]
+    expect it.numbers(friday) == [1, 2, 3]
+  })
+}
+
+test "moving fits a phone, with buttons that are large enough for a thumb"
+    with scenarios, test_tabs {
+  set_time_limit(120s)
+  play(() => {
+    it = studio()
+    for _ in 0..8 { _ = it.cy.send(starting("W".repeat(60))) }
+    tab = it.open(it.friday)
+    tab.resize(340, 700)
+    tab.click("Move tile 1")
+    expect offered(tab).size == 9
+    expect ["html", "#move"].all(part => not tab.overflows_horizontally(css(part)))
+    expect tab.bounding_boxes(css(".tile-buttons button"))
+      .all(box => min(box.width, box.height) >= 44.0)
+    tab.click(css("#move strong", text: "Monday"))
+    expect it.numbers(it.monday) == [1]
   })
 }

@@ -69,8 +69,10 @@ test "a member loads tiles from the list of what fits, and removes one" with sce
     tab.click("Tiles")
     tab.click("Remove tile 2")
     tab.click("Remove it")
-    expect listed(tab)
-      == ["Tile 1 Rutile Celadon #1 · by ann Remove", "Tile 3 Milky blue Celadon #2 · by bo Remove"]
+    expect listed(tab) == [
+      "Tile 1 Rutile Celadon #1 · by ann Move Remove",
+      "Tile 3 Milky blue Celadon #2 · by bo Move Remove",
+    ]
     tab.click("My bench")
     expect tab.texts(css("#loads li")) == ["Friday Cone 10 reduction · 2 tiles"]
   })

@@ -4,6 +4,7 @@ import widgets/dialog
 import ../../share/glaze { reads_alike }
 import ../../src/loading
 import ../../src/tiles { Contents, Sample }
+import ./move_button { MoveButton }
 import ./recipe_links { RecipeLink }
 import ./rewording { Rewording }
 
@@ -31,13 +32,12 @@ pub view TileList(load: Contents) {
     for tile in load.tiles {
       <article class="sample stack">
         <TileHeading tile={tile}>
-          <button
-            class="screen-only"
-            aria-label="Remove tile {tile.number}"
-            on.click={await remove(tile)}
-          >
-            "Remove"
-          </button>
+          <div class="tile-buttons screen-only">
+            if is_waiting(tile) { <MoveButton load={load.summary} tile={tile}/> }
+            <button aria-label="Remove tile {tile.number}" on.click={await remove(tile)}>
+              "Remove"
+            </button>
+          </div>
         </TileHeading>
         <TileStatus tile={tile}/>
         <Rewording load_id={load.summary.id} tile={tile}/>
