@@ -11,8 +11,9 @@ import ./loading { adding_tile, enter }
 import ./loads { NewLoad, deleting_load, starting }
 import ./main { play }
 import ./reports { deleting, reporting }
-import ./unloading { accepting, unloading_tiles }
+import ./unloading { accepting, choose, on_form, refusal, unloading_tiles }
 import ./board
+import ./recipes
 import ./tiles { totals, weighed }
 
 pub fn moving_tile(load_id: Str, number: Int, target_id: Str) -> ExportCall<()> {
@@ -361,6 +362,57 @@ test "only a waiting tile has Move, and an old screen is told why not" with scen
     )
     expect tab.texts(css(".tile-buttons")) == ["Remove", "Move Remove", "Remove"]
     expect it.numbers(friday) == [1, 2, 3]
+  })
+}
+
+test "tiles that arrive out of order are listed, weighed and unloaded in number order"
+    with scenarios, test_tabs {
+  set_time_limit(120s)
+  play(() => {
+    it = studio()
+    tab = it.open(it.monday)
+    tab.click("Unload")
+    it.cy.send(moving_tile(it.friday, 3, it.monday))
+    wait(3s)
+    tab.type("Clay body", "Porcelain")
+    choose(tab, 3)
+    it.cy.send(moving_tile(it.friday, 1, it.monday))
+    if each(false, true) { tab.reload() } else { wait(3s) }
+    in_order: List<Text> = ["Tile 1", "Tile 3"]
+    tab.click("Tiles")
+    expect listed(tab) == in_order
+    tab.click("Sheet")
+    expect weighed(tab) == in_order
+    tab.click("Unload")
+    expect on_form(tab) == in_order and tab.count(css(".mark")) == 2
+    choose(tab, 1)
+    tab.click("File my reports")
+    expect it.kept() == [100, 50, 0, 50, 0]
+  })
+}
+
+test "a form that reports on a moved tile is refused, and the rest is sent without retyping"
+    with scenarios, test_tabs {
+  set_time_limit(120s)
+  play(() => {
+    it = studio()
+    tab = it.open(it.friday)
+    tab.click("Unload")
+    tab.type("Clay body", "Porcelain")
+    for number in [1, 3] { choose(tab, number) }
+    tab.type("Notes on tile 1", "Streaky")
+    move_on(it.open(it.friday), 3, "Monday")
+    if each(false, true) { tab.reload() }
+    tab.click("File my reports")
+    expect refusal(tab) == "Nothing was filed. Tile 3: It isn't on this load."
+    expect it.kept() == [0, 0, 0, 0, 0]
+    expect tab.is_visible("Tile 3 has been moved to another load.")
+    tab.click("Leave out tile 3")
+    tab.click("File my reports")
+    expect it.kept() == [50, 50, 0, 0, 0]
+    expect it.cy.send(Server.recipes.get(it.id, 1)).firings
+        .map(firing => (firing.findings.clay, firing.findings.notes))
+      == [("Porcelain", "Streaky")]
   })
 }
 

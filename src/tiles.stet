@@ -24,8 +24,9 @@ pub data Sample {
   reasons: List<Text>,
 }
 
-// The tiles are in number order. `last_number` may be that of one that has been removed.
-pub data Contents { summary: Summary, tiles: List<Sample>, last_number: Int }
+// The tiles are in number order. `last_number` may be that of one that has gone, and `moved_out`
+// has the numbers of those that went to another load.
+pub data Contents { summary: Summary, tiles: List<Sample>, last_number: Int, moved_out: List<Int> }
 
 // A tile's line may be as long as its challenge, so each challenge is worked out just once.
 export query get(user: User, db: State, now: Now, load_id: Text) -> Contents {
@@ -36,7 +37,8 @@ export query get(user: User, db: State, now: Now, load_id: Text) -> Contents {
 
   load = access.load(db, user, load_id)
   tiles = samples_by_challenge(db, user, load, now).flatten().sorted_by(sample => sample.number)
-  Contents { summary: Summary(load_id, load), tiles, last_number: load.last_number }
+  moved_out = load.vacancies.filter((_, vacancy) => vacancy is :kept_for(_)).keys()
+  Contents { summary: Summary(load_id, load), tiles, last_number: load.last_number, moved_out }
 }
 
 pub fn samples_by_challenge(db: State, user: User, load: Load, now: Moment) -> List<List<Sample>> {

@@ -220,13 +220,13 @@ fn open_form(club: Club) -> BrowserTab {
   tab
 }
 
-fn choose(tab: BrowserTab, number: Int, outcome: Str = "Got the effect") {
+pub fn choose(tab: BrowserTab, number: Int, outcome: Str = "Got the effect") {
   tab.click(css("#mark-{number} label", text: outcome))
 }
 
-fn on_form(tab: BrowserTab) -> List<Text> { tab.texts(css(".mark .tile-number")) }
+pub fn on_form(tab: BrowserTab) -> List<Text> { tab.texts(css(".mark .tile-number")) }
 
-fn refusal(tab: BrowserTab) -> Text { tab.texts(css(".form-error")).join("") }
+pub fn refusal(tab: BrowserTab) -> Text { tab.texts(css(".form-error")).join("") }
 
 fn findings_on(club: Club, id: Str, number: Size) -> List<Findings> {
   club.cy.send(Server.recipes.get(id, number)).firings.map(it => it.findings)

@@ -20,7 +20,7 @@ table Choice | outcome: Outcome? {
 data Row { key number: Int, choice: Choice = :not_yet, notes: Notes = "" }
 data Answers { clay: Clay = "", rows: List<Row> }
 
-// There's a row for every number that the load has given, so that what was typed for a tile stays
+// There's a row for every number up to the load's highest, so that what was typed for a tile stays
 // in the draft, whatever becomes of the tile.
 fn blank_answers(last_number: Int) -> Answers {
   Answers { rows: List.filled_by(last_number, i => Row { number: i + 1 }) }
@@ -102,6 +102,8 @@ view RowFields(load: Contents, number: Int, edit row: Draft<Row>) {
       <p class="promise">"“{tile.card.promise.effect}”"</p>
       if not is_waiting(tile) { <p class="alert warning">{tile.reasons.join(" ")}</p> }
       <Rewording load_id={load.summary.id} tile={tile}/>
+    } else if load.moved_out.has(number) {
+      <p class="alert warning">"Tile {number} has been moved to another load."</p>
     } else {
       <p class="alert warning">"Tile {number} has been removed from this load."</p>
     }
