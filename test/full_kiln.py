@@ -1,6 +1,7 @@
 #!/usr/bin/env python3
 """Gives one member the most loads, each with the most tiles, from one long line of the costliest
-entries. It unloads them with the longest notes, and times each kind of call."""
+entries. It moves a whole load, unloads them all with the longest notes, and times each kind of
+call."""
 import time
 from club import AWARD, PROMISE, Member, host_challenge, with_server
 
@@ -26,15 +27,26 @@ def play():
 
     new_load = {"details": {"name": "🏺" * 60, "batch": 100_000}, "cone": 6, "atmosphere": "oxidation"}
     loads = [tester.call("loads/start", load=new_load) for _ in range(LOADS)]
-    for load in loads:
+
+    def fill(load, first_tile):
         fits = timed(tester, "loading/what_fits", load_id=load)
-        for tile, it in enumerate(fits[:TILES], 1):
+        for tile, it in enumerate(fits[:TILES], first_tile):
             number = it["card"]["number"]
             assert timed(tester, "loading/add", load_id=load, id=challenge, number=number, promise=LONGEST) == tile
 
+    for load in loads[:-1]:
+        fill(load, 1)
+    for tile in range(TILES, 0, -1):
+        offers = timed(tester, "moving/targets", load_id=loads[0], number=tile)
+        assert len(offers) == LOADS - 1
+        assert [it["load"]["id"] for it in offers if not it.get("refusal")] == [loads[-1]]
+        timed(tester, "moving/move", load_id=loads[0], number=tile, target_id=loads[-1])
+    fill(loads[0], TILES + 1)
+
     assert tester.call("loading/what_fits", load_id=loads[0]) == []
-    marks = [{"number": n, "outcome": "success", "notes": "🏺" * 2_000} for n in range(1, TILES + 1)]
     for load in loads:
+        first = TILES + 1 if load == loads[0] else 1
+        marks = [{"number": n, "outcome": "success", "notes": "🏺" * 2_000} for n in range(first, first + TILES)]
         assert len(timed(tester, "loads/mine")) == LOADS
         assert len(timed(tester, "loading/places", id=challenge)) == LOADS * TILES
         assert "on_load" in timed(tester, "loading/options", id=challenge, number=LOADS * TILES)
