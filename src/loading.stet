@@ -93,6 +93,14 @@ fn misfit(load: Load, formula: Formula) -> Text? {
 
 // A number never means another entry, so an old screen can't remove the wrong one.
 export mutation remove(user: User, edit db: State, load_id: Text, number: Int) {
+  // It leaves no vacancy, so no tile can ever be moved in with its number.
+  claim if succeeds {
+    db.loads.row((user.id, load_id)) is some(it)
+      and number <= it.last_number
+      and it.tiles.all(tile => tile.number != number)
+      and not it.vacancies.has(number)
+  }
+
   var load = access.load(db, user, load_id)
   at = load.tiles.find_where(tile => tile.number == number)
     else fail calls.not_found("Tile {number} isn't on this load.")

@@ -4,9 +4,10 @@ import server/backend { Now, Tx, User }
 import ../share/glaze { firing_text }
 import ../share/kiln { max_tiles }
 import ./access
+import ./audit
 import ./loading { Offer }
 import ./loads { Summary }
-import ./state { Load, State, Tile }
+import ./state { Load, LoadKey, State, Tile }
 
 // Both loads are saved in one change, so the tile is never on both or on neither.
 export mutation move(
@@ -17,6 +18,41 @@ export mutation move(
   number: Int,
   target_id: Text,
 ) {
+  spec from = (user.id, load_id)
+  spec to = (user.id, target_id)
+
+  // Only a waiting tile moves, and only to another load that has room and the same firing.
+  claim if succeeds {
+    load_id != target_id
+      and ((old db).loads.row(from), (old db).loads.row(to)) is (some(source), some(onto))
+      and (onto.cone, onto.atmosphere) == (source.cone, source.atmosphere)
+      and onto.tiles.size < 40
+      and any it in source.tiles {
+        it.number == number and audit.may_test(old db, user, it.challenge_id, it.entry, tx.now)
+      }
+  }
+
+  // That tile alone leaves its load, and joins the other just as it was.
+  claim if succeeds {
+    ((old db).loads.row(from), db.loads.row(from)) is (some(source), some(left))
+      and ((old db).loads.row(to), db.loads.row(to)) is (some(onto), some(joined))
+      and left.tiles == source.tiles.filter(it => it.number != number)
+      and (any it in source.tiles {
+        it.number == number and is_permutation(joined.tiles, onto.tiles + [it])
+      })
+      and (left.details, joined.details) == (source.details, onto.details)
+      and left.last_number == source.last_number
+      and joined.last_number == max(onto.last_number, number)
+  }
+
+  // No other load changes, and no report, and so no points. A refusal changes nothing at all.
+  claim every key: LoadKey {
+    key == from or key == to or identical(db.loads.row(key), (old db).loads.row(key))
+  }
+
+  claim identical(db, State { ..old db, loads: db.loads })
+  claim if fails { identical(db, old db) }
+
   (load, target) = (access.load(db, user, load_id), access.load(db, user, target_id))
   tile = tile_to_move(db, user, load, number, tx.now)
   if target_id == load_id { fail calls.invalid("Tile {number} is already on this load.") }
@@ -82,7 +118,14 @@ fn without(load: Load, tile: Tile) -> Load {
 fn joined_by(load: Load, tile: Tile) -> Load {
   var vacancies = load.vacancies
   vacancies.swap_remove(tile.number)
-  for number in load.last_number + 1..tile.number { vacancies[number] = :skipped }
+  for number in load.last_number + 1..tile.number {
+    invariant every it, vacancy in vacancies {
+      load.vacancies.get(it) == vacancy or (load.last_number < it < number and vacancy is :skipped)
+    }
+
+    vacancies[number] = :skipped
+  }
+
   var tiles = load.tiles
   tiles.insert(tiles.partition_point(it => it.number < tile.number), tile)
   Load { ..load, tiles, last_number: max(load.last_number, tile.number), vacancies }

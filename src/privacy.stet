@@ -14,6 +14,7 @@ import ./formulas
 import ./loading
 import ./loads
 import ./lobby
+import ./moving
 import ./recipes
 import ./state { Load, Report, ReportKey, State }
 import ./tiles
@@ -237,5 +238,23 @@ pub fn tiles_keep_secret(
 
   one = reply(() => tiles.get(user, a, now, load_id))
   other = reply(() => tiles.get(user, b, now, load_id))
+  proof_only(identical(one, other))
+}
+
+pub fn targets_keep_secret(
+  a: State,
+  b: State,
+  key: ReportKey,
+  user: User,
+  now: Now,
+  load_id: Text,
+  number: Int,
+) -> ProofOnly<Bool> fails nothing {
+  proved require differ_in_secret(a, b, key, user)
+  claim result
+
+  proof same_loads(a, b, key, user)
+  one = reply(() => moving.targets(user, a, now, load_id, number))
+  other = reply(() => moving.targets(user, b, now, load_id, number))
   proof_only(identical(one, other))
 }
