@@ -6,7 +6,7 @@ An entry is refused if its glaze is already in the challenge. A near copy, such 
 
 The app draws the family tree and ranks members by what their recipes kept. It also weighs out a test batch of any recipe, suggests what to fire next, and shows photos of people's tiles.
 
-From "My bench", a member can plan a kiln load of up to 40 numbered tiles from any challenges, print one sheet to weigh them all from, and report on them in one form. Only they can see it. NOTES.md has the rules in full.
+From "My bench", a member can plan a kiln load of up to 40 numbered tiles from any challenges, print one sheet to weigh them all from, and report on them in one form. A tile that didn't fit can be moved to another load with its number, unless that load has used the number for another tile. Only they can see it. NOTES.md has the rules in full.
 
     stet run --watch    # serves it at http://127.0.0.1:8081
     stet test           # needs Node 22.15 or later, and Chromium
@@ -28,7 +28,7 @@ Each proof is about calls that return, so none rules out a panic. They take Stet
 - Nobody enters or hosts once they've reached the daily limit for that, and each new entry and challenge keeps the time at which it was made.
 - Only a judge manages a challenge, withdraws someone else's entry or strikes a report. A withdrawn entry takes no new remixes or reports, and a tester can't change a struck report.
 - Only its owner starts, changes or deletes a kiln load. Its cone and atmosphere never change, and nobody has more than 10.
-- For as long as a load lasts, a tile's number stays with its entry, and a number that has been removed never comes back. A new load gets a random id, and isn't checked against deleted ones.
+- For as long as a load lasts, a tile's number stays with its entry, even if tiles are moved in and out, and a number that has been removed never comes back (with `loading.remove`). A new load gets a random id, and isn't checked against deleted ones.
 
 **Limits and older rulings are counted rightly.** The check of a daily limit refuses just when that many of the member's own are less than 24 hours old (src/limits.stet). The search for rulings from before there were bars adds a bar for each one's judge, and for nobody else (`judging.bar_for_saved_rulings`).
 
@@ -51,31 +51,32 @@ Each proof is about calls that return, so none rules out a panic. They take Stet
 
 **A kiln load is fired and reported as it was planned.**
 - An entry is only added if the member could report on it, it has the load's cone and atmosphere, and it's on none of their loads. It gets the next number, with the promise that they read (`loading.add`).
+- Only a waiting tile is moved, and only to another of the member's loads that has room and the same firing. That tile alone leaves its load and joins the other, with its number and both wordings. No other load changes, nor any report, and a refused move changes nothing (`moving.move`). That both loads are saved together rests on the store, and is tested.
 - Each tile that a load is sent with has the entry that's saved under its number, and that entry's formula and withdrawn ancestors (`tiles.get`). That none is left out, and whether it's waiting, are only tested.
 - The sheet's totals add up to the batch size times the recipes that they're given, and the largest comes first. Names that read alike get one total, of what's weighed out under all of them (site/src/totals.stet). Giving it just the waiting tiles, the spelling and the order of ties are only tested.
 - If an unloading is accepted, each tile that had an outcome was waiting, with its promise accepted, and now has an ordinary report of just what was sent. Nothing else has changed (`unloading.unload`). That a refused one saves nothing rests on the store, and is tested.
 
 **Only its tester and the judges can read a struck report, and only its owner can see a load** (src/privacy.stet).
-- Anyone else gets the same board, recipe, bench and list of challenges, or the same refusal, whatever the report's clay, notes and photo are, and whatever loads other members have. So they do from the five queries about their own loads. That covers those nine queries, and says nothing of how long they take.
+- Anyone else gets the same board, recipe, bench and list of challenges, or the same refusal, whatever the report's clay, notes and photo are, and whatever loads other members have. So they do from the six queries about their own loads. That covers those ten queries, and says nothing of how long they take.
 - Looking up a struck report's photo by id never gives it to them, and is refused just as for one that doesn't exist (`access.photo`).
 
 **Long names don't multiply the work.** Preparing a material's name for comparing is the slowest step in working out formulas. It's done at most 30 times for a starting recipe, and three times for each entry. That isn't a limit on time or memory, which both grow with the number of entries. The daily limits slow that growth for each account, and anyone can make more accounts. An entry is compared with its whole challenge while other saves wait. After 1,000 entries that took 0.02 s, or 0.1 s if they were the costliest.
 
 ## What's checked as it runs
 - At every save: that only staff set someone else's name, and that no entry's number is skipped. The proofs about the board and about struck reports rest on the second.
-- Whenever a load is saved: that it has at most 40 tiles, and that their numbers go up.
+- Whenever a load is saved: that it has at most 40 tiles, that their numbers go up, and that none of those is marked as free for a moved tile.
 - On every new entry: that its number is higher than its parent's.
 - When a release that changes these checks first starts: that no saved entry is missing, each change still fits, each starting recipe lists a material once, and each report is on someone else's entry. If not, it names the rule and a row, and doesn't start. For a change that doesn't fit, that row is its challenge's first entry. A start with 5,000 of the largest entries took under half a second.
 
 ## What's only tested
 - That fair calls are accepted, and that changing, deleting, striking and restoring a report do what was asked. src/model.tests plays generated contests against a plain model. A member's report counts once because it's saved under the entry and their id.
-- That whatever fits a load is offered, in order, and is accepted, that a fair unloading is too, and that a refusal names each tile at fault. The model plays loads as well, and unloads them as reports filed one by one. Accepting a new promise has examples alone.
+- That whatever fits a load is offered, in order, and is accepted, that a fair move or unloading is too, and that a refusal names each tile at fault. The model plays loads as well, moves their tiles, and unloads them as reports filed one by one. Accepting a new promise has examples alone, as do the loads that "Move" offers.
 - That nobody is barred without judging, that staff are warned first, and that each start searches for older rulings.
 - Reading the daily limits from the settings, and the time that a refusal gives for trying again.
 - What happens with stale screens, simultaneous calls, lost replies, crashes and restarts.
 - What the list of challenges, the bench and a recipe's screen pick out of a board, including who gains from a success, and the few words that sum up a change.
 - That a visitor sees nothing, that only staff see email addresses, and that no other route gives a struck report or a load away, including the mutations and the one that sends photos. src/access.tests finds each route by itself. No table is `Private`.
-- Removing a photo's metadata, and everything on the page but the sums of a batch and a sheet. test/large_club.py runs the built server with 1,500 entries and 4,500 reports. test/flood.py times the front page, and a new entry, after 1,000 of the costliest entries. slow/flood.sh puts them all in one challenge. test/full_kiln.py fills and unloads 10 loads of 40 tiles.
+- Removing a photo's metadata, and everything on the page but the sums of a batch and a sheet. test/large_club.py runs the built server with 1,500 entries and 4,500 reports. test/flood.py times the front page, and a new entry, after 1,000 of the costliest entries. slow/flood.sh puts them all in one challenge. test/full_kiln.py fills and unloads 10 loads of 40 tiles, and moves all of one's tiles.
 
 Nothing can tell that a tile was really fired, or that two accounts are one person. Judges can strike such reports, and a club can make joining by invitation only, in share/joining.stet.
 
@@ -84,7 +85,7 @@ Nothing can tell that a tile was really fired, or that two accounts are one pers
 - src/ is the server. state.stet has the saved data, and access.stet says who may do what. audit.stet and privacy.stet never run, and only say what's proved. Run `stet accept` after changing a saved type.
 - site/src/ is the page, with a file for each screen.
 
-The page uses Stet's data table, zoomable frame, tree view, uploads, combobox, dialogs, tabs, toasts and tooltips. The family tree is drawn by hand, since tree_view can't show points along its branches, and a phone gets both. It leaves out diff_view, since a remix differs by one value that's marked in the table which people weigh from, and a reworded promise is shown whole, with its tile. It leaves out menus, since no screen has more than three actions together.
+The page uses Stet's data table, zoomable frame, tree view, uploads, combobox, dialogs, tabs, toasts and tooltips. The family tree is drawn by hand, since tree_view can't show points along its branches, and a phone gets both. It leaves out diff_view, since a remix differs by one value that's marked in the table which people weigh from, and a reworded promise is shown whole, with its tile. It leaves out menus, since no screen has more than three actions together. "Move" opens a dialog, which has room for a thumb, and for why a load can't take the tile.
 
 ## Accounts
 Anyone can join, with a code that's mailed to them. Staff can invite members and disable them. Admins give roles, and can demote or disable each other.
