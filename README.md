@@ -16,25 +16,32 @@ From "My bench", a member can plan a kiln load of up to 40 numbered tiles from a
 Create an account with the code that `stet run` prints in place of an email, and host a challenge. You'll need a second account to enter it. A built server also starts with no settings, but nobody can join until it has SMTP (below), or `SMTP=log` to print the mail.
 
 ## What's proved
-Each proof is about calls that return, so none rules out a panic. They take Stet's word for its store, for who is signed in, and for when two names differ only in their capitals. Which words read alike is only tested.
+All of the proofs have these limits.
+- They're about calls that finish, so none rules out a panic. Most say what happens if a call is accepted, and not that a fair one will be.
+- They take Stet's word for its store, for who is signed in, and for when two names differ only in their capitals.
+- Words *read alike* if they differ only in capitals, spacing or characters that don't show. Working that out is only tested.
+- A challenge's *judges* are its host, and any staff who haven't entered it. Finding out whether they've entered is only tested.
+- None covers how the page shows or prints a figure.
 
-**No call to the server can break these.** They're also checked at every save (src/rules.stet).
+**No call to the server can break these** (src/rules.stet).
 - Nobody tests their own entry, or hosts, enters or reports in another's name. A host doesn't enter their own challenge.
 - An entry's parent is a recipe that was already in the same challenge. Its parent, author and change are permanent, and it's never removed.
-- An entry's change fits its parent, with all that it has inherited, and changes something. No starting recipe lists a material twice, and so no remix does (src/formulas.stet).
+- An entry's change fits its parent's formula, and changes something. No recipe lists a material twice, whatever its capitals (src/formulas.stet).
 - A challenge's host, starting recipe and points for a success never change, and a promise isn't reworded while it has a report.
 - A closed challenge isn't reopened. It takes no entries, and its testers can't file, change or delete a report. This goes by the server's clock.
-- Whoever strikes or restores a report, withdraws another's entry or changes a challenge's terms is barred from it. A bar lasts as long as its challenge, and nobody enters past one.
+- Whoever strikes or restores a report, withdraws another's entry or changes a challenge's wording or deadline is *barred*: from then on, they can never enter that challenge.
 - Nobody enters or hosts once they've reached the daily limit for that, and each new entry and challenge keeps the time at which it was made.
 - Only a judge manages a challenge, withdraws someone else's entry or strikes a report. A withdrawn entry takes no new remixes or reports, and a tester can't change a struck report.
 - Only its owner starts, changes or deletes a kiln load. Its cone and atmosphere never change, and nobody has more than 10.
-- For as long as a load lasts, a tile's number stays with its entry, even if tiles are moved in and out, and a number that has been removed never comes back (with `loading.remove`). A new load gets a random id, and isn't checked against deleted ones.
+- In a load, a tile's number always means the same entry, even if tiles are moved in and out. A removed tile's number never comes back (`loading.remove`). That removing a tile leaves the others is only tested.
 
-**Limits and older rulings are counted rightly.** The check of a daily limit refuses just when that many of the member's own are less than 24 hours old (src/limits.stet). The search for rulings from before there were bars adds a bar for each one's judge, and for nobody else (`judging.bar_for_saved_rulings`).
+**A daily limit doesn't refuse too soon.** It only refuses a member who has made that many entries, or hosted that many challenges, in the last 24 hours (src/limits.stet).
+
+**Older rulings bar their judges too.** The search for strikes and withdrawals that an earlier release saved bars whoever made each one, and nobody else. Withdrawing your own entry doesn't count (`judging.bar_for_saved_rulings`).
 
 **No new entry is a copy,** whichever call saves it (src/main.stet). It differs from every earlier recipe in its challenge, in its materials, their proportions, its firing, or how its application or schedule reads. The search for a copy only finds a real one, and finds the earliest (`formulas.earliest_match`). Putting its name in the refusal is only tested.
 
-**The board is true to what's saved** (`board.load`, in the words of src/audit.stet). These stop at the board that the server works out, and don't cover how the page draws it.
+**A challenge's board is true to what's saved.** The *board* is its recipes, points and standings, as the server sends them (`board.load`, src/audit.stet).
 - Any member is given any challenge's board, and the list of challenges leaves none out.
 - A board has each entry once, with its saved parent, its author's account and whether it's withdrawn. The names, the promise and the words of a withdrawal are only tested.
 - A board marks just the recipes that have a withdrawn ancestor, and a recipe is sent with each of those ancestors, nearest first (`recipes.get`).
@@ -43,27 +50,29 @@ Each proof is about calls that return, so none rules out a panic. They take Stet
 - The standings have each entrant once, with their entries' totals, and nobody else. They're in order of points kept, ties share a place, and nobody leads with no points.
 - The standings and the starting recipe together hold all that was earned.
 
-**People mix what was entered.**
+**Formulas and weights follow from what was entered.**
 - A new challenge, entry or report is saved as it was sent. The formula that's sent for a recipe is the starting one, with each change along its line.
-- A change does what was asked, alters nothing else, and is only turned down as a misfit if it doesn't fit or changes nothing (share/tweak.stet).
-- A new starting recipe has no two materials that read alike, and a remix can't bring in one that reads like its parent's.
-- A batch lists the formula's materials. Its grams add up to its size exactly, and each is less than 0.01 g from its exact share (site/src/weighing.stet). Putting those figures in the table is only tested.
+- A change does what was asked, and alters nothing else (share/tweak.stet).
+- A new starting recipe has no two materials that read alike. The check on a remix refuses a material that reads like one of its parent's, and doesn't refuse a real change that fits. That the server runs this check is only tested.
+- A batch lists the formula's materials. Its grams add up to its size exactly, and each is less than 0.01 g from its exact share (site/src/weighing.stet).
 
-**A kiln load is fired and reported as it was planned.**
+**A kiln load keeps track of its tiles.** A tile is *waiting* while its owner could report on its entry.
 - An entry is only added if the member could report on it, it has the load's cone and atmosphere, and it's on none of their loads. It gets the next number, with the promise that they read (`loading.add`).
-- Only a waiting tile is moved, and only to another of the member's loads that has room and the same firing. That tile alone leaves its load and joins the other, with its number and both wordings. No other load changes, nor any report, and a refused move changes nothing (`moving.move`). That both loads are saved together rests on the store, and is tested.
-- Each tile that a load is sent with has the entry that's saved under its number, and that entry's formula and withdrawn ancestors (`tiles.get`). That none is left out, and whether it's waiting, are only tested.
-- The sheet's totals add up to the batch size times the recipes that they're given, and the largest comes first. Names that read alike get one total, of what's weighed out under all of them (site/src/totals.stet). Giving it just the waiting tiles, the spelling and the order of ties are only tested.
+- Only a waiting tile is moved, and only to another of the member's loads that has room and the same firing. That tile alone leaves its load and joins the other, with its number and both wordings of its promise. No other load changes, nor any report, and a refused move changes nothing (`moving.move`). That both loads are saved together rests on the store, and is tested.
+- When a load is opened, each tile comes with the right entry, formula and withdrawn ancestors (`tiles.get`). The rest is only tested: that no tile is left out, which are waiting, their promises, and the load's batch size.
+- The sheet's totals add up to one batch for each tile that's counted, and the largest comes first (site/src/totals.stet). The step that adds up each material is right too, and gives names that read alike one total. That it's handed each waiting tile's own weights, and no others, is only tested, as are the spelling and the order of ties.
 - If an unloading is accepted, each tile that had an outcome was waiting, with its promise accepted, and now has an ordinary report of just what was sent. Nothing else has changed (`unloading.unload`). That a refused one saves nothing rests on the store, and is tested.
 
-**Only its tester and the judges can read a struck report, and only its owner can see a load** (src/privacy.stet).
-- Anyone else gets the same board, recipe, bench and list of challenges, or the same refusal, whatever the report's clay, notes and photo are, and whatever loads other members have. So they do from the six queries about their own loads. That covers those ten queries, and says nothing of how long they take.
-- Looking up a struck report's photo by id never gives it to them, and is refused just as for one that doesn't exist (`access.photo`).
+**The queries that read reports and loads give no secret away** (src/privacy.stet). A struck report's clay, notes and photo are for its tester and the judges, and a load is for its owner.
+- Anyone else gets the same answer, or the same refusal, whatever those secrets are. That's proved for ten queries: the list of challenges, a board, a recipe, the bench, and the six about loads. Every other call is only tested, and nothing checks what a call's timing gives away.
+- Anyone else who looks up a struck report's photo is refused, just as for a photo that doesn't exist (`access.photo`).
 
-**Long names don't multiply the work.** Preparing a material's name for comparing is the slowest step in working out formulas. It's done at most 30 times for a starting recipe, and three times for each entry. That isn't a limit on time or memory, which both grow with the number of entries. The daily limits slow that growth for each account, and anyone can make more accounts. An entry is compared with its whole challenge while other saves wait. After 1,000 entries that took 0.02 s, or 0.1 s if they were the costliest.
+**Long names don't multiply the work of a board, or of one formula.** The slowest step in either is preparing a material's name for comparing. That's done at most 30 times for the starting recipe, and three times for each entry. The search for a copy and the work for a load have no such proof, and are only timed.
+
+No limit on time or memory is proved, and both grow with the number of entries. The daily limits slow that growth for each account, but anyone can make more accounts. A new entry is compared with its whole challenge while other saves wait. After 1,000 entries that took 0.02 s, or 0.1 s if they were the costliest.
 
 ## What's checked as it runs
-- At every save: that only staff set someone else's name, and that no entry's number is skipped. The proofs about the board and about struck reports rest on the second.
+- At every save: the rules that `State.rules` names, in src/state.stet. All are proved too, except that only staff set someone else's name. It's also checked that no entry's number is skipped, and the proofs about the board and about struck reports rest on that.
 - Whenever a load is saved: that it has at most 40 tiles, that their numbers go up, and that none of those is marked as free for a moved tile.
 - On every new entry: that its number is higher than its parent's.
 - When a release that changes these checks first starts: that no saved entry is missing, each change still fits, each starting recipe lists a material once, and each report is on someone else's entry. If not, it names the rule and a row, and doesn't start. For a change that doesn't fit, that row is its challenge's first entry. A start with 5,000 of the largest entries took under half a second.
