@@ -38,3 +38,39 @@ In a scratch copy I made six slips at once, and all 197 claims were still proved
 - A load was sent with the wrong batch size.
 - A tile was sent with the wrong first wording of its promise.
 - Removing one tile emptied its load.
+
+## 2027-01-08, a second review, of eac0cf4
+I looked where the review above didn't, and found three bugs. The first lets a copy earn points, and the other two are in what the page shows. I found no lost data, panic or leak. No code has changed, so the two bugs above are still open.
+
+### What I tried
+- **The built server, in a real Chromium.** I hosted, remixed, reported and struck, with reloads, changes by other people, and a deadline that passed while a form was open. I also tried nine windows at once, double clicks on rows that move, two members on one computer, a session that ends, time zones, and amounts typed in five locales.
+- **Printing to PDF:** a five-page sheet with a recipe of 30 materials, a recipe in dark mode, and a tree that's three pages tall.
+- **Photos.** 67 sample JPEGs and PNGs, including progressive and CMYK ones, and all eight orientations, had the same pixels afterwards. The metadata that I planted was gone. I also sent one that was too large, and left the screen during an upload.
+- **Accounts and running it.** I tried staff acting above their rank, a reset link used twice, bad settings, eight calls at once against a daily limit, and two servers on one folder. Data from 24c3fec carried over with its points, photo and strike, and that release then refused to start on the newer data.
+- **Size.** A line of 2,500 remixes opened in about 2 s.
+
+I didn't try a real phone, another browser, a real mail relay or a backup.
+
+### Bugs, worst first
+**1. Leaving out a space makes another material or schedule, so a copy gets in and earns points.**
+- *Input.* Hana starts from `Frit 3134` 40, Kaolin 30 and Silica 30, with the schedule `Hold 10 min`. Ann's #1 adds Rutile 4. On #1, Bo enters a swap of `Frit 3134` for `Frit3134`, and then the schedule `Hold 10min`.
+- *Right answer.* Both are refused. README.md says that words read alike "if they differ only in capitals, spacing or characters that don't show". NOTES.md says that spacing doesn't make another material, and that retyping a schedule with other spacing isn't a change.
+- *What it did.* Both were accepted, as #2 and #3. After one success on #2, Bo led Ann by 50 to 25, with her glaze. A sheet with #1 and #2 at 100 g totalled `Frit 3134` 38.46 and `Frit3134` 38.46 on two lines, and not 76.92 on one. With #3 on the load too, it warned that the schedules differ.
+- *When.* A space has to be left out altogether, as people often do by accident. A doubled or non-breaking one is refused, as it should be. Adding `Frit3134` to a recipe that has `Frit 3134` is accepted too. A test keeps `Hold 1 5 minutes` apart from `Hold 15 minutes` on purpose, so if every missing space is meant to count, it's README.md and NOTES.md that promise too much.
+
+**2. With a material named in Hebrew or Arabic, an entry's change is drawn backwards.**
+- *Input.* Start from `סיליקה` 30 and `קאולין` 10. Enter one remix that changes the first to 25, and another that swaps the second for `טלק`. `سيليكا`, `كاولين` and `تلك` do the same.
+- *Right answer.* The arrow points from the old to the new, as in "Silica 30 → 25". A name may have any characters, and SPEC.md has each entry describe its change.
+- *What it did.* The recipe's heading, the family tree and "Entries" all show "25 → 30", so less silica reads as more. The swap's arrow points from the new material to the old. The table of weights is right. So is the page's text, so it takes a picture to see this.
+
+**3. Searching "Entries" for an entry's number doesn't find it.** This is minor.
+- *Input.* In a challenge with 73 entries, where one row reads "#12 Stain 8", search for `#12`, and then `12`.
+- *Right answer.* That row is found. It shows those very characters, and the sheet and the refusal of a copy both name an entry by its number.
+- *What it did.* `#12` found nothing, and `12` found only "#16 Stain 12".
+
+### More known gaps, for the owner to decide
+README.md or NOTES.md allows each of these. I tried them, and each could hurt someone.
+1. **Staff who are competing can lock out the host.** Ann, who is staff and had entered, disabled Hana, the host. Hana was signed out and couldn't sign in, and so couldn't judge until someone enabled her.
+2. **A report that was begun earlier can vouch for a new promise.** Cy chose "Got the effect" for "Green", typed notes and left the screen. Ann reworded it to "Gold". Cy came back to the filled-in form, under the new promise, and one press filed the success. Had Cy stayed on the screen, that press would have been stopped.
+3. **An unsafe starting recipe can't be marked.** It can't be withdrawn, so no recipe or sheet warns of it. Once a challenge with entries has closed, its brief can't be changed either, and even an admin can't delete it.
+4. **Anyone can take the host's name.** A newcomer joined as "Hana", and their report showed under that name, with nothing to tell it from the host's. "Admin" is accepted too. Two members named Ann have rows in the standings that other people can't tell apart.
