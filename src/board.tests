@@ -194,7 +194,7 @@ test "a tree of any shape opens large enough to read, at its starting recipe"
   })
 }
 
-fn is_inside(box: BoundingBox, frame: BoundingBox) -> Bool {
+pub fn is_inside(box: BoundingBox, frame: BoundingBox) -> Bool {
   frame.x <= box.x
     and box.x + box.width <= frame.x + frame.width
     and frame.y <= box.y
