@@ -1,11 +1,14 @@
 // The page's text can be right while a figure is out of sight, so these measure what's drawn.
+import random
 import test_tabs { BrowserTab, css }
 import server/scenarios
+import ../share/glaze { Ingredient }
 import ../share/kiln
 import ../share/tweak { adding }
 import ./account { joined }
 import ./board { is_inside }
-import ./challenges { hosted_by }
+import ./challenges { celadon_challenge, hosted_by }
+import ./entries { withdrawing }
 import ./loading { adding_tile, enter }
 import ./loads { NewLoad }
 import ./main { play }
@@ -64,4 +67,77 @@ test "a long name leaves each tile's weights in its own card" with scenarios, te
       expect_whole(tab, mixing)
     }
   })
+}
+
+// Some are wide, some give no place to break a line, and some run from right to left.
+const pieces: [Str] = [
+  "W",
+  "m",
+  "8",
+  "_",
+  "/",
+  ".",
+  "釉",
+  "ש",
+  "ص",
+  "😀",
+  "\u{a0}",
+  "\u{2060}",
+  " ",
+]
+
+// A name of the greatest length, which is one piece over and over, or a mixture.
+fn long_name(edit dice: random.Rng, first: Str) -> Text {
+  chosen = List.filled_by(1 + dice.below(3), _ => pieces[dice.below(pieces.size)])
+  first + List.filled_by(59, _ => chosen[dice.below(chosen.size)]).join("")
+}
+
+test "whatever things are called, every table is whole, with the largest figures too" (seed: u32)
+    with scenarios, test_tabs {
+  set_time_limit(5m)
+  play(() => {
+    var dice = random.new(seed), challenge = celadon_challenge(long_name(edit dice, "T"))
+    challenge.promise.name = long_name(edit dice, "S")
+    challenge.formula.application = long_name(edit dice, "A").repeat(4)
+    challenge.formula.ingredients = ["A", "B", "C"].map(first => Ingredient {
+      material: long_name(edit dice, first),
+      amount: 9_999.99,
+    })
+
+    (hana, ann, cy) = (joined("hana"), joined("ann"), joined("cy"))
+    id = hana.send(Server.challenges.host(challenge))
+    names = ["X", "Y", "Z"].map(first => long_name(edit dice, first))
+    [one, other, _] =
+      challenge.formula.ingredients.map(it => it.material) else panic("it has three")
+    enter(ann, id, 0, names[0], :schedule(long_name(edit dice, "F").repeat(4)))
+    enter(ann, id, 1, names[1], :adjust(Ingredient { material: one, amount: 8_888.88 }))
+    enter(ann, id, 1, names[2], :swap(tweak.Swap { material: other, replacement: names[2] }))
+    ann.send(withdrawing(id, 1, names[0]))
+    details = kiln.Details { name: long_name(edit dice, "L"), batch: 100_000 }
+    load_id = cy.send(Server.loads.start(NewLoad { details, cone: 10, atmosphere: :reduction }))
+    for number in [2, 3] {
+      _ = cy.send(adding_tile(load_id, id, number, names[number - 1]))
+    }
+
+    tab = cy.open_tab("/bench/loads/{load_id}?show=sheet")
+    for card in [".batch:nth-child(1)", ".batch:nth-child(2)", "#totals"] {
+      expect_always_whole(tab, card)
+    }
+
+    for number in 1..=3 {
+      tab.visit("/challenges/{id}/recipes/{number}")
+      tab.type("Dry batch, in grams", "100000")
+      expect_always_whole(tab, mixing)
+    }
+
+    tab.click("Remix this")
+    expect_always_whole(tab, "#preview")
+  })
+}
+
+fn expect_always_whole(tab: BrowserTab, card: Str) {
+  for medium in Medium.all {
+    show_on(tab, medium)
+    expect_whole(tab, card)
+  }
 }
