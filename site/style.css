@@ -29,6 +29,10 @@ fieldset[name=code] { display: contents }
 .tile { flex: none; filter: drop-shadow(0 1px 1.5px #0003) }
 .with-tile { display: flex; align-items: center; gap: .75rem; min-width: 0; overflow-wrap: anywhere }
 .with-tile small { display: block }
+
+/* A name with no spaces breaks too, so that it can't push its figures out of their table. */
+.weights .wrap { overflow-wrap: anywhere }
+
 .prose { max-width: 70ch; white-space: pre-line }
 hgroup > .lead { margin-top: .5rem; color: var(--foreground) }
 .halves { display: grid; grid-template-columns: repeat(auto-fit, minmax(min(24rem, 100%), 1fr)); gap: 1.25rem; align-items: start }

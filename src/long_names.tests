@@ -4,7 +4,7 @@ import test_tabs { BrowserTab, css }
 import server/scenarios
 import ../share/glaze { Ingredient }
 import ../share/kiln
-import ../share/tweak { adding }
+import ../share/tweak { Swap, adding }
 import ./account { joined }
 import ./board { is_inside }
 import ./challenges { celadon_challenge, hosted_by }
@@ -87,43 +87,37 @@ const pieces: [Str] = [
 ]
 
 // A name of the greatest length, which is one piece over and over, or a mixture.
-fn long_name(edit dice: random.Rng, first: Str) -> Text {
-  chosen = List.filled_by(1 + dice.below(3), _ => pieces[dice.below(pieces.size)])
+fn long_name(edit dice: random.Rng, first: Str, among: [Str]) -> Text {
+  chosen = List.filled_by(1 + dice.below(3), _ => among[dice.below(among.size)])
   first + List.filled_by(59, _ => chosen[dice.below(chosen.size)]).join("")
 }
 
-test "whatever things are called, every table is whole, with the largest figures too" (seed: u32)
+test "whatever things are called, every table is whole, with the largest figures too"
     with scenarios, test_tabs {
   set_time_limit(5m)
   play(() => {
-    var dice = random.new(seed), challenge = celadon_challenge(long_name(edit dice, "T"))
-    challenge.promise.name = long_name(edit dice, "S")
-    challenge.formula.application = long_name(edit dice, "A").repeat(4)
-    challenge.formula.ingredients = ["A", "B", "C"].map(first => Ingredient {
-      material: long_name(edit dice, first),
-      amount: 9_999.99,
-    })
-
+    // A run takes ten seconds, so there are only a few. The first has nothing but Ws.
+    seed = each(0..6)
+    among = if seed == 0 { pieces[..1] } else { pieces }
+    var dice = random.new(seed), challenge = celadon_challenge(long_name(edit dice, "T", among))
+    challenge.promise.name = long_name(edit dice, "S", among)
+    challenge.formula.application = long_name(edit dice, "A", among).repeat(4)
+    materials = ["A", "B", "C"].map(first => long_name(edit dice, first, among))
+    challenge.formula.ingredients =
+      materials.map(material => Ingredient { material, amount: 9_999.99 })
     (hana, ann, cy) = (joined("hana"), joined("ann"), joined("cy"))
     id = hana.send(Server.challenges.host(challenge))
-    names = ["X", "Y", "Z"].map(first => long_name(edit dice, first))
-    [one, other, _] =
-      challenge.formula.ingredients.map(it => it.material) else panic("it has three")
-    enter(ann, id, 0, names[0], :schedule(long_name(edit dice, "F").repeat(4)))
-    enter(ann, id, 1, names[1], :adjust(Ingredient { material: one, amount: 8_888.88 }))
-    enter(ann, id, 1, names[2], :swap(tweak.Swap { material: other, replacement: names[2] }))
+    names = ["X", "Y", "Z"].map(first => long_name(edit dice, first, among))
+    enter(ann, id, 0, names[0], :schedule(long_name(edit dice, "F", among).repeat(4)))
+    enter(ann, id, 1, names[1], :adjust(Ingredient { material: materials[0], amount: 8_888.88 }))
+    enter(ann, id, 1, names[2], :swap(Swap { material: materials[1], replacement: names[2] }))
     ann.send(withdrawing(id, 1, names[0]))
-    details = kiln.Details { name: long_name(edit dice, "L"), batch: 100_000 }
+    details = kiln.Details { name: long_name(edit dice, "L", among), batch: 100_000 }
     load_id = cy.send(Server.loads.start(NewLoad { details, cone: 10, atmosphere: :reduction }))
-    for number in [2, 3] {
-      _ = cy.send(adding_tile(load_id, id, number, names[number - 1]))
-    }
+    _ = cy.send(adding_tile(load_id, id, 2, names[1]))
 
-    tab = cy.open_tab("/bench/loads/{load_id}?show=sheet")
-    for card in [".batch:nth-child(1)", ".batch:nth-child(2)", "#totals"] {
-      expect_always_whole(tab, card)
-    }
-
+    // Entry 1 is withdrawn, 2 is on the load, and 3 is offered to it.
+    tab = cy.open_tab("/")
     for number in 1..=3 {
       tab.visit("/challenges/{id}/recipes/{number}")
       tab.type("Dry batch, in grams", "100000")
@@ -132,6 +126,11 @@ test "whatever things are called, every table is whole, with the largest figures
 
     tab.click("Remix this")
     expect_always_whole(tab, "#preview")
+    _ = cy.send(adding_tile(load_id, id, 3, names[2]))
+    tab.visit("/bench/loads/{load_id}?show=sheet")
+    for card in [".batch:nth-child(1)", ".batch:nth-child(2)", "#totals"] {
+      expect_always_whole(tab, card)
+    }
   })
 }
 

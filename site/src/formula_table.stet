@@ -15,7 +15,7 @@ pub view FormulaTable(formula: Formula, parent: Formula, batch: Grams? = none) {
   live table =
     data_table.table(@lines, line => line.material, @columns, data_table.Query { page_size: 50 })
 
-  <data_table.Table table={@table} label="Materials" cards={false} class="formula">
+  <data_table.Table table={@table} label="Materials" cards={false} class="formula weights">
     view cell(line, field) {
       match field {
         "material" => <span>

@@ -59,7 +59,7 @@ view Totals(waiting: List<Sample>, batch: Grams) {
 
   <div id="totals" class="card stack">
     <h2>"Totals"</h2>
-    <data_table.Table table={@table} label="Totals" cards={false}>
+    <data_table.Table table={@table} label="Totals" cards={false} class="weights">
       view cell(total, field) {
         if field == "material" { {total.material} } else { {total.grams.text()} }
       }

@@ -1,4 +1,4 @@
-.breadcrumbs { display: flex; flex-wrap: wrap; align-items: center; gap: .35rem; color: var(--muted-foreground) }
+.breadcrumbs { display: flex; flex-wrap: wrap; align-items: center; gap: .35rem; color: var(--muted-foreground); overflow-wrap: anywhere }
 .heading { flex: 1 1 24rem; gap: 1.25rem; align-items: start }
 .promise { font: italic 1.25rem/1.35 var(--font-heading) }
 .batch { display: flex; align-items: center; gap: .5rem }
