@@ -1,8 +1,5 @@
 # Notes
 
-## Open questions
-- **Should a tile be able to move to a load that has already used its number?** A moved tile keeps its number, but in a load a number always means the same entry, and a removed one is never given again. So for now such a move is refused, with the reason. Every load counts from 1, so this will often stop a move to a load that already has tiles. Allowing it would take a new number on the clay, or numbers that are unique over all of a member's loads.
-
 ## Rules that always hold
 ### Who may do what
 - A **visitor** can join or sign in, and sees nothing of any challenge.
