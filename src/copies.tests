@@ -12,7 +12,7 @@ import ./entries
 import ./reports { found }
 import ./rules { contest_of }
 import ./account { joined }
-import ./challenges { celadon_challenge, hosted_by }
+import ./challenges { NewChallenge, celadon_challenge, hosted_by }
 import ./entries { Contest, NewEntry, answer, begin_remix, small_contest, withdrawing }
 import ./main { play, play_with }
 import ./state
@@ -91,6 +91,46 @@ test "a copy is refused on the page, and the form keeps what was typed" with sce
   })
 }
 
+// ## Spaces
+
+fn frit_challenge() -> NewChallenge {
+  var frit = celadon_challenge()
+  frit.formula.ingredients = [
+    Ingredient { material: "Frit 3134", amount: 40 },
+    Ingredient { material: "Kaolin", amount: 30 },
+    Ingredient { material: "Silica", amount: 30 },
+  ]
+  frit.formula.schedule = "Hold 10 min"
+  frit
+}
+
+const respelling: Tweak = :swap(tweak.Swap { material: "Frit 3134", replacement: "Frit3134" })
+
+test "a missing or extra space only makes a new glaze if it's between digits" with scenarios {
+  play(() => {
+    (hana, ann, bo) = (joined("hana"), joined("ann"), joined("bo"))
+    id = hana.send(Server.challenges.host(frit_challenge()))
+    expect trying(ann, id, 0, adding("Rutile", 4), "Honey") == "accepted"
+    for change in [respelling, adding("Frit3134")] {
+      expect trying(bo, id, 1, change) == "Frit3134 is already in this recipe."
+    }
+
+    for change in [Tweak.schedule("Hold 10min"), Tweak.application("Onedip")] {
+      expect trying(bo, id, 1, change).ends_with("That's the same glaze as #1, Honey.")
+    }
+
+    expect trying(bo, id, 0, adding("Rut ile", 4)) == "That's the same glaze as #1, Honey."
+    expect trying(bo, id, 0, :schedule("Soak 1 1/2 hours"), "Short") == "accepted"
+    expect trying(bo, id, 0, :schedule("Soak 11/2 hours")) == "accepted"
+    expect trying(bo, id, 0, :schedule("Soak 1 1/2hours")) == "That's the same glaze as #2, Short."
+
+    var doubled = celadon_challenge()
+    doubled.formula.ingredients =
+      ["Ball clay", "Ballclay"].map(material => Ingredient { material, amount: 5 })
+    expect answer(hana, Server.challenges.host(doubled)).starts_with("Ballclay is listed twice.")
+  })
+}
+
 // ## Rows that an earlier release saved
 
 fn trying_on(edit db: state.State, parent: Size, tweak: Tweak) -> Text {
@@ -125,6 +165,25 @@ test "a saved recipe that has a material on two lines counts as having their tot
   var db = contest_of([(0, adding("Sil\u{ad}ica", 5))])
   expect trying_on(edit db, 0, setting("Silica", 35)) == "That's the same glaze as #1, Jade."
   expect trying_on(edit db, 1, :remove("Silica")) == "accepted"
+}
+
+test "saved copies that only lack a space pass a start's checks, keep their points and are remixed" {
+  var db = contest_of([
+    (0, adding("Rutile", 4)),
+    (1, respelling),
+    (1, :schedule("Hold 10min")),
+    (1, adding("Frit3134", 5)),
+  ])
+  _ = db.challenges.update("c", it => { it.formula = frit_challenge().formula })
+  expect rules.changes_fit(state.State {}, db)
+
+  var tx = saved_state.fake_tx("cy", Moment.epoch())
+  cy = backend.fake_user("cy")
+  reports.file(cy, edit db, edit tx, "c", 2, Seen.of(promise_of("Jade")), found(:success))
+  expect board.load(db, cy, "c", tx.now).cards.map(it => it.points.kept) == [25, 25, 50, 0, 0]
+  expect trying_on(edit db, 4, adding("Tin", 2)) == "accepted"
+  expect trying_on(edit db, 4, setting("Frit3134", 6)) == "accepted"
+  expect trying_on(edit db, 0, adding("Rutile", 4)) == "That's the same glaze as #1, Jade."
 }
 
 // ## Against a model

@@ -114,6 +114,20 @@ test "a load gives its waiting tiles' soonest deadline, and warns if their sched
   })
 }
 
+test "schedules don't differ by a missing space" with scenarios, test_tabs {
+  set_time_limit(120s)
+  play(() => {
+    Club { celadon, friday, bo, cy, .. } = club()
+    enter(bo, celadon, 1, "Spaced", :schedule("Hold 10 min"))
+    enter(bo, celadon, 2, "Joined", :schedule("Hold 10min"))
+    _ = cy.send(adding_tile(friday, celadon, 6, "Spaced"))
+    _ = cy.send(adding_tile(friday, celadon, 7, "Joined"))
+    tab = cy.open_tab("/bench/loads/{friday}")
+    expect tab.has_text(css("#deadline"), "2 tiles are waiting")
+      and tab.count(css("#schedules")) == 0
+  })
+}
+
 pub fn totals(tab: BrowserTab) -> List<Text> { tab.texts(css("#totals tbody tr")) }
 
 pub fn weighed(tab: BrowserTab) -> List<Text> { tab.texts(css(".batch .tile-number")) }

@@ -27,6 +27,21 @@ test "names that read alike are one material, spelled as where it's first met" {
   expect listed([second, first], 100)[0] == "Ball clay 100.00"
 }
 
+test "a name that lacks a space has no total of its own" {
+  glazes = ["Frit 3134", "Frit3134"].map(frit => made_of([
+    (frit, 40),
+    ("Kaolin", 30),
+    ("Silica", 30),
+    ("Rutile", 4),
+  ]))
+  expect listed(glazes, 100) == ["Frit 3134 76.92", "Kaolin 57.70", "Silica 57.70", "Rutile 7.68"]
+}
+
+test "ties are in order word by word" {
+  expect listed([made_of([("Redart", 1), ("Red  iron oxide", 1), ("Red clay", 1)])], 3)
+    == ["Red clay 1.00", "Red  iron oxide 1.00", "Redart 1.00"]
+}
+
 test "the totals are of the rounded weights, and a trace is still listed" {
   thirds = made_of([("Ash", 1), ("Clay", 1), ("Flint", 1)])
   expect listed([thirds, thirds, thirds], 100) == ["Ash 100.02", "Clay 99.99", "Flint 99.99"]
