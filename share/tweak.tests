@@ -66,15 +66,16 @@ test "a summary says what the value was, and what it becomes" {
   expect Tweak.cone(-4).summary(base()) == "Cone 10 → 04"
 }
 
-const spaces: [Str] = [" ", "  ", "\t", "\n", "\u{a0}", "\u{3000}"]
+const spaces: [Str] = ["", " ", "  ", "\t", "\n", "\u{a0}", "\u{3000}"]
 const unseen: [Str] = ["", "\u{200b}", "\u{200e}", "\u{ad}", "\u{feff}", "\u{fe0f}", "\u{7f}"]
 
-// Retypes some words so that they read the same.
+// Retypes some words that have no digits, so that they read the same.
 fn disguised(words: Str, seed: u32) -> Text {
   var dice = random.new(seed), typed = ""
   for c in words.chars {
     letter = if dice.below(2) == 0 { c } else { unicode.upper_char(c) }
     typed.add(if c == ' ' { Text(spaces[dice.below(spaces.size)]) } else { "{letter}" })
+    if dice.below(8) == 0 { typed.add(spaces[dice.below(spaces.size)]) }
     if dice.below(4) == 0 { typed.add(unseen[dice.below(unseen.size)]) }
   }
 

@@ -189,8 +189,16 @@ test "saved copies that only lack a space pass a start's checks, keep their poin
 // ## Against a model
 // With so few materials, amounts and methods, the same glaze keeps coming up by different routes.
 
-const spellings: [[Str]] = [["Wood ash", "WOOD  ash"], ["Clay", "cl\u{ad}ay"], ["Tin", " tin"]]
-const methods: [[Str]] = [["One dip", "one  DIP"], ["Natural cooling", "Natural cooling\u{200b}"]]
+const spellings: [[Str]] = [
+  ["Wood ash", "WOOD  ash", "Woodash"],
+  ["Clay", "cl\u{ad}ay", "Cl ay"],
+  ["Tin", " tin", "T i n"],
+]
+
+const methods: [[Str]] = [
+  ["One dip", "one  DIP", "Onedip"],
+  ["Natural cooling", "Natural cooling\u{200b}", "Natura lcooling"],
+]
 
 // A material that's left out has no parts. `names` has each as this recipe spells it.
 data ModelRecipe { parts: [Int; 3], names: [Text; 3], method: [Int; 4] = [0; 4] }
@@ -203,7 +211,7 @@ fn ModelRecipe.in_lowest_terms(self) -> List<Int> {
 // Makes some change that fits the recipe, and returns it.
 fn ModelRecipe.vary(edit self, edit dice: random.Rng) -> Tweak {
   (at, other, amount, style) =
-    (dice.below(3), dice.below(3), [1, 2, 4][dice.below(3)], dice.below(2))
+    (dice.below(3), dice.below(3), [1, 2, 4][dice.below(3)], dice.below(3))
   (name, was) = (copy @names[at], @parts[at])
   if dice.below(4) == 0 {
     part = dice.below(4)
