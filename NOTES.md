@@ -11,8 +11,8 @@
 
 ### Entries
 - Each entry has one parent, which is an earlier recipe in the same challenge, and makes one change to it. That change fits the parent's formula, and changes something.
-- No new entry is the same glaze as an earlier recipe in its challenge, whatever its parent or author. That includes the starting recipe and withdrawn entries. Two glazes are the same if they have the same materials in the same proportions, in any order, and the same cone, atmosphere, application and schedule. Words are compared as they read.
-- A recipe has 1 to 30 materials, each listed once, whatever its capitals. In a new recipe, spacing and characters that don't show don't make another material either.
+- No new entry is the same glaze as an earlier recipe in its challenge, whatever its parent or author. That includes the starting recipe and withdrawn entries. Two glazes are the same if they have the same materials in the same proportions, in any order, and the same cone, atmosphere, application and schedule. Words are compared as they read: capitals, characters that don't show, and missing or extra spaces make no difference. The one exception is spacing between two digits, which keeps them apart.
+- A recipe has 1 to 30 materials, each listed once, whatever its capitals. In a new recipe, no two of them read alike either.
 - A batch's grams add up to its size, in the recipe's proportions.
 - The grams beside a material are that recipe's own, and none are hidden. Whatever the names, a recipe, a tile and a sheet's totals each show every name and figure whole, inside their own table. That goes for paper, a desktop and a phone, with no scrolling sideways.
 - An entry's parent never changes. Nor do its author and its change, and it never leaves the tree.
@@ -48,7 +48,7 @@
 - Members are ranked by what their entries kept.
 
 ## Other rules
-- A change is one of these: add, remove or swap a material, or change an amount, the cone, the atmosphere, the application or the firing schedule. Retyping the application or the schedule with other capitals, spacing or characters that don't show isn't a change. Nor is another amount of a recipe's only material.
+- A change is one of these: add, remove or swap a material, or change an amount, the cone, the atmosphere, the application or the firing schedule. Retyping the application or the schedule so that it reads the same isn't a change. Nor is another amount of a recipe's only material.
 - The refusal of a copy names its earliest match. Copies that are already saved keep their points, and can be fired and remixed. If a saved recipe has a material on two lines that read alike, it's compared by their total.
 - A batch's size is its whole dry weight, including any colorants. Weights are to 0.01 g, so a trace of a material in a tiny batch can show as 0.00.
 - Members can remix their own entries. They can also test a remix of their own entry, though they gain by its success. Each report shows who made it, and a judge can strike it.
@@ -71,6 +71,6 @@
 - A tile is waiting whenever its owner could report on its entry. Otherwise it gives each reason that applies: reported, withdrawn or closed. It still counts towards the 40, and keeps its entry off their other loads.
 - "Move" lists the member's other loads with the same cone and atmosphere, newest first. One that can't take the tile is listed with the reason, and can't be chosen. A load's tiles, sheet and unloading form are in number order, wherever the tiles came from.
 - While a promise differs from when its tile was added, the load shows both. Any change since the owner last accepted it has to be accepted again, even one of color or surface, or one back to the first wording. Reporting from the recipe's own screen needs no accepting.
-- A sheet's totals are largest first, and ties are alphabetical whatever their capitals. Names that read alike are one material, spelled as on the lowest waiting tile that has it. The soonest deadline, and the warning that schedules read differently, go by the waiting tiles alone.
+- A sheet's totals are largest first, and ties are alphabetical, word by word, whatever their capitals. Names that read alike are one material, spelled as on the lowest waiting tile that has it. The soonest deadline, and the warning that schedules read differently, go by the waiting tiles alone.
 - In unloading, a tile with no outcome goes on waiting, and a form with no outcomes is refused. A refusal names each tile that can't be filed, and why. If a tile stops waiting or is moved after it was given an outcome, it stays on the form until the member leaves it out. What was typed for it doesn't follow it to another load. After some tiles are filed, the form keeps the clay, and the notes on those that go on waiting.
 - The family tree opens whole if its cards can be read at that size. Otherwise it opens zoomed in on the starting recipe, to be dragged. A printout has all of it.

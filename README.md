@@ -2,7 +2,7 @@
 
 A pottery glaze contest. A host posts a starting recipe, and members enter remixes that each change one thing. Others fire them, and report whether they got the promised effect. Each success earns points, half of which pass to the parent, and so on up the line.
 
-An entry is refused if its glaze is already in the challenge. A near copy, such as Rutile 4.01 for Rutile 4, is accepted, and is for the judges to deal with. So is another word for the same thing, such as "Flint" for "Silica".
+An entry is refused if its glaze is already in the challenge. Other capitals or spacing don't make a new one, so "Frit3134" is "Frit 3134". The one exception is spacing between two digits, which keeps them apart: "1 1/2" isn't "11/2", and so "Frit 31 34" counts as another material. A near copy, such as Rutile 4.01 for Rutile 4, is accepted, and is for the judges to deal with. So is another word for the same thing, such as "Flint" for "Silica".
 
 The app draws the family tree and ranks members by what their recipes kept. It also weighs out a test batch of any recipe, suggests what to fire next, and shows photos of people's tiles.
 
@@ -19,7 +19,7 @@ Create an account with the code that `stet run` prints in place of an email, and
 All of the proofs have these limits.
 - They're about calls that finish, so none rules out a panic. Most say what happens if a call is accepted, and not that a fair one will be.
 - They take Stet's word for its store, for who is signed in, and for when two names differ only in their capitals.
-- Words *read alike* if they differ only in capitals, spacing or characters that don't show. Working that out is only tested.
+- Words *read alike* if they differ only in capitals, characters that don't show, or spacing that isn't between two digits. Working that out is only tested.
 - A challenge's *judges* are its host, and any staff who haven't entered it. Finding out whether they've entered is only tested.
 - None covers how the page shows or prints a figure.
 

@@ -90,11 +90,25 @@ pub fn Formula.repeated_material(self) -> Text? {
 // ## What a tester can tell apart
 // New recipes are held to these. Saved ones may not meet them.
 
-// What's left of some words without their capitals, their spacing and whatever doesn't show.
+// What's left of some words without their capitals, their spacing and whatever doesn't show. Only
+// a space between two digits stays, since "1 1/2" isn't "11/2".
 pub fn as_read(words: Str) -> Text {
-  shown = unicode.split_where(words, c => is_invisible(c)).join("")
-  unicode.name_key(unicode.words(shown).join(" "))
+  var joined = "", follows_digit = false
+  for word in unicode.words(as_shown(words)) {
+    (first_digits, _) = unicode.split_prefix_where(word, unicode.is_digit)
+    (_, last_digits) = unicode.split_suffix_where(word, unicode.is_digit)
+    if follows_digit and not first_digits.is_empty() { joined.add(" ") }
+    joined.add(word)
+    follows_digit = not last_digits.is_empty()
+  }
+
+  unicode.name_key(joined)
 }
+
+// A name is put in alphabetical order by this, which keeps its words apart.
+pub fn as_listed(name: Str) -> Text { unicode.name_key(unicode.words(as_shown(name)).join(" ")) }
+
+fn as_shown(words: Str) -> Text { unicode.split_where(words, c => is_invisible(c)).join("") }
 
 fn is_invisible(c: Char) -> Bool {
   unicode.is_default_ignorable(c) or (unicode.category(c) is :control and not c.is_space())

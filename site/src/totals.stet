@@ -1,7 +1,7 @@
 // How much of each material a whole kiln load takes.
 import fields
 import extra/text_order
-import ../../share/glaze { Formula, Grams, Weight, as_read, reading_of }
+import ../../share/glaze { Formula, Grams, Weight, as_listed, as_read, reading_of }
 import ./weighing { Line, lines_of }
 
 // `reading` is what all of the material's spellings read as.
@@ -21,7 +21,8 @@ pub fn totals_of(formulas: [Formula], size: Grams) -> List<Total> {
     lines.extend(lines_of(formula, formula, size))
   }
 
-  add_up(lines).sorted_by(total => (-total.grams.units, text_order.sort_key(total.reading)))
+  add_up(lines)
+    .sorted_by(total => (-total.grams.units, text_order.sort_key(as_listed(total.material))))
 }
 
 fn add_up(lines: [Line]) -> List<Total> {
