@@ -53,6 +53,28 @@ fn Model.kept(self, award: Int) -> List<Int> {
   kept
 }
 
+fn Model.withdrawn_ancestors(self, number: Size) -> List<Size> {
+  var found = List<Size>(), at = number
+  while at > 0 {
+    at = @recipes[at].parent
+    if @recipes[at].is_withdrawn { found.push(at) }
+  }
+
+  found
+}
+
+// Whatever comes from a withdrawn recipe carries its warning, and nothing else does.
+fn expect_warnings(model: Model, client: TestClient, id: Str, choice: Size) {
+  for card in client.send(Server.board.get(id)).cards {
+    expect (card.withdrawal is not none) == model.recipes[card.number].is_withdrawn
+    expect card.has_withdrawn_ancestor == not model.withdrawn_ancestors(card.number).is_empty()
+  }
+
+  number: Size = choice % model.recipes.size
+  expect client.send(Server.recipes.get(id, number)).warnings.map(it => it.number)
+    == model.withdrawn_ancestors(number)
+}
+
 // `choice` picks the recipe or the report that the move is about.
 fn make_move(
   edit model: Model,
@@ -84,10 +106,10 @@ fn make_move(
       }
     }
     :withdraw => {
-      is_fair = number > 0
-        and not recipe.is_withdrawn
-        and (recipe.author == potter or model.is_judge(potter))
-      expect (answer(client, withdrawing(id, number, "Stain {number}")) == "accepted") == is_fair
+      is_fair = not recipe.is_withdrawn and (recipe.author == potter or model.is_judge(potter))
+      name: Text = if number == 0 { "Leach" } else { "Stain {number}" }
+      expect client.send(Server.recipes.get(id, number)).may_withdraw == is_fair
+      expect (answer(client, withdrawing(id, number, name)) == "accepted") == is_fair
       if is_fair { model.recipes[number].is_withdrawn = true }
       if is_fair and recipe.author != potter { model.have_judged.push(potter) }
     }
@@ -168,6 +190,9 @@ test "the server accepts just the fair calls, and scores them as the model does"
     clients = [joined("hana"), joined("ann"), joined("bo"), invited("sam", :staff).0]
     id = hosted_by(clients[0], award: 27)
     var model = Model {}, dice = random.new(seed)
+
+    // Otherwise a contest could end at once, with its only recipe withdrawn.
+    make_move(edit model, clients[1], id, :ann, :enter, 0)
     for turn in 0..80 {
       if turn == 40 {
         kill()
@@ -183,6 +208,11 @@ test "the server accepts just the fair calls, and scores them as the model does"
       client = clients[Int(potter)]
       make_move(edit model, client, id, potter, moves[dice.below(moves.size)], dice.below(1_000))
       expect client.send(Server.board.get(id)).cards.map(it => it.points.kept) == model.kept(27)
+      expect_warnings(model, client, id, turn)
+
+      // Staff are warned for just as long as they have something to lose.
+      expect clients[3].send(Server.recipes.get(id, 0)).judging_would_bar
+        == (model.is_open and model.is_judge(:sam) and not model.have_judged.has(:sam))
     }
   })
 }
@@ -367,6 +397,10 @@ test "loads take just what fits, keep their numbers, and move and unload as the 
 
       shown = client.send(Server.tiles.get(loads[at].id)).tiles
       expect shown.map(it => (it.number, it.card.number, it.reasons.is_empty())) == expected
+      for tile in shown {
+        expect tile.warnings.map(it => it.number) == model.withdrawn_ancestors(tile.card.number)
+      }
+
       expect client.send(Server.board.get(id)).cards.map(it => it.points.kept) == model.kept(27)
     }
   })
