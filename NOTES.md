@@ -4,8 +4,8 @@
 ### Who may do what
 - A **visitor** can join or sign in, and sees nothing of any challenge.
 - A **member** sees every challenge, recipe, report and ranking. They can host a challenge, enter other people's, and report on other people's entries.
-- A challenge's **judges** are its host, and any staff who haven't entered it. Only they can reword it, move its deadline, close it, delete it, withdraw someone else's entry, or strike a report. Nobody strikes or restores their own report.
-- Nobody enters a challenge after acting as its judge: striking or restoring a report, withdrawing another's entry, or changing its wording or deadline. That lasts if the ruling is undone, or they stop being staff. Strikes and withdrawals that stood before this rule bar them too, but entries that were already saved stay.
+- A challenge's **judges** are its host, and any staff who haven't entered it. Only they can reword it, move its deadline, close it, delete it, withdraw its starting recipe or someone else's entry, or strike a report. Nobody strikes or restores their own report.
+- Nobody enters a challenge after acting as its judge: striking or restoring a report, withdrawing the starting recipe or another's entry, or changing its wording or deadline. That lasts if the ruling is undone, or they stop being staff. Strikes and withdrawals that stood before this rule bar them too, but entries that were already saved stay.
 - **Staff** also invite and disable members, and **admins** give roles. Only they see email addresses.
 - Nobody hosts, enters or reports in someone else's name, or rewrites someone else's entry or report.
 
@@ -19,6 +19,7 @@
 - An entry's promise can't be reworded while anyone has a report on it.
 - A host doesn't enter their own challenge.
 - A challenge's host, starting recipe and points for a success never change.
+- If a recipe is withdrawn, even the starting one, everything that comes from it carries the warning. A withdrawal is for good, and the recipe takes no new remixes.
 
 ### Daily limits
 - In any 24 hours, a member makes at most 50 entries, over all challenges, and hosts at most 5 challenges. That goes for staff too, and holds for simultaneous calls and across a restart. Whoever runs the server can set both numbers.
@@ -58,7 +59,8 @@
 - The starting recipe promises nothing, so it takes no reports.
 - A miss earns nothing and costs nothing. If a tester changes or deletes their report, the points follow.
 - An author can withdraw their entry, with a reason, even after the deadline. A withdrawn entry takes no new remixes or reports, and can't be brought back. Its reports still count, their testers can change or delete them until the deadline, and it still passes points up. So it can still win, unless a judge strikes its reports.
-- A recipe's screen, its printout and its remix form show every withdrawn ancestor, nearest first, with its name, who withdrew it and why. "Waiting for your kiln" marks such a recipe. It can still be fired and remixed, and no points change.
+- A judge can withdraw the starting recipe in the same way, even after the deadline. Its screen and printout say who withdrew it and why, and every entry has it as a withdrawn ancestor. If there are no entries, the challenge then has nothing to remix.
+- A recipe's screen, its printout, its remix form and its tile on a sheet show every withdrawn ancestor, nearest first, with its name, who withdrew it and why. "Waiting for your kiln" marks such a recipe. It can still be fired and remixed, and no points change.
 - Judges can strike or restore a report after the deadline too, so that a false one at the last minute doesn't stand. Everyone sees who struck it, and why. Who filed it, when, and whether it claimed a success aren't secret.
 - Staff are warned before their first act as a judge in a challenge that they could still enter. Afterwards each of its recipes says why they can't enter, and they can still fire entries and report. Saving a challenge's terms unchanged isn't judging.
 - Members with equal points share a place, and the next place is skipped: 1, 1, 3.

@@ -9,6 +9,7 @@ import ./state { Challenge, Entry, Load, LoadKey, Photo, Report, ReportKey, Stat
 
 const closed = "This challenge has closed."
 const withdrawn = "This entry has been withdrawn."
+const start_withdrawn = "The starting recipe has been withdrawn."
 const only_judges = "Only the host, or staff who haven't entered this challenge, can do that."
 
 // Each function whose name ends in `refusal` returns why a user may not do something, or none if
@@ -96,7 +97,14 @@ pub fn entry(db: State, _: User, id: Str, number: Size) -> Entry {
 
 pub fn remix_refusal(db: State, user: User, id: Str, parent: Size, now: Moment) -> Literal? {
   contest = challenge(db, user, id)
+  if parent == 0 and contest.withdrawal is not none { return start_withdrawn }
   if parent > 0 and entry(db, user, id, parent).withdrawal is not none { return withdrawn }
+  entrant_refusal(db, user, id, now)
+}
+
+// Why the user can't remix any of a challenge's recipes.
+fn entrant_refusal(db: State, user: User, id: Str, now: Moment) -> Literal? {
+  contest = challenge(db, user, id)
   if not contest.is_open(now) { return closed }
   if contest.host_id == user.id {
     return "You're hosting this challenge, so you can't enter it."
@@ -113,7 +121,7 @@ pub fn bar_refusal(db: State, user: User, id: Str) -> Literal? {
 
 // Whether the user could still enter, and would give that up by acting as a judge.
 pub fn judging_would_bar(db: State, user: User, id: Str, now: Moment) -> Bool {
-  is_judge(db, user, id) and remix_refusal(db, user, id, 0, now) is none
+  is_judge(db, user, id) and entrant_refusal(db, user, id, now) is none
 }
 
 pub fn reword_refusal(db: State, user: User, id: Str, number: Size, now: Moment) -> Literal? {
@@ -130,6 +138,13 @@ pub fn reword_refusal(db: State, user: User, id: Str, number: Size, now: Moment)
 
 // This is allowed after the deadline too, as a warning about a recipe that turns out to be unsafe.
 pub fn withdraw_refusal(db: State, user: User, id: Str, number: Size) -> Literal? {
+  if number == 0 {
+    contest = challenge(db, user, id)
+    if not is_judge(db, user, id) { return only_judges }
+    if contest.withdrawal is not none { return start_withdrawn }
+    return none
+  }
+
   saved = entry(db, user, id, number)
   if saved.author_id != user.id and not is_judge(db, user, id) {
     return "Only its author or a judge can withdraw an entry."

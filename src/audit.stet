@@ -6,7 +6,7 @@ import ../share/family { Family }
 import ../share/points
 import ./board { Card, Standing }
 import ./roles { Role }
-import ./state { Entry, EntryKey, Load, LoadKey, Names, Report, ReportKey, State, Tile }
+import ./state { Challenge, Entry, EntryKey, Load, LoadKey, Names, Report, ReportKey, State, Tile }
 
 // ## The rows that count
 
@@ -69,7 +69,7 @@ pub spec fn shows_the_entries(cards: [Card], db: State, id: Str) -> Bool {
   has_each and every number, card in cards {
     card.number == number
       and if number == 0 {
-        card.parent is none and card.withdrawal is none
+        card.parent is none and (card.withdrawal is none) == (db.challenges.row(id)?.withdrawal is none)
       } else {
         db.entries.row((id, number)) is some(entry)
           and card.parent == entry.parent
@@ -79,10 +79,10 @@ pub spec fn shows_the_entries(cards: [Card], db: State, id: Str) -> Bool {
   }
 }
 
-pub spec fn has_a_card_each(cards: [Card], entries: [Entry]) -> Bool {
+pub spec fn has_a_card_each(cards: [Card], challenge: Challenge, entries: [Entry]) -> Bool {
   cards.size == entries.size + 1
     and cards[0].parent is none
-    and cards[0].withdrawal is none
+    and (cards[0].withdrawal is none) == (challenge.withdrawal is none)
     and marks_the_descendants(cards)
     and (every number, card in cards { card.number == number })
     and every i, entry in entries {
@@ -119,7 +119,8 @@ pub spec fn withdrawn_ancestors(db: State, id: Str, number: Size) -> [Size] {
   decreases number
 
   parent = db.entries.row((id, number))?.parent else return []
-  if not 0 < parent < number { return [] }
+  if parent >= number { return [] }
+  if parent == 0 { return if db.challenges.row(id)?.withdrawal is none { [] } else { [parent] } }
   further = withdrawn_ancestors(db, id, parent)
   if db.entries.row((id, parent))?.withdrawal is none { further } else { [parent] + further }
 }

@@ -11,7 +11,7 @@ import ./access
 import ./account
 import ./audit
 import ./reports { Firing }
-import ./state { Challenge, Entry, Names, Report, ReportKey, State }
+import ./state { Challenge, Entry, Names, Report, ReportKey, Ruling, State }
 
 // A recipe in brief. The starting recipe has no `parent`.
 pub data Card {
@@ -129,7 +129,7 @@ fn scored_cards(
   may_test: [Bool],
 ) -> List<Card> {
   spec earning = audit.successes_in(counted)
-  claim audit.has_a_card_each(result, entries) and audit.counts_the_reports(result, counted)
+  claim audit.has_a_card_each(result, challenge, entries) and audit.counts_the_reports(result, counted)
   claim any tree: Family {
     audit.is_tree_of(result, tree) and audit.shares_out(result, tree, earning, challenge.award)
   }
@@ -147,7 +147,7 @@ fn scored_cards(
 }
 
 fn cards_of(names: Names, challenge: Challenge, entries: [Entry]) -> List<Card> {
-  claim audit.has_a_card_each(result, entries) and audit.counts_the_reports(result, [])
+  claim audit.has_a_card_each(result, challenge, entries) and audit.counts_the_reports(result, [])
 
   // Every front page waits for this, and finding a name's key is its slowest step. So that's done
   // once for each starting material, and then only for the names that a change mentions.
@@ -161,6 +161,7 @@ fn cards_of(names: Names, challenge: Challenge, entries: [Entry]) -> List<Card> 
       change: "Starting recipe",
       author_id: challenge.host_id,
       author: account.name_of(names, challenge.host_id),
+      withdrawal: notice_of(names, challenge.withdrawal),
     },
   ]
   var formulas: List<Keyed> = [Keyed(challenge.formula)]
@@ -174,9 +175,7 @@ fn cards_of(names: Names, challenge: Challenge, entries: [Entry]) -> List<Card> 
       change: entry.tweak.summary(formulas[entry.parent]),
       author_id: entry.author_id,
       author: account.name_of(names, entry.author_id),
-      withdrawal: entry.withdrawal.map(
-        it => "Withdrawn by {account.name_of(names, it.by_id)}: {it.reason}"
-      ),
+      withdrawal: notice_of(names, entry.withdrawal),
       has_withdrawn_ancestor,
     })
 
@@ -184,6 +183,10 @@ fn cards_of(names: Names, challenge: Challenge, entries: [Entry]) -> List<Card> 
   }
 
   cards
+}
+
+fn notice_of(names: Names, withdrawal: Ruling?) -> Text? {
+  withdrawal.map(it => "Withdrawn by {account.name_of(names, it.by_id)}: {it.reason}")
 }
 
 fn score(edit cards: List<Card>, tree: Family, counted: [(ReportKey, Report)], award: Award) {

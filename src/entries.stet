@@ -1,4 +1,4 @@
-// Entering a variation, rewording it and withdrawing it.
+// Entering a variation, rewording it, and withdrawing it or the starting recipe.
 import calls { Edit, Seen }
 import server/backend { Tx, User }
 import ../share/glaze { Formula, Promise, Sentence }
@@ -104,11 +104,20 @@ export mutation withdraw(
   reason: Sentence,
 ) {
   access.permit(access.withdraw_refusal(db, user, id, number))
-  var entry = access.entry(db, user, id, number)
-  promise.check_unchanged(entry.promise)
-  if entry.author_id != user.id { db.bars.put((id, user.id), ()) }
-  entry.withdrawal = Ruling { by_id: user.id, reason }
-  db.entries.put((id, number), entry)
+  ruling = Ruling { by_id: user.id, reason }
+  if number == 0 {
+    var challenge = access.challenge(db, user, id)
+    promise.check_unchanged(challenge.promise)
+    db.bars.put((id, user.id), ())
+    challenge.withdrawal = ruling
+    db.challenges.put(id, challenge)
+  } else {
+    var entry = access.entry(db, user, id, number)
+    promise.check_unchanged(entry.promise)
+    if entry.author_id != user.id { db.bars.put((id, user.id), ()) }
+    entry.withdrawal = ruling
+    db.entries.put((id, number), entry)
+  }
 }
 
 // Fails if there's no such recipe.

@@ -61,7 +61,7 @@ export query get(user: User, db: State, now: Now, id: Text, number: Size) -> Rec
     bar_refusal: access.bar_refusal(db, user, id),
     judging_would_bar: access.judging_would_bar(db, user, id, now),
     may_reword: number > 0 and access.reword_refusal(db, user, id, number, now) is none,
-    may_withdraw: number > 0 and access.withdraw_refusal(db, user, id, number) is none,
+    may_withdraw: access.withdraw_refusal(db, user, id, number) is none,
   }
 }
 

@@ -4,7 +4,7 @@ import server/saved_state { Tx }
 import ./formulas
 import ./limits
 import ./roles { Role }
-import ./state { EntryKey, Load, Report, State }
+import ./state { Challenge, EntryKey, Load, Report, State }
 
 pub fn own_name(before: State, after: State, tx: Tx) -> Bool {
   tx.role >= Role.staff.rank()
@@ -34,9 +34,20 @@ pub fn judges_manage(before: State, after: State, tx: Tx) -> Bool {
     (id, old_row, new_row) => match (old_row, new_row) {
       (none, _) => true
       (_, none) => is_judge(before, id, tx) and after.entries.count_under(id) == 0
-      else => is_judge(before, id, tx) and was_open(before, id, tx)
+      (some(was), some(now)) => {
+        is_just_a_ruling = now == Challenge { ..was, withdrawal: now.withdrawal }
+        is_judge(before, id, tx) and (was_open(before, id, tx) or is_just_a_ruling)
+      }
     },
   )
+}
+
+pub fn judges_withdraw_starts(before: State, after: State, tx: Tx) -> Bool {
+  after.challenges.all_changes(before.challenges, (id, old_row, new_row) => {
+    now = new_row else return true
+    if now.withdrawal == old_row?.withdrawal { return true }
+    is_judge(before, id, tx) and old_row?.withdrawal is none and now.withdrawal?.by_id == tx.user_id
+  })
 }
 
 fn was_open(before: State, id: Str, tx: Tx) -> Bool {
@@ -117,10 +128,11 @@ pub fn withdrawals_are_fair(before: State, after: State, tx: Tx) -> Bool {
   })
 }
 
-pub fn withdrawn_entries_rest(before: State, after: State) -> Bool {
+pub fn withdrawn_recipes_rest(before: State, after: State) -> Bool {
   no_remixes = after.entries.all_changes(before.entries, ((id, _), old_row, new_row) => {
     (none, some(entry)) = (old_row, new_row) else return true
-    entry.parent == 0 or before.entries.get((id, entry.parent))?.withdrawal is none
+    if entry.parent == 0 { return before.challenges.get(id)?.withdrawal is none }
+    before.entries.get((id, entry.parent))?.withdrawal is none
   })
 
   no_reports = after.reports.all_changes(before.reports, ((id, number, _), old_row, _) => {
@@ -169,12 +181,13 @@ pub fn judging_bars(before: State, after: State, tx: Tx) -> Bool {
       or after.bars.has((id, tx.user_id))
   })
 
-  for_terms = after.challenges.all_changes(before.challenges, (id, old_row, new_row) => {
+  for_challenges = after.challenges.all_changes(before.challenges, (id, old_row, new_row) => {
     (some(was), some(now)) = (old_row, new_row) else return true
-    now.terms == was.terms or after.bars.has((id, tx.user_id))
+    (now.terms == was.terms and now.withdrawal == was.withdrawal)
+      or after.bars.has((id, tx.user_id))
   })
 
-  for_strikes and for_withdrawals and for_terms
+  for_strikes and for_withdrawals and for_challenges
 }
 
 pub fn bars_last(before: State, after: State) -> Bool {

@@ -163,6 +163,39 @@ test "a withdrawn entry stays so, and takes no remixes or reports" {
     .contains("takes no")
 }
 
+fn start_withdrawn_by(by_id: Str) -> Challenge {
+  Challenge { ..challenge_by("hana"), withdrawal: ruling_by(by_id) }
+}
+
+test "only a judge withdraws the starting recipe, in their own name, and even after the deadline" {
+  now = each(Moment.epoch(), deadline)
+  for (id, role) in [("hana", 0), ("sam", staff)] {
+    expect verdict(id, role, now, db => db.challenges.put("c", start_withdrawn_by(id))) == "allowed"
+  }
+
+  for (id, role, by_id) in [("cy", 0, "cy"), ("ann", staff, "ann"), ("hana", 0, "sam")] {
+    expect verdict(id, role, now, db => db.challenges.put("c", start_withdrawn_by(by_id)))
+      .contains("only a judge")
+  }
+
+  var reopened = start_withdrawn_by("hana")
+  reopened.terms.closes_at = deadline + 24h
+  expect verdict("hana", now: deadline, db => db.challenges.put("c", reopened)).contains("an open")
+}
+
+test "a withdrawn starting recipe stays so, and takes no remixes, though its entries do" {
+  var before = sample_state()
+  before.challenges.put("c", start_withdrawn_by("sam"))
+  for changed in [challenge_by("hana"), start_withdrawn_by("hana")] {
+    expect verdict("hana", before: before, db => db.challenges.put("c", changed)).contains("final")
+  }
+
+  expect verdict("cy", before: before, db => db.entries.put(("c", 3), entry_by("cy", 0)))
+    .contains("takes no")
+  expect verdict("cy", before: before, db => db.entries.put(("c", 3), entry_by("cy", 2)))
+    == "allowed"
+}
+
 fn putting_report(
   user_id: Str,
   tester_id: Str,
@@ -210,16 +243,17 @@ test "a tester can't delete or restore a struck report" {
 
 // ## Judges
 
-test "whoever strikes, restores, withdraws another's entry or changes the terms is barred" {
+test "whoever strikes, restores, withdraws another's recipe or changes the terms is barred" {
   var before = sample_state(), renamed = challenge_by("hana")
   before.reports.put(("c", 2, "cy"), struck_by("hana"))
   renamed.terms.title = "Shino"
-  (act, is_barred) = (each(0..4), each(false, true))
+  (act, is_barred) = (each(0..5), each(false, true))
   said = verdict("tess", staff, before: before, db => {
     match act {
       0 => db.reports.put(("c", 1, "cy"), struck_by("tess"))
       1 => db.reports.put(("c", 2, "cy"), report_of(:success))
       2 => db.entries.put(("c", 2), withdrawn_by("tess"))
+      3 => db.challenges.put("c", start_withdrawn_by("tess"))
       else => db.challenges.put("c", renamed)
     }
 

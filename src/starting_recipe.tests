@@ -4,7 +4,7 @@ import tasks
 import test_tabs { css }
 import server/scenarios { kill, start, wait }
 import ../share/glaze { promise_of }
-import ./account { signed_in }
+import ./account { joined, signed_in }
 import ./board
 import ./challenges { hosted_by }
 import ./entries { Contest, answer, entering, small_contest }
@@ -118,5 +118,16 @@ test "of two judges who withdraw it at once, just one is named, and barred" with
       expect answer(judges[first], entering(id, 1, "Tin")) == barred
       expect answer(judges[1 - first], entering(id, 1, "Tin")) == "accepted"
     })
+  })
+}
+
+test "a challenge with nothing left to remix says so" with scenarios, test_tabs {
+  set_time_limit(120s)
+  play(() => {
+    hana = joined("hana")
+    id = hosted_by(hana)
+    hana.send(withdrawing_start(id))
+    expect hana.open_tab("/challenges/{id}")
+      .is_visible("The starting recipe has been withdrawn, so there's nothing to remix.")
   })
 }

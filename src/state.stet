@@ -15,8 +15,8 @@ import ./rules
 pub type UserName = Text
   where not it.is_blank() and it.char_count() <= 100, "Enter a name of up to 100 characters."
 
-// `promise` and `formula` are the starting recipe's. One that was hosted before there were daily
-// limits has no `hosted_at`.
+// `promise`, `formula` and `withdrawal` are the starting recipe's. One that was hosted before there
+// were daily limits has no `hosted_at`.
 pub data Challenge {
   host_id: Text,
   terms: Terms,
@@ -24,6 +24,7 @@ pub data Challenge {
   promise: Promise,
   formula: Formula,
   hosted_at: Moment? = none,
+  withdrawal: Ruling? = none,
 }
 
 pub fn Challenge.is_open(self, now: Moment) -> Bool { now < @terms.closes_at }
@@ -34,7 +35,7 @@ pub ChallengeIndexes is store.Indexes<Text, Challenge> {
   fn add_keys(edit self, _id: Text, challenge: Challenge) { @host.add(challenge.host_id) }
 }
 
-// Who withdrew an entry or struck a report, and why.
+// Who withdrew a recipe or struck a report, and why.
 pub data Ruling { by_id: Text, reason: Sentence }
 
 // A challenge's id, and the entry's number in it, which starts at 1.
@@ -253,9 +254,15 @@ pub State is saved_state.Stored {
     )
     proved require kept_withdrawals
 
+    kept_start_withdrawals = tx.keeps_rule(
+      "only a judge withdraws the starting recipe, and that's final",
+      rules.judges_withdraw_starts(before, after, tx),
+    )
+    proved require kept_start_withdrawals
+
     kept_withdrawn = tx.keeps_rule(
-      "a withdrawn entry takes no remixes or reports",
-      rules.withdrawn_entries_rest(before, after),
+      "a withdrawn recipe takes no remixes or reports",
+      rules.withdrawn_recipes_rest(before, after),
     )
     proved require kept_withdrawn
 

@@ -7,12 +7,15 @@ pub view AncestorWarnings(id: Str, warnings: List<Card>) {
   if not warnings.is_empty() {
     <div class="warnings alert warning">
       <strong>
-        "This recipe comes from {warnings.size.with_noun("withdrawn entry", "withdrawn entries")}, and may have the same fault."
+        "This recipe comes from {warnings.size.with_noun("withdrawn recipe", "withdrawn recipes")}, and may have the same fault."
       </strong>
       <ul>
         for card in warnings if card.withdrawal is some(notice) {
           <li>
-            <a href={recipe_address(id, card.number)}>"#{card.number} {card.promise.name}"</a>
+            <a href={recipe_address(id, card.number)}>
+              if card.number == 0 { "The starting recipe, " } else { "#{card.number} " }
+              {card.promise.name}
+            </a>
             " · {notice}"
           </li>
         }

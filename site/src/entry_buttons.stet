@@ -36,7 +36,13 @@ pub view EntryButtons(recipe: Recipe) {
   if @is_withdrawing {
     <RulingDialog
       title="Withdraw {recipe.card.promise.name}?"
-      detail="It will stay in the tree with its points, but take no more remixes or reports. This can't be undone."
+      detail={
+        if recipe.card.number == 0 {
+          "It will take no more remixes, and every entry will carry your reason as a warning. This can't be undone."
+        } else {
+          "It will stay in the tree with its points, but take no more remixes or reports. This can't be undone."
+        }
+      }
       accept="Withdraw it"
       would_bar={recipe.judging_would_bar}
       on.rule={

@@ -74,7 +74,11 @@ pub view FamilyTree(contest: Board) {
   </div>
   <p class="muted">
     if contest.cards.size == 1 {
-      "So far there's only the starting recipe. Each remix will add a branch."
+      if contest.cards[0].withdrawal is none {
+        "So far there's only the starting recipe. Each remix will add a branch."
+      } else {
+        "The starting recipe has been withdrawn, so there's nothing to remix."
+      }
     } else {
       if @zoom.scale > 1.0 {
         <span class="screen-only">"Drag the tree to see the rest. "</span>

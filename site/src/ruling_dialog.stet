@@ -1,4 +1,4 @@
-// Asks for the reason that's shown with a withdrawn entry or a struck report.
+// Asks for the reason that's shown with a withdrawn recipe or a struck report.
 import widgets/dialog
 import ../../share/glaze { Sentence }
 import ./layout { DialogButtons, Field }
