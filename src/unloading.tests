@@ -344,6 +344,24 @@ test "a new promise is accepted on the form, which is filed once even if the rep
   })
 }
 
+test "an outcome that was chosen for a passing wording isn't filed for the accepted one"
+    with scenarios, test_tabs {
+  set_time_limit(120s)
+  play(() => {
+    club = loaded_club()
+    reword_blue(club, "Milky blue", "Any blue")
+    tab = open_form(club)
+    choose(tab, 2)
+    reword_blue(club, "Any blue", "Milky blue")
+    if each(false, true) { tab.reload() } else { wait(3s) }
+    tab.click("File my reports")
+    expect waiting(club) == [1, 2, 3] and tab.has_text(css("#mark-2"), "promise has changed")
+    choose(tab, 2)
+    tab.click("File my reports")
+    expect waiting(club) == [1, 3]
+  })
+}
+
 test "each of a load's views fits a phone, and an outcome is large enough for a thumb"
     with scenarios, test_tabs {
   set_time_limit(120s)
