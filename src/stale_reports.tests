@@ -1,7 +1,10 @@
 // An outcome is chosen for one wording of a promise, and its form may be filed much later.
+import calls { Edit }
+import colors
 import test_tabs { BrowserTab, css }
 import server/scenarios { TestClient, wait }
 import ../share/contest { Findings, Outcome }
+import ../share/glaze { Promise, promise_of }
 import ./entries { Contest, rewording, small_contest }
 import ./main { play }
 import ./recipes
@@ -40,5 +43,123 @@ test "a report that was begun before a rewording isn't filed at the first press"
 
     outcome: Outcome = if is_reworded { :miss } else { :success }
     expect filed(cy, id) == [Findings { outcome, clay: "Porcelain", notes: "Green as promised" }]
+  })
+}
+
+// ## However the tester gets back
+
+type Way = staying | offline | link | back | reload | closing
+
+// Each differs from the first in one part. The last has what a field might tidy away.
+type Wording = first | name | effect | color | surface | untidy
+
+fn Wording.promise(self) -> Promise {
+  iron = promise_of("Iron")
+  match self {
+    :first => iron
+    :name => Promise { ..iron, name: "Gold" }
+    :effect => Promise { ..iron, effect: "Gold" }
+    :color => Promise { ..iron, color: colors.rgb(200, 160, 40) }
+    :surface => Promise { ..iron, surface: :matte }
+    :untidy => Promise { ..iron, effect: " Comes out\r\nIron\n" }
+  }
+}
+
+// Returns the tab that has the form afterwards.
+fn go_and_return(tester: TestClient, tab: BrowserTab, way: Way, meanwhile: fn()) -> BrowserTab {
+  address = tab.address()
+  match way {
+    :offline => tab.set_network(:offline)
+    :link | :back => tab.click("My bench")
+    :closing => tab.close()
+    :staying | :reload => {}
+  }
+
+  meanwhile()
+  match way {
+    :staying => {}
+    :offline => tab.set_network(:ok)
+    :link => {
+      for name in ["Challenges", "Spring Celadon"] { tab.click(css("a", text: name)) }
+      tab.click(css(".node a[href='{address}']"))
+    }
+    :back => tab.back()
+    :reload => tab.reload()
+    :closing => return tester.open_tab(address)
+  }
+
+  wait(1m)
+  tab
+}
+
+type Settling = confirm | choose_the_same | choose_the_other
+
+test "an outcome is filed at one press for its own wording, and for another only once it's settled" (
+  chosen_for: Wording,
+  trips: [(Way, Wording); 2],
+  settling: Settling,
+) with scenarios, test_tabs {
+  set_time_limit(5m)
+  play(() => {
+    Contest { id, ann, cy, .. } = small_contest()
+    _ = ann.send(Server.entries.reword(id, 1, Edit.of(promise_of("Iron"), chosen_for.promise())))
+    var tab = begin_report(cy, id), wording = chosen_for
+    for (way, next) in trips {
+      change = Server.entries.reword(id, 1, Edit.of(wording.promise(), next.promise()))
+      tab = go_and_return(cy, tab, way, () => { _ = ann.send(change) })
+      wording = next
+    }
+
+    expect says_it_changed(tab) == (wording != chosen_for)
+    var outcome = Outcome.success
+    if wording != chosen_for {
+      tab.double_click("File my report")
+      tab.click("File my report")
+      expect filed(cy, id).is_empty()
+      if settling is :choose_the_other { outcome = :miss }
+      tab.click(if settling is :confirm { "Keep my answer" } else { outcome.label })
+      expect not says_it_changed(tab)
+    }
+
+    tab.click("File my report")
+    expect filed(cy, id) == [Findings { outcome, clay: "Porcelain", notes: "Green as promised" }]
+  })
+}
+
+test "a rewording that the page hasn't heard of, or that came before the choice, stops one press"
+    with scenarios, test_tabs {
+  set_time_limit(120s)
+  play(() => {
+    Contest { id, ann, cy, .. } = small_contest()
+    tab = cy.open_tab("/challenges/{id}/recipes/1")
+    has_heard = each(false, true)
+    if not has_heard { tab.click("Got the effect") }
+    _ = ann.send(rewording(id, 1, "Iron"))
+    if has_heard {
+      wait(3s)
+      tab.click("Got the effect")
+    }
+
+    tab.click("File my report")
+    expect filed(cy, id).is_empty()
+    tab.click("Got the effect")
+    tab.click("File my report")
+    expect filed(cy, id).size == 1
+  })
+}
+
+test "a report that's filed leaves no draft, even if its reply is lost" with scenarios, test_tabs {
+  set_time_limit(120s)
+  play(() => {
+    Contest { id, cy, .. } = small_contest()
+    tab = begin_report(cy, id)
+    if each(false, true) { tab.set_network(:lost_reply(1)) }
+    tab.click("File my report")
+    if each(false, true) { tab.reload() }
+    wait(45s)
+    expect filed(cy, id).size == 1 and tab.screen().split_text("Green as promised").list().size == 2
+    tab.click("Delete report")
+    tab.click("Delete")
+    expect tab.value("Notes") == "" and not tab.is_checked("Got the effect")
   })
 }
