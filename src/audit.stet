@@ -69,7 +69,8 @@ pub spec fn shows_the_entries(cards: [Card], db: State, id: Str) -> Bool {
   has_each and every number, card in cards {
     card.number == number
       and if number == 0 {
-        card.parent is none and (card.withdrawal is none) == (db.challenges.row(id)?.withdrawal is none)
+        card.parent is none
+          and (card.withdrawal is none) == (db.challenges.row(id)?.withdrawal is none)
       } else {
         db.entries.row((id, number)) is some(entry)
           and card.parent == entry.parent
@@ -120,7 +121,10 @@ pub spec fn withdrawn_ancestors(db: State, id: Str, number: Size) -> [Size] {
 
   parent = db.entries.row((id, number))?.parent else return []
   if parent >= number { return [] }
-  if parent == 0 { return if db.challenges.row(id)?.withdrawal is none { [] } else { [parent] } }
+  if parent == 0 {
+    return if db.challenges.row(id)?.withdrawal is none { [] } else { [parent] }
+  }
+
   further = withdrawn_ancestors(db, id, parent)
   if db.entries.row((id, parent))?.withdrawal is none { further } else { [parent] + further }
 }

@@ -129,7 +129,8 @@ fn scored_cards(
   may_test: [Bool],
 ) -> List<Card> {
   spec earning = audit.successes_in(counted)
-  claim audit.has_a_card_each(result, challenge, entries) and audit.counts_the_reports(result, counted)
+  claim audit.has_a_card_each(result, challenge, entries)
+    and audit.counts_the_reports(result, counted)
   claim any tree: Family {
     audit.is_tree_of(result, tree) and audit.shares_out(result, tree, earning, challenge.award)
   }
