@@ -28,6 +28,7 @@
 ### Reports
 - Nobody tests their own entry.
 - Each member's report on an entry counts once.
+- However a tester gets back to a half-written report, an outcome that was chosen for another wording isn't filed until the screen has said that the promise changed, and they've then confirmed it or chosen again. The clay and notes are kept.
 - A struck report earns nothing, and its tester can't change it, delete it or file another. Only they and the judges still see its clay, notes and photo.
 - While the server's clock is past a challenge's deadline, nobody reopens it, enters it, or files, changes or deletes a report.
 
@@ -57,6 +58,7 @@
 - Each success is halved by itself, so two successes of 5 points pass up 2 + 2, and not 5.
 - A refusal for a daily limit says when to try again, to the second and in the member's own time zone. The form keeps what they typed. A lowered limit applies at once, to what's already been made that day too.
 - The starting recipe promises nothing, so it takes no reports.
+- "Keep my answer" confirms an outcome for a new wording, as does choosing the same one again. Pressing "File my report" again doesn't. A change of name, color or surface counts as a new wording. A draft from before forms kept their wording is asked about too.
 - A miss earns nothing and costs nothing. If a tester changes or deletes their report, the points follow.
 - An author can withdraw their entry, with a reason, even after the deadline. A withdrawn entry takes no new remixes or reports, and can't be brought back. Its reports still count, their testers can change or delete them until the deadline, and it still passes points up. So it can still win, unless a judge strikes its reports.
 - A judge can withdraw the starting recipe in the same way, even after the deadline. Its screen and printout say who withdrew it and why, and every entry has it as a withdrawn ancestor. If there are no entries, the challenge then has nothing to remix.

@@ -2,7 +2,7 @@ import calls { Edit, Seen }
 import server/access_test { Customer }
 import server/scenarios { Reply, TestClient, anonymous }
 import server/two_worlds
-import ../share/contest { Findings, Terms }
+import ../share/contest { Terms }
 import ../share/glaze { promise_of }
 import ./account { joined, signed_in }
 import ./challenges { hosted_by }
@@ -14,7 +14,7 @@ import ./main { play_with }
 import ./moving { moving_tile }
 import ./people { id_of, invited }
 import ./photos { adding_photo, photo_id }
-import ./reports { reporting }
+import ./reports { Answer, reporting }
 import ./unloading { accepting, unloading_tiles }
 
 // These tests make each call many times, and would stop reaching the routes at a daily limit.
@@ -125,7 +125,7 @@ test "nobody else, not even an admin, can tell that a member has a load" with sc
 }
 
 fn file_and_strike(tester: TestClient, judge: TestClient, id: Str, words: Str) -> Reply {
-  findings = Findings { outcome: :miss, clay: words, notes: words }
+  findings = Answer { outcome: :miss, clay: words, notes: words }
   tester.send(Server.reports.file(id, 1, Seen.of(promise_of("Iron")), findings))
   judge.post_call(striking(judge, id))
 }

@@ -9,7 +9,7 @@ import ../share/glaze { Ingredient, promise_of }
 import ../share/tweak { Tweak, adding }
 import ./board
 import ./entries
-import ./reports { found }
+import ./reports { answering }
 import ./rules { contest_of }
 import ./account { joined }
 import ./challenges { NewChallenge, celadon_challenge, hosted_by }
@@ -154,7 +154,7 @@ test "a saved copy is still fired, scored and remixed, and its original is the o
   var db = contest_of([(0, adding("Tin")), (0, adding("tin"))])
   var tx = saved_state.fake_tx("cy", Moment.epoch())
   cy = backend.fake_user("cy")
-  reports.file(cy, edit db, edit tx, "c", 2, Seen.of(promise_of("Jade")), found(:success))
+  reports.file(cy, edit db, edit tx, "c", 2, Seen.of(promise_of("Jade")), answering(:success))
   expect trying_on(edit db, 2, adding("Zinc")) == "accepted"
   expect trying_on(edit db, 0, adding("TIN")) == "That's the same glaze as #1, Jade."
   expect trying_on(edit db, 2, :cone(10)).ends_with("That's the same glaze as #1, Jade.")
@@ -179,7 +179,7 @@ test "saved copies that only lack a space pass a start's checks, keep their poin
 
   var tx = saved_state.fake_tx("cy", Moment.epoch())
   cy = backend.fake_user("cy")
-  reports.file(cy, edit db, edit tx, "c", 2, Seen.of(promise_of("Jade")), found(:success))
+  reports.file(cy, edit db, edit tx, "c", 2, Seen.of(promise_of("Jade")), answering(:success))
   expect board.load(db, cy, "c", tx.now).cards.map(it => it.points.kept) == [25, 25, 50, 0, 0]
   expect trying_on(edit db, 4, adding("Tin", 2)) == "accepted"
   expect trying_on(edit db, 4, setting("Frit3134", 6)) == "accepted"

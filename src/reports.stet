@@ -1,8 +1,8 @@
 // Reporting on a firing of someone else's entry.
 import calls { Edit, Seen }
 import server/backend { Tx, User }
-import ../share/contest { Findings }
-import ../share/glaze { Promise }
+import ../share/contest { Clay, Findings, Outcome }
+import ../share/glaze { Notes, Promise }
 import ./access
 import ./account
 import ./state { Report, ReportKey, State }
@@ -47,6 +47,9 @@ pub fn newest_first(
   newest.map(((key, report)) => firing_of(db, user, key, report, now))
 }
 
+// A half-written report can outlast a wording, so it keeps the one that its outcome was chosen for.
+pub data Answer { outcome: Outcome, clay: Clay, notes: Notes, chosen_for: Promise? = none }
+
 // `promise` is the one that the tester read, so that they can't vouch for one that they haven't.
 export mutation file(
   user: User,
@@ -55,18 +58,31 @@ export mutation file(
   id: Text,
   number: Size,
   promise: Seen<Promise>,
-  findings: Findings,
+  findings: Answer,
 ) {
   // What's saved is what the tester found, on the entry that they named.
   claim if succeeds {
     db.reports.row((id, number, user.id)) is some(saved)
-      and saved.findings == findings
+      and saved.findings.outcome == findings.outcome
+      and saved.findings.clay == findings.clay
+      and saved.findings.notes == findings.notes
       and saved.strike is none
   }
 
+  // An outcome that was chosen for another wording is never filed.
+  claim if succeeds and findings.chosen_for is some(wording) {
+    db.entries.row((id, number))?.promise == wording
+  }
+
   access.permit(access.report_refusal(db, user, id, number, tx.now))
-  promise.check_unchanged(access.entry(db, user, id, number).promise)
-  db.reports.insert((id, number, user.id), Report { findings, filed_at: tx.now })
+  current = access.entry(db, user, id, number).promise
+  promise.check_unchanged(current)
+  Answer { outcome, clay, notes, chosen_for } = findings
+  if chosen_for is some(wording) { Seen.of(wording).check_unchanged(current) }
+  db.reports.insert((id, number, user.id), Report {
+    findings: Findings { outcome, clay, notes },
+    filed_at: tx.now,
+  })
 }
 
 export mutation revise(

@@ -9,9 +9,11 @@ import ./main { play }
 
 pub fn found(outcome: Outcome) -> Findings { Findings { outcome, clay: "Porcelain", notes: "" } }
 
+pub fn answering(outcome: Outcome) -> Answer { Answer { outcome, clay: "Porcelain", notes: "" } }
+
 // `name` is the entry's, from which this works out the promise that the tester has read.
 pub fn reporting(id: Str, number: Size, name: Str, outcome: Outcome = :success) -> ExportCall<()> {
-  Server.reports.file(id, number, Seen.of(promise_of(name)), found(outcome))
+  Server.reports.file(id, number, Seen.of(promise_of(name)), answering(outcome))
 }
 
 pub fn revising(id: Str, number: Size) -> ExportCall<Findings> {
@@ -30,6 +32,15 @@ test "nobody tests their own entry, or the starting recipe" with scenarios {
     expect answer(ann, reporting(id, 0, "Leach")) == "The starting recipe takes no reports."
     expect answer(ann, reporting(id, 2, "Rutile")) == "accepted"
     expect answer(hana, reporting(id, 1, "Iron")) == "accepted"
+  })
+}
+
+test "an outcome that was chosen for another wording is refused" with scenarios {
+  play(() => {
+    Contest { id, cy, .. } = small_contest()
+    stale = Answer { ..answering(:success), chosen_for: promise_of("Jade") }
+    expect cy.send(Server.reports.file(id, 1, Seen.of(promise_of("Iron")), stale)) fails e
+      and e.code == "changed_elsewhere"
   })
 }
 

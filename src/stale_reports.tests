@@ -61,7 +61,7 @@ fn Wording.promise(self) -> Promise {
     :effect => Promise { ..iron, effect: "Gold" }
     :color => Promise { ..iron, color: colors.rgb(200, 160, 40) }
     :surface => Promise { ..iron, surface: :matte }
-    :untidy => Promise { ..iron, effect: " Comes out\r\nIron\n" }
+    :untidy => Promise { ..iron, effect: " Comes out\r\nIron\n", color: iron.color.with_alpha(9) }
   }
 }
 
@@ -70,7 +70,8 @@ fn go_and_return(tester: TestClient, tab: BrowserTab, way: Way, meanwhile: fn())
   address = tab.address()
   match way {
     :offline => tab.set_network(:offline)
-    :link | :back => tab.click("My bench")
+    :link => tab.click(css("#remixes a"))
+    :back => tab.click("My bench")
     :closing => tab.close()
     :staying | :reload => {}
   }
@@ -79,16 +80,13 @@ fn go_and_return(tester: TestClient, tab: BrowserTab, way: Way, meanwhile: fn())
   match way {
     :staying => {}
     :offline => tab.set_network(:ok)
-    :link => {
-      for name in ["Challenges", "Spring Celadon"] { tab.click(css("a", text: name)) }
-      tab.click(css(".node a[href='{address}']"))
-    }
+    :link => tab.click(css(".breadcrumbs a[href='{address}']"))
     :back => tab.back()
     :reload => tab.reload()
     :closing => return tester.open_tab(address)
   }
 
-  wait(1m)
+  wait(if way is :offline { 1m } else { 3s })
   tab
 }
 
@@ -143,6 +141,21 @@ test "a rewording that the page hasn't heard of, or that came before the choice,
     tab.click("File my report")
     expect filed(cy, id).is_empty()
     tab.click("Got the effect")
+    tab.click("File my report")
+    expect filed(cy, id).size == 1
+  })
+}
+
+test "a promise that's put back as it was needs no confirming" with scenarios, test_tabs {
+  set_time_limit(120s)
+  play(() => {
+    Contest { id, ann, cy, .. } = small_contest()
+    tab = begin_report(cy, id)
+    for (was, now) in [("Iron", "Gold"), ("Gold", "Iron")] {
+      _ = ann.send(Server.entries.reword(id, 1, Edit.of(promise_of(was), promise_of(now))))
+      wait(3s)
+    }
+
     tab.click("File my report")
     expect filed(cy, id).size == 1
   })

@@ -1,29 +1,57 @@
 // The forms that file a report and change one.
-import calls
+import calls { Seen }
 import drafts
 import editing { Draft }
 import widgets/dialog
 import widgets/toasts
-import ../../share/contest { Findings, Outcome }
+import ../../share/contest { Clay, Findings, Outcome }
+import ../../share/glaze { Notes, Promise }
 import ../../src/recipes { Recipe }
-import ../../src/reports
+import ../../src/reports { Answer }
 import ./layout { DialogButtons, Field }
+import ./rewording { ChangedPromise }
 
 pub view NewReport(recipe: Recipe) {
-  live decision = calls.deciding_on(recipe.card.promise)
-  var draft = Draft<Findings>.blank()
+  live promise = recipe.card.promise
+  live decision = calls.deciding_on(@promise)
+  var draft = Draft<Answer>.blank()
+  live is_stale = @draft.outcome.value() is not none and @draft.chosen_for.value() != some(@promise)
+
+  // The decision stops a press after a rewording that came before the choice. Once the form's own
+  // notice has been shown, that takes over, so that nobody is stopped twice.
+  var has_warned = false
+
+  task warning {
+    run while @is_stale
+
+    @has_warned = true
+  }
+
+  fn choose() { @draft.chosen_for.set(@promise) }
 
   <form
     class="card"
     edits={edit @draft}
     key={recipe.card.number}
     on.submit={
-      await Server.reports.file(recipe.challenge_id, recipe.card.number, @decision.seen, form)
+      if @is_stale {
+        fail calls.invalid("Nothing was filed. Check your answer against the promise above.")
+      }
+
+      // allow(unchecked-edit): the outcome was chosen or confirmed for this very wording
+      seen = if @has_warned { Seen.of(@promise) } else { @decision.seen }
+      await Server.reports.file(recipe.challenge_id, recipe.card.number, seen, form)
       toasts.show("Your report is in. You can add a photo to it now.", kind: :success)
     }
   >
     <h2>"Fired it? Say how it went"</h2>
-    <FindingsFields findings={edit @draft}/>
+    if @is_stale { <ChangedPromise promise={@promise} chosen_for={@draft.chosen_for.value()} on.keep={choose()}/> }
+    <FindingsFields
+      outcome={edit @draft.outcome}
+      clay={edit @draft.clay}
+      notes={edit @draft.notes}
+      on.choose={choose()}
+    />
     <drafts.Autosave name="report"/>
     <footer><button class="primary">"File my report"</button></footer>
   </form>
@@ -42,28 +70,38 @@ pub view ReportEditor(id: Text, number: Size, findings: Findings, on.close) {
       }
     >
       <h2>"Change your report"</h2>
-      <FindingsFields findings={edit @draft}/>
+      <FindingsFields
+        outcome={edit @draft.outcome}
+        clay={edit @draft.clay}
+        notes={edit @draft.notes}
+      />
       <DialogButtons label="Save" on.cancel={on.close()}/>
     </form>
   </dialog.Dialog>
 }
 
-view FindingsFields(edit findings: Draft<Findings>) {
+// `on.choose` also hears the outcome that was already chosen.
+view FindingsFields(
+  edit outcome: Draft<Outcome>,
+  edit clay: Draft<Clay>,
+  edit notes: Draft<Notes>,
+  on.choose,
+) {
   <fieldset>
     <legend>"Did you get the promised effect?"</legend>
-    for outcome in Outcome.all {
+    for choice in Outcome.all {
       <label>
-        <input type="radio" value={outcome} checked={edit @findings.outcome}/>
-        {outcome.label}
+        <input type="radio" value={choice} checked={edit @outcome} on.click={on.choose()}/>
+        {choice.label}
       </label>
     }
   </fieldset>
-  <Field label="Clay body" value={edit @findings.clay}/>
+  <Field label="Clay body" value={edit @clay}/>
   <div>
     <label>
       "Notes"
       <textarea
-        value={edit @findings.notes}
+        value={edit @notes}
         placeholder="How thick was it, where was it in the kiln, and what did you see?"
       ></textarea>
     </label>

@@ -1,4 +1,4 @@
-// What a tile's entry promised when it was loaded, beside what it promises now.
+// What an entry promised when its tile was loaded or an outcome was chosen, beside what it does now.
 import calls
 import ../../share/glaze { Promise }
 import ../../src/tiles { Sample }
@@ -24,6 +24,21 @@ pub view Rewording(load_id: Text, tile: Sample) {
       if not @is_accepted and tile.card.may_test { <AcceptButton load_id={load_id} tile={tile}/> }
     </div>
   }
+}
+
+// Goes beside an outcome that wasn't chosen for `promise`. An earlier release's draft doesn't say
+// what it was chosen for.
+pub view ChangedPromise(promise: Promise, chosen_for: Promise?, on.keep) {
+  <div class="rewording alert warning" role="alert">
+    if chosen_for is some(was) {
+      <strong>"The promise has changed. Keep your answer, or choose again."</strong>
+      <Wording label="When you chose" promise={was}/>
+    } else {
+      <strong>"The promise may have changed. Keep your answer, or choose again."</strong>
+    }
+    <Wording label="Now" promise={promise}/>
+    <button type="button" on.click={on.keep()}>"Keep my answer"</button>
+  </div>
 }
 
 view Wording(label: Str, promise: Promise) {
