@@ -74,7 +74,7 @@
 - A load's list of what fits has the fewest firings first, then the soonest deadline, then the earliest entered. A struck report isn't a firing. "Waiting for your kiln" leaves out what's on the member's loads.
 - A tile is waiting whenever its owner could report on its entry. Otherwise it gives each reason that applies: reported, withdrawn or closed. It still counts towards the 40, and keeps its entry off their other loads.
 - "Move" lists the member's other loads with the same cone and atmosphere, newest first. One that can't take the tile is listed with the reason, and can't be chosen. A load's tiles, sheet and unloading form are in number order, wherever the tiles came from.
-- While a promise differs from when its tile was added, the load shows both. Any change since the owner last accepted it has to be accepted again, even one of color or surface, or one back to the first wording. Reporting from the recipe's own screen needs no accepting.
+- While a promise differs from when its tile was added, the load shows both. Any change since the owner last accepted it has to be accepted again, even one of color or surface, or one back to the first wording. Accepting also confirms an outcome that was chosen for the wording accepted before. One that was chosen for a wording which was never accepted has to be kept or chosen again, as on a recipe's screen. Reporting from the recipe's own screen needs no accepting.
 - A sheet's totals are largest first, and ties are alphabetical, word by word, whatever their capitals. Names that read alike are one material, spelled as on the lowest waiting tile that has it. The soonest deadline, and the warning that schedules read differently, go by the waiting tiles alone.
 - In unloading, a tile with no outcome goes on waiting, and a form with no outcomes is refused. A refusal names each tile that can't be filed, and why. If a tile stops waiting or is moved after it was given an outcome, it stays on the form until the member leaves it out. What was typed for it doesn't follow it to another load. After some tiles are filed, the form keeps the clay, and the notes on those that go on waiting.
 - The family tree opens whole if its cards can be read at that size. Otherwise it opens zoomed in on the starting recipe, to be dragged. A printout has all of it.

@@ -7,8 +7,9 @@ import ./access
 import ./audit
 import ./state { Report, ReportKey, State, Tile }
 
-// How one tile came out. With no outcome, it goes on waiting.
-pub data Mark { key number: Int, outcome: Outcome?, notes: Notes }
+// How one tile came out. With no outcome, it goes on waiting. The outcome is for the promise that
+// its owner has accepted, unless `chosen_for` has another that they were shown.
+pub data Mark { key number: Int, outcome: Outcome?, notes: Notes, chosen_for: Promise? = none }
 
 pub data Unloading { clay: Clay, marks: List<Mark> }
 
@@ -44,6 +45,11 @@ export mutation unload(user: User, edit db: State, edit tx: Tx, load_id: Text, r
       continue
     }
 
+    if mark.chosen_for is some(wording) and wording != tile.accepted {
+      problems.push("Tile {mark.number}: Its promise has changed since you chose.")
+      continue
+    }
+
     findings = Findings { outcome, clay: results.clay, notes: mark.notes }
     db.reports.insert((tile.challenge_id, tile.entry, user.id), Report {
       findings,
@@ -72,6 +78,7 @@ spec fn has_filed(
       any tile in tiles {
         tile.number == mark.number
           and audit.may_unload(before, user, tile, now)
+          and (mark.chosen_for is none or mark.chosen_for == tile.accepted)
           and after.reports.row((tile.challenge_id, tile.entry, user.id))
             == Report { findings: Findings { outcome, clay, notes: mark.notes }, filed_at: now }
       }

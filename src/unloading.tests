@@ -353,10 +353,30 @@ test "an outcome that was chosen for a passing wording isn't filed for the accep
     tab = open_form(club)
     choose(tab, 2)
     reword_blue(club, "Any blue", "Milky blue")
-    if each(false, true) { tab.reload() } else { wait(3s) }
+    match each("at once", "later", "after a reload") {
+      "at once" => {}
+      "later" => wait(3s)
+      else => tab.reload()
+    }
+
     tab.click("File my reports")
+    expect refusal(tab) == "Nothing was filed. Tile 2: Its promise has changed since you chose."
     expect waiting(club) == [1, 2, 3] and tab.has_text(css("#mark-2"), "promise has changed")
+    if each(false, true) { choose(tab, 2) } else { tab.click("Keep my answer") }
+    tab.click("File my reports")
+    expect waiting(club) == [1, 3]
+  })
+}
+
+test "an outcome that was chosen for a new wording is filed once that's accepted"
+    with scenarios, test_tabs {
+  set_time_limit(120s)
+  play(() => {
+    club = loaded_club()
+    reword_blue(club, "Milky blue", "Any blue")
+    tab = open_form(club)
     choose(tab, 2)
+    tab.click(accept_blue)
     tab.click("File my reports")
     expect waiting(club) == [1, 3]
   })

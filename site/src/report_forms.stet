@@ -45,7 +45,9 @@ pub view NewReport(recipe: Recipe) {
     }
   >
     <h2>"Fired it? Say how it went"</h2>
-    if @is_stale { <ChangedPromise promise={@promise} chosen_for={@draft.chosen_for.value()} on.keep={choose()}/> }
+    if @is_stale {
+      <ChangedPromise promise={@promise} chosen_for={@draft.chosen_for.value()} on.keep={choose()}/>
+    }
     <FindingsFields
       outcome={edit @draft.outcome}
       clay={edit @draft.clay}

@@ -1,4 +1,5 @@
-// What an entry promised when its tile was loaded or an outcome was chosen, beside what it does now.
+// What an entry promised when its tile was loaded or an outcome was chosen, beside what it does
+// now.
 import calls
 import ../../share/glaze { Promise }
 import ../../src/tiles { Sample }

@@ -4,11 +4,11 @@ import editing { Draft }
 import locale
 import widgets/toasts
 import ../../share/contest { Clay, Outcome }
-import ../../share/glaze { Notes }
+import ../../share/glaze { Notes, Promise }
 import ../../src/tiles { Contents }
 import ../../src/unloading { Mark, Unloading }
 import ./layout { Field }
-import ./rewording { Rewording }
+import ./rewording { ChangedPromise, Rewording }
 import ./tile_list { TileHeading, is_waiting }
 
 table Choice | outcome: Outcome? {
@@ -17,7 +17,15 @@ table Choice | outcome: Outcome? {
   not_yet    | none
 }
 
-data Row { key number: Int, choice: Choice = :not_yet, notes: Notes = "" }
+// Any change to an accepted promise has to be accepted too. One that wasn't accepted can change
+// back unnoticed, so an outcome that's chosen for it keeps it in `chosen_for`.
+data Row {
+  key number: Int,
+  choice: Choice = :not_yet,
+  notes: Notes = "",
+  chosen_for: Promise? = none,
+}
+
 data Answers { clay: Clay = "", rows: List<Row> }
 
 // There's a row for every number up to the load's highest, so that what was typed for a tile stays
@@ -40,9 +48,13 @@ pub view UnloadForm(load: Contents) {
 
   // Returns the answers for the tiles that go on waiting.
   fn send(answers: Answers) -> Answers {
-    marks = answers.rows
-      .filter(row => row.choice is not :not_yet)
-      .map(row => Mark { number: row.number, outcome: row.choice.outcome, notes: row.notes })
+    marks = answers.rows.filter(row => row.choice is not :not_yet).map(row => Mark {
+      number: row.number,
+      outcome: row.choice.outcome,
+      notes: row.notes,
+      chosen_for: row.chosen_for,
+    })
+
     rows = answers.rows.filter(row => row.choice is :not_yet and @waiting.has(row.number))
     await Server.unloading.unload(load.summary.id, Unloading { clay: answers.clay, marks })
     toasts.show(
@@ -96,12 +108,26 @@ pub view UnloadForm(load: Contents) {
 }
 
 view RowFields(load: Contents, number: Int, edit row: Draft<Row>) {
+  live found = load.tiles.first_where(it => it.number == number)
+
+  fn choose() {
+    tile = @found else return
+    promise = tile.card.promise
+    @row.chosen_for.set(if promise == tile.accepted { none } else { some(promise) })
+  }
+
   <article id="mark-{number}" class="mark card stack">
-    if load.tiles.first_where(it => it.number == number) is some(tile) {
+    if @found is some(tile) {
       <TileHeading tile={tile}/>
       <p class="promise">"“{tile.card.promise.effect}”"</p>
       if not is_waiting(tile) { <p class="alert warning">{tile.reasons.join(" ")}</p> }
       <Rewording load_id={load.summary.id} tile={tile}/>
+      if has_outcome(@row)
+          and tile.accepted == tile.card.promise
+          and @row.chosen_for.value() is some(wording)
+          and wording != tile.accepted {
+        <ChangedPromise promise={tile.accepted} chosen_for={wording} on.keep={choose()}/>
+      }
     } else if load.moved_out.has(number) {
       <p class="alert warning">"Tile {number} has been moved to another load."</p>
     } else {
@@ -111,7 +137,7 @@ view RowFields(load: Contents, number: Int, edit row: Draft<Row>) {
       <legend class="sr-only">"Did tile {number} get the promised effect?"</legend>
       for choice in Choice.all {
         <label>
-          <input type="radio" value={choice} checked={edit @row.choice}/>
+          <input type="radio" value={choice} checked={edit @row.choice} on.click={choose()}/>
           {choice.outcome?.label else "Not yet"}
         </label>
       }
