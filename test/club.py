@@ -33,8 +33,8 @@ class Member:
         return json.loads(self.request(f"/_calls/{export}", json.dumps(arguments).encode()) or "null")
 
 
-def host_challenge(host, material=lambda n: f"Material {n}"):
-    ingredients = [{"material": material(n), "amount": 3} for n in range(30)]
+def host_challenge(host, material=lambda n: f"Material {n}", ingredients=None):
+    ingredients = ingredients or [{"material": material(n), "amount": 3} for n in range(30)]
     return host.call("challenges/host", challenge={
         "terms": {"title": "Celadon", "brief": "", "closes_at": "2999-01-01T00:00:00Z"},
         "award": AWARD,
