@@ -1,6 +1,6 @@
 #!/usr/bin/env python3
 """Measures where each character of a change is drawn, since its text can be right while it reads backwards."""
-import json
+import json, random, unicodedata
 import chromium
 from club import PROMISE, Member, host_challenge, with_server
 
@@ -40,9 +40,38 @@ def enter_changes(host, author, lowered, swaps):
     return f"/challenges/{challenge}"
 
 
+def odd_names():
+    """Short names with something of each script that runs from right to left, and each character that steers text."""
+    by_script, steering = {}, list("\u200e\u200f\u061c")
+    for character in map(chr, range(0x110000)):
+        kind = unicodedata.bidirectional(character)
+        if kind in ("R", "AL", "AN"):
+            by_script.setdefault((kind, ord(character) >> 7), character)
+        elif kind in ("LRE", "RLE", "LRO", "RLO", "PDF", "LRI", "RLI", "FSI", "PDI", "B", "S"):
+            steering.append(character)
+
+    # The number keeps a name from reading like another.
+    dice, letters = random.Random(1), list(by_script.values())
+    names = letters + [f"{c}ש" for c in steering] + [f"ש{c}ש" for c in steering] + [f"a{c}" for c in steering]
+    names += ["".join(dice.choices(dice.sample(letters, 3) + dice.sample(steering, 3) + list("a7 ()"), k=5)) for _ in range(90)]
+    return [f"{n}{name}" if n % 3 else f"{name}{n}" for n, name in enumerate(names)]
+
+
+def check_any_script(tab, host, author):
+    names = odd_names()
+    for at in range(0, len(names), 30):
+        lowered = names[at:at + 30]
+        swaps = [(old, names[(at + 60 + n) % len(names)]) for n, old in enumerate(lowered)]
+        path = enter_changes(host, author, lowered, swaps)
+        check_arrows(tab, path, ".node a > span", 2 * len(lowered))
+        check_arrows(tab, f"{path}/recipes/0", "#remixes small", 2 * len(lowered))
+    check_arrows(tab, "/bench", ".my-recipes small", 2 * len(names))
+
+
 def play():
     host, author = Member("hana"), Member("ann")
     with chromium.tab_of(author) as tab:
+        check_any_script(tab, host, author)
         for silica, kaolin, talc in [("סיליקה", "קאולין", "טלק"), ("سيليكا", "كاولين", "تلك"), ("Silica", "Kaolin", "Talc")]:
             path = enter_changes(host, author, [silica], [(kaolin, talc)])
             for number in [1, 2]:
