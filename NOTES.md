@@ -51,6 +51,7 @@
 
 ## Other rules
 - A change is one of these: add, remove or swap a material, or change an amount, the cone, the atmosphere, the application or the firing schedule. Retyping the application or the schedule so that it reads the same isn't a change. Nor is another amount of a recipe's only material.
+- Wherever a change is shown, it reads from the old to the new, left to right, whatever script its materials are named in.
 - The refusal of a copy names its earliest match. Copies that are already saved keep their points, and can be fired and remixed. If a saved recipe has a material on two lines that read alike, it's compared by their total.
 - A batch's size is its whole dry weight, including any colorants. Weights are to 0.01 g, so a trace of a material in a tiny batch can show as 0.00.
 - Members can remix their own entries. They can also test a remix of their own entry, though they gain by its success. Each report shows who made it, and a judge can strike it.

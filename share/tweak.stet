@@ -1,6 +1,7 @@
 // The single change that an entry makes to its parent. An entry saves only this, and its formula is
 // worked out from it, so there's no way to slip in a second change.
 import unicode
+import ./direction { isolated }
 import ./glaze {
   Atmosphere, Cone, Formula, Ingredient, Material, Sentence, all_read_apart, is_same_glaze,
   is_same_material, lists_each_once, reads_alike, weight_text,
@@ -219,20 +220,20 @@ fn Keyed.key_if_absent(self, material: Str) -> Frozen<Text> {
 // Says what changes, in a few words, as in "Silica 30 → 25".
 pub fn Tweak.summary(self, parent: Keyed) -> Text {
   match self {
-    :add(line) => "Add {weight_text(line.amount)} {line.material}"
+    :add(line) => "Add {weight_text(line.amount)} {isolated(line.material)}"
     :adjust(line) => {
       at = parent.position_of(line.material) catch _ {
         panic("only a change that fits is summed up")
       }
 
       was = parent.formula.ingredients[at]
-      "{was.material} {weight_text(was.amount)} → {weight_text(line.amount)}"
+      "{isolated(was.material)} {weight_text(was.amount)} → {weight_text(line.amount)}"
     }
-    :swap(swap) => "{swap.material} → {swap.replacement}"
-    :remove(material) => "Leave out {material}"
+    :swap(swap) => "{isolated(swap.material)} → {isolated(swap.replacement)}"
+    :remove(material) => "Leave out {isolated(material)}"
     :cone(cone) => "Cone {glaze.cone_text(parent.formula.cone)} → {glaze.cone_text(cone)}"
     :atmosphere(atmosphere) => "Fire in {atmosphere.name}"
-    :application(application) => "Application: {application}"
-    :schedule(schedule) => "Schedule: {schedule}"
+    :application(application) => "Application: {isolated(application)}"
+    :schedule(schedule) => "Schedule: {isolated(schedule)}"
   }
 }

@@ -20,8 +20,8 @@ MEASURE = """[...document.querySelectorAll(%s)].filter(it => it.textContent.incl
 def check_arrows(tab, path, selector, count):
     """Whatever comes before an arrow has to be drawn to its left, and the rest to its right."""
     tab.visit(path)
-    changes = tab.wait_for(MEASURE % json.dumps(selector))
-    assert len(changes) == count, (path, selector, len(changes))
+    # A long list is drawn a part at a time.
+    changes = tab.wait_for(MEASURE % json.dumps(selector), lambda found: len(found) == count)
     for characters in changes:
         text = "".join(character for character, _ in characters)
         drawn = "".join(character for character, _ in sorted(characters, key=lambda it: it[1]))

@@ -35,10 +35,11 @@ class Tab:
     def visit(self, path):
         self.send("Page.navigate", url=URL + path)
 
-    def wait_for(self, expression):
-        """Returns the expression's value, once that isn't empty."""
+    def wait_for(self, expression, is_ready):
+        """Returns the expression's value, once it has one that's ready."""
         for _ in range(600):
-            if value := self.send("Runtime.evaluate", expression=expression, returnByValue=True)["result"].get("value"):
+            value = self.send("Runtime.evaluate", expression=expression, returnByValue=True)["result"].get("value")
+            if value and is_ready(value):
                 return value
             time.sleep(0.1)
         raise TimeoutError(expression)
