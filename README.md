@@ -4,7 +4,7 @@ A pottery glaze contest. A host posts a starting recipe, and members enter remix
 
 An entry is refused if its glaze is already in the challenge. Other capitals or spacing don't make a new one, so "Frit3134" is "Frit 3134". The one exception is spacing between two digits, which keeps them apart: "1 1/2" isn't "11/2", and so "Frit 31 34" counts as another material. A near copy, such as Rutile 4.01 for Rutile 4, is accepted, and is for the judges to deal with. So is another word for the same thing, such as "Flint" for "Silica".
 
-The app draws the family tree and ranks members by what their recipes kept. It also weighs out a test batch of any recipe, suggests what to fire next, and shows photos of people's tiles.
+The app draws the family tree and ranks members by what their recipes kept. A judge can withdraw an unsafe recipe, even the starting one, and everything that comes from it then carries the warning. The app also weighs out a test batch of any recipe, suggests what to fire next, and shows photos of people's tiles.
 
 From "My bench", a member can plan a kiln load of up to 40 numbered tiles from any challenges, print one sheet to weigh them all from, and report on them in one form. A tile that didn't fit can be moved to another load with its number, unless that load has used the number for another tile. Only they can see it. NOTES.md has the rules in full.
 
@@ -29,9 +29,9 @@ All of the proofs have these limits.
 - An entry's change fits its parent's formula, and changes something. No recipe lists a material twice, whatever its capitals (src/formulas.stet).
 - A challenge's host, starting recipe and points for a success never change, and a promise isn't reworded while it has a report.
 - A closed challenge isn't reopened. It takes no entries, and its testers can't file, change or delete a report. This goes by the server's clock.
-- Whoever strikes or restores a report, withdraws another's entry or changes a challenge's wording or deadline is *barred*: from then on, they can never enter that challenge.
+- Whoever strikes or restores a report, withdraws the starting recipe or another's entry, or changes a challenge's wording or deadline is *barred*: from then on, they can never enter that challenge.
 - Nobody enters or hosts once they've reached the daily limit for that, and each new entry and challenge keeps the time at which it was made.
-- Only a judge manages a challenge, withdraws someone else's entry or strikes a report. A withdrawn entry takes no new remixes or reports, and a tester can't change a struck report.
+- Only a judge manages a challenge, withdraws its starting recipe or someone else's entry, or strikes a report. A withdrawal is never undone, a withdrawn recipe takes no new remixes or reports, and a tester can't change a struck report.
 - Only its owner starts, changes or deletes a kiln load. Its cone and atmosphere never change, and nobody has more than 10.
 - In a load, a tile's number always means the same entry, even if tiles are moved in and out. A removed tile's number never comes back (`loading.remove`). That removing a tile leaves the others is only tested.
 
@@ -43,8 +43,8 @@ All of the proofs have these limits.
 
 **A challenge's board is true to what's saved.** The *board* is its recipes, points and standings, as the server sends them (`board.load`, src/audit.stet).
 - Any member is given any challenge's board, and the list of challenges leaves none out.
-- A board has each entry once, with its saved parent, its author's account and whether it's withdrawn. The names, the promise and the words of a withdrawal are only tested.
-- A board marks just the recipes that have a withdrawn ancestor, and a recipe is sent with each of those ancestors, nearest first (`recipes.get`).
+- A board has each entry once, with its saved parent, its author's account and whether it's withdrawn. It says whether the starting recipe is, too. The names, the promise and the words of a withdrawal are only tested.
+- A board marks just the recipes that have a withdrawn ancestor, which may be the starting recipe, and a recipe is sent with each of those ancestors, nearest first (`recipes.get`).
 - Each unstruck success is counted exactly once, on its own entry. Misses, struck reports and other challenges' reports earn nothing.
 - What each recipe earned, received, passed up and kept is just what the halving rule gives it. None of those is negative, and no recipe passes up more than it keeps.
 - The standings have each entrant once, with their entries' totals, and nobody else. They're in order of points kept, ties share a place, and nobody leads with no points.
@@ -55,6 +55,8 @@ All of the proofs have these limits.
 - A change does what was asked, and alters nothing else (share/tweak.stet).
 - A new starting recipe has no two materials that read alike. The check on a remix refuses a material that reads like one of its parent's, and doesn't refuse a real change that fits. That the server runs this check is only tested.
 - A batch lists the formula's materials. Its grams add up to its size exactly, and each is less than 0.01 g from its exact share (site/src/weighing.stet).
+
+**An outcome isn't filed for another wording than the one it's sent with** (`reports.file`, `unloading.unload`). A call may name none. That a form remembers the wording, sends it and says when it has changed is only tested.
 
 **A kiln load keeps track of its tiles.** A tile is *waiting* while its owner could report on its entry.
 - An entry is only added if the member could report on it, it has the load's cone and atmosphere, and it's on none of their loads. It gets the next number, with the promise that they read (`loading.add`).
@@ -82,6 +84,7 @@ No limit on time or memory is proved, and both grow with the number of entries. 
 - That whatever fits a load is offered, in order, and is accepted, that a fair move or unloading is too, and that a refusal names each tile at fault. The model plays loads as well, moves their tiles, and unloads them as reports filed one by one. Accepting a new promise has examples alone, as do the loads that "Move" offers.
 - That nobody is barred without judging, that staff are warned first, and that each start searches for older rulings.
 - Reading the daily limits from the settings, and the time that a refusal gives for trying again.
+- That a table of weights is drawn whole whatever things are called (src/long_names.tests), and that a change reads from old to new in any script (test/arrows.py). Both are measured in Chromium alone.
 - What happens with stale screens, simultaneous calls, lost replies, crashes and restarts.
 - What the list of challenges, the bench and a recipe's screen pick out of a board, including who gains from a success, and the few words that sum up a change.
 - That a visitor sees nothing, that only staff see email addresses, and that no other route gives a struck report or a load away, including the mutations and the one that sends photos. src/access.tests finds each route by itself. No table is `Private`.

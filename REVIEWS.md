@@ -74,3 +74,6 @@ README.md or NOTES.md allows each of these. I tried them, and each could hurt so
 2. **A report that was begun earlier can vouch for a new promise.** Cy chose "Got the effect" for "Green", typed notes and left the screen. Ann reworded it to "Gold". Cy came back to the filled-in form, under the new promise, and one press filed the success. Had Cy stayed on the screen, that press would have been stopped.
 3. **An unsafe starting recipe can't be marked.** It can't be withdrawn, so no recipe or sheet warns of it. Once a challenge with entries has closed, its brief can't be changed either, and even an admin can't delete it.
 4. **Anyone can take the host's name.** A newcomer joined as "Hana", and their report showed under that name, with nothing to tell it from the host's. "Admin" is accepted too. Two members named Ann have rows in the standings that other people can't tell apart.
+
+## Since these reviews
+The first review's bug 1 is fixed, as are the second's bugs 1 and 2, and its gaps 2 and 3. The owner has settled the first's gap 1: such a move is rightly refused. The rest are open.
