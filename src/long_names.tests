@@ -41,7 +41,15 @@ test "a long name leaves each tile's weights in its own card" with scenarios, te
   set_time_limit(120s)
   play(() => {
     (id, ann, cy) = (hosted_by(joined("hana")), joined("ann"), joined("cy"))
-    name = each("Gerstley_Borate_substitute_Laguna_lot_2026_80mesh", "W".repeat(60))
+
+    // Unicode counts each of the last three as one letter, which a browser won't break by itself.
+    name = each(
+      "Gerstley_Borate_substitute_Laguna_lot_2026_80mesh",
+      "W".repeat(60),
+      "😀\u{200d}".repeat(30),
+      "\u{1100}".repeat(60),
+      "क" + "\u{93e}".repeat(59),
+    )
     enter(ann, id, 0, "Borate", adding(name, 25))
     enter(ann, id, 0, "Zinc", adding("Zinc", 3))
     details = kiln.Details { name: "Friday", batch: 100 }
