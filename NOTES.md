@@ -14,7 +14,7 @@
 - No new entry is the same glaze as an earlier recipe in its challenge, whatever its parent or author. That includes the starting recipe and withdrawn entries. Two glazes are the same if they have the same materials in the same proportions, in any order, and the same cone, atmosphere, application and schedule. Words are compared as they read: capitals, characters that don't show, and missing or extra spaces make no difference. The one exception is spacing between two digits, which keeps them apart.
 - A recipe has 1 to 30 materials, each listed once, whatever its capitals. In a new recipe, no two of them read alike either.
 - A batch's grams add up to its size, in the recipe's proportions.
-- The grams beside a material are that recipe's own, and none are hidden. Whatever the names, a recipe, a tile and a sheet's totals each show every name and figure whole, inside their own table. That goes for paper, a desktop and a phone, with no scrolling sideways.
+- The grams beside a material are that recipe's own, and none are hidden. Whatever the names, a recipe, a tile and a sheet's totals each show every material's name and figure whole, inside their own table. That goes for paper, a desktop and a phone, with no scrolling sideways.
 - An entry's parent never changes. Nor do its author and its change, and it never leaves the tree.
 - An entry's promise can't be reworded while anyone has a report on it.
 - A host doesn't enter their own challenge.

@@ -84,7 +84,7 @@ No limit on time or memory is proved, and both grow with the number of entries. 
 - That whatever fits a load is offered, in order, and is accepted, that a fair move or unloading is too, and that a refusal names each tile at fault. The model plays loads as well, moves their tiles, and unloads them as reports filed one by one. Accepting a new promise has examples alone, as do the loads that "Move" offers.
 - That nobody is barred without judging, that staff are warned first, and that each start searches for older rulings.
 - Reading the daily limits from the settings, and the time that a refusal gives for trying again.
-- That a table of weights is drawn whole whatever things are called (src/long_names.tests), and that a change reads from old to new in any script (test/arrows.py). Both are measured in Chromium alone.
+- That a table of weights is drawn whole whatever things are called (src/long_names.tests), and that a change reads from old to new in any script (test/arrows.py). Both are measured in Chromium alone. A title, a recipe's name or a promise that's one unbreakable letter, such as 30 joined emoji, can still run past its heading, though it moves no weights.
 - What happens with stale screens, simultaneous calls, lost replies, crashes and restarts.
 - What the list of challenges, the bench and a recipe's screen pick out of a board, including who gains from a success, and the few words that sum up a change.
 - That a visitor sees nothing, that only staff see email addresses, and that no other route gives a struck report or a load away, including the mutations and the one that sends photos. src/access.tests finds each route by itself. No table is `Private`.

@@ -1,6 +1,7 @@
 // The single change that an entry makes to its parent. An entry saves only this, and its formula is
 // worked out from it, so there's no way to slip in a second change.
 import unicode
+import ./clusters { breakable }
 import ./direction { isolated }
 import ./glaze {
   Atmosphere, Cone, Formula, Ingredient, Material, Sentence, all_read_apart, is_same_glaze,
@@ -220,20 +221,22 @@ fn Keyed.key_if_absent(self, material: Str) -> Frozen<Text> {
 // Says what changes, in a few words, as in "Silica 30 → 25".
 pub fn Tweak.summary(self, parent: Keyed) -> Text {
   match self {
-    :add(line) => "Add {weight_text(line.amount)} {isolated(line.material)}"
+    :add(line) => "Add {weight_text(line.amount)} {in_line(line.material)}"
     :adjust(line) => {
       at = parent.position_of(line.material) catch _ {
         panic("only a change that fits is summed up")
       }
 
       was = parent.formula.ingredients[at]
-      "{isolated(was.material)} {weight_text(was.amount)} → {weight_text(line.amount)}"
+      "{in_line(was.material)} {weight_text(was.amount)} → {weight_text(line.amount)}"
     }
-    :swap(swap) => "{isolated(swap.material)} → {isolated(swap.replacement)}"
-    :remove(material) => "Leave out {isolated(material)}"
+    :swap(swap) => "{in_line(swap.material)} → {in_line(swap.replacement)}"
+    :remove(material) => "Leave out {in_line(material)}"
     :cone(cone) => "Cone {glaze.cone_text(parent.formula.cone)} → {glaze.cone_text(cone)}"
     :atmosphere(atmosphere) => "Fire in {atmosphere.name}"
-    :application(application) => "Application: {isolated(application)}"
-    :schedule(schedule) => "Schedule: {isolated(schedule)}"
+    :application(application) => "Application: {in_line(application)}"
+    :schedule(schedule) => "Schedule: {in_line(schedule)}"
   }
 }
+
+fn in_line(words: Str) -> Text { isolated(breakable(words)) }

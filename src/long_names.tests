@@ -42,13 +42,14 @@ test "a long name leaves each tile's weights in its own card" with scenarios, te
   play(() => {
     (id, ann, cy) = (hosted_by(joined("hana")), joined("ann"), joined("cy"))
 
-    // Unicode counts each of the last three as one letter, which a browser won't break by itself.
+    // A browser won't break the last four by itself. Three of them count as one letter.
     name = each(
       "Gerstley_Borate_substitute_Laguna_lot_2026_80mesh",
       "W".repeat(60),
       "😀\u{200d}".repeat(30),
       "\u{1100}".repeat(60),
       "क" + "\u{93e}".repeat(59),
+      "\u{3000}".repeat(59) + "a",
     )
     enter(ann, id, 0, "Borate", adding(name, 25))
     enter(ann, id, 0, "Zinc", adding("Zinc", 3))

@@ -1,5 +1,6 @@
 // A formula, with what differs from its parent's marked, and what to weigh out for a batch.
 import extra/data_table { column }
+import ../../share/clusters { breakable }
 import ../../share/glaze { Formula, Grams, weight_text }
 import ./weighing { lines_of }
 
@@ -19,7 +20,9 @@ pub view FormulaTable(formula: Formula, parent: Formula, batch: Grams? = none) {
     view cell(line, field) {
       match field {
         "material" => <span>
-          {line.material} if line.note != "" { " " <span class="badge primary">{line.note}</span> }
+          {breakable(line.material)} if line.note != "" {
+            " " <span class="badge primary">{line.note}</span>
+          }
         </span>
         "parts" => "{weight_text(line.parts)}"
         else => "{line.grams?.text() else "–"}"
@@ -36,7 +39,7 @@ pub view FormulaTable(formula: Formula, parent: Formula, batch: Grams? = none) {
 view Detail(name: Str, value: Str, was: Str) {
   <dt class="muted">{name}</dt>
   <dd>
-    {value} if value != was { " " <small>"Was: {was}"</small> }
+    {breakable(value)} if value != was { " " <small>"Was: {breakable(was)}"</small> }
   </dd>
 }
 

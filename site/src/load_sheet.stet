@@ -2,6 +2,7 @@
 import browser
 import icons { Icon }
 import extra/data_table { column }
+import ../../share/clusters { breakable }
 import ../../share/glaze { Grams }
 import ../../share/kiln
 import ../../src/tiles { Contents, Sample }
@@ -61,7 +62,7 @@ view Totals(waiting: List<Sample>, batch: Grams) {
     <h2>"Totals"</h2>
     <data_table.Table table={@table} label="Totals" cards={false} class="weights">
       view cell(total, field) {
-        if field == "material" { {total.material} } else { {total.grams.text()} }
+        if field == "material" { {breakable(total.material)} } else { {total.grams.text()} }
       }
     </data_table.Table>
     <p class="sum">
