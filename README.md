@@ -92,6 +92,20 @@ No limit on time or memory is proved, and both grow with the number of entries. 
 
 Nothing can tell that a tile was really fired, or that two accounts are one person. Judges can strike such reports, and a club can make joining by invitation only, in share/joining.stet.
 
+## Known faults
+These are bugs.
+- Searching "Entries" for an entry's number, such as "#12", finds nothing. Search for its name instead.
+- On a phone, the list under the family tree cuts names short from the 15th generation on, and loses their points from the 19th. The drawing and "Entries" still have them.
+
+The rules allow these, though each could hurt someone.
+- Staff who are competing in a challenge can disable its host, who then can't sign in to judge until someone enables them.
+- Notes that were typed for a tile don't follow it to another load. They stay on the old load's form, and are erased with no warning when the rest of that form is filed.
+- A member can report on a remix of their own entry, and gain by its success. A judge can strike that report, but only staff can strike the host's.
+- A withdrawn entry can still gain points, and win by them, since a tester can change a miss to a success until the deadline.
+- Two members can have the same name, so anyone can join under the host's.
+- The server's clock is taken to be right. If it's set back by over a minute, to before a challenge closed, that challenge takes entries and reports again.
+- Weights are to 0.01 g, so a trace of a material in a tiny batch shows as 0.00, with no warning.
+
 ## Reading the code
 - share/ has recipes, changes, points and ranking, as plain functions. Start at points.stet.
 - src/ is the server. state.stet has the saved data, and access.stet says who may do what. audit.stet and privacy.stet never run, and only say what's proved. Run `stet accept` after changing a saved type.
