@@ -5,17 +5,17 @@ import server/two_worlds
 import ../share/contest { Terms }
 import ../share/glaze { promise_of }
 import ./account { joined, signed_in }
-import ./challenges { hosted_by }
-import ./entries { entering, rewording, withdrawing }
-import ./judging { restoring, striking }
-import ./loading { adding_tile }
-import ./loads { starting }
+import ./challenges
+import ./loading
 import ./main { play_with }
-import ./moving { moving_tile }
+import ./moving
 import ./people { id_of, invited }
-import ./photos { adding_photo, photo_id }
-import ./reports { Answer, reporting }
-import ./unloading { accepting, unloading_tiles }
+import ./photos
+import ./reports { Answer }
+import ./helpers/requests {
+  accepting, adding_photo, adding_tile, entering, hosted_by, moving_tile, photo_id, reporting,
+  restoring, rewording, starting, striking, unloading_tiles, withdrawing,
+}
 
 // These tests make each call many times, and would stop reaching the routes at a daily limit.
 fn play(scene: fn()) {

@@ -1,9 +1,9 @@
 import test_tabs { css }
 import server/scenarios
 import ./account { joined }
-import ./board { busy_contest }
-import ./challenges { hosted_by }
 import ./main { play }
+import ./helpers/requests { hosted_by }
+import ./helpers/setups { busy_contest }
 
 test "a member's bench has just their own recipes and firings" with scenarios, test_tabs {
   play(() => {

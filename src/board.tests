@@ -3,33 +3,11 @@ import test_tabs { BoundingBox, BrowserTab, css }
 import server/scenarios { becomes_true, kill, start, wait }
 import ../share/glaze { promise_of }
 import ./account { joined }
-import ./challenges { hosted_by }
-import ./entries { Contest, NewEntry, entering, small_contest, withdrawing }
+import ./entries { NewEntry }
 import ./main { play }
-import ./reports { deleting, reporting, revising }
-
-//   0 Leach ─┬─ 1 Iron (ann) ─── 2 Rutile (bo) ─── 3 Tin (cy)
-//            └─ 4 Talc (ann)
-// Tin has two successes, and each gives 50, 25, 13 and 12 up its line. Talc has a success and a
-// miss, and Iron has a miss.
-pub fn busy_contest() -> Contest {
-  contest = small_contest()
-  Contest { id, hana, ann, bo, cy } = contest
-  _ = cy.send(entering(id, 2, "Tin"))
-  _ = ann.send(entering(id, 0, "Talc"))
-  ann.send(reporting(id, 3, "Tin"))
-  bo.send(reporting(id, 3, "Tin"))
-  hana.send(reporting(id, 4, "Talc"))
-  bo.send(reporting(id, 4, "Talc", :miss))
-  bo.send(reporting(id, 1, "Iron", :miss))
-  contest
-}
-
-// Returns each row of the table on the screen, with bars between its cells.
-pub fn table_rows(tab: BrowserTab) -> List<Text> {
-  cells = tab.texts(css("tbody tr:not([aria-hidden]) > *"))
-  cells.chunks(tab.count(css("thead th"))).map(row => row.join(" | "))
-}
+import ./helpers/requests { deleting, entering, hosted_by, reporting, revising, withdrawing }
+import ./helpers/screens { is_inside, table_rows }
+import ./helpers/setups { Contest, busy_contest, small_contest }
 
 fn kept(contest: Contest) -> List<Int> {
   contest.hana.send(Server.board.get(contest.id)).cards.map(card => card.points.kept)
@@ -192,13 +170,6 @@ test "a tree of any shape opens large enough to read, at its starting recipe"
       expect is_inside(tab.bounding_box(css("#tree")), tab.bounding_box(css(".drawing")))
     }
   })
-}
-
-pub fn is_inside(box: BoundingBox, frame: BoundingBox) -> Bool {
-  frame.x <= box.x
-    and box.x + box.width <= frame.x + frame.width
-    and frame.y <= box.y
-    and box.y + box.height <= frame.y + frame.height
 }
 
 test "a member is offered the least fired entries that they may test" with scenarios, test_tabs {

@@ -2,19 +2,10 @@ import test_tabs { css }
 import server/scenarios { TestClient, becomes_true }
 import ../share/glaze { Ingredient, celadon, promise_of }
 import ./account { joined }
-import ./entries { Contest, answer, entering, small_contest }
 import ./main { play }
 import ./lobby
-
-// It closes in a week.
-pub fn celadon_challenge(title: Str = "Spring Celadon", award: Award = 100) -> NewChallenge {
-  terms = Terms { title, brief: "Take it somewhere new.", closes_at: Clock.now() + 168h }
-  NewChallenge { terms, award, promise: promise_of("Leach"), formula: celadon() }
-}
-
-pub fn hosted_by(member: TestClient, award: Award = 100) -> Text {
-  member.send(Server.challenges.host(celadon_challenge(award: award)))
-}
+import ./helpers/requests { answer, celadon_challenge, entering, hosted_by }
+import ./helpers/setups { Contest, small_contest }
 
 test "a challenge can't close in the past, or list a material twice" with scenarios {
   play(() => {

@@ -9,13 +9,16 @@ import ../share/glaze { Ingredient, promise_of }
 import ../share/tweak { Tweak, adding }
 import ./board
 import ./entries
-import ./reports { answering }
+import ./reports
 import ./rules { contest_of }
 import ./account { joined }
-import ./challenges { NewChallenge, celadon_challenge, hosted_by }
-import ./entries { Contest, NewEntry, answer, begin_remix, small_contest, withdrawing }
+import ./challenges { NewChallenge }
+import ./entries { NewEntry }
 import ./main { play, play_with }
 import ./state
+import ./helpers/requests { answer, answering, celadon_challenge, hosted_by, withdrawing }
+import ./helpers/screens { begin_remix }
+import ./helpers/setups { Contest, small_contest }
 
 // Returns what the server says to an entry, which is called `name`.
 fn trying(member: TestClient, id: Str, parent: Size, tweak: Tweak, name: Str = "Mine") -> Text {

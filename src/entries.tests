@@ -5,34 +5,15 @@ import server/scenarios { TestClient, kill, start, wait }
 import ../share/glaze { Formula, promise_of }
 import ../share/tweak { adding }
 import ./account { joined }
-import ./board { table_rows }
-import ./challenges { celadon_challenge, hosted_by }
+import ./board
+import ./challenges
 import ./main { play }
 import ./recipes
-import ./reports { reporting }
-
-// The entry adds a material, and is named after it.
-pub fn entering(id: Str, parent: Size, name: Str) -> ExportCall<Size> {
-  Server.entries.enter(id, parent, NewEntry { tweak: adding(name), promise: promise_of(name) })
+import ./helpers/requests {
+  answer, celadon_challenge, entering, hosted_by, reporting, rewording, withdrawing,
 }
-
-pub data Contest { id: Text, hana: TestClient, ann: TestClient, bo: TestClient, cy: TestClient }
-
-// Hana hosts. Ann's Iron (1) is a remix of the starting recipe, and Bo's Rutile (2) is one of Iron.
-// Cy hasn't entered.
-pub fn small_contest(award: Int = 100) -> Contest {
-  (hana, ann, bo, cy) = (joined("hana"), joined("ann"), joined("bo"), joined("cy"))
-  id = hosted_by(hana, award)
-  _ = ann.send(entering(id, 0, "Iron"))
-  _ = bo.send(entering(id, 1, "Rutile"))
-  Contest { id, hana, ann, bo, cy }
-}
-
-// Returns what the server says when it refuses a call, or else "accepted".
-pub fn answer<T: Owned>(member: TestClient, call: ExportCall<T>) -> Text {
-  _ = member.send(call) catch refusal { return refusal.message }
-  "accepted"
-}
+import ./helpers/screens { begin_remix, table_rows }
+import ./helpers/setups { Contest, small_contest }
 
 test "a change has to fit the parent, with all that it has inherited" with scenarios {
   play(() => {
@@ -121,14 +102,6 @@ test "an entry is saved once, even if it's sent again after a restart" with scen
   })
 }
 
-pub fn rewording(id: Str, number: Size, name: Str) -> ExportCall<Promise> {
-  Server.entries.reword(id, number, Edit.of(promise_of(name), promise_of("Jade")))
-}
-
-pub fn withdrawing(id: Str, number: Size, name: Str) -> ExportCall<()> {
-  Server.entries.withdraw(id, number, Seen.of(promise_of(name)), "It shivers.")
-}
-
 test "a report is always on the promise that its tester read" with scenarios {
   play(() => {
     Contest { id, hana, ann, bo, cy } = small_contest()
@@ -161,15 +134,6 @@ test "a withdrawn entry takes nothing new, but points still pass through it" wit
 }
 
 // ## Through the page
-
-pub fn begin_remix(member: TestClient, id: Str, kind: Str) -> BrowserTab {
-  tab = member.open_tab("/challenges/{id}/recipes/1")
-  tab.click("Remix this")
-  tab.type("Recipe name", "Moss")
-  tab.type("Promised effect", "A soft green")
-  tab.type("What changes?", kind)
-  tab
-}
 
 test "a member previews a swap, and enters it" with scenarios, test_tabs {
   set_time_limit(120s)

@@ -4,28 +4,17 @@ import test_tabs { BrowserTab, css }
 import server/backend
 import server/scenarios { TestClient, kill, start, wait }
 import ./account { signed_in }
-import ./challenges { hosted_by }
-import ./entries { Contest, answer, entering, small_contest, withdrawing }
+import ./challenges
 import ./main { play }
 import ./people { invited }
 import ./recipes
 import ./rules { contest_of, struck_by, withdrawn_by }
-import ./reports { deleting, reporting, revising }
 import ../share/contest
 import ./board
-
-// The newest report on the challenge's first entry, as this member sees it.
-fn newest_report(member: TestClient, id: Str) -> Seen<Firing> {
-  Seen.of(member.send(Server.recipes.get(id, 1)).firings[0])
+import ./helpers/requests {
+  answer, deleting, entering, hosted_by, reporting, restoring, revising, striking, withdrawing,
 }
-
-pub fn striking(judge: TestClient, id: Str) -> ExportCall<()> {
-  Server.judging.strike(id, newest_report(judge, id), "Wrong cone.")
-}
-
-pub fn restoring(judge: TestClient, id: Str) -> ExportCall<()> {
-  Server.judging.restore(id, newest_report(judge, id))
-}
+import ./helpers/setups { Contest, small_contest }
 
 test "only the host and staff who aren't competing can judge" with scenarios {
   play(() => {

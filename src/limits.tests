@@ -5,10 +5,11 @@ import test_tabs { BrowserTab, css, open_blank_tab }
 import time
 import server/scenarios { kill, start, wait }
 import ./account { joined, sign_in_by_form }
-import ./challenges { celadon_challenge, hosted_by }
-import ./entries { Contest, answer, entering, small_contest, withdrawing }
+import ./challenges
 import ./main { play, play_with }
 import ./people { invited }
+import ./helpers/requests { answer, celadon_challenge, entering, hosted_by, withdrawing }
+import ./helpers/setups { Contest, small_contest }
 
 // A scene starts on Monday 2027-03-01, just after 09:00.
 fn wait_until(moment: Str) {

@@ -1,74 +1,16 @@
 import calls { Edit, ExportCall }
 import tasks
 import test_tabs { css }
-import time
 import server/scenarios { TestClient, kill, start, wait }
-import ../share/glaze { Ingredient, promise_of }
-import ../share/tweak { Tweak }
 import ./account { joined }
-import ./challenges { celadon_challenge, hosted_by }
-import ./entries { NewEntry, answer, withdrawing }
-import ./judging { striking }
-import ./loads { deleting_load, starting }
+import ./challenges
+import ./loads
 import ./main { play }
-import ./reports { reporting }
-
-// `friday` is Cy's load, for cone 10 in reduction.
-pub data Club {
-  celadon: Text,
-  woodash: Text,
-  friday: Text,
-  hana: TestClient,
-  ann: TestClient,
-  bo: TestClient,
-  cy: TestClient,
+import ./helpers/requests {
+  adding_tile, answer, celadon_challenge, deleting_load, enter, hosted_by, reporting, starting,
+  striking, withdrawing,
 }
-
-pub fn enter(member: TestClient, id: Str, parent: Size, name: Str, tweak: Tweak) {
-  _ = member.send(Server.entries.enter(id, parent, NewEntry { tweak, promise: promise_of(name) }))
-}
-
-fn noon_in_march(day: Int) -> Moment {
-  time.parse("2027-03-{day}T12:00:00Z") else panic("that's a day")
-}
-
-//   Celadon ─┬─ 1 Rutile (ann) ─── 2 Milky blue (bo)      Woodash ─── 1 Ashen (ann)
-//            ├─ 3 Cooler (ann) ─── 5 Zinc (bo)
-//            └─ 4 Iron (cy)
-pub fn club() -> Club {
-  (hana, ann, bo, cy) = (joined("hana"), joined("ann"), joined("bo"), joined("cy"))
-  var first = celadon_challenge("Celadon"), second = celadon_challenge("Woodash")
-  first.terms.closes_at = noon_in_march(20)
-  second.terms.closes_at = noon_in_march(10)
-  second.formula.ingredients = [
-    Ingredient { material: "Ash", amount: 50 },
-    Ingredient { material: "silica", amount: 50 },
-  ]
-  celadon = hana.send(Server.challenges.host(first))
-  woodash = hana.send(Server.challenges.host(second))
-  enter(ann, celadon, 0, "Rutile", :add(Ingredient { material: "Rutile", amount: 4 }))
-  enter(bo, celadon, 1, "Milky blue", :add(Ingredient { material: "Tin", amount: 2 }))
-  enter(ann, celadon, 0, "Cooler", :cone(6))
-  enter(cy, celadon, 0, "Iron", :add(Ingredient { material: "Iron", amount: 2 }))
-  enter(bo, celadon, 3, "Zinc", :add(Ingredient { material: "Zinc", amount: 3 }))
-  enter(ann, woodash, 0, "Ashen", :adjust(Ingredient { material: "Ash", amount: 75 }))
-  Club { celadon, woodash, friday: cy.send(starting("Friday")), hana, ann, bo, cy }
-}
-
-// `name` is the entry's, from which this works out the promise that the member has read.
-pub fn adding_tile(load_id: Str, id: Str, number: Size, name: Str) -> ExportCall<Int> {
-  Server.loading.add(load_id, id, number, Seen.of(promise_of(name)))
-}
-
-// Friday's tiles 1, 2 and 3 are Rutile, Milky blue and Ashen.
-pub fn loaded_club() -> Club {
-  loaded = club()
-  Club { celadon, woodash, friday, cy, .. } = loaded
-  expect cy.send(adding_tile(friday, celadon, 1, "Rutile")) == 1
-  expect cy.send(adding_tile(friday, celadon, 2, "Milky blue")) == 2
-  expect cy.send(adding_tile(friday, woodash, 1, "Ashen")) == 3
-  loaded
-}
+import ./helpers/setups { Club, club, loaded_club, noon_in_march }
 
 fn fits(owner: TestClient, load_id: Str) -> List<Text> {
   owner.send(Server.loading.what_fits(load_id)).map(it => it.card.promise.name)

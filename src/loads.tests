@@ -3,25 +3,14 @@ import tasks
 import test_tabs { css }
 import server/scenarios { TestClient }
 import ./account { joined, signed_in }
-import ./entries { answer }
-import ./loading { Club, adding_tile, loaded_club }
+import ./loading
 import ./main { play }
-import ./moving { moving_tile }
+import ./moving
 import ./tiles
-import ./unloading { accepting, unloading_tiles }
-
-// Its batches are of 200 g.
-pub fn starting(
-  name: Str,
-  cone: Cone = 10,
-  atmosphere: Atmosphere = :reduction,
-) -> ExportCall<Text> {
-  Server.loads.start(NewLoad { details: Details { name, batch: 200 }, cone, atmosphere })
+import ./helpers/requests {
+  accepting, adding_tile, answer, deleting_load, moving_tile, starting, unloading_tiles,
 }
-
-pub fn deleting_load(owner: TestClient, load_id: Str) -> ExportCall<()> {
-  Server.loads.delete(load_id, Seen.of(owner.send(Server.tiles.get(load_id)).summary))
-}
+import ./helpers/setups { Club, loaded_club }
 
 const no_room = "You can have 10 loads. Delete one to make room."
 

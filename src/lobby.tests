@@ -1,9 +1,10 @@
 import test_tabs { css, open_tab }
 import server/scenarios { anonymous, wait }
 import ./account { join_by_form, joined }
-import ./board { busy_contest }
-import ./challenges { celadon_challenge }
+import ./challenges
 import ./main { play }
+import ./helpers/requests { celadon_challenge }
+import ./helpers/setups { busy_contest }
 
 test "a visitor sees nothing until they join, or after they sign out" with scenarios, test_tabs {
   play(() => {

@@ -6,12 +6,11 @@ import ../share/glaze { Ingredient }
 import ../share/kiln
 import ../share/tweak { Swap, adding }
 import ./account { joined }
-import ./board { is_inside }
-import ./challenges { celadon_challenge, hosted_by }
-import ./entries { withdrawing }
-import ./loading { adding_tile, enter }
+import ./challenges
 import ./loads { NewLoad }
 import ./main { play }
+import ./helpers/requests { adding_tile, celadon_challenge, enter, hosted_by, withdrawing }
+import ./helpers/screens { is_inside }
 
 table Medium | width: Int {
   paper      | 720

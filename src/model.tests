@@ -5,19 +5,21 @@ import random
 import server/scenarios { TestClient, kill, start, wait }
 import ../share/contest { Outcome, Terms }
 import ./account { joined }
-import ./challenges { hosted_by }
-import ./entries { answer, entering, withdrawing }
-import ./loading { adding_tile }
-import ./loads { deleting_load, starting }
+import ./challenges
+import ./loading
+import ./loads
 import ./main { play }
-import ./moving { moving_tile }
 import ./people { invited }
-import ./reports { found, reporting }
+import ./reports
 import ./recipes
 import ./judging
 import ./board
 import ./tiles
 import ./unloading { Mark, Unloading }
+import ./helpers/requests {
+  adding_tile, answer, deleting_load, entering, found, hosted_by, moving_tile, reporting, starting,
+  withdrawing,
+}
 
 // Hana hosts, and Sam is on the staff.
 type Potter = hana | ann | bo | sam

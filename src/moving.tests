@@ -5,20 +5,18 @@ import server/scenarios { TestClient, becomes_true, kill, start, wait }
 import ../share/glaze { Ingredient, promise_of }
 import ../share/kiln { Details }
 import ./account { joined }
-import ./challenges { hosted_by }
-import ./entries { answer, withdrawing }
-import ./loading { adding_tile, enter }
-import ./loads { NewLoad, deleting_load, starting }
+import ./entries
+import ./loading
+import ./loads { NewLoad }
 import ./main { play }
-import ./reports { deleting, reporting }
-import ./unloading { accepting, choose, on_form, refusal, unloading_tiles }
 import ./board
 import ./recipes
-import ./tiles { totals, weighed }
-
-pub fn moving_tile(load_id: Str, number: Int, target_id: Str) -> ExportCall<()> {
-  Server.moving.move(load_id, number, target_id)
+import ./tiles
+import ./helpers/requests {
+  accepting, adding_tile, answer, deleting, deleting_load, enter, hosted_by, moving_tile, reporting,
+  starting, unloading_tiles, withdrawing,
 }
+import ./helpers/screens { choose, on_form, refusal, weighed }
 
 data Studio {
   id: Text,

@@ -1,25 +1,11 @@
 import calls { ExportCall }
 import test_tabs { css }
 import server/scenarios { TestClient, anonymous, wait }
-import ./entries { Contest, answer, small_contest }
-import ./judging { striking }
 import ./main { play }
 import ./picture { plain_png, tagged_png }
 import ./recipes
-import ./reports { reporting }
-
-pub fn adding_photo(id: Str) -> ExportCall<()> {
-  Server.photos.set(id, 1, Upload {
-    client_file_name: "a.png",
-    client_content_type: "image/png",
-    bytes: tagged_png(),
-  })
-}
-
-// This is the photo with the newest report on the challenge's first entry.
-pub fn photo_id(member: TestClient, id: Str) -> Text {
-  member.send(Server.recipes.get(id, 1)).firings[0].photo_id else panic("it has no photo")
-}
+import ./helpers/requests { adding_photo, answer, photo_id, reporting, striking }
+import ./helpers/setups { Contest, small_contest }
 
 test "members see a photo without its metadata, until the report is struck" with scenarios {
   play(() => {

@@ -2,10 +2,12 @@ import calls { Seen }
 import test_tabs { css }
 import server/scenarios
 import ../share/glaze { promise_of }
-import ./board { busy_contest, table_rows }
-import ./entries { Contest, answer, entering, small_contest }
+import ./board
+import ./entries
 import ./main { play }
-import ./reports { reporting }
+import ./helpers/requests { answer, entering, reporting }
+import ./helpers/screens { table_rows }
+import ./helpers/setups { Contest, busy_contest, small_contest }
 
 test "a recipe shows its line, its points, and who gains from a success" with scenarios, test_tabs {
   set_time_limit(120s)

@@ -2,27 +2,10 @@ import calls { ExportCall }
 import tasks
 import test_tabs { css }
 import server/scenarios { becomes_true, wait }
-import ../share/contest { Outcome }
 import ../share/glaze { promise_of }
-import ./entries { Contest, answer, small_contest }
 import ./main { play }
-
-pub fn found(outcome: Outcome) -> Findings { Findings { outcome, clay: "Porcelain", notes: "" } }
-
-pub fn answering(outcome: Outcome) -> Answer { Answer { outcome, clay: "Porcelain", notes: "" } }
-
-// `name` is the entry's, from which this works out the promise that the tester has read.
-pub fn reporting(id: Str, number: Size, name: Str, outcome: Outcome = :success) -> ExportCall<()> {
-  Server.reports.file(id, number, Seen.of(promise_of(name)), answering(outcome))
-}
-
-pub fn revising(id: Str, number: Size) -> ExportCall<Findings> {
-  Server.reports.revise(id, number, Edit.of(found(:success), found(:miss)))
-}
-
-pub fn deleting(id: Str, number: Size) -> ExportCall<()> {
-  Server.reports.delete(id, number, Seen.of(found(:success)))
-}
+import ./helpers/requests { answer, answering, deleting, reporting, revising }
+import ./helpers/setups { Contest, small_contest }
 
 test "nobody tests their own entry, or the starting recipe" with scenarios {
   play(() => {

@@ -5,9 +5,11 @@ import test_tabs { BrowserTab, css }
 import server/scenarios { TestClient, wait }
 import ../share/contest { Findings, Outcome }
 import ../share/glaze { Promise, promise_of }
-import ./entries { Contest, rewording, small_contest }
+import ./entries
 import ./main { play }
 import ./recipes
+import ./helpers/requests { rewording }
+import ./helpers/setups { Contest, small_contest }
 
 fn filed(member: TestClient, id: Str) -> List<Findings> {
   member.send(Server.recipes.get(id, 1)).firings.map(it => it.findings)

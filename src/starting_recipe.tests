@@ -6,14 +6,12 @@ import server/scenarios { kill, start, wait }
 import ../share/glaze { promise_of }
 import ./account { joined, signed_in }
 import ./board
-import ./challenges { hosted_by }
-import ./entries { Contest, answer, entering, small_contest }
-import ./loading { adding_tile }
-import ./loads { starting }
+import ./entries
 import ./main { play }
 import ./people { invited }
 import ./recipes
-import ./reports { reporting }
+import ./helpers/requests { adding_tile, answer, entering, hosted_by, reporting, starting }
+import ./helpers/setups { Contest, small_contest }
 
 fn withdrawing_start(id: Str) -> ExportCall<()> {
   Server.entries.withdraw(id, 0, Seen.of(promise_of("Leach")), "Has lead")

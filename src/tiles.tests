@@ -4,21 +4,14 @@ import server/scenarios { TestClient, wait }
 import ../share/glaze { Ingredient, promise_of }
 import ../share/tweak { adding }
 import ./account { joined }
-import ./judging { striking }
-import ./loading { Club, adding_tile, club, enter, loaded_club }
-import ./loads { starting }
 import ./main { play, play_with }
-import ./reports { deleting, reporting }
-import ./entries
-import ./challenges { celadon_challenge }
-
-pub fn withdraw_rutile(judge: TestClient, id: Str) {
-  judge.send(Server.entries.withdraw(id, 1, Seen.of(promise_of("Rutile")), "Runs off the pot"))
+import ./challenges
+import ./helpers/requests {
+  adding_tile, celadon_challenge, close, deleting, enter, reporting, starting, striking,
+  withdraw_rutile,
 }
-
-pub fn close(judge: TestClient, id: Str) {
-  judge.send(Server.challenges.close(id, Seen.of(judge.send(Server.board.get(id)).terms)))
-}
+import ./helpers/screens { totals, weighed }
+import ./helpers/setups { Club, club, loaded_club }
 
 fn reasons(owner: TestClient, load_id: Str) -> List<Text> {
   tiles = owner.send(Server.tiles.get(load_id)).tiles
@@ -127,10 +120,6 @@ test "schedules don't differ by a missing space" with scenarios, test_tabs {
       and tab.count(css("#schedules")) == 0
   })
 }
-
-pub fn totals(tab: BrowserTab) -> List<Text> { tab.texts(css("#totals tbody tr")) }
-
-pub fn weighed(tab: BrowserTab) -> List<Text> { tab.texts(css(".batch .tile-number")) }
 
 test "the sheet weighs each tile as its recipe's screen does, and totals the materials"
     with scenarios, test_tabs {

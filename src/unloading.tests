@@ -4,26 +4,18 @@ import test_tabs { BrowserTab, css }
 import server/scenarios { wait }
 import ../share/glaze { promise_of }
 import ../share/tweak { adding }
-import ./entries { answer }
-import ./judging { striking }
-import ./loading { Club, adding_tile, enter, loaded_club }
-import ./loads { deleting_load }
+import ./entries
+import ./loading
 import ./main { play }
-import ./photos { adding_photo }
-import ./reports { deleting, reporting, revising }
-import ./tiles { close, totals, weighed, withdraw_rutile }
+import ./tiles
 import ./board
 import ./recipes
-
-// Each of these tiles is a success, on porcelain.
-pub fn unloading_tiles(load_id: Str, numbers: [Int]) -> ExportCall<()> {
-  marks = numbers.map(number => Mark { number, outcome: :success, notes: "" })
-  Server.unloading.unload(load_id, Unloading { clay: "Porcelain", marks })
+import ./helpers/requests {
+  accepting, adding_photo, adding_tile, answer, close, deleting, deleting_load, enter, reporting,
+  revising, striking, unloading_tiles, withdraw_rutile,
 }
-
-pub fn accepting(load_id: Str, number: Int, name: Str) -> ExportCall<()> {
-  Server.unloading.accept(load_id, number, Seen.of(promise_of(name)))
-}
+import ./helpers/screens { choose, on_form, refusal, totals, weighed }
+import ./helpers/setups { Club, loaded_club }
 
 // What Celadon's starting recipe, Rutile and Milky blue have kept.
 fn kept(club: Club) -> List<Int> {
@@ -219,14 +211,6 @@ fn open_form(club: Club) -> BrowserTab {
   tab.type("Clay body", "Porcelain")
   tab
 }
-
-pub fn choose(tab: BrowserTab, number: Int, outcome: Str = "Got the effect") {
-  tab.click(css("#mark-{number} label", text: outcome))
-}
-
-pub fn on_form(tab: BrowserTab) -> List<Text> { tab.texts(css(".mark .tile-number")) }
-
-pub fn refusal(tab: BrowserTab) -> Text { tab.texts(css(".form-error")).join("") }
 
 fn findings_on(club: Club, id: Str, number: Size) -> List<Findings> {
   club.cy.send(Server.recipes.get(id, number)).firings.map(it => it.findings)
