@@ -167,7 +167,7 @@ fn take_part(member: TestClient, partner: TestClient, load_name: Str = "Friday")
 
   other_id = hosted_by(partner)
   for name in ["Tin", "Talc"] { _ = member.send(entering(other_id, 0, name)) }
-  _ = member.send(rewording(other_id, 1, "Tin"))
+  _ = member.send(rewording(other_id, 1, "Tin", "Jade"))
   member.send(withdrawing(other_id, 2, "Talc"))
 
   load_id = member.send(starting(load_name))

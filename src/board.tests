@@ -1,29 +1,22 @@
 import tasks
-import test_tabs { BoundingBox, BrowserTab, css }
+import test_tabs { BoundingBox, css }
 import server/scenarios { becomes_true, kill, start, wait }
-import ../share/glaze { promise_of }
 import ./account { joined }
-import ./entries { NewEntry }
 import ./main { play }
-import ./helpers/requests { deleting, entering, hosted_by, reporting, revising, withdrawing }
+import ./helpers/requests { deleting, entering, hosted_by, kept, reporting, revising, withdrawing }
 import ./helpers/screens { is_inside, table_rows }
 import ./helpers/setups { Contest, busy_contest, small_contest }
 
-fn kept(contest: Contest) -> List<Int> {
-  contest.hana.send(Server.board.get(contest.id)).cards.map(card => card.points.kept)
-}
-
 test "the points follow a report as it's filed, changed and deleted" with scenarios {
   play(() => {
-    contest = small_contest(award: 7)
-    Contest { id, ann, cy, .. } = contest
+    Contest { id, hana, ann, cy, .. } = small_contest(award: 7)
     cy.send(reporting(id, 2, "Rutile"))
     ann.send(reporting(id, 2, "Rutile"))
-    expect kept(contest) == [2, 4, 8]
+    expect kept(hana, id) == [2, 4, 8]
     cy.send(deleting(id, 2))
-    expect kept(contest) == [1, 2, 4]
+    expect kept(hana, id) == [1, 2, 4]
     _ = ann.send(revising(id, 2))
-    expect kept(contest) == [0, 0, 0]
+    expect kept(hana, id) == [0, 0, 0]
   })
 }
 
@@ -37,7 +30,7 @@ test "reports that arrive together all count, and last through a restart" with s
     )
     kill()
     start([])
-    expect kept(contest) == [75, 75, 150]
+    expect kept(contest.hana, contest.id) == [75, 75, 150]
   })
 }
 
@@ -47,7 +40,7 @@ test "a report counts once, even if the server crashes or its disk fails" with s
     same_call = contest.cy.with_header("idempotency-key", "first")
     _ = simulate(() => same_call.post_call(reporting(contest.id, 2, "Rutile")))
     same_call.send(reporting(contest.id, 2, "Rutile"))
-    expect kept(contest) == [25, 25, 50]
+    expect kept(contest.hana, contest.id) == [25, 25, 50]
   })
 }
 
@@ -57,7 +50,7 @@ test "a report counts only in its own challenge" with scenarios {
     other = Contest { ..contest, id: hosted_by(contest.hana, award: 10) }
     _ = other.ann.send(entering(other.id, 0, "Iron"))
     for id in [contest.id, other.id] { contest.cy.send(reporting(id, 1, "Iron")) }
-    expect kept(contest) == [50, 50, 0] and kept(other) == [5, 5]
+    expect kept(contest.hana, contest.id) == [50, 50, 0] and kept(other.hana, other.id) == [5, 5]
   })
 }
 
@@ -147,8 +140,7 @@ test "a tree of any shape opens large enough to read, at its starting recipe"
     // The tree is a line, a bush or a fan.
     remixes_each = each(1, 2, 40)
     for i in 0..40 {
-      entry = NewEntry { tweak: :schedule("Hold {i}"), promise: promise_of("Stain {i}") }
-      _ = ann.send(Server.entries.enter(id, Size(i / remixes_each), entry))
+      _ = ann.send(entering(id, Size(i / remixes_each), "Stain {i}", :schedule("Hold {i}")))
     }
 
     tab = ann.open_tab("/")

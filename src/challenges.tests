@@ -1,6 +1,6 @@
 import test_tabs { css }
-import server/scenarios { TestClient, becomes_true }
-import ../share/glaze { Ingredient, celadon, promise_of }
+import server/scenarios { becomes_true }
+import ../share/glaze { Ingredient, celadon }
 import ./account { joined }
 import ./main { play }
 import ./lobby

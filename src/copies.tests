@@ -16,13 +16,15 @@ import ./challenges { NewChallenge }
 import ./entries { NewEntry }
 import ./main { play, play_with }
 import ./state
-import ./helpers/requests { answer, answering, celadon_challenge, hosted_by, withdrawing }
+import ./helpers/requests {
+  answer, celadon_challenge, entering, hosted_by, new_report, withdrawing,
+}
 import ./helpers/screens { begin_remix }
 import ./helpers/setups { Contest, small_contest }
 
 // Returns what the server says to an entry, which is called `name`.
 fn trying(member: TestClient, id: Str, parent: Size, tweak: Tweak, name: Str = "Mine") -> Text {
-  answer(member, Server.entries.enter(id, parent, NewEntry { tweak, promise: promise_of(name) }))
+  answer(member, entering(id, parent, name, tweak))
 }
 
 fn setting(material: Str, amount: glaze.Amount) -> Tweak {
@@ -157,7 +159,7 @@ test "a saved copy is still fired, scored and remixed, and its original is the o
   var db = contest_of([(0, adding("Tin")), (0, adding("tin"))])
   var tx = saved_state.fake_tx("cy", Moment.epoch())
   cy = backend.fake_user("cy")
-  reports.file(cy, edit db, edit tx, "c", 2, Seen.of(promise_of("Jade")), answering(:success))
+  reports.file(cy, edit db, edit tx, "c", 2, Seen.of(promise_of("Jade")), new_report(:success))
   expect trying_on(edit db, 2, adding("Zinc")) == "accepted"
   expect trying_on(edit db, 0, adding("TIN")) == "That's the same glaze as #1, Jade."
   expect trying_on(edit db, 2, :cone(10)).ends_with("That's the same glaze as #1, Jade.")
@@ -182,7 +184,7 @@ test "saved copies that only lack a space pass a start's checks, keep their poin
 
   var tx = saved_state.fake_tx("cy", Moment.epoch())
   cy = backend.fake_user("cy")
-  reports.file(cy, edit db, edit tx, "c", 2, Seen.of(promise_of("Jade")), answering(:success))
+  reports.file(cy, edit db, edit tx, "c", 2, Seen.of(promise_of("Jade")), new_report(:success))
   expect board.load(db, cy, "c", tx.now).cards.map(it => it.points.kept) == [25, 25, 50, 0, 0]
   expect trying_on(edit db, 4, adding("Tin", 2)) == "accepted"
   expect trying_on(edit db, 4, setting("Frit3134", 6)) == "accepted"

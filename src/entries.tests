@@ -1,16 +1,14 @@
-import calls { ExportCall }
 import tasks
-import test_tabs { BrowserTab, css }
-import server/scenarios { TestClient, kill, start, wait }
-import ../share/glaze { Formula, promise_of }
-import ../share/tweak { adding }
+import test_tabs { css }
+import server/scenarios { kill, start, wait }
+import ../share/glaze { Formula }
 import ./account { joined }
 import ./board
 import ./challenges
 import ./main { play }
 import ./recipes
 import ./helpers/requests {
-  answer, celadon_challenge, entering, hosted_by, reporting, rewording, withdrawing,
+  answer, celadon_challenge, entering, hosted_by, kept, reporting, rewording, withdrawing,
 }
 import ./helpers/screens { begin_remix, table_rows }
 import ./helpers/setups { Contest, small_contest }
@@ -30,7 +28,7 @@ test "a change of capitals, or a space at the end, isn't a change" with scenario
   play(() => {
     Contest { id, cy, .. } = small_contest()
     for tweak in [Tweak.application("One dip "), Tweak.schedule("natural cooling")] {
-      call = Server.entries.enter(id, 2, NewEntry { tweak, promise: promise_of("Copy") })
+      call = entering(id, 2, "Copy", tweak)
       expect answer(cy, call) == leaves_rutile_as_it_is
     }
   })
@@ -40,7 +38,7 @@ test "a second space, or a character that doesn't show, isn't a change" with sce
   play(() => {
     Contest { id, cy, .. } = small_contest()
     for tweak in [Tweak.application("One  dip"), Tweak.schedule("Natural cooling\u{200b}")] {
-      call = Server.entries.enter(id, 2, NewEntry { tweak, promise: promise_of("Copy") })
+      call = entering(id, 2, "Copy", tweak)
       expect answer(cy, call) == leaves_rutile_as_it_is
     }
 
@@ -54,7 +52,7 @@ test "another amount of a recipe's only material isn't a change" with scenarios 
     slip.formula.ingredients = [glaze.Ingredient { material: "Albany slip", amount: 100 }]
     id = joined("hana").send(Server.challenges.host(slip))
     tweak = Tweak.adjust(glaze.Ingredient { material: "Albany slip", amount: 50 })
-    call = Server.entries.enter(id, 0, NewEntry { tweak, promise: promise_of("Copy") })
+    call = entering(id, 0, "Copy", tweak)
     expect answer(joined("cy"), call).starts_with("With only one material")
   })
 }
@@ -105,13 +103,13 @@ test "an entry is saved once, even if it's sent again after a restart" with scen
 test "a report is always on the promise that its tester read" with scenarios {
   play(() => {
     Contest { id, hana, ann, bo, cy } = small_contest()
-    expect answer(hana, rewording(id, 1, "Iron")) == "Only its author can reword an entry."
-    expect answer(ann, rewording(id, 1, "Iron")) == "accepted"
+    expect answer(hana, rewording(id, 1, "Iron", "Jade")) == "Only its author can reword an entry."
+    expect answer(ann, rewording(id, 1, "Iron", "Jade")) == "accepted"
     expect cy.send(reporting(id, 1, "Iron")) fails e and e.code == "changed_elsewhere"
     cy.send(reporting(id, 1, "Jade"))
-    expect answer(ann, rewording(id, 1, "Jade")).ends_with("its promise has to stand.")
+    expect answer(ann, rewording(id, 1, "Jade", "Jade")).ends_with("its promise has to stand.")
     wait(168h)
-    expect answer(bo, rewording(id, 2, "Rutile")) == "This challenge has closed."
+    expect answer(bo, rewording(id, 2, "Rutile", "Jade")) == "This challenge has closed."
   })
 }
 
@@ -123,13 +121,13 @@ test "a withdrawn entry takes nothing new, but points still pass through it" wit
     answers = [
       answer(cy, entering(id, 1, "Tin")),
       answer(cy, reporting(id, 1, "Iron")),
-      answer(ann, rewording(id, 1, "Iron")),
+      answer(ann, rewording(id, 1, "Iron", "Jade")),
       answer(ann, withdrawing(id, 1, "Iron")),
     ]
     expect answers.all(it => it == "This entry has been withdrawn.")
 
     cy.send(reporting(id, 2, "Rutile"))
-    expect cy.send(Server.board.get(id)).cards.map(card => card.points.kept) == [25, 25, 50]
+    expect kept(cy, id) == [25, 25, 50]
   })
 }
 

@@ -1,4 +1,3 @@
-import calls { Edit, ExportCall }
 import tasks
 import test_tabs { css }
 import server/scenarios { TestClient, kill, start, wait }
@@ -7,7 +6,7 @@ import ./challenges
 import ./loads
 import ./main { play }
 import ./helpers/requests {
-  adding_tile, answer, celadon_challenge, deleting_load, enter, hosted_by, reporting, starting,
+  adding_tile, answer, celadon_challenge, deleting_load, entering, hosted_by, reporting, starting,
   striking, withdrawing,
 }
 import ./helpers/setups { Club, club, loaded_club, noon_in_march }
@@ -32,7 +31,7 @@ test "what fits has the fewest firings first, then the soonest deadline, then th
     twin_id = hana.send(Server.challenges.host(twin))
     for (id, name) in [(twin_id, "First"), (celadon, "Second"), (twin_id, "Third")] {
       wait(1s)
-      enter(bo, id, 0, name, :schedule(name))
+      _ = bo.send(entering(id, 0, name, :schedule(name)))
     }
 
     expect fits(cy, friday) == ["Ashen", "First", "Second", "Third", "Rutile", "Milky blue"]
@@ -129,7 +128,10 @@ test "a load holds 40 tiles, and the next after one is removed is tile 41" with 
   play(() => {
     (ann, cy, id) = (joined("ann"), joined("cy"), hosted_by(joined("hana")))
     load_id = cy.send(starting("Friday"))
-    for number in 1..=41 { enter(ann, id, 0, "Hold", :schedule("Hold {number}")) }
+    for number in 1..=41 {
+      _ = ann.send(entering(id, 0, "Hold", :schedule("Hold {number}")))
+    }
+
     for number in 1..=40 {
       expect cy.send(adding_tile(load_id, id, number, "Hold")) == number
     }

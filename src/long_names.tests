@@ -9,7 +9,7 @@ import ./account { joined }
 import ./challenges
 import ./loads { NewLoad }
 import ./main { play }
-import ./helpers/requests { adding_tile, celadon_challenge, enter, hosted_by, withdrawing }
+import ./helpers/requests { adding_tile, celadon_challenge, entering, hosted_by, withdrawing }
 import ./helpers/screens { is_inside }
 
 table Medium | width: Int {
@@ -50,8 +50,8 @@ test "a long name leaves each tile's weights in its own card" with scenarios, te
       "क" + "\u{93e}".repeat(59),
       "\u{3000}".repeat(59) + "a",
     )
-    enter(ann, id, 0, "Borate", adding(name, 25))
-    enter(ann, id, 0, "Zinc", adding("Zinc", 3))
+    _ = ann.send(entering(id, 0, "Borate", adding(name, 25)))
+    _ = ann.send(entering(id, 0, "Zinc", adding("Zinc", 3)))
     details = kiln.Details { name: "Friday", batch: 100 }
     load_id = cy.send(Server.loads.start(NewLoad { details, cone: 10, atmosphere: :reduction }))
     _ = cy.send(adding_tile(load_id, id, 1, "Borate"))
@@ -116,9 +116,17 @@ test "whatever things are called, every table is whole, with the largest figures
     (hana, ann, cy) = (joined("hana"), joined("ann"), joined("cy"))
     id = hana.send(Server.challenges.host(challenge))
     names = ["X", "Y", "Z"].map(first => long_name(edit dice, first, among))
-    enter(ann, id, 0, names[0], :schedule(long_name(edit dice, "F", among).repeat(4)))
-    enter(ann, id, 1, names[1], :adjust(Ingredient { material: materials[0], amount: 8_888.88 }))
-    enter(ann, id, 1, names[2], :swap(Swap { material: materials[1], replacement: names[2] }))
+    _ = ann.send(entering(id, 0, names[0], :schedule(long_name(edit dice, "F", among).repeat(4))))
+    _ = ann.send(entering(id, 1, names[1], :adjust(Ingredient {
+      material: materials[0],
+      amount: 8_888.88,
+    })))
+
+    _ = ann.send(entering(id, 1, names[2], :swap(Swap {
+      material: materials[1],
+      replacement: names[2],
+    })))
+
     ann.send(withdrawing(id, 1, names[0]))
     details = kiln.Details { name: long_name(edit dice, "L", among), batch: 100_000 }
     load_id = cy.send(Server.loads.start(NewLoad { details, cone: 10, atmosphere: :reduction }))

@@ -17,8 +17,8 @@ import ./board
 import ./tiles
 import ./unloading { Mark, Unloading }
 import ./helpers/requests {
-  adding_tile, answer, deleting_load, entering, found, hosted_by, moving_tile, reporting, starting,
-  withdrawing,
+  adding_tile, answer, deleting_load, entering, found, hosted_by, kept, moving_tile, reporting,
+  starting, withdrawing,
 }
 
 // Hana hosts, and Sam is on the staff.
@@ -209,7 +209,7 @@ test "the server accepts just the fair calls, and scores them as the model does"
       potter = Potter.all[dice.below(4)]
       client = clients[Int(potter)]
       make_move(edit model, client, id, potter, moves[dice.below(moves.size)], dice.below(1_000))
-      expect client.send(Server.board.get(id)).cards.map(it => it.points.kept) == model.kept(27)
+      expect kept(client, id) == model.kept(27)
       expect_warnings(model, client, id, turn)
 
       // Staff are warned for just as long as they have something to lose.
@@ -403,7 +403,7 @@ test "loads take just what fits, keep their numbers, and move and unload as the 
         expect tile.warnings.map(it => it.number) == model.withdrawn_ancestors(tile.card.number)
       }
 
-      expect client.send(Server.board.get(id)).cards.map(it => it.points.kept) == model.kept(27)
+      expect kept(client, id) == model.kept(27)
     }
   })
 }

@@ -1,20 +1,17 @@
-import calls { Edit, ExportCall, Seen }
 import tasks
 import test_tabs { BrowserTab, css }
 import server/scenarios { TestClient, becomes_true, kill, start, wait }
-import ../share/glaze { Ingredient, promise_of }
 import ../share/kiln { Details }
+import ../share/tweak { adding }
 import ./account { joined }
-import ./entries
 import ./loading
 import ./loads { NewLoad }
 import ./main { play }
-import ./board
 import ./recipes
 import ./tiles
 import ./helpers/requests {
-  accepting, adding_tile, answer, deleting, deleting_load, enter, hosted_by, moving_tile, reporting,
-  starting, unloading_tiles, withdrawing,
+  accepting, adding_tile, answer, deleting, deleting_load, entering, hosted_by, kept, moving_tile,
+  reporting, rewording, starting, unloading_tiles, withdrawing,
 }
 import ./helpers/screens { choose, on_form, refusal, weighed }
 
@@ -33,10 +30,10 @@ const names: [Str] = ["Leach", "Rutile", "Milky blue", "Iron", "Zinc"]
 fn studio() -> Studio {
   (hana, ann, bo, cy) = (joined("hana"), joined("ann"), joined("bo"), joined("cy"))
   id = hosted_by(hana)
-  enter(ann, id, 0, "Rutile", :add(Ingredient { material: "Rutile", amount: 4 }))
-  enter(bo, id, 1, "Milky blue", :add(Ingredient { material: "Tin", amount: 2 }))
-  enter(ann, id, 0, "Iron", :add(Ingredient { material: "Iron", amount: 25 }))
-  enter(bo, id, 0, "Zinc", :add(Ingredient { material: "Zinc", amount: 3 }))
+  _ = ann.send(entering(id, 0, "Rutile", adding("Rutile", 4)))
+  _ = bo.send(entering(id, 1, "Milky blue", adding("Tin", 2)))
+  _ = ann.send(entering(id, 0, "Iron", adding("Iron", 25)))
+  _ = bo.send(entering(id, 0, "Zinc", adding("Zinc", 3)))
   friday = cy.send(starting("Friday"))
   details = Details { name: "Monday", batch: 100 }
   monday = cy.send(Server.loads.start(NewLoad { details, cone: 10, atmosphere: :reduction }))
@@ -52,15 +49,6 @@ fn Studio.add(self, load_id: Str, entry: Size) -> Int {
 
 fn Studio.numbers(self, load_id: Str) -> List<Int> {
   @cy.send(Server.tiles.get(load_id)).summary.numbers
-}
-
-fn Studio.kept(self) -> List<Int> {
-  @hana.send(Server.board.get(@id)).cards.map(card => card.points.kept)
-}
-
-fn Studio.reword_blue(self) {
-  change = Edit.of(promise_of("Milky blue"), promise_of("Any blue"))
-  _ = @bo.send(Server.entries.reword(@id, 2, change))
 }
 
 // Returns why a move is refused, having checked that it changes neither load.
@@ -90,9 +78,9 @@ test "moved tiles earn nothing until they're unloaded from their new load" with 
     it = studio()
     Studio { friday, monday, cy, .. } = it
     for number in [3, 1] { cy.send(moving_tile(friday, number, monday)) }
-    expect it.kept() == [0, 0, 0, 0, 0]
+    expect kept(it.hana, it.id) == [0, 0, 0, 0, 0]
     cy.send(unloading_tiles(monday, [1, 3]))
-    expect it.kept() == [100, 50, 0, 50, 0]
+    expect kept(it.hana, it.id) == [100, 50, 0, 50, 0]
     expect cy.send(Server.tiles.get(friday)).tiles.map(tile => (tile.number, tile.card.may_test))
       == [(2, true)]
     expect it.add(friday, 4) == 4
@@ -103,7 +91,7 @@ test "a promise's wordings go with its tile, and moving accepts nothing" with sc
   play(() => {
     it = studio()
     Studio { friday, monday, cy, .. } = it
-    it.reword_blue()
+    _ = it.bo.send(rewording(it.id, 2, "Milky blue", "Any blue"))
     is_accepted = each(false, true)
     if is_accepted { cy.send(accepting(friday, 2, "Any blue")) }
     before = cy.send(Server.tiles.get(friday)).tiles[1]
@@ -158,7 +146,7 @@ test "a load with 39 tiles takes one more, and then is full" with scenarios {
     Studio { id, friday, monday, bo, cy, .. } = it
     cy.send(moving_tile(friday, 3, monday))
     for entry in 5..43 {
-      enter(bo, id, 0, "Hold", :schedule("Hold {entry}"))
+      _ = bo.send(entering(id, 0, "Hold", :schedule("Hold {entry}")))
       _ = cy.send(adding_tile(monday, id, entry, "Hold"))
     }
 
@@ -313,7 +301,7 @@ test "a moved tile shows both wordings on its new load" with scenarios, test_tab
   set_time_limit(120s)
   play(() => {
     it = studio()
-    it.reword_blue()
+    _ = it.bo.send(rewording(it.id, 2, "Milky blue", "Any blue"))
     move_on(it.open(it.friday), 2, "Monday")
     tab = it.open(it.monday)
     expect tab.texts(css(".wording")) == [
@@ -385,7 +373,7 @@ test "tiles that arrive out of order are listed, weighed and unloaded in number 
     expect on_form(tab) == in_order and tab.count(css(".mark")) == 2
     choose(tab, 1)
     tab.click("File my reports")
-    expect it.kept() == [100, 50, 0, 50, 0]
+    expect kept(it.hana, it.id) == [100, 50, 0, 50, 0]
   })
 }
 
@@ -403,11 +391,11 @@ test "a form that reports on a moved tile is refused, and the rest is sent witho
     if each(false, true) { tab.reload() }
     tab.click("File my reports")
     expect refusal(tab) == "Nothing was filed. Tile 3: It isn't on this load."
-    expect it.kept() == [0, 0, 0, 0, 0]
+    expect kept(it.hana, it.id) == [0, 0, 0, 0, 0]
     expect tab.is_visible("Tile 3 has been moved to another load.")
     tab.click("Leave out tile 3")
     tab.click("File my reports")
-    expect it.kept() == [50, 50, 0, 0, 0]
+    expect kept(it.hana, it.id) == [50, 50, 0, 0, 0]
     expect it.cy.send(Server.recipes.get(it.id, 1)).firings
         .map(firing => (firing.findings.clay, firing.findings.notes))
       == [("Porcelain", "Streaky")]

@@ -1,6 +1,5 @@
-import calls { ExportCall }
 import test_tabs { css }
-import server/scenarios { TestClient, anonymous, wait }
+import server/scenarios { anonymous, wait }
 import ./main { play }
 import ./picture { plain_png, tagged_png }
 import ./recipes

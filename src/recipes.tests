@@ -1,11 +1,7 @@
-import calls { Seen }
 import test_tabs { css }
 import server/scenarios
-import ../share/glaze { promise_of }
-import ./board
-import ./entries
 import ./main { play }
-import ./helpers/requests { answer, entering, reporting }
+import ./helpers/requests { answer, entering, kept, reporting, withdrawing }
 import ./helpers/screens { table_rows }
 import ./helpers/setups { Contest, busy_contest, small_contest }
 
@@ -61,8 +57,8 @@ test "a recipe warns of each withdrawn ancestor, nearest first, wherever it's of
     Contest { id, hana, ann, bo, cy } = small_contest()
     _ = cy.send(entering(id, 2, "Tin"))
     _ = cy.send(entering(id, 0, "Talc"))
-    hana.send(Server.entries.withdraw(id, 1, Seen.of(promise_of("Iron")), "Runs off the pot"))
-    bo.send(Server.entries.withdraw(id, 2, Seen.of(promise_of("Rutile")), "Blisters"))
+    hana.send(withdrawing(id, 1, "Iron", "Runs off the pot"))
+    bo.send(withdrawing(id, 2, "Rutile", "Blisters"))
     warnings: List<Text> = [
       "#2 Rutile · Withdrawn by bo: Blisters",
       "#1 Iron · Withdrawn by hana: Runs off the pot",
@@ -86,7 +82,7 @@ test "a recipe warns of each withdrawn ancestor, nearest first, wherever it's of
     }
 
     ann.send(reporting(id, 3, "Tin"))
-    expect ann.send(Server.board.get(id)).cards.map(it => it.points.kept) == [12, 13, 25, 50, 0]
+    expect kept(ann, id) == [12, 13, 25, 50, 0]
     expect answer(ann, entering(id, 3, "Zinc")) == "accepted"
   })
 }

@@ -1,10 +1,9 @@
-import calls { ExportCall }
 import tasks
 import test_tabs { css }
 import server/scenarios { becomes_true, wait }
 import ../share/glaze { promise_of }
 import ./main { play }
-import ./helpers/requests { answer, answering, deleting, reporting, revising }
+import ./helpers/requests { answer, deleting, new_report, reporting, revising }
 import ./helpers/setups { Contest, small_contest }
 
 test "nobody tests their own entry, or the starting recipe" with scenarios {
@@ -21,7 +20,7 @@ test "nobody tests their own entry, or the starting recipe" with scenarios {
 test "an outcome that was chosen for another wording is refused" with scenarios {
   play(() => {
     Contest { id, cy, .. } = small_contest()
-    stale = Answer { ..answering(:success), chosen_for: promise_of("Jade") }
+    stale = Answer { ..new_report(:success), chosen_for: promise_of("Jade") }
     expect cy.send(Server.reports.file(id, 1, Seen.of(promise_of("Iron")), stale)) fails e
       and e.code == "changed_elsewhere"
   })

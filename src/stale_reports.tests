@@ -7,13 +7,8 @@ import ../share/contest { Findings, Outcome }
 import ../share/glaze { Promise, promise_of }
 import ./entries
 import ./main { play }
-import ./recipes
-import ./helpers/requests { rewording }
+import ./helpers/requests { findings_on, rewording }
 import ./helpers/setups { Contest, small_contest }
-
-fn filed(member: TestClient, id: Str) -> List<Findings> {
-  member.send(Server.recipes.get(id, 1)).firings.map(it => it.findings)
-}
 
 fn begin_report(member: TestClient, id: Str) -> BrowserTab {
   tab = member.open_tab("/challenges/{id}/recipes/1")
@@ -33,18 +28,19 @@ test "a report that was begun before a rewording isn't filed at the first press"
     (is_reworded, leaves) = (each(true, false), each(true, false))
     tab = begin_report(cy, id)
     if leaves { tab.click("My bench") }
-    if is_reworded { _ = ann.send(rewording(id, 1, "Iron")) }
+    if is_reworded { _ = ann.send(rewording(id, 1, "Iron", "Jade")) }
     if leaves { tab.back() } else { tab.reload() }
     tab.click("File my report")
     if is_reworded {
-      expect filed(cy, id).is_empty() and says_it_changed(tab)
+      expect findings_on(cy, id, 1).is_empty() and says_it_changed(tab)
       expect tab.value("Notes") == "Green as promised"
       tab.click("Didn't get it")
       tab.click("File my report")
     }
 
     outcome: Outcome = if is_reworded { :miss } else { :success }
-    expect filed(cy, id) == [Findings { outcome, clay: "Porcelain", notes: "Green as promised" }]
+    expect findings_on(cy, id, 1)
+      == [Findings { outcome, clay: "Porcelain", notes: "Green as promised" }]
   })
 }
 
@@ -115,14 +111,15 @@ test "an outcome is filed at one press for its own wording, and for another only
     if wording != chosen_for {
       tab.double_click("File my report")
       tab.click("File my report")
-      expect filed(cy, id).is_empty()
+      expect findings_on(cy, id, 1).is_empty()
       if settling is :choose_the_other { outcome = :miss }
       tab.click(if settling is :confirm { "Keep my answer" } else { outcome.label })
       expect not says_it_changed(tab)
     }
 
     tab.click("File my report")
-    expect filed(cy, id) == [Findings { outcome, clay: "Porcelain", notes: "Green as promised" }]
+    expect findings_on(cy, id, 1)
+      == [Findings { outcome, clay: "Porcelain", notes: "Green as promised" }]
   })
 }
 
@@ -134,17 +131,17 @@ test "a rewording that the page hasn't heard of, or that came before the choice,
     tab = cy.open_tab("/challenges/{id}/recipes/1")
     has_heard = each(false, true)
     if not has_heard { tab.click("Got the effect") }
-    _ = ann.send(rewording(id, 1, "Iron"))
+    _ = ann.send(rewording(id, 1, "Iron", "Jade"))
     if has_heard {
       wait(3s)
       tab.click("Got the effect")
     }
 
     tab.click("File my report")
-    expect filed(cy, id).is_empty()
+    expect findings_on(cy, id, 1).is_empty()
     tab.click("Got the effect")
     tab.click("File my report")
-    expect filed(cy, id).size == 1
+    expect findings_on(cy, id, 1).size == 1
   })
 }
 
@@ -154,12 +151,12 @@ test "a promise that's put back as it was needs no confirming" with scenarios, t
     Contest { id, ann, cy, .. } = small_contest()
     tab = begin_report(cy, id)
     for (was, now) in [("Iron", "Gold"), ("Gold", "Iron")] {
-      _ = ann.send(Server.entries.reword(id, 1, Edit.of(promise_of(was), promise_of(now))))
+      _ = ann.send(rewording(id, 1, was, now))
       wait(3s)
     }
 
     tab.click("File my report")
-    expect filed(cy, id).size == 1
+    expect findings_on(cy, id, 1).size == 1
   })
 }
 
@@ -172,7 +169,8 @@ test "a report that's filed leaves no draft, even if its reply is lost" with sce
     tab.click("File my report")
     if each(false, true) { tab.reload() }
     wait(45s)
-    expect filed(cy, id).size == 1 and tab.screen().split_text("Green as promised").list().size == 2
+    expect findings_on(cy, id, 1).size == 1
+      and tab.screen().split_text("Green as promised").list().size == 2
     tab.click("Delete report")
     tab.click("Delete")
     expect tab.value("Notes") == "" and not tab.is_checked("Got the effect")

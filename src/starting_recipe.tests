@@ -1,21 +1,16 @@
 // Withdrawing a challenge's starting recipe.
-import calls { ExportCall, Seen }
 import tasks
 import test_tabs { css }
 import server/scenarios { kill, start, wait }
-import ../share/glaze { promise_of }
 import ./account { joined, signed_in }
 import ./board
-import ./entries
 import ./main { play }
 import ./people { invited }
 import ./recipes
-import ./helpers/requests { adding_tile, answer, entering, hosted_by, reporting, starting }
-import ./helpers/setups { Contest, small_contest }
-
-fn withdrawing_start(id: Str) -> ExportCall<()> {
-  Server.entries.withdraw(id, 0, Seen.of(promise_of("Leach")), "Has lead")
+import ./helpers/requests {
+  adding_tile, answer, entering, hosted_by, reporting, starting, withdrawing,
 }
+import ./helpers/setups { Contest, small_contest }
 
 const withdrawn = "The starting recipe has been withdrawn."
 const barred = "You've acted as a judge in this challenge, so you can't enter it."
@@ -27,8 +22,8 @@ test "every entry warns of a withdrawn starting recipe, and can still be fired a
     Contest { id, hana, ann, cy, .. } = small_contest()
     ann.send(reporting(id, 2, "Rutile"))
     load_id = cy.send(starting("Friday"))
-    hana.send(Server.entries.withdraw(id, 1, Seen.of(promise_of("Iron")), "Runs"))
-    hana.send(withdrawing_start(id))
+    hana.send(withdrawing(id, 1, "Iron", "Runs"))
+    hana.send(withdrawing(id, 0, "Leach", "Has lead"))
     if each(false, true) {
       kill()
       start([])
@@ -68,15 +63,16 @@ test "only a judge withdraws the starting recipe, once, and even after the deadl
     _ = tess.send(entering(id, 0, "Tin"))
     for member in [cy, tess] {
       expect not member.send(Server.recipes.get(id, 0)).may_withdraw
-      expect answer(member, withdrawing_start(id)).starts_with("Only the host, or staff")
+      expect answer(member, withdrawing(id, 0, "Leach", "Has lead"))
+        .starts_with("Only the host, or staff")
     }
 
     other_id = hosted_by(hana)
-    hana.send(withdrawing_start(id))
-    expect answer(hana, withdrawing_start(id)) == withdrawn
+    hana.send(withdrawing(id, 0, "Leach", "Has lead"))
+    expect answer(hana, withdrawing(id, 0, "Leach", "Has lead")) == withdrawn
     wait(168h)
     expect hana.send(Server.recipes.get(other_id, 0)).may_withdraw
-    hana.send(withdrawing_start(other_id))
+    hana.send(withdrawing(other_id, 0, "Leach", "Has lead"))
     expect cy.send(Server.board.get(other_id)).cards[0].withdrawal == "Withdrawn by hana: Has lead"
   })
 }
@@ -108,7 +104,7 @@ test "of two judges who withdraw it at once, just one is named, and barred" with
     Contest { id, cy, .. } = small_contest()
     (names, judges) = (["sam", "tess"], [invited("sam", :staff).0, invited("tess", :staff).0])
     simulate(only: [], () => {
-      answers = tasks.map_index(2, i => answer(judges[i], withdrawing_start(id)))
+      answers = tasks.map_index(2, i => answer(judges[i], withdrawing(id, 0, "Leach", "Has lead")))
       expect answers.sorted() == [withdrawn, "accepted"]
       first = Int(answers[1] == "accepted")
       expect cy.send(Server.board.get(id)).cards[0].withdrawal
@@ -124,7 +120,7 @@ test "a challenge with nothing left to remix says so" with scenarios, test_tabs 
   play(() => {
     hana = joined("hana")
     id = hosted_by(hana)
-    hana.send(withdrawing_start(id))
+    hana.send(withdrawing(id, 0, "Leach", "Has lead"))
     expect hana.open_tab("/challenges/{id}")
       .is_visible("The starting recipe has been withdrawn, so there's nothing to remix.")
   })

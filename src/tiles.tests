@@ -1,14 +1,13 @@
-import calls { Seen }
 import test_tabs { BrowserTab, css }
 import server/scenarios { TestClient, wait }
-import ../share/glaze { Ingredient, promise_of }
+import ../share/glaze { Ingredient }
 import ../share/tweak { adding }
 import ./account { joined }
 import ./main { play, play_with }
 import ./challenges
 import ./helpers/requests {
-  adding_tile, celadon_challenge, close, deleting, enter, reporting, starting, striking,
-  withdraw_rutile,
+  adding_tile, celadon_challenge, closing, deleting, entering, reporting, starting, striking,
+  withdrawing,
 }
 import ./helpers/screens { totals, weighed }
 import ./helpers/setups { Club, club, loaded_club }
@@ -29,8 +28,8 @@ test "a tile that isn't waiting stays on its load, with each reason" with scenar
 
     cy.send(reporting(celadon, 1, "Rutile"))
     hana.send(striking(hana, celadon))
-    withdraw_rutile(hana, celadon)
-    close(hana, woodash)
+    hana.send(withdrawing(celadon, 1, "Rutile", "Runs off the pot"))
+    hana.send(closing(hana, woodash))
     expect reasons(cy, friday) == [
       "You've reported on it. Withdrawn by hana: Runs off the pot",
       "",
@@ -84,9 +83,9 @@ test "a load gives its waiting tiles' soonest deadline, and warns if their sched
     expect tab.count(css("#schedules")) == 0
 
     // Entry 8 goes back to the first schedule, in other capitals and spacing.
-    enter(bo, celadon, 0, "Slow", :schedule("Slow cool"))
-    enter(bo, celadon, 6, "Talc", adding("Talc"))
-    enter(bo, celadon, 7, "Natural", :schedule("NATURAL  cooling"))
+    _ = bo.send(entering(celadon, 0, "Slow", :schedule("Slow cool")))
+    _ = bo.send(entering(celadon, 6, "Talc", adding("Talc")))
+    _ = bo.send(entering(celadon, 7, "Natural", :schedule("NATURAL  cooling")))
     _ = cy.send(adding_tile(friday, celadon, 8, "Natural"))
     tab.reload()
     expect tab.count(css("#schedules")) == 0
@@ -95,7 +94,7 @@ test "a load gives its waiting tiles' soonest deadline, and warns if their sched
     expect tab.has_text(css("#schedules"), "schedules differ")
 
     cy.send(reporting(celadon, 6, "Slow"))
-    close(hana, woodash)
+    hana.send(closing(hana, woodash))
     tab.reload()
     expect tab.has_text(
       css("#deadline"),
@@ -111,8 +110,8 @@ test "schedules don't differ by a missing space" with scenarios, test_tabs {
   set_time_limit(120s)
   play(() => {
     Club { celadon, friday, bo, cy, .. } = club()
-    enter(bo, celadon, 1, "Spaced", :schedule("Hold 10 min"))
-    enter(bo, celadon, 2, "Joined", :schedule("Hold 10min"))
+    _ = bo.send(entering(celadon, 1, "Spaced", :schedule("Hold 10 min")))
+    _ = bo.send(entering(celadon, 2, "Joined", :schedule("Hold 10min")))
     _ = cy.send(adding_tile(friday, celadon, 6, "Spaced"))
     _ = cy.send(adding_tile(friday, celadon, 7, "Joined"))
     tab = cy.open_tab("/bench/loads/{friday}")
@@ -166,8 +165,8 @@ test "the sheet lists other tiles apart, and prints the warnings" with scenarios
   set_time_limit(120s)
   play(() => {
     Club { celadon, woodash, friday, hana, bo, cy, .. } = loaded_club()
-    withdraw_rutile(hana, celadon)
-    close(hana, woodash)
+    hana.send(withdrawing(celadon, 1, "Rutile", "Runs off the pot"))
+    hana.send(closing(hana, woodash))
     tab = cy.open_tab("/bench/loads/{friday}?show=sheet")
     tab.set_printing(true)
     expect weighed(tab) == ["Tile 2"] and totals(tab)[0] == "Feldspar 75.47"
@@ -178,12 +177,12 @@ test "the sheet lists other tiles apart, and prints the warnings" with scenarios
       "Tile 3 Ashen Woodash #1 · by ann Its challenge has closed.",
     ]
 
-    enter(bo, celadon, 0, "Slow", :schedule("Slow cool"))
+    _ = bo.send(entering(celadon, 0, "Slow", :schedule("Slow cool")))
     _ = cy.send(adding_tile(friday, celadon, 6, "Slow"))
     wait(3s)
     expect tab.has_text(css("#schedules"), "schedules differ") and tab.is_visible("Slow cool")
 
-    close(hana, celadon)
+    hana.send(closing(hana, celadon))
     wait(3s)
     expect tab.is_visible("No tile is waiting, so there's nothing to weigh.")
     expect tab.count(css("table, #deadline, #schedules")) == 0
@@ -200,7 +199,7 @@ test "the sheet of a full load leaves no material out" with scenarios, test_tabs
       challenge.formula.ingredients =
         List.filled_by(30, j => Ingredient { material: "Frit {30 * i + j}", amount: 1 })
       id = hana.send(Server.challenges.host(challenge))
-      enter(ann, id, 0, "Slow", :schedule("Slow cool"))
+      _ = ann.send(entering(id, 0, "Slow", :schedule("Slow cool")))
       _ = cy.send(adding_tile(load_id, id, 1, "Slow"))
     }
 

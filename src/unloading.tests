@@ -1,37 +1,22 @@
-import calls { Edit, ExportCall }
 import tasks
 import test_tabs { BrowserTab, css }
 import server/scenarios { wait }
-import ../share/glaze { promise_of }
 import ../share/tweak { adding }
-import ./entries
 import ./loading
 import ./main { play }
 import ./tiles
-import ./board
 import ./recipes
 import ./helpers/requests {
-  accepting, adding_photo, adding_tile, answer, close, deleting, deleting_load, enter, reporting,
-  revising, striking, unloading_tiles, withdraw_rutile,
+  accepting, adding_photo, adding_tile, answer, closing, deleting, deleting_load, entering,
+  findings_on, kept, reporting, revising, rewording, striking, unloading_tiles, withdrawing,
 }
 import ./helpers/screens { choose, on_form, refusal, totals, weighed }
 import ./helpers/setups { Club, loaded_club }
-
-// What Celadon's starting recipe, Rutile and Milky blue have kept.
-fn kept(club: Club) -> List<Int> {
-  club.hana.send(Server.board.get(club.celadon)).cards[..3].map(card => card.points.kept)
-}
 
 fn waiting(club: Club) -> List<Int> {
   club.cy.send(Server.tiles.get(club.friday)).tiles
     .filter(it => it.card.may_test)
     .map(it => it.number)
-}
-
-fn reword_blue(club: Club, was: Str, now: Str) {
-  _ = club.bo.send(
-    Server.entries.reword(club.celadon, 2, Edit.of(promise_of(was), promise_of(now)))
-  )
 }
 
 test "unloading files a report for each tile that has an outcome, once" with scenarios {
@@ -45,18 +30,18 @@ test "unloading files a report for each tile that has an outcome, once" with sce
     ]
     call = Server.unloading.unload(friday, Unloading { clay: "Porcelain", marks })
     cy.send(call)
-    expect kept(club) == [75, 75, 50] and waiting(club) == [3]
+    expect kept(club.hana, celadon) == [75, 75, 50, 0, 0, 0] and waiting(club) == [3]
     expect cy.send(Server.recipes.get(celadon, 1)).firings.map(it => (it.tester, it.findings))
       == [("cy", Findings { outcome: :success, clay: "Porcelain", notes: "Streaky" })]
 
     expect answer(cy, call)
       == "Nothing was filed. Tile 1: You've already reported on this entry. Tile 2: You've already reported on this entry."
-    expect kept(club) == [75, 75, 50]
+    expect kept(club.hana, celadon) == [75, 75, 50, 0, 0, 0]
 
     cy.send(deleting(celadon, 2))
     expect waiting(club) == [2, 3]
     cy.send(deleting_load(cy, friday))
-    expect kept(club) == [50, 50, 0]
+    expect kept(club.hana, celadon) == [50, 50, 0, 0, 0, 0]
   })
 }
 
@@ -108,12 +93,12 @@ test "if any report can't be filed none is, and the refusal names each such tile
   play(() => {
     club = loaded_club()
     Club { celadon, woodash, friday, hana, cy, .. } = club
-    withdraw_rutile(hana, celadon)
-    close(hana, woodash)
+    hana.send(withdrawing(celadon, 1, "Rutile", "Runs off the pot"))
+    hana.send(closing(hana, woodash))
     expect answer(cy, unloading_tiles(friday, [1, 2, 3])) == withdrawn_and_closed
-    expect kept(club) == [0, 0, 0] and waiting(club) == [2]
+    expect kept(hana, celadon) == [0, 0, 0, 0, 0, 0] and waiting(club) == [2]
     cy.send(unloading_tiles(friday, [2]))
-    expect kept(club) == [25, 25, 50]
+    expect kept(hana, celadon) == [25, 25, 50, 0, 0, 0]
   })
 }
 
@@ -124,17 +109,18 @@ test "each rewording has to be accepted before its tile is unloaded" with scenar
   play(() => {
     club = loaded_club()
     Club { friday, cy, .. } = club
-    reword_blue(club, "Milky blue", "Any blue")
+    _ = club.bo.send(rewording(club.celadon, 2, "Milky blue", "Any blue"))
     expect answer(cy, unloading_tiles(friday, [1, 2])) == reworded
     cy.send(accepting(friday, 2, "Any blue"))
-    reword_blue(club, "Any blue", "Milky blue")
+    _ = club.bo.send(rewording(club.celadon, 2, "Any blue", "Milky blue"))
     expect answer(cy, unloading_tiles(friday, [1, 2])) == reworded
-    reword_blue(club, "Milky blue", "Any color")
+    _ = club.bo.send(rewording(club.celadon, 2, "Milky blue", "Any color"))
     expect cy.send(accepting(friday, 2, "Any blue")) fails e and e.code == "changed_elsewhere"
-    expect answer(cy, unloading_tiles(friday, [1, 2])) == reworded and kept(club) == [0, 0, 0]
+    expect answer(cy, unloading_tiles(friday, [1, 2])) == reworded
+      and kept(club.hana, club.celadon) == [0, 0, 0, 0, 0, 0]
     cy.send(accepting(friday, 2, "Any color"))
     cy.send(unloading_tiles(friday, [1, 2]))
-    expect kept(club) == [75, 75, 50]
+    expect kept(club.hana, club.celadon) == [75, 75, 50, 0, 0, 0]
   })
 }
 
@@ -143,13 +129,11 @@ test "an unloading that races a report, or a rewording, is filed whole or not at
   play(() => {
     club = loaded_club()
     Club { celadon, friday, bo, cy, .. } = club
-    rewording =
-      Server.entries.reword(celadon, 2, Edit.of(promise_of("Milky blue"), promise_of("Any blue")))
     simulate(only: [], () => {
       [is_unloaded, is_reported, is_reworded] = tasks.map_index(3, i => match i {
         0 => answer(cy, unloading_tiles(friday, [1, 2, 3])) == "accepted"
         1 => answer(cy, reporting(celadon, 1, "Rutile")) == "accepted"
-        else => answer(bo, rewording) == "accepted"
+        else => answer(bo, rewording(celadon, 2, "Milky blue", "Any blue")) == "accepted"
       }) else panic("there were three calls")
 
       expect is_reported != is_unloaded and is_reworded != is_unloaded
@@ -166,7 +150,7 @@ test "an unloading is filed whole or not at all, even if the server crashes or i
     _ = simulate(() => same_call.post_call(unloading_tiles(club.friday, [1, 2, 3])))
     expect waiting(club).size is 0 | 3
     same_call.send(unloading_tiles(club.friday, [1, 2, 3]))
-    expect kept(club) == [75, 75, 50] and waiting(club).is_empty()
+    expect kept(club.hana, club.celadon) == [75, 75, 50, 0, 0, 0] and waiting(club).is_empty()
   })
 }
 
@@ -183,7 +167,7 @@ test "a load shows both wordings of a promise, and its owner accepts the new one
     club = loaded_club()
     tab = club.cy.open_tab("/bench/loads/{club.friday}")
     expect wordings(tab).is_empty()
-    reword_blue(club, "Milky blue", "Any blue")
+    _ = club.bo.send(rewording(club.celadon, 2, "Milky blue", "Any blue"))
     wait(3s)
     first: Text = "When you loaded it Milky blue, glossy: “Comes out Milky blue”"
     expect wordings(tab) == [first, "Now Any blue, glossy: “Comes out Any blue”"]
@@ -192,7 +176,7 @@ test "a load shows both wordings of a promise, and its owner accepts the new one
       == [first, "Now, which you've accepted Any blue, glossy: “Comes out Any blue”"]
     expect not tab.is_visible(accept_blue)
 
-    reword_blue(club, "Any blue", "Any color")
+    _ = club.bo.send(rewording(club.celadon, 2, "Any blue", "Any color"))
     wait(3s)
     expect wordings(tab) == [
       first,
@@ -212,10 +196,6 @@ fn open_form(club: Club) -> BrowserTab {
   tab
 }
 
-fn findings_on(club: Club, id: Str, number: Size) -> List<Findings> {
-  club.cy.send(Server.recipes.get(id, number)).firings.map(it => it.findings)
-}
-
 test "a member unloads some tiles, and then the rest" with scenarios, test_tabs {
   set_time_limit(120s)
   play(() => {
@@ -231,9 +211,9 @@ test "a member unloads some tiles, and then the rest" with scenarios, test_tabs 
     tab.type("Notes on tile 1", "Streaky")
     tab.type("Notes on tile 3", "Still hot")
     tab.click("File my reports")
-    expect kept(club) == [75, 75, 50] and on_form(tab) == ["Tile 3"]
+    expect kept(club.hana, club.celadon) == [75, 75, 50, 0, 0, 0] and on_form(tab) == ["Tile 3"]
     expect tab.texts(css(".outcomes label:has(:checked)")) == ["Not yet"]
-    expect findings_on(club, club.celadon, 1)
+    expect findings_on(club.cy, club.celadon, 1)
       == [Findings { outcome: :success, clay: "Porcelain", notes: "Streaky" }]
 
     tab.click("Sheet")
@@ -241,7 +221,7 @@ test "a member unloads some tiles, and then the rest" with scenarios, test_tabs 
     tab.click("Unload")
     choose(tab, 3, "Didn't get it")
     tab.click("File my reports")
-    expect findings_on(club, club.woodash, 1)
+    expect findings_on(club.cy, club.woodash, 1)
       == [Findings { outcome: :miss, clay: "Porcelain", notes: "Still hot" }]
     expect tab.is_visible("No tile is waiting for a report.") and on_form(tab).is_empty()
 
@@ -261,8 +241,8 @@ test "a refused form keeps what was typed, and the rest is sent without retyping
     tab = open_form(club)
     for number in [1, 2, 3] { choose(tab, number) }
     tab.type("Notes on tile 2", "Milky indeed")
-    withdraw_rutile(club.hana, club.celadon)
-    close(club.hana, club.woodash)
+    club.hana.send(withdrawing(club.celadon, 1, "Rutile", "Runs off the pot"))
+    club.hana.send(closing(club.hana, club.woodash))
 
     // The page may or may not have heard of those yet.
     match each("at once", "later", "after a reload") {
@@ -272,7 +252,8 @@ test "a refused form keeps what was typed, and the rest is sent without retyping
     }
 
     tab.click("File my reports")
-    expect refusal(tab) == withdrawn_and_closed and kept(club) == [0, 0, 0]
+    expect refusal(tab) == withdrawn_and_closed
+      and kept(club.hana, club.celadon) == [0, 0, 0, 0, 0, 0]
     expect tab.texts(css(".mark .alert"))
       == ["Withdrawn by hana: Runs off the pot", "Its challenge has closed."]
     tab.click("Sheet")
@@ -281,8 +262,8 @@ test "a refused form keeps what was typed, and the rest is sent without retyping
     tab.click("Leave out tiles 1 and 3")
     expect on_form(tab) == ["Tile 2"]
     tab.click("File my reports")
-    expect kept(club) == [25, 25, 50]
-    expect findings_on(club, club.celadon, 2)
+    expect kept(club.hana, club.celadon) == [25, 25, 50, 0, 0, 0]
+    expect findings_on(club.cy, club.celadon, 2)
       == [Findings { outcome: :success, clay: "Porcelain", notes: "Milky indeed" }]
   })
 }
@@ -315,7 +296,7 @@ test "a new promise is accepted on the form, which is filed once even if the rep
     club = loaded_club()
     tab = open_form(club)
     for number in [1, 2] { choose(tab, number) }
-    reword_blue(club, "Milky blue", "Any blue")
+    _ = club.bo.send(rewording(club.celadon, 2, "Milky blue", "Any blue"))
     tab.click("File my reports")
     expect refusal(tab) == reworded and wordings(tab).size == 2
     expect tab.is_visible("Leave out tile 2")
@@ -324,7 +305,9 @@ test "a new promise is accepted on the form, which is filed once even if the rep
     tab.set_network(:lost_reply(1))
     tab.click("File my reports")
     wait(45s)
-    expect kept(club) == [75, 75, 50] and on_form(tab) == ["Tile 3"] and refusal(tab) == ""
+    expect kept(club.hana, club.celadon) == [75, 75, 50, 0, 0, 0]
+      and on_form(tab) == ["Tile 3"]
+      and refusal(tab) == ""
   })
 }
 
@@ -333,10 +316,10 @@ test "an outcome that was chosen for a passing wording isn't filed for the accep
   set_time_limit(120s)
   play(() => {
     club = loaded_club()
-    reword_blue(club, "Milky blue", "Any blue")
+    _ = club.bo.send(rewording(club.celadon, 2, "Milky blue", "Any blue"))
     tab = open_form(club)
     choose(tab, 2)
-    reword_blue(club, "Any blue", "Milky blue")
+    _ = club.bo.send(rewording(club.celadon, 2, "Any blue", "Milky blue"))
     match each("at once", "later", "after a reload") {
       "at once" => {}
       "later" => wait(3s)
@@ -357,7 +340,7 @@ test "an outcome that was chosen for a new wording is filed once that's accepted
   set_time_limit(120s)
   play(() => {
     club = loaded_club()
-    reword_blue(club, "Milky blue", "Any blue")
+    _ = club.bo.send(rewording(club.celadon, 2, "Milky blue", "Any blue"))
     tab = open_form(club)
     choose(tab, 2)
     tab.click(accept_blue)
@@ -371,10 +354,10 @@ test "each of a load's views fits a phone, and an outcome is large enough for a 
   set_time_limit(120s)
   play(() => {
     club = loaded_club()
-    enter(club.bo, club.celadon, 0, "W".repeat(60), adding("W".repeat(60)))
-    enter(club.bo, club.celadon, 0, "M".repeat(60), adding("M".repeat(60)))
+    _ = club.bo.send(entering(club.celadon, 0, "W".repeat(60), adding("W".repeat(60))))
+    _ = club.bo.send(entering(club.celadon, 0, "M".repeat(60), adding("M".repeat(60))))
     _ = club.cy.send(adding_tile(club.friday, club.celadon, 6, "W".repeat(60)))
-    reword_blue(club, "Milky blue", "B".repeat(60))
+    _ = club.bo.send(rewording(club.celadon, 2, "Milky blue", "B".repeat(60)))
     tab = open_form(club)
     tab.resize(340, 700)
     for view in ["Tiles", "What fits", "Sheet", "Unload"] {

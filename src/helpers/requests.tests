@@ -39,39 +39,43 @@ pub fn hosted_by(member: TestClient, award: Award = 100) -> Text {
   member.send(Server.challenges.host(celadon_challenge(award: award)))
 }
 
-pub fn close(judge: TestClient, id: Str) {
-  judge.send(Server.challenges.close(id, Seen.of(judge.send(Server.board.get(id)).terms)))
+pub fn closing(judge: TestClient, id: Str) -> ExportCall<()> {
+  Server.challenges.close(id, Seen.of(judge.send(Server.board.get(id)).terms))
 }
 
-// The entry adds a material, and is named after it.
-pub fn entering(id: Str, parent: Size, name: Str) -> ExportCall<Size> {
-  Server.entries.enter(id, parent, NewEntry { tweak: adding(name), promise: promise_of(name) })
+// With no `tweak`, the entry adds two parts of a material that has its name.
+pub fn entering(id: Str, parent: Size, name: Str, tweak: Tweak? = none) -> ExportCall<Size> {
+  entry = NewEntry { tweak: tweak else adding(name), promise: promise_of(name) }
+  Server.entries.enter(id, parent, entry)
 }
 
-pub fn enter(member: TestClient, id: Str, parent: Size, name: Str, tweak: Tweak) {
-  _ = member.send(Server.entries.enter(id, parent, NewEntry { tweak, promise: promise_of(name) }))
+pub fn rewording(id: Str, number: Size, name: Str, new_name: Str) -> ExportCall<Promise> {
+  Server.entries.reword(id, number, Edit.of(promise_of(name), promise_of(new_name)))
 }
 
-pub fn rewording(id: Str, number: Size, name: Str) -> ExportCall<Promise> {
-  Server.entries.reword(id, number, Edit.of(promise_of(name), promise_of("Jade")))
+// The starting recipe is number 0.
+pub fn withdrawing(
+  id: Str,
+  number: Size,
+  name: Str,
+  reason: Str = "It shivers.",
+) -> ExportCall<()> {
+  Server.entries.withdraw(id, number, Seen.of(promise_of(name)), reason)
 }
 
-pub fn withdrawing(id: Str, number: Size, name: Str) -> ExportCall<()> {
-  Server.entries.withdraw(id, number, Seen.of(promise_of(name)), "It shivers.")
-}
-
-pub fn withdraw_rutile(judge: TestClient, id: Str) {
-  judge.send(Server.entries.withdraw(id, 1, Seen.of(promise_of("Rutile")), "Runs off the pot"))
+// The points that each recipe has kept, from the starting one on.
+pub fn kept(member: TestClient, id: Str) -> List<Int> {
+  member.send(Server.board.get(id)).cards.map(card => card.points.kept)
 }
 
 // ## Reports
 
 pub fn found(outcome: Outcome) -> Findings { Findings { outcome, clay: "Porcelain", notes: "" } }
 
-pub fn answering(outcome: Outcome) -> Answer { Answer { outcome, clay: "Porcelain", notes: "" } }
+pub fn new_report(outcome: Outcome) -> Answer { Answer { outcome, clay: "Porcelain", notes: "" } }
 
 pub fn reporting(id: Str, number: Size, name: Str, outcome: Outcome = :success) -> ExportCall<()> {
-  Server.reports.file(id, number, Seen.of(promise_of(name)), answering(outcome))
+  Server.reports.file(id, number, Seen.of(promise_of(name)), new_report(outcome))
 }
 
 pub fn revising(id: Str, number: Size) -> ExportCall<Findings> {
@@ -88,6 +92,11 @@ pub fn striking(judge: TestClient, id: Str) -> ExportCall<()> {
 
 pub fn restoring(judge: TestClient, id: Str) -> ExportCall<()> {
   Server.judging.restore(id, newest_report(judge, id))
+}
+
+// The newest comes first.
+pub fn findings_on(member: TestClient, id: Str, number: Size) -> List<Findings> {
+  member.send(Server.recipes.get(id, number)).firings.map(it => it.findings)
 }
 
 // The newest report on the challenge's first entry, as this member sees it.

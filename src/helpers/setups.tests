@@ -2,11 +2,10 @@
 import time
 import server/scenarios { TestClient }
 import ../../share/glaze { Ingredient }
+import ../../share/tweak { adding }
 import ../account { joined }
 import ../challenges
-import ./requests {
-  adding_tile, celadon_challenge, enter, entering, hosted_by, reporting, starting,
-}
+import ./requests { adding_tile, celadon_challenge, entering, hosted_by, reporting, starting }
 
 // ## One challenge
 
@@ -66,12 +65,12 @@ pub fn club() -> Club {
   ]
   celadon = hana.send(Server.challenges.host(first))
   woodash = hana.send(Server.challenges.host(second))
-  enter(ann, celadon, 0, "Rutile", :add(Ingredient { material: "Rutile", amount: 4 }))
-  enter(bo, celadon, 1, "Milky blue", :add(Ingredient { material: "Tin", amount: 2 }))
-  enter(ann, celadon, 0, "Cooler", :cone(6))
-  enter(cy, celadon, 0, "Iron", :add(Ingredient { material: "Iron", amount: 2 }))
-  enter(bo, celadon, 3, "Zinc", :add(Ingredient { material: "Zinc", amount: 3 }))
-  enter(ann, woodash, 0, "Ashen", :adjust(Ingredient { material: "Ash", amount: 75 }))
+  _ = ann.send(entering(celadon, 0, "Rutile", adding("Rutile", 4)))
+  _ = bo.send(entering(celadon, 1, "Milky blue", adding("Tin", 2)))
+  _ = ann.send(entering(celadon, 0, "Cooler", :cone(6)))
+  _ = cy.send(entering(celadon, 0, "Iron", adding("Iron", 2)))
+  _ = bo.send(entering(celadon, 3, "Zinc", adding("Zinc", 3)))
+  _ = ann.send(entering(woodash, 0, "Ashen", :adjust(Ingredient { material: "Ash", amount: 75 })))
   Club { celadon, woodash, friday: cy.send(starting("Friday")), hana, ann, bo, cy }
 }
 
