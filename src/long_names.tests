@@ -3,13 +3,13 @@ import random
 import test_tabs { BrowserTab, css }
 import server/scenarios
 import ../share/glaze { Ingredient }
-import ../share/kiln
 import ../share/tweak { Swap, adding }
 import ./account { joined }
 import ./challenges
-import ./loads { NewLoad }
 import ./main { play }
-import ./helpers/requests { adding_tile, celadon_challenge, entering, hosted_by, withdrawing }
+import ./helpers/requests {
+  adding_tile, celadon_challenge, entering, hosted_by, starting, withdrawing,
+}
 import ./helpers/screens { is_inside }
 
 table Medium | width: Int {
@@ -52,8 +52,7 @@ test "a long name leaves each tile's weights in its own card" with scenarios, te
     )
     _ = ann.send(entering(id, 0, "Borate", adding(name, 25)))
     _ = ann.send(entering(id, 0, "Zinc", adding("Zinc", 3)))
-    details = kiln.Details { name: "Friday", batch: 100 }
-    load_id = cy.send(Server.loads.start(NewLoad { details, cone: 10, atmosphere: :reduction }))
+    load_id = cy.send(starting("Friday", batch: 100))
     _ = cy.send(adding_tile(load_id, id, 1, "Borate"))
     _ = cy.send(adding_tile(load_id, id, 2, "Zinc"))
 
@@ -128,8 +127,7 @@ test "whatever things are called, every table is whole, with the largest figures
     })))
 
     ann.send(withdrawing(id, 1, names[0]))
-    details = kiln.Details { name: long_name(edit dice, "L", among), batch: 100_000 }
-    load_id = cy.send(Server.loads.start(NewLoad { details, cone: 10, atmosphere: :reduction }))
+    load_id = cy.send(starting(long_name(edit dice, "L", among), batch: 100_000))
     _ = cy.send(adding_tile(load_id, id, 2, names[1]))
 
     // Entry 1 is withdrawn, 2 is on the load, and 3 is offered to it.

@@ -1,97 +1,66 @@
 import tasks
 import test_tabs { BrowserTab, css }
 import server/scenarios { TestClient, becomes_true, kill, start, wait }
-import ../share/kiln { Details }
-import ../share/tweak { adding }
-import ./account { joined }
 import ./loading
-import ./loads { NewLoad }
 import ./main { play }
-import ./recipes
 import ./tiles
 import ./helpers/requests {
-  accepting, adding_tile, answer, deleting, deleting_load, entering, hosted_by, kept, moving_tile,
+  accepting, adding_tile, answer, deleting, deleting_load, entering, findings_on, kept, moving_tile,
   reporting, rewording, starting, unloading_tiles, withdrawing,
 }
 import ./helpers/screens { choose, on_form, refusal, weighed }
+import ./helpers/setups { Club, loaded_club }
 
-data Studio {
-  id: Text,
-  friday: Text,
-  monday: Text,
-  hana: TestClient,
-  bo: TestClient,
-  cy: TestClient,
+// Adds Cy's empty load Monday, with batches of 100 g, and Bo's Talc (6), which fits both loads.
+fn club_with_monday() -> (Club, Text) {
+  loaded = loaded_club()
+  _ = loaded.bo.send(entering(loaded.celadon, 0, "Talc"))
+  monday = loaded.cy.send(starting("Monday", batch: 100))
+  (loaded, monday)
 }
 
-const names: [Str] = ["Leach", "Rutile", "Milky blue", "Iron", "Zinc"]
-
-// Cy's Friday has entries 1, 2 and 3 as tiles 1, 2 and 3. Monday is empty, with batches of 100 g.
-fn studio() -> Studio {
-  (hana, ann, bo, cy) = (joined("hana"), joined("ann"), joined("bo"), joined("cy"))
-  id = hosted_by(hana)
-  _ = ann.send(entering(id, 0, "Rutile", adding("Rutile", 4)))
-  _ = bo.send(entering(id, 1, "Milky blue", adding("Tin", 2)))
-  _ = ann.send(entering(id, 0, "Iron", adding("Iron", 25)))
-  _ = bo.send(entering(id, 0, "Zinc", adding("Zinc", 3)))
-  friday = cy.send(starting("Friday"))
-  details = Details { name: "Monday", batch: 100 }
-  monday = cy.send(Server.loads.start(NewLoad { details, cone: 10, atmosphere: :reduction }))
-  made = Studio { id, friday, monday, hana, bo, cy }
-  for entry in 1..=3 { expect made.add(friday, entry) == entry }
-  made
-}
-
-// Returns the tile's number.
-fn Studio.add(self, load_id: Str, entry: Size) -> Int {
-  @cy.send(adding_tile(load_id, @id, entry, names[entry]))
-}
-
-fn Studio.numbers(self, load_id: Str) -> List<Int> {
-  @cy.send(Server.tiles.get(load_id)).summary.numbers
+fn numbers(owner: TestClient, load_id: Str) -> List<Int> {
+  owner.send(Server.tiles.get(load_id)).summary.numbers
 }
 
 // Returns why a move is refused, having checked that it changes neither load.
-fn Studio.refusal(self, load_id: Str, number: Int, target_id: Str) -> Text {
-  before = [load_id, target_id].map(it => @cy.send(Server.tiles.get(it)))
-  reason = answer(@cy, moving_tile(load_id, number, target_id))
-  expect [load_id, target_id].map(it => @cy.send(Server.tiles.get(it))) == before
+fn refused_move(owner: TestClient, load_id: Str, number: Int, target_id: Str) -> Text {
+  before = [load_id, target_id].map(it => owner.send(Server.tiles.get(it)))
+  reason = answer(owner, moving_tile(load_id, number, target_id))
+  expect [load_id, target_id].map(it => owner.send(Server.tiles.get(it))) == before
   reason
 }
 
 test "a moved tile keeps its number, and both loads count on from their highest" with scenarios {
   play(() => {
-    it = studio()
-    Studio { friday, monday, cy, .. } = it
+    (Club { celadon, friday, cy, .. }, monday) = club_with_monday()
     cy.send(moving_tile(friday, 3, monday))
-    expect it.numbers(friday) == [1, 2] and it.numbers(monday) == [3]
+    expect numbers(cy, friday) == [1, 2] and numbers(cy, monday) == [3]
     kill()
     start([])
-    expect it.add(monday, 4) == 4
+    expect cy.send(adding_tile(monday, celadon, 6, "Talc")) == 4
     cy.send(moving_tile(friday, 1, monday))
-    expect it.numbers(friday) == [2] and it.numbers(monday) == [1, 3, 4]
+    expect numbers(cy, friday) == [2] and numbers(cy, monday) == [1, 3, 4]
   })
 }
 
 test "moved tiles earn nothing until they're unloaded from their new load" with scenarios {
   play(() => {
-    it = studio()
-    Studio { friday, monday, cy, .. } = it
+    (Club { celadon, woodash, friday, cy, .. }, monday) = club_with_monday()
     for number in [3, 1] { cy.send(moving_tile(friday, number, monday)) }
-    expect kept(it.hana, it.id) == [0, 0, 0, 0, 0]
+    expect kept(cy, celadon) == [0, 0, 0, 0, 0, 0, 0] and kept(cy, woodash) == [0, 0]
     cy.send(unloading_tiles(monday, [1, 3]))
-    expect kept(it.hana, it.id) == [100, 50, 0, 50, 0]
+    expect kept(cy, celadon) == [50, 50, 0, 0, 0, 0, 0] and kept(cy, woodash) == [50, 50]
     expect cy.send(Server.tiles.get(friday)).tiles.map(tile => (tile.number, tile.card.may_test))
       == [(2, true)]
-    expect it.add(friday, 4) == 4
+    expect cy.send(adding_tile(friday, celadon, 6, "Talc")) == 4
   })
 }
 
 test "a promise's wordings go with its tile, and moving accepts nothing" with scenarios {
   play(() => {
-    it = studio()
-    Studio { friday, monday, cy, .. } = it
-    _ = it.bo.send(rewording(it.id, 2, "Milky blue", "Any blue"))
+    (Club { celadon, friday, bo, cy, .. }, monday) = club_with_monday()
+    _ = bo.send(rewording(celadon, 2, "Milky blue", "Any blue"))
     is_accepted = each(false, true)
     if is_accepted { cy.send(accepting(friday, 2, "Any blue")) }
     before = cy.send(Server.tiles.get(friday)).tiles[1]
@@ -108,51 +77,48 @@ test "a promise's wordings go with its tile, and moving accepts nothing" with sc
 
 test "a tile can't go to its own load, or to one with another firing" with scenarios {
   play(() => {
-    it = studio()
-    Studio { friday, monday, cy, .. } = it
-    expect it.refusal(friday, 1, friday) == "Tile 1 is already on this load."
-    expect it.refusal(friday, 1, cy.send(starting("Low", 6)))
+    (Club { friday, cy, .. }, monday) = club_with_monday()
+    expect refused_move(cy, friday, 1, friday) == "Tile 1 is already on this load."
+    expect refused_move(cy, friday, 1, cy.send(starting("Low", 6)))
       == "That load has another firing: Cone 6 reduction."
-    expect it.refusal(friday, 1, cy.send(starting("Salty", 10, :soda)))
+    expect refused_move(cy, friday, 1, cy.send(starting("Salty", 10, :soda)))
       == "That load has another firing: Cone 10 soda."
-    expect it.refusal(friday, 4, monday) == "Tile 4 isn't on this load."
+    expect refused_move(cy, friday, 4, monday) == "Tile 4 isn't on this load."
     cy.send(deleting_load(cy, monday))
     expect answer(cy, moving_tile(friday, 1, monday)).starts_with("There's no such load.")
-    expect it.numbers(friday) == [1, 2, 3]
+    expect numbers(cy, friday) == [1, 2, 3]
   })
 }
 
 test "a tile only moves while it's waiting" with scenarios {
   play(() => {
-    it = studio()
-    Studio { id, friday, monday, hana, cy, .. } = it
-    cy.send(reporting(id, 1, "Rutile"))
-    hana.send(withdrawing(id, 3, "Iron"))
-    expect it.refusal(friday, 1, monday)
+    (Club { celadon, woodash, friday, hana, cy, .. }, monday) = club_with_monday()
+    cy.send(reporting(celadon, 1, "Rutile"))
+    hana.send(withdrawing(woodash, 1, "Ashen"))
+    expect refused_move(cy, friday, 1, monday)
       == "Tile 1 isn't waiting, so it can't be moved. You've already reported on this entry."
-    expect it.refusal(friday, 3, monday)
+    expect refused_move(cy, friday, 3, monday)
       == "Tile 3 isn't waiting, so it can't be moved. This entry has been withdrawn."
-    cy.send(deleting(id, 1))
+    cy.send(deleting(celadon, 1))
     expect answer(cy, moving_tile(friday, 1, monday)) == "accepted"
-    wait(168h)
-    expect it.refusal(friday, 2, monday)
+    wait(480h)
+    expect refused_move(cy, friday, 2, monday)
       == "Tile 2 isn't waiting, so it can't be moved. This challenge has closed."
   })
 }
 
 test "a load with 39 tiles takes one more, and then is full" with scenarios {
   play(() => {
-    it = studio()
-    Studio { id, friday, monday, bo, cy, .. } = it
+    (Club { celadon, friday, bo, cy, .. }, monday) = club_with_monday()
     cy.send(moving_tile(friday, 3, monday))
-    for entry in 5..43 {
-      _ = bo.send(entering(id, 0, "Hold", :schedule("Hold {entry}")))
-      _ = cy.send(adding_tile(monday, id, entry, "Hold"))
+    for entry in 7..45 {
+      _ = bo.send(entering(celadon, 0, "Hold", :schedule("Hold {entry}")))
+      _ = cy.send(adding_tile(monday, celadon, entry, "Hold"))
     }
 
     cy.send(moving_tile(friday, 2, monday))
-    expect it.numbers(monday).size == 40
-    expect it.refusal(friday, 1, monday) == "That load is full. A load holds 40 tiles."
+    expect numbers(cy, monday).size == 40
+    expect refused_move(cy, friday, 1, monday) == "That load is full. A load holds 40 tiles."
   })
 }
 
@@ -160,10 +126,9 @@ const one_is_used = "That load has had another tile 1, and a load never uses a n
 
 test "a tile can't take a number that a load has, or has had, for another entry" with scenarios {
   play(() => {
-    it = studio()
-    Studio { friday, monday, cy, .. } = it
-    expect it.add(monday, 4) == 1
-    expect it.refusal(friday, 1, monday) == "That load already has a tile 1."
+    (Club { celadon, friday, cy, .. }, monday) = club_with_monday()
+    expect cy.send(adding_tile(monday, celadon, 6, "Talc")) == 1
+    expect refused_move(cy, friday, 1, monday) == "That load already has a tile 1."
     if each(false, true) {
       cy.send(Server.loading.remove(monday, 1))
     } else {
@@ -172,32 +137,31 @@ test "a tile can't take a number that a load has, or has had, for another entry"
 
     kill()
     start([])
-    expect it.refusal(friday, 1, monday) == one_is_used
+    expect refused_move(cy, friday, 1, monday) == one_is_used
   })
 }
 
 test "a tile can be moved back, but a removed number never returns, even with its entry"
     with scenarios {
   play(() => {
-    it = studio()
-    Studio { friday, monday, cy, .. } = it
+    (Club { celadon, friday, cy, .. }, monday) = club_with_monday()
     for _ in 0..2 {
       cy.send(moving_tile(friday, 1, monday))
       cy.send(moving_tile(monday, 1, friday))
-      expect it.numbers(friday) == [1, 2, 3] and it.numbers(monday).is_empty()
+      expect numbers(cy, friday) == [1, 2, 3] and numbers(cy, monday).is_empty()
     }
 
     cy.send(moving_tile(friday, 1, monday))
     cy.send(Server.loading.remove(monday, 1))
     tuesday = cy.send(starting("Tuesday"))
-    expect it.add(tuesday, 1) == 1
-    expect it.refusal(tuesday, 1, monday) == one_is_used
+    expect cy.send(adding_tile(tuesday, celadon, 1, "Rutile")) == 1
+    expect refused_move(cy, tuesday, 1, monday) == one_is_used
   })
 }
 
 test "a load isn't deleted from a screen that lacks a tile that was moved to it" with scenarios {
   play(() => {
-    Studio { friday, monday, cy, .. } = studio()
+    (Club { friday, cy, .. }, monday) = club_with_monday()
     stale = deleting_load(cy, monday)
     cy.send(moving_tile(friday, 1, monday))
     expect cy.send(stale) fails e and e.code == "changed_elsewhere"
@@ -206,15 +170,14 @@ test "a load isn't deleted from a screen that lacks a tile that was moved to it"
 
 test "of two tabs that move a tile at once, just one is accepted" with scenarios {
   play(() => {
-    it = studio()
-    Studio { friday, monday, cy, .. } = it
+    (Club { friday, cy, .. }, monday) = club_with_monday()
     targets = [monday, cy.send(starting("Tuesday"))]
     simulate(only: [], () => {
       answers = tasks.map(targets, target => answer(cy, moving_tile(friday, 2, target)))
       expect answers.sorted() == ["Tile 2 isn't on this load.", "accepted"]
-      expect it.numbers(friday) == [1, 3]
+      expect numbers(cy, friday) == [1, 3]
       for i, target in targets {
-        expect it.numbers(target) == if answers[i] == "accepted" { [2] } else { [] }
+        expect numbers(cy, target) == if answers[i] == "accepted" { [2] } else { [] }
       }
     })
   })
@@ -222,21 +185,20 @@ test "of two tabs that move a tile at once, just one is accepted" with scenarios
 
 test "a move that races an add, or the deletion of its target, loses no tile" with scenarios {
   play(() => {
-    it = studio()
-    Studio { id, friday, monday, cy, .. } = it
+    (Club { celadon, friday, cy, .. }, monday) = club_with_monday()
     deletion = deleting_load(cy, monday)
     simulate(only: [], () => {
       [is_moved, is_added, is_deleted] = tasks.map_index(3, i => match i {
         0 => answer(cy, moving_tile(friday, 1, monday)) == "accepted"
-        1 => answer(cy, adding_tile(monday, id, 4, "Zinc")) == "accepted"
+        1 => answer(cy, adding_tile(monday, celadon, 6, "Talc")) == "accepted"
         else => answer(cy, deletion) == "accepted"
       }) else panic("there were three calls")
 
       expect is_added != is_deleted and not (is_moved and is_deleted)
-      expect it.numbers(friday) == if is_moved { [2, 3] } else { [1, 2, 3] }
+      expect numbers(cy, friday) == if is_moved { [2, 3] } else { [1, 2, 3] }
       if is_added {
         expect cy.send(Server.tiles.get(monday)).tiles.map(tile => (tile.number, tile.card.number))
-          == if is_moved { [(1, 1), (2, 4)] } else { [(1, 4)] }
+          == if is_moved { [(1, 1), (2, 6)] } else { [(1, 6)] }
       }
     })
   })
@@ -244,20 +206,19 @@ test "a move that races an add, or the deletion of its target, loses no tile" wi
 
 test "a tile is on just one load, even if the server crashes or its disk fails" with scenarios {
   play(() => {
-    it = studio()
-    Studio { friday, monday, cy, .. } = it
+    (Club { friday, cy, .. }, monday) = club_with_monday()
     same_call = cy.with_header("idempotency-key", "first")
     _ = simulate(() => same_call.post_call(moving_tile(friday, 3, monday)))
-    expect it.numbers(friday) + it.numbers(monday) == [1, 2, 3]
+    expect numbers(cy, friday) + numbers(cy, monday) == [1, 2, 3]
     same_call.send(moving_tile(friday, 3, monday))
-    expect it.numbers(friday) == [1, 2] and it.numbers(monday) == [3]
+    expect numbers(cy, friday) == [1, 2] and numbers(cy, monday) == [3]
   })
 }
 
 // ## Through the page
 
-fn Studio.open(self, load_id: Str) -> BrowserTab {
-  tab = @cy.open_tab("/bench/loads/{load_id}")
+fn open_on_phone(owner: TestClient, load_id: Str) -> BrowserTab {
+  tab = owner.open_tab("/bench/loads/{load_id}")
   tab.resize(390, 800)
   tab
 }
@@ -274,8 +235,8 @@ fn offered(tab: BrowserTab) -> List<Text> { tab.texts(css("#move .target")) }
 test "a member moves a tile, and it's weighed at its new load's size" with scenarios, test_tabs {
   set_time_limit(120s)
   play(() => {
-    it = studio()
-    tab = it.open(it.friday)
+    (Club { woodash, friday, cy, .. }, monday) = club_with_monday()
+    tab = open_on_phone(cy, friday)
     tab.click("Move tile 3")
     expect offered(tab) == ["Monday 0 tiles · batches of 100 g"]
     tab.click("Cancel")
@@ -285,14 +246,11 @@ test "a member moves a tile, and it's weighed at its new load's size" with scena
     expect becomes_true(45s, () => tab.is_visible("Tile 3 is now on Monday."))
     expect listed(tab) == ["Tile 1", "Tile 2"] and tab.count(css("#move")) == 0
 
-    tab.visit("/bench/loads/{it.monday}?show=sheet")
+    tab.visit("/bench/loads/{monday}?show=sheet")
     expect weighed(tab) == ["Tile 3"]
-      and tab.texts(css(".batch tbody tr")) == [
-        "Feldspar 40 32.00", "Silica 30 24.00", "Whiting 20 16.00", "Kaolin 10 8.00",
-        "Iron 25 20.00",
-      ]
+      and tab.texts(css(".batch tbody tr")) == ["Ash 75 60.00", "silica 50 40.00"]
     expect tab.is_visible("100.00 g in all, for 1 tile of 100 g")
-    tab.visit("/challenges/{it.id}/recipes/3")
+    tab.visit("/challenges/{woodash}/recipes/1")
     expect tab.texts(css("#offers")) == ["This is tile 3 on your load Monday."]
   })
 }
@@ -300,10 +258,10 @@ test "a member moves a tile, and it's weighed at its new load's size" with scena
 test "a moved tile shows both wordings on its new load" with scenarios, test_tabs {
   set_time_limit(120s)
   play(() => {
-    it = studio()
-    _ = it.bo.send(rewording(it.id, 2, "Milky blue", "Any blue"))
-    move_on(it.open(it.friday), 2, "Monday")
-    tab = it.open(it.monday)
+    (Club { celadon, friday, bo, cy, .. }, monday) = club_with_monday()
+    _ = bo.send(rewording(celadon, 2, "Milky blue", "Any blue"))
+    move_on(open_on_phone(cy, friday), 2, "Monday")
+    tab = open_on_phone(cy, monday)
     expect tab.texts(css(".wording")) == [
       "When you loaded it Milky blue, glossy: “Comes out Milky blue”",
       "Now Any blue, glossy: “Comes out Any blue”",
@@ -316,13 +274,12 @@ test "Move offers the loads with the same firing, or says that there are none"
     with scenarios, test_tabs {
   set_time_limit(120s)
   play(() => {
-    it = studio()
-    Studio { friday, monday, cy, .. } = it
+    (Club { celadon, friday, cy, .. }, monday) = club_with_monday()
     for call in [starting("Low", 6), starting("Salty", 10, :soda)] { _ = cy.send(call) }
-    tab = it.open(friday)
+    tab = open_on_phone(cy, friday)
     tab.click("Move tile 1")
     expect offered(tab) == ["Monday 0 tiles · batches of 100 g"]
-    _ = it.add(monday, 4)
+    _ = cy.send(adding_tile(monday, celadon, 6, "Talc"))
     wait(3s)
     expect offered(tab) == ["Monday That load already has a tile 1."]
     expect tab.is_disabled(css("#move .target"))
@@ -336,18 +293,17 @@ test "Move offers the loads with the same firing, or says that there are none"
 test "only a waiting tile has Move, and an old screen is told why not" with scenarios, test_tabs {
   set_time_limit(120s)
   play(() => {
-    it = studio()
-    Studio { id, friday, hana, cy, .. } = it
-    tab = it.open(friday)
+    (Club { celadon, woodash, friday, hana, cy, .. }, _) = club_with_monday()
+    tab = open_on_phone(cy, friday)
     tab.click("Move tile 3")
-    cy.send(reporting(id, 1, "Rutile"))
-    hana.send(withdrawing(id, 3, "Iron"))
+    cy.send(reporting(celadon, 1, "Rutile"))
+    hana.send(withdrawing(woodash, 1, "Ashen"))
     tab.click(css("#move strong", text: "Monday"))
     expect tab.is_visible(
       "Tile 3 isn't waiting, so it can't be moved. This entry has been withdrawn."
     )
     expect tab.texts(css(".tile-buttons")) == ["Remove", "Move Remove", "Remove"]
-    expect it.numbers(friday) == [1, 2, 3]
+    expect numbers(cy, friday) == [1, 2, 3]
   })
 }
 
@@ -355,14 +311,14 @@ test "tiles that arrive out of order are listed, weighed and unloaded in number 
     with scenarios, test_tabs {
   set_time_limit(120s)
   play(() => {
-    it = studio()
-    tab = it.open(it.monday)
+    (Club { celadon, woodash, friday, cy, .. }, monday) = club_with_monday()
+    tab = open_on_phone(cy, monday)
     tab.click("Unload")
-    it.cy.send(moving_tile(it.friday, 3, it.monday))
+    cy.send(moving_tile(friday, 3, monday))
     wait(3s)
     tab.type("Clay body", "Porcelain")
     choose(tab, 3)
-    it.cy.send(moving_tile(it.friday, 1, it.monday))
+    cy.send(moving_tile(friday, 1, monday))
     if each(false, true) { tab.reload() } else { wait(3s) }
     in_order: List<Text> = ["Tile 1", "Tile 3"]
     tab.click("Tiles")
@@ -373,7 +329,7 @@ test "tiles that arrive out of order are listed, weighed and unloaded in number 
     expect on_form(tab) == in_order and tab.count(css(".mark")) == 2
     choose(tab, 1)
     tab.click("File my reports")
-    expect kept(it.hana, it.id) == [100, 50, 0, 50, 0]
+    expect kept(cy, celadon) == [50, 50, 0, 0, 0, 0, 0] and kept(cy, woodash) == [50, 50]
   })
 }
 
@@ -381,24 +337,22 @@ test "a form that reports on a moved tile is refused, and the rest is sent witho
     with scenarios, test_tabs {
   set_time_limit(120s)
   play(() => {
-    it = studio()
-    tab = it.open(it.friday)
+    (Club { celadon, woodash, friday, cy, .. }, _) = club_with_monday()
+    tab = open_on_phone(cy, friday)
     tab.click("Unload")
     tab.type("Clay body", "Porcelain")
     for number in [1, 3] { choose(tab, number) }
     tab.type("Notes on tile 1", "Streaky")
-    move_on(it.open(it.friday), 3, "Monday")
+    move_on(open_on_phone(cy, friday), 3, "Monday")
     if each(false, true) { tab.reload() }
     tab.click("File my reports")
     expect refusal(tab) == "Nothing was filed. Tile 3: It isn't on this load."
-    expect kept(it.hana, it.id) == [0, 0, 0, 0, 0]
+    expect kept(cy, celadon) == [0, 0, 0, 0, 0, 0, 0] and kept(cy, woodash) == [0, 0]
     expect tab.is_visible("Tile 3 has been moved to another load.")
     tab.click("Leave out tile 3")
     tab.click("File my reports")
-    expect kept(it.hana, it.id) == [50, 50, 0, 0, 0]
-    expect it.cy.send(Server.recipes.get(it.id, 1)).firings
-        .map(firing => (firing.findings.clay, firing.findings.notes))
-      == [("Porcelain", "Streaky")]
+    expect kept(cy, celadon) == [50, 50, 0, 0, 0, 0, 0] and kept(cy, woodash) == [0, 0]
+    expect findings_on(cy, celadon, 1).map(it => (it.clay, it.notes)) == [("Porcelain", "Streaky")]
   })
 }
 
@@ -406,9 +360,9 @@ test "moving fits a phone, with buttons that are large enough for a thumb"
     with scenarios, test_tabs {
   set_time_limit(120s)
   play(() => {
-    it = studio()
-    for _ in 0..8 { _ = it.cy.send(starting("W".repeat(60))) }
-    tab = it.open(it.friday)
+    (Club { friday, cy, .. }, monday) = club_with_monday()
+    for _ in 0..8 { _ = cy.send(starting("W".repeat(60))) }
+    tab = open_on_phone(cy, friday)
     tab.resize(340, 700)
     tab.click("Move tile 1")
     expect offered(tab).size == 9
@@ -416,6 +370,6 @@ test "moving fits a phone, with buttons that are large enough for a thumb"
     expect tab.bounding_boxes(css(".tile-buttons button"))
       .all(box => min(box.width, box.height) >= 44.0)
     tab.click(css("#move strong", text: "Monday"))
-    expect it.numbers(it.monday) == [1]
+    expect numbers(cy, monday) == [1]
   })
 }

@@ -4,7 +4,7 @@
 import calls { Edit, ExportCall, Seen, Upload }
 import server/scenarios { TestClient }
 import ../../share/contest { Award, Findings, Outcome, Terms }
-import ../../share/glaze { Atmosphere, Cone, Promise, celadon, promise_of }
+import ../../share/glaze { Atmosphere, Cone, Grams, Promise, celadon, promise_of }
 import ../../share/kiln { Details }
 import ../../share/tweak { Tweak, adding }
 import ../board
@@ -119,13 +119,13 @@ pub fn photo_id(member: TestClient, id: Str) -> Text {
 
 // ## Kiln loads
 
-// Its batches are of 200 g.
 pub fn starting(
   name: Str,
   cone: Cone = 10,
   atmosphere: Atmosphere = :reduction,
+  batch: Grams = 200,
 ) -> ExportCall<Text> {
-  Server.loads.start(NewLoad { details: Details { name, batch: 200 }, cone, atmosphere })
+  Server.loads.start(NewLoad { details: Details { name, batch }, cone, atmosphere })
 }
 
 pub fn deleting_load(owner: TestClient, load_id: Str) -> ExportCall<()> {
