@@ -32,7 +32,7 @@ def check_arrows(tab, path, selector, count):
 def enter_changes(host, author, lowered, swaps):
     """Returns the path of a challenge whose entries lower these materials from 30 to 25, and make these swaps."""
     materials = list(dict.fromkeys(lowered + [old for old, _ in swaps]))
-    challenge = host_challenge(host, ingredients=[{"material": name, "amount": 30} for name in materials])
+    challenge = host_challenge(host, materials)
     tweaks = [{"adjust": {"material": name, "amount": 25}} for name in lowered]
     tweaks += [{"swap": {"material": old, "replacement": new}} for old, new in swaps]
     for tweak in tweaks:

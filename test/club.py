@@ -33,8 +33,14 @@ class Member:
         return json.loads(self.request(f"/_calls/{export}", json.dumps(arguments).encode()) or "null")
 
 
-def host_challenge(host, material=lambda n: f"Material {n}", ingredients=None):
-    ingredients = ingredients or [{"material": material(n), "amount": 3} for n in range(30)]
+def costly_material(n):
+    """A name of the greatest length, in a letter that's slow to compare without its capitals."""
+    return f"{n:ᾏ>60}"
+
+
+def host_challenge(host, materials):
+    """The starting recipe has 30 parts of each material that's named."""
+    ingredients = [{"material": name, "amount": 30} for name in materials]
     return host.call("challenges/host", challenge={
         "terms": {"title": "Celadon", "brief": "", "closes_at": "2999-01-01T00:00:00Z"},
         "award": AWARD,

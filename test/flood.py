@@ -2,15 +2,10 @@
 """Has one member flood some challenges with the costliest entries, and times what another then does.
 The argument is how many challenges. With just one it takes too long for the gate (slow/flood.sh)."""
 import sys, timeit
-from club import PROMISE, Member, host_challenge, with_server
+from club import PROMISE, Member, costly_material, host_challenge, with_server
 
 FLOOD = 1_000
 CHALLENGES = int(sys.argv[1]) if sys.argv[1:] else 10
-
-
-def costly_material(n):
-    """A name of the greatest length, in a letter that's slow to compare without its capitals."""
-    return f"{n:ᾏ>60}"
 
 
 def seconds_for(call):
@@ -20,7 +15,7 @@ def seconds_for(call):
 
 def play():
     host, author, bystander = (Member(f"potter{n}") for n in range(3))
-    challenges = [host_challenge(host, costly_material) for _ in range(CHALLENGES)]
+    challenges = [host_challenge(host, map(costly_material, range(30))) for _ in range(CHALLENGES)]
     replacements = map(costly_material, range(30, 2 * FLOOD))
 
     def enter(member, challenge=challenges[0]):

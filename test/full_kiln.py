@@ -3,7 +3,7 @@
 entries. It moves a whole load, unloads them all with the longest notes, and times each kind of
 call."""
 import time
-from club import AWARD, PROMISE, Member, host_challenge, with_server
+from club import AWARD, PROMISE, Member, costly_material, host_challenge, with_server
 
 LOADS, TILES = 10, 40
 LONGEST = {**PROMISE, "name": "🏺" * 60, "effect": "🏺" * 240}
@@ -20,7 +20,7 @@ def timed(member, export, **arguments):
 
 def play():
     host, author, tester = (Member(f"potter{n}") for n in range(3))
-    challenge = host_challenge(host, lambda n: f"{n:ᾏ>60}")
+    challenge = host_challenge(host, map(costly_material, range(30)))
     for parent in range(LOADS * TILES):
         entry = {"tweak": {"schedule": f"Hold for {parent} minutes"}, "promise": LONGEST}
         author.call("entries/enter", id=challenge, parent=parent, entry=entry)

@@ -10,7 +10,7 @@ MAX_PHOTO_BYTES = 10_000_000
 
 
 def play_challenge(members, seed):
-    dice, challenge = random.Random(seed), host_challenge(members[0])
+    dice, challenge = random.Random(seed), host_challenge(members[0], [f"Material {n}" for n in range(30)])
     parents, kept = [None], [0] * (ENTRIES + 1)
     for number in range(1, ENTRIES + 1):
         author = dice.choice(members[1:])
