@@ -90,6 +90,17 @@ test "a tile can't go to its own load, or to one with another firing" with scena
   })
 }
 
+test "a removed tile can't be removed again, moved or have its promise accepted" with scenarios {
+  play(() => {
+    (Club { friday, cy, .. }, monday) = club_with_monday()
+    removal = Server.loading.remove(friday, 2)
+    cy.send(removal)
+    for call in [removal, moving_tile(friday, 2, monday), accepting(friday, 2, "Milky blue")] {
+      expect answer(cy, call) == "Tile 2 isn't on this load."
+    }
+  })
+}
+
 test "a tile only moves while it's waiting" with scenarios {
   play(() => {
     (Club { celadon, woodash, friday, hana, cy, .. }, monday) = club_with_monday()

@@ -3,7 +3,7 @@ import server/scenarios
 import ./main { play }
 import ./helpers/requests { answer, entering, kept, reporting, withdrawing }
 import ./helpers/screens { table_rows }
-import ./helpers/setups { Contest, busy_contest, small_contest }
+import ./helpers/setups { Club, Contest, busy_contest, club, small_contest }
 
 test "a recipe shows its line, its points, and who gains from a success" with scenarios, test_tabs {
   set_time_limit(120s)
@@ -38,6 +38,29 @@ test "a recipe has its ancestors' changes, and is weighed out for any batch"
 
     tab.type("Dry batch, in grams", "0")
     expect table_rows(tab)[0] == "Feldspar | 40"
+  })
+}
+
+test "a remix's screen sums up its change, and shows what its parent had"
+    with scenarios, test_tabs {
+  set_time_limit(120s)
+  play(() => {
+    Club { celadon, bo, .. } = club()
+    leaner = bo.send(entering(celadon, 1, "Leaner", :remove("Whiting")))
+    tab = bo.open_tab("/challenges/{celadon}/recipes/{leaner}")
+    expect tab.is_visible("Entry #6 · Leave out Whiting · by bo")
+    expect table_rows(tab) == [
+      "Feldspar | 40 | 95.24",
+      "Silica | 30 | 71.43",
+      "Kaolin | 10 | 23.81",
+      "Rutile | 4 | 9.52",
+      "Whiting left out | 0 | –",
+    ]
+
+    low = bo.send(entering(celadon, 0, "Low", :cone(-4)))
+    tab.visit("/challenges/{celadon}/recipes/{low}")
+    expect tab.is_visible("Entry #7 · Cone 10 → 04 · by bo")
+    expect tab.texts(css(".method dd"))[0] == "Cone 04 reduction Was: Cone 10 reduction"
   })
 }
 

@@ -8,7 +8,8 @@ import ../share/glaze { Promise, promise_of }
 import ./entries
 import ./main { play }
 import ./helpers/requests { findings_on, rewording }
-import ./helpers/setups { Contest, small_contest }
+import ./helpers/screens { wordings }
+import ./helpers/setups { Club, Contest, loaded_club, small_contest }
 
 fn begin_report(member: TestClient, id: Str) -> BrowserTab {
   tab = member.open_tab("/challenges/{id}/recipes/1")
@@ -174,5 +175,28 @@ test "a report that's filed leaves no draft, even if its reply is lost" with sce
     tab.click("Delete report")
     tab.click("Delete")
     expect tab.value("Notes") == "" and not tab.is_checked("Got the effect")
+  })
+}
+
+test "an answer that was kept for one wording is asked about again for the next"
+    with scenarios, test_tabs {
+  set_time_limit(120s)
+  play(() => {
+    Club { woodash, ann, cy, .. } = loaded_club()
+    tab = cy.open_tab("/challenges/{woodash}/recipes/1")
+    tab.click("Got the effect")
+    tab.click("My bench")
+    _ = ann.send(rewording(woodash, 1, "Ashen", "Gold"))
+    tab.back()
+    tab.click("Keep my answer")
+    _ = ann.send(rewording(woodash, 1, "Gold", "Bronze"))
+    if each(false, true) { wait(3s) }
+    tab.click("File my report")
+    expect findings_on(cy, woodash, 1).is_empty()
+    expect wordings(tab)
+      == ["When you chose Gold, glossy: “Comes out Gold”", "Now Bronze, glossy: “Comes out Bronze”"]
+    tab.click("Keep my answer")
+    tab.click("File my report")
+    expect findings_on(cy, woodash, 1).map(it => it.outcome) == [Outcome.success]
   })
 }

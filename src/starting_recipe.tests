@@ -8,9 +8,9 @@ import ./main { play }
 import ./people { invited }
 import ./recipes
 import ./helpers/requests {
-  adding_tile, answer, entering, hosted_by, reporting, starting, withdrawing,
+  adding_tile, answer, closing, entering, hosted_by, reporting, starting, withdrawing,
 }
-import ./helpers/setups { Contest, small_contest }
+import ./helpers/setups { Club, Contest, club, loaded_club, small_contest }
 
 const withdrawn = "The starting recipe has been withdrawn."
 const barred = "You've acted as a judge in this challenge, so you can't enter it."
@@ -123,5 +123,35 @@ test "a challenge with nothing left to remix says so" with scenarios, test_tabs 
     hana.send(withdrawing(id, 0, "Leach", "Has lead"))
     expect hana.open_tab("/challenges/{id}")
       .is_visible("The starting recipe has been withdrawn, so there's nothing to remix.")
+  })
+}
+
+test "a load marks just the tiles and the entries that come from it" with scenarios, test_tabs {
+  set_time_limit(120s)
+  play(() => {
+    Club { celadon, woodash, friday, hana, bo, cy, .. } = loaded_club()
+    hana.send(withdrawing(celadon, 0, "Leach"))
+    tab = cy.open_tab("/bench/loads/{friday}")
+    expect tab.texts(css(".tile-status"))
+      == ["Waiting Withdrawn ancestor", "Waiting Withdrawn ancestor", "Waiting"]
+
+    _ = bo.send(entering(celadon, 1, "Talc"))
+    _ = bo.send(entering(woodash, 0, "Ochre"))
+    tab.click("What fits")
+    expect tab.texts(css("tbody tr > :first-child"))
+      == ["Ochre Comes out Ochre", "Talc Comes out Talc Withdrawn ancestor"]
+  })
+}
+
+test "a remix of it is told of the withdrawal first, and a member that they aren't a judge"
+    with scenarios {
+  play(() => {
+    Club { celadon, hana, bo, .. } = club()
+    hana.send(withdrawing(celadon, 0, "Leach"))
+    hana.send(closing(hana, celadon))
+    expect answer(bo, entering(celadon, 0, "Talc")) == withdrawn
+    expect answer(bo, entering(celadon, 1, "Talc")) == "This challenge has closed."
+    expect answer(bo, withdrawing(celadon, 0, "Leach"))
+      == "Only the host, or staff who haven't entered this challenge, can do that."
   })
 }

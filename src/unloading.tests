@@ -10,7 +10,7 @@ import ./helpers/requests {
   accepting, adding_photo, adding_tile, answer, closing, deleting, deleting_load, entering,
   findings_on, kept, reporting, revising, rewording, striking, unloading_tiles, withdrawing,
 }
-import ./helpers/screens { choose, on_form, refusal, totals, weighed }
+import ./helpers/screens { choose, on_form, refusal, totals, weighed, wordings }
 import ./helpers/setups { Club, loaded_club }
 
 fn waiting(club: Club) -> List<Int> {
@@ -155,8 +155,6 @@ test "an unloading is filed whole or not at all, even if the server crashes or i
 }
 
 // ## Through the page
-
-fn wordings(tab: BrowserTab) -> List<Text> { tab.texts(css(".wording")) }
 
 const accept_blue = "Accept the new promise for tile 2"
 
@@ -346,6 +344,50 @@ test "an outcome that was chosen for a new wording is filed once that's accepted
     tab.click(accept_blue)
     tab.click("File my reports")
     expect waiting(club) == [1, 3]
+  })
+}
+
+const milky = Findings { outcome: :success, clay: "Porcelain", notes: "Milky" }
+
+test "accepting confirms an outcome that was chosen for the wording accepted before"
+    with scenarios, test_tabs {
+  set_time_limit(120s)
+  play(() => {
+    club = loaded_club()
+    tab = open_form(club)
+    choose(tab, 2)
+    tab.type("Notes on tile 2", "Milky")
+    tab.click("My bench")
+    _ = club.bo.send(rewording(club.celadon, 2, "Milky blue", "Gold"))
+    tab.back()
+    tab.click("File my reports")
+    expect refusal(tab) == reworded
+    tab.click(accept_blue)
+    expect not tab.is_visible("Keep my answer")
+    tab.click("File my reports")
+    expect findings_on(club.cy, club.celadon, 2) == [milky]
+  })
+}
+
+test "accepting doesn't confirm an outcome that was chosen for a wording never accepted"
+    with scenarios, test_tabs {
+  set_time_limit(120s)
+  play(() => {
+    club = loaded_club()
+    _ = club.bo.send(rewording(club.celadon, 2, "Milky blue", "Any blue"))
+    tab = open_form(club)
+    choose(tab, 2)
+    tab.type("Notes on tile 2", "Milky")
+    _ = club.bo.send(rewording(club.celadon, 2, "Any blue", "Gold"))
+    tab.reload()
+    expect not tab.is_visible("Keep my answer")
+    tab.click(accept_blue)
+    tab.click("File my reports")
+    expect refusal(tab) == "Nothing was filed. Tile 2: Its promise has changed since you chose."
+    expect wordings(tab).has("When you chose Any blue, glossy: “Comes out Any blue”")
+    tab.click("Keep my answer")
+    tab.click("File my reports")
+    expect findings_on(club.cy, club.celadon, 2) == [milky]
   })
 }
 

@@ -17,6 +17,9 @@ pub fn is_inside(box: BoundingBox, frame: BoundingBox) -> Bool {
 
 pub fn refusal(tab: BrowserTab) -> Text { tab.texts(css(".form-error")).join("") }
 
+// Each wording of a promise that's shown, with its label.
+pub fn wordings(tab: BrowserTab) -> List<Text> { tab.texts(css(".wording")) }
+
 pub fn begin_remix(member: TestClient, id: Str, kind: Str) -> BrowserTab {
   tab = member.open_tab("/challenges/{id}/recipes/1")
   tab.click("Remix this")
