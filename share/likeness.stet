@@ -1,5 +1,34 @@
 // Finding out whether two formulas make the same glaze.
-import ./glaze { Formula, Ingredient, as_read, is_same_batch, is_same_glaze, parts_of, reading_of }
+import ./glaze { Formula, Ingredient }
+import ./words { key_for_new_recipes, reading_of }
+
+// ## What makes two glazes the same
+
+// Whether a tester would weigh out, apply and fire these two in just the same way.
+pub spec fn is_same_glaze(a: Formula, b: Formula) -> Bool {
+  opaque
+
+  is_same_batch(a.ingredients, b.ingredients)
+    and a.cone == b.cone
+    and a.atmosphere == b.atmosphere
+    and reading_of(a.application) == reading_of(b.application)
+    and reading_of(a.schedule) == reading_of(b.schedule)
+}
+
+// Each material has the same share of both, whatever their order or their totals.
+pub spec fn is_same_batch(ours: [Ingredient], theirs: [Ingredient]) -> Bool {
+  every reading: Text {
+    parts_of(ours, reading) * theirs.sum(line => line.amount.units)
+      == parts_of(theirs, reading) * ours.sum(line => line.amount.units)
+  }
+}
+
+// A saved recipe may have a material on several lines, which only read alike.
+pub spec fn parts_of(lines: [Ingredient], reading: Str) -> Int {
+  lines.sum(line => if reading_of(line.material) == reading { line.amount.units } else { 0 })
+}
+
+// ## Finding that out
 
 // Working out how words read is slow, and a challenge's recipes share most of theirs. So use one
 // Reader for them all, which remembers each answer.
@@ -50,7 +79,7 @@ fn Reader.read(edit self, words: Str) -> Text {
   claim reading_of(words) == result
 
   if @known.get(words) is some(reading) { return reading }
-  reading = as_read(words)
+  reading = key_for_new_recipes(words)
   @known[words] = reading
   reading
 }

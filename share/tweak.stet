@@ -3,11 +3,10 @@
 import unicode
 import ./clusters { breakable }
 import ./direction { isolated }
-import ./glaze {
-  Atmosphere, Cone, Formula, Ingredient, Material, Sentence, all_read_apart, is_same_glaze,
-  is_same_material, lists_each_once, reads_alike, weight_text,
-}
-import ./likeness { Reader }
+import ./glaze { Atmosphere, Cone, Formula, Ingredient, Material, Sentence, weight_text }
+import ./likeness { Reader, is_same_glaze }
+import ./repeats { all_read_apart, lists_each_once }
+import ./words { is_same_in_saved_recipes, reads_alike }
 
 pub data Swap { material: Material, replacement: Material }
 
@@ -187,7 +186,7 @@ spec fn Tweak.was_made(self, parent: Formula, child: Formula) -> Bool {
 }
 
 spec fn line_for(lines: [Ingredient], material: Str) -> Size? {
-  lines.find_where(line => is_same_material(line.material, material))
+  lines.find_where(line => is_same_in_saved_recipes(line.material, material))
 }
 
 spec fn parts_changed(a: Formula, b: Formula) -> Int {

@@ -3,6 +3,7 @@ import calls { Edit, Seen }
 import server/backend { Now, Tx, User }
 import ../share/contest { Award, Terms }
 import ../share/glaze { Formula, Promise }
+import ../share/repeats { all_read_apart, repeat_in_new_recipe, repeat_in_saved_recipe }
 import ./access
 import ./limits
 import ./state { Challenge, State }
@@ -18,13 +19,14 @@ export mutation host(user: User, edit db: State, edit tx: Tx, challenge: NewChal
       and saved.award == challenge.award
       and saved.promise == challenge.promise
       and saved.formula == challenge.formula
-      and glaze.all_read_apart(saved.formula.ingredients)
+      and all_read_apart(saved.formula.ingredients)
   }
 
   limits.check_hosting(db, user, tx.now)
   NewChallenge { terms, award, promise, formula } = challenge
   check_deadline(terms, tx.now)
-  if (formula.repeated_material() else formula.lookalike_material()) is some(material) {
+  lines = formula.ingredients
+  if (repeat_in_saved_recipe(lines) else repeat_in_new_recipe(lines)) is some(material) {
     fail calls.invalid("{material} is listed twice. Put its whole amount on one line.")
   }
 

@@ -1,7 +1,8 @@
 // A recipe's formula isn't saved, but is worked out from the changes along its line.
 import unicode
-import ../share/glaze { Formula, is_same_glaze, lists_each_once }
-import ../share/likeness { Reader }
+import ../share/glaze { Formula }
+import ../share/likeness { Reader, is_same_glaze }
+import ../share/repeats { lists_each_once }
 import ../share/tweak { Keyed, Tweak }
 import ./state { State }
 

@@ -1,6 +1,7 @@
 // The rules that `State.rules` and `State.invariants` name. Each compares the saved rows before and
 // after a change. They share no code with access.stet, so that one slip can't get past both.
 import server/saved_state { Tx }
+import ../share/repeats
 import ./formulas
 import ./limits
 import ./roles { Role }
@@ -285,7 +286,7 @@ pub fn materials_are_distinct(before: State, after: State) -> Bool {
   after.challenges.all_new_values(
     before.challenges,
     it => it.formula,
-    formula => formula.repeated_material() is none,
+    formula => repeats.repeat_in_saved_recipe(formula.ingredients) is none,
   )
 }
 

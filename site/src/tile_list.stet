@@ -1,7 +1,7 @@
 // The tiles on a kiln load, and the pieces that its other views share.
 import locale
 import widgets/dialog
-import ../../share/glaze { reads_alike }
+import ../../share/words { reads_alike }
 import ../../src/loading
 import ../../src/tiles { Contents, Sample }
 import ./move_button { MoveButton }

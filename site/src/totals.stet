@@ -1,7 +1,8 @@
 // How much of each material a whole kiln load takes.
 import fields
 import extra/text_order
-import ../../share/glaze { Formula, Grams, Weight, as_listed, as_read, reading_of }
+import ../../share/glaze { Formula, Grams, Weight }
+import ../../share/words { key_for_new_recipes, key_for_sorting, reading_of }
 import ./weighing { Line, lines_of }
 
 // `reading` is what all of the material's spellings read as.
@@ -22,7 +23,7 @@ pub fn totals_of(formulas: [Formula], size: Grams) -> List<Total> {
   }
 
   add_up(lines)
-    .sorted_by(total => (-total.grams.units, text_order.sort_key(as_listed(total.material))))
+    .sorted_by(total => (-total.grams.units, text_order.sort_key(key_for_sorting(total.material))))
 }
 
 fn add_up(lines: [Line]) -> List<Total> {
@@ -44,7 +45,7 @@ fn add_up(lines: [Line]) -> List<Total> {
     }
 
     grams = line.grams else continue
-    reading = as_read(line.material)
+    reading = key_for_new_recipes(line.material)
     match totals.find_where(total => total.reading == reading) {
       some(at) => totals[at].grams += grams
       none => totals.push(Total { material: line.material, reading, grams })
