@@ -1,9 +1,7 @@
 // The single change that an entry makes to its parent. An entry saves only this, and its formula is
 // worked out from it, so there's no way to slip in a second change.
 import unicode
-import ./clusters { breakable }
-import ./direction { isolated }
-import ./glaze { Atmosphere, Cone, Formula, Ingredient, Material, Sentence, weight_text }
+import ./glaze { Atmosphere, Cone, Formula, Ingredient, Material, Sentence }
 import ./likeness { Reader, is_same_glaze }
 import ./repeats { all_read_apart, lists_each_once }
 import ./words { is_same_in_saved_recipes, reads_alike }
@@ -206,7 +204,7 @@ spec fn is_within_a_line(a: [Ingredient], b: [Ingredient]) -> Bool {
   }
 }
 
-fn Keyed.position_of(self, material: Str) -> Size {
+pub fn Keyed.position_of(self, material: Str) -> Size {
   wanted = key_of(material)
   @keys.find_where(key => key.value == wanted.value) else fail Misfit.not_there(material)
 }
@@ -216,26 +214,3 @@ fn Keyed.key_if_absent(self, material: Str) -> Frozen<Text> {
   if @keys.any(key => key.value == added.value) { fail Misfit.already_there(material) }
   added
 }
-
-// Says what changes, in a few words, as in "Silica 30 → 25".
-pub fn Tweak.summary(self, parent: Keyed) -> Text {
-  match self {
-    :add(line) => "Add {weight_text(line.amount)} {in_line(line.material)}"
-    :adjust(line) => {
-      at = parent.position_of(line.material) catch _ {
-        panic("only a change that fits is summed up")
-      }
-
-      was = parent.formula.ingredients[at]
-      "{in_line(was.material)} {weight_text(was.amount)} → {weight_text(line.amount)}"
-    }
-    :swap(swap) => "{in_line(swap.material)} → {in_line(swap.replacement)}"
-    :remove(material) => "Leave out {in_line(material)}"
-    :cone(cone) => "Cone {glaze.cone_text(parent.formula.cone)} → {glaze.cone_text(cone)}"
-    :atmosphere(atmosphere) => "Fire in {atmosphere.name}"
-    :application(application) => "Application: {in_line(application)}"
-    :schedule(schedule) => "Schedule: {in_line(schedule)}"
-  }
-}
-
-fn in_line(words: Str) -> Text { isolated(breakable(words)) }

@@ -1,5 +1,5 @@
 import random
-import ./glaze { Amount, celadon }
+import ./glaze { Amount, celadon, weight_text }
 
 pub fn adding(material: Material, amount: Amount = 2) -> Tweak {
   :add(Ingredient { material, amount })
@@ -57,13 +57,6 @@ test "a recipe keeps from 1 to 30 materials" {
   }
 
   expect Tweak.remove("Kaolin").applied_to(bare) fails :last_material
-}
-
-test "a summary says what the value was, and what it becomes" {
-  expect adding("Rutile", 0.25).summary(base()) == "Add 0.25 Rutile"
-  expect Tweak.adjust(Ingredient { material: "silica", amount: 25 }).summary(base())
-    == "Silica 30 → 25"
-  expect Tweak.cone(-4).summary(base()) == "Cone 10 → 04"
 }
 
 const spaces: [Str] = ["", " ", "  ", "\t", "\n", "\u{a0}", "\u{3000}"]

@@ -7,6 +7,7 @@ import ../share/glaze { Promise }
 import ../share/points { Points }
 import ../share/ranking { Score }
 import ../share/tweak { Keyed }
+import ../share/tweak_summary { summary_of }
 import ./access
 import ./account
 import ./audit
@@ -173,7 +174,7 @@ fn cards_of(names: Names, challenge: Challenge, entries: [Entry]) -> List<Card> 
       number: cards.size,
       parent: entry.parent,
       promise: entry.promise,
-      change: entry.tweak.summary(formulas[entry.parent]),
+      change: summary_of(entry.tweak, formulas[entry.parent]),
       author_id: entry.author_id,
       author: account.name_of(names, entry.author_id),
       withdrawal: notice_of(names, entry.withdrawal),
