@@ -58,6 +58,6 @@ pub fn Formula.firing_text(self) -> Text { firing_text(@cone, @atmosphere) }
 
 pub type Surface = glossy | satin | matte | speckled | crackle | crystalline | runny
 
-// What a recipe is called, and what its author says that it does. Its tile is drawn from the color
-// and the surface.
+// What a recipe is called, and what its author says that it does. Its swatch is drawn from the
+// color and the surface.
 pub data Promise { name: Name, effect: Sentence, color: Color, surface: Surface }

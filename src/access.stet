@@ -323,22 +323,24 @@ pub fn load(db: State, user: User, load_id: Str) -> Load {
 }
 
 // Where an entry is, among a member's loads.
-pub data Place { load_id: Text, load_name: Text, tile: Int, entry: Size }
+pub data Whereabouts { load_id: Text, load_name: Text, tile: Int, entry: Size }
 
-// Returns a place for each of this challenge's entries that's on one of the user's loads.
-pub fn places(db: State, user: User, id: Str) -> List<Place> { places_on(own_loads(db, user), id) }
+// Lists each of this challenge's entries that's on one of the user's loads.
+pub fn whereabouts(db: State, user: User, id: Str) -> List<Whereabouts> {
+  whereabouts_on(own_loads(db, user), id)
+}
 
 // This isn't given the State, so it can't read anyone else's load.
-fn places_on(own: [(LoadKey, Load)], id: Str) -> List<Place> {
+fn whereabouts_on(own: [(LoadKey, Load)], id: Str) -> List<Whereabouts> {
   claim every number: Size {
-    (any place in result { place.entry == number }) == audit.has_entry(own, id, number)
+    (any it in result { it.entry == number }) == audit.has_entry(own, id, number)
   }
 
-  var found = List<Place>()
+  var found = List<Whereabouts>()
   for (key, it) in own {
     for tile in it.tiles {
       if tile.challenge_id != id { continue }
-      found.push(Place {
+      found.push(Whereabouts {
         load_id: key.1,
         load_name: it.details.name,
         tile: tile.number,
@@ -353,8 +355,8 @@ fn places_on(own: [(LoadKey, Load)], id: Str) -> List<Place> {
 // Why an entry can't go on any of the user's loads, however they're fired.
 pub fn loading_refusal(db: State, user: User, id: Str, number: Size, now: Moment) -> Text? {
   if report_refusal(db, user, id, number, now) is some(reason) { return Text(reason) }
-  place = try places(db, user, id).first_where(it => it.entry == number)
-  "This entry is already on your load {place.load_name}, as tile {place.tile}."
+  loaded = try whereabouts(db, user, id).first_where(it => it.entry == number)
+  "This entry is already on your load {loaded.load_name}, as tile {loaded.tile}."
 }
 
 pub fn unloading_refusal(db: State, user: User, tile: Tile, now: Moment) -> Literal? {

@@ -1,12 +1,12 @@
-// A member's own recipes and firings, across all the challenges.
+// A member's own recipes and reports, across all the challenges.
 import server/backend { Now, User }
 import ./access
 import ./audit
 import ./board { Card }
-import ./reports { Firing }
+import ./reports { ShownReport }
 import ./state { State }
 
-pub data Tested { card: Card, firing: Firing }
+pub data Tested { card: Card, firing: ShownReport }
 
 // What the member has done in one challenge.
 pub data Shelf { key id: Text, title: Text, recipes: List<Card>, tested: List<Tested> }
@@ -33,7 +33,7 @@ pub fn shelf_of(db: State, user: User, id: Str, now: Moment) -> Shelf {
 
   contest = board.load(db, user, id, now)
   recipes = contest.cards.filter(card => card.is_mine)
-  firings = reports.newest_first(db, user, access.own_reports(db, user, id), now)
-  tested = firings.map(firing => Tested { card: contest.cards[firing.number], firing })
+  own = reports.newest_first(db, user, access.own_reports(db, user, id), now)
+  tested = own.map(report => Tested { card: contest.cards[report.number], firing: report })
   Shelf { id, title: contest.terms.title, recipes, tested }
 }

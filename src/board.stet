@@ -11,7 +11,7 @@ import ../share/tweak_summary { summary_of }
 import ./access
 import ./account
 import ./audit
-import ./reports { Firing }
+import ./reports { ShownReport }
 import ./state { Challenge, Entry, Names, Report, ReportKey, Ruling, State }
 
 // A recipe in brief. The starting recipe has no `parent`.
@@ -52,7 +52,7 @@ pub data Board {
   cards: List<Card>,
   standings: List<Standing>,
   leaders: List<Text>,
-  latest: List<Firing>,
+  latest: List<ShownReport>,
 }
 
 const max_latest = 5

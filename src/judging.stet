@@ -4,7 +4,7 @@ import server/backend { Tx, User }
 import ../share/glaze { Sentence }
 import ./access
 import ./audit
-import ./reports { Firing }
+import ./reports { ShownReport }
 import ./state { Ruling, State }
 
 export mutation strike(
@@ -12,20 +12,33 @@ export mutation strike(
   edit db: State,
   edit tx: Tx,
   id: Text,
-  seen: Seen<Firing>,
+  seen: Seen<ShownReport>,
   reason: Sentence,
 ) {
   rule_on(edit db, user, id, seen, tx.now, Ruling { by_id: user.id, reason })
 }
 
-export mutation restore(user: User, edit db: State, edit tx: Tx, id: Text, seen: Seen<Firing>) {
+export mutation restore(
+  user: User,
+  edit db: State,
+  edit tx: Tx,
+  id: Text,
+  seen: Seen<ShownReport>,
+) {
   rule_on(edit db, user, id, seen, tx.now, none)
 }
 
-fn rule_on(edit db: State, user: User, id: Text, seen: Seen<Firing>, now: Moment, strike: Ruling?) {
+fn rule_on(
+  edit db: State,
+  user: User,
+  id: Text,
+  seen: Seen<ShownReport>,
+  now: Moment,
+  strike: Ruling?,
+) {
   key: state.ReportKey = (id, seen.value.number, seen.value.tester_id)
   var report = access.report_to_judge(db, user, key)
-  seen.check_unchanged(reports.firing_of(db, user, key, report, now))
+  seen.check_unchanged(reports.shown_report(db, user, key, report, now))
   if report.strike != strike { db.bars.put((id, user.id), ()) }
   report.strike = strike
   db.reports.put(key, report)

@@ -3,7 +3,7 @@ import calls { Seen }
 import server/backend { Now, Tx, User }
 import ../share/glaze { Formula, Promise, cone_text }
 import ../share/kiln { max_tiles }
-import ./access { Place }
+import ./access { Whereabouts }
 import ./audit
 import ./board { Card }
 import ./entries
@@ -109,17 +109,19 @@ export mutation remove(user: User, edit db: State, load_id: Text, number: Int) {
 }
 
 // Which of a challenge's entries are on the user's loads.
-export query places(user: User, db: State, id: Text) -> List<Place> { access.places(db, user, id) }
+export query places(user: User, db: State, id: Text) -> List<Whereabouts> {
+  access.whereabouts(db, user, id)
+}
 
 // One of the user's loads, and why it won't take an entry, if it won't.
 pub data Offer { load: Summary, refusal: Text? }
 
 // An entry is on one of the user's loads, or can be offered to each, or can't be reported on.
-pub type Options = on_load(Place) | offers(List<Offer>) | unfit
+pub type Options = on_load(Whereabouts) | offers(List<Offer>) | unfit
 
 export query options(user: User, db: State, now: Now, id: Text, number: Size) -> Options {
-  if access.places(db, user, id).first_where(it => it.entry == number) is some(place) {
-    return :on_load(place)
+  if access.whereabouts(db, user, id).first_where(it => it.entry == number) is some(loaded) {
+    return :on_load(loaded)
   }
 
   if access.loading_refusal(db, user, id, number, now) is not none { return :unfit }
@@ -173,7 +175,7 @@ pub fn candidates_in(db: State, user: User, load: Load, id: Str, now: Moment) ->
   contest = board.load(db, user, id, now)
   recipes = formulas.work_out_all(db, id) else panic("every saved recipe has a formula")
   saved = access.entries(db, user, id)
-  loaded = access.places(db, user, id).map(place => place.entry)
+  loaded = access.whereabouts(db, user, id).map(it => it.entry)
   contest.cards
     .filter(card => card.may_test and not loaded.has(card.number))
     .filter(card => misfit(load, recipes[card.number].formula) is none)

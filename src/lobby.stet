@@ -7,7 +7,7 @@ import ./audit
 import ./board { Board, Standing }
 import ./state { State }
 
-// `tiles` has the starting recipe's, and then the best entries'.
+// `tiles` has the promises to draw swatches of: the starting recipe's, and then the best entries'.
 pub data Listing {
   key id: Text,
   terms: Terms,
@@ -21,7 +21,7 @@ pub data Listing {
   my_standing: Standing?,
 }
 
-const max_tiles = 6
+const max_swatches = 6
 
 export query list(user: User, db: State, now: Now) -> List<Listing> {
   spec ids = audit.challenge_ids(db)
@@ -43,7 +43,7 @@ pub fn listing_of(db: State, user: User, id: Str, now: Moment) -> Listing {
   Board { terms, is_open, host, firing, cards, standings, leaders, .. } =
     board.load(db, user, id, now)
   var best = cards.sorted_by(card => (card.number > 0, -card.points.kept))
-  best.truncate(max_tiles)
+  best.truncate(max_swatches)
   Listing {
     id,
     terms,

@@ -228,12 +228,12 @@ pub fn tiles_keep_secret(
 
   prove every load: Load {
     every id: Text {
-      if tiles.samples_in(a, user, load, id, now) returns one {
-        if tiles.samples_in(b, user, load, id, now) returns other { identical(one, other) }
+      if tiles.tiles_in(a, user, load, id, now) returns one {
+        if tiles.tiles_in(b, user, load, id, now) returns other { identical(one, other) }
       }
     }
   } by {
-    same_samples(a, b, key, user, now, load, id)
+    same_tiles(a, b, key, user, now, load, id)
   }
 
   one = reply(() => tiles.get(user, a, now, load_id))

@@ -8,7 +8,7 @@ import ./audit
 import ./board { Board, Card }
 import ./entries
 import ./formulas
-import ./reports { Firing }
+import ./reports { ShownReport }
 import ./state { State }
 
 // What a recipe in the line keeps of one success by the last.
@@ -25,7 +25,7 @@ pub data Recipe {
   line: List<Share>,
   warnings: List<Card>,
   remixes: List<Card>,
-  firings: List<Firing>,
+  firings: List<ShownReport>,
   remix_refusal: Text?,
   report_refusal: Text?,
   bar_refusal: Text?,

@@ -7,8 +7,8 @@ import ./access
 import ./account
 import ./state { Report, ReportKey, State }
 
-// A report as it's shown. `number` is its entry's.
-pub data Firing {
+// `number` is its entry's. The screens call a report a firing, and so do some replies' fields.
+pub data ShownReport {
   number: Size,
   tester_id: Text,
   tester: Text,
@@ -20,9 +20,15 @@ pub data Firing {
   may_judge: Bool,
 }
 
-pub fn firing_of(db: State, user: User, key: ReportKey, report: Report, now: Moment) -> Firing {
+pub fn shown_report(
+  db: State,
+  user: User,
+  key: ReportKey,
+  report: Report,
+  now: Moment,
+) -> ShownReport {
   (_, number, tester_id) = key
-  Firing {
+  ShownReport {
     number,
     tester_id,
     tester: account.name_of(db.names, tester_id),
@@ -41,10 +47,10 @@ pub fn newest_first(
   rows: [(ReportKey, Report)],
   now: Moment,
   limit: Size? = none,
-) -> List<Firing> {
+) -> List<ShownReport> {
   var newest = rows.sorted_by(((_, report)) => -report.filed_at.ms())
   if limit is some(size) { newest.truncate(size) }
-  newest.map(((key, report)) => firing_of(db, user, key, report, now))
+  newest.map(((key, report)) => shown_report(db, user, key, report, now))
 }
 
 // A half-written report can outlast a wording, so it keeps the one that its outcome was chosen for.

@@ -11,7 +11,7 @@ import ./state { Load, State, Tile }
 
 // A tile as it's shown. `card`, `formula` and `warnings` are as on its recipe's screen. `reasons`
 // says why it isn't waiting, and is empty if it is.
-pub data Sample {
+pub data ShownTile {
   key number: Int,
   challenge_id: Text,
   challenge_title: Text,
@@ -26,37 +26,42 @@ pub data Sample {
 
 // The tiles are in number order. `last_number` may be that of one that has gone, and `moved_out`
 // has the numbers of those that went to another load.
-pub data Contents { summary: Summary, tiles: List<Sample>, last_number: Int, moved_out: List<Int> }
+pub data Contents {
+  summary: Summary,
+  tiles: List<ShownTile>,
+  last_number: Int,
+  moved_out: List<Int>,
+}
 
 // A tile's line may be as long as its challenge, so each challenge is worked out just once.
 export query get(user: User, db: State, now: Now, load_id: Text) -> Contents {
   claim if succeeds and db.is_valid() {
     db.loads.row((user.id, load_id)) is some(it)
-      and every sample in result.tiles { is_true_to(sample, it.tiles, db) }
+      and every shown in result.tiles { is_true_to(shown, it.tiles, db) }
   }
 
   load = access.load(db, user, load_id)
-  tiles = samples_by_challenge(db, user, load, now).flatten().sorted_by(sample => sample.number)
+  tiles = tiles_by_challenge(db, user, load, now).flatten().sorted_by(shown => shown.number)
   moved_out = load.vacancies.filter((_, vacancy) => vacancy is :kept_for(_)).keys()
   Contents { summary: Summary(load_id, load), tiles, last_number: load.last_number, moved_out }
 }
 
-pub fn samples_by_challenge(db: State, user: User, load: Load, now: Moment) -> List<List<Sample>> {
+pub fn tiles_by_challenge(db: State, user: User, load: Load, now: Moment) -> List<List<ShownTile>> {
   spec ids = audit.challenge_ids(db)
   claim if db.is_valid() { succeeds and result.size == ids.size }
   claim if succeeds {
     every i, id in ids {
-      samples_in(db, user, load, id, now) returns found and identical(result[i], found)
+      tiles_in(db, user, load, id, now) returns found and identical(result[i], found)
     }
   }
 
-  access.challenge_ids(db, user).map(id => samples_in(db, user, load, id, now))
+  access.challenge_ids(db, user).map(id => tiles_in(db, user, load, id, now))
 }
 
-pub fn samples_in(db: State, user: User, load: Load, id: Str, now: Moment) -> List<Sample> {
+pub fn tiles_in(db: State, user: User, load: Load, id: Str, now: Moment) -> List<ShownTile> {
   claim if db.is_valid() and db.challenges.row(id) is not none { succeeds }
   claim if succeeds and db.is_valid() {
-    every sample in result { is_true_to(sample, load.tiles, db) }
+    every shown in result { is_true_to(shown, load.tiles, db) }
   }
 
   tiles = load.tiles.filter(tile => tile.challenge_id == id)
@@ -64,27 +69,29 @@ pub fn samples_in(db: State, user: User, load: Load, id: Str, now: Moment) -> Li
   contest = board.load(db, user, id, now)
   worked_out = formulas.work_out_all(db, id) else panic("every saved recipe has a formula")
   reported = access.own_reports(db, user, id).map(((key, _)) => key.1)
-  tiles.map(tile => Sample(tile, contest, worked_out[tile.entry].formula, reported.has(tile.entry)))
+  tiles.map(
+    tile => ShownTile(tile, contest, worked_out[tile.entry].formula, reported.has(tile.entry))
+  )
 }
 
-// Whether a sample has the entry that's saved under its number, with that entry's formula and
-// withdrawn ancestors.
-spec fn is_true_to(sample: Sample, tiles: [Tile], db: State) -> Bool {
-  (id, entry) = (sample.challenge_id, sample.card.number)
+// Whether a tile is shown with the entry that's saved under its number, and that entry's formula
+// and withdrawn ancestors.
+spec fn is_true_to(shown: ShownTile, tiles: [Tile], db: State) -> Bool {
+  (id, entry) = (shown.challenge_id, shown.card.number)
   (any tile in tiles {
-    tile.number == sample.number and tile.challenge_id == id and tile.entry == entry
+    tile.number == shown.number and tile.challenge_id == id and tile.entry == entry
   })
-    and identical(some(sample.formula), formulas.formula_at(db, id, entry)?.formula)
-    and sample.warnings.map(it => it.number) == audit.withdrawn_ancestors(db, id, entry)
+    and identical(some(shown.formula), formulas.formula_at(db, id, entry)?.formula)
+    and shown.warnings.map(it => it.number) == audit.withdrawn_ancestors(db, id, entry)
 }
 
-fn Sample.new(tile: Tile, contest: Board, formula: Formula, is_reported: Bool) -> Sample {
+fn ShownTile.new(tile: Tile, contest: Board, formula: Formula, is_reported: Bool) -> ShownTile {
   card = contest.cards[tile.entry]
   var reasons = List<Text>()
   if is_reported { reasons.push("You've reported on it.") }
   if card.withdrawal is some(notice) { reasons.push(notice) }
   if not contest.is_open { reasons.push("Its challenge has closed.") }
-  Sample {
+  ShownTile {
     number: tile.number,
     challenge_id: tile.challenge_id,
     challenge_title: contest.terms.title,

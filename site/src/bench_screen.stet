@@ -83,7 +83,7 @@ view MyFirings(shelf: Shelf) {
       for it in shelf.tested key it.card.number {
         <li>
           <RecipeLink id={shelf.id} card={it.card} detail="by {it.card.author}"/>
-          <OutcomeBadge firing={it.firing}/>
+          <OutcomeBadge report={it.firing}/>
         </li>
       }
     </ul>

@@ -19,7 +19,7 @@ table Tab   | label: Str {
 
 view ChallengeScreen(id: Text, edit show: Tab = :tree) at "/challenges/{id}" in Shell {
   live contest = await Server.board.get(id)
-  live places = await Server.loading.places(id)
+  live loaded = await Server.loading.places(id)
 
   <title>{@contest.terms.title}</title>
   <main class="flow">
@@ -51,7 +51,7 @@ view ChallengeScreen(id: Text, edit show: Tab = :tree) at "/challenges/{id}" in 
       match @show {
         :tree => {
           <FamilyTree contest={@contest}/>
-          <KilnNews contest={@contest} loaded={@places.map(place => place.entry)}/>
+          <KilnNews contest={@contest} loaded={@loaded.map(it => it.entry)}/>
         }
         :entries => <EntryTable contest={@contest}/>
         :standings => <Standings contest={@contest}/>

@@ -3,7 +3,7 @@ import fields
 import extra/data_table { DataTable, column }
 import ../../src/board { Board, Card }
 import ./recipe_links { recipe_address }
-import ./tile { Tile }
+import ./swatch { Swatch }
 
 data EntryRow {
   number: Int,
@@ -48,7 +48,7 @@ pub view EntryTable(contest: Board) {
     view cell(row, field) {
       if field == "name" and contest.cards.get(row.number) is some(card) {
         <div class="with-tile">
-          <Tile promise={card.promise} width={28}/>
+          <Swatch promise={card.promise} width={28}/>
           <div>
             <a class="row-link" href={recipe_address(contest.id, row.number)}>
               "#{row.number} {row.name}"

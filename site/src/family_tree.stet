@@ -7,7 +7,7 @@ import extra/zoomable { Zoom, Zoomable }
 import ../../share/family { Family }
 import ../../src/board { Board, Card }
 import ./recipe_links { recipe_address }
-import ./tile { TileShapes }
+import ./swatch { SwatchShapes }
 import ./tree_layout { Spot, card_height, card_width }
 
 const margin = 20
@@ -112,7 +112,7 @@ view Node(id: Str, card: Card, spot: Spot, on.reach) {
     transform="translate({spot.x} {spot.y})"
   >
     <rect class="face" width={card_width} height={card_height} rx="10"/>
-    <g transform="translate(8 10) scale(.8)"><TileShapes promise={card.promise}/></g>
+    <g transform="translate(8 10) scale(.8)"><SwatchShapes promise={card.promise}/></g>
     <foreignObject width={card_width} height={card_height}>
       <a
         href={recipe_address(id, card.number)}

@@ -4,7 +4,7 @@ import text_search
 import widgets/combobox
 import ../../share/glaze { Atmosphere, Cone, Material, Promise, Surface }
 import ./layout { Field }
-import ./tile { Tile }
+import ./swatch { Swatch }
 
 const common_materials: List<Text> = [
   "Ball clay", "Bentonite", "Bone ash", "Chrome oxide", "Cobalt carbonate", "Cobalt oxide",
@@ -74,7 +74,7 @@ pub view PromiseFields(edit promise: Draft<Promise>, effect_label: Str = "Promis
       </select>
     </label>
     if @promise.color.value() is some(color) and @promise.surface.value() is some(surface) {
-      <Tile promise={Promise { name: "Preview", effect: "Preview", color, surface }}/>
+      <Swatch promise={Promise { name: "Preview", effect: "Preview", color, surface }}/>
     }
   </div>
 }

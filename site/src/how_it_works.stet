@@ -2,7 +2,7 @@
 import colors
 import ../../share/glaze { Promise, Surface }
 import ./sign_in { SignInForm }
-import ./tile { Tile }
+import ./swatch { Swatch }
 
 // What a visitor sees in place of any screen that needs an account.
 pub view Welcome() {
@@ -34,7 +34,7 @@ pub view HowItWorks() {
 
 view Step(name: Text, color: colors.Color, surface: Surface, children: view()) {
   <li class="with-tile">
-    <Tile promise={Promise { name, effect: name, color, surface }}/>
+    <Swatch promise={Promise { name, effect: name, color, surface }}/>
     <div><strong>{name}</strong><p class="muted">children()</p></div>
   </li>
 }

@@ -45,10 +45,10 @@ view LatestFirings(contest: Board) {
     <h2>"Latest firings"</h2>
     if contest.latest.is_empty() { <p class="muted">"Nobody has reported a firing."</p> }
     <ul class="list">
-      for i, firing in contest.latest if contest.cards.get(firing.number) is some(card) key i {
+      for i, report in contest.latest if contest.cards.get(report.number) is some(card) key i {
         <li>
-          <RecipeLink id={contest.id} card={card} detail="Fired by {firing.tester}"/>
-          <OutcomeBadge firing={firing}/>
+          <RecipeLink id={contest.id} card={card} detail="Fired by {report.tester}"/>
+          <OutcomeBadge report={report}/>
         </li>
       }
     </ul>

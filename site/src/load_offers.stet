@@ -6,10 +6,10 @@ import ./what_fits { AddButton }
 pub view LoadOffers(recipe: Recipe, options: Options) {
   match options {
     :unfit => {}
-    :on_load(place) => <p id="offers" class="alert">
+    :on_load(loaded) => <p id="offers" class="alert">
       <span>
-        "This is tile {place.tile} on your load "
-        <a href="/bench/loads/{place.load_id}">{place.load_name}</a> "."
+        "This is tile {loaded.tile} on your load "
+        <a href="/bench/loads/{loaded.load_id}">{loaded.load_name}</a> "."
       </span>
     </p>
     :offers(offers) => <div id="offers" class="card stack">

@@ -5,7 +5,7 @@ import extra/data_table { column }
 import ../../share/clusters { breakable }
 import ../../share/glaze { Grams }
 import ../../share/kiln
-import ../../src/tiles { Contents, Sample }
+import ../../src/tiles { Contents, ShownTile }
 import ./ancestor_warnings { AncestorWarnings }
 import ./formula_table { FormulaTable, SafetyNote }
 import ./tile_list { TileHeading, TileStatus, is_waiting }
@@ -37,7 +37,7 @@ pub view LoadSheet(load: Contents) {
   if not @waiting.is_empty() { <Totals waiting={@waiting} batch={@batch}/> }
 }
 
-view Batch(tile: Sample, batch: Grams) {
+view Batch(tile: ShownTile, batch: Grams) {
   <article class="batch card stack">
     <TileHeading tile={tile}/>
     <p class="promise">"“{tile.card.promise.effect}”"</p>
@@ -46,7 +46,7 @@ view Batch(tile: Sample, batch: Grams) {
   </article>
 }
 
-view Totals(waiting: List<Sample>, batch: Grams) {
+view Totals(waiting: List<ShownTile>, batch: Grams) {
   live columns = [
     column("material", "Material", sortable: false, cell_class: "wrap"),
     column("grams", "Grams", sortable: false),

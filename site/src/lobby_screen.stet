@@ -4,7 +4,7 @@ import ../../src/lobby { Listing }
 import ./how_it_works { HowItWorks }
 import ./layout { Shell }
 import ./standings { Leaders }
-import ./tile { Tile }
+import ./swatch { Swatch }
 
 view Lobby() at "/" in Shell {
   live listings = await Server.lobby.list()
@@ -43,7 +43,7 @@ view Lobby() at "/" in Shell {
 view ChallengeCard(listing: Listing) {
   <article class="card challenge">
     <div class="rack">
-      for i, promise in listing.tiles key i { <Tile promise={promise} width={42}/> }
+      for i, promise in listing.tiles key i { <Swatch promise={promise} width={42}/> }
     </div>
     <h3><a href="/challenges/{listing.id}">{listing.terms.title}</a></h3>
     <p class="muted">"{listing.firing} · hosted by {listing.host}"</p>

@@ -3,9 +3,9 @@ import widgets/dialog
 import widgets/toasts
 import ../../src/loads { Summary }
 import ../../src/moving
-import ../../src/tiles { Sample }
+import ../../src/tiles { ShownTile }
 
-pub view MoveButton(load: Summary, tile: Sample) {
+pub view MoveButton(load: Summary, tile: ShownTile) {
   var is_choosing = false
 
   <button aria-label="Move tile {tile.number}" on.click={@is_choosing = true}>"Move"</button>
@@ -14,7 +14,7 @@ pub view MoveButton(load: Summary, tile: Sample) {
   }
 }
 
-view Targets(load: Summary, tile: Sample, on.close) {
+view Targets(load: Summary, tile: ShownTile, on.close) {
   live offers = Server.moving.targets(load.id, tile.number)
 
   fn move_to(target: Summary) {

@@ -1,13 +1,13 @@
 // The ways in which one screen points to a recipe on another.
 import ../../src/board { Card }
-import ./tile { Tile }
+import ./swatch { Swatch }
 
 pub fn recipe_address(id: Str, number: Int) -> Href { "/challenges/{id}/recipes/{number}" }
 
-// A recipe's tile and name, with a line under them.
+// A recipe's swatch and name, with a line under them.
 pub view RecipeLink(id: Str, card: Card, detail: Str) {
   <div class="with-tile">
-    <Tile promise={card.promise} width={28}/>
+    <Swatch promise={card.promise} width={28}/>
     <div>
       <a href={recipe_address(id, card.number)}>{card.promise.name}</a>
       <small class="muted">{detail}</small>

@@ -12,7 +12,7 @@ import ./load_offers { LoadOffers }
 import ./recipe_links { RecipeLink, recipe_address }
 import ./report_forms { NewReport }
 import ./report_list { ReportList }
-import ./tile { Tile }
+import ./swatch { Swatch }
 
 // Someone who is mixing several tests wants the same size of batch for each.
 var batch: Grams? = 200
@@ -55,7 +55,7 @@ view Breadcrumbs(recipe: Recipe) {
 
 view Heading(card: Card) {
   <div class="with-tile heading">
-    <Tile promise={card.promise} width={84}/>
+    <Swatch promise={card.promise} width={84}/>
     <hgroup>
       <h1>{card.promise.name}</h1>
       <p>
@@ -112,7 +112,7 @@ view Testing(recipe: Recipe, options: Options) {
     }
     <ReportList
       id={recipe.challenge_id}
-      firings={recipe.firings}
+      reports={recipe.firings}
       judging_would_bar={recipe.judging_would_bar}
     />
   </div>

@@ -13,7 +13,7 @@ import ./glaze_fields { PromiseFields }
 import ./layout { Shell }
 import ./recipe_links { recipe_address }
 import ./refusals { in_local_time }
-import ./tile { Tile }
+import ./swatch { Swatch }
 import ./tweak_fields { TweakFields }
 
 view RemixScreen(id: Text, number: Size) at "/challenges/{id}/recipes/{number}/remix" in Shell {
@@ -23,7 +23,7 @@ view RemixScreen(id: Text, number: Size) at "/challenges/{id}/recipes/{number}/r
   <main class="flow">
     <header>
       <div class="with-tile">
-        <Tile promise={@parent.card.promise}/>
+        <Swatch promise={@parent.card.promise}/>
         <hgroup>
           <h1>"Remix {@parent.card.promise.name}"</h1>
           <p>

@@ -4,61 +4,61 @@ import calls
 import widgets/dialog
 import widgets/relative_time { RelativeTime }
 import ../../src/judging
-import ../../src/reports { Firing }
+import ../../src/reports { ShownReport }
 import ./report_forms { ReportEditor }
 import ./report_photo { PhotoPicker, ReportPhoto }
 import ./ruling_dialog { RulingDialog, bar_warning }
 
-pub view ReportList(id: Text, firings: List<Firing>, judging_would_bar: Bool) {
+pub view ReportList(id: Text, reports: List<ShownReport>, judging_would_bar: Bool) {
   <div id="firings" class="card stack">
     <h2>"Out of the kiln"</h2>
-    if firings.is_empty() { <p class="muted">"Nobody has reported a firing."</p> }
-    for firing in firings key firing.tester_id {
-      <ReportRow id={id} firing={firing} would_bar={judging_would_bar}/>
+    if reports.is_empty() { <p class="muted">"Nobody has reported a firing."</p> }
+    for report in reports key report.tester_id {
+      <ReportRow id={id} report={report} would_bar={judging_would_bar}/>
     }
   </div>
 }
 
-view ReportRow(id: Text, firing: Firing, would_bar: Bool) {
+view ReportRow(id: Text, report: ShownReport, would_bar: Bool) {
   <article class="firing">
-    <Avatar name={firing.tester}/>
+    <Avatar name={report.tester}/>
     <div class="stack">
       <div class="byline">
         <div>
-          <strong>{firing.tester}</strong>
+          <strong>{report.tester}</strong>
           <small class="muted">
-            if not firing.findings.clay.is_blank() { "{firing.findings.clay} · " }
-            <RelativeTime at={firing.filed_at} is_past={true}/>
+            if not report.findings.clay.is_blank() { "{report.findings.clay} · " }
+            <RelativeTime at={report.filed_at} is_past={true}/>
           </small>
         </div>
-        <OutcomeBadge firing={firing}/>
+        <OutcomeBadge report={report}/>
       </div>
-      if not firing.findings.notes.is_blank() { <p class="prose">{firing.findings.notes}</p> }
-      <ReportPhoto firing={firing}/>
-      if firing.strike is some(notice) { <p class="alert warning">{notice}</p> }
-      if firing.may_change {
-        <PhotoPicker id={id} firing={firing}/>
-        <OwnButtons id={id} firing={firing}/>
+      if not report.findings.notes.is_blank() { <p class="prose">{report.findings.notes}</p> }
+      <ReportPhoto report={report}/>
+      if report.strike is some(notice) { <p class="alert warning">{notice}</p> }
+      if report.may_change {
+        <PhotoPicker id={id} report={report}/>
+        <OwnButtons id={id} report={report}/>
       }
-      if firing.may_judge {
-        <JudgeButtons id={id} firing={firing} would_bar={would_bar}/>
+      if report.may_judge {
+        <JudgeButtons id={id} report={report} would_bar={would_bar}/>
       }
     </div>
   </article>
 }
 
-pub view OutcomeBadge(firing: Firing) {
-  outcome = firing.findings.outcome
+pub view OutcomeBadge(report: ShownReport) {
+  outcome = report.findings.outcome
 
-  if firing.strike is none {
+  if report.strike is none {
     <span class="badge end" class.success={outcome is :success}>{outcome.label}</span>
   } else {
     <span class="badge warning end">"Doesn't count"</span>
   }
 }
 
-view OwnButtons(id: Text, firing: Firing) {
-  live decision = calls.deciding_on(firing.findings)
+view OwnButtons(id: Text, report: ShownReport) {
+  live decision = calls.deciding_on(report.findings)
   var is_editing = false
 
   fn delete() {
@@ -69,7 +69,7 @@ view OwnButtons(id: Text, firing: Firing) {
       accept: "Delete",
       is_destructive: true,
     ) {
-      await Server.reports.delete(id, firing.number, @decision.seen)
+      await Server.reports.delete(id, report.number, @decision.seen)
     }
   }
 
@@ -80,29 +80,29 @@ view OwnButtons(id: Text, firing: Firing) {
   if @is_editing {
     <ReportEditor
       id={id}
-      number={firing.number}
-      findings={firing.findings}
+      number={report.number}
+      findings={report.findings}
       on.close={@is_editing = false}
     />
   }
 }
 
-view JudgeButtons(id: Text, firing: Firing, would_bar: Bool) {
-  live decision = calls.deciding_on(firing)
+view JudgeButtons(id: Text, report: ShownReport, would_bar: Bool) {
+  live decision = calls.deciding_on(report)
   var is_striking = false
 
   fn restore() {
-    question: Text = "Restore {firing.tester}'s report?"
+    question: Text = "Restore {report.tester}'s report?"
     if not would_bar or await dialog.confirm(question, detail: bar_warning, accept: "Restore it") {
       await Server.judging.restore(id, @decision.seen)
     }
   }
 
   <div class="row">
-    if firing.strike is none {
+    if report.strike is none {
       <button
         class="small"
-        aria-label="Strike {firing.tester}'s report"
+        aria-label="Strike {report.tester}'s report"
         on.click={@is_striking = true}
       >
         "Strike"
@@ -110,7 +110,7 @@ view JudgeButtons(id: Text, firing: Firing, would_bar: Bool) {
     } else {
       <button
         class="small"
-        aria-label="Restore {firing.tester}'s report"
+        aria-label="Restore {report.tester}'s report"
         on.click={await restore()}
       >
         "Restore"
@@ -119,7 +119,7 @@ view JudgeButtons(id: Text, firing: Firing, would_bar: Bool) {
   </div>
   if @is_striking {
     <RulingDialog
-      title="Strike {firing.tester}'s report?"
+      title="Strike {report.tester}'s report?"
       detail="It will earn no points, and other members won't see its notes or photo. You can restore it later."
       accept="Strike it"
       would_bar={would_bar}

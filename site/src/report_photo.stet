@@ -3,18 +3,18 @@ import calls
 import icons { Icon }
 import uploads
 import ../../src/photos
-import ../../src/reports { Firing }
+import ../../src/reports { ShownReport }
 
-pub view ReportPhoto(firing: Firing) {
-  photo_id = firing.photo_id else return
+pub view ReportPhoto(report: ShownReport) {
+  photo_id = report.photo_id else return
 
   <a class="photo" href="/photos/{photo_id}" target="_blank" rel="external">
-    <img src="/photos/{photo_id}" alt="{firing.tester}'s test tile" loading="lazy"/>
+    <img src="/photos/{photo_id}" alt="{report.tester}'s test tile" loading="lazy"/>
   </a>
 }
 
-pub view PhotoPicker(id: Text, firing: Firing) {
-  live group: Text = "{id} {firing.number}"
+pub view PhotoPicker(id: Text, report: ShownReport) {
+  live group: Text = "{id} {report.number}"
 
   action attach(files: List<File>) {
     queue if running
@@ -22,7 +22,7 @@ pub view PhotoPicker(id: Text, firing: Firing) {
     file = files.first() else return
     _ = await uploads.send(
       file,
-      () => await Server.photos.set(id, firing.number, file),
+      () => await Server.photos.set(id, report.number, file),
       group: @group,
     )
   }
@@ -36,10 +36,10 @@ pub view PhotoPicker(id: Text, firing: Firing) {
         on.files={attach(value)}
       >
         <Icon name={icons.camera}/>
-        if firing.photo_id is none { "Add a photo of your tile" } else { "Replace photo" }
+        if report.photo_id is none { "Add a photo of your tile" } else { "Replace photo" }
       </uploads.FileButton>
-      if firing.photo_id is some(photo_id) {
-        <RemoveButton id={id} number={firing.number} photo_id={photo_id}/>
+      if report.photo_id is some(photo_id) {
+        <RemoveButton id={id} number={report.number} photo_id={photo_id}/>
       }
     </div>
     <uploads.UploadList group={@group}/>

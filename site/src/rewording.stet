@@ -2,11 +2,11 @@
 // now.
 import calls
 import ../../share/glaze { Promise }
-import ../../src/tiles { Sample }
+import ../../src/tiles { ShownTile }
 import ../../src/unloading
-import ./tile { Tile }
+import ./swatch { Swatch }
 
-pub view Rewording(load_id: Text, tile: Sample) {
+pub view Rewording(load_id: Text, tile: ShownTile) {
   live now = tile.card.promise
   live is_accepted = tile.accepted == @now
 
@@ -44,12 +44,12 @@ pub view ChangedPromise(promise: Promise, chosen_for: Promise?, on.keep) {
 
 view Wording(label: Str, promise: Promise) {
   <div class="wording with-tile">
-    <Tile promise={promise} width={28}/>
+    <Swatch promise={promise} width={28}/>
     <div><small>{label}</small> "{promise.name}, {promise.surface.name}: “{promise.effect}”"</div>
   </div>
 }
 
-view AcceptButton(load_id: Text, tile: Sample) {
+view AcceptButton(load_id: Text, tile: ShownTile) {
   live decision = calls.deciding_on(tile.card.promise)
 
   <button

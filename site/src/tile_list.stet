@@ -3,15 +3,15 @@ import locale
 import widgets/dialog
 import ../../share/words { reads_alike }
 import ../../src/loading
-import ../../src/tiles { Contents, Sample }
+import ../../src/tiles { Contents, ShownTile }
 import ./move_button { MoveButton }
 import ./recipe_links { RecipeLink }
 import ./rewording { Rewording }
 
-pub fn is_waiting(tile: Sample) -> Bool { tile.card.may_test }
+pub fn is_waiting(tile: ShownTile) -> Bool { tile.card.may_test }
 
 pub view TileList(load: Contents) {
-  fn remove(tile: Sample) {
+  fn remove(tile: ShownTile) {
     detail = "The other tiles keep their numbers, and this one won't be given again."
     if await dialog.confirm(
       "Remove tile {tile.number}, {tile.card.promise.name}?",
@@ -46,7 +46,7 @@ pub view TileList(load: Contents) {
   </div>
 }
 
-pub view TileHeading(tile: Sample, children: view()) {
+pub view TileHeading(tile: ShownTile, children: view()) {
   <div class="sample-heading">
     <strong class="tile-number"><span class="sr-only">"Tile "</span>"{tile.number}"</strong>
     <RecipeLink
@@ -58,7 +58,7 @@ pub view TileHeading(tile: Sample, children: view()) {
   </div>
 }
 
-pub view TileStatus(tile: Sample) {
+pub view TileStatus(tile: ShownTile) {
   <div class="tile-status">
     if is_waiting(tile) { <span class="badge success">"Waiting"</span> }
     if tile.card.has_withdrawn_ancestor { <span class="badge warning">"Withdrawn ancestor"</span> }
@@ -67,7 +67,7 @@ pub view TileStatus(tile: Sample) {
 }
 
 // When the waiting tiles have to be reported by, and whether they can share a firing.
-pub view FiringNotes(tiles: List<Sample>) {
+pub view FiringNotes(tiles: List<ShownTile>) {
   live waiting = tiles.filter(tile => is_waiting(tile))
 
   if @waiting.min_by(tile => tile.closes_at.ms()) is some(soonest) {

@@ -17,7 +17,7 @@ import ../moving
 import ../photos
 import ../picture { tagged_png }
 import ../recipes
-import ../reports { Answer, Firing }
+import ../reports { Answer, ShownReport }
 import ../tiles
 import ../unloading { Mark, Unloading }
 
@@ -100,7 +100,7 @@ pub fn findings_on(member: TestClient, id: Str, number: Size) -> List<Findings> 
 }
 
 // The newest report on the challenge's first entry, as this member sees it.
-fn newest_report(member: TestClient, id: Str) -> Seen<Firing> {
+fn newest_report(member: TestClient, id: Str) -> Seen<ShownReport> {
   Seen.of(member.send(Server.recipes.get(id, 1)).firings[0])
 }
 

@@ -161,18 +161,10 @@ proof fn same_candidates(
   same_loads(a, b, key, user)
 }
 
-proof fn same_samples(
-  a: State,
-  b: State,
-  key: ReportKey,
-  user: User,
-  now: Now,
-  load: Load,
-  id: Str,
-) {
+proof fn same_tiles(a: State, b: State, key: ReportKey, user: User, now: Now, load: Load, id: Str) {
   require differ_in_secret(a, b, key, user)
-  claim if tiles.samples_in(a, user, load, id, now) returns one {
-    if tiles.samples_in(b, user, load, id, now) returns other { identical(one, other) }
+  claim if tiles.tiles_in(a, user, load, id, now) returns one {
+    if tiles.tiles_in(b, user, load, id, now) returns other { identical(one, other) }
   }
 
   same_board(a, b, key, user, now, id)

@@ -1,15 +1,15 @@
-// A drawing of a test tile, dipped in a glaze that has kept its promise.
+// A swatch is a drawing of a test tile, dipped in a glaze that has kept its promise.
 import ../../share/glaze { Promise, Surface }
 
-// The words beside a tile say what it shows, so screen readers skip it.
-pub view Tile(promise: Promise, width: Int = 48) {
+// The words beside a swatch say what it shows, so screen readers skip it.
+pub view Swatch(promise: Promise, width: Int = 48) {
   <svg class="tile" viewBox="0 0 48 64" width={width} aria-hidden="true">
-    <TileShapes promise={promise}/>
+    <SwatchShapes promise={promise}/>
   </svg>
 }
 
 // These are 48 wide and 64 high, and go inside an svg.
-pub view TileShapes(promise: Promise) {
+pub view SwatchShapes(promise: Promise) {
   <rect x="2" y="2" width="44" height="60" rx="6" fill="#dcc3a0"/>
   <path d="M2 8q0-6 6-6h32q6 0 6 6v40q-10 5-22 2t-22 1z" fill="{promise.color}"/>
   <path d="M2 8q0-6 6-6h32q6 0 6 6v12q-12 8-24 6t-20 4z" fill="black" opacity=".1"/>
