@@ -3,14 +3,14 @@
 import calls
 import server/backend { User }
 import ../share/contest { Findings }
+import ../share/glaze { Promise }
 import ./audit
 import ./roles { Role }
 import ./state { Challenge, Entry, Load, LoadKey, Photo, Report, ReportKey, State, Tile }
 
 const closed = "This challenge has closed."
-const withdrawn = "This entry has been withdrawn."
-const start_withdrawn = "The starting recipe has been withdrawn."
 const only_judges = "Only the host, or staff who haven't entered this challenge, can do that."
+const only_author_or_judge = "Only its author or a judge can withdraw an entry."
 
 // Each function whose name ends in `refusal` returns why a user may not do something, or none if
 // they may. A mutation passes that to this. A query sends it to the page, which so offers only what
@@ -55,7 +55,7 @@ pub fn challenge_to_change(db: State, user: User, id: Str, now: Moment) -> Chall
   contest
 }
 
-// ## Entries
+// ## Recipes
 
 // These are in order, from number 1.
 pub fn entries(db: State, _: User, id: Str) -> List<Entry> {
@@ -95,10 +95,28 @@ pub fn entry(db: State, _: User, id: Str, number: Size) -> Entry {
   db.entries.get((id, number)) else fail calls.not_found("There's no such entry in this challenge.")
 }
 
+// What the starting recipe has in common with an entry, though it's saved in its challenge's row.
+pub data Posted { promise: Promise, is_own_entry: Bool, is_withdrawn: Bool }
+
+// The starting recipe is number 0.
+pub fn recipe(db: State, user: User, id: Str, number: Size) -> Posted {
+  if number == 0 {
+    Challenge { promise, withdrawal, .. } = challenge(db, user, id)
+    return Posted { promise, is_own_entry: false, is_withdrawn: withdrawal is not none }
+  }
+
+  Entry { author_id, promise, withdrawal, .. } = entry(db, user, id, number)
+  Posted { promise, is_own_entry: author_id == user.id, is_withdrawn: withdrawal is not none }
+}
+
+table says_withdrawn(number: Size) -> Literal {
+  0    => "The starting recipe has been withdrawn."
+  else => "This entry has been withdrawn."
+}
+
 pub fn remix_refusal(db: State, user: User, id: Str, parent: Size, now: Moment) -> Literal? {
-  contest = challenge(db, user, id)
-  if parent == 0 and contest.withdrawal is not none { return start_withdrawn }
-  if parent > 0 and entry(db, user, id, parent).withdrawal is not none { return withdrawn }
+  _ = challenge(db, user, id)  // If both are missing, it's the challenge that's named.
+  if recipe(db, user, id, parent).is_withdrawn { return says_withdrawn(parent) }
   entrant_refusal(db, user, id, now)
 }
 
@@ -128,7 +146,7 @@ pub fn reword_refusal(db: State, user: User, id: Str, number: Size, now: Moment)
   saved = entry(db, user, id, number)
   if saved.author_id != user.id { return "Only its author can reword an entry." }
   if not challenge(db, user, id).is_open(now) { return closed }
-  if saved.withdrawal is not none { return withdrawn }
+  if saved.withdrawal is not none { return says_withdrawn(number) }
   if db.reports.count_under((id, number)) > 0 {
     return "Someone has reported on this entry, so its promise has to stand."
   }
@@ -138,19 +156,12 @@ pub fn reword_refusal(db: State, user: User, id: Str, number: Size, now: Moment)
 
 // This is allowed after the deadline too, as a warning about a recipe that turns out to be unsafe.
 pub fn withdraw_refusal(db: State, user: User, id: Str, number: Size) -> Literal? {
-  if number == 0 {
-    contest = challenge(db, user, id)
-    if not is_judge(db, user, id) { return only_judges }
-    if contest.withdrawal is not none { return start_withdrawn }
-    return none
+  posted = recipe(db, user, id, number)
+  if not posted.is_own_entry and not is_judge(db, user, id) {
+    return if number == 0 { only_judges } else { only_author_or_judge }
   }
 
-  saved = entry(db, user, id, number)
-  if saved.author_id != user.id and not is_judge(db, user, id) {
-    return "Only its author or a judge can withdraw an entry."
-  }
-
-  if saved.withdrawal is not none { return withdrawn }
+  if posted.is_withdrawn { return says_withdrawn(number) }
   none
 }
 
@@ -218,7 +229,7 @@ pub fn report_refusal(db: State, user: User, id: Str, number: Size, now: Moment)
   if number == 0 { return "The starting recipe takes no reports." }
   (contest, tested) = (challenge(db, user, id), entry(db, user, id, number))
   if not contest.is_open(now) { return closed }
-  if tested.withdrawal is not none { return withdrawn }
+  if tested.withdrawal is not none { return says_withdrawn(number) }
   if tested.author_id == user.id { return "This is your entry, so it's for others to test." }
   if db.reports.has((id, number, user.id)) { return "You've already reported on this entry." }
   none

@@ -104,19 +104,14 @@ export mutation withdraw(
   reason: Sentence,
 ) {
   access.permit(access.withdraw_refusal(db, user, id, number))
+  posted = access.recipe(db, user, id, number)
+  promise.check_unchanged(posted.promise)
+  if not posted.is_own_entry { db.bars.put((id, user.id), ()) }
   ruling = Ruling { by_id: user.id, reason }
   if number == 0 {
-    var challenge = access.challenge(db, user, id)
-    promise.check_unchanged(challenge.promise)
-    db.bars.put((id, user.id), ())
-    challenge.withdrawal = ruling
-    db.challenges.put(id, challenge)
+    _ = db.challenges.update(id, it => { it.withdrawal = ruling })
   } else {
-    var entry = access.entry(db, user, id, number)
-    promise.check_unchanged(entry.promise)
-    if entry.author_id != user.id { db.bars.put((id, user.id), ()) }
-    entry.withdrawal = ruling
-    db.entries.put((id, number), entry)
+    _ = db.entries.update((id, number), it => { it.withdrawal = ruling })
   }
 }
 

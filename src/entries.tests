@@ -64,6 +64,7 @@ test "an entry's parent has to be in the same challenge" with scenarios {
     expect answer(cy, entering(hosted_by(hana), 1, "Tin"))
       == "There's no such entry in this challenge."
     expect cy.send(entering("nowhere", 0, "Tin")) fails e and e.kind is :not_found
+    expect answer(cy, entering("nowhere", 1, "Tin")).starts_with("There's no such challenge.")
   })
 }
 

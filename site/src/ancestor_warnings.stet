@@ -23,3 +23,8 @@ pub view AncestorWarnings(id: Str, warnings: List<Card>) {
     </div>
   }
 }
+
+// Stands for those warnings in a list.
+pub view AncestorBadge(card: Card) {
+  if card.has_withdrawn_ancestor { <span class="badge warning">"Withdrawn ancestor"</span> }
+}

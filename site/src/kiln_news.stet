@@ -1,5 +1,6 @@
 // What a member might fire next, and what others have just fired.
 import ../../src/board { Board }
+import ./ancestor_warnings { AncestorBadge }
 import ./recipe_links { RecipeLink }
 import ./report_list { OutcomeBadge }
 
@@ -29,9 +30,7 @@ view Suggestions(contest: Board, loaded: List<Size>) {
         <li>
           <RecipeLink id={contest.id} card={card} detail={card.promise.effect}/>
           <span class="marks end">
-            if card.has_withdrawn_ancestor {
-              <span class="badge warning">"Withdrawn ancestor"</span>
-            }
+            <AncestorBadge card={card}/>
             <span class="badge">{card.firings.with_noun("firing", "firings")}</span>
           </span>
         </li>

@@ -4,6 +4,7 @@ import widgets/dialog
 import ../../share/words { reads_alike }
 import ../../src/loading
 import ../../src/tiles { Contents, ShownTile }
+import ./ancestor_warnings { AncestorBadge }
 import ./move_button { MoveButton }
 import ./recipe_links { RecipeLink }
 import ./rewording { Rewording }
@@ -61,7 +62,7 @@ pub view TileHeading(tile: ShownTile, children: view()) {
 pub view TileStatus(tile: ShownTile) {
   <div class="tile-status">
     if is_waiting(tile) { <span class="badge success">"Waiting"</span> }
-    if tile.card.has_withdrawn_ancestor { <span class="badge warning">"Withdrawn ancestor"</span> }
+    <AncestorBadge card={tile.card}/>
     for reason in tile.reasons { <p class="muted">{reason}</p> }
   </div>
 }

@@ -7,6 +7,7 @@ import widgets/toasts
 import ../../src/board { Card }
 import ../../src/loading { Candidate }
 import ../../src/loads { Summary }
+import ./ancestor_warnings { AncestorBadge }
 import ./recipe_links { RecipeLink }
 
 data FitRow { id: Text, position: Int, name: Text, effect: Text, challenge: Text, firings: Int }
@@ -44,9 +45,7 @@ pub view WhatFits(load: Summary) {
         match field {
           "name" => <div class="row">
             <RecipeLink id={it.challenge_id} card={it.card} detail={it.card.promise.effect}/>
-            if it.card.has_withdrawn_ancestor {
-              <div><span class="badge warning">"Withdrawn ancestor"</span></div>
-            }
+            <AncestorBadge card={it.card}/>
           </div>
           "challenge" => <span>
             {it.challenge_title} <small class="muted">
