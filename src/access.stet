@@ -370,8 +370,14 @@ pub fn loading_refusal(db: State, user: User, id: Str, number: Size, now: Moment
   "This entry is already on your load {loaded.load_name}, as tile {loaded.tile}."
 }
 
+// Why a tile isn't waiting. It waits whenever its owner could report on its entry, which is just
+// what its card's `may_test` tells the page.
+pub fn waiting_refusal(db: State, user: User, tile: Tile, now: Moment) -> Literal? {
+  report_refusal(db, user, tile.challenge_id, tile.entry, now)
+}
+
 pub fn unloading_refusal(db: State, user: User, tile: Tile, now: Moment) -> Literal? {
-  if report_refusal(db, user, tile.challenge_id, tile.entry, now) is some(reason) { return reason }
+  if waiting_refusal(db, user, tile, now) is some(reason) { return reason }
   if entry(db, user, tile.challenge_id, tile.entry).promise != tile.accepted {
     return "Its promise has been reworded, and you haven't accepted that."
   }

@@ -1,13 +1,13 @@
-// Putting tiles on a kiln load, and taking them off.
+// Putting tiles on a kiln load, and taking them off. kiln_load.stet says how they're numbered.
 import calls { Seen }
 import server/backend { Now, Tx, User }
-import ../share/glaze { Formula, Promise, cone_text }
-import ../share/kiln { max_tiles }
+import ../share/glaze { Formula, Promise }
 import ./access { Whereabouts }
 import ./audit
 import ./board { Card }
 import ./entries
 import ./formulas
+import ./kiln_load
 import ./loads { Summary }
 import ./state { Load, State, Tile }
 
@@ -53,42 +53,14 @@ export mutation add(
 
   load = access.load(db, user, load_id)
   access.permit(access.loading_refusal(db, user, id, number, tx.now))
-  if refusal_by(load, entries.formula_of(db, user, id, number).formula) is some(reason) {
-    fail calls.invalid(reason)
-  }
-
+  Formula { cone, atmosphere, .. } = entries.formula_of(db, user, id, number).formula
+  if kiln_load.adding_refusal(load, cone, atmosphere) is some(reason) { fail calls.invalid(reason) }
   current = access.entry(db, user, id, number).promise
   promise.check_unchanged(current)
-  next = load.last_number + 1
-  tile = Tile {
-    number: next,
-    challenge_id: id,
-    entry: number,
-    added_as: current,
-    accepted: current,
-  }
-
-  // allow(slow-guard): a load has at most 40 tiles
-  db.loads.put((user.id, load_id), Load { ..load, tiles: load.tiles + [tile], last_number: next })
-  next
-}
-
-fn refusal_by(load: Load, formula: Formula) -> Text? {
-  if misfit(load, formula) is some(reason) { return reason }
-  if load.tiles.size < max_tiles { return none }
-  "A load holds {max_tiles} tiles. Remove one to make room."
-}
-
-fn misfit(load: Load, formula: Formula) -> Text? {
-  if formula.cone != load.cone {
-    return "This entry is for cone {cone_text(formula.cone)}, and the load is for cone {cone_text(load.cone)}."
-  }
-
-  if formula.atmosphere != load.atmosphere {
-    return "This entry is for {formula.atmosphere.name}, and the load is for {load.atmosphere.name}."
-  }
-
-  none
+  added = kiln_load.with_added(load, id, number, current)
+  tile_number = added.last_number
+  db.loads.put((user.id, load_id), added)
+  tile_number
 }
 
 // A number never means another entry, so an old screen can't remove the wrong one.
@@ -101,11 +73,8 @@ export mutation remove(user: User, edit db: State, load_id: Text, number: Int) {
       and not it.vacancies.has(number)
   }
 
-  var load = access.load(db, user, load_id)
-  at = load.tiles.find_where(tile => tile.number == number)
-    else fail calls.not_found("Tile {number} isn't on this load.")
-  load.tiles.remove(at)
-  db.loads.put((user.id, load_id), load)
+  load = access.load(db, user, load_id)
+  db.loads.put((user.id, load_id), kiln_load.with_removed(load, number))
 }
 
 // Which of a challenge's entries are on the user's loads.
@@ -127,10 +96,10 @@ export query options(user: User, db: State, now: Now, id: Text, number: Size) ->
   if access.loading_refusal(db, user, id, number, now) is not none { return :unfit }
   own = access.loads(db, user)
   if own.is_empty() { return :offers([]) }
-  formula = entries.formula_of(db, user, id, number).formula
+  Formula { cone, atmosphere, .. } = entries.formula_of(db, user, id, number).formula
   :offers(own.map(((key, load)) => Offer {
     load: Summary(key.1, load),
-    refusal: refusal_by(load, formula),
+    refusal: kiln_load.adding_refusal(load, cone, atmosphere),
   }))
 }
 
@@ -178,7 +147,10 @@ pub fn candidates_in(db: State, user: User, load: Load, id: Str, now: Moment) ->
   loaded = access.whereabouts(db, user, id).map(it => it.entry)
   contest.cards
     .filter(card => card.may_test and not loaded.has(card.number))
-    .filter(card => misfit(load, recipes[card.number].formula) is none)
+    .filter(card => {
+      formula = recipes[card.number].formula
+      kiln_load.has_firing(load, formula.cone, formula.atmosphere)
+    })
     .map(card => Candidate {
       challenge_id: id,
       challenge_title: contest.terms.title,

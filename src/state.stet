@@ -97,8 +97,8 @@ pub data Tile { number: Int, challenge_id: Text, entry: Size, added_as: Promise,
 // out, and so that entry alone may have it again.
 pub type Vacancy = skipped | kept_for(EntryKey)
 
-// `last_number` is the highest that the load has ever had. A number up to that, with neither a tile
-// nor a vacancy, belonged to a tile that was removed.
+// `last_number` is the highest that the load has ever had. kiln_load.stet says how numbers are
+// given.
 pub data Load {
   details: Details,
   cone: Cone,

@@ -9,8 +9,8 @@ import ./loads { Summary }
 import ./recipes
 import ./state { Load, State, Tile }
 
-// A tile as it's shown. `card`, `formula` and `warnings` are as on its recipe's screen. `reasons`
-// says why it isn't waiting, and is empty if it is.
+// `card`, `formula` and `warnings` are as on its recipe's screen. The tile is waiting if
+// `card.may_test`. If it isn't, `reasons` says why, in words for its owner.
 pub data ShownTile {
   key number: Int,
   challenge_id: Text,

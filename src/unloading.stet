@@ -5,6 +5,7 @@ import ../share/contest { Clay, Findings, Outcome }
 import ../share/glaze { Notes, Promise }
 import ./access
 import ./audit
+import ./kiln_load
 import ./state { Report, ReportKey, State, Tile }
 
 // How one tile came out. With no outcome, it goes on waiting. The outcome is for the promise that
@@ -35,7 +36,7 @@ export mutation unload(user: User, edit db: State, edit tx: Tx, load_id: Text, r
     }
 
     outcome = mark.outcome else continue
-    tile = load.tiles.first_where(it => it.number == mark.number) else {
+    tile = kiln_load.find_tile(load, mark.number) else {
       problems.push("Tile {mark.number}: It isn't on this load.")
       continue
     }
@@ -104,11 +105,9 @@ export mutation accept(
   number: Int,
   promise: Seen<Promise>,
 ) {
-  var load = access.load(db, user, load_id)
-  at = load.tiles.find_where(tile => tile.number == number)
-    else fail calls.not_found("Tile {number} isn't on this load.")
-  current = access.entry(db, user, load.tiles[at].challenge_id, load.tiles[at].entry).promise
+  load = access.load(db, user, load_id)
+  tile = kiln_load.tile_on(load, number)
+  current = access.entry(db, user, tile.challenge_id, tile.entry).promise
   promise.check_unchanged(current)
-  load.tiles[at].accepted = current
-  db.loads.put((user.id, load_id), load)
+  db.loads.put((user.id, load_id), kiln_load.with_accepted(load, number, current))
 }

@@ -5,6 +5,7 @@ import ../../share/glaze { Promise }
 import ../../src/tiles { ShownTile }
 import ../../src/unloading
 import ./swatch { Swatch }
+import ./tile_list { is_waiting }
 
 pub view Rewording(load_id: Text, tile: ShownTile) {
   live now = tile.card.promise
@@ -22,7 +23,7 @@ pub view Rewording(load_id: Text, tile: ShownTile) {
         label={if @is_accepted { "Now, which you've accepted" } else { "Now" }}
         promise={@now}
       />
-      if not @is_accepted and tile.card.may_test { <AcceptButton load_id={load_id} tile={tile}/> }
+      if not @is_accepted and is_waiting(tile) { <AcceptButton load_id={load_id} tile={tile}/> }
     </div>
   }
 }
