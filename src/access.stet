@@ -375,12 +375,3 @@ pub fn loading_refusal(db: State, user: User, id: Str, number: Size, now: Moment
 pub fn waiting_refusal(db: State, user: User, tile: Tile, now: Moment) -> Literal? {
   report_refusal(db, user, tile.challenge_id, tile.entry, now)
 }
-
-pub fn unloading_refusal(db: State, user: User, tile: Tile, now: Moment) -> Literal? {
-  if waiting_refusal(db, user, tile, now) is some(reason) { return reason }
-  if entry(db, user, tile.challenge_id, tile.entry).promise != tile.accepted {
-    return "Its promise has been reworded, and you haven't accepted that."
-  }
-
-  none
-}

@@ -11,7 +11,7 @@ import ./main { play_with }
 import ./moving
 import ./people { id_of, invited }
 import ./photos
-import ./reports { Answer }
+import ./reports { NewReport }
 import ./helpers/requests {
   accepting, adding_photo, adding_tile, entering, hosted_by, moving_tile, photo_id, reporting,
   restoring, rewording, starting, striking, unloading_tiles, withdrawing,
@@ -125,7 +125,7 @@ test "nobody else, not even an admin, can tell that a member has a load" with sc
 }
 
 fn file_and_strike(tester: TestClient, judge: TestClient, id: Str, words: Str) -> Reply {
-  findings = Answer { outcome: :miss, clay: words, notes: words }
+  findings = NewReport { outcome: :miss, clay: words, notes: words }
   tester.send(Server.reports.file(id, 1, Seen.of(promise_of("Iron")), findings))
   judge.post_call(striking(judge, id))
 }

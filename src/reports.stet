@@ -3,6 +3,7 @@ import calls { Edit, Seen }
 import server/backend { Tx, User }
 import ../share/contest { Clay, Findings, Outcome }
 import ../share/glaze { Notes, Promise }
+import ../share/wording
 import ./access
 import ./account
 import ./state { Report, ReportKey, State }
@@ -53,10 +54,12 @@ pub fn newest_first(
   newest.map(((key, report)) => shown_report(db, user, key, report, now))
 }
 
-// A half-written report can outlast a wording, so it keeps the one that its outcome was chosen for.
-pub data Answer { outcome: Outcome, clay: Clay, notes: Notes, chosen_for: Promise? = none }
+// The findings, and the wording that their outcome was chosen for. This is a recipe's form's whole
+// draft, which is only erased after a lost reply if the call takes it whole. It can't hold a
+// Findings, since the drafts on people's devices have these very fields.
+pub data NewReport { outcome: Outcome, clay: Clay, notes: Notes, chosen_for: Promise? = none }
 
-// `promise` is the one that the tester read, so that they can't vouch for one that they haven't.
+// `promise` is the wording that the tester last read. share/wording.stet has the rule for it.
 export mutation file(
   user: User,
   edit db: State,
@@ -64,7 +67,7 @@ export mutation file(
   id: Text,
   number: Size,
   promise: Seen<Promise>,
-  findings: Answer,
+  findings: NewReport,
 ) {
   // What's saved is what the tester found, on the entry that they named.
   claim if succeeds {
@@ -75,16 +78,17 @@ export mutation file(
       and saved.strike is none
   }
 
-  // An outcome that was chosen for another wording is never filed.
-  claim if succeeds and findings.chosen_for is some(wording) {
-    db.entries.row((id, number))?.promise == wording
+  // Nothing is filed for a wording that the tester hasn't read, or didn't choose their outcome for.
+  claim if succeeds { db.entries.row((id, number))?.promise == promise.value }
+  claim if succeeds and findings.chosen_for is some(chosen) {
+    db.entries.row((id, number))?.promise == chosen
   }
 
   access.permit(access.report_refusal(db, user, id, number, tx.now))
   current = access.entry(db, user, id, number).promise
-  promise.check_unchanged(current)
-  Answer { outcome, clay, notes, chosen_for } = findings
-  if chosen_for is some(wording) { Seen.of(wording).check_unchanged(current) }
+  NewReport { outcome, clay, notes, chosen_for } = findings
+  meant = wording.doubt(current, promise.value, chosen_for)?.earlier else current
+  Seen.of(meant).check_unchanged(current)
   db.reports.insert((id, number, user.id), Report {
     findings: Findings { outcome, clay, notes },
     filed_at: tx.now,

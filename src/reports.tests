@@ -20,7 +20,7 @@ test "nobody tests their own entry, or the starting recipe" with scenarios {
 test "an outcome that was chosen for another wording is refused" with scenarios {
   play(() => {
     Contest { id, cy, .. } = small_contest()
-    stale = Answer { ..new_report(:success), chosen_for: promise_of("Jade") }
+    stale = NewReport { ..new_report(:success), chosen_for: promise_of("Jade") }
     expect cy.send(Server.reports.file(id, 1, Seen.of(promise_of("Iron")), stale)) fails e
       and e.code == "changed_elsewhere"
   })

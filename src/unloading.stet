@@ -3,13 +3,14 @@ import calls { Seen }
 import server/backend { Tx, User }
 import ../share/contest { Clay, Findings, Outcome }
 import ../share/glaze { Notes, Promise }
+import ../share/wording
 import ./access
 import ./audit
 import ./kiln_load
 import ./state { Report, ReportKey, State, Tile }
 
-// How one tile came out. With no outcome, it goes on waiting. The outcome is for the promise that
-// its owner has accepted, unless `chosen_for` has another that they were shown.
+// How one tile came out. With no outcome, it goes on waiting. share/wording.stet explains
+// `chosen_for`.
 pub data Mark { key number: Int, outcome: Outcome?, notes: Notes, chosen_for: Promise? = none }
 
 pub data Unloading { clay: Clay, marks: List<Mark> }
@@ -41,13 +42,8 @@ export mutation unload(user: User, edit db: State, edit tx: Tx, load_id: Text, r
       continue
     }
 
-    if access.unloading_refusal(db, user, tile, tx.now) is some(reason) {
+    if filing_refusal(db, user, tile, mark, tx.now) is some(reason) {
       problems.push("Tile {mark.number}: {reason}")
-      continue
-    }
-
-    if mark.chosen_for is some(wording) and wording != tile.accepted {
-      problems.push("Tile {mark.number}: Its promise has changed since you chose.")
       continue
     }
 
@@ -61,6 +57,17 @@ export mutation unload(user: User, edit db: State, edit tx: Tx, load_id: Text, r
   if not problems.is_empty() {
     fail calls.invalid("Nothing was filed. {problems.join(" ")}")
   }
+}
+
+fn filing_refusal(db: State, user: User, tile: Tile, mark: Mark, now: Moment) -> Literal? {
+  if access.waiting_refusal(db, user, tile, now) is some(reason) { return reason }
+  current = access.entry(db, user, tile.challenge_id, tile.entry).promise
+  doubt = try wording.doubt(current, tile.accepted, mark.chosen_for)
+  if doubt.is_unread {
+    return "Its promise has been reworded, and you haven't accepted that."
+  }
+
+  "Its promise has changed since you chose."
 }
 
 // Whether each outcome was for a tile that could be unloaded, and is now an ordinary report on that

@@ -10,7 +10,7 @@ import ./formula_table { FormulaTable, SafetyNote }
 import ./layout { Shell }
 import ./load_offers { LoadOffers }
 import ./recipe_links { RecipeLink, recipe_address }
-import ./report_forms { NewReport }
+import ./report_forms { ReportForm }
 import ./report_list { ReportList }
 import ./swatch { Swatch }
 
@@ -108,7 +108,7 @@ view Testing(recipe: Recipe, options: Options) {
     if recipe.report_refusal is some(reason) {
       <p class="alert">{reason}</p>
     } else {
-      <NewReport recipe={recipe}/>
+      <ReportForm recipe={recipe}/>
     }
     <ReportList
       id={recipe.challenge_id}

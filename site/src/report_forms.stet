@@ -6,26 +6,22 @@ import widgets/dialog
 import widgets/toasts
 import ../../share/contest { Clay, Findings, Outcome }
 import ../../share/glaze { Notes, Promise }
+import ../../share/wording
 import ../../src/recipes { Recipe }
-import ../../src/reports { Answer }
+import ../../src/reports { NewReport }
 import ./layout { DialogButtons, Field }
 import ./rewording { ChangedPromise }
 
-pub view NewReport(recipe: Recipe) {
+pub view ReportForm(recipe: Recipe) {
+  var draft = Draft<NewReport>.blank()
   live promise = recipe.card.promise
-  live decision = calls.deciding_on(@promise)
-  var draft = Draft<Answer>.blank()
-  live is_stale = @draft.outcome.value() is not none and @draft.chosen_for.value() != some(@promise)
-
-  // The decision stops a press after a rewording that came before the choice. Once the form's own
-  // notice has been shown, that takes over, so that nobody is stopped twice.
-  var has_warned = false
-
-  task warning {
-    run while @is_stale
-
-    @has_warned = true
+  live doubt = if @draft.outcome.value() is none {
+    none
+  } else {
+    wording.doubt(@promise, none, @draft.chosen_for.value())
   }
+
+  live watch = watching_for_rewording(@promise, is_in_doubt: @doubt is not none)
 
   fn choose() { @draft.chosen_for.set(@promise) }
 
@@ -34,19 +30,17 @@ pub view NewReport(recipe: Recipe) {
     edits={edit @draft}
     key={recipe.card.number}
     on.submit={
-      if @is_stale {
+      if @doubt is not none {
         fail calls.invalid("Nothing was filed. Check your answer against the promise above.")
       }
 
-      // allow(unchecked-edit): the outcome was chosen or confirmed for this very wording
-      seen = if @has_warned { Seen.of(@promise) } else { @decision.seen }
-      await Server.reports.file(recipe.challenge_id, recipe.card.number, seen, form)
+      await Server.reports.file(recipe.challenge_id, recipe.card.number, @watch.seen, form)
       toasts.show("Your report is in. You can add a photo to it now.", kind: :success)
     }
   >
     <h2>"Fired it? Say how it went"</h2>
-    if @is_stale {
-      <ChangedPromise promise={@promise} chosen_for={@draft.chosen_for.value()} on.keep={choose()}/>
+    if @doubt is some(doubt) {
+      <ChangedPromise promise={@promise} doubt={doubt} on.keep={choose()}/>
     }
     <FindingsFields
       outcome={edit @draft.outcome}
@@ -57,6 +51,23 @@ pub view NewReport(recipe: Recipe) {
     <drafts.Autosave name="report"/>
     <footer><button class="primary">"File my report"</button></footer>
   </form>
+}
+
+// A promise that's reworded before there's an outcome raises no doubt, but the tester may not have
+// noticed, so `seen` stops their next press. Once they've been shown a doubt it stops none, since
+// they have an outcome, and settle each later rewording by hand.
+helper watching_for_rewording(promise: Promise, is_in_doubt: Bool) {
+  live decision = calls.deciding_on(promise)
+  var has_been_in_doubt = false
+
+  task noticing {
+    run while is_in_doubt
+
+    @has_been_in_doubt = true
+  }
+
+  // allow(unchecked-edit): the outcome was chosen or confirmed for this very wording
+  pub live seen = if @has_been_in_doubt { Seen.of(promise) } else { @decision.seen }
 }
 
 pub view ReportEditor(id: Text, number: Size, findings: Findings, on.close) {

@@ -2,6 +2,7 @@
 // now.
 import calls
 import ../../share/glaze { Promise }
+import ../../share/wording { Doubt }
 import ../../src/tiles { ShownTile }
 import ../../src/unloading
 import ./swatch { Swatch }
@@ -28,11 +29,10 @@ pub view Rewording(load_id: Text, tile: ShownTile) {
   }
 }
 
-// Goes beside an outcome that wasn't chosen for `promise`. An earlier release's draft doesn't say
-// what it was chosen for.
-pub view ChangedPromise(promise: Promise, chosen_for: Promise?, on.keep) {
+// Goes beside an outcome that wasn't chosen for `promise`, or may not have been.
+pub view ChangedPromise(promise: Promise, doubt: Doubt, on.keep) {
   <div class="rewording alert warning" role="alert">
-    if chosen_for is some(was) {
+    if doubt.earlier is some(was) {
       <strong>"The promise has changed. Keep your answer, or choose again."</strong>
       <Wording label="When you chose" promise={was}/>
     } else {

@@ -5,6 +5,7 @@ import locale
 import widgets/toasts
 import ../../share/contest { Clay, Outcome }
 import ../../share/glaze { Notes, Promise }
+import ../../share/wording
 import ../../src/tiles { Contents }
 import ../../src/unloading { Mark, Unloading }
 import ./layout { Field }
@@ -17,8 +18,7 @@ table Choice | outcome: Outcome? {
   not_yet    | none
 }
 
-// Any change to an accepted promise has to be accepted too. One that wasn't accepted can change
-// back unnoticed, so an outcome that's chosen for it keeps it in `chosen_for`.
+// `chosen_for` is what `wording.to_keep` gave when the choice was made.
 data Row {
   key number: Int,
   choice: Choice = :not_yet,
@@ -112,8 +112,7 @@ view RowFields(load: Contents, number: Int, edit row: Draft<Row>) {
 
   fn choose() {
     tile = @found else return
-    promise = tile.card.promise
-    @row.chosen_for.set(if promise == tile.accepted { none } else { some(promise) })
+    @row.chosen_for.set(wording.to_keep(tile.card.promise, tile.accepted))
   }
 
   <article id="mark-{number}" class="mark card stack">
@@ -122,11 +121,13 @@ view RowFields(load: Contents, number: Int, edit row: Draft<Row>) {
       <p class="promise">"“{tile.card.promise.effect}”"</p>
       if not is_waiting(tile) { <p class="alert warning">{tile.reasons.join(" ")}</p> }
       <Rewording load_id={load.summary.id} tile={tile}/>
+
+      // Rewording has already asked about a wording that's unread.
       if has_outcome(@row)
-          and tile.accepted == tile.card.promise
-          and @row.chosen_for.value() is some(wording)
-          and wording != tile.accepted {
-        <ChangedPromise promise={tile.accepted} chosen_for={wording} on.keep={choose()}/>
+          and wording.doubt(tile.card.promise, tile.accepted, @row.chosen_for.value())
+            is some(doubt)
+          and not doubt.is_unread {
+        <ChangedPromise promise={tile.card.promise} doubt={doubt} on.keep={choose()}/>
       }
     } else if load.moved_out.has(number) {
       <p class="alert warning">"Tile {number} has been moved to another load."</p>

@@ -17,7 +17,7 @@ import ../moving
 import ../photos
 import ../picture { tagged_png }
 import ../recipes
-import ../reports { Answer, ShownReport }
+import ../reports { NewReport, ShownReport }
 import ../tiles
 import ../unloading { Mark, Unloading }
 
@@ -72,7 +72,9 @@ pub fn kept(member: TestClient, id: Str) -> List<Int> {
 
 pub fn found(outcome: Outcome) -> Findings { Findings { outcome, clay: "Porcelain", notes: "" } }
 
-pub fn new_report(outcome: Outcome) -> Answer { Answer { outcome, clay: "Porcelain", notes: "" } }
+pub fn new_report(outcome: Outcome) -> NewReport {
+  NewReport { outcome, clay: "Porcelain", notes: "" }
+}
 
 pub fn reporting(id: Str, number: Size, name: Str, outcome: Outcome = :success) -> ExportCall<()> {
   Server.reports.file(id, number, Seen.of(promise_of(name)), new_report(outcome))
