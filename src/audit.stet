@@ -1,5 +1,6 @@
-// What a member has to be shown, given the saved rows. The claims in board.stet and access.stet are
-// made of these. None of this runs, and it shares no code with what it judges.
+// What a member has to be shown or allowed, given the saved rows. The server's claims about boards,
+// recipes, loads, limits, judging and secrets are made of these. None of this runs, and it shares
+// no code with what it judges.
 import server/backend { User }
 import ../share/contest { Findings }
 import ../share/family { Family }

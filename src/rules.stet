@@ -7,6 +7,8 @@ import ./limits
 import ./roles { Role }
 import ./state { Challenge, EntryKey, Load, Report, State }
 
+// ## Accounts
+
 pub fn own_name(before: State, after: State, tx: Tx) -> Bool {
   tx.role >= Role.staff.rank()
     or after.names.all_changes(before.names, (id, _, _) => id == tx.user_id)
@@ -29,6 +31,8 @@ pub fn starts_are_fixed(before: State, after: State) -> Bool {
   })
 }
 
+// A closed challenge can change in just one way: its starting recipe may turn out to be unsafe, and
+// be withdrawn. That's saved in the challenge's row, and `judges_withdraw_starts` has its rule.
 pub fn judges_manage(before: State, after: State, tx: Tx) -> Bool {
   after.challenges.all_changes(
     before.challenges,
@@ -36,8 +40,8 @@ pub fn judges_manage(before: State, after: State, tx: Tx) -> Bool {
       (none, _) => true
       (_, none) => is_judge(before, id, tx) and after.entries.count_under(id) == 0
       (some(was), some(now)) => {
-        is_just_a_ruling = now == Challenge { ..was, withdrawal: now.withdrawal }
-        is_judge(before, id, tx) and (was_open(before, id, tx) or is_just_a_ruling)
+        is_just_a_withdrawal = now == Challenge { ..was, withdrawal: now.withdrawal }
+        is_judge(before, id, tx) and (was_open(before, id, tx) or is_just_a_withdrawal)
       }
     },
   )
@@ -106,9 +110,11 @@ pub spec fn glazes_are_new(before: State, after: State) -> Bool {
   }
 }
 
+// Once a challenge has closed, no entry is added or reworded. One can still be withdrawn.
 pub fn entries_are_on_time(before: State, after: State, tx: Tx) -> Bool {
   after.entries.all_changes(before.entries, ((id, _), old_row, new_row) => {
-    old_row?.promise == new_row?.promise or was_open(before, id, tx)
+    keeps_its_promise = (old_row, new_row) is (some(was), some(now)) and now.promise == was.promise
+    keeps_its_promise or was_open(before, id, tx)
   })
 }
 
@@ -152,6 +158,7 @@ pub fn nobody_tests_their_own(before: State, after: State) -> Bool {
   })
 }
 
+// A judge's strike is saved in the report's row too, and `judges_strike` has its rule.
 pub fn own_reports(before: State, after: State, tx: Tx) -> Bool {
   after.reports.all_changes(before.reports, ((id, _, tester_id), old_row, new_row) => {
     is_just_a_ruling = (old_row, new_row) is (some(was), some(now))
@@ -206,6 +213,7 @@ pub fn barred_stay_out(before: State, after: State) -> Bool {
 
 // ## Daily limits
 
+// A start saves them, in a change that has no user.
 pub fn limits_are_fixed(before: State, after: State, tx: Tx) -> Bool {
   after.limits == before.limits or tx.user_id == ""
 }

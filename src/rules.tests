@@ -109,6 +109,12 @@ test "members enter in their own name, on time, and not in their own challenge" 
   expect putting_entry("hana", 3, entry_by("hana", 2)).contains("not in their own challenge")
 }
 
+test "after the deadline an entry can be withdrawn, but not reworded" {
+  reworded = Entry { ..entry_by("bo", 1), promise: promise_of("Moss") }
+  expect putting_entry("bo", 2, reworded, deadline).contains("closed challenge")
+  expect putting_entry("bo", 2, withdrawn_by("bo"), deadline) == "allowed"
+}
+
 test "an entry's parent is an earlier recipe in the same challenge" {
   (number, parent) = each((3, 3), (3, 4), (5, 4), (0, 0))
   expect putting_entry("cy", number, entry_by("cy", parent)).contains("an earlier recipe")

@@ -180,29 +180,42 @@ pub State is saved_state.Stored {
   keeps_files = true
   staff_role = Role.staff.rank()  // The lowest rank for an export that takes `Staff`.
 
-  // This runs after every change, and nothing is saved if a rule is broken. Each `proved require`
-  // also has `stet prove` show that no mutation can break that rule. rules.stet spells them out.
+  // This runs after every change, and nothing is saved if a rule is broken. `keeps_rule` checks
+  // one as the server runs, and the `proved require` after it has `stet prove` show that no
+  // mutation can break it. rules.stet spells them out, in this order and under these headings.
   fn rules(before: State, after: State, edit tx: saved_state.Tx) {
     // A new table won't compile until it's listed here, as a reminder to give it rules.
     State { names: _, challenges: _, entries: _, reports: _, bars: _, loads: _, limits: _ } = after
 
+    // ## Accounts
+
     tx.guard_rule("only staff can set someone else's name", rules.own_name(before, after, tx))
+
+    // ## Challenges
 
     kept_hosts =
       tx.keeps_rule("nobody hosts in someone else's name", rules.own_challenges(before, after, tx))
     proved require kept_hosts
 
     kept_starts = tx.keeps_rule(
-      "a challenge's host, starting recipe and award never change",
+      "a challenge's host, award, and starting promise and formula never change",
       rules.starts_are_fixed(before, after),
     )
     proved require kept_starts
 
     kept_terms = tx.keeps_rule(
-      "only a judge changes an open challenge, or deletes an empty one",
+      "only a judge changes an open challenge, rules on a closed one, or deletes an empty one",
       rules.judges_manage(before, after, tx),
     )
     proved require kept_terms
+
+    kept_start_withdrawals = tx.keeps_rule(
+      "only a judge withdraws the starting recipe, and that's final",
+      rules.judges_withdraw_starts(before, after, tx),
+    )
+    proved require kept_start_withdrawals
+
+    // ## Entries
 
     kept_authors = tx.keeps_rule(
       "members enter in their own name, and not in their own challenge",
@@ -227,20 +240,10 @@ pub State is saved_state.Stored {
     proved require kept_parents
 
     kept_entry_times = tx.keeps_rule(
-      "nobody enters a closed challenge",
+      "nobody enters a closed challenge, or rewords an entry in one",
       rules.entries_are_on_time(before, after, tx),
     )
     proved require kept_entry_times
-
-    kept_testers =
-      tx.keeps_rule("nobody tests their own entry", rules.nobody_tests_their_own(before, after))
-    proved require kept_testers
-
-    kept_reports = tx.keeps_rule(
-      "only its tester writes a report, and only while it's unstruck and the challenge is open",
-      rules.own_reports(before, after, tx),
-    )
-    proved require kept_reports
 
     kept_promises = tx.keeps_rule(
       "only its author rewords an entry, and not once it has a report",
@@ -254,23 +257,31 @@ pub State is saved_state.Stored {
     )
     proved require kept_withdrawals
 
-    kept_start_withdrawals = tx.keeps_rule(
-      "only a judge withdraws the starting recipe, and that's final",
-      rules.judges_withdraw_starts(before, after, tx),
-    )
-    proved require kept_start_withdrawals
-
     kept_withdrawn = tx.keeps_rule(
       "a withdrawn recipe takes no remixes or reports",
       rules.withdrawn_recipes_rest(before, after),
     )
     proved require kept_withdrawn
 
+    // ## Reports
+
+    kept_testers =
+      tx.keeps_rule("nobody tests their own entry", rules.nobody_tests_their_own(before, after))
+    proved require kept_testers
+
+    kept_reports = tx.keeps_rule(
+      "only its tester writes a report, and only while it's unstruck and the challenge is open",
+      rules.own_reports(before, after, tx),
+    )
+    proved require kept_reports
+
     kept_strikes = tx.keeps_rule(
       "only a judge strikes or restores a report, and never their own",
       rules.judges_strike(before, after, tx),
     )
     proved require kept_strikes
+
+    // ## Judges
 
     kept_acts =
       tx.keeps_rule("whoever acts as a judge is barred", rules.judging_bars(before, after, tx))
@@ -285,6 +296,8 @@ pub State is saved_state.Stored {
       rules.barred_stay_out(before, after),
     )
     proved require kept_barred
+
+    // ## Daily limits
 
     kept_limits =
       tx.keeps_rule("no member changes the daily limits", rules.limits_are_fixed(before, after, tx))
@@ -301,6 +314,8 @@ pub State is saved_state.Stored {
       rules.hosting_is_limited(before, after, tx),
     )
     proved require kept_hosting_limit
+
+    // ## Kiln loads
 
     kept_owners = tx.keeps_rule("only its owner changes a load", rules.own_loads(before, after, tx))
     proved require kept_owners
