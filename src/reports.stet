@@ -87,6 +87,8 @@ export mutation file(
   access.permit(access.report_refusal(db, user, id, number, tx.now))
   current = access.entry(db, user, id, number).promise
   NewReport { outcome, clay, notes, chosen_for } = findings
+
+  // A doubt is refused just as any other decision is that was made on an old screen.
   meant = wording.doubt(current, promise.value, chosen_for)?.earlier else current
   Seen.of(meant).check_unchanged(current)
   db.reports.insert((id, number, user.id), Report {

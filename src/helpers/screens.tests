@@ -20,6 +20,7 @@ pub fn refusal(tab: BrowserTab) -> Text { tab.texts(css(".form-error")).join("")
 // Each wording of a promise that's shown, with its label.
 pub fn wordings(tab: BrowserTab) -> List<Text> { tab.texts(css(".wording")) }
 
+// Opens the form for a remix of entry 1, and fills in all but the change's own fields.
 pub fn begin_remix(member: TestClient, id: Str, kind: Str) -> BrowserTab {
   tab = member.open_tab("/challenges/{id}/recipes/1")
   tab.click("Remix this")
@@ -31,10 +32,12 @@ pub fn begin_remix(member: TestClient, id: Str, kind: Str) -> BrowserTab {
 
 // ## A kiln load's screen
 
+// The tiles that the sheet has weights for.
 pub fn weighed(tab: BrowserTab) -> List<Text> { tab.texts(css(".batch .tile-number")) }
 
 pub fn totals(tab: BrowserTab) -> List<Text> { tab.texts(css("#totals tbody tr")) }
 
+// The tiles that the unloading form asks about.
 pub fn on_form(tab: BrowserTab) -> List<Text> { tab.texts(css(".mark .tile-number")) }
 
 pub fn choose(tab: BrowserTab, number: Int, outcome: Str = "Got the effect") {
